@@ -1,0 +1,25 @@
+# Notes
+
+## Open questions
+- **Does an approval outlast a correction?** The brief doesn't say. It refuses an approval if the carton has changed, so we take an approval to vouch for the measurements too. After a correction, every pattern is redrawn and rechecked at once, but none is recommended until a supervisor approves it again. The cost is that a small correction leaves a carton with no recommendation until a supervisor has looked.
+- **Is there more than one kind of pallet?** We assume one tower and one pallet, and that no overhang at all is tolerated.
+- **May a supervisor approve their own pattern?** We let them, since a shift may have only one.
+
+## Rules that must always hold
+Who may do what:
+- Only people who have been invited can see or change the book. All of them can read all of it.
+- A packer records and corrects cartons, and describes and edits patterns.
+- Only a supervisor sets the tower's limits, approves a pattern, sends one back, or deletes a carton. A supervisor can also do all that a packer can, and invite or disable packers.
+- Only a supervisor edits or deletes a pattern while it's approved. A packer can delete only their own patterns.
+- An admin is a supervisor who also gives out roles. Only supervisors and admins see email addresses.
+
+The book:
+- The layer count is the largest whole number within both the height limit and the weight limit, counting the pallet itself.
+- Every drawing and figure comes from the carton's measurements and the tower's limits as they are now.
+- The recommended pattern is the approved one that holds the most cartons.
+- A pattern that overhangs, or has no room for even one layer, is never recommended and can't be approved.
+- An approval is refused if the carton, the pattern or the limits have changed since the supervisor looked.
+- An approval counts only for the measurements that it was given for, and ends when the pattern is edited.
+- Nobody's correction silently overwrites someone else's.
+- No two cartons have the same code, and every pattern belongs to a carton.
+- Every correction of a carton is in the history, under the name of whoever made it, and the history is never rewritten.
