@@ -5,6 +5,7 @@ import server/members
 import server/saved_state
 import server/store
 import ../share/measures { Measurements }
+import ../share/stacking { Tower }
 import ./roles { Role }
 
 // A form shows the message that follows each `where`.
@@ -31,10 +32,14 @@ pub CartonIndexes is store.Indexes<Text, Carton> {
   }
 }
 
+// As with a carton, `revision` goes up with every change.
+pub data Limits { tower: Tower, revision: Int = 1 }
+
 // Everyone who is signed in may read all of these rows, so none of them is private.
 pub type State {
   // By user id. Show these to others, and not email addresses.
   pub names: store.Table<Text, UserName> = store.Table(),
+  pub limits: Limits? = none,  // until a supervisor has set them
   pub cartons: store.Table<Text, Carton, store.InMemory, CartonIndexes> = store.Table(),
 }
 
@@ -60,12 +65,14 @@ pub State is saved_state.Stored {
   // This runs after every change, whichever mutation, job or sign-up made it. If a rule is broken,
   // nothing is saved.
   fn rules(before: State, after: State, edit tx: saved_state.Tx) {
-    State { names, cartons: _ } = after
+    State { names, limits, cartons: _ } = after
+    is_supervisor = tx.role >= Role.supervisor.rank()
 
     only_own_name = names.all_changes(before.names, (member_id, _, _) => member_id == tx.user_id)
-    tx.guard_rule(
-      "only a supervisor can set someone else's name",
-      only_own_name or tx.role >= Role.supervisor.rank(),
-    )
+    tx.guard_rule("only a supervisor can set someone else's name", only_own_name or is_supervisor)
+
+    kept_limits =
+      tx.keeps_rule("only a supervisor sets the limits", is_supervisor or limits == before.limits)
+    proved require kept_limits
   }
 }

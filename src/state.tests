@@ -1,8 +1,13 @@
 // These tests break each rule in `State.rules` on purpose. The mutations never do, so nothing else
 // would notice if a rule were weakened or removed.
 
+import ../share/stacking { euro_tower }
+
+const packer = Role.packer.rank()
+const supervisor = Role.supervisor.rank()
+
 // Returns whether the rules let `user_id` make this edit.
-fn is_allowed(user_id: Str, role: Int = 0, make_edit: fn(edit State)) -> Bool {
+fn is_allowed(user_id: Str, role: Int = packer, make_edit: fn(edit State)) -> Bool {
   before = State {}
   var after = copy before, tx = saved_state.fake_tx(user_id, Moment.epoch(), role)
   make_edit(edit after)
@@ -13,5 +18,13 @@ fn is_allowed(user_id: Str, role: Int = 0, make_edit: fn(edit State)) -> Bool {
 test "only a supervisor can set someone else's name" {
   expect is_allowed("ann", current => current.names.put("ann", "Ann"))
   expect not is_allowed("bo", current => current.names.put("ann", "Ann"))
-  expect is_allowed("bo", Role.supervisor.rank(), current => current.names.put("ann", "Ann"))
+  expect is_allowed("bo", supervisor, current => current.names.put("ann", "Ann"))
+}
+
+test "only a supervisor sets the limits" {
+  expect is_allowed("sue", supervisor, current => {
+    current.limits = Limits { tower: euro_tower() }
+  })
+
+  expect not is_allowed("ann", current => { current.limits = Limits { tower: euro_tower() } })
 }

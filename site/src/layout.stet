@@ -50,6 +50,10 @@ pub view Shell(children: view()) in Layout {
           <Icon name={icons.package}/>
           "Cartons"
         </a>
+        <a href="/tower" aria-current={if @section == "tower" { "page" }}>
+          <Icon name={icons.warehouse}/>
+          "Tower"
+        </a>
         if @is_supervisor {
           <a href="/people" aria-current={if @section == "people" { "page" }}>
             <Icon name={icons.users}/>
@@ -68,7 +72,3 @@ pub view Shell(children: view()) in Layout {
     <main class="flow">children()</main>
   </div>
 }
-
-// An input and its label. If what's typed is refused, Stet puts the reason after the label, inside
-// the div.
-pub view Field(label: Str, ...input) {<div><label>{label} <input .../></label></div>}

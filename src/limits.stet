@@ -1,0 +1,18 @@
+// The tower's limits, and the pallet that it takes.
+import calls { Edit }
+import server/backend { Staff, User }
+import ../share/stacking { Tower }
+import ./state { Limits, State }
+
+export query current(_user: User, db: State) -> Tower? { db.limits?.tower }
+
+// No pattern is touched, since their figures are worked out whenever they're read.
+export mutation set(_: Staff, edit db: State, change: Edit<Tower?>) -> Tower? {
+  was = copy db.limits?.tower
+  tower = change.over(was) else fail calls.invalid("Enter the tower's limits.")
+  if was != tower {
+    db.limits = Limits { tower, revision: (db.limits?.revision else 0) + 1 }
+  }
+
+  tower
+}
