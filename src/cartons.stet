@@ -1,7 +1,8 @@
 // The cartons that packers record.
-import calls
+import calls { Edit, Seen }
 import unicode
-import server/backend { Tx, User }
+import server/backend { Staff, Tx, User }
+import ./access
 import ./state { Carton, State }
 
 pub type CartonDetails = state.CartonDetails
@@ -12,12 +13,40 @@ export query list(_user: User, db: State) -> List<ListedCarton> {
   db.cartons.all().map(row => ListedCarton { id: row.key(), details: row.value().details })
 }
 
+pub data ShownCarton { id: Text, details: CartonDetails }
+
+export query get(_user: User, db: State, id: Text) -> ShownCarton {
+  ShownCarton { id, details: access.carton(db, id).details }
+}
+
 // Returns the new carton's id.
 export mutation add(_user: User, edit db: State, edit tx: Tx, details: CartonDetails) -> Text {
   id = tx.new_id()
   check_code_is_free(db, details.code, id)
   db.cartons.insert(id, Carton { details })
   id
+}
+
+export mutation correct(
+  _user: User,
+  edit db: State,
+  id: Text,
+  change: Edit<CartonDetails>,
+) -> CartonDetails {
+  saved = access.carton(db, id)
+  details = change.over(saved.details)
+  if details == saved.details { return details }
+
+  check_code_is_free(db, details.code, id)
+  db.cartons.put(id, Carton { details, revision: saved.revision + 1 })
+  details
+}
+
+export mutation delete(_: Staff, edit db: State, seen: Seen<ShownCarton>) {
+  id = seen.value.id
+  saved = access.carton(db, id)
+  seen.check_unchanged(ShownCarton { id, details: saved.details })
+  db.cartons.remove(id)
 }
 
 fn check_code_is_free(db: State, code: Str, carton_id: Str) {

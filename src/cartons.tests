@@ -1,12 +1,18 @@
 import test_tabs { css, wait }
-import server/scenarios { anonymous }
+import server/scenarios { TestClient, anonymous }
 import ../share/measures { Measurements }
-import ./account { joined }
+import ../share/stacking { box }
+import ./account { joined, signed_in }
 import ./main { play }
 
 pub fn tomatoes() -> CartonDetails {
   measurements = Measurements { length: 400, width: 300, height: 250, weight: 12.5 }
   CartonDetails { code: "TOM-12", name: "Tomatoes", measurements }
+}
+
+pub fn remeasure(packer: TestClient, id: Str, measurements: Measurements) {
+  was = packer.send(Server.cartons.get(id)).details
+  _ = packer.send(Server.cartons.correct(id, Edit.of(was, CartonDetails { ..was, measurements })))
 }
 
 test "a carton that one packer records is listed for another" with scenarios, test_tabs {
@@ -27,5 +33,72 @@ test "no two cartons have the same code, however it's typed" with scenarios {
     twin = CartonDetails { ..tomatoes(), code: " tom-12", name: "Beans" }
     expect ann.send(Server.cartons.add(twin)) fails e
       and e.message == "“Tomatoes” already has that code."
+
+    beans = CartonDetails { ..twin, code: "BEA-1" }
+    id = ann.send(Server.cartons.add(beans))
+    expect ann.send(Server.cartons.correct(id, Edit.of(beans, twin))) fails e
+      and e.message == "“Tomatoes” already has that code."
+  })
+}
+
+test "a packer records a carton, is told of their slips, and corrects it"
+    with scenarios, test_tabs {
+  play(() => {
+    tab = joined("ann").open_tab("/")
+    tab.click("Record a carton")
+    tab.type("Code", "TOM-12")
+    tab.type("Name", "Tomatoes")
+    tab.type("Length (mm)", "0")
+    tab.type("Width (mm)", "300")
+    tab.type("Height (mm)", "250")
+    tab.type("Weight (kg)", "0")
+    tab.click("Save carton")
+    expect tab.texts(css(".field-error"))
+      == ["Enter whole millimeters, from 1 to 10,000.", "Enter a weight from 0.001 to 10,000 kg."]
+
+    tab.type("Length (mm)", "400")
+    tab.type("Weight (kg)", "12.5")
+    tab.click("Save carton")
+    expect tab.is_visible("TOM-12 · 400 × 300 × 250 mm · 12.5 kg")
+
+    tab.click("Correct carton")
+    tab.type("Height (mm)", "260")
+    tab.click("Save correction")
+    expect tab.is_visible("TOM-12 · 400 × 300 × 260 mm · 12.5 kg")
+  })
+}
+
+test "one correction doesn't silently overwrite another" with scenarios, test_tabs {
+  play(() => {
+    (ann, bo) = (joined("ann"), joined("bo"))
+    id = ann.send(Server.cartons.add(tomatoes()))
+    tab = bo.open_tab("/cartons/{id}/correct")
+    tab.type("Height (mm)", "270")
+    remeasure(ann, id, box(400, 300, 260, 12.5))
+    tab.click("Save correction")
+    expect tab.has_text(css("form"), "This changed to “260” while you were editing")
+    expect ann.send(Server.cartons.get(id)).details.measurements.height == 260
+
+    tab.click("Keep mine")
+    tab.click("Save correction")
+    expect ann.send(Server.cartons.get(id)).details.measurements.height == 270
+  })
+}
+
+test "only a supervisor can delete a carton" with scenarios, test_tabs {
+  play(() => {
+    ann = joined("ann")
+    id = ann.send(Server.cartons.add(tomatoes()))
+    floor = ann.open_tab("/cartons/{id}")
+    expect not floor.is_visible("Delete carton")
+    expect ann.send(Server.cartons.delete(Seen.of(ann.send(Server.cartons.get(id))))) fails e
+      and e.kind is :forbidden
+
+    office = signed_in("admin").open_tab("/cartons/{id}")
+    office.click("Delete carton")
+    office.click("Delete")
+    expect office.is_visible("No cartons have been recorded yet.")
+    wait(5s)
+    expect floor.is_visible("That carton isn't in the book any more.")
   })
 }

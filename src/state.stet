@@ -65,7 +65,7 @@ pub State is saved_state.Stored {
   // This runs after every change, whichever mutation, job or sign-up made it. If a rule is broken,
   // nothing is saved.
   fn rules(before: State, after: State, edit tx: saved_state.Tx) {
-    State { names, limits, cartons: _ } = after
+    State { names, limits, cartons } = after
     is_supervisor = tx.role >= Role.supervisor.rank()
 
     only_own_name = names.all_changes(before.names, (member_id, _, _) => member_id == tx.user_id)
@@ -74,5 +74,18 @@ pub State is saved_state.Stored {
     kept_limits =
       tx.keeps_rule("only a supervisor sets the limits", is_supervisor or limits == before.limits)
     proved require kept_limits
+
+    none_deleted = cartons.all_changes(before.cartons, (_, _, carton) => carton is not none)
+    kept_cartons =
+      tx.keeps_rule("only a supervisor deletes a carton", is_supervisor or none_deleted)
+    proved require kept_cartons
+
+    revisions_go_up = cartons.all_changes(before.cartons, (_, old_carton, new_carton) => {
+      (some(was), some(now)) = (old_carton, new_carton) else return true
+      now.revision > was.revision
+    })
+
+    kept_revisions = tx.keeps_rule("each change to a carton is a new revision", revisions_go_up)
+    proved require kept_revisions
   }
 }

@@ -2,13 +2,20 @@
 // would notice if a rule were weakened or removed.
 
 import ../share/stacking { euro_tower }
+import ./cartons { tomatoes }
 
 const packer = Role.packer.rank()
 const supervisor = Role.supervisor.rank()
 
-// Returns whether the rules let `user_id` make this edit.
+fn sample_book() -> State {
+  var book = State { limits: Limits { tower: euro_tower() } }
+  book.cartons.insert("tomatoes", Carton { details: tomatoes() })
+  book
+}
+
+// Returns whether the rules let `user_id` make this edit to the sample book.
 fn is_allowed(user_id: Str, role: Int = packer, make_edit: fn(edit State)) -> Bool {
-  before = State {}
+  before = sample_book()
   var after = copy before, tx = saved_state.fake_tx(user_id, Moment.epoch(), role)
   make_edit(edit after)
   saved_state.run_rules(before, after, edit tx)
@@ -22,9 +29,23 @@ test "only a supervisor can set someone else's name" {
 }
 
 test "only a supervisor sets the limits" {
-  expect is_allowed("sue", supervisor, current => {
-    current.limits = Limits { tower: euro_tower() }
-  })
+  raised = Limits { tower: Tower { ..euro_tower(), max_height: 2_400 }, revision: 2 }
+  expect is_allowed("sue", supervisor, current => { current.limits = raised })
 
-  expect not is_allowed("ann", current => { current.limits = Limits { tower: euro_tower() } })
+  expect not is_allowed("ann", current => { current.limits = raised })
+}
+
+test "only a supervisor deletes a carton" {
+  expect is_allowed("sue", supervisor, current => current.cartons.remove("tomatoes"))
+  expect not is_allowed("ann", current => current.cartons.remove("tomatoes"))
+}
+
+fn rename_carton(edit book: State, revision: Int) {
+  details = CartonDetails { ..tomatoes(), name: "Plum tomatoes" }
+  book.cartons.put("tomatoes", Carton { details, revision })
+}
+
+test "each change to a carton is a new revision" {
+  expect is_allowed("ann", current => rename_carton(edit current, 2))
+  expect not is_allowed("ann", current => rename_carton(edit current, 1))
 }

@@ -4,6 +4,8 @@ import calls { CallError }
 import site
 import ./layout { Doorway }
 import ./account_screen
+import ./carton_forms
+import ./carton_screen
 import ./cartons_screen
 import ./people_screen
 import ./reset_screens

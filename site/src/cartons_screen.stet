@@ -1,5 +1,6 @@
 // The first screen, where someone chooses a carton.
 import fields
+import icons { Icon }
 import extra/data_table { DataTable }
 import ../../share/measures { kg }
 import ../../src/cartons { ListedCarton }
@@ -35,10 +36,12 @@ view CartonsScreen() at "/" in Shell {
   <title>"Cartons"</title>
   <header>
     <hgroup><h1>"Cartons"</h1><p>"Choose a carton to see how to stack it."</p></hgroup>
+    <a class="button primary" href="/cartons/new"><Icon name={icons.plus}/>"Record a carton"</a>
   </header>
   <DataTable table={@table} label="Cartons" empty="No cartons have been recorded yet.">
     view cell(line, field) {
       match field {
+        "code" => <a class="row-link" href="/cartons/{line.id}">{line.code}</a>
         "grams" => "{kg(line.grams)}"
         else => "{@table.cell_text(line, field)}"
       }

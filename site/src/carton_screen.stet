@@ -1,0 +1,53 @@
+// One carton, and how to stack it.
+import calls
+import icons { Icon }
+import router
+import widgets/dialog
+import ../../share/measures { kg }
+import ../../src/account
+import ../../src/cartons { ShownCarton }
+import ./layout { Shell }
+
+view CartonScreen(id: Text) at "/cartons/{id}" in Shell {
+  live carton = await Server.cartons.get(id)
+  live is_supervisor = await Server.account.is_supervisor()
+  live details = @carton.details
+
+  <title>{@details.name}</title>
+  <header>
+    <hgroup>
+      <h1>{@details.name}</h1>
+      <p><CartonFacts details={@details}/></p>
+    </hgroup>
+    <div class="row">
+      <a class="button" href="/cartons/{id}/correct"><Icon name={icons.ruler}/>"Correct carton"</a>
+      if @is_supervisor { <DeleteCarton carton={@carton}/> }
+    </div>
+  </header>
+}
+
+pub view CartonFacts(details: cartons.CartonDetails) {
+  "{details.code} · {details.measurements.size_text()} · {kg(details.measurements.grams())}"
+}
+
+view DeleteCarton(carton: ShownCarton) {
+  live decision = calls.deciding_on(carton)
+
+  <button
+    class="ghost icon"
+    aria-label="Delete carton"
+    on.click={
+      if await dialog.confirm(
+        "Delete {carton.details.name}?",
+        detail: "This can't be undone.",
+        accept: "Delete",
+        is_destructive: true,
+      ) {
+        await Server.cartons.delete(@decision.seen)
+        router.push("/")
+      }
+    }
+  >
+    <Icon name={icons.trash_2}/>
+  </button>
+}
