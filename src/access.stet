@@ -1,8 +1,38 @@
 // Who may do what. Everyone who is signed in may read the whole book. An export that's only for
 // supervisors takes `Staff`, and any other test of the user is in this file.
 import calls
-import ./state { Carton, State }
+import server/backend { Tx }
+import ./roles { Role }
+import ./state { Carton, Limits, Pattern, State }
 
 pub fn carton(db: State, id: Str) -> Carton {
   db.cartons.get(id) else fail calls.not_found("That carton isn't in the book any more.")
+}
+
+pub fn limits(db: State) -> Limits {
+  db.limits else fail calls.invalid("A supervisor has to set the tower's limits first.")
+}
+
+pub fn pattern(db: State, id: Str) -> Pattern {
+  db.patterns.get(id) else fail calls.not_found("That pattern isn't in the book any more.")
+}
+
+pub type PatternAction = update | delete
+
+// Returns the pattern if the caller may do `action` to it. Otherwise they're told why they may not.
+pub fn pattern_to(action: PatternAction, db: State, tx: Tx, id: Str) -> Pattern {
+  saved = pattern(db, id)
+  if refusal(tx.user_id, tx.role, saved, action) is some(reason) { fail calls.forbidden(reason) }
+  saved
+}
+
+// Returns why someone may not do `action` to a pattern, or none if they may. A sheet asks this too,
+// so the page offers only what the server would allow.
+pub fn refusal(user_id: Str, rank: Int, saved: Pattern, action: PatternAction) -> Str? {
+  if rank >= Role.supervisor.rank() { return none }
+  if action is :delete and saved.author_id != user_id {
+    return "Only its author or a supervisor can delete a pattern."
+  }
+
+  none
 }

@@ -16,6 +16,8 @@ test "each route keeps users apart" with scenarios {
     :shared("/_calls/reset/*"),
     :shared("/_calls/cartons/*"),
     :shared("/_calls/limits/*"),
+    :shared("/_calls/patterns/*"),
+    :shared("/_calls/sheets/*"),
   ])
 }
 

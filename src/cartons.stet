@@ -13,11 +13,14 @@ export query list(_user: User, db: State) -> List<ListedCarton> {
   db.cartons.all().map(row => ListedCarton { id: row.key(), details: row.value().details })
 }
 
-pub data ShownCarton { id: Text, details: CartonDetails }
+pub data ShownCarton { id: Text, details: CartonDetails, pattern_count: Int }
 
-export query get(_user: User, db: State, id: Text) -> ShownCarton {
-  ShownCarton { id, details: access.carton(db, id).details }
+fn shown(db: State, id: Str) -> ShownCarton {
+  pattern_count = db.patterns.count_by(it => it.carton, id)
+  ShownCarton { id, details: access.carton(db, id).details, pattern_count }
 }
+
+export query get(_user: User, db: State, id: Text) -> ShownCarton { shown(db, id) }
 
 // Returns the new carton's id.
 export mutation add(_user: User, edit db: State, edit tx: Tx, details: CartonDetails) -> Text {
@@ -42,10 +45,14 @@ export mutation correct(
   details
 }
 
+// The carton's patterns go with it.
 export mutation delete(_: Staff, edit db: State, seen: Seen<ShownCarton>) {
   id = seen.value.id
-  saved = access.carton(db, id)
-  seen.check_unchanged(ShownCarton { id, details: saved.details })
+  seen.check_unchanged(shown(db, id))
+  for pattern_id in db.patterns.all_with_key(it => it.carton, id).keys() {
+    db.patterns.remove(pattern_id)
+  }
+
   db.cartons.remove(id)
 }
 

@@ -5,7 +5,7 @@ import server/members
 import server/saved_state
 import server/store
 import ../share/measures { Measurements }
-import ../share/stacking { Tower }
+import ../share/stacking { Rows, Tower }
 import ./roles { Role }
 
 // A form shows the message that follows each `where`.
@@ -32,6 +32,23 @@ pub CartonIndexes is store.Indexes<Text, Carton> {
   }
 }
 
+pub type Note = Text where it.char_count() <= 300, "Keep this to 300 characters."
+
+// What a packer describes. In an interlocked pattern, every second layer is turned half way round.
+pub data PatternDetails { name: Title, rows: Rows, is_interlocked: Bool = false, note: Note = "" }
+
+// A pattern holds no measurements or figures of its own, so a correction can't leave it behind.
+pub data Pattern { carton_id: Text, author_id: Text, details: PatternDetails, revision: Int = 1 }
+
+pub data PatternIndexes { carton: store.Index<Text>, name: store.Index<(Text, Text)> }
+
+pub PatternIndexes is store.Indexes<Text, Pattern> {
+  fn add_keys(edit self, _id: Text, pattern: Pattern) {
+    @carton.add(pattern.carton_id)
+    @name.add_unique((copy pattern.carton_id, unicode.name_key(pattern.details.name)))
+  }
+}
+
 // As with a carton, `revision` goes up with every change.
 pub data Limits { tower: Tower, revision: Int = 1 }
 
@@ -41,9 +58,15 @@ pub type State {
   pub names: store.Table<Text, UserName> = store.Table(),
   pub limits: Limits? = none,  // until a supervisor has set them
   pub cartons: store.Table<Text, Carton, store.InMemory, CartonIndexes> = store.Table(),
+  pub patterns: store.Table<Text, Pattern, store.InMemory, PatternIndexes> = store.Table(),
 }
 
 pub State is store.Tables
+
+// A carton's patterns with their ids, oldest first.
+pub fn State.patterns_of(self, carton_id: Str) -> List<(Text, Pattern)> {
+  @patterns.all_with_key(it => it.carton, carton_id).to_list()
+}
 
 pub const database = saved_state.Database<State>.new()
 
@@ -65,7 +88,7 @@ pub State is saved_state.Stored {
   // This runs after every change, whichever mutation, job or sign-up made it. If a rule is broken,
   // nothing is saved.
   fn rules(before: State, after: State, edit tx: saved_state.Tx) {
-    State { names, limits, cartons } = after
+    State { names, limits, cartons, patterns } = after
     is_supervisor = tx.role >= Role.supervisor.rank()
 
     only_own_name = names.all_changes(before.names, (member_id, _, _) => member_id == tx.user_id)
@@ -87,5 +110,39 @@ pub State is saved_state.Stored {
 
     kept_revisions = tx.keeps_rule("each change to a carton is a new revision", revisions_go_up)
     proved require kept_revisions
+
+    authors_are_true = patterns.all_changes(before.patterns, (_, old_pattern, new_pattern) => {
+      match (old_pattern, new_pattern) {
+        (none, some(now)) => now.author_id == tx.user_id
+        (some(was), some(now)) => now.author_id == was.author_id and now.carton_id == was.carton_id
+        (_, none) => true
+      }
+    })
+
+    kept_authors = tx.keeps_rule("a pattern keeps its author and its carton", authors_are_true)
+    proved require kept_authors
+
+    deletes_only_own = patterns.all_changes(before.patterns, (_, old_pattern, new_pattern) => {
+      new_pattern is not none or old_pattern?.author_id == tx.user_id
+    })
+
+    kept_patterns =
+      tx.keeps_rule("a packer deletes only their own patterns", is_supervisor or deletes_only_own)
+    proved require kept_patterns
+  }
+
+  fn invariants(before: State, after: State, edit checks: saved_state.Checks) {
+    State { cartons, patterns, .. } = after
+
+    carton_exists =
+      patterns.all_new_values(before.patterns, pattern => pattern.carton_id, id => cartons.has(id))
+    kept_cartons = checks.keeps_rule("every pattern belongs to a carton", carton_exists)
+    proved require kept_cartons
+
+    none_left_behind = cartons.all_changes(before.cartons, (id, _, _) => {
+      cartons.has(id) or patterns.count_by(it => it.carton, id) == 0
+    })
+
+    checks.guard_rule("a deleted carton leaves no pattern behind", none_left_behind)
   }
 }

@@ -3,6 +3,7 @@
 
 import ../share/stacking { euro_tower }
 import ./cartons { tomatoes }
+import ./patterns { described }
 
 const packer = Role.packer.rank()
 const supervisor = Role.supervisor.rank()
@@ -10,7 +11,12 @@ const supervisor = Role.supervisor.rank()
 fn sample_book() -> State {
   var book = State { limits: Limits { tower: euro_tower() } }
   book.cartons.insert("tomatoes", Carton { details: tomatoes() })
+  book.patterns.insert("block", anns_pattern())
   book
+}
+
+fn anns_pattern() -> Pattern {
+  Pattern { carton_id: "tomatoes", author_id: "ann", details: described("Block", "4C 4C") }
 }
 
 // Returns whether the rules let `user_id` make this edit to the sample book.
@@ -36,8 +42,13 @@ test "only a supervisor sets the limits" {
 }
 
 test "only a supervisor deletes a carton" {
-  expect is_allowed("sue", supervisor, current => current.cartons.remove("tomatoes"))
-  expect not is_allowed("ann", current => current.cartons.remove("tomatoes"))
+  expect is_allowed("sue", supervisor, current => delete_tomatoes(edit current))
+  expect not is_allowed("ann", current => delete_tomatoes(edit current))
+}
+
+fn delete_tomatoes(edit book: State) {
+  book.patterns.remove("block")
+  book.cartons.remove("tomatoes")
 }
 
 fn rename_carton(edit book: State, revision: Int) {
@@ -48,4 +59,29 @@ fn rename_carton(edit book: State, revision: Int) {
 test "each change to a carton is a new revision" {
   expect is_allowed("ann", current => rename_carton(edit current, 2))
   expect not is_allowed("ann", current => rename_carton(edit current, 1))
+}
+
+test "a pattern keeps its author and its carton" {
+  another = Pattern { ..anns_pattern(), details: described("Brick", "3L 4C") }
+  expect is_allowed("ann", current => current.patterns.put("brick", another))
+  expect not is_allowed("bo", current => current.patterns.put("brick", another))
+
+  taken = Pattern { ..anns_pattern(), author_id: "bo", revision: 2 }
+  expect not is_allowed("bo", current => current.patterns.put("block", taken))
+  expect not is_allowed("ann", current => {
+    current.cartons.put("beans", Carton { details: CartonDetails { ..tomatoes(), code: "BEA" } })
+    current.patterns.put("block", Pattern { ..anns_pattern(), carton_id: "beans", revision: 2 })
+  })
+}
+
+test "a packer deletes only their own patterns" {
+  expect is_allowed("ann", current => current.patterns.remove("block"))
+  expect is_allowed("sue", supervisor, current => current.patterns.remove("block"))
+  expect not is_allowed("bo", current => current.patterns.remove("block"))
+}
+
+test "every pattern belongs to a carton" {
+  stray = Pattern { ..anns_pattern(), carton_id: "beans" }
+  expect not is_allowed("ann", current => current.patterns.put("stray", stray))
+  expect not is_allowed("sue", supervisor, current => current.cartons.remove("tomatoes"))
 }

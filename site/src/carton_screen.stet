@@ -39,7 +39,7 @@ view DeleteCarton(carton: ShownCarton) {
     on.click={
       if await dialog.confirm(
         "Delete {carton.details.name}?",
-        detail: "This can't be undone.",
+        detail: "Its {carton.pattern_count.with_noun("pattern", "patterns")} will go too, for good.",
         accept: "Delete",
         is_destructive: true,
       ) {

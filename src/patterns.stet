@@ -1,0 +1,50 @@
+// Describing a carton's patterns. One that overhangs can be saved too, and its sheet says so.
+import calls { Edit, Seen }
+import unicode
+import server/backend { Tx }
+import ./access
+import ./sheets { Versions }
+import ./state { Pattern, State }
+
+pub type PatternDetails = state.PatternDetails
+
+// Returns the new pattern's id.
+export mutation add(edit db: State, edit tx: Tx, carton_id: Text, details: PatternDetails) -> Text {
+  // A pattern can't be checked without both of these.
+  _ = access.carton(db, carton_id)
+  _ = access.limits(db)
+
+  id = tx.new_id()
+  check_name_is_free(db, carton_id, details.name, id)
+  db.patterns.insert(id, Pattern { carton_id, author_id: tx.user_id, details })
+  id
+}
+
+export mutation update(
+  edit db: State,
+  edit tx: Tx,
+  id: Text,
+  change: Edit<PatternDetails>,
+) -> PatternDetails {
+  saved = access.pattern_to(:update, db, tx, id)
+  details = change.over(saved.details)
+  if details == saved.details { return details }
+
+  check_name_is_free(db, saved.carton_id, details.name, id)
+  db.patterns.put(id, Pattern { ..saved, details, revision: saved.revision + 1 })
+  details
+}
+
+export mutation delete(edit db: State, edit tx: Tx, seen: Seen<Versions>) {
+  id = seen.value.pattern_id
+  saved = access.pattern_to(:delete, db, tx, id)
+  seen.check_unchanged(sheets.versions(db, id, saved))
+  db.patterns.remove(id)
+}
+
+fn check_name_is_free(db: State, carton_id: Str, name: Str, pattern_id: Str) {
+  key = (Text(carton_id), unicode.name_key(name))
+  if db.patterns.find(it => it.name, key) is some((holder_id, _)) and holder_id != pattern_id {
+    fail calls.invalid("This carton already has a pattern with that name.", field: "name")
+  }
+}

@@ -1,0 +1,100 @@
+import server/scenarios { TestClient }
+import ../share/stacking { Tower, box, euro_tower, rows_of }
+import ./account { joined, signed_in }
+import ./cartons { remeasure, tomatoes }
+import ./limits { set_tower }
+import ./main { play }
+import ./people { invited }
+
+pub fn described(name: Str, rows: Str) -> PatternDetails {
+  PatternDetails { name, rows: rows_of(rows) }
+}
+
+// Most scenes start from this. Sue is a supervisor, and has set the limits of `euro_tower`. Ann is
+// a packer, and has recorded the carton of `tomatoes`.
+pub type Warehouse { pub sue: TestClient, pub ann: TestClient, pub carton_id: Text }
+
+pub fn open_warehouse() -> Warehouse {
+  ((sue, _), ann) = (invited("sue", :supervisor), joined("ann"))
+  set_tower(sue, euro_tower())
+  carton_id = ann.send(Server.cartons.add(tomatoes()))
+  Warehouse { sue, ann, carton_id }
+}
+
+// Has Ann add a pattern, and returns its id.
+pub fn Warehouse.add(self, name: Str, rows: Str) -> Text {
+  @ann.send(Server.patterns.add(@carton_id, described(name, rows)))
+}
+
+pub fn Warehouse.sheet(self, id: Str) -> sheets.Sheet { @sue.send(Server.sheets.get(id)) }
+pub fn Warehouse.look_at(self, id: Str) -> Seen<Versions> { Seen.of(@sheet(id).versions) }
+
+// Each pattern's name, count and check, in the order that they're listed.
+fn Warehouse.summary(self) -> List<Text> {
+  @ann.send(Server.sheets.for_carton(@carton_id)).map(sheet => {
+    "{sheet.details.name} {if sheet.fit.passes() { "{sheet.fit.cartons()}" } else { "fails" }}"
+  })
+}
+
+test "every pattern is rechecked when its carton or the limits change" with scenarios {
+  play(() => {
+    house = open_warehouse()
+    _ = (house.add("Brick", "3L 4C"), house.add("Wide", "3L 3L 3L"), house.add("Block", "4C 4C"))
+    expect house.summary() == ["Block 48", "Brick 42", "Wide fails"]
+
+    remeasure(house.ann, house.carton_id, box(400, 260, 200, 12.5))
+    expect house.summary() == ["Wide 72", "Block 64", "Brick 56"]
+
+    set_tower(house.sue, Tower { ..euro_tower(), max_weight: 500 })
+    expect house.summary() == ["Wide 36", "Brick 35", "Block 32"]
+  })
+}
+
+test "a pattern needs the limits, its carton, and a name of its own" with scenarios {
+  play(() => {
+    (ann, block) = (joined("ann"), described("Block", "4C 4C"))
+    carton_id = ann.send(Server.cartons.add(tomatoes()))
+    expect ann.send(Server.patterns.add(carton_id, block)) fails e
+      and e.message == "A supervisor has to set the tower's limits first."
+
+    set_tower(signed_in("admin"), euro_tower())
+    expect ann.send(Server.patterns.add("no-such-carton", block)) fails e and e.kind is :not_found
+    _ = ann.send(Server.patterns.add(carton_id, block))
+    expect ann.send(Server.patterns.add(carton_id, described("block ", "3L"))) fails e
+      and e.message == "This carton already has a pattern with that name."
+  })
+}
+
+test "any packer can edit a pattern, but not delete someone else's" with scenarios {
+  play(() => {
+    (house, bo) = (open_warehouse(), joined("bo"))
+    id = house.add("Block", "4C 4C")
+    before_the_edit = house.look_at(id)
+    change = Edit.of(described("Block", "4C 4C"), described("Block", "4C 3C"))
+    _ = bo.send(Server.patterns.update(id, change))
+    expect house.summary() == ["Block 42"]
+
+    expect not bo.send(Server.sheets.get(id)).may_delete
+    expect bo.send(Server.patterns.delete(house.look_at(id))) fails e
+      and e.message == "Only its author or a supervisor can delete a pattern."
+    expect house.ann.send(Server.patterns.delete(before_the_edit)) fails e
+      and e.code == "changed_elsewhere"
+    house.ann.send(Server.patterns.delete(house.look_at(id)))
+    expect house.summary().is_empty()
+  })
+}
+
+test "deleting a carton takes its patterns, but none that the supervisor hasn't seen"
+    with scenarios {
+  play(() => {
+    house = open_warehouse()
+    as_it_was = house.sue.send(Server.cartons.get(house.carton_id))
+    id = house.add("Block", "4C 4C")
+    expect house.sue.send(Server.cartons.delete(Seen.of(as_it_was))) fails e
+      and e.code == "changed_elsewhere"
+
+    as_it_is = house.sue.send(Server.cartons.get(house.carton_id))
+    house.sue.send(Server.cartons.delete(Seen.of(as_it_is)))
+    expect house.sheet(id) fails e and e.message == "That pattern isn't in the book any more."
+  })
+}

@@ -1,0 +1,58 @@
+// A sheet has all that's needed to draw a pattern and judge it. It's worked out afresh each time
+// that it's read, so no figure is ever left over from before a correction.
+import server/backend { User }
+import ../share/stacking { Fit, Tower }
+import ./access
+import ./account
+import ./state { CartonDetails, Pattern, PatternDetails, State }
+
+// Which versions of a pattern, its carton and the limits a sheet shows. Someone who decides about
+// the pattern sends this back, and is refused if any of them has changed.
+pub data Versions { pattern_id: Text, pattern: Int, carton: Int, limits: Int }
+
+pub data Sheet {
+  key id: Text,
+  details: PatternDetails,
+  author: Text,
+  carton_id: Text,
+  carton: CartonDetails,
+  tower: Tower,
+  fit: Fit,
+  versions: Versions,
+  may_delete: Bool,
+}
+
+export query get(user: User, db: State, id: Text) -> Sheet {
+  sheet(db, user, id, access.pattern(db, id))
+}
+
+// Those that hold the most come first, and those that the tower would reject come last.
+export query for_carton(user: User, db: State, carton_id: Text) -> List<Sheet> {
+  sheets = db.patterns_of(carton_id).map(((id, pattern)) => sheet(db, user, id, pattern))
+  sheets.sorted_by(it => (not it.fit.passes(), -it.fit.cartons()))
+}
+
+pub fn versions(db: State, id: Str, pattern: Pattern) -> Versions {
+  Versions {
+    pattern_id: id,
+    pattern: pattern.revision,
+    carton: access.carton(db, pattern.carton_id).revision,
+    limits: access.limits(db).revision,
+  }
+}
+
+fn sheet(db: State, user: User, id: Str, pattern: Pattern) -> Sheet {
+  carton = access.carton(db, pattern.carton_id).details
+  tower = access.limits(db).tower
+  Sheet {
+    id,
+    details: pattern.details,
+    author: account.name_of(db, pattern.author_id),
+    carton_id: pattern.carton_id,
+    carton,
+    tower,
+    fit: stacking.fit(pattern.details.rows, carton.measurements, tower),
+    versions: versions(db, id, pattern),
+    may_delete: access.refusal(user.id, user.role, pattern, :delete) is none,
+  }
+}
