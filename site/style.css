@@ -3,6 +3,17 @@
 /* The blue of a warehouse's racking, which leaves red, amber and green for the checks. */
 @palette { color: #1d5a96; gray: warm }
 
+/* The drawings' colors: cardboard on a wooden pallet, and red for what's over the edge. */
+:root {
+  --deck: light-dark(#e9e4da, #3a3733);
+  --deck-edge: light-dark(#57534e, #d6d3d1);
+  --lengthwise: #e3b778;
+  --crosswise: #c68d4e;
+  --seam: #6b4520;
+  --over: #ef8276;
+  --over-seam: #9b1c1c;
+}
+
 .doorway { padding-block-start: 10vh }
 .doorway > hgroup { text-align: center }
 .doorway > hgroup svg { width: 3rem; height: 3rem; margin-inline: auto; color: var(--primary-text) }
@@ -22,4 +33,12 @@ fieldset[name=code] { display: contents }
   grid-template-columns: repeat(auto-fit, minmax(7.5rem, 1fr));
   gap: 1rem;
   align-items: start;
+}
+
+.cards {
+  display: grid;
+  grid-template-columns: repeat(auto-fill, minmax(15rem, 1fr));
+  gap: 1rem;
+  padding: 0;
+  list-style: none;
 }

@@ -6,10 +6,13 @@ import widgets/dialog
 import ../../share/measures { kg }
 import ../../src/account
 import ../../src/cartons { ShownCarton }
+import ../../src/sheets
 import ./layout { Shell }
+import ./pattern_views { PatternCard }
 
 view CartonScreen(id: Text) at "/cartons/{id}" in Shell {
   live carton = await Server.cartons.get(id)
+  live all = await Server.sheets.for_carton(id)
   live is_supervisor = await Server.account.is_supervisor()
   live details = @carton.details
 
@@ -24,6 +27,15 @@ view CartonScreen(id: Text) at "/cartons/{id}" in Shell {
       if @is_supervisor { <DeleteCarton carton={@carton}/> }
     </div>
   </header>
+  <section>
+    <header><h2>"Patterns"</h2></header>
+    if @all.is_empty() {
+      <p class="empty">"Nobody has described a pattern for this carton yet."</p>
+    }
+    <ul class="cards">
+      for sheet in @all { <PatternCard sheet={sheet}/> }
+    </ul>
+  </section>
 }
 
 pub view CartonFacts(details: cartons.CartonDetails) {

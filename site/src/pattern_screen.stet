@@ -1,0 +1,53 @@
+// One pattern, with what can be done to it.
+import calls
+import icons { Icon }
+import router
+import widgets/dialog
+import ../../src/patterns
+import ../../src/sheets { Sheet }
+import ./carton_screen { CartonFacts }
+import ./layout { Shell }
+import ./pattern_views { Plan }
+
+view PatternScreen(id: Text) at "/patterns/{id}" in Shell {
+  live sheet = await Server.sheets.get(id)
+
+  <title>"{@sheet.details.name}, for {@sheet.carton.name}"</title>
+  <header>
+    <hgroup>
+      <h1>{@sheet.details.name}</h1>
+      <p>
+        <a href="/cartons/{@sheet.carton_id}">{@sheet.carton.name}</a>
+        " · "
+        <CartonFacts details={@sheet.carton}/>
+      </p>
+    </hgroup>
+    <div class="row">
+      if @sheet.may_delete { <DeletePattern sheet={@sheet}/> }
+    </div>
+  </header>
+  <article class="card stack"><Plan sheet={@sheet}/></article>
+  <p class="muted">"Added by {@sheet.author}."</p>
+}
+
+view DeletePattern(sheet: Sheet) {
+  live decision = calls.deciding_on(sheet.versions)
+
+  <button
+    class="ghost icon"
+    aria-label="Delete pattern"
+    on.click={
+      if await dialog.confirm(
+        "Delete {sheet.details.name}?",
+        detail: "This can't be undone.",
+        accept: "Delete",
+        is_destructive: true,
+      ) {
+        await Server.patterns.delete(@decision.seen)
+        router.push("/cartons/{sheet.carton_id}")
+      }
+    }
+  >
+    <Icon name={icons.trash_2}/>
+  </button>
+}

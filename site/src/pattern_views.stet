@@ -1,0 +1,60 @@
+// A pattern in full, and as a card among others.
+import ../../share/stacking
+import ../../src/sheets { Sheet }
+import ./figures { Figures }
+import ./layer_drawing { LayerDrawing, rows_in_words }
+
+// All that a packer needs to build the pallet.
+pub view Plan(sheet: Sheet) {
+  <div class="plan">
+    <Layers sheet={sheet}/>
+    <Figures fit={sheet.fit} tower={sheet.tower}/>
+  </div>
+  if not sheet.details.note.is_blank() {
+    <p class="alert note">{sheet.details.note}</p>
+  }
+}
+
+view Layers(sheet: Sheet) {
+  rows = sheet.details.rows
+
+  <div class="layers">
+    if sheet.details.is_interlocked and sheet.fit.layers > 1 {
+      <Layer title="Odd layers" rows={rows} sheet={sheet}/>
+      <Layer title="Even layers" rows={rows.reversed()} sheet={sheet}/>
+    } else {
+      <Layer title="Every layer" rows={rows} sheet={sheet}/>
+    }
+  </div>
+}
+
+view Layer(title: Str, rows: [stacking.Row], sheet: Sheet) {
+  <figure>
+    <LayerDrawing
+      rows={rows}
+      carton={sheet.carton.measurements}
+      pallet={sheet.tower.pallet}
+      has_dimensions
+    />
+    <figcaption><strong>{title}</strong> " {rows_in_words(rows)}"</figcaption>
+  </figure>
+}
+
+pub view PatternCard(sheet: Sheet) {
+  <li class="card pattern-card">
+    <LayerDrawing
+      rows={sheet.details.rows}
+      carton={sheet.carton.measurements}
+      pallet={sheet.tower.pallet}
+    />
+    <h3><a href="/patterns/{sheet.id}">{sheet.details.name}</a></h3>
+    if figures.problem(sheet.fit) is some(problem) {
+      <p class="danger">{problem}</p>
+    } else {
+      <p>
+        <strong>{figures.carton_count(sheet.fit.cartons())}</strong>
+        <span class="muted">" in {figures.breakdown(sheet.fit)}"</span>
+      </p>
+    }
+  </li>
+}

@@ -1,0 +1,81 @@
+// These read back what the page draws and prints for a pattern.
+import test_tabs { BrowserTab, css, wait }
+import server/scenarios
+import ../share/stacking { box, rows_of }
+import ./cartons { remeasure }
+import ./main { play }
+import ./patterns { open_warehouse }
+
+// Gives a carton's place in the drawing, as "x y length width". Its drawing's first is number 1.
+fn drawn_at(tab: BrowserTab, number: Int, figure: Int = 1) -> Text {
+  target = css("figure:nth-of-type({figure}) .carton:nth-of-type({number}) rect")
+  ["x", "y", "width", "height"].map(name => tab.attribute(target, name) else "").join(" ")
+}
+
+test "a pattern's drawing and figures follow a correction by themselves" with scenarios, test_tabs {
+  play(() => {
+    house = open_warehouse()
+    tab = house.sue.open_tab("/patterns/{house.add("Brick", "3L 4C")}")
+    expect tab.texts(css(".figures > *")) == [
+      "42 cartons 6 layers of 7",
+      "Height 1,644 mm of 1,800 mm",
+      "Weight 550 kg of 1,000 kg",
+      "Both include the pallet. Another layer would be too tall.",
+    ]
+    expect tab.texts(css("figcaption")) == ["Every layer 3 lengthwise, then 4 crosswise"]
+    expect tab.count(css(".layer .carton")) == 7 and tab.count(css(".layer .over")) == 0
+    expect drawn_at(tab, 2) == "400 50 400 300" and drawn_at(tab, 7) == "900 350 300 400"
+
+    remeasure(house.ann, house.carton_id, box(380, 300, 250, 30))
+    wait(5s)
+    expect tab.texts(css(".figures > *")) == [
+      "28 cartons 4 layers of 7",
+      "Height 1,144 mm of 1,800 mm",
+      "Weight 865 kg of 1,000 kg",
+      "Both include the pallet. Another layer would be too heavy.",
+    ]
+    expect drawn_at(tab, 2) == "410 60 380 300"
+
+    // The two cartons at the ends of the first row are now over the edge.
+    remeasure(house.ann, house.carton_id, box(410, 300, 250, 30))
+    wait(5s)
+    expect tab.texts(css(".figures > *"))
+      == ["Overhangs: 30 mm too long", "The tower would reject this pallet."]
+    expect tab.count(css(".layer .over")) == 2 and drawn_at(tab, 1) == "-15 45 410 300"
+  })
+}
+
+test "an interlocked pattern's even layers are drawn turned round" with scenarios, test_tabs {
+  play(() => {
+    house = open_warehouse()
+    details = PatternDetails { name: "Brick", rows: rows_of("3L 4C"), is_interlocked: true }
+    id = house.ann.send(Server.patterns.add(house.carton_id, details))
+    tab = house.ann.open_tab("/patterns/{id}")
+    expect tab.texts(css("figcaption"))
+      == ["Odd layers 3 lengthwise, then 4 crosswise", "Even layers 4 crosswise, then 3 lengthwise"]
+    expect drawn_at(tab, 1) == "0 50 400 300" and drawn_at(tab, 1, figure: 2) == "0 50 300 400"
+  })
+}
+
+test "a carton's screen says what each pattern holds, or why it fails" with scenarios, test_tabs {
+  play(() => {
+    house = open_warehouse()
+    tab = house.ann.open_tab("/cartons/{house.carton_id}")
+    expect tab.is_visible("Nobody has described a pattern for this carton yet.")
+
+    _ = (house.add("Huge", "4L 3L 3L"), house.add("Pair", "2L"), house.add("Block", "4C 4C"))
+    remeasure(house.ann, house.carton_id, box(400, 300, 250, 130))
+    wait(5s)
+    expect tab.texts(css(".pattern-card h3")) == ["Pair", "Huge", "Block"]
+    expect tab.texts(css(".pattern-card p")) == [
+      "6 cartons in 3 layers of 2",
+      "Overhangs: 400 mm too long and 100 mm too wide",
+      "Even one layer is too heavy",
+    ]
+
+    tab.click("Pair")
+    tab.click("Delete pattern")
+    tab.click("Delete")
+    expect tab.texts(css(".pattern-card h3")) == ["Huge", "Block"]
+  })
+}
