@@ -42,3 +42,13 @@ fieldset[name=code] { display: contents }
   padding: 0;
   list-style: none;
 }
+
+/* A form, with a preview beside it that stays in view. */
+.workbench {
+  max-width: none;
+  display: grid;
+  grid-template-columns: repeat(auto-fit, minmax(min(22rem, 100%), 1fr));
+  gap: 1.5rem;
+  align-items: start;
+}
+.workbench > aside { position: sticky; top: 5rem }

@@ -1,3 +1,4 @@
+import test_tabs { css, wait }
 import server/scenarios { TestClient }
 import ../share/stacking { Tower, box, euro_tower, rows_of }
 import ./account { joined, signed_in }
@@ -96,5 +97,64 @@ test "deleting a carton takes its patterns, but none that the supervisor hasn't 
     as_it_is = house.sue.send(Server.cartons.get(house.carton_id))
     house.sue.send(Server.cartons.delete(Seen.of(as_it_is)))
     expect house.sheet(id) fails e and e.message == "That pattern isn't in the book any more."
+  })
+}
+
+// ## Through the page
+
+test "a packer describes a pattern, and sees it checked as they type" with scenarios, test_tabs {
+  play(() => {
+    house = open_warehouse()
+    tab = house.ann.open_tab("/cartons/{house.carton_id}")
+    tab.click("New pattern")
+    expect tab.texts(css(".total")) == ["18 cartons 6 layers of 3"]
+      and tab.is_disabled("Remove row 1")
+    tab.click("Add a crosswise row")
+    expect tab.texts(css(".total")) == ["42 cartons 6 layers of 7"]
+    tab.click("Add a lengthwise row")
+    expect tab.is_visible("Overhangs: 200 mm too wide")
+    tab.click("Remove row 1")
+
+    tab.type("Pattern name", "Brick")
+    tab.type("Cartons in row 1", "0")
+    expect tab.is_visible("Give each row from 1 to 100 cartons to see the layer.")
+    tab.click("Save pattern")
+    expect tab.is_visible("Enter from 1 to 100 cartons.")
+
+    tab.type("Cartons in row 1", "3")
+    tab.type("Note for packers", "Labels out.")
+    tab.click("Save pattern")
+    expect tab.texts(css("figcaption")) == ["Every layer 3 crosswise, then 3 lengthwise"]
+    expect tab.is_visible("Labels out.") and house.summary() == ["Brick 36"]
+  })
+}
+
+test "a packer copies a pattern, and then turns and reorders its rows" with scenarios, test_tabs {
+  play(() => {
+    house = open_warehouse()
+    tab = house.ann.open_tab("/patterns/{house.add("Block", "4C 2C")}")
+    tab.click("Copy")
+    tab.type("Pattern name", "Brick")
+    tab.click("Save pattern")
+    tab.click("Edit")
+    tab.type("How row 2 is laid", "lengthwise")
+    tab.press_in("Move Row 2", "space")
+    tab.press("up")
+    tab.press("space")
+    tab.click("Save pattern")
+    expect tab.texts(css("figcaption")) == ["Every layer 2 lengthwise, then 4 crosswise"]
+    expect house.summary() == ["Block 36", "Brick 36"]
+  })
+}
+
+test "a pattern is added once, whatever the network does" with scenarios, test_tabs {
+  play(() => {
+    house = open_warehouse()
+    tab = house.ann.open_tab("/cartons/{house.carton_id}/new-pattern")
+    tab.type("Pattern name", "Single")
+    tab.set_network(each(:lost_request(1), :lost_reply(1), :repeat(5s)))
+    tab.click("Save pattern")
+    wait(45s)
+    expect house.summary() == ["Single 18"] and tab.texts(css("h1")) == ["Single"]
   })
 }

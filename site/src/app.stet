@@ -7,6 +7,7 @@ import ./account_screen
 import ./carton_forms
 import ./carton_screen
 import ./cartons_screen
+import ./pattern_forms
 import ./pattern_screen
 import ./people_screen
 import ./reset_screens

@@ -28,7 +28,10 @@ view CartonScreen(id: Text) at "/cartons/{id}" in Shell {
     </div>
   </header>
   <section>
-    <header><h2>"Patterns"</h2></header>
+    <header>
+      <h2>"Patterns"</h2>
+      <a class="button" href="/cartons/{id}/new-pattern"><Icon name={icons.plus}/>"New pattern"</a>
+    </header>
     if @all.is_empty() {
       <p class="empty">"Nobody has described a pattern for this carton yet."</p>
     }

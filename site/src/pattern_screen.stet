@@ -23,6 +23,11 @@ view PatternScreen(id: Text) at "/patterns/{id}" in Shell {
       </p>
     </hgroup>
     <div class="row">
+      <a class="button ghost" href="/cartons/{@sheet.carton_id}/new-pattern?like={id}">
+        <Icon name={icons.copy_plus}/>
+        "Copy"
+      </a>
+      <a class="button" href="/patterns/{id}/edit"><Icon name={icons.pencil}/>"Edit"</a>
       if @sheet.may_delete { <DeletePattern sheet={@sheet}/> }
     </div>
   </header>

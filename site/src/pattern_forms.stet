@@ -1,0 +1,117 @@
+// Describing a new pattern, and editing one. Both draw and check the layer as it's typed.
+import editing { Draft }
+import router
+import ../../share/measures { Measurements }
+import ../../share/stacking { Tower }
+import ../../src/cartons { CartonDetails }
+import ../../src/limits
+import ../../src/patterns { PatternDetails }
+import ../../src/sheets
+import ./carton_screen { CartonFacts }
+import ./figures { Figures }
+import ./form_parts { Field }
+import ./layer_drawing { LayerDrawing }
+import ./layout { Shell }
+import ./row_editor { RowEditor }
+
+// `like` is the id of a pattern to start from.
+view NewPattern(id: Text, like: Text = "") at "/cartons/{id}/new-pattern" in Shell {
+  live carton = await Server.cartons.get(id)
+  live others = await Server.sheets.for_carton(id)
+  live tower = await Server.limits.current()
+
+  <Heading title="New pattern" carton={@carton.details}/>
+  if @tower is some(tower) {
+    start = match @others.first_where(sheet => sheet.id == like) {
+      some(original) => copy original.details.rows
+      none => [row_editor.full_row(0, :lengthwise, @carton.details.measurements, tower.pallet)]
+    }
+
+    <NewPatternForm carton={@carton} tower={tower} start={start}/>
+  } else {
+    <p class="alert warning">"A supervisor has to set the tower's limits first."</p>
+  }
+}
+
+view NewPatternForm(carton: cartons.ShownCarton, tower: Tower, start: stacking.Rows) {
+  var draft = Draft<PatternDetails>.blank().preset((edit new) => new.rows.set(start))
+
+  <form
+    class="workbench"
+    edits={edit @draft}
+    key={carton.id}
+    on.submit={
+      id = await Server.patterns.add(carton.id, form)
+      form.reset()
+      router.push("/patterns/{id}")
+    }
+  >
+    <PatternFields
+      draft={edit @draft}
+      carton={carton.details.measurements}
+      tower={tower}
+      on.cancel={router.push("/cartons/{carton.id}")}
+    />
+  </form>
+}
+
+view EditPattern(id: Text) at "/patterns/{id}/edit" in Shell {
+  live sheet = await Server.sheets.get(id)
+  var draft = Draft.of(@sheet.details)
+
+  <Heading title="Edit {@sheet.details.name}" carton={@sheet.carton}/>
+  <form
+    class="workbench"
+    edits={edit @draft}
+    key={id}
+    on.submit={
+      await Server.patterns.update(id, form)
+      router.push("/patterns/{id}")
+    }
+  >
+    <PatternFields
+      draft={edit @draft}
+      carton={@sheet.carton.measurements}
+      tower={@sheet.tower}
+      on.cancel={router.push("/patterns/{id}")}
+    />
+  </form>
+}
+
+view Heading(title: Str, carton: CartonDetails) {
+  <title>{title}</title>
+  <header>
+    <hgroup><h1>{title}</h1><p>"{carton.name} · " <CartonFacts details={carton}/></p></hgroup>
+  </header>
+}
+
+view PatternFields(
+  edit draft: Draft<PatternDetails>,
+  carton: Measurements,
+  tower: Tower,
+  on.cancel,
+) {
+  <div class="card stack">
+    <Field label="Pattern name" value={edit @draft.name} required autocomplete="off"/>
+    <RowEditor draft={edit @draft} carton={carton} pallet={tower.pallet}/>
+    <label>
+      <input type="checkbox" checked={edit @draft.is_interlocked}/>
+      "Turn every second layer half way round"
+    </label>
+    <div>
+      <label>"Note for packers" <textarea value={edit @draft.note}></textarea></label>
+    </div>
+    <div class="row">
+      <button type="button" class="end" on.click={on.cancel()}>"Cancel"</button>
+      <button class="primary">"Save pattern"</button>
+    </div>
+  </div>
+  <aside class="card stack" aria-label="Preview">
+    if @draft.rows.value() is some(rows) {
+      <LayerDrawing rows={rows} carton={carton} pallet={tower.pallet} has_dimensions/>
+      <Figures fit={stacking.fit(rows, carton, tower)} tower={tower}/>
+    } else {
+      <p class="empty">"Give each row from 1 to {stacking.max_in_row} cartons to see the layer."</p>
+    }
+  </aside>
+}
