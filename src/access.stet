@@ -2,8 +2,9 @@
 // supervisors takes `Staff`, and any other test of the user is in this file.
 import calls
 import server/backend { Tx }
+import ./records { Carton, Limits, Pattern }
 import ./roles { Role }
-import ./state { Carton, Limits, Pattern, State }
+import ./state { State }
 
 pub fn carton(db: State, id: Str) -> Carton {
   db.cartons.get(id) else fail calls.not_found("That carton isn't in the book any more.")

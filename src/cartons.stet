@@ -3,9 +3,10 @@ import calls { Edit, Seen }
 import unicode
 import server/backend { Staff, Tx, User }
 import ./access
-import ./state { Carton, State }
+import ./records { Carton }
+import ./state { State }
 
-pub type CartonDetails = state.CartonDetails
+pub type CartonDetails = records.CartonDetails
 
 pub data ListedCarton { key id: Text, details: CartonDetails }
 

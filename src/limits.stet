@@ -2,7 +2,8 @@
 import calls { Edit }
 import server/backend { Staff, User }
 import ../share/stacking { Tower }
-import ./state { Limits, State }
+import ./records { Limits }
+import ./state { State }
 
 export query current(_user: User, db: State) -> Tower? { db.limits?.tower }
 

@@ -3,10 +3,11 @@ import calls { Edit, Seen }
 import unicode
 import server/backend { Tx }
 import ./access
+import ./records { Pattern }
 import ./sheets { Versions }
-import ./state { Pattern, State }
+import ./state { State }
 
-pub type PatternDetails = state.PatternDetails
+pub type PatternDetails = records.PatternDetails
 
 // Returns the new pattern's id.
 export mutation add(edit db: State, edit tx: Tx, carton_id: Text, details: PatternDetails) -> Text {

@@ -4,7 +4,8 @@ import server/backend { User }
 import ../share/stacking { Fit, Tower }
 import ./access
 import ./account
-import ./state { CartonDetails, Pattern, PatternDetails, State }
+import ./records { CartonDetails, Pattern, PatternDetails }
+import ./state { State }
 
 // Which versions of a pattern, its carton and the limits a sheet shows. Someone who decides about
 // the pattern sends this back, and is refused if any of them has changed.

@@ -1,56 +1,11 @@
 // What the server saves, and the rules that it follows. Rows are held in memory, and each change is
 // synced to a log on disk before the reply is sent.
-import unicode
 import server/members
 import server/saved_state
 import server/store
-import ../share/measures { Measurements }
-import ../share/stacking { Rows, Tower }
+import ./records { Carton, CartonIndexes, Limits, Pattern, PatternIndexes, UserName }
 import ./roles { Role }
-
-// A form shows the message that follows each `where`.
-pub type UserName = Text
-  where not it.is_blank() and it.char_count() <= 100, "Enter a name of up to 100 characters."
-
-pub type CartonCode = Text
-  where not it.is_blank() and it.char_count() <= 30, "Enter a code of up to 30 characters."
-
-pub type Title = Text
-  where not it.is_blank() and it.char_count() <= 80, "Enter a name of up to 80 characters."
-
-// What a packer records about a carton.
-pub data CartonDetails { code: CartonCode, name: Title, measurements: Measurements }
-
-// `revision` goes up with every change, so that even one that has been undone can be noticed.
-pub data Carton { details: CartonDetails, revision: Int = 1 }
-
-pub data CartonIndexes { code: store.Index<Text> }
-
-pub CartonIndexes is store.Indexes<Text, Carton> {
-  fn add_keys(edit self, _id: Text, carton: Carton) {
-    @code.add_unique(unicode.name_key(carton.details.code))
-  }
-}
-
-pub type Note = Text where it.char_count() <= 300, "Keep this to 300 characters."
-
-// What a packer describes. In an interlocked pattern, every second layer is turned half way round.
-pub data PatternDetails { name: Title, rows: Rows, is_interlocked: Bool = false, note: Note = "" }
-
-// A pattern holds no measurements or figures of its own, so a correction can't leave it behind.
-pub data Pattern { carton_id: Text, author_id: Text, details: PatternDetails, revision: Int = 1 }
-
-pub data PatternIndexes { carton: store.Index<Text>, name: store.Index<(Text, Text)> }
-
-pub PatternIndexes is store.Indexes<Text, Pattern> {
-  fn add_keys(edit self, _id: Text, pattern: Pattern) {
-    @carton.add(pattern.carton_id)
-    @name.add_unique((copy pattern.carton_id, unicode.name_key(pattern.details.name)))
-  }
-}
-
-// As with a carton, `revision` goes up with every change.
-pub data Limits { tower: Tower, revision: Int = 1 }
+import ./rules
 
 // Everyone who is signed in may read all of these rows, so none of them is private.
 pub type State {
@@ -85,50 +40,44 @@ pub State is saved_state.Stored {
   keeps_jobs = true
   staff_role = Role.supervisor.rank()  // The lowest rank for an export that takes `Staff`.
 
-  // This runs after every change, whichever mutation, job or sign-up made it. If a rule is broken,
-  // nothing is saved.
+  // This runs after every change, whichever mutation made it. If a rule is broken, nothing is
+  // saved. Each `proved require` has `stet prove` show that no mutation can break that rule.
   fn rules(before: State, after: State, edit tx: saved_state.Tx) {
     State { names, limits, cartons, patterns } = after
-    is_supervisor = tx.role >= Role.supervisor.rank()
+    (user_id, is_supervisor) = (copy tx.user_id, tx.role >= Role.supervisor.rank())
 
-    only_own_name = names.all_changes(before.names, (member_id, _, _) => member_id == tx.user_id)
-    tx.guard_rule("only a supervisor can set someone else's name", only_own_name or is_supervisor)
+    tx.guard_rule(
+      "only a supervisor can set someone else's name",
+      is_supervisor or names.all_changes(before.names, (id, _, _) => id == user_id),
+    )
 
-    kept_limits =
+    only_supervisors_set_limits =
       tx.keeps_rule("only a supervisor sets the limits", is_supervisor or limits == before.limits)
-    proved require kept_limits
+    proved require only_supervisors_set_limits
 
-    none_deleted = cartons.all_changes(before.cartons, (_, _, carton) => carton is not none)
-    kept_cartons =
-      tx.keeps_rule("only a supervisor deletes a carton", is_supervisor or none_deleted)
-    proved require kept_cartons
+    only_supervisors_delete_cartons = tx.keeps_rule(
+      "only a supervisor deletes a carton",
+      is_supervisor or cartons.all_changes(before.cartons, (_, _, now) => now is not none),
+    )
+    proved require only_supervisors_delete_cartons
 
-    revisions_go_up = cartons.all_changes(before.cartons, (_, old_carton, new_carton) => {
-      (some(was), some(now)) = (old_carton, new_carton) else return true
-      now.revision > was.revision
-    })
+    revisions_go_up =
+      tx.keeps_rule("each change is a new revision", rules.revisions_go_up(before, after))
+    proved require revisions_go_up
 
-    kept_revisions = tx.keeps_rule("each change to a carton is a new revision", revisions_go_up)
-    proved require kept_revisions
+    authors_are_true = tx.keeps_rule(
+      "a pattern keeps its author and its carton",
+      rules.authors_are_true(before, after, user_id),
+    )
+    proved require authors_are_true
 
-    authors_are_true = patterns.all_changes(before.patterns, (_, old_pattern, new_pattern) => {
-      match (old_pattern, new_pattern) {
-        (none, some(now)) => now.author_id == tx.user_id
-        (some(was), some(now)) => now.author_id == was.author_id and now.carton_id == was.carton_id
-        (_, none) => true
-      }
-    })
-
-    kept_authors = tx.keeps_rule("a pattern keeps its author and its carton", authors_are_true)
-    proved require kept_authors
-
-    deletes_only_own = patterns.all_changes(before.patterns, (_, old_pattern, new_pattern) => {
-      new_pattern is not none or old_pattern?.author_id == tx.user_id
-    })
-
-    kept_patterns =
-      tx.keeps_rule("a packer deletes only their own patterns", is_supervisor or deletes_only_own)
-    proved require kept_patterns
+    packers_delete_only_their_own = tx.keeps_rule(
+      "a packer deletes only their own patterns",
+      is_supervisor or patterns.all_changes(before.patterns, (_, was, now) => {
+        now is not none or was?.author_id == user_id
+      }),
+    )
+    proved require packers_delete_only_their_own
   }
 
   fn invariants(before: State, after: State, edit checks: saved_state.Checks) {

@@ -1,9 +1,10 @@
 // These tests break each rule in `State.rules` on purpose. The mutations never do, so nothing else
 // would notice if a rule were weakened or removed.
 
-import ../share/stacking { euro_tower }
+import ../share/stacking { Tower, euro_tower }
 import ./cartons { tomatoes }
 import ./patterns { described }
+import ./records { CartonDetails }
 
 const packer = Role.packer.rank()
 const supervisor = Role.supervisor.rank()
@@ -56,9 +57,16 @@ fn rename_carton(edit book: State, revision: Int) {
   book.cartons.put("tomatoes", Carton { details, revision })
 }
 
-test "each change to a carton is a new revision" {
+test "each change is a new revision" {
   expect is_allowed("ann", current => rename_carton(edit current, 2))
   expect not is_allowed("ann", current => rename_carton(edit current, 1))
+
+  revision = each(1, 2)
+  edited = Pattern { ..anns_pattern(), details: described("Block", "4C"), revision }
+  expect is_allowed("ann", current => current.patterns.put("block", edited)) == (revision == 2)
+  raised = Limits { tower: Tower { ..euro_tower(), max_height: 2_400 }, revision }
+  expect is_allowed("sue", supervisor, current => { current.limits = raised }) == (revision == 2)
+  expect not is_allowed("sue", supervisor, current => { current.limits = none })
 }
 
 test "a pattern keeps its author and its carton" {

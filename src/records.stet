@@ -1,0 +1,49 @@
+// The records that the server saves. state.stet has their tables.
+import unicode
+import server/store
+import ../share/measures { Measurements }
+import ../share/stacking { Rows, Tower }
+
+// A form shows the message that follows each `where`.
+pub type UserName = Text
+  where not it.is_blank() and it.char_count() <= 100, "Enter a name of up to 100 characters."
+
+pub type CartonCode = Text
+  where not it.is_blank() and it.char_count() <= 30, "Enter a code of up to 30 characters."
+
+pub type Title = Text
+  where not it.is_blank() and it.char_count() <= 80, "Enter a name of up to 80 characters."
+
+// What a packer records about a carton.
+pub data CartonDetails { code: CartonCode, name: Title, measurements: Measurements }
+
+// `revision` goes up with every change, so that even one that has been undone can be noticed.
+pub data Carton { details: CartonDetails, revision: Int = 1 }
+
+pub data CartonIndexes { code: store.Index<Text> }
+
+pub CartonIndexes is store.Indexes<Text, Carton> {
+  fn add_keys(edit self, _id: Text, carton: Carton) {
+    @code.add_unique(unicode.name_key(carton.details.code))
+  }
+}
+
+pub type Note = Text where it.char_count() <= 300, "Keep this to 300 characters."
+
+// What a packer describes. In an interlocked pattern, every second layer is turned half way round.
+pub data PatternDetails { name: Title, rows: Rows, is_interlocked: Bool = false, note: Note = "" }
+
+// A pattern holds no measurements or figures of its own, so a correction can't leave it behind.
+pub data Pattern { carton_id: Text, author_id: Text, details: PatternDetails, revision: Int = 1 }
+
+pub data PatternIndexes { carton: store.Index<Text>, name: store.Index<(Text, Text)> }
+
+pub PatternIndexes is store.Indexes<Text, Pattern> {
+  fn add_keys(edit self, _id: Text, pattern: Pattern) {
+    @carton.add(pattern.carton_id)
+    @name.add_unique((copy pattern.carton_id, unicode.name_key(pattern.details.name)))
+  }
+}
+
+// As with a carton, `revision` goes up with every change.
+pub data Limits { tower: Tower, revision: Int = 1 }
