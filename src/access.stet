@@ -2,6 +2,7 @@
 // supervisors takes `Staff`, and any other test of the user is in this file.
 import calls
 import server/backend { Tx }
+import ../share/measures { Measurements }
 import ./records { Carton, Limits, Pattern }
 import ./roles { Role }
 import ./state { State }
@@ -23,17 +24,30 @@ pub type PatternAction = update | delete
 // Returns the pattern if the caller may do `action` to it. Otherwise they're told why they may not.
 pub fn pattern_to(action: PatternAction, db: State, tx: Tx, id: Str) -> Pattern {
   saved = pattern(db, id)
-  if refusal(tx.user_id, tx.role, saved, action) is some(reason) { fail calls.forbidden(reason) }
+  measurements = carton(db, saved.carton_id).details.measurements
+  if refusal(tx.user_id, tx.role, action, saved, measurements) is some(reason) {
+    fail calls.forbidden(reason)
+  }
+
   saved
 }
 
 // Returns why someone may not do `action` to a pattern, or none if they may. A sheet asks this too,
 // so the page offers only what the server would allow.
-pub fn refusal(user_id: Str, rank: Int, saved: Pattern, action: PatternAction) -> Str? {
+pub fn refusal(
+  user_id: Str,
+  rank: Int,
+  action: PatternAction,
+  saved: Pattern,
+  measurements: Measurements,
+) -> Str? {
   if rank >= Role.supervisor.rank() { return none }
-  if action is :delete and saved.author_id != user_id {
-    return "Only its author or a supervisor can delete a pattern."
-  }
+  packer_rules(action, saved.is_approved_for(measurements), is_author: saved.author_id == user_id)
+}
 
-  none
+// The first row that matches wins.
+table packer_rules(action: PatternAction, is_approved: Bool, is_author: Bool) -> Str? {
+  _       | true | _     => "Only a supervisor can change an approved pattern. You can copy it."
+  :delete | _    | false => "Only its author or a supervisor can delete a pattern."
+  _       | _    | _     => none
 }

@@ -14,6 +14,7 @@ test "each route keeps users apart" with scenarios {
   access_test.run(play, set_up_users, [
     :shared("/_calls/account/join"),
     :shared("/_calls/reset/*"),
+    :shared("/_calls/approvals/*"),
     :shared("/_calls/cartons/*"),
     :shared("/_calls/limits/*"),
     :shared("/_calls/patterns/*"),
@@ -59,7 +60,9 @@ fn set_up_users(name: Str) -> Customer {
   Customer {
     people: [user],
     staff: [copy admin, copy clerk],  // They may see every user's data.
-    staff_only: ["/_calls/people/*", "/_calls/limits/set", "/_calls/cartons/delete"],
+    staff_only: [
+      "/_calls/approvals/*", "/_calls/cartons/delete", "/_calls/limits/set", "/_calls/people/*",
+    ],
     refused: [(signed_out, needs_an_account), (leaver, needs_an_account), (clerk, only_for_admins)],
   }
 }

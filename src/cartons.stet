@@ -51,6 +51,11 @@ export mutation delete(_: Staff, edit db: State, seen: Seen<ShownCarton>) {
   id = seen.value.id
   seen.check_unchanged(shown(db, id))
   for pattern_id in db.patterns.all_with_key(it => it.carton, id).keys() {
+    // The patterns that are left are as they were, so no rule about editing one can be broken.
+    invariant every other: Text {
+      db.patterns.row(other) is none or db.patterns.row(other) == (old db).patterns.row(other)
+    }
+
     db.patterns.remove(pattern_id)
   }
 

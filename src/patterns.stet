@@ -21,6 +21,7 @@ export mutation add(edit db: State, edit tx: Tx, carton_id: Text, details: Patte
   id
 }
 
+// An edited pattern has to be approved again.
 export mutation update(
   edit db: State,
   edit tx: Tx,
@@ -32,7 +33,7 @@ export mutation update(
   if details == saved.details { return details }
 
   check_name_is_free(db, saved.carton_id, details.name, id)
-  db.patterns.put(id, Pattern { ..saved, details, revision: saved.revision + 1 })
+  db.patterns.put(id, Pattern { ..saved, details, review: :waiting, revision: saved.revision + 1 })
   details
 }
 

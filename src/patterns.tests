@@ -6,6 +6,7 @@ import ./cartons { remeasure, tomatoes }
 import ./limits { set_tower }
 import ./main { play }
 import ./people { invited }
+import ./approvals
 
 pub fn described(name: Str, rows: Str) -> PatternDetails {
   PatternDetails { name, rows: rows_of(rows) }
@@ -29,6 +30,8 @@ pub fn Warehouse.add(self, name: Str, rows: Str) -> Text {
 
 pub fn Warehouse.sheet(self, id: Str) -> sheets.Sheet { @sue.send(Server.sheets.get(id)) }
 pub fn Warehouse.look_at(self, id: Str) -> Seen<Versions> { Seen.of(@sheet(id).versions) }
+
+pub fn Warehouse.approve(self, id: Str) { @sue.send(Server.approvals.approve(@look_at(id))) }
 
 // Each pattern's name, count and check, in the order that they're listed.
 fn Warehouse.summary(self) -> List<Text> {

@@ -33,8 +33,27 @@ pub type Note = Text where it.char_count() <= 300, "Keep this to 300 characters.
 // What a packer describes. In an interlocked pattern, every second layer is turned half way round.
 pub data PatternDetails { name: Title, rows: Rows, is_interlocked: Bool = false, note: Note = "" }
 
-// A pattern holds no measurements or figures of its own, so a correction can't leave it behind.
-pub data Pattern { carton_id: Text, author_id: Text, details: PatternDetails, revision: Int = 1 }
+pub type Reason = Text
+  where not it.is_blank() and it.char_count() <= 300, "Say why, in up to 300 characters."
+
+// `measurements` are the carton's, as the supervisor saw them.
+pub data Approval { by: Text, at: Moment, measurements: Measurements }
+pub data SendingBack { by: Text, at: Moment, reason: Reason }
+pub type Review = waiting | approved(Approval) | sent_back(SendingBack)
+
+// A pattern holds no figures of its own, so a correction can't leave it behind.
+pub data Pattern {
+  carton_id: Text,
+  author_id: Text,
+  details: PatternDetails,
+  review: Review = :waiting,
+  revision: Int = 1,
+}
+
+// An approval counts only while the carton has the measurements that it was given for.
+pub fn Pattern.is_approved_for(self, carton: Measurements) -> Bool {
+  @review is :approved(approval) and approval.measurements == carton
+}
 
 pub data PatternIndexes { carton: store.Index<Text>, name: store.Index<(Text, Text)> }
 

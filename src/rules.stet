@@ -1,5 +1,6 @@
 // The longer tests that `State.rules` makes of a change. In each, `was` is none for a row that's
 // being added, and `now` is none for one that's being removed.
+import ../share/stacking
 import ./state { State }
 
 // A supervisor's decision is checked against revisions, so no change may go without a new one.
@@ -27,5 +28,51 @@ pub fn authors_are_true(before: State, after: State, user_id: Str) -> Bool {
     pattern = now else return true
     original = was else return pattern.author_id == user_id
     pattern.author_id == original.author_id and pattern.carton_id == original.carton_id
+  })
+}
+
+// Whoever makes a decision is named in it, and has to be a supervisor.
+pub fn decisions_are_signed(
+  before: State,
+  after: State,
+  user_id: Str,
+  is_supervisor: Bool,
+) -> Bool {
+  after.patterns.all_new_values(
+    before.patterns,
+    pattern => pattern.review,
+    review => match review {
+      :waiting => true
+      :approved(approval) => is_supervisor and approval.by == user_id
+      :sent_back(sending) => is_supervisor and sending.by == user_id
+    },
+  )
+}
+
+// A new approval is for the carton as it is now, and for a pattern that the tower would take.
+pub fn approvals_are_sound(before: State, after: State) -> Bool {
+  after.patterns.all_changes(before.patterns, (_, was, now) => {
+    pattern = now else return true
+    :approved(approval) = pattern.review else return true
+    if was?.review == pattern.review { return true }
+
+    carton = after.cartons.get(pattern.carton_id) else return false
+    limits = after.limits else return false
+    approval.measurements == carton.details.measurements
+      and stacking.fit(pattern.details.rows, approval.measurements, limits.tower).passes()
+  })
+}
+
+pub fn edits_end_approvals(before: State, after: State) -> Bool {
+  after.patterns.all_changes(before.patterns, (_, was, now) => {
+    (some(original), some(pattern)) = (was, now) else return true
+    pattern.details == original.details or pattern.review is :waiting
+  })
+}
+
+pub fn leaves_approved_patterns(before: State, after: State) -> Bool {
+  after.patterns.all_old_rows(before.patterns, pattern => {
+    carton = before.cartons.get(pattern.carton_id) else return true
+    not pattern.is_approved_for(carton.details.measurements)
   })
 }

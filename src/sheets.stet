@@ -1,6 +1,7 @@
 // A sheet has all that's needed to draw a pattern and judge it. It's worked out afresh each time
 // that it's read, so no figure is ever left over from before a correction.
 import server/backend { User }
+import ../share/measures { Measurements }
 import ../share/stacking { Fit, Tower }
 import ./access
 import ./account
@@ -11,6 +12,14 @@ import ./state { State }
 // the pattern sends this back, and is refused if any of them has changed.
 pub data Versions { pattern_id: Text, pattern: Int, carton: Int, limits: Int }
 
+// Where a pattern stands with the supervisors. An approval has lapsed if the carton has been
+// remeasured since, and `was` is what it measured then. `by` is a name.
+pub type Status =
+  | waiting
+  | approved(by: Text, at: Moment)
+  | lapsed(by: Text, at: Moment, was: Measurements)
+  | sent_back(by: Text, at: Moment, reason: Text)
+
 pub data Sheet {
   key id: Text,
   details: PatternDetails,
@@ -19,7 +28,9 @@ pub data Sheet {
   carton: CartonDetails,
   tower: Tower,
   fit: Fit,
+  status: Status,
   versions: Versions,
+  may_edit: Bool,
   may_delete: Bool,
 }
 
@@ -53,7 +64,18 @@ fn sheet(db: State, user: User, id: Str, pattern: Pattern) -> Sheet {
     carton,
     tower,
     fit: stacking.fit(pattern.details.rows, carton.measurements, tower),
+    status: status(db, pattern, carton.measurements),
     versions: versions(db, id, pattern),
-    may_delete: access.refusal(user.id, user.role, pattern, :delete) is none,
+    may_edit: access.refusal(user.id, user.role, :update, pattern, carton.measurements) is none,
+    may_delete: access.refusal(user.id, user.role, :delete, pattern, carton.measurements) is none,
+  }
+}
+
+fn status(db: State, pattern: Pattern, carton: Measurements) -> Status {
+  match pattern.review {
+    :waiting => :waiting
+    :approved(it) if pattern.is_approved_for(carton) => :approved(account.name_of(db, it.by), it.at)
+    :approved(it) => :lapsed(account.name_of(db, it.by), it.at, it.measurements)
+    :sent_back(it) => :sent_back(account.name_of(db, it.by), it.at, it.reason)
   }
 }

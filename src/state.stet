@@ -78,6 +78,28 @@ pub State is saved_state.Stored {
       }),
     )
     proved require packers_delete_only_their_own
+
+    only_supervisors_decide = tx.keeps_rule(
+      "only a supervisor approves a pattern or sends it back",
+      rules.decisions_are_signed(before, after, user_id, is_supervisor),
+    )
+    proved require only_supervisors_decide
+
+    approvals_are_sound = tx.keeps_rule(
+      "only a pattern that passes is approved, and for the carton as it is",
+      rules.approvals_are_sound(before, after),
+    )
+    proved require approvals_are_sound
+
+    edits_end_approvals =
+      tx.keeps_rule("an edit ends an approval", rules.edits_end_approvals(before, after))
+    proved require edits_end_approvals
+
+    approved_patterns_are_locked = tx.keeps_rule(
+      "only a supervisor changes an approved pattern",
+      is_supervisor or rules.leaves_approved_patterns(before, after),
+    )
+    proved require approved_patterns_are_locked
   }
 
   fn invariants(before: State, after: State, edit checks: saved_state.Checks) {

@@ -1,10 +1,10 @@
 // These tests break each rule in `State.rules` on purpose. The mutations never do, so nothing else
 // would notice if a rule were weakened or removed.
 
-import ../share/stacking { Tower, euro_tower }
+import ../share/stacking { Tower, box, euro_tower }
 import ./cartons { tomatoes }
 import ./patterns { described }
-import ./records { CartonDetails }
+import ./records { Approval, CartonDetails, Review, SendingBack }
 
 const packer = Role.packer.rank()
 const supervisor = Role.supervisor.rank()
@@ -13,11 +13,20 @@ fn sample_book() -> State {
   var book = State { limits: Limits { tower: euro_tower() } }
   book.cartons.insert("tomatoes", Carton { details: tomatoes() })
   book.patterns.insert("block", anns_pattern())
+  book.patterns.insert("pair", reviewed("2L", approval_by("sue")))
   book
 }
 
 fn anns_pattern() -> Pattern {
   Pattern { carton_id: "tomatoes", author_id: "ann", details: described("Block", "4C 4C") }
+}
+
+fn reviewed(rows: Str, review: Review, revision: Int = 2) -> Pattern {
+  Pattern { ..anns_pattern(), details: described(rows, rows), review, revision }
+}
+
+fn approval_by(user_id: Str, height: Int = 250) -> Review {
+  :approved(Approval { by: user_id, at: Moment.epoch(), measurements: box(400, 300, height, 12.5) })
 }
 
 // Returns whether the rules let `user_id` make this edit to the sample book.
@@ -48,7 +57,7 @@ test "only a supervisor deletes a carton" {
 }
 
 fn delete_tomatoes(edit book: State) {
-  book.patterns.remove("block")
+  for id in ["block", "pair"] { book.patterns.remove(id) }
   book.cartons.remove("tomatoes")
 }
 
@@ -92,4 +101,38 @@ test "every pattern belongs to a carton" {
   stray = Pattern { ..anns_pattern(), carton_id: "beans" }
   expect not is_allowed("ann", current => current.patterns.put("stray", stray))
   expect not is_allowed("sue", supervisor, current => current.cartons.remove("tomatoes"))
+}
+
+fn may_review(user_id: Str, role: Int, review: Review) -> Bool {
+  pattern = Pattern { ..anns_pattern(), review, revision: 2 }
+  is_allowed(user_id, role, current => current.patterns.put("block", pattern))
+}
+
+test "only a supervisor approves a pattern or sends it back" {
+  sending = SendingBack { by: "sue", at: Moment.epoch(), reason: "It leans." }
+  review: Review = each(approval_by("sue"), :sent_back(sending))
+  expect may_review("sue", supervisor, review)
+  expect not may_review("sue", packer, review) and not may_review("sam", supervisor, review)
+}
+
+test "only a pattern that passes is approved, and for the carton as it is" {
+  expect not may_review("sue", supervisor, approval_by("sue", height: 251))
+
+  rows = each("3L", "4L")
+  pattern = Pattern { ..reviewed(rows, approval_by("sue")), author_id: "sue" }
+  expect is_allowed("sue", supervisor, current => current.patterns.put("new", pattern))
+    == (rows == "3L")
+}
+
+test "an edit ends an approval" {
+  review: Review = each(:waiting, approval_by("sue"))
+  edited = reviewed("3L", review, revision: 3)
+  expect is_allowed("sue", supervisor, current => current.patterns.put("pair", edited))
+    == (review is :waiting)
+}
+
+test "only a supervisor changes an approved pattern" {
+  edited = reviewed("3L", :waiting, revision: 3)
+  expect not is_allowed("ann", current => current.patterns.put("pair", edited))
+  expect not is_allowed("ann", current => current.patterns.remove("pair"))
 }

@@ -1,0 +1,72 @@
+// A supervisor's decisions about patterns.
+import calls { Seen }
+import server/backend { Staff, Tx }
+import ../share/stacking { is_within_limits, stays_on_pallet }
+import ./access
+import ./records { Approval, Pattern, Review, SendingBack }
+import ./sheets { Versions }
+import ./state { State }
+
+pub type Reason = records.Reason
+
+export mutation approve(_: Staff, edit db: State, edit tx: Tx, seen: Seen<Versions>) {
+  // An approval is refused if anything that the supervisor looked at has changed since.
+  claim if succeeds { is_up_to_date(seen.value, old db) }
+
+  id = seen.value.pattern_id
+  pattern = pattern_as_seen(db, seen)
+  measurements = access.carton(db, pattern.carton_id).details.measurements
+  fit = stacking.fit(pattern.details.rows, measurements, access.limits(db).tower)
+  if fit.overhangs() {
+    fail calls.invalid("This pattern overhangs, so it can't be approved.")
+  }
+
+  if fit.layers == 0 {
+    fail calls.invalid("Even one layer is over the limits, so this pattern can't be approved.")
+  }
+
+  decide(edit db, id, pattern, :approved(Approval { by: tx.user_id, at: tx.now, measurements }))
+}
+
+// This also takes back an approval. The pattern waits for a supervisor again once it's edited.
+export mutation send_back(
+  _: Staff,
+  edit db: State,
+  edit tx: Tx,
+  seen: Seen<Versions>,
+  reason: Reason,
+) {
+  pattern = pattern_as_seen(db, seen)
+  review: Review = :sent_back(SendingBack { by: tx.user_id, at: tx.now, reason })
+  decide(edit db, seen.value.pattern_id, pattern, review)
+}
+
+fn decide(edit db: State, id: Str, pattern: Pattern, review: Review) {
+  db.patterns.put(id, Pattern { ..pattern, review, revision: pattern.revision + 1 })
+}
+
+// Returns the pattern, unless the supervisor's screen was out of date.
+fn pattern_as_seen(db: State, seen: Seen<Versions>) -> Pattern {
+  id = seen.value.pattern_id
+  pattern = access.pattern(db, id)
+  current = sheets.versions(db, id, pattern)
+  seen.check_unchanged(current, message: what_changed(seen.value, current))
+  pattern
+}
+
+fn what_changed(seen: Versions, current: Versions) -> Str {
+  if seen.carton != current.carton {
+    "Someone has changed the carton since you looked. Check the pattern again."
+  } else if seen.limits != current.limits {
+    "The tower's limits have changed since you looked. Check the pattern again."
+  } else {
+    "Someone has edited this pattern or decided on it since you looked. Check it again."
+  }
+}
+
+spec fn is_up_to_date(seen: Versions, db: State) -> Bool {
+  db.patterns.row(seen.pattern_id) is some(pattern)
+    and pattern.revision == seen.pattern
+    and db.cartons.row(pattern.carton_id)?.revision == seen.carton
+    and db.limits?.revision == seen.limits
+}
