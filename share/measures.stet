@@ -21,6 +21,18 @@ pub fn Measurements.size_text(self) -> Text {
   "{@length.with_commas()} × {@width.with_commas()} × {mm(@height)}"
 }
 
+// Says what a correction changed, as in "height 250 mm → 260 mm, weight 12 kg → 12.5 kg".
+pub fn differences(was: Measurements, now: Measurements) -> Text {
+  parts = [
+    ("length", mm(was.length), mm(now.length)),
+    ("width", mm(was.width), mm(now.width)),
+    ("height", mm(was.height), mm(now.height)),
+    ("weight", kg(was.grams()), kg(now.grams())),
+  ]
+
+  parts.filter(it => it.1 != it.2).map(((name, from, to)) => "{name} {from} → {to}").join(", ")
+}
+
 pub fn mm(millimeters: Int) -> Text { "{millimeters.with_commas()} mm" }
 
 // Writes a number of grams in kilograms, with no more decimals than it needs.

@@ -1,4 +1,5 @@
 import calls { Edit }
+import test_tabs { css, wait }
 import server/scenarios
 import ../share/stacking { Tower, box, euro_tower }
 import ./cartons { remeasure, tomatoes }
@@ -96,5 +97,87 @@ test "a packer can't decide on a pattern, or change one that's approved" with sc
     expect ann.send(Server.patterns.delete(house.look_at(id))) fails e and e.kind is :forbidden
     expect ann.send(Server.approvals.send_back(house.look_at(id), "No.")) fails e
       and e.kind is :forbidden
+  })
+}
+
+// ## Through the page
+
+test "a supervisor works through the queue, and the packer sees why a pattern came back"
+    with scenarios, test_tabs {
+  play(() => {
+    house = open_warehouse()
+    (_, brick, _) =
+      (house.add("Block", "4C 4C"), house.add("Brick", "3L 4C"), house.add("Long", "4L"))
+    office = house.sue.open_tab("/approvals")
+    expect office.texts(css(".queue h2")) == ["Block, for Tomatoes", "Brick, for Tomatoes"]
+    expect office.texts(css("nav .badge")) == ["2"]
+
+    office.click("Approve Block for TOM-12")
+    office.click("Send back Brick for TOM-12")
+    office.click("Send it back")
+    expect office.is_visible("Say why, in up to 300 characters.")
+    office.type("What's wrong with it?", "It leans.")
+    office.click("Send it back")
+    expect office.is_visible("Nothing is waiting for you.") and office.count(css("nav .badge")) == 0
+
+    floor = house.ann.open_tab("/cartons/{house.carton_id}")
+    expect floor.texts(css(".pattern-card .badge")) == ["Approved", "Sent back", "Doesn't fit"]
+    floor.visit("/patterns/{brick}")
+    expect floor.has_text(css(".story"), "“It leans.”") and floor.count(css("article button")) == 0
+    floor.click("Edit")
+    floor.type("Cartons in row 2", "3")
+    floor.click("Save pattern")
+    wait(5s)
+    expect office.texts(css(".queue .total")) == ["36 cartons 6 layers of 6"]
+    expect house.ann.send(Server.sheets.queue()) fails e and e.kind is :forbidden
+  })
+}
+
+test "a correction or a new limit brings an approved pattern back to the queue"
+    with scenarios, test_tabs {
+  play(() => {
+    house = open_warehouse()
+    house.approve(house.add("Block", "4C 4C"))
+    remeasure(house.ann, house.carton_id, box(400, 300, 280, 13))
+    tab = house.sue.open_tab("/approvals")
+    expect tab.texts(css(".story")) == [
+      "The carton has been corrected since sue approved this: height 250 mm → 280 mm, weight 12.5 kg → 13 kg.",
+    ]
+    tab.click("Approve Block for TOM-12")
+
+    set_tower(house.sue, Tower { ..euro_tower(), pallet: box(1_200, 790, 144, 25) })
+    wait(5s)
+    expect tab.is_visible("Overhangs: 10 mm too wide") and tab.is_visible("Doesn't fit")
+    expect not tab.is_visible("Approve Block for TOM-12")
+  })
+}
+
+test "Approve is stopped once if a correction arrives while the supervisor is looking"
+    with scenarios, test_tabs {
+  play(() => {
+    house = open_warehouse()
+    id = house.add("Block", "4C 4C")
+    tab = house.sue.open_tab(each("/approvals", "/patterns/{id}"))
+    remeasure(house.ann, house.carton_id, box(400, 300, 250, 25))
+    wait(5s)
+    tab.click("Approve Block for TOM-12")
+    expect tab.has_text(css("body"), "has changed since") and house.sheet(id).status is :waiting
+    tab.click("Approve Block for TOM-12")
+    expect house.sheet(id).status is :approved(_, _)
+  })
+}
+
+test "Approve is refused if a correction overtakes it on the way" with scenarios, test_tabs {
+  play(() => {
+    house = open_warehouse()
+    id = house.add("Block", "4C 4C")
+    tab = house.sue.open_tab("/approvals")
+    tab.set_network(:late_request(2s))
+    tab.click("Approve Block for TOM-12")
+    remeasure(house.ann, house.carton_id, box(400, 300, 250, 25))
+    wait(5s)
+    expect tab.has_text(css("body"), "Someone has changed the carton since you looked.")
+    expect tab.texts(css(".total")) == ["32 cartons 4 layers of 8"]
+    expect house.sheet(id).status is :waiting
   })
 }

@@ -1,6 +1,6 @@
 // A sheet has all that's needed to draw a pattern and judge it. It's worked out afresh each time
 // that it's read, so no figure is ever left over from before a correction.
-import server/backend { User }
+import server/backend { Staff, User }
 import ../share/measures { Measurements }
 import ../share/stacking { Fit, Tower }
 import ./access
@@ -35,13 +35,35 @@ pub data Sheet {
 }
 
 export query get(user: User, db: State, id: Text) -> Sheet {
-  sheet(db, user, id, access.pattern(db, id))
+  sheet(db, user.id, user.role, id, access.pattern(db, id))
 }
 
 // Those that hold the most come first, and those that the tower would reject come last.
 export query for_carton(user: User, db: State, carton_id: Text) -> List<Sheet> {
-  sheets = db.patterns_of(carton_id).map(((id, pattern)) => sheet(db, user, id, pattern))
+  sheets =
+    db.patterns_of(carton_id).map(((id, pattern)) => sheet(db, user.id, user.role, id, pattern))
   sheets.sorted_by(it => (not it.fit.passes(), -it.fit.cartons()))
+}
+
+// What the supervisors should look at, oldest first.
+export query queue(staff: Staff, db: State) -> List<Sheet> {
+  waiting = db.patterns.all().to_list().filter(((_, pattern)) => needs_a_look(db, pattern))
+  waiting.map(((id, pattern)) => sheet(db, staff.id, staff.role, id, pattern))
+}
+
+export query queue_size(_user: User, db: State) -> Int {
+  db.patterns.all().values().count(pattern => needs_a_look(db, pattern))
+}
+
+// A new pattern that fails is left to its author, who can see why.
+fn needs_a_look(db: State, pattern: Pattern) -> Bool {
+  carton = access.carton(db, pattern.carton_id).details.measurements
+  passes = stacking.fit(pattern.details.rows, carton, access.limits(db).tower).passes()
+  match pattern.review {
+    :waiting => passes
+    :approved(_) => not (passes and pattern.is_approved_for(carton))
+    :sent_back(_) => false
+  }
 }
 
 pub fn versions(db: State, id: Str, pattern: Pattern) -> Versions {
@@ -53,7 +75,7 @@ pub fn versions(db: State, id: Str, pattern: Pattern) -> Versions {
   }
 }
 
-fn sheet(db: State, user: User, id: Str, pattern: Pattern) -> Sheet {
+fn sheet(db: State, user_id: Str, rank: Int, id: Str, pattern: Pattern) -> Sheet {
   carton = access.carton(db, pattern.carton_id).details
   tower = access.limits(db).tower
   Sheet {
@@ -66,8 +88,8 @@ fn sheet(db: State, user: User, id: Str, pattern: Pattern) -> Sheet {
     fit: stacking.fit(pattern.details.rows, carton.measurements, tower),
     status: status(db, pattern, carton.measurements),
     versions: versions(db, id, pattern),
-    may_edit: access.refusal(user.id, user.role, :update, pattern, carton.measurements) is none,
-    may_delete: access.refusal(user.id, user.role, :delete, pattern, carton.measurements) is none,
+    may_edit: access.refusal(user_id, rank, :update, pattern, carton.measurements) is none,
+    may_delete: access.refusal(user_id, rank, :delete, pattern, carton.measurements) is none,
   }
 }
 

@@ -4,6 +4,7 @@ import calls { CallError }
 import site
 import ./layout { Doorway }
 import ./account_screen
+import ./approvals_screen
 import ./carton_forms
 import ./carton_screen
 import ./cartons_screen

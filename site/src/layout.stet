@@ -5,6 +5,7 @@ import router
 import widgets/dialog
 import widgets/toasts
 import ../../src/account
+import ../../src/sheets
 import ./sign_in { SignInAgain }
 
 // Goes around every screen.
@@ -37,6 +38,7 @@ pub view Doorway(children: view()) in Layout {
 pub view Shell(children: view()) in Layout {
   live name = await Server.account.my_name()
   live is_supervisor = await Server.account.is_supervisor()
+  live queue_size = await Server.sheets.queue_size()
   live section = Text(router.segments().first() else "cartons")
 
   // This is what redraws a screen when someone else corrects a carton.
@@ -46,10 +48,17 @@ pub view Shell(children: view()) in Layout {
     <header>
       <a class="brand" href="/"><Icon name={icons.boxes}/>"Pattern Book"</a>
       <nav>
-        <a href="/" aria-current={if @section == "cartons" { "page" }}>
+        <a href="/" aria-current={if @section is "cartons" | "patterns" { "page" }}>
           <Icon name={icons.package}/>
           "Cartons"
         </a>
+        if @is_supervisor {
+          <a href="/approvals" aria-current={if @section == "approvals" { "page" }}>
+            <Icon name={icons.clipboard_check}/>
+            "Approvals"
+            if @queue_size > 0 { <span class="badge warning">"{@queue_size}"</span> }
+          </a>
+        }
         <a href="/tower" aria-current={if @section == "tower" { "page" }}>
           <Icon name={icons.warehouse}/>
           "Tower"

@@ -60,6 +60,15 @@ view EditPattern(id: Text) at "/patterns/{id}/edit" in Shell {
   var draft = Draft.of(@sheet.details)
 
   <Heading title="Edit {@sheet.details.name}" carton={@sheet.carton}/>
+  if @sheet.status is :approved(_, _) {
+    <p class="alert warning">
+      if @sheet.may_edit {
+        "This pattern is approved. If you change it, it has to be approved again."
+      } else {
+        "This pattern is approved, so only a supervisor can change it. You can copy it."
+      }
+    </p>
+  }
   <form
     class="workbench"
     edits={edit @draft}

@@ -3,14 +3,17 @@ import calls
 import icons { Icon }
 import router
 import widgets/dialog
+import ../../src/account
 import ../../src/patterns
 import ../../src/sheets { Sheet }
 import ./carton_screen { CartonFacts }
 import ./layout { Shell }
 import ./pattern_views { Plan }
+import ./review_views { Decision, StatusBadge, StatusStory }
 
 view PatternScreen(id: Text) at "/patterns/{id}" in Shell {
   live sheet = await Server.sheets.get(id)
+  live is_supervisor = await Server.account.is_supervisor()
 
   <title>"{@sheet.details.name}, for {@sheet.carton.name}"</title>
   <header>
@@ -27,12 +30,20 @@ view PatternScreen(id: Text) at "/patterns/{id}" in Shell {
         <Icon name={icons.copy_plus}/>
         "Copy"
       </a>
-      <a class="button" href="/patterns/{id}/edit"><Icon name={icons.pencil}/>"Edit"</a>
+      if @sheet.may_edit {
+        <a class="button" href="/patterns/{id}/edit"><Icon name={icons.pencil}/>"Edit"</a>
+      }
       if @sheet.may_delete { <DeletePattern sheet={@sheet}/> }
     </div>
   </header>
-  <article class="card stack"><Plan sheet={@sheet}/></article>
-  <p class="muted">"Added by {@sheet.author}."</p>
+  <article class="card stack">
+    <div class="row">
+      <StatusBadge sheet={@sheet}/>
+      <StatusStory sheet={@sheet}/>
+      if @is_supervisor { <div class="row end"><Decision sheet={@sheet}/></div> }
+    </div>
+    <Plan sheet={@sheet}/>
+  </article>
 }
 
 view DeletePattern(sheet: Sheet) {

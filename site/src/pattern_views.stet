@@ -3,6 +3,7 @@ import ../../share/stacking
 import ../../src/sheets { Sheet }
 import ./figures { Figures }
 import ./layer_drawing { LayerDrawing, rows_in_words }
+import ./review_views { StatusBadge }
 
 // All that a packer needs to build the pallet.
 pub view Plan(sheet: Sheet) {
@@ -56,5 +57,6 @@ pub view PatternCard(sheet: Sheet) {
         <span class="muted">" in {figures.breakdown(sheet.fit)}"</span>
       </p>
     }
+    <div><StatusBadge sheet={sheet}/></div>
   </li>
 }

@@ -1,0 +1,45 @@
+// The patterns that a supervisor should look at.
+import ../../src/sheets { Sheet }
+import ./carton_screen { CartonFacts }
+import ./figures { Figures }
+import ./layer_drawing { LayerDrawing }
+import ./layout { Shell }
+import ./review_views { Decision, StatusBadge, StatusStory }
+
+view ApprovalsScreen() at "/approvals" in Shell {
+  live queue = await Server.sheets.queue()
+
+  <title>"Approvals"</title>
+  <header>
+    <hgroup>
+      <h1>"Approvals"</h1>
+      <p>"New patterns, and approved ones that a correction or a new limit has affected."</p>
+    </hgroup>
+  </header>
+  if @queue.is_empty() { <p class="empty">"Nothing is waiting for you."</p> }
+  <ul class="queue">
+    for sheet in @queue { <QueueItem sheet={sheet}/> }
+  </ul>
+}
+
+view QueueItem(sheet: Sheet) {
+  <li class="card">
+    <LayerDrawing
+      rows={sheet.details.rows}
+      carton={sheet.carton.measurements}
+      pallet={sheet.tower.pallet}
+    />
+    <div class="stack">
+      <hgroup>
+        <h2><a href="/patterns/{sheet.id}">"{sheet.details.name}, for {sheet.carton.name}"</a></h2>
+        <p><CartonFacts details={sheet.carton}/></p>
+      </hgroup>
+      <div><StatusBadge sheet={sheet}/></div>
+      <StatusStory sheet={sheet}/>
+      if sheet.details.is_interlocked { <p>"Every second layer is turned half way round."</p> }
+      if not sheet.details.note.is_blank() { <p>"Note for packers: {sheet.details.note}"</p> }
+      <div class="row"><Decision sheet={sheet}/></div>
+    </div>
+    <Figures fit={sheet.fit} tower={sheet.tower}/>
+  </li>
+}

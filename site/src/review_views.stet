@@ -1,0 +1,91 @@
+// Where a pattern stands with the supervisors, and their buttons for deciding on it.
+import calls
+import icons { Icon }
+import widgets/dialog
+import widgets/relative_time { RelativeTime }
+import widgets/toasts
+import ../../share/measures { Measurements }
+import ../../src/approvals
+import ../../src/sheets { Sheet }
+
+// A pattern that fails isn't called approved, whatever was decided before it began to fail.
+pub view StatusBadge(sheet: Sheet) {
+  if not sheet.fit.passes() {
+    <span class="badge danger">"Doesn't fit"</span>
+  } else {
+    match sheet.status {
+      :waiting => <span class="badge">"Waiting for approval"</span>
+      :approved(_, _) => <span class="badge success">"Approved"</span>
+      :lapsed(_, _, _) => <span class="badge warning">"Needs approving again"</span>
+      :sent_back(_, _, _) => <span class="badge danger">"Sent back"</span>
+    }
+  }
+}
+
+pub view StatusStory(sheet: Sheet) {
+  <p class="story">
+    match sheet.status {
+      :waiting => "Added by {sheet.author}."
+      :approved(by, at) => {
+        "Approved by {by} "
+        <RelativeTime at={at} is_past/>
+        if sheet.fit.passes() { "." } else { ", before the tower's limits changed." }
+      }
+      :lapsed(by, _, was) => {
+        "The carton has been corrected since {by} approved this: "
+        "{measures.differences(was, sheet.carton.measurements)}."
+      }
+      :sent_back(by, at, reason) => {
+        "Sent back by {by} "
+        <RelativeTime at={at} is_past/>
+        ": “{reason}”"
+      }
+    }
+  </p>
+}
+
+// If a change arrives while this is on the screen, the next press is stopped, since the supervisor
+// may not have noticed it. The server refuses a press from a screen that hasn't had the change.
+pub view Decision(sheet: Sheet) {
+  live decision = calls.deciding_on(sheet.versions)
+  live title = "{sheet.details.name} for {sheet.carton.code}"
+  var is_sending_back = false
+
+  if sheet.status is not :sent_back(_, _, _) {
+    <button aria-label="Send back {@title}" on.click={@is_sending_back = true}>"Send back"</button>
+  }
+  if sheet.fit.passes() and sheet.status is not :approved(_, _) {
+    <button
+      class="primary"
+      aria-label="Approve {@title}"
+      on.click={
+        message = "{@title} is approved."
+        await Server.approvals.approve(@decision.seen)
+        toasts.show(message, kind: :success)
+      }
+    >
+      <Icon name={icons.check}/>
+      "Approve"
+    </button>
+  }
+  if @is_sending_back {
+    <dialog.Dialog aria-label="Send back" on.close={@is_sending_back = false}>
+      <form
+        on.submit={
+          await Server.approvals.send_back(@decision.seen, form)
+          @is_sending_back = false
+        }
+      >
+        <h2>"Send back {sheet.details.name}"</h2>
+        if sheet.status is :approved(_, _) { <p>"This takes back its approval."</p> }
+        <div>
+          <label>"What's wrong with it?" <textarea name="reason" autofocus></textarea></label>
+        </div>
+        <footer>
+          <button type="button" on.click={@is_sending_back = false}>"Cancel"</button>
+          <button class="primary">"Send it back"</button>
+        </footer>
+      </form>
+    </dialog.Dialog>
+  }
+}
