@@ -74,6 +74,7 @@ pub fn fit(rows: Rows, carton: Measurements, tower: Tower) -> Fit {
   }
 
   claim result.overhangs() == not stays_on_pallet(rows, carton, tower.pallet)
+  claim result.passes() == (not result.overhangs() and is_within_limits(1, rows, carton, tower))
   claim result.cartons() == result.layers * rows.sum(row => row.count)
 
   // The height and the weight that are reported are the real ones, and the tower takes both.

@@ -121,7 +121,7 @@ test "a supervisor works through the queue, and the packer sees why a pattern ca
     expect office.is_visible("Nothing is waiting for you.") and office.count(css("nav .badge")) == 0
 
     floor = house.ann.open_tab("/cartons/{house.carton_id}")
-    expect floor.texts(css(".pattern-card .badge")) == ["Approved", "Sent back", "Doesn't fit"]
+    expect floor.texts(css(".pattern-card .badge")) == ["Recommended", "Sent back", "Doesn't fit"]
     floor.visit("/patterns/{brick}")
     expect floor.has_text(css(".story"), "“It leans.”") and floor.count(css("article button")) == 0
     floor.click("Edit")

@@ -2,16 +2,30 @@
 import calls { Edit, Seen }
 import unicode
 import server/backend { Staff, Tx, User }
+import ../share/measures { Measurements }
+import ../share/stacking { Fit, Rows }
 import ./access
+import ./recommendation
 import ./records { Carton }
 import ./state { State }
 
 pub type CartonDetails = records.CartonDetails
 
-pub data ListedCarton { key id: Text, details: CartonDetails }
+pub data Recommended { name: Text, rows: Rows, pallet: Measurements, fit: Fit }
+
+pub data ListedCarton { carton: ShownCarton, recommended: Recommended? }
 
 export query list(_user: User, db: State) -> List<ListedCarton> {
-  db.cartons.all().map(row => ListedCarton { id: row.key(), details: row.value().details })
+  db.cartons.all().keys().map(id => {
+    ListedCarton { carton: shown(db, id), recommended: recommended(db, id) }
+  })
+}
+
+fn recommended(db: State, id: Str) -> Recommended? {
+  (_, pattern) = try recommendation.for_carton(db, id)
+  (rows, tower) = (pattern.details.rows, access.limits(db).tower)
+  fit = stacking.fit(rows, access.carton(db, id).details.measurements, tower)
+  Recommended { name: pattern.details.name, rows, pallet: tower.pallet, fit }
 }
 
 pub data ShownCarton { id: Text, details: CartonDetails, pattern_count: Int }

@@ -21,7 +21,8 @@ test "a carton that one packer records is listed for another" with scenarios, te
     expect tab.is_visible("No cartons have been recorded yet.")
     _ = joined("ann").send(Server.cartons.add(tomatoes()))
     wait(5s)
-    expect tab.texts(css("tbody tr")) == ["TOM-12 Tomatoes 400 × 300 × 250 mm 12.5 kg"]
+    expect tab.texts(css("tbody tr"))
+      == ["Tomatoes TOM-12 400 × 300 × 250 mm 12.5 kg No patterns yet"]
     expect anonymous().send(Server.cartons.list()) fails e and e.kind is :signed_out
   })
 }

@@ -5,6 +5,7 @@ import ../share/measures { Measurements }
 import ../share/stacking { Fit, Tower }
 import ./access
 import ./account
+import ./recommendation
 import ./records { CartonDetails, Pattern, PatternDetails }
 import ./state { State }
 
@@ -29,19 +30,25 @@ pub data Sheet {
   tower: Tower,
   fit: Fit,
   status: Status,
+  is_recommended: Bool = false,
   versions: Versions,
   may_edit: Bool,
   may_delete: Bool,
 }
 
 export query get(user: User, db: State, id: Text) -> Sheet {
-  sheet(db, user.id, user.role, id, access.pattern(db, id))
+  pattern = access.pattern(db, id)
+  is_recommended = recommendation.for_carton(db, pattern.carton_id)?.0 == id
+  Sheet { ..sheet(db, user.id, user.role, id, pattern), is_recommended }
 }
 
 // Those that hold the most come first, and those that the tower would reject come last.
 export query for_carton(user: User, db: State, carton_id: Text) -> List<Sheet> {
-  sheets =
-    db.patterns_of(carton_id).map(((id, pattern)) => sheet(db, user.id, user.role, id, pattern))
+  best_id = copy recommendation.for_carton(db, carton_id)?.0
+  sheets = db.patterns_of(carton_id).map(((id, pattern)) => {
+    Sheet { ..sheet(db, user.id, user.role, id, pattern), is_recommended: best_id == id }
+  })
+
   sheets.sorted_by(it => (not it.fit.passes(), -it.fit.cartons()))
 }
 

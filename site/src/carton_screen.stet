@@ -6,9 +6,10 @@ import widgets/dialog
 import ../../share/measures { kg }
 import ../../src/account
 import ../../src/cartons { ShownCarton }
-import ../../src/sheets
+import ../../src/sheets { Sheet }
 import ./layout { Shell }
-import ./pattern_views { PatternCard }
+import ./pattern_views { PatternCard, Plan }
+import ./review_views { StatusBadge, StatusStory }
 
 view CartonScreen(id: Text) at "/cartons/{id}" in Shell {
   live carton = await Server.cartons.get(id)
@@ -27,6 +28,11 @@ view CartonScreen(id: Text) at "/cartons/{id}" in Shell {
       if @is_supervisor { <DeleteCarton carton={@carton}/> }
     </div>
   </header>
+  if @all.first_where(sheet => sheet.is_recommended) is some(best) {
+    <Recommendation sheet={best}/>
+  } else if not @all.is_empty() {
+    <p class="alert warning"><Icon name={icons.triangle_alert}/>{why_none(@all)}</p>
+  }
   <section>
     <header>
       <h2>"Patterns"</h2>
@@ -39,6 +45,27 @@ view CartonScreen(id: Text) at "/cartons/{id}" in Shell {
       for sheet in @all { <PatternCard sheet={sheet}/> }
     </ul>
   </section>
+}
+
+view Recommendation(sheet: Sheet) {
+  <article class="card stack recommendation">
+    <div class="row">
+      <h2><a href="/patterns/{sheet.id}">{sheet.details.name}</a></h2>
+      <StatusBadge sheet={sheet}/>
+      <div class="end muted"><StatusStory sheet={sheet}/></div>
+    </div>
+    <Plan sheet={sheet}/>
+  </article>
+}
+
+fn why_none(all: [Sheet]) -> Str {
+  if all.any(sheet => sheet.status is :lapsed(_, _, _) and sheet.fit.passes()) {
+    "No pattern is recommended. This carton has been corrected, so a supervisor has to approve one again."
+  } else if all.any(sheet => sheet.fit.passes()) {
+    "No pattern is recommended until a supervisor approves one that fits."
+  } else {
+    "No pattern is recommended, since the tower would reject them all."
+  }
 }
 
 pub view CartonFacts(details: cartons.CartonDetails) {

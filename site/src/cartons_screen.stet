@@ -4,47 +4,93 @@ import icons { Icon }
 import extra/data_table { DataTable }
 import ../../share/measures { kg }
 import ../../src/cartons { ListedCarton }
+import ../../src/limits
+import ./figures
+import ./layer_drawing { LayerDrawing }
 import ./layout { Shell }
 
-// The table sorts and searches by these fields.
-data Line { id: Text, code: Text, name: Text, size: Text, grams: Int }
+// The table sorts and searches by these fields. `index` is the carton's place in the server's list.
+data Line {
+  id: Text,
+  index: Int,
+  code: Text,
+  name: Text,
+  size: Text,
+  grams: Int,
+  pattern: Text,
+  per_pallet: Int?,
+}
 
 Line is fields.Fields
 
-fn line_for(carton: ListedCarton) -> Line {
-  details = carton.details
+fn line_for(index: Int, listed: ListedCarton) -> Line {
+  details = listed.carton.details
+  lack = if listed.carton.pattern_count == 0 { "No patterns yet" } else { "None recommended" }
   Line {
-    id: carton.id,
+    id: listed.carton.id,
+    index,
     code: details.code,
     name: details.name,
     size: details.measurements.size_text(),
     grams: details.measurements.grams(),
+    pattern: listed.recommended?.name else lack,
+    per_pallet: listed.recommended?.fit.cartons(),
   }
 }
 
 view CartonsScreen() at "/" in Shell {
   live listed = await Server.cartons.list()
-  live lines = @listed.map(line_for)
+  live tower = await Server.limits.current()
+  live lines = List.filled_by(@listed.size, index => line_for(index, @listed[index]))
   live columns = [
-    data_table.column("code", "Code"),
     data_table.column("name", "Carton"),
-    data_table.column("size", "Size"),
+    data_table.column("code", "Code"),
+    data_table.column("size", "Size", sortable: false),
     data_table.column("grams", "Weight", searchable: false),
+    data_table.column("pattern", "Recommended pattern"),
+    data_table.column("per_pallet", "Per pallet", searchable: false),
   ]
-  live table = data_table.table(@lines, line => line.id, @columns, default_sort: "code")
+  live table = data_table.table(@lines, line => line.id, @columns, default_sort: "name")
 
   <title>"Cartons"</title>
   <header>
     <hgroup><h1>"Cartons"</h1><p>"Choose a carton to see how to stack it."</p></hgroup>
     <a class="button primary" href="/cartons/new"><Icon name={icons.plus}/>"Record a carton"</a>
   </header>
+  if @tower is none {
+    <p class="alert warning">
+      <span>
+        "A supervisor has to set "
+        <a href="/tower">"the tower's limits"</a>
+        " before any pattern can be added."
+      </span>
+    </p>
+  }
   <DataTable table={@table} label="Cartons" empty="No cartons have been recorded yet.">
     view cell(line, field) {
       match field {
-        "code" => <a class="row-link" href="/cartons/{line.id}">{line.code}</a>
+        "name" => <a class="row-link" href="/cartons/{line.id}"><strong>{line.name}</strong></a>
         "grams" => "{kg(line.grams)}"
+        "pattern" => if @listed.get(line.index) is some(listed) {
+          <PatternCell listed={listed} text={line.pattern}/>
+        }
         else => "{@table.cell_text(line, field)}"
       }
     }
   </DataTable>
+}
+
+view PatternCell(listed: ListedCarton, text: Str) {
+  if listed.recommended is some(best) {
+    <div class="pattern">
+      <LayerDrawing
+        rows={best.rows}
+        carton={listed.carton.details.measurements}
+        pallet={best.pallet}
+      />
+      <div>{text} " " <small class="muted">{figures.breakdown(best.fit)}</small></div>
+    </div>
+  } else {
+    <span class="badge" class.warning={listed.carton.pattern_count > 0}>{text}</span>
+  }
 }

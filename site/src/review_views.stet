@@ -12,6 +12,8 @@ import ../../src/sheets { Sheet }
 pub view StatusBadge(sheet: Sheet) {
   if not sheet.fit.passes() {
     <span class="badge danger">"Doesn't fit"</span>
+  } else if sheet.is_recommended {
+    <span class="badge success"><Icon name={icons.star}/>"Recommended"</span>
   } else {
     match sheet.status {
       :waiting => <span class="badge">"Waiting for approval"</span>
