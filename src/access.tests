@@ -16,6 +16,7 @@ test "each route keeps users apart" with scenarios {
     :shared("/_calls/reset/*"),
     :shared("/_calls/approvals/*"),
     :shared("/_calls/cartons/*"),
+    :shared("/_calls/history/*"),
     :shared("/_calls/limits/*"),
     :shared("/_calls/patterns/*"),
     :shared("/_calls/sheets/*"),

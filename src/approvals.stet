@@ -3,6 +3,7 @@ import calls { Seen }
 import server/backend { Staff, Tx }
 import ../share/stacking { is_within_limits, stays_on_pallet }
 import ./access
+import ./history
 import ./records { Approval, Pattern, Review, SendingBack }
 import ./sheets { Versions }
 import ./state { State }
@@ -26,6 +27,7 @@ export mutation approve(_: Staff, edit db: State, edit tx: Tx, seen: Seen<Versio
   }
 
   decide(edit db, id, pattern, :approved(Approval { by: tx.user_id, at: tx.now, measurements }))
+  history.record(edit db, edit tx, pattern.carton_id, :pattern_approved(pattern.details.name))
 }
 
 // This also takes back an approval. The pattern waits for a supervisor again once it's edited.
@@ -39,6 +41,8 @@ export mutation send_back(
   pattern = pattern_as_seen(db, seen)
   review: Review = :sent_back(SendingBack { by: tx.user_id, at: tx.now, reason })
   decide(edit db, seen.value.pattern_id, pattern, review)
+  name = pattern.details.name
+  history.record(edit db, edit tx, pattern.carton_id, :pattern_sent_back(name, reason))
 }
 
 fn decide(edit db: State, id: Str, pattern: Pattern, review: Review) {

@@ -5,6 +5,7 @@ import server/backend { Staff, Tx, User }
 import ../share/measures { Measurements }
 import ../share/stacking { Fit, Rows }
 import ./access
+import ./history
 import ./recommendation
 import ./records { Carton }
 import ./state { State }
@@ -38,16 +39,17 @@ fn shown(db: State, id: Str) -> ShownCarton {
 export query get(_user: User, db: State, id: Text) -> ShownCarton { shown(db, id) }
 
 // Returns the new carton's id.
-export mutation add(_user: User, edit db: State, edit tx: Tx, details: CartonDetails) -> Text {
+export mutation add(edit db: State, edit tx: Tx, details: CartonDetails) -> Text {
   id = tx.new_id()
   check_code_is_free(db, details.code, id)
   db.cartons.insert(id, Carton { details })
+  history.record(edit db, edit tx, id, :carton_recorded(details.measurements))
   id
 }
 
 export mutation correct(
-  _user: User,
   edit db: State,
+  edit tx: Tx,
   id: Text,
   change: Edit<CartonDetails>,
 ) -> CartonDetails {
@@ -57,11 +59,12 @@ export mutation correct(
 
   check_code_is_free(db, details.code, id)
   db.cartons.put(id, Carton { details, revision: saved.revision + 1 })
+  history.record(edit db, edit tx, id, :carton_corrected(saved.details, details))
   details
 }
 
 // The carton's patterns go with it.
-export mutation delete(_: Staff, edit db: State, seen: Seen<ShownCarton>) {
+export mutation delete(_: Staff, edit db: State, edit tx: Tx, seen: Seen<ShownCarton>) {
   id = seen.value.id
   seen.check_unchanged(shown(db, id))
   for pattern_id in db.patterns.all_with_key(it => it.carton, id).keys() {
@@ -73,6 +76,7 @@ export mutation delete(_: Staff, edit db: State, seen: Seen<ShownCarton>) {
     db.patterns.remove(pattern_id)
   }
 
+  history.record(edit db, edit tx, id, :carton_deleted)
   db.cartons.remove(id)
 }
 

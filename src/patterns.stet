@@ -3,6 +3,7 @@ import calls { Edit, Seen }
 import unicode
 import server/backend { Tx }
 import ./access
+import ./history
 import ./records { Pattern }
 import ./sheets { Versions }
 import ./state { State }
@@ -18,6 +19,7 @@ export mutation add(edit db: State, edit tx: Tx, carton_id: Text, details: Patte
   id = tx.new_id()
   check_name_is_free(db, carton_id, details.name, id)
   db.patterns.insert(id, Pattern { carton_id, author_id: tx.user_id, details })
+  history.record(edit db, edit tx, carton_id, :pattern_added(details.name))
   id
 }
 
@@ -34,6 +36,7 @@ export mutation update(
 
   check_name_is_free(db, saved.carton_id, details.name, id)
   db.patterns.put(id, Pattern { ..saved, details, review: :waiting, revision: saved.revision + 1 })
+  history.record(edit db, edit tx, saved.carton_id, :pattern_edited(details.name))
   details
 }
 
@@ -42,6 +45,7 @@ export mutation delete(edit db: State, edit tx: Tx, seen: Seen<Versions>) {
   saved = access.pattern_to(:delete, db, tx, id)
   seen.check_unchanged(sheets.versions(db, id, saved))
   db.patterns.remove(id)
+  history.record(edit db, edit tx, saved.carton_id, :pattern_deleted(saved.details.name))
 }
 
 fn check_name_is_free(db: State, carton_id: Str, name: Str, pattern_id: Str) {

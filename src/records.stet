@@ -66,3 +66,24 @@ pub PatternIndexes is store.Indexes<Text, Pattern> {
 
 // As with a carton, `revision` goes up with every change.
 pub data Limits { tower: Tower, revision: Int = 1 }
+
+// A pattern goes by the name that it had at the time.
+pub type Event =
+  | limits_set(was: Tower?, now: Tower)
+  | carton_recorded(Measurements)
+  | carton_corrected(was: CartonDetails, now: CartonDetails)
+  | carton_deleted
+  | pattern_added(name: Text)
+  | pattern_edited(name: Text)
+  | pattern_deleted(name: Text)
+  | pattern_approved(name: Text)
+  | pattern_sent_back(name: Text, reason: Text)
+
+// An entry keeps the carton's name, so that it still makes sense once the carton has gone.
+pub data Entry { by: Text, at: Moment, carton_name: Text, event: Event }
+
+pub data EntryIndexes { order: store.Index<Text> }
+
+pub EntryIndexes is store.Indexes<(Text, Text), Entry> {
+  fn add_keys(edit self, key: (Text, Text), _entry: Entry) { @order.add(key.1) }
+}

@@ -5,6 +5,7 @@ import ./account
 import ./account_mail
 import ./approvals
 import ./cartons
+import ./history
 import ./limits
 import ./patterns
 import ./people
@@ -24,6 +25,7 @@ pub fn add(edit router: backend.Router) {
   account.add_routes(edit router)
   approvals.add_routes(edit router)
   cartons.add_routes(edit router)
+  history.add_routes(edit router)
   limits.add_routes(edit router)
   patterns.add_routes(edit router)
   people.add_routes(edit router)

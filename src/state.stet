@@ -3,7 +3,9 @@
 import server/members
 import server/saved_state
 import server/store
-import ./records { Carton, CartonIndexes, Limits, Pattern, PatternIndexes, UserName }
+import ./records {
+  Carton, CartonIndexes, Entry, EntryIndexes, Limits, Pattern, PatternIndexes, UserName,
+}
 import ./roles { Role }
 import ./rules
 
@@ -14,6 +16,9 @@ pub type State {
   pub limits: Limits? = none,  // until a supervisor has set them
   pub cartons: store.Table<Text, Carton, store.InMemory, CartonIndexes> = store.Table(),
   pub patterns: store.Table<Text, Pattern, store.InMemory, PatternIndexes> = store.Table(),
+
+  // By the carton's id and then the entry's, which sorts after those of earlier entries.
+  pub history: store.Table<(Text, Text), Entry, store.InMemory, EntryIndexes> = store.Table(),
 }
 
 pub State is store.Tables
@@ -43,7 +48,7 @@ pub State is saved_state.Stored {
   // This runs after every change, whichever mutation made it. If a rule is broken, nothing is
   // saved. Each `proved require` has `stet prove` show that no mutation can break that rule.
   fn rules(before: State, after: State, edit tx: saved_state.Tx) {
-    State { names, limits, cartons, patterns } = after
+    State { names, limits, cartons, patterns, history } = after
     (user_id, is_supervisor) = (copy tx.user_id, tx.role >= Role.supervisor.rank())
 
     tx.guard_rule(
@@ -100,6 +105,20 @@ pub State is saved_state.Stored {
       is_supervisor or rules.leaves_approved_patterns(before, after),
     )
     proved require approved_patterns_are_locked
+
+    corrections_are_recorded = tx.keeps_rule(
+      "each change to a carton is in the history",
+      cartons.all_changes(before.cartons, (id, _, _) => {
+        history.count_under(id) > before.history.count_under(id)
+      }),
+    )
+    proved require corrections_are_recorded
+
+    history_is_true = tx.keeps_rule(
+      "the history is only added to, and in the caller's own name",
+      history.all_changes(before.history, (_, was, now) => was is none and now?.by == user_id),
+    )
+    proved require history_is_true
   }
 
   fn invariants(before: State, after: State, edit checks: saved_state.Checks) {

@@ -12,9 +12,24 @@ const supervisor = Role.supervisor.rank()
 fn sample_book() -> State {
   var book = State { limits: Limits { tower: euro_tower() } }
   book.cartons.insert("tomatoes", Carton { details: tomatoes() })
+  book.cartons.insert("beans", Carton { details: CartonDetails { ..tomatoes(), code: "BEA" } })
   book.patterns.insert("block", anns_pattern())
   book.patterns.insert("pair", reviewed("2L", approval_by("sue")))
+  book.history.insert(("tomatoes", "1"), entry_by("ann"))
   book
+}
+
+fn entry_by(user_id: Str) -> Entry {
+  event: records.Event = :carton_recorded(tomatoes().measurements)
+  Entry { by: user_id, at: Moment.epoch(), carton_name: "Tomatoes", event }
+}
+
+// Makes an edit to a carton, and puts it in the history as the rules ask.
+fn is_allowed_if_recorded(user_id: Str, role: Int = packer, make_edit: fn(edit State)) -> Bool {
+  is_allowed(user_id, role, current => {
+    make_edit(edit current)
+    for id in ["tomatoes", "beans"] { current.history.insert((Text(id), "2"), entry_by(user_id)) }
+  })
 }
 
 fn anns_pattern() -> Pattern {
@@ -52,8 +67,9 @@ test "only a supervisor sets the limits" {
 }
 
 test "only a supervisor deletes a carton" {
-  expect is_allowed("sue", supervisor, current => delete_tomatoes(edit current))
-  expect not is_allowed("ann", current => delete_tomatoes(edit current))
+  expect is_allowed_if_recorded("sue", supervisor, current => delete_tomatoes(edit current))
+  expect not is_allowed_if_recorded("ann", current => delete_tomatoes(edit current))
+  expect not is_allowed_if_recorded("ann", current => current.cartons.remove("beans"))
 }
 
 fn delete_tomatoes(edit book: State) {
@@ -67,8 +83,8 @@ fn rename_carton(edit book: State, revision: Int) {
 }
 
 test "each change is a new revision" {
-  expect is_allowed("ann", current => rename_carton(edit current, 2))
-  expect not is_allowed("ann", current => rename_carton(edit current, 1))
+  expect is_allowed_if_recorded("ann", current => rename_carton(edit current, 2))
+  expect not is_allowed_if_recorded("ann", current => rename_carton(edit current, 1))
 
   revision = each(1, 2)
   edited = Pattern { ..anns_pattern(), details: described("Block", "4C"), revision }
@@ -86,7 +102,6 @@ test "a pattern keeps its author and its carton" {
   taken = Pattern { ..anns_pattern(), author_id: "bo", revision: 2 }
   expect not is_allowed("bo", current => current.patterns.put("block", taken))
   expect not is_allowed("ann", current => {
-    current.cartons.put("beans", Carton { details: CartonDetails { ..tomatoes(), code: "BEA" } })
     current.patterns.put("block", Pattern { ..anns_pattern(), carton_id: "beans", revision: 2 })
   })
 }
@@ -98,9 +113,13 @@ test "a packer deletes only their own patterns" {
 }
 
 test "every pattern belongs to a carton" {
-  stray = Pattern { ..anns_pattern(), carton_id: "beans" }
+  stray = Pattern { ..anns_pattern(), carton_id: "eggs" }
   expect not is_allowed("ann", current => current.patterns.put("stray", stray))
-  expect not is_allowed("sue", supervisor, current => current.cartons.remove("tomatoes"))
+  expect not is_allowed_if_recorded(
+    "sue",
+    supervisor,
+    current => current.cartons.remove("tomatoes"),
+  )
 }
 
 fn may_review(user_id: Str, role: Int, review: Review) -> Bool {
@@ -135,4 +154,15 @@ test "only a supervisor changes an approved pattern" {
   edited = reviewed("3L", :waiting, revision: 3)
   expect not is_allowed("ann", current => current.patterns.put("pair", edited))
   expect not is_allowed("ann", current => current.patterns.remove("pair"))
+}
+
+test "each change to a carton is in the history" {
+  expect not is_allowed("ann", current => rename_carton(edit current, 2))
+}
+
+test "the history is only added to, and in the caller's own name" {
+  expect is_allowed("bo", current => current.history.put(("tomatoes", "2"), entry_by("bo")))
+  expect not is_allowed("bo", current => current.history.put(("tomatoes", "2"), entry_by("ann")))
+  expect not is_allowed("bo", current => current.history.put(("tomatoes", "1"), entry_by("bo")))
+  expect not is_allowed("ann", supervisor, current => current.history.remove(("tomatoes", "1")))
 }

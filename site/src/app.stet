@@ -8,6 +8,7 @@ import ./approvals_screen
 import ./carton_forms
 import ./carton_screen
 import ./cartons_screen
+import ./history_screen
 import ./pattern_forms
 import ./pattern_screen
 import ./people_screen

@@ -7,6 +7,7 @@ import ../../share/measures { kg }
 import ../../src/account
 import ../../src/cartons { ShownCarton }
 import ../../src/sheets { Sheet }
+import ./history_screen { RecentChanges }
 import ./layout { Shell }
 import ./pattern_views { PatternCard, Plan }
 import ./review_views { StatusBadge, StatusStory }
@@ -45,6 +46,7 @@ view CartonScreen(id: Text) at "/cartons/{id}" in Shell {
       for sheet in @all { <PatternCard sheet={sheet}/> }
     </ul>
   </section>
+  <RecentChanges carton_id={id}/>
 }
 
 view Recommendation(sheet: Sheet) {

@@ -63,6 +63,10 @@ pub view Shell(children: view()) in Layout {
           <Icon name={icons.warehouse}/>
           "Tower"
         </a>
+        <a href="/history" aria-current={if @section == "history" { "page" }}>
+          <Icon name={icons.history}/>
+          "History"
+        </a>
         if @is_supervisor {
           <a href="/people" aria-current={if @section == "people" { "page" }}>
             <Icon name={icons.users}/>

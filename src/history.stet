@@ -1,0 +1,78 @@
+// Who did what to the book, and when.
+import server/backend { Tx, User }
+import ../share/measures { kg, mm }
+import ../share/stacking { Tower }
+import ./account
+import ./records { CartonDetails, Entry, Event }
+import ./state { State }
+
+// An entry about the tower has "" for its carton's id.
+pub fn record(edit db: State, edit tx: Tx, carton_id: Str, event: Event) {
+  carton_name = db.cartons.get(carton_id)?.details.name else ""
+  entry = Entry { by: tx.user_id, at: tx.now, carton_name, event }
+  db.history.insert((Text(carton_id), tx.new_id()), entry)
+}
+
+// `carton_id` is none unless the entry is about a carton that's still in the book.
+pub data Line { key id: Text, at: Moment, text: Text, carton_id: Text? }
+
+// `next` is what to pass as `before` for the following page, if there is one.
+pub data Page { lines: List<Line>, next: Text? }
+
+pub type PageSize = Int where 1 <= it <= 50
+
+// Gives the newest first, either for one carton or for the whole book.
+export query page(_user: User, db: State, carton_id: Text?, before: Text?, size: PageSize) -> Page {
+  cursor = before else ""
+  found = match carton_id {
+    some(id) =>
+      db.history.all().under(id).reversed().page(cursor, size, (key, entry) => line(db, key, entry))
+    none => db.history
+      .all_by(it => it.order)
+      .reversed()
+      .page(cursor, size, (key, entry) => line(db, key, entry))
+  }
+
+  Page { lines: found.items, next: found.next }
+}
+
+fn line(db: State, key: (Text, Text), entry: Entry) -> Line {
+  (carton_id, id) = key
+  Line {
+    id,
+    at: entry.at,
+    text: "{account.name_of(db, entry.by)} {deed(entry.event, entry.carton_name)}",
+    carton_id: if db.cartons.has(carton_id) { some(carton_id) } else { none },
+  }
+}
+
+fn deed(event: Event, carton: Str) -> Text {
+  match event {
+    :limits_set(was, now) => limits_deed(was, now)
+    :carton_recorded(it) => "recorded {carton}: {it.size_text()}, {kg(it.grams())}"
+    :carton_corrected(was, now) => "corrected {carton}: {corrections(was, now)}"
+    :carton_deleted => "deleted {carton}, with its patterns"
+    :pattern_added(name) => "added {name}, for {carton}"
+    :pattern_edited(name) => "edited {name}, for {carton}"
+    :pattern_deleted(name) => "deleted {name}, for {carton}"
+    :pattern_approved(name) => "approved {name}, for {carton}"
+    :pattern_sent_back(name, reason) => "sent back {name}, for {carton}: “{reason}”"
+  }
+}
+
+fn corrections(was: CartonDetails, now: CartonDetails) -> Text {
+  var parts = List<Text>()
+  if was.code != now.code { parts.push("code {was.code} → {now.code}") }
+  if was.name != now.name { parts.push("name {was.name} → {now.name}") }
+  if was.measurements != now.measurements {
+    parts.push(measures.differences(was.measurements, now.measurements))
+  }
+
+  parts.join(", ")
+}
+
+fn limits_deed(was: Tower?, now: Tower) -> Text {
+  limits = "set the tower's limits to {mm(now.max_height)} and {kg(now.max_weight.units)}"
+  if was?.pallet == now.pallet { return limits }
+  "{limits}, on a pallet of {now.pallet.size_text()} and {kg(now.pallet.grams())}"
+}
