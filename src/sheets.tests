@@ -25,6 +25,7 @@ test "a pattern's drawing and figures follow a correction by themselves" with sc
     expect tab.texts(css("figcaption")) == ["Every layer 3 lengthwise, then 4 crosswise"]
     expect tab.count(css(".layer .carton")) == 7 and tab.count(css(".layer .over")) == 0
     expect drawn_at(tab, 2) == "400 50 400 300" and drawn_at(tab, 7) == "900 350 300 400"
+    expect tab.count(css(".load .tier")) == 6
 
     remeasure(house.ann, house.carton_id, box(380, 300, 250, 30))
     wait(5s)
@@ -34,7 +35,7 @@ test "a pattern's drawing and figures follow a correction by themselves" with sc
       "Weight 865 kg of 1,000 kg",
       "Both include the pallet. Another layer would be too heavy.",
     ]
-    expect drawn_at(tab, 2) == "410 60 380 300"
+    expect drawn_at(tab, 2) == "410 60 380 300" and tab.count(css(".load .tier")) == 4
 
     // The two cartons at the ends of the first row are now over the edge.
     remeasure(house.ann, house.carton_id, box(410, 300, 250, 30))
@@ -42,6 +43,7 @@ test "a pattern's drawing and figures follow a correction by themselves" with sc
     expect tab.texts(css(".figures > *"))
       == ["Overhangs: 30 mm too long", "The tower would reject this pallet."]
     expect tab.count(css(".layer .over")) == 2 and drawn_at(tab, 1) == "-15 45 410 300"
+    expect tab.count(css(".load")) == 0
   })
 }
 
@@ -54,6 +56,8 @@ test "an interlocked pattern's even layers are drawn turned round" with scenario
     expect tab.texts(css("figcaption"))
       == ["Odd layers 3 lengthwise, then 4 crosswise", "Even layers 4 crosswise, then 3 lengthwise"]
     expect drawn_at(tab, 1) == "0 50 400 300" and drawn_at(tab, 1, figure: 2) == "0 50 300 400"
+    expect tab.count(css(".tier > .lengthwise:first-child")) == 3
+    expect tab.count(css(".tier > .crosswise:first-child")) == 3
   })
 }
 

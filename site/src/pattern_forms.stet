@@ -13,6 +13,7 @@ import ./form_parts { Field }
 import ./layer_drawing { LayerDrawing }
 import ./layout { Shell }
 import ./row_editor { RowEditor }
+import ./stack_drawing { StackDrawing }
 
 // `like` is the id of a pattern to start from.
 view NewPattern(id: Text, like: Text = "") at "/cartons/{id}/new-pattern" in Shell {
@@ -118,7 +119,17 @@ view PatternFields(
   <aside class="card stack" aria-label="Preview">
     if @draft.rows.value() is some(rows) {
       <LayerDrawing rows={rows} carton={carton} pallet={tower.pallet} has_dimensions/>
-      <Figures fit={stacking.fit(rows, carton, tower)} tower={tower}/>
+      fit = stacking.fit(rows, carton, tower)
+      <div class="preview-load">
+        <Figures fit={fit} tower={tower}/>
+        <StackDrawing
+          rows={rows}
+          is_interlocked={@draft.is_interlocked.value() else false}
+          carton={carton}
+          tower={tower}
+          fit={fit}
+        />
+      </div>
     } else {
       <p class="empty">"Give each row from 1 to {stacking.max_in_row} cartons to see the layer."</p>
     }

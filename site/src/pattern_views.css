@@ -1,5 +1,6 @@
 .plan { display: flex; flex-wrap: wrap; gap: 1.5rem 2.5rem; align-items: center }
 .plan > :global(.figures) { flex: 1 1 16rem }
+.plan > :global(.load) { flex: 0 1 14rem }
 .layers { flex: 2 1 20rem; display: flex; flex-wrap: wrap; gap: 1rem; justify-content: center }
 figure { flex: 1 1 15rem; max-width: 32rem; margin: 0 }
 figcaption { text-align: center; color: var(--muted-foreground) }

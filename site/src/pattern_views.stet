@@ -4,11 +4,19 @@ import ../../src/sheets { Sheet }
 import ./figures { Figures }
 import ./layer_drawing { LayerDrawing, rows_in_words }
 import ./review_views { StatusBadge }
+import ./stack_drawing { StackDrawing }
 
 // All that a packer needs to build the pallet.
 pub view Plan(sheet: Sheet) {
   <div class="plan">
     <Layers sheet={sheet}/>
+    <StackDrawing
+      rows={sheet.details.rows}
+      is_interlocked={sheet.details.is_interlocked}
+      carton={sheet.carton.measurements}
+      tower={sheet.tower}
+      fit={sheet.fit}
+    />
     <Figures fit={sheet.fit} tower={sheet.tower}/>
   </div>
   if not sheet.details.note.is_blank() {
