@@ -18,6 +18,8 @@
 .doorway > hgroup { text-align: center }
 .doorway > hgroup svg { width: 3rem; height: 3rem; margin-inline: auto; color: var(--primary-text) }
 .doorway > hgroup strong { display: block; font-size: 1.6rem }
+.alert { max-width: none }
+.story { overflow-wrap: anywhere }
 .short-form { max-width: 32rem }
 
 .sign-in { width: 100%; max-width: 24rem; margin-inline: auto }
@@ -30,7 +32,7 @@ fieldset[name=code] { display: contents }
 
 .field-grid {
   display: grid;
-  grid-template-columns: repeat(auto-fit, minmax(7.5rem, 1fr));
+  grid-template-columns: repeat(auto-fit, minmax(6.25rem, 1fr));
   gap: 1rem;
   align-items: start;
 }

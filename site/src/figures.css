@@ -1,4 +1,5 @@
 .figures { display: grid; gap: 1rem; align-content: start }
+p { margin: 0 }
 .total { font-size: 1.15rem; color: var(--muted-foreground) }
 .total strong { display: block; font-size: 2.4rem; line-height: 1.1; color: var(--foreground) }
 

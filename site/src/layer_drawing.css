@@ -1,5 +1,5 @@
 .layer { display: block; width: 100%; height: auto }
-rect, path { vector-effect: non-scaling-stroke }
+rect { vector-effect: non-scaling-stroke }
 text { fill: var(--muted-foreground) }
 
 .deck { fill: var(--deck) }
@@ -8,4 +8,4 @@ text { fill: var(--muted-foreground) }
 .carton rect { fill: var(--lengthwise); stroke: var(--seam); stroke-width: 1 }
 .carton.crosswise rect { fill: var(--crosswise) }
 .carton.over rect { fill: var(--over); stroke: var(--over-seam) }
-.carton path { stroke: #fff; stroke-opacity: 0.45; stroke-width: 3 }
+.carton path { stroke: #fff; stroke-opacity: 0.35 }

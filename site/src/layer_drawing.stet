@@ -42,21 +42,33 @@ pub view LayerDrawing(
 
 // The tape runs along the carton's length, which shows how even a nearly square one is laid.
 view Carton(area: Rect, lay: Lay, is_over: Bool) {
+  (x, y, length, width) = (area.x, area.y, area.length, area.width)
+  tape = match lay {
+    :lengthwise => "M{x + length / 8} {y + width / 2}h{length * 3 / 4}"
+    :crosswise => "M{x + length / 2} {y + width / 8}v{width * 3 / 4}"
+  }
+
   <g class="carton {lay.name}" class.over={is_over}>
-    <rect x={area.x} y={area.y} width={area.length} height={area.width}/>
-    match lay {
-      :lengthwise => <path d="M{area.x} {area.y + area.width / 2}h{area.length}"/>
-      :crosswise => <path d="M{area.x + area.length / 2} {area.y}v{area.width}"/>
-    }
+    <rect x={x} y={y} width={length} height={width}/>
+    <path d={tape} stroke-width={min(length, width) / 8}/>
   </g>
 }
 
-pub fn bounds_of(deck: Rect, placed: [placing.PlacedRow]) -> Rect {
+fn bounds_of(deck: Rect, placed: [placing.PlacedRow]) -> Rect {
   var bounds = deck
   for row in placed { bounds = bounds.joined(row.area) }
   bounds
 }
 
+// Rows that repeat are counted, as in "5 crosswise, then 2 rows of 3 lengthwise".
 pub fn rows_in_words(rows: [Row]) -> Text {
-  rows.map(row => "{row.count} {row.lay.name}").join(", then ")
+  var runs = List<(Text, Int)>()
+  for row in rows {
+    words = "{row.count} {row.lay.name}"
+    if runs.last()?.0 == words { runs[runs.size - 1].1 += 1 } else { runs.push((words, 1)) }
+  }
+
+  runs
+    .map(((words, times)) => if times == 1 { words } else { "{times} rows of {words}" })
+    .join(", then ")
 }

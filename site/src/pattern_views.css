@@ -1,13 +1,14 @@
 .plan { display: flex; flex-wrap: wrap; gap: 1.5rem 2.5rem; align-items: center }
 .plan > :global(.figures) { flex: 1 1 16rem }
 .plan > :global(.load) { flex: 0 1 14rem }
-.layers { flex: 2 1 20rem; display: flex; flex-wrap: wrap; gap: 1rem; justify-content: center }
-figure { flex: 1 1 15rem; max-width: 32rem; margin: 0 }
+.layers { flex: 6 1 20rem; display: flex; flex-wrap: wrap; gap: 1rem; justify-content: center }
+figure { flex: 1 1 12rem; max-width: 32rem; margin: 0 }
 figcaption { text-align: center; color: var(--muted-foreground) }
 figcaption strong { display: block; color: var(--foreground) }
-.note { white-space: pre-line }
+.note { white-space: pre-line; margin: 0 }
 
 .pattern-card { position: relative; display: grid; gap: 0.35rem; align-content: start }
+.pattern-card :is(h3, p) { margin: 0 }
 .pattern-card:hover { border-color: var(--primary) }
 .pattern-card > :global(svg) { aspect-ratio: 3 / 2; margin-block-end: 0.5rem }
 .pattern-card a { color: inherit; text-decoration: none; overflow-wrap: anywhere }

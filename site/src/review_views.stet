@@ -1,8 +1,8 @@
 // Where a pattern stands with the supervisors, and their buttons for deciding on it.
 import calls
 import icons { Icon }
+import locale
 import widgets/dialog
-import widgets/relative_time { RelativeTime }
 import widgets/toasts
 import ../../share/measures { Measurements }
 import ../../src/approvals
@@ -29,19 +29,14 @@ pub view StatusStory(sheet: Sheet) {
     match sheet.status {
       :waiting => "Added by {sheet.author}."
       :approved(by, at) => {
-        "Approved by {by} "
-        <RelativeTime at={at} is_past/>
+        "Approved by {by} on {locale.moment_date(at)}"
         if sheet.fit.passes() { "." } else { ", before the tower's limits changed." }
       }
       :lapsed(by, _, was) => {
         "The carton has been corrected since {by} approved this: "
         "{measures.differences(was, sheet.carton.measurements)}."
       }
-      :sent_back(by, at, reason) => {
-        "Sent back by {by} "
-        <RelativeTime at={at} is_past/>
-        ": “{reason}”"
-      }
+      :sent_back(by, at, reason) => "Sent back by {by} on {locale.moment_date(at)}: “{reason}”"
     }
   </p>
 }

@@ -7,12 +7,23 @@ import ./placing { Rect }
 // A load of hundreds of thin layers would be slow to draw, and would show nothing.
 const most_rows_drawn = 600
 
-pub view StackDrawing(rows: [Row], is_interlocked: Bool, carton: Measurements, tower: Tower, fit: Fit) {
+pub view StackDrawing(
+  rows: [Row],
+  is_interlocked: Bool,
+  carton: Measurements,
+  tower: Tower,
+  fit: Fit,
+) {
   if not fit.passes() or fit.layers * rows.size > most_rows_drawn { return }
 
   deck = placing.deck(tower.pallet)
   odd = placing.place(rows, carton, tower.pallet)
-  even = if is_interlocked { placing.place(rows.reversed(), carton, tower.pallet) } else { copy odd }
+  even = if is_interlocked {
+    placing.place(rows.reversed(), carton, tower.pallet)
+  } else {
+    copy odd
+  }
+
   (left, right) = (project(0, deck.width, 0).0, project(deck.length, 0, 0).0)
   (top, bottom) = (-tower.max_height, project(deck.length, deck.width, 0).1)
   unit = max(right - left, bottom - top).ceil_div(40)
@@ -46,6 +57,7 @@ pub view StackDrawing(rows: [Row], is_interlocked: Bool, carton: Measurements, t
 // Three runners, and the deck on them.
 view Pallet(deck: Rect, height: Int) {
   (runner_width, underside) = (deck.width / 8, height * 3 / 4)
+
   <g class="wood">
     for i in 0..3 {
       runner = Rect { ..deck, y: i * (deck.width - runner_width) / 2, width: runner_width }
