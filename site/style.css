@@ -49,8 +49,10 @@ fieldset[name=code] { display: contents }
 .workbench {
   max-width: none;
   display: grid;
-  grid-template-columns: repeat(auto-fit, minmax(min(22rem, 100%), 1fr));
+  grid-template-columns: repeat(auto-fill, minmax(min(26rem, 100%), 1fr));
   gap: 1.5rem;
   align-items: start;
 }
+.workbench > form { max-width: none }
+.stats + .workbench { margin-block-start: 2rem }
 .workbench > aside { position: sticky; top: 5rem }

@@ -62,8 +62,8 @@ fn set_up_users(name: Str) -> Customer {
     people: [user],
     staff: [copy admin, copy clerk],  // They may see every user's data.
     staff_only: [
-      "/_calls/approvals/*", "/_calls/cartons/delete", "/_calls/limits/set", "/_calls/sheets/queue",
-      "/_calls/people/*",
+      "/_calls/approvals/*", "/_calls/cartons/delete", "/_calls/limits/set",
+      "/_calls/limits/effects", "/_calls/sheets/queue", "/_calls/people/*",
     ],
     refused: [(signed_out, needs_an_account), (leaver, needs_an_account), (clerk, only_for_admins)],
   }

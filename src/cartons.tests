@@ -4,6 +4,7 @@ import ../share/measures { Measurements }
 import ../share/stacking { box }
 import ./account { joined, signed_in }
 import ./main { play }
+import ./patterns { open_warehouse }
 
 pub fn tomatoes() -> CartonDetails {
   measurements = Measurements { length: 400, width: 300, height: 250, weight: 12.5 }
@@ -101,5 +102,28 @@ test "only a supervisor can delete a carton" with scenarios, test_tabs {
     expect office.is_visible("No cartons have been recorded yet.")
     wait(5s)
     expect floor.is_visible("That carton isn't in the book any more.")
+  })
+}
+
+test "a correction's effect on each pattern is shown before it's saved" with scenarios, test_tabs {
+  play(() => {
+    house = open_warehouse()
+    house.approve(house.add("Block", "4C 4C"))
+    _ = (house.add("Brick", "3L 4C"), house.add("Wide", "3L 3L 3L"))
+    tab = house.ann.open_tab("/cartons/{house.carton_id}/correct")
+    expect tab.count(css("aside .alert")) == 0
+
+    tab.type("Length (mm)", "401")
+    tab.type("Height (mm)", "200")
+    expect tab.texts(css(".effects p"))[0] == "Overhangs: 2 mm too wide"
+    tab.type("Length (mm)", "400")
+    tab.type("Width (mm)", "260")
+    expect tab.texts(css(".effects p")) == [
+      "48 → 64 cartons in 8 layers of 8",
+      "42 → 56 cartons in 8 layers of 7",
+      "Now fits, with 72 cartons in 8 layers of 9",
+    ]
+    expect tab.has_text(css("aside .alert"), "have to approve 1 pattern again")
+    expect house.ann.send(Server.cartons.get(house.carton_id)).details == tomatoes()
   })
 }

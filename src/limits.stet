@@ -2,7 +2,9 @@
 import calls { Edit }
 import server/backend { Staff, Tx, User }
 import ../share/stacking { Tower }
+import ./access
 import ./history
+import ./recommendation
 import ./records { Limits }
 import ./state { State }
 
@@ -17,4 +19,28 @@ export mutation set(_: Staff, edit db: State, edit tx: Tx, change: Edit<Tower?>)
   db.limits = Limits { tower, revision: (db.limits?.revision else 0) + 1 }
   history.record(edit db, edit tx, "", :limits_set(was, tower))
   tower
+}
+
+pub data Load { pattern: Text, cartons: Int }
+pub data Effect { key carton_id: Text, carton: Text, was: Load?, now: Load? }
+
+// Lists the cartons whose recommendation would change under these limits. It saves nothing.
+export query effects(_: Staff, db: State, tower: Tower) -> List<Effect> {
+  saved = db.limits?.tower else return []
+  var found = db.cartons.all().keys().map(id => Effect {
+    carton_id: id,
+    carton: access.carton(db, id).details.name,
+    was: best_load(saved, db, id),
+    now: best_load(tower, db, id),
+  })
+
+  found.retain(effect => effect.was != effect.now)
+  found
+}
+
+fn best_load(tower: Tower, db: State, carton_id: Str) -> Load? {
+  (_, pattern) = try recommendation.within(tower, db, carton_id)
+  carton = access.carton(db, carton_id).details.measurements
+  cartons = stacking.fit(pattern.details.rows, carton, tower).cartons()
+  Load { pattern: pattern.details.name, cartons }
 }

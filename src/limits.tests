@@ -1,8 +1,9 @@
-import test_tabs { css }
+import test_tabs { css, wait }
 import server/scenarios { TestClient }
 import ../share/stacking { euro_tower }
 import ./account { joined, signed_in }
 import ./main { play }
+import ./patterns { open_warehouse }
 
 pub fn set_tower(supervisor: TestClient, tower: Tower) {
   was = supervisor.send(Server.limits.current())
@@ -51,5 +52,24 @@ test "the limits can't be set by a packer, cleared, or set from a stale screen" 
     expect admin.send(Server.limits.set(Edit.of(none, some(taller)))) fails e
       and e.code == "changed_elsewhere"
     expect ann.send(Server.limits.current()) == euro_tower()
+  })
+}
+
+test "a new limit's effect on each carton is shown before it's saved" with scenarios, test_tabs {
+  play(() => {
+    house = open_warehouse()
+    for id in [house.add("Block", "4C 4C"), house.add("Brick", "3L 4C")] { house.approve(id) }
+    tab = house.sue.open_tab("/tower")
+    (field, value, shown) = each(
+      ("Height limit (mm)", "1644", "No carton's recommendation would change."),
+      ("Height limit (mm)", "1643", "Block, 48 cartons → Block, 40 cartons"),
+      ("Weight limit (kg)", "500", "Block, 48 cartons → Brick, 35 cartons"),
+      ("Length (mm)", "1199", "Block, 48 cartons → nothing to recommend"),
+    )
+
+    tab.type(field, value)
+    wait(2s)
+    expect tab.texts(css("aside p")) == [shown]
+    expect house.sue.send(Server.limits.current()) == euro_tower()
   })
 }

@@ -7,10 +7,14 @@ import ./state { State }
 
 // Returns the recommended pattern with its id, or none if the carton has none.
 pub fn for_carton(db: State, carton_id: Str) -> (Text, Pattern)? {
-  limits = try db.limits
+  within(try db.limits?.tower, db, carton_id)
+}
+
+// The same, for limits that may not be the saved ones.
+pub fn within(tower: Tower, db: State, carton_id: Str) -> (Text, Pattern)? {
   carton = access.carton(db, carton_id).details.measurements
   saved = db.patterns_of(carton_id)
-  saved[try best(saved.map(((_, pattern)) => pattern), carton, limits.tower)]
+  saved[try best(saved.map(((_, pattern)) => pattern), carton, tower)]
 }
 
 // Returns the position of the approved pattern that holds the most. Of two that hold the same, the

@@ -3,8 +3,10 @@ import editing { Draft }
 import router
 import widgets/toasts
 import ../../src/cartons { CartonDetails }
+import ../../src/sheets
 import ./form_parts { Field, MeasurementFields }
 import ./layout { Shell }
+import ./previews { CorrectionPreview }
 
 view NewCarton() at "/cartons/new" in Shell {
   var draft = Draft<CartonDetails>.blank()
@@ -36,6 +38,7 @@ view NewCarton() at "/cartons/new" in Shell {
 
 view CorrectCarton(id: Text) at "/cartons/{id}/correct" in Shell {
   live carton = await Server.cartons.get(id)
+  live patterns = await Server.sheets.for_carton(id)
   var draft = Draft.of(@carton.details)
 
   <title>"Correct {@carton.details.name}"</title>
@@ -45,22 +48,34 @@ view CorrectCarton(id: Text) at "/cartons/{id}/correct" in Shell {
       <p>"Every pattern for this carton is redrawn and rechecked when you save."</p>
     </hgroup>
   </header>
-  <form
-    class="card short-form"
-    edits={edit @draft}
-    key={id}
-    on.submit={
-      await Server.cartons.correct(id, form)
-      toasts.show("The correction is saved.", kind: :success)
-      router.push("/cartons/{id}")
+  <div class="workbench">
+    <form
+      class="card"
+      edits={edit @draft}
+      key={id}
+      on.submit={
+        await Server.cartons.correct(id, form)
+        toasts.show("The correction is saved.", kind: :success)
+        router.push("/cartons/{id}")
+      }
+    >
+      <CartonFields draft={edit @draft}/>
+      <footer>
+        <button type="button" on.click={router.push("/cartons/{id}")}>"Cancel"</button>
+        <button class="primary">"Save correction"</button>
+      </footer>
+    </form>
+    if not @patterns.is_empty() {
+      <aside class="card stack">
+        <h2>"Its patterns, with these measurements"</h2>
+        if @draft.measurements.value() is some(typed) {
+          <CorrectionPreview patterns={@patterns} typed={typed}/>
+        } else {
+          <p class="muted">"Fill in all four to see them."</p>
+        }
+      </aside>
     }
-  >
-    <CartonFields draft={edit @draft}/>
-    <footer>
-      <button type="button" on.click={router.push("/cartons/{id}")}>"Cancel"</button>
-      <button class="primary">"Save correction"</button>
-    </footer>
-  </form>
+  </div>
 }
 
 view CartonFields(edit draft: Draft<CartonDetails>) {

@@ -7,6 +7,7 @@ import ../../src/account
 import ../../src/limits
 import ./form_parts { Field, MeasurementFields }
 import ./layout { Shell }
+import ./previews { LimitsPreview }
 
 view TowerScreen() at "/tower" in Shell {
   live tower = await Server.limits.current()
@@ -68,30 +69,54 @@ table CommonPallet.measurements(self) -> Measurements {
 view TowerForm(tower: Tower?) {
   var draft = Draft.of(tower)
 
-  <form
-    class="card"
-    edits={edit @draft}
-    key="tower"
-    on.submit={
-      await Server.limits.set(form)
-      toasts.show("The limits are saved, and every pattern is rechecked.", kind: :success)
-    }
-  >
-    <h2>"The most that the tower takes, with the pallet"</h2>
-    <div class="field-grid">
-      <Field label="Height limit (mm)" inputmode="numeric" value={edit @draft.max_height} required/>
-      <Field label="Weight limit (kg)" inputmode="decimal" value={edit @draft.max_weight} required/>
-    </div>
-    <h2>"The empty pallet"</h2>
-    <MeasurementFields draft={edit @draft.pallet}/>
-    <div class="row">
-      <span class="muted">"Fill in a typical one:"</span>
-      for common in CommonPallet.all {
-        <button type="button" class="small" on.click={@draft.pallet.set(common.measurements())}>
-          {common.label()}
-        </button>
+  <div class="workbench">
+    <form
+      class="card"
+      edits={edit @draft}
+      key="tower"
+      on.submit={
+        await Server.limits.set(form)
+        toasts.show("The limits are saved, and every pattern is rechecked.", kind: :success)
       }
-    </div>
-    <footer><button class="primary">"Save limits"</button></footer>
-  </form>
+    >
+      <h2>"The most that the tower takes, with the pallet"</h2>
+      <div class="field-grid">
+        <Field
+          label="Height limit (mm)"
+          inputmode="numeric"
+          value={edit @draft.max_height}
+          required
+        />
+        <Field
+          label="Weight limit (kg)"
+          inputmode="decimal"
+          value={edit @draft.max_weight}
+          required
+        />
+      </div>
+      <h2>"The empty pallet"</h2>
+      <MeasurementFields draft={edit @draft.pallet}/>
+      <div class="row">
+        <span class="muted">"Fill in a typical one:"</span>
+        for common in CommonPallet.all {
+          <button type="button" class="small" on.click={@draft.pallet.set(common.measurements())}>
+            {common.label()}
+          </button>
+        }
+      </div>
+      <footer><button class="primary">"Save limits"</button></footer>
+    </form>
+    if tower is not none {
+      <aside class="card stack">
+        <h2>"What would change"</h2>
+        if @draft.value() is some(typed) and tower != typed {
+          <LimitsPreview typed={typed}/>
+        } else {
+          <p class="muted">
+            "Enter new limits to see what they'd do to each carton, before you save."
+          </p>
+        }
+      </aside>
+    }
+  </div>
 }

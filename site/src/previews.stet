@@ -1,0 +1,62 @@
+// What a correction or a new limit would do, shown before it's saved.
+import ../../share/measures { Measurements }
+import ../../share/stacking { Fit, Tower }
+import ../../src/limits
+import ../../src/sheets { Sheet }
+import ./figures { carton_count }
+import ./layer_drawing { LayerDrawing }
+
+pub view CorrectionPreview(patterns: [Sheet], typed: Measurements) {
+  lapsing = patterns.count(it => it.status is :approved(_, _) and it.carton.measurements != typed)
+
+  if lapsing > 0 {
+    <p class="alert warning">
+      "A supervisor will have to approve {lapsing.with_noun("pattern", "patterns")} again. "
+      "Until then, none is recommended."
+    </p>
+  }
+  <ul class="list effects">
+    for sheet in patterns {
+      fit = stacking.fit(sheet.details.rows, typed, sheet.tower)
+      <li>
+        <LayerDrawing rows={sheet.details.rows} carton={typed} pallet={sheet.tower.pallet}/>
+        <div>
+          <strong>{sheet.details.name}</strong>
+          <p class.danger={not fit.passes()}>{outcome(sheet.fit, fit)}</p>
+        </div>
+      </li>
+    }
+  </ul>
+}
+
+fn outcome(was: Fit, now: Fit) -> Text {
+  if figures.problem(now) is some(problem) { return problem }
+  load = "{carton_count(now.cartons())} in {figures.breakdown(now)}"
+  if not was.passes() { return "Now fits, with {load}" }
+  if was.cartons() == now.cartons() { load } else { "{was.cartons().with_commas()} → {load}" }
+}
+
+pub view LimitsPreview(typed: Tower) {
+  live found = Server.limits.effects(typed)
+
+  effects = @found else return
+
+  if effects.is_empty() {
+    <p class="muted">"No carton's recommendation would change."</p>
+  }
+  <ul class="list effects">
+    for effect in effects {
+      <li>
+        <div>
+          <strong>{effect.carton}</strong>
+          <p class.danger={effect.now is none}>"{in_words(effect.was)} → {in_words(effect.now)}"</p>
+        </div>
+      </li>
+    }
+  </ul>
+}
+
+fn in_words(found: limits.Load?) -> Text {
+  load = found else return "nothing to recommend"
+  "{load.pattern}, {carton_count(load.cartons)}"
+}
