@@ -161,3 +161,15 @@ test "a pattern is added once, whatever the network does" with scenarios, test_t
     expect house.summary() == ["Single 18"] and tab.texts(css("h1")) == ["Single"]
   })
 }
+
+test "a packer starts from a suggested layer" with scenarios, test_tabs {
+  play(() => {
+    house = open_warehouse()
+    tab = house.ann.open_tab("/cartons/{house.carton_id}/new-pattern")
+    expect tab.texts(css(".suggestions button")) == ["48 cartons", "42 cartons", "36 cartons"]
+    tab.click("Use 2 rows of 4 crosswise")
+    tab.type("Pattern name", "Block")
+    tab.click("Save pattern")
+    expect house.summary() == ["Block 48"]
+  })
+}

@@ -14,6 +14,7 @@ import ./layer_drawing { LayerDrawing }
 import ./layout { Shell }
 import ./row_editor { RowEditor }
 import ./stack_drawing { StackDrawing }
+import ./suggestions { Suggestions }
 
 // `like` is the id of a pattern to start from.
 view NewPattern(id: Text, like: Text = "") at "/cartons/{id}/new-pattern" in Shell {
@@ -25,7 +26,7 @@ view NewPattern(id: Text, like: Text = "") at "/cartons/{id}/new-pattern" in She
   if @tower is some(tower) {
     start = match @others.first_where(sheet => sheet.id == like) {
       some(original) => copy original.details.rows
-      none => [row_editor.full_row(0, :lengthwise, @carton.details.measurements, tower.pallet)]
+      none => [suggestions.full_row(0, :lengthwise, @carton.details.measurements, tower.pallet)]
     }
 
     <NewPatternForm carton={@carton} tower={tower} start={start}/>
@@ -101,8 +102,16 @@ view PatternFields(
   tower: Tower,
   on.cancel,
 ) {
+  fn use_rows(rows: stacking.Rows) {
+    @draft.rows.clear()
+    for row in rows {
+      @draft.rows.push(Draft.of(stacking.Row { ..row, id: row_editor.new_row_id() }))
+    }
+  }
+
   <div class="card stack">
     <Field label="Pattern name" value={edit @draft.name} required autocomplete="off"/>
+    <Suggestions carton={carton} tower={tower} on.choose={use_rows(value)}/>
     <RowEditor draft={edit @draft} carton={carton} pallet={tower.pallet}/>
     <label>
       <input type="checkbox" checked={edit @draft.is_interlocked}/>

@@ -3,13 +3,9 @@ import editing { Draft }
 import icons { Icon }
 import extra/sortable { Sortable }
 import ../../share/measures { Measurements }
-import ../../share/stacking { Lay, Row, max_in_row, max_rows }
+import ../../share/stacking { Lay, Row, max_rows }
 import ../../src/patterns { PatternDetails }
-
-// A row with as many cartons as the pallet's length holds, or one if it doesn't hold any.
-pub fn full_row(id: Int, lay: Lay, carton: Measurements, pallet: Measurements) -> Row {
-  Row { id, lay, count: (pallet.length / lay.along(carton)).clamp(1, max_in_row) }
-}
+import ./suggestions { full_row }
 
 // Ids are random, so that two people who add a row to one pattern don't give theirs the same id.
 pub fn new_row_id() -> Int { Random.below(1 << 50) }
