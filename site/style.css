@@ -56,3 +56,7 @@ fieldset[name=code] { display: contents }
 .workbench > form { max-width: none }
 .stats + .workbench { margin-block-start: 2rem }
 .workbench > aside { position: sticky; top: 5rem }
+
+@media print {
+  .screen-only, .shell > header { display: none !important }
+}

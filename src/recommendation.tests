@@ -100,3 +100,32 @@ test "the list gives each carton its own recommendation" with scenarios, test_ta
     expect tab.count(css("tbody tr")) == 1 and tab.count(css("tbody .carton")) == 7
   })
 }
+
+test "a delivery is split into pallets of the recommended pattern" with scenarios, test_tabs {
+  play(() => {
+    house = open_warehouse()
+    house.approve(house.add("Brick", "3L 4C"))
+    tab = house.ann.open_tab("/cartons/{house.carton_id}")
+    for (quantity, answer) in [
+      ("100", "2 full pallets, and one more with 2 layers and 2 cartons."),
+      ("42", "1 full pallet."),
+      ("43", "1 full pallet, and one more with 1 carton."),
+      ("7", "One pallet with 1 layer."),
+      ("0", "Enter up to a million, to see how many pallets they make."),
+    ] {
+      tab.type("Cartons to stack", quantity)
+      expect tab.texts(css("output")) == [answer]
+    }
+  })
+}
+
+test "a carton's printout has only its recommended pattern" with scenarios, test_tabs {
+  play(() => {
+    house = open_warehouse()
+    house.approve(house.add("Brick", "3L 4C"))
+    _ = house.add("Block", "4C 4C")
+    tab = house.ann.open_tab("/cartons/{house.carton_id}")
+    tab.set_printing(true)
+    expect tab.texts(css("h1, h2, h3")) == ["Tomatoes", "Brick"]
+  })
+}

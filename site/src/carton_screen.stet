@@ -7,9 +7,10 @@ import ../../share/measures { kg }
 import ../../src/account
 import ../../src/cartons { ShownCarton }
 import ../../src/sheets { Sheet }
+import ./delivery { DeliveryPlanner }
 import ./history_screen { RecentChanges }
 import ./layout { Shell }
-import ./pattern_views { PatternCard, Plan }
+import ./pattern_views { PatternCard, Plan, PrintButton }
 import ./review_views { StatusBadge, StatusStory }
 
 view CartonScreen(id: Text) at "/cartons/{id}" in Shell {
@@ -24,7 +25,8 @@ view CartonScreen(id: Text) at "/cartons/{id}" in Shell {
       <h1>{@details.name}</h1>
       <p><CartonFacts details={@details}/></p>
     </hgroup>
-    <div class="row">
+    <div class="row screen-only">
+      if @all.any(sheet => sheet.is_recommended) { <PrintButton/> }
       <a class="button" href="/cartons/{id}/correct"><Icon name={icons.ruler}/>"Correct carton"</a>
       if @is_supervisor { <DeleteCarton carton={@carton}/> }
     </div>
@@ -34,7 +36,7 @@ view CartonScreen(id: Text) at "/cartons/{id}" in Shell {
   } else if not @all.is_empty() {
     <p class="alert warning"><Icon name={icons.triangle_alert}/>{why_none(@all)}</p>
   }
-  <section>
+  <section class="screen-only">
     <header>
       <h2>"Patterns"</h2>
       <a class="button" href="/cartons/{id}/new-pattern"><Icon name={icons.plus}/>"New pattern"</a>
@@ -57,6 +59,7 @@ view Recommendation(sheet: Sheet) {
       <div class="end muted"><StatusStory sheet={sheet}/></div>
     </div>
     <Plan sheet={sheet}/>
+    <DeliveryPlanner fit={sheet.fit}/>
   </article>
 }
 

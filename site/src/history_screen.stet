@@ -33,7 +33,7 @@ pub view RecentChanges(carton_id: Str) {
   live page = Server.history.page(carton_id, none, 5)
 
   if @page is some(recent) {
-    <section>
+    <section class="screen-only">
       <header>
         <h2>"Recent changes"</h2>
         if recent.next is not none { <a href="/history?carton={carton_id}">"See them all"</a> }

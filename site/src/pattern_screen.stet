@@ -8,7 +8,7 @@ import ../../src/patterns
 import ../../src/sheets { Sheet }
 import ./carton_screen { CartonFacts }
 import ./layout { Shell }
-import ./pattern_views { Plan }
+import ./pattern_views { Plan, PrintButton }
 import ./review_views { Decision, StatusBadge, StatusStory }
 
 view PatternScreen(id: Text) at "/patterns/{id}" in Shell {
@@ -25,7 +25,8 @@ view PatternScreen(id: Text) at "/patterns/{id}" in Shell {
         <CartonFacts details={@sheet.carton}/>
       </p>
     </hgroup>
-    <div class="row">
+    <div class="row screen-only">
+      <PrintButton/>
       <a class="button ghost" href="/cartons/{@sheet.carton_id}/new-pattern?like={id}">
         <Icon name={icons.copy_plus}/>
         "Copy"
@@ -40,7 +41,9 @@ view PatternScreen(id: Text) at "/patterns/{id}" in Shell {
     <div class="row">
       <StatusBadge sheet={@sheet}/>
       <StatusStory sheet={@sheet}/>
-      if @is_supervisor { <div class="row end"><Decision sheet={@sheet}/></div> }
+      if @is_supervisor {
+        <div class="row end screen-only"><Decision sheet={@sheet}/></div>
+      }
     </div>
     <Plan sheet={@sheet}/>
   </article>

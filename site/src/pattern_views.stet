@@ -1,4 +1,5 @@
 // A pattern in full, and as a card among others.
+import icons { Icon }
 import ../../share/stacking
 import ../../src/sheets { Sheet }
 import ./figures { Figures }
@@ -67,4 +68,9 @@ pub view PatternCard(sheet: Sheet) {
     }
     <div><StatusBadge sheet={sheet}/></div>
   </li>
+}
+
+// The printout has just the carton and its plan, to pin up where the pallets are built.
+pub view PrintButton() {
+  <button class="ghost" on.click={Window.print()}><Icon name={icons.printer}/>"Print"</button>
 }
