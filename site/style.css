@@ -14,10 +14,12 @@
   --over-seam: #9b1c1c;
 }
 
-.doorway { padding-block-start: 10vh }
-.doorway > hgroup { text-align: center }
-.doorway > hgroup svg { width: 3rem; height: 3rem; margin-inline: auto; color: var(--primary-text) }
+.doorway { max-width: 28rem; padding-block-start: 10vh }
+.doorway h1 { font-size: 1.2rem }
+.doorway > hgroup { display: grid; justify-items: center; gap: 0.25rem; margin-block-end: 1.5rem; text-align: center }
+.doorway > hgroup svg { width: 3rem; height: 3rem; color: var(--primary-text) }
 .doorway > hgroup strong { display: block; font-size: 1.6rem }
+.refusal { display: grid; justify-items: center; gap: 1.5rem; padding: 15vh 1rem; text-align: center }
 .alert { max-width: none }
 .story { overflow-wrap: anywhere }
 .short-form { max-width: 32rem }

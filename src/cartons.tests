@@ -123,7 +123,7 @@ test "a correction's effect on each pattern is shown before it's saved" with sce
       "42 → 56 cartons in 8 layers of 7",
       "Now fits, with 72 cartons in 8 layers of 9",
     ]
-    expect tab.has_text(css("aside .alert"), "have to approve 1 pattern again")
+    expect tab.has_text(css("aside .alert"), "1 approved pattern can't be recommended")
     expect house.ann.send(Server.cartons.get(house.carton_id)).details == tomatoes()
   })
 }

@@ -14,7 +14,7 @@ pub view LayerDrawing(
   placed = placing.place(rows, carton, pallet)
   bounds = bounds_of(deck, placed)
   unit = max(bounds.length, bounds.width).ceil_div(40)
-  margin = if has_dimensions { 3 * unit } else { unit }
+  margin = if has_dimensions { 4 * unit } else { unit }
 
   <svg
     class="layer"
@@ -30,7 +30,7 @@ pub view LayerDrawing(
     }
     <rect class="edge" width={deck.length} height={deck.width}/>
     if has_dimensions {
-      <g font-size={unit * 7 / 5} text-anchor="middle">
+      <g font-size={unit * 9 / 5} text-anchor="middle">
         <text x={deck.length / 2} y={bounds.y - unit}>{mm(deck.length)}</text>
         <text transform="translate({bounds.x - unit} {deck.width / 2}) rotate(-90)">
           {mm(deck.width)}

@@ -9,7 +9,7 @@ import ../../src/sheets
 import ./sign_in { SignInAgain }
 
 // Goes around every screen.
-view Layout(children: view()) {
+pub view Layout(children: view()) {
   <title>"The Pallet Pattern Book"</title>
   if Server.session_ended { <SignInAgain/> }
 
@@ -22,8 +22,8 @@ view Layout(children: view()) {
   if Server.session_ended { <title>"Sign in again"</title> }
 }
 
-// Goes around the screens that a visitor may see.
-pub view Doorway(children: view()) in Layout {
+// The frame for someone who may not be signed in.
+pub view Doorway(children: view()) {
   <main class="flow narrow doorway">
     <hgroup>
       <Icon name={icons.boxes}/>
@@ -33,6 +33,8 @@ pub view Doorway(children: view()) in Layout {
     children()
   </main>
 }
+
+pub view VisitorLayout(children: view()) in Layout { <Doorway>children()</Doorway> }
 
 // Goes around the screens that need an account.
 pub view Shell(children: view()) in Layout {

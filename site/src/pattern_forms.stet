@@ -24,19 +24,20 @@ view NewPattern(id: Text, like: Text = "") at "/cartons/{id}/new-pattern" in She
 
   <Heading title="New pattern" carton={@carton.details}/>
   if @tower is some(tower) {
-    start = match @others.first_where(sheet => sheet.id == like) {
-      some(original) => copy original.details.rows
-      none => [suggestions.full_row(0, :lengthwise, @carton.details.measurements, tower.pallet)]
-    }
-
-    <NewPatternForm carton={@carton} tower={tower} start={start}/>
+    original = @others.first_where(sheet => sheet.id == like)?.details
+    <NewPatternForm carton={@carton} tower={tower} original={original}/>
   } else {
     <p class="alert warning">"A supervisor has to set the tower's limits first."</p>
   }
 }
 
-view NewPatternForm(carton: cartons.ShownCarton, tower: Tower, start: stacking.Rows) {
-  var draft = Draft<PatternDetails>.blank().preset((edit new) => new.rows.set(start))
+view NewPatternForm(carton: cartons.ShownCarton, tower: Tower, original: PatternDetails?) {
+  var draft = Draft<PatternDetails>.blank().preset((edit new) => {
+    first_row = suggestions.full_row(0, :lengthwise, carton.details.measurements, tower.pallet)
+    new.rows.set(original?.rows else [first_row])
+    new.is_interlocked.set(original?.is_interlocked else false)
+    new.note.set(original?.note else "")
+  })
 
   <form
     class="workbench"
@@ -113,6 +114,11 @@ view PatternFields(
     <Field label="Pattern name" value={edit @draft.name} required autocomplete="off"/>
     <Suggestions carton={carton} tower={tower} on.choose={use_rows(value)}/>
     <RowEditor draft={edit @draft} carton={carton} pallet={tower.pallet}/>
+    if @draft.rows.value() is some(rows) {
+      <div class="near-preview">
+        <LayerDrawing rows={rows} carton={carton} pallet={tower.pallet}/>
+      </div>
+    }
     <label>
       <input type="checkbox" checked={edit @draft.is_interlocked}/>
       "Turn every second layer half way round"

@@ -11,8 +11,8 @@ pub view CorrectionPreview(patterns: [Sheet], typed: Measurements) {
 
   if lapsing > 0 {
     <p class="alert warning">
-      "A supervisor will have to approve {lapsing.with_noun("pattern", "patterns")} again. "
-      "Until then, none is recommended."
+      "{lapsing.with_noun("approved pattern", "approved patterns")} can't be recommended after this, "
+      "until a supervisor has looked again."
     </p>
   }
   <ul class="list effects">

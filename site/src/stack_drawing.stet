@@ -48,7 +48,7 @@ pub view StackDrawing(
       </g>
     }
     <path class="limit" d={top_face(deck, tower.max_height)}/>
-    <text x={(left + right) / 2} y={top - unit} font-size={unit * 7 / 4} text-anchor="middle">
+    <text x={(left + right) / 2} y={top - unit} font-size={2 * unit} text-anchor="middle">
       "Limit {mm(tower.max_height)}"
     </text>
   </svg>
