@@ -1,10 +1,13 @@
+import calls { Edit }
 import server/access_test { Customer }
 import server/scenarios { anonymous }
 import server/two_worlds
 import ../share/stacking { euro_tower }
 import ./account { joined, signed_in }
+import ./cartons { CartonDetails, tomatoes }
 import ./limits { set_tower }
 import ./main { play }
+import ./patterns { described }
 import ./people { invited }
 
 // This fails if a user can see or change what's another's, or use what's only for staff. It finds
@@ -35,6 +38,14 @@ test "only supervisors can tell what a packer's email address is" with scenarios
       () => admin.post_call(Server.people.invite("Ann", "ann@example.com", :packer)),
       () => admin.post_call(Server.people.invite("Ann", "amy@example.com", :packer)),
     )
+
+    // The test can't make up these calls' arguments by itself.
+    block = described("Block", "4C 4C")
+    for outsider in [bo, anonymous()] {
+      _ = outsider.post_call(Server.limits.set(Edit.of(none, some(euro_tower()))))
+      _ = outsider.post_call(Server.patterns.add("1", block))
+      _ = outsider.post_call(Server.patterns.update("1", Edit.of(block, block)))
+    }
   })
 }
 
@@ -57,6 +68,8 @@ fn set_up_users(name: Str) -> Customer {
   ((clerk, _), (leaver, leaver_id)) =
     (invited("clerk-{name}", :supervisor), invited("left-{name}", :supervisor))
   set_tower(admin, euro_tower())
+  carton_id = user.send(Server.cartons.add(CartonDetails { ..tomatoes(), code: name }))
+  _ = user.send(Server.patterns.add(carton_id, described("Brick", "3L 4C")))
   admin.send(Server.people.set_disabled(leaver_id, true))
   Customer {
     people: [user],
