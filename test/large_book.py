@@ -1,0 +1,128 @@
+"""Runs the built server with 1,000 cartons, and compares what it recommends with a plain model."""
+
+import http.client
+import json
+import os
+import random
+import socket
+import subprocess
+import sys
+import tempfile
+import time
+
+CARTONS = 1_000
+PALLET = {"length": 1200, "width": 800, "height": 144, "weight": 25}
+TOWER = {"pallet": PALLET, "max_height": 1800, "max_weight": 1000}
+ADMIN = {"email": "admin@example.com", "password": "a-long-password"}
+
+
+class Client:
+    def __init__(self, port):
+        self.connection = http.client.HTTPConnection("127.0.0.1", port, timeout=60)
+        self.headers = {"content-type": "application/json", "origin": f"http://127.0.0.1:{port}"}
+
+    def post(self, export, **arguments):
+        self.connection.request("POST", f"/_calls/{export}", json.dumps(arguments), self.headers)
+        reply = self.connection.getresponse()
+        if cookie := reply.getheader("set-cookie"):
+            self.headers["cookie"] = cookie.split(";")[0]
+        return reply.status, reply.read()
+
+    def call(self, export, **arguments):
+        status, body = self.post(export, **arguments)
+        assert status in (200, 204), (export, status, body)
+        return json.loads(body) if body else None
+
+
+def cartons_held(rows, carton):
+    """Stacks a layer at a time. A pattern that overhangs holds nothing."""
+    length, width = carton["length"], carton["width"]
+    sides = {"lengthwise": (length, width), "crosswise": (width, length)}
+    if any(row["count"] * sides[row["lay"]][0] > PALLET["length"] for row in rows):
+        return 0
+    if sum(sides[row["lay"]][1] for row in rows) > PALLET["width"]:
+        return 0
+
+    per_layer = sum(row["count"] for row in rows)
+    held, height, weight = 0, PALLET["height"], PALLET["weight"]
+    while True:
+        height += carton["height"]
+        weight += per_layer * carton["weight"]
+        if height > TOWER["max_height"] or weight > TOWER["max_weight"]:
+            return held
+        held += per_layer
+
+
+def add_carton(client, code, rng):
+    """Adds a carton, tries to approve three patterns for it, and returns the most that one holds."""
+    carton = {side: rng.randint(150, 400) for side in ("length", "width", "height")}
+    carton["weight"] = rng.randint(1, 40)
+    details = {"code": code, "name": f"Carton {code}", "measurements": carton}
+    carton_id = client.call("cartons/add", details=details)
+
+    most = 0
+    for name in "ABC":
+        rows = [
+            {"id": i, "lay": rng.choice(["lengthwise", "crosswise"]), "count": rng.randint(2, 5)}
+            for i in range(rng.randint(1, 3))
+        ]
+        pattern = {"name": name, "rows": rows}
+        pattern_id = client.call("patterns/add", carton_id=carton_id, details=pattern)
+        seen = client.call("sheets/get", id=pattern_id)["versions"]
+        status, body = client.post("approvals/approve", seen=seen)
+        held = cartons_held(rows, carton)
+        assert (status == 200) == (held > 0), (carton, rows, status, body)
+        most = max(most, held)
+    return most
+
+
+def check(client):
+    client.call("account/sign_in", **ADMIN)
+    client.call("limits/set", change={"was": None, "now": TOWER})
+    rng = random.Random(1)
+    expected = {str(number): add_carton(client, str(number), rng) for number in range(CARTONS)}
+
+    start = time.monotonic()
+    listed = client.call("cartons/list")
+    print(f"Listing {len(listed)} cartons took {time.monotonic() - start:.3f} s.")
+    found = {}
+    for line in listed:
+        fit = (line.get("recommended") or {}).get("fit")
+        found[line["carton"]["details"]["code"]] = fit["layers"] * fit["per_layer"] if fit else 0
+    assert found == expected
+
+
+def free_port():
+    with socket.socket() as probe:
+        probe.bind(("127.0.0.1", 0))
+        return probe.getsockname()[1]
+
+
+def wait_for(port):
+    for _ in range(300):
+        try:
+            return socket.create_connection(("127.0.0.1", port)).close()
+        except ConnectionRefusedError:
+            time.sleep(0.1)
+    sys.exit("The server didn't start.")
+
+
+def main():
+    port = free_port()
+    with tempfile.TemporaryDirectory() as folder:
+        settings = {
+            "PORT": str(port),
+            "DATA": f"{folder}/data",
+            "ADMIN_EMAIL": ADMIN["email"],
+            "ADMIN_PASSWORD": ADMIN["password"],
+        }
+        server = subprocess.Popen(sys.argv[1], env=os.environ | settings, stderr=subprocess.DEVNULL)
+        try:
+            wait_for(port)
+            check(Client(port))
+        finally:
+            server.terminate()
+            server.wait()
+
+
+main()

@@ -1,0 +1,4 @@
+#!/bin/sh
+# Fills the built server with a large warehouse's book, and checks every carton's recommendation.
+cd "$(dirname "$0")" || exit
+exec python3 large_book.py "$PROGRAM"
