@@ -181,3 +181,16 @@ test "Approve is refused if a correction overtakes it on the way" with scenarios
     expect house.sheet(id).status is :waiting
   })
 }
+
+test "a long queue shows its oldest patterns, and counts the rest" with scenarios, test_tabs {
+  play(() => {
+    house = open_warehouse()
+    for number in 1..=32 { _ = house.add("No. {number}", "1L") }
+    tab = house.sue.open_tab("/approvals")
+    expect tab.is_visible("2 more will follow as you decide on these.")
+    tab.click("Approve No. 1 for TOM-12")
+    titles = tab.texts(css(".queue h2"))
+    expect titles.size == 30 and titles[29] == "No. 31, for Tomatoes"
+    expect tab.texts(css("nav .badge")) == ["31"]
+  })
+}

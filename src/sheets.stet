@@ -52,9 +52,13 @@ export query for_carton(user: User, db: State, carton_id: Text) -> List<Sheet> {
   sheets.sorted_by(it => (not it.fit.passes(), -it.fit.cartons()))
 }
 
-// What the supervisors should look at, oldest first.
+// A change of pallet can put the whole book in the queue, which would be too much to draw.
+const most_in_queue = 30
+
+// What the supervisors should look at next, oldest first.
 export query queue(staff: Staff, db: State) -> List<Sheet> {
-  waiting = db.patterns.all().to_list().filter(((_, pattern)) => needs_a_look(db, pattern))
+  var waiting = db.patterns.all().to_list().filter(((_, pattern)) => needs_a_look(db, pattern))
+  waiting.truncate(most_in_queue)
   waiting.map(((id, pattern)) => sheet(db, staff.id, staff.role, id, pattern))
 }
 

@@ -8,6 +8,7 @@ import ./review_views { Decision, StatusBadge, StatusStory }
 
 view ApprovalsScreen() at "/approvals" in Shell {
   live queue = await Server.sheets.queue()
+  live size = await Server.sheets.queue_size()
 
   <title>"Approvals"</title>
   <header>
@@ -20,6 +21,11 @@ view ApprovalsScreen() at "/approvals" in Shell {
   <ul class="queue">
     for sheet in @queue { <QueueItem sheet={sheet}/> }
   </ul>
+  if @size > @queue.size {
+    <p class="muted">
+      "{(@size - @queue.size).with_commas()} more will follow as you decide on these."
+    </p>
+  }
 }
 
 view QueueItem(sheet: Sheet) {
