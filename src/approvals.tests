@@ -53,6 +53,16 @@ test "an approval is refused if the limits, the pattern or its review have chang
   })
 }
 
+test "saving a form as it was doesn't get in the way of an approval" with scenarios {
+  play(() => {
+    house = open_warehouse()
+    seen = house.look_at(house.add("Block", "4C 4C"))
+    remeasure(house.ann, house.carton_id, tomatoes().measurements)
+    set_tower(house.sue, euro_tower())
+    house.sue.send(Server.approvals.approve(seen))
+  })
+}
+
 test "a pattern that the tower would reject can't be approved" with scenarios {
   play(() => {
     house = open_warehouse()

@@ -116,6 +116,7 @@ test "a correction's effect on each pattern is shown before it's saved" with sce
     tab.type("Length (mm)", "401")
     tab.type("Height (mm)", "200")
     expect tab.texts(css(".effects p"))[0] == "Overhangs: 2 mm too wide"
+    expect tab.count(css(".effects li:first-child .over")) == 8
     tab.type("Length (mm)", "400")
     tab.type("Width (mm)", "260")
     expect tab.texts(css(".effects p")) == [

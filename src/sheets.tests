@@ -26,6 +26,11 @@ test "a pattern's drawing and figures follow a correction by themselves" with sc
     expect tab.count(css(".layer .carton")) == 7 and tab.count(css(".layer .over")) == 0
     expect drawn_at(tab, 2) == "400 50 400 300" and drawn_at(tab, 7) == "900 350 300 400"
     expect tab.count(css(".load .tier")) == 6
+    expect tab.count(css(".track [style*='91%'], .track [style*='55%']")) == 2
+
+    // The top of the last row is 1,644 mm up, and from 350 to 750 mm across.
+    expect tab.attribute(css(".tier:last-of-type > .crosswise .top"), "d")
+      == "M-306 -1539L743 -1179L393 -1059L-656 -1419Z"
 
     remeasure(house.ann, house.carton_id, box(380, 300, 250, 30))
     wait(5s)
@@ -58,6 +63,9 @@ test "an interlocked pattern's even layers are drawn turned round" with scenario
     expect drawn_at(tab, 1) == "0 50 400 300" and drawn_at(tab, 1, figure: 2) == "0 50 300 400"
     expect tab.count(css(".tier > .lengthwise:first-child")) == 3
     expect tab.count(css(".tier > .crosswise:first-child")) == 3
+
+    tab.click("Copy")
+    expect tab.is_checked("Turn every second layer half way round")
   })
 }
 
@@ -81,5 +89,30 @@ test "a carton's screen says what each pattern holds, or why it fails" with scen
     tab.click("Delete pattern")
     tab.click("Delete")
     expect tab.texts(css(".pattern-card h3")) == ["Huge", "Block"]
+
+    remeasure(house.ann, house.carton_id, box(400, 300, 1_657, 1))
+    wait(5s)
+    expect tab.texts(css(".pattern-card p"))[1] == "Even one layer is too tall"
+  })
+}
+
+test "both limits are named if another layer would pass both" with scenarios, test_tabs {
+  play(() => {
+    house = open_warehouse()
+    remeasure(house.ann, house.carton_id, box(400, 300, 250, 20))
+    tab = house.ann.open_tab("/patterns/{house.add("Block", "4C 4C")}")
+    expect tab.has_text(css(".figures"), "Another layer would be too tall and too heavy.")
+  })
+}
+
+test "a packer isn't offered Edit or Delete once a pattern is approved" with scenarios, test_tabs {
+  play(() => {
+    house = open_warehouse()
+    id = house.add("Block", "4C 4C")
+    tab = house.ann.open_tab("/patterns/{id}")
+    expect tab.is_visible("Edit") and tab.is_visible("Delete pattern")
+    house.approve(id)
+    wait(5s)
+    expect not tab.is_visible("Edit") and not tab.is_visible("Delete pattern")
   })
 }
