@@ -1,7 +1,7 @@
 // A supervisor's decisions about patterns.
 import calls { Seen }
 import server/backend { Staff, Tx }
-import ../share/stacking { is_within_limits, stays_on_pallet }
+import ../share/stacking
 import ./access
 import ./history
 import ./records { Approval, Pattern, Review, SendingBack }

@@ -6,6 +6,7 @@ import ./limits { set_tower }
 import ./main { play }
 import ./patterns { described, open_warehouse }
 import ./records { Approval, CartonDetails }
+import ./sheets
 
 // Says which of these layers is recommended, when all of them are approved.
 fn best_of(layers: [Str], carton: Measurements) -> Text? {
@@ -127,5 +128,15 @@ test "a carton's printout has only its recommended pattern" with scenarios, test
     tab = house.ann.open_tab("/cartons/{house.carton_id}")
     tab.set_printing(true)
     expect tab.texts(css("h1, h2, h3")) == ["Tomatoes", "Brick"]
+  })
+}
+
+test "of two patterns that hold the same, the recommended one is listed first" with scenarios {
+  play(() => {
+    house = open_warehouse()
+    _ = house.add("Waiting", "4C 4C")
+    house.approve(house.add("Approved", "4C 4C"))
+    listed = house.ann.send(Server.sheets.for_carton(house.carton_id))
+    expect listed.map(sheet => sheet.details.name) == ["Approved", "Waiting"]
   })
 }

@@ -49,7 +49,7 @@ export query for_carton(user: User, db: State, carton_id: Text) -> List<Sheet> {
     Sheet { ..sheet(db, user.id, user.role, id, pattern), is_recommended: best_id == id }
   })
 
-  sheets.sorted_by(it => (not it.fit.passes(), -it.fit.cartons()))
+  sheets.sorted_by(it => (not it.fit.passes(), -it.fit.cartons(), not it.is_recommended))
 }
 
 // A change of pallet can put the whole book in the queue, which would be too much to draw.

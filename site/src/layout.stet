@@ -41,7 +41,6 @@ pub view Shell(children: view()) in Layout {
   live name = await Server.account.my_name()
   live is_supervisor = await Server.account.is_supervisor()
   live queue_size = await Server.sheets.queue_size()
-  live section = Text(router.segments().first() else "cartons")
 
   // This is what redraws a screen when someone else corrects a carton.
   task live { await Server.follow_changes() }
@@ -49,33 +48,7 @@ pub view Shell(children: view()) in Layout {
   <div class="shell">
     <header>
       <a class="brand" href="/"><Icon name={icons.boxes}/>"Pattern Book"</a>
-      <nav>
-        <a href="/" aria-current={if @section is "cartons" | "patterns" { "page" }}>
-          <Icon name={icons.package}/>
-          "Cartons"
-        </a>
-        if @is_supervisor {
-          <a href="/approvals" aria-current={if @section == "approvals" { "page" }}>
-            <Icon name={icons.clipboard_check}/>
-            "Approvals"
-            if @queue_size > 0 { <span class="badge warning">"{@queue_size}"</span> }
-          </a>
-        }
-        <a href="/tower" aria-current={if @section == "tower" { "page" }}>
-          <Icon name={icons.warehouse}/>
-          "Tower"
-        </a>
-        <a href="/history" aria-current={if @section == "history" { "page" }}>
-          <Icon name={icons.history}/>
-          "History"
-        </a>
-        if @is_supervisor {
-          <a href="/people" aria-current={if @section == "people" { "page" }}>
-            <Icon name={icons.users}/>
-            "People"
-          </a>
-        }
-      </nav>
+      <Navigation is_supervisor={@is_supervisor} queue_size={@queue_size}/>
       <div class="row">
         <a class="button ghost" href="/account" aria-label="Your account">
           <Avatar name={@name}/>
@@ -86,4 +59,36 @@ pub view Shell(children: view()) in Layout {
     </header>
     <main class="flow">children()</main>
   </div>
+}
+
+view Navigation(is_supervisor: Bool, queue_size: Int) {
+  live section = Text(router.segments().first() else "cartons")
+
+  <nav>
+    <a href="/" aria-current={if @section is "cartons" | "patterns" { "page" }}>
+      <Icon name={icons.package}/>
+      "Cartons"
+    </a>
+    if is_supervisor {
+      <a href="/approvals" aria-current={if @section == "approvals" { "page" }}>
+        <Icon name={icons.clipboard_check}/>
+        "Approvals"
+        if queue_size > 0 { <span class="badge warning">"{queue_size}"</span> }
+      </a>
+    }
+    <a href="/tower" aria-current={if @section == "tower" { "page" }}>
+      <Icon name={icons.warehouse}/>
+      "Tower"
+    </a>
+    <a href="/history" aria-current={if @section == "history" { "page" }}>
+      <Icon name={icons.history}/>
+      "History"
+    </a>
+    if is_supervisor {
+      <a href="/people" aria-current={if @section == "people" { "page" }}>
+        <Icon name={icons.users}/>
+        "People"
+      </a>
+    }
+  </nav>
 }
