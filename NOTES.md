@@ -23,3 +23,17 @@ The book:
 - Nobody's correction silently overwrites someone else's.
 - No two cartons have the same code, and every pattern belongs to a carton.
 - Every correction of a carton is in the history, under the name of whoever made it, and the history is never rewritten.
+
+## Other rules that a user would notice
+- Sizes are whole millimeters, up to 10,000, and weights are kilograms to the gram, up to 10,000. A load may exactly meet a limit, and a layer may be flush with the pallet's edge.
+- Rows run along the pallet's length, and a lengthwise carton has its length that way too. Rows touch, and each is centered. A layer has up to 50 rows of up to 100 cartons.
+- All of a load's layers are the same, though every second one may be turned half way round.
+- No limits are assumed. Cartons can be recorded before a supervisor has set them, but patterns can't.
+- If two approved patterns hold the same, the one with fewer layers is recommended, and after that the older one.
+- An approval comes back if the carton is corrected back to the measurements that it was given for. Changing only a carton's code or name leaves its approvals alone.
+- New limits leave approvals alone too. Each pattern is rechecked, and an approved one that no longer fits goes to the supervisors' queue.
+- A pattern that doesn't fit can be saved. If it has never been approved, it stays out of the queue until it fits.
+- Sending a pattern back takes a reason, and ends any approval. It returns to the queue once it's edited, and a supervisor can still approve it from its own screen.
+- Codes, and the names of one carton's patterns, have to differ by more than case or the spaces around them.
+- Deleting a carton deletes its patterns, and leaves its history.
+- The picture of the whole load is left out if it would have more than 600 rows.
