@@ -34,7 +34,7 @@ view NewPattern(id: Text, like: Text = "") at "/cartons/{id}/new-pattern" in She
 view NewPatternForm(carton: cartons.ShownCarton, tower: Tower, original: PatternDetails?) {
   var draft = Draft<PatternDetails>.blank().preset((edit new) => {
     first_row = suggestions.full_row(0, :lengthwise, carton.details.measurements, tower.pallet)
-    new.rows.set(original?.rows else [first_row])
+    new.rows.set(copy (original?.rows else [first_row]))
     new.is_interlocked.set(original?.is_interlocked else false)
     new.note.set(original?.note else "")
   })
