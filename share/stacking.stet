@@ -75,12 +75,28 @@ pub fn fit(rows: Rows, carton: Measurements, tower: Tower) -> Fit {
 
   claim result.overhangs() == not stays_on_pallet(rows, carton, tower.pallet)
   claim result.passes() == (not result.overhangs() and is_within_limits(1, rows, carton, tower))
+  claim result.per_layer == rows.sum(row => row.count)
   claim result.cartons() == result.layers * rows.sum(row => row.count)
 
   // The height and the weight that are reported are the real ones, and the tower takes both.
   claim result.height == tower.pallet.height + result.layers * carton.height
   claim result.grams == tower.pallet.weight.units + result.cartons() * carton.weight.units
   claim result.height <= tower.max_height and result.grams <= tower.max_weight.units
+
+  // The page says from these which limit is in the way, and how far a layer overhangs.
+  claim every layers: Int {
+    (layers <= result.layers_by_height) == is_low_enough(layers, carton, tower)
+      and (layers <= result.layers_by_weight) == is_light_enough(layers, rows, carton, tower)
+  }
+
+  claim result.width_overhang == max(0, width_needed(rows, carton) - tower.pallet.width)
+  claim result.length_overhang >= 0 and every row in rows {
+    length_needed(row, carton) <= tower.pallet.length + result.length_overhang
+  }
+
+  claim result.length_overhang == 0 or any row in rows {
+    length_needed(row, carton) == tower.pallet.length + result.length_overhang
+  }
 
   pallet = tower.pallet
   per_layer = rows.sum(row => row.count)
@@ -104,14 +120,27 @@ pub fn fit(rows: Rows, carton: Measurements, tower: Tower) -> Fit {
 // These are for claims. They share no code with `fit`, so that a slip in one can't hide in both.
 
 pub spec fn is_within_limits(layers: Int, rows: [Row], carton: Measurements, tower: Tower) -> Bool {
-  layer_grams = rows.sum(row => row.count) * carton.weight.units
+  is_low_enough(layers, carton, tower) and is_light_enough(layers, rows, carton, tower)
+}
+
+spec fn is_low_enough(layers: Int, carton: Measurements, tower: Tower) -> Bool {
   tower.pallet.height + layers * carton.height <= tower.max_height
-    and tower.pallet.weight.units + layers * layer_grams <= tower.max_weight.units
+}
+
+spec fn is_light_enough(layers: Int, rows: [Row], carton: Measurements, tower: Tower) -> Bool {
+  layer_grams = rows.sum(row => row.count) * carton.weight.units
+  tower.pallet.weight.units + layers * layer_grams <= tower.max_weight.units
 }
 
 pub spec fn stays_on_pallet(rows: [Row], carton: Measurements, pallet: Measurements) -> Bool {
-  width = rows.sum(row => if row.lay is :lengthwise { carton.width } else { carton.length })
-  width <= pallet.width and every row in rows {
-    row.count * (if row.lay is :lengthwise { carton.length } else { carton.width }) <= pallet.length
-  }
+  width_needed(rows, carton) <= pallet.width
+    and every row in rows { length_needed(row, carton) <= pallet.length }
+}
+
+pub spec fn width_needed(rows: [Row], carton: Measurements) -> Int {
+  rows.sum(row => if row.lay is :lengthwise { carton.width } else { carton.length })
+}
+
+pub spec fn length_needed(row: Row, carton: Measurements) -> Int {
+  row.count * (if row.lay is :lengthwise { carton.length } else { carton.width })
 }
