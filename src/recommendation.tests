@@ -11,11 +11,9 @@ import ./sheets
 // Says which of these layers is recommended, when all of them are approved.
 fn best_of(layers: [Str], carton: Measurements) -> Text? {
   approval = Approval { by: "sue", at: Moment.epoch(), measurements: carton }
-  approved = layers.map(rows => Pattern {
-    carton_id: "1",
-    author_id: "ann",
-    details: described(rows, rows),
-    review: :approved(approval),
+  approved = List.filled_by(layers.size, i => {
+    details = described(layers[i], layers[i])
+    ("{i}", Pattern { carton_id: "1", author_id: "ann", details, review: :approved(approval) })
   })
 
   layers[try best(approved, carton, euro_tower())]

@@ -25,6 +25,18 @@ pub State is store.Tables
 
 // A carton's patterns with their ids, oldest first.
 pub fn State.patterns_of(self, carton_id: Str) -> List<(Text, Pattern)> {
+  claim every (id, pattern) in result {
+    @patterns.row(id) == pattern and pattern.carton_id == carton_id
+  }
+
+  claim every id: Text {
+    if @patterns.row(id) is some(pattern) and pattern.carton_id == carton_id {
+      any listed in result { listed.0 == id }
+    }
+  }
+
+  claim every i in 1..result.size { result[i - 1].0 < result[i].0 }
+
   @patterns.all_with_key(it => it.carton, carton_id).to_list()
 }
 
