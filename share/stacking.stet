@@ -119,6 +119,12 @@ pub fn fit(rows: Rows, carton: Measurements, tower: Tower) -> Fit {
 // ## What the tower asks of a pallet
 // These are for claims. They share no code with `fit`, so that a slip in one can't hide in both.
 
+pub spec fn is_accepted(layers: Int, rows: [Row], carton: Measurements, tower: Tower) -> Bool {
+  layers >= 1
+    and is_within_limits(layers, rows, carton, tower)
+    and stays_on_pallet(rows, carton, tower.pallet)
+}
+
 pub spec fn is_within_limits(layers: Int, rows: [Row], carton: Measurements, tower: Tower) -> Bool {
   is_low_enough(layers, carton, tower) and is_light_enough(layers, rows, carton, tower)
 }

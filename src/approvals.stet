@@ -5,7 +5,7 @@ import ../share/stacking
 import ./access
 import ./history
 import ./records { Approval, Pattern, Review, SendingBack }
-import ./sheets { Versions }
+import ./sheets { Versions, is_up_to_date }
 import ./state { State }
 
 pub type Reason = records.Reason
@@ -66,11 +66,4 @@ fn what_changed(seen: Versions, current: Versions) -> Str {
   } else {
     "Someone has edited this pattern or decided on it since you looked. Check it again."
   }
-}
-
-spec fn is_up_to_date(seen: Versions, db: State) -> Bool {
-  db.patterns.row(seen.pattern_id) is some(pattern)
-    and pattern.revision == seen.pattern
-    and db.cartons.row(pattern.carton_id)?.revision == seen.carton
-    and db.limits?.revision == seen.limits
 }

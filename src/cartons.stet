@@ -17,12 +17,21 @@ pub data Recommended { name: Text, rows: Rows, pallet: Measurements, fit: Fit }
 pub data ListedCarton { carton: ShownCarton, recommended: Recommended? }
 
 export query list(_user: User, db: State) -> List<ListedCarton> {
+  // Every carton is listed once, as it is now, and with the pattern that's to be recommended.
+  claim succeeds and result.map(it => it.carton.id) == db.cartons.entries().map(row => row.0)
+  claim succeeds and every it in result {
+    db.cartons.row(it.carton.id)?.details == it.carton.details
+      and is_right(it.recommended, db, it.carton.id)
+  }
+
   db.cartons.all().keys().map(id => {
     ListedCarton { carton: shown(db, id), recommended: recommended(db, id) }
   })
 }
 
 fn recommended(db: State, id: Str) -> Recommended? {
+  claim if db.cartons.row(id) is not none { succeeds and is_right(result, db, id) }
+
   (_, pattern) = try recommendation.for_carton(db, id)
   (rows, tower) = (pattern.details.rows, access.limits(db).tower)
   fit = stacking.fit(rows, access.carton(db, id).details.measurements, tower)
@@ -36,7 +45,12 @@ fn shown(db: State, id: Str) -> ShownCarton {
   ShownCarton { id, details: access.carton(db, id).details, pattern_count }
 }
 
-export query get(_user: User, db: State, id: Text) -> ShownCarton { shown(db, id) }
+export query get(_user: User, db: State, id: Text) -> ShownCarton {
+  claim succeeds == (db.cartons.row(id) is not none)
+  claim if succeeds { result.id == id and db.cartons.row(id)?.details == result.details }
+
+  shown(db, id)
+}
 
 // Returns the new carton's id.
 export mutation add(edit db: State, edit tx: Tx, details: CartonDetails) -> Text {
@@ -85,4 +99,21 @@ fn check_code_is_free(db: State, code: Str, carton_id: Str) {
   if holder_id != carton_id {
     fail calls.invalid("“{holder.details.name}” already has that code.", field: "code")
   }
+}
+
+// Whether this is the carton's best pattern, with the figures for the carton and the limits as
+// they're saved now. It may only be none if there's nothing to recommend.
+spec fn is_right(found: Recommended?, db: State, carton_id: Str) -> Bool {
+  tower = db.limits?.tower else return found is none
+  carton = db.cartons.row(carton_id)?.details.measurements else return false
+  it = found else return not recommendation.has_candidate(db, carton_id, tower)
+  it.pallet == tower.pallet
+    and it.fit == stacking.fit(it.rows, carton, tower)
+    and stacking.is_accepted(it.fit.layers, it.rows, carton, tower)
+    and any id: Text {
+      recommendation.is_best(id, db, carton_id, tower)
+        and db.patterns.row(id) is some(pattern)
+        and it.name == pattern.details.name
+        and it.rows == pattern.details.rows
+    }
 }

@@ -37,6 +37,10 @@ pub data Sheet {
 }
 
 export query get(user: User, db: State, id: Text) -> Sheet {
+  claim succeeds == can_be_shown(id, db)
+  claim if succeeds { result.id == id and is_current(result, db) and is_marked_rightly(result, db) }
+  claim if succeeds and result.is_recommended { is_safe_to_build(result) }
+
   pattern = access.pattern(db, id)
   is_recommended = recommendation.for_carton(db, pattern.carton_id)?.0 == id
   Sheet { ..sheet(db, user.id, user.role, id, pattern), is_recommended }
@@ -44,11 +48,34 @@ export query get(user: User, db: State, id: Text) -> Sheet {
 
 // Those that hold the most come first, and those that the tower would reject come last.
 export query for_carton(user: User, db: State, carton_id: Text) -> List<Sheet> {
+  claim if db.cartons.row(carton_id) is not none and db.limits is not none { succeeds }
+  claim if succeeds {
+    every it in result {
+      it.carton_id == carton_id and is_current(it, db) and is_marked_rightly(it, db)
+    }
+  }
+
+  // Each of the carton's patterns is there once.
+  claim if succeeds { result.all_distinct(it => it.id) }
+  claim if succeeds {
+    every id: Text {
+      if db.patterns.row(id)?.carton_id == carton_id { any it in result { it.id == id } }
+    }
+  }
+
+  claim if succeeds and db.limits is some(limits) {
+    recommendation.has_candidate(db, carton_id, limits.tower) == any it in result { it.is_recommended }
+  }
+
+  claim if succeeds { every it in result { if it.is_recommended { is_safe_to_build(it) } } }
+
   best_id = copy recommendation.for_carton(db, carton_id)?.0
   sheets = db.patterns_of(carton_id).map(((id, pattern)) => {
     Sheet { ..sheet(db, user.id, user.role, id, pattern), is_recommended: best_id == id }
   })
 
+  prove sheets.all_distinct(it => it.id)
+  prove if best_id is some(id) { any it in sheets { it.id == id and it.is_recommended } }
   sheets.sorted_by(it => (not it.fit.passes(), -it.fit.cartons(), not it.is_recommended))
 }
 
@@ -57,8 +84,11 @@ const most_in_queue = 30
 
 // What the supervisors should look at next, oldest first.
 export query queue(staff: Staff, db: State) -> List<Sheet> {
+  claim if succeeds { every it in result { is_current(it, db) } }
+
   var waiting = db.patterns.all().to_list().filter(((_, pattern)) => needs_a_look(db, pattern))
   waiting.truncate(most_in_queue)
+  prove every (id, pattern) in waiting { db.patterns.row(id) == pattern }
   waiting.map(((id, pattern)) => sheet(db, staff.id, staff.role, id, pattern))
 }
 
@@ -87,6 +117,10 @@ pub fn versions(db: State, id: Str, pattern: Pattern) -> Versions {
 }
 
 fn sheet(db: State, user_id: Str, rank: Int, id: Str, pattern: Pattern) -> Sheet {
+  proved require db.patterns.row(id) == pattern
+  claim succeeds == can_be_shown(id, db)
+  claim if succeeds { result.id == id and is_current(result, db) and not result.is_recommended }
+
   carton = access.carton(db, pattern.carton_id).details
   tower = access.limits(db).tower
   Sheet {
@@ -111,4 +145,48 @@ fn status(db: State, pattern: Pattern, carton: Measurements) -> Status {
     :approved(it) => :lapsed(account.name_of(db, it.by), it.at, it.measurements)
     :sent_back(it) => :sent_back(account.name_of(db, it.by), it.at, it.reason)
   }
+}
+
+// ## What a sheet promises
+// These are for claims.
+
+spec fn can_be_shown(id: Str, db: State) -> Bool {
+  db.patterns.row(id) is some(pattern)
+    and db.cartons.row(pattern.carton_id) is not none
+    and db.limits is not none
+}
+
+// Whether these are still the revisions that are saved.
+pub spec fn is_up_to_date(seen: Versions, db: State) -> Bool {
+  db.patterns.row(seen.pattern_id) is some(pattern)
+    and pattern.revision == seen.pattern
+    and db.cartons.row(pattern.carton_id)?.revision == seen.carton
+    and db.limits?.revision == seen.limits
+}
+
+// The sheet has the pattern, its carton and the limits as they're saved now, with the figures for
+// those, and the revisions of those.
+spec fn is_current(it: Sheet, db: State) -> Bool {
+  opaque
+  pattern = db.patterns.row(it.id) else return false
+  it.details == pattern.details
+    and it.carton_id == pattern.carton_id
+    and db.cartons.row(pattern.carton_id)?.details == it.carton
+    and db.limits?.tower == it.tower
+    and it.fit == stacking.fit(it.details.rows, it.carton.measurements, it.tower)
+    and it.versions.pattern_id == it.id
+    and is_up_to_date(it.versions, db)
+    and (it.status is :approved(_, _))
+      == (pattern.review is :approved(approval) and approval.measurements == it.carton.measurements)
+}
+
+spec fn is_marked_rightly(it: Sheet, db: State) -> Bool {
+  it.is_recommended == recommendation.is_best(it.id, db, it.carton_id, it.tower)
+}
+
+// A packer who builds what the sheet shows gets a load that a supervisor has approved, and that the
+// tower takes.
+spec fn is_safe_to_build(it: Sheet) -> Bool {
+  it.status is :approved(_, _)
+    and stacking.is_accepted(it.fit.layers, it.details.rows, it.carton.measurements, it.tower)
 }
