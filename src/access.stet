@@ -23,6 +23,8 @@ pub type PatternAction = update | delete
 
 // Returns the pattern if the caller may do `action` to it. Otherwise they're told why they may not.
 pub fn pattern_to(action: PatternAction, db: State, tx: Tx, id: Str) -> Pattern {
+  claim succeeds == may(action, db, tx.user_id, tx.role, id)
+
   saved = pattern(db, id)
   measurements = carton(db, saved.carton_id).details.measurements
   if refusal(tx.user_id, tx.role, action, saved, measurements) is some(reason) {
@@ -50,4 +52,13 @@ table packer_rules(action: PatternAction, is_approved: Bool, is_author: Bool) ->
   _       | true | _     => "Only a supervisor can change an approved pattern. You can copy it."
   :delete | _    | false => "Only its author or a supervisor can delete a pattern."
   _       | _    | _     => none
+}
+
+// For claims: what NOTES.md says about who may edit or delete the pattern that has this id.
+pub spec fn may(action: PatternAction, db: State, user_id: Str, rank: Int, id: Str) -> Bool {
+  saved = db.patterns.row(id) else return false
+  measurements = db.cartons.row(saved.carton_id)?.details.measurements else return false
+  if rank >= Role.supervisor.rank() { return true }
+  if saved.review is :approved(approval) and approval.measurements == measurements { return false }
+  action is :update or saved.author_id == user_id
 }

@@ -11,8 +11,13 @@ import ./state { State }
 pub type Reason = records.Reason
 
 export mutation approve(_: Staff, edit db: State, edit tx: Tx, seen: Seen<Versions>) {
-  // An approval is refused if anything that the supervisor looked at has changed since.
-  claim if succeeds { is_up_to_date(seen.value, old db) }
+  // An approval is refused if anything that the supervisor looked at has changed since, or if the
+  // tower would reject the pattern, and for no other reason.
+  claim succeeds
+    == (is_up_to_date(seen.value, old db) and would_pass(seen.value.pattern_id, old db))
+  claim if succeeds {
+    is_decided(seen.value.pattern_id, old db, db, review => review is :approved(_))
+  }
 
   id = seen.value.pattern_id
   pattern = pattern_as_seen(db, seen)
@@ -38,6 +43,16 @@ export mutation send_back(
   seen: Seen<Versions>,
   reason: Reason,
 ) {
+  claim succeeds == is_up_to_date(seen.value, old db)
+  claim if succeeds {
+    is_decided(
+      seen.value.pattern_id,
+      old db,
+      db,
+      review => review is :sent_back(it) and it.reason == reason,
+    )
+  }
+
   pattern = pattern_as_seen(db, seen)
   review: Review = :sent_back(SendingBack { by: tx.user_id, at: tx.now, reason })
   decide(edit db, seen.value.pattern_id, pattern, review)
@@ -66,4 +81,22 @@ fn what_changed(seen: Versions, current: Versions) -> Str {
   } else {
     "Someone has edited this pattern or decided on it since you looked. Check it again."
   }
+}
+
+spec fn would_pass(id: Str, db: State) -> Bool {
+  db.patterns.row(id) is some(pattern)
+    and db.cartons.row(pattern.carton_id) is some(carton)
+    and db.limits is some(limits)
+    and stacking.is_accepted(1, pattern.details.rows, carton.details.measurements, limits.tower)
+}
+
+// The decision is on the pattern that the supervisor looked at, and nothing else in the book
+// changes.
+spec fn is_decided(id: Str, before: State, after: State, is_decision: fn(Review) -> Bool) -> Bool {
+  after.patterns.row(id) is some(pattern)
+    and is_decision(pattern.review)
+    and before.patterns.row(id)?.details == pattern.details
+    and after.patterns.differs_only_at(before.patterns, id)
+    and identical(after.cartons, before.cartons)
+    and after.limits == before.limits
 }

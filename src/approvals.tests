@@ -53,6 +53,25 @@ test "an approval is refused if the limits, the pattern or its review have chang
   })
 }
 
+test "sending back or deleting a pattern is refused from an out-of-date screen too" with scenarios {
+  play(() => {
+    house = open_warehouse()
+    id = house.add("Block", "4C 4C")
+    seen = house.look_at(id)
+    match each("carton", "limits", "review") {
+      "carton" => remeasure(house.ann, house.carton_id, box(400, 300, 251, 12.5))
+      "limits" => set_tower(house.sue, Tower { ..euro_tower(), max_height: 2_400 })
+      else => house.approve(id)
+    }
+
+    as_it_is = house.sheet(id)
+    expect house.sue.send(Server.approvals.send_back(seen, "It leans.")) fails e
+      and e.code == "changed_elsewhere"
+    expect house.sue.send(Server.patterns.delete(seen)) fails e and e.code == "changed_elsewhere"
+    expect house.sheet(id) == as_it_is
+  })
+}
+
 test "saving a form as it was doesn't get in the way of an approval" with scenarios {
   play(() => {
     house = open_warehouse()

@@ -41,6 +41,13 @@ export mutation update(
 }
 
 export mutation delete(edit db: State, edit tx: Tx, seen: Seen<Versions>) {
+  spec is_allowed = access.may(:delete, old db, old tx.user_id, old tx.role, seen.value.pattern_id)
+  claim succeeds == (is_allowed and sheets.is_up_to_date(seen.value, old db))
+  claim if succeeds {
+    db.patterns.row(seen.value.pattern_id) is none
+      and db.patterns.differs_only_at(old db.patterns, seen.value.pattern_id)
+  }
+
   id = seen.value.pattern_id
   saved = access.pattern_to(:delete, db, tx, id)
   seen.check_unchanged(sheets.versions(db, id, saved))
