@@ -5,6 +5,7 @@ import server/backend { Staff, Tx, User }
 import ../share/measures { Measurements }
 import ../share/stacking { Fit, Rows }
 import ./access
+import ./edits
 import ./history
 import ./recommendation
 import ./records { Carton }
@@ -47,7 +48,9 @@ fn shown(db: State, id: Str) -> ShownCarton {
 
 export query get(_user: User, db: State, id: Text) -> ShownCarton {
   claim succeeds == (db.cartons.row(id) is not none)
-  claim if succeeds { result.id == id and db.cartons.row(id)?.details == result.details }
+  claim if succeeds {
+    result.id == id and db.cartons.row(id)?.details == result.details
+  }
 
   shown(db, id)
 }
@@ -67,6 +70,21 @@ export mutation correct(
   id: Text,
   change: Edit<CartonDetails>,
 ) -> CartonDetails {
+  // A correction only replaces the details that its author began from (edits.stet).
+  claim if succeeds {
+    (old db).cartons.row(id) is some(was) and edits.leads(change, from: was.details, to: result)
+  }
+
+  claim if succeeds { db.cartons.row(id)?.details == result }
+  claim every other: Text {
+    if other != id { db.cartons.row(other) == (old db).cartons.row(other) }
+  }
+
+  // It's accepted if they began from what's saved, unless another carton has the code.
+  claim if (old db).cartons.row(id) is some(was) and change.over(was.details) returns typed {
+    if is_code_free(old db, typed.code, id) { succeeds }
+  }
+
   saved = access.carton(db, id)
   details = change.over(saved.details)
   if details == saved.details { return details }
@@ -95,6 +113,8 @@ export mutation delete(_: Staff, edit db: State, edit tx: Tx, seen: Seen<ShownCa
 }
 
 fn check_code_is_free(db: State, code: Str, carton_id: Str) {
+  claim succeeds == is_code_free(db, code, carton_id)
+
   (holder_id, holder) = db.cartons.find(it => it.code, unicode.name_key(code)) else return
   if holder_id != carton_id {
     fail calls.invalid("“{holder.details.name}” already has that code.", field: "code")
@@ -116,4 +136,12 @@ spec fn is_right(found: Recommended?, db: State, carton_id: Str) -> Bool {
         and it.name == pattern.details.name
         and it.rows == pattern.details.rows
     }
+}
+
+spec fn is_code_free(db: State, code: Str, carton_id: Str) -> Bool {
+  every id: Text {
+    if id != carton_id and db.cartons.row(id) is some(other) {
+      unicode.name_key(other.details.code) != unicode.name_key(code)
+    }
+  }
 }

@@ -3,6 +3,7 @@ import calls { Edit }
 import server/backend { Staff, Tx, User }
 import ../share/stacking { Tower }
 import ./access
+import ./edits
 import ./history
 import ./recommendation
 import ./records { Limits }
@@ -12,6 +13,10 @@ export query current(_user: User, db: State) -> Tower? { db.limits?.tower }
 
 // No pattern is touched, since their figures are worked out whenever they're read.
 export mutation set(_: Staff, edit db: State, edit tx: Tx, change: Edit<Tower?>) -> Tower? {
+  claim if succeeds {
+    edits.leads(change, from: (old db).limits?.tower, to: result) and db.limits?.tower == result
+  }
+
   was = copy db.limits?.tower
   tower = change.over(was) else fail calls.invalid("Enter the tower's limits.")
   if was == tower { return tower }

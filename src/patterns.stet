@@ -3,6 +3,7 @@ import calls { Edit, Seen }
 import unicode
 import server/backend { Tx }
 import ./access
+import ./edits
 import ./history
 import ./records { Pattern }
 import ./sheets { Versions }
@@ -30,6 +31,13 @@ export mutation update(
   id: Text,
   change: Edit<PatternDetails>,
 ) -> PatternDetails {
+  claim if succeeds {
+    (old db).patterns.row(id) is some(was) and edits.leads(change, from: was.details, to: result)
+  }
+
+  claim if succeeds { db.patterns.row(id)?.details == result }
+  claim every other: Text { if other != id { db.patterns.row(other) == (old db).patterns.row(other) } }
+
   saved = access.pattern_to(:update, db, tx, id)
   details = change.over(saved.details)
   if details == saved.details { return details }
