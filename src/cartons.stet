@@ -100,9 +100,10 @@ export mutation delete(_: Staff, edit db: State, edit tx: Tx, seen: Seen<ShownCa
   id = seen.value.id
   seen.check_unchanged(shown(db, id))
   for pattern_id in db.patterns.all_with_key(it => it.carton, id).keys() {
-    // The patterns that are left are as they were, so no rule about editing one can be broken.
+    // Only this carton's patterns go, and the rest are as they were.
     invariant every other: Text {
-      db.patterns.row(other) is none or db.patterns.row(other) == (old db).patterns.row(other)
+      db.patterns.row(other) == (old db).patterns.row(other)
+        or (db.patterns.row(other) is none and (old db).patterns.row(other)?.carton_id == id)
     }
 
     db.patterns.remove(pattern_id)

@@ -36,7 +36,9 @@ export mutation update(
   }
 
   claim if succeeds { db.patterns.row(id)?.details == result }
-  claim every other: Text { if other != id { db.patterns.row(other) == (old db).patterns.row(other) } }
+  claim every other: Text {
+    if other != id { db.patterns.row(other) == (old db).patterns.row(other) }
+  }
 
   saved = access.pattern_to(:update, db, tx, id)
   details = change.over(saved.details)

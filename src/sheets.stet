@@ -38,7 +38,10 @@ pub data Sheet {
 
 export query get(user: User, db: State, id: Text) -> Sheet {
   claim succeeds == can_be_shown(id, db)
-  claim if succeeds { result.id == id and is_current(result, db) and is_marked_rightly(result, db) }
+  claim if succeeds {
+    result.id == id and is_current(result, db) and is_marked_rightly(result, db)
+  }
+
   claim if succeeds and result.is_recommended { is_safe_to_build(result) }
 
   pattern = access.pattern(db, id)
@@ -59,15 +62,22 @@ export query for_carton(user: User, db: State, carton_id: Text) -> List<Sheet> {
   claim if succeeds { result.all_distinct(it => it.id) }
   claim if succeeds {
     every id: Text {
-      if db.patterns.row(id)?.carton_id == carton_id { any it in result { it.id == id } }
+      if db.patterns.row(id)?.carton_id == carton_id {
+        any it in result { it.id == id }
+      }
     }
   }
 
   claim if succeeds and db.limits is some(limits) {
-    recommendation.has_candidate(db, carton_id, limits.tower) == any it in result { it.is_recommended }
+    recommendation.has_candidate(db, carton_id, limits.tower)
+      == any it in result { it.is_recommended }
   }
 
-  claim if succeeds { every it in result { if it.is_recommended { is_safe_to_build(it) } } }
+  claim if succeeds {
+    every it in result {
+      if it.is_recommended { is_safe_to_build(it) }
+    }
+  }
 
   best_id = copy recommendation.for_carton(db, carton_id)?.0
   sheets = db.patterns_of(carton_id).map(((id, pattern)) => {
@@ -75,7 +85,10 @@ export query for_carton(user: User, db: State, carton_id: Text) -> List<Sheet> {
   })
 
   prove sheets.all_distinct(it => it.id)
-  prove if best_id is some(id) { any it in sheets { it.id == id and it.is_recommended } }
+  prove if best_id is some(id) {
+    any it in sheets { it.id == id and it.is_recommended }
+  }
+
   sheets.sorted_by(it => (not it.fit.passes(), -it.fit.cartons(), not it.is_recommended))
 }
 
@@ -84,7 +97,9 @@ const most_in_queue = 30
 
 // What the supervisors should look at next, oldest first.
 export query queue(staff: Staff, db: State) -> List<Sheet> {
-  claim if succeeds { every it in result { is_current(it, db) } }
+  claim if succeeds {
+    every it in result { is_current(it, db) }
+  }
 
   var waiting = db.patterns.all().to_list().filter(((_, pattern)) => needs_a_look(db, pattern))
   waiting.truncate(most_in_queue)
@@ -119,7 +134,9 @@ pub fn versions(db: State, id: Str, pattern: Pattern) -> Versions {
 fn sheet(db: State, user_id: Str, rank: Int, id: Str, pattern: Pattern) -> Sheet {
   proved require db.patterns.row(id) == pattern
   claim succeeds == can_be_shown(id, db)
-  claim if succeeds { result.id == id and is_current(result, db) and not result.is_recommended }
+  claim if succeeds {
+    result.id == id and is_current(result, db) and not result.is_recommended
+  }
 
   carton = access.carton(db, pattern.carton_id).details
   tower = access.limits(db).tower

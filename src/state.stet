@@ -3,6 +3,7 @@
 import server/members
 import server/saved_state
 import server/store
+import ./history_rules
 import ./records {
   Carton, CartonIndexes, Entry, EntryIndexes, Limits, Pattern, PatternIndexes, UserName,
 }
@@ -120,11 +121,27 @@ pub State is saved_state.Stored {
 
     corrections_are_recorded = tx.keeps_rule(
       "each change to a carton is in the history",
-      cartons.all_changes(before.cartons, (id, _, _) => {
-        history.count_under(id) > before.history.count_under(id)
-      }),
+      history_rules.has_carton_changes(before, after),
     )
     proved require corrections_are_recorded
+
+    patterns_are_recorded = tx.keeps_rule(
+      "each change to a pattern is in the history",
+      history_rules.has_pattern_changes(before, after),
+    )
+    proved require patterns_are_recorded
+
+    limits_are_recorded = tx.keeps_rule(
+      "each change to the limits is in the history",
+      history_rules.has_limits_change(before, after),
+    )
+    proved require limits_are_recorded
+
+    entries_are_true = tx.keeps_rule(
+      "a new entry says what has just happened",
+      history_rules.has_only_what_happened(before, after, tx.now),
+    )
+    proved require entries_are_true
 
     history_is_true = tx.keeps_rule(
       "the history is only added to, and in the caller's own name",

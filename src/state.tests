@@ -1,13 +1,17 @@
 // These tests break each rule in `State.rules` on purpose. The mutations never do, so nothing else
-// would notice if a rule were weakened or removed.
+// would notice if a rule were weakened or removed. Each refusal names its rule, so that one rule
+// can't cover for another.
 
 import ../share/stacking { Tower, box, euro_tower }
 import ./cartons { tomatoes }
 import ./patterns { described }
-import ./records { Approval, CartonDetails, Review, SendingBack }
+import ./records { Approval, CartonDetails, Event, Review, SendingBack }
 
-const packer = Role.packer.rank()
-const supervisor = Role.supervisor.rank()
+data Caller { id: Str, role: Role }
+
+const ann = Caller { id: "ann", role: :packer }
+const bo = Caller { id: "bo", role: :packer }
+const sue = Caller { id: "sue", role: :supervisor }
 
 fn sample_book() -> State {
   var book = State { limits: Limits { tower: euro_tower() } }
@@ -15,21 +19,12 @@ fn sample_book() -> State {
   book.cartons.insert("beans", Carton { details: CartonDetails { ..tomatoes(), code: "BEA" } })
   book.patterns.insert("block", anns_pattern())
   book.patterns.insert("pair", reviewed("2L", approval_by("sue")))
-  book.history.insert(("tomatoes", "1"), entry_by("ann"))
+  book.history.insert(("tomatoes", "1"), entry_by("ann", :carton_recorded(tomatoes().measurements)))
   book
 }
 
-fn entry_by(user_id: Str) -> Entry {
-  event: records.Event = :carton_recorded(tomatoes().measurements)
+fn entry_by(user_id: Str, event: Event) -> Entry {
   Entry { by: user_id, at: Moment.epoch(), carton_name: "Tomatoes", event }
-}
-
-// Makes an edit to a carton, and puts it in the history as the rules ask.
-fn is_allowed_if_recorded(user_id: Str, role: Int = packer, make_edit: fn(edit State)) -> Bool {
-  is_allowed(user_id, role, current => {
-    make_edit(edit current)
-    for id in ["tomatoes", "beans"] { current.history.insert((Text(id), "2"), entry_by(user_id)) }
-  })
 }
 
 fn anns_pattern() -> Pattern {
@@ -44,32 +39,48 @@ fn approval_by(user_id: Str, height: Int = 250) -> Review {
   :approved(Approval { by: user_id, at: Moment.epoch(), measurements: box(400, 300, height, 12.5) })
 }
 
-// Returns whether the rules let `user_id` make this edit to the sample book.
-fn is_allowed(user_id: Str, role: Int = packer, make_edit: fn(edit State)) -> Bool {
+// Makes this edit to the sample book, and adds `event` to the history of the carton `under`.
+// Returns the name of the first rule that's broken, or none if the change is allowed.
+fn Caller.breaks(self, event: Event?, under: Str = "tomatoes", make_edit: fn(edit State)) -> Text? {
   before = sample_book()
-  var after = copy before, tx = saved_state.fake_tx(user_id, Moment.epoch(), role)
+  var after = copy before, tx = saved_state.fake_tx(@id, Moment.epoch(), @role.rank())
   make_edit(edit after)
+  if event is some(it) { after.history.insert((Text(under), "2"), entry_by(@id, it)) }
   saved_state.run_rules(before, after, edit tx)
-  tx.broken_rule is none  // It's an Error, whose text() is the rule's message, or else its name.
+  Text((try tx.broken_rule).text())
+}
+
+fn Caller.puts(self, id: Str, pattern: Pattern, event: Event?) -> Text? {
+  @breaks(event, under: pattern.carton_id, book => book.patterns.put(id, pattern))
 }
 
 test "only a supervisor can set someone else's name" {
-  expect is_allowed("ann", current => current.names.put("ann", "Ann"))
-  expect not is_allowed("bo", current => current.names.put("ann", "Ann"))
-  expect is_allowed("bo", supervisor, current => current.names.put("ann", "Ann"))
+  expect ann.breaks(none, book => book.names.put("ann", "Ann")) is none
+  expect sue.breaks(none, book => book.names.put("ann", "Ann")) is none
+  expect bo.breaks(none, book => book.names.put("ann", "Ann"))
+    == "only a supervisor can set someone else's name"
+}
+
+fn taller() -> Tower { Tower { ..euro_tower(), max_height: 2_400 } }
+
+fn Caller.raises_limits(
+  self,
+  revision: Int = 2,
+  event: Event? = :limits_set(euro_tower(), taller()),
+) -> Text? {
+  @breaks(event, under: "", book => { book.limits = Limits { tower: taller(), revision } })
 }
 
 test "only a supervisor sets the limits" {
-  raised = Limits { tower: Tower { ..euro_tower(), max_height: 2_400 }, revision: 2 }
-  expect is_allowed("sue", supervisor, current => { current.limits = raised })
-
-  expect not is_allowed("ann", current => { current.limits = raised })
+  expect sue.raises_limits() is none
+  expect ann.raises_limits() == "only a supervisor sets the limits"
 }
 
 test "only a supervisor deletes a carton" {
-  expect is_allowed_if_recorded("sue", supervisor, current => delete_tomatoes(edit current))
-  expect not is_allowed_if_recorded("ann", current => delete_tomatoes(edit current))
-  expect not is_allowed_if_recorded("ann", current => current.cartons.remove("beans"))
+  rule = "only a supervisor deletes a carton"
+  expect sue.breaks(:carton_deleted, book => delete_tomatoes(edit book)) is none
+  expect ann.breaks(:carton_deleted, book => delete_tomatoes(edit book)) == rule
+  expect ann.breaks(:carton_deleted, under: "beans", book => book.cartons.remove("beans")) == rule
 }
 
 fn delete_tomatoes(edit book: State) {
@@ -77,92 +88,156 @@ fn delete_tomatoes(edit book: State) {
   book.cartons.remove("tomatoes")
 }
 
-fn rename_carton(edit book: State, revision: Int) {
-  details = CartonDetails { ..tomatoes(), name: "Plum tomatoes" }
-  book.cartons.put("tomatoes", Carton { details, revision })
+fn plums() -> CartonDetails { CartonDetails { ..tomatoes(), name: "Plum tomatoes" } }
+
+fn rename_carton(edit book: State, revision: Int = 2) {
+  book.cartons.put("tomatoes", Carton { details: plums(), revision })
 }
 
 test "each change is a new revision" {
-  expect is_allowed_if_recorded("ann", current => rename_carton(edit current, 2))
-  expect not is_allowed_if_recorded("ann", current => rename_carton(edit current, 1))
-
+  rule = "each change is a new revision"
   revision = each(1, 2)
+  verdict: Text? = if revision == 1 { some(rule) } else { none }
+  renaming: Event = :carton_corrected(tomatoes(), plums())
+  expect ann.breaks(renaming, book => rename_carton(edit book, revision)) == verdict
+
   edited = Pattern { ..anns_pattern(), details: described("Block", "4C"), revision }
-  expect is_allowed("ann", current => current.patterns.put("block", edited)) == (revision == 2)
-  raised = Limits { tower: Tower { ..euro_tower(), max_height: 2_400 }, revision }
-  expect is_allowed("sue", supervisor, current => { current.limits = raised }) == (revision == 2)
-  expect not is_allowed("sue", supervisor, current => { current.limits = none })
+  expect ann.puts("block", edited, :pattern_edited("Block")) == verdict
+  expect sue.raises_limits(revision: revision) == verdict
+  expect sue.breaks(none, book => { book.limits = none }) == rule
 }
 
 test "a pattern keeps its author and its carton" {
+  rule = "a pattern keeps its author and its carton"
   another = Pattern { ..anns_pattern(), details: described("Brick", "3L 4C") }
-  expect is_allowed("ann", current => current.patterns.put("brick", another))
-  expect not is_allowed("bo", current => current.patterns.put("brick", another))
+  expect ann.puts("brick", another, :pattern_added("Brick")) is none
+  expect bo.puts("brick", another, :pattern_added("Brick")) == rule
 
   taken = Pattern { ..anns_pattern(), author_id: "bo", revision: 2 }
-  expect not is_allowed("bo", current => current.patterns.put("block", taken))
-  expect not is_allowed("ann", current => {
-    current.patterns.put("block", Pattern { ..anns_pattern(), carton_id: "beans", revision: 2 })
-  })
+  moved = Pattern { ..anns_pattern(), carton_id: "beans", revision: 2 }
+  expect bo.puts("block", taken, :pattern_edited("Block")) == rule
+  expect ann.puts("block", moved, :pattern_edited("Block")) == rule
 }
 
 test "a packer deletes only their own patterns" {
-  expect is_allowed("ann", current => current.patterns.remove("block"))
-  expect is_allowed("sue", supervisor, current => current.patterns.remove("block"))
-  expect not is_allowed("bo", current => current.patterns.remove("block"))
+  expect ann.breaks(:pattern_deleted("Block"), book => book.patterns.remove("block")) is none
+  expect sue.breaks(:pattern_deleted("Block"), book => book.patterns.remove("block")) is none
+  expect bo.breaks(:pattern_deleted("Block"), book => book.patterns.remove("block"))
+    == "a packer deletes only their own patterns"
 }
 
 test "every pattern belongs to a carton" {
   stray = Pattern { ..anns_pattern(), carton_id: "eggs" }
-  expect not is_allowed("ann", current => current.patterns.put("stray", stray))
-  expect not is_allowed_if_recorded(
-    "sue",
-    supervisor,
-    current => current.cartons.remove("tomatoes"),
-  )
+  expect ann.puts("stray", stray, :pattern_added("Block")) == "every pattern belongs to a carton"
+  expect sue.breaks(:carton_deleted, book => book.cartons.remove("tomatoes"))
+    == "a deleted carton leaves no pattern behind"
 }
 
-fn may_review(user_id: Str, role: Int, review: Review) -> Bool {
-  pattern = Pattern { ..anns_pattern(), review, revision: 2 }
-  is_allowed(user_id, role, current => current.patterns.put("block", pattern))
+fn Caller.reviews(self, review: Review, event: Event) -> Text? {
+  @puts("block", Pattern { ..anns_pattern(), review, revision: 2 }, event)
+}
+
+fn sent_back_by(user_id: Str) -> Review {
+  :sent_back(SendingBack { by: user_id, at: Moment.epoch(), reason: "It leans." })
 }
 
 test "only a supervisor approves a pattern or sends it back" {
-  sending = SendingBack { by: "sue", at: Moment.epoch(), reason: "It leans." }
-  review: Review = each(approval_by("sue"), :sent_back(sending))
-  expect may_review("sue", supervisor, review)
-  expect not may_review("sue", packer, review) and not may_review("sam", supervisor, review)
+  rule = "only a supervisor approves a pattern or sends it back"
+  (review, event) = each(
+    (approval_by("sue"), Event.pattern_approved("Block")),
+    (sent_back_by("sue"), Event.pattern_sent_back("Block", "It leans.")),
+  )
+
+  expect sue.reviews(review, event) is none
+  expect Caller { ..sue, role: :packer }.reviews(review, event) == rule
+  expect Caller { ..sue, id: "sam" }.reviews(review, event) == rule
 }
 
 test "only a pattern that passes is approved, and for the carton as it is" {
-  expect not may_review("sue", supervisor, approval_by("sue", height: 251))
+  rule = "only a pattern that passes is approved, and for the carton as it is"
+  expect sue.reviews(approval_by("sue", height: 251), :pattern_approved("Block")) == rule
 
   rows = each("3L", "4L")
   pattern = Pattern { ..reviewed(rows, approval_by("sue")), author_id: "sue" }
-  expect is_allowed("sue", supervisor, current => current.patterns.put("new", pattern))
-    == (rows == "3L")
+  expect sue.puts("new", pattern, :pattern_added(rows))
+    == if rows == "4L" { some(rule) } else { none }
 }
 
 test "an edit ends an approval" {
-  review: Review = each(:waiting, approval_by("sue"))
-  edited = reviewed("3L", review, revision: 3)
-  expect is_allowed("sue", supervisor, current => current.patterns.put("pair", edited))
-    == (review is :waiting)
+  expect sue.puts("pair", reviewed("3L", :waiting, revision: 3), :pattern_edited("3L")) is none
+  expect sue.puts("pair", reviewed("3L", approval_by("sue"), revision: 3), :pattern_edited("3L"))
+    == "an edit ends an approval"
 }
 
 test "only a supervisor changes an approved pattern" {
-  edited = reviewed("3L", :waiting, revision: 3)
-  expect not is_allowed("ann", current => current.patterns.put("pair", edited))
-  expect not is_allowed("ann", current => current.patterns.remove("pair"))
+  rule = "only a supervisor changes an approved pattern"
+  expect ann.puts("pair", reviewed("3L", :waiting, revision: 3), :pattern_edited("3L")) == rule
+  expect ann.breaks(:pattern_deleted("2L"), book => book.patterns.remove("pair")) == rule
 }
 
-test "each change to a carton is in the history" {
-  expect not is_allowed("ann", current => rename_carton(edit current, 2))
+test "each change to a carton is in the history, and no other entry will do" {
+  rule = "each change to a carton is in the history"
+  wrong: Event? = each(
+    none,
+    some(:pattern_added("Block")),
+    some(:carton_deleted),
+    some(:carton_recorded(tomatoes().measurements)),
+    some(:carton_corrected(plums(), tomatoes())),
+    some(:carton_corrected(plums(), plums())),
+    some(:carton_corrected(tomatoes(), tomatoes())),
+  )
+
+  expect ann.breaks(wrong, book => rename_carton(edit book)) == rule
+  right: Event = :carton_corrected(tomatoes(), plums())
+  expect ann.breaks(right, under: "beans", book => rename_carton(edit book)) == rule
+  expect sue.breaks(none, book => delete_tomatoes(edit book)) == rule
+
+  eggs = Carton { details: CartonDetails { ..tomatoes(), code: "EGG" } }
+  recorded: Event = :carton_recorded(box(400, 300, 251, 12.5))
+  expect ann.breaks(recorded, under: "eggs", book => book.cartons.put("eggs", eggs)) == rule
+}
+
+test "each change to a pattern or the limits is in the history" {
+  rule = "each change to a pattern is in the history"
+  expect sue.reviews(approval_by("sue"), each(:pattern_edited("Block"), :pattern_approved("2L")))
+    == rule
+  expect sue.reviews(sent_back_by("sue"), :pattern_sent_back("Block", "It's fine.")) == rule
+  expect sue.breaks(none, book => book.patterns.remove("block")) == rule
+  expect sue.raises_limits(event: each(none, some(:limits_set(none, taller()))))
+    == "each change to the limits is in the history"
+}
+
+test "a new entry says what has just happened" {
+  rule = "a new entry says what has just happened"
+  made_up: Event = each(
+    :carton_corrected(tomatoes(), tomatoes()),
+    :carton_deleted,
+    :pattern_approved("Block"),
+    :limits_set(euro_tower(), euro_tower()),
+  )
+
+  expect sue.breaks(made_up, under: each("tomatoes", "eggs", ""), _ => {}) == rule
+
+  late = Entry {
+    ..entry_by("ann", :carton_corrected(tomatoes(), plums())),
+    at: Moment.epoch() + 1h,
+  }
+
+  expect ann.breaks(none, book => {
+    rename_carton(edit book)
+    book.history.put(("tomatoes", "2"), late)
+  }) == rule
 }
 
 test "the history is only added to, and in the caller's own name" {
-  expect is_allowed("bo", current => current.history.put(("tomatoes", "2"), entry_by("bo")))
-  expect not is_allowed("bo", current => current.history.put(("tomatoes", "2"), entry_by("ann")))
-  expect not is_allowed("bo", current => current.history.put(("tomatoes", "1"), entry_by("bo")))
-  expect not is_allowed("ann", supervisor, current => current.history.remove(("tomatoes", "1")))
+  rule = "the history is only added to, and in the caller's own name"
+  (entry_id, signed) = each(("2", "bo"), ("2", "ann"), ("1", "bo"))
+  verdict = bo.breaks(none, book => {
+    rename_carton(edit book)
+    entry = entry_by(signed, :carton_corrected(tomatoes(), plums()))
+    book.history.put(("tomatoes", Text(entry_id)), entry)
+  })
+
+  expect verdict == if entry_id == "2" and signed == "bo" { none } else { some(rule) }
+  expect sue.breaks(none, book => book.history.remove(("tomatoes", "1"))) == rule
 }

@@ -1,0 +1,77 @@
+// The tests that `State.rules` makes of the history. They work out from a change what its entry has
+// to say, and share no code with the mutations that write one.
+import ./records { Carton, Event, Pattern }
+import ./state { State }
+
+pub fn has_carton_changes(before: State, after: State) -> Bool {
+  after.cartons.all_changes(before.cartons, (id, was, now) => {
+    has_new_entry(before, after, id, carton_event(was, now))
+  })
+}
+
+// The entry that says a carton was deleted speaks for its patterns too.
+pub fn has_pattern_changes(before: State, after: State) -> Bool {
+  after.patterns.all_changes(before.patterns, (_, was, now) => {
+    (carton_id, event) = pattern_event(was, now) else return true
+    (now is none and not after.cartons.has(carton_id))
+      or has_new_entry(before, after, carton_id, event)
+  })
+}
+
+pub fn has_limits_change(before: State, after: State) -> Bool {
+  event = limits_event(before, after) else return true
+  has_new_entry(before, after, "", event)
+}
+
+pub fn has_only_what_happened(before: State, after: State, time: Moment) -> Bool {
+  after.history.all_changes(before.history, (key, _, now) => {
+    entry = now else return true
+    entry.at == time and has_happened(before, after, key.0, entry.event)
+  })
+}
+
+fn has_happened(before: State, after: State, carton_id: Str, event: Event) -> Bool {
+  match event {
+    :limits_set(_, _) => carton_id == "" and limits_event(before, after) == event
+    :carton_recorded(_) | :carton_corrected(_, _) | :carton_deleted => {
+      (was, now) = (before.cartons.get(carton_id), after.cartons.get(carton_id))
+      was != now and carton_event(was, now) == event
+    }
+    else => not after.patterns.all_changes(before.patterns, (_, was, now) => {
+      (its_carton_id, its_event) = pattern_event(was, now) else return true
+      its_carton_id != carton_id or its_event != event
+    })
+  }
+}
+
+fn has_new_entry(before: State, after: State, carton_id: Str, event: Event) -> Bool {
+  not after.history.all_changes(before.history, (key, _, now) => {
+    key.0 != carton_id or now?.event != event
+  })
+}
+
+fn carton_event(was: Carton?, now: Carton?) -> Event {
+  carton = now else return :carton_deleted
+  original = was else return :carton_recorded(carton.details.measurements)
+  :carton_corrected(original.details, carton.details)
+}
+
+// Returns the event, with the id of the carton that it goes under.
+fn pattern_event(was: Pattern?, now: Pattern?) -> (Text, Event)? {
+  pattern = try (now else was)
+  name = pattern.details.name
+  event: Event = match (was, now?.review) {
+    (none, _) => :pattern_added(name)
+    (_, none) => :pattern_deleted(name)
+    (_, some(:waiting)) => :pattern_edited(name)
+    (_, some(:approved(_))) => :pattern_approved(name)
+    (_, some(:sent_back(sending))) => :pattern_sent_back(name, sending.reason)
+  }
+
+  (pattern.carton_id, event)
+}
+
+fn limits_event(before: State, after: State) -> Event? {
+  if after.limits == before.limits { return none }
+  :limits_set(before.limits?.tower, try after.limits?.tower)
+}
