@@ -95,11 +95,22 @@ export mutation correct(
   details
 }
 
-// The carton's patterns go with it.
+// The carton's patterns go with it, and no others.
 export mutation delete(_: Staff, edit db: State, edit tx: Tx, seen: Seen<ShownCarton>) {
+  claim if succeeds { db.cartons.row(seen.value.id) is none }
+  claim if succeeds {
+    every id: Text {
+      was = (old db).patterns.row(id)
+      db.patterns.row(id) == if was?.carton_id == seen.value.id { none } else { was }
+    }
+  }
+
   id = seen.value.id
   seen.check_unchanged(shown(db, id))
-  for pattern_id in db.patterns.all_with_key(it => it.carton, id).keys() {
+  doomed = db.patterns.all_with_key(it => it.carton, id).keys()
+  for done, pattern_id in doomed {
+    invariant every gone in doomed[..done] { db.patterns.row(gone) is none }
+
     // Only this carton's patterns go, and the rest are as they were.
     invariant every other: Text {
       db.patterns.row(other) == (old db).patterns.row(other)
@@ -109,6 +120,8 @@ export mutation delete(_: Staff, edit db: State, edit tx: Tx, seen: Seen<ShownCa
     db.patterns.remove(pattern_id)
   }
 
+  prove every other: Text { db.patterns.row(other)?.carton_id != id }
+  prove db.patterns.rows_with(it => it.carton, id).size() == 0
   history.record(edit db, edit tx, id, :carton_deleted)
   db.cartons.remove(id)
 }

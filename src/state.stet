@@ -162,6 +162,7 @@ pub State is saved_state.Stored {
       cartons.has(id) or patterns.count_by(it => it.carton, id) == 0
     })
 
-    checks.guard_rule("a deleted carton leaves no pattern behind", none_left_behind)
+    took_patterns = checks.keeps_rule("a deleted carton leaves no pattern behind", none_left_behind)
+    proved require took_patterns
   }
 }
