@@ -35,5 +35,5 @@ The book:
 - A pattern that doesn't fit can be saved. If it has never been approved, it stays out of the queue until it fits.
 - Sending a pattern back takes a reason, and ends any approval. It returns to the queue once it's edited, and a supervisor can still approve it from its own screen.
 - Codes, and the names of one carton's patterns, have to differ by more than case or the spaces around them.
-- Deleting a carton deletes its patterns, and leaves its history.
+- Deleting a carton deletes its patterns, and leaves its history. It's refused if the carton or any of its patterns has changed since the supervisor looked.
 - The picture of the whole load is left out if it would have more than 600 rows.

@@ -39,11 +39,14 @@ fn recommended(db: State, id: Str) -> Recommended? {
   Recommended { name: pattern.details.name, rows, pallet: tower.pallet, fit }
 }
 
-pub data ShownCarton { id: Text, details: CartonDetails, pattern_count: Int }
+// `changes` counts the entries in its history, so it goes up whenever the carton or one of its
+// patterns changes.
+pub data ShownCarton { id: Text, details: CartonDetails, pattern_count: Int, changes: Int }
 
 fn shown(db: State, id: Str) -> ShownCarton {
   pattern_count = db.patterns.count_by(it => it.carton, id)
-  ShownCarton { id, details: access.carton(db, id).details, pattern_count }
+  changes = db.history.count_under(id)
+  ShownCarton { id, details: access.carton(db, id).details, pattern_count, changes }
 }
 
 export query get(_user: User, db: State, id: Text) -> ShownCarton {
@@ -95,8 +98,14 @@ export mutation correct(
   details
 }
 
-// The carton's patterns go with it, and no others.
+// The carton's patterns go with it, and no others. It's refused if the carton or any of them has
+// changed since the supervisor looked.
 export mutation delete(_: Staff, edit db: State, edit tx: Tx, seen: Seen<ShownCarton>) {
+  claim if succeeds {
+    (old db).cartons.row(seen.value.id)?.details == seen.value.details
+      and (old db).history.count_under(seen.value.id) == seen.value.changes
+  }
+
   claim if succeeds { db.cartons.row(seen.value.id) is none }
   claim if succeeds {
     every id: Text {

@@ -103,6 +103,26 @@ test "deleting a carton takes its patterns, but none that the supervisor hasn't 
   })
 }
 
+test "a carton isn't deleted if its patterns have changed, even if there are just as many"
+    with scenarios {
+  play(() => {
+    house = open_warehouse()
+    id = house.add("Block", "4C 4C")
+    as_it_was = house.sue.send(Server.cartons.get(house.carton_id))
+    if each("replaced", "edited") == "replaced" {
+      house.ann.send(Server.patterns.delete(house.look_at(id)))
+      _ = house.add("Brick", "3L 4C")
+    } else {
+      change = Edit.of(described("Block", "4C 4C"), described("Brick", "3L 4C"))
+      _ = house.ann.send(Server.patterns.update(id, change))
+    }
+
+    expect house.sue.send(Server.cartons.delete(Seen.of(as_it_was))) fails e
+      and e.code == "changed_elsewhere"
+    expect house.summary() == ["Brick 42"]
+  })
+}
+
 // ## Through the page
 
 test "a packer describes a pattern, and sees it checked as they type" with scenarios, test_tabs {
