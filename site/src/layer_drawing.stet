@@ -11,7 +11,7 @@ pub view LayerDrawing(
   has_dimensions: Bool = false,
 ) {
   deck = placing.deck(pallet)
-  placed = placing.place(rows, carton, pallet)
+  placed = placing.lay_out(rows, carton, pallet)
   bounds = bounds_of(deck, placed)
   unit = max(bounds.length, bounds.width).ceil_div(40)
   margin = if has_dimensions { 4 * unit } else { unit }
@@ -23,10 +23,8 @@ pub view LayerDrawing(
     viewBox="{bounds.x - margin} {bounds.y - margin} {bounds.length + margin + unit} {bounds.width + margin + unit}"
   >
     <rect class="deck" width={deck.length} height={deck.width}/>
-    for i, row in placed key i {
-      for j, area in row.cartons() key j {
-        <Carton area={area} lay={row.lay} is_over={not deck.contains(area)}/>
-      }
+    for i, it in placed key i {
+      <Carton area={it.area} lay={it.lay} is_over={it.is_over}/>
     }
     <rect class="edge" width={deck.length} height={deck.width}/>
     if has_dimensions {
@@ -54,9 +52,9 @@ view Carton(area: Rect, lay: Lay, is_over: Bool) {
   </g>
 }
 
-fn bounds_of(deck: Rect, placed: [placing.PlacedRow]) -> Rect {
+fn bounds_of(deck: Rect, placed: [placing.PlacedCarton]) -> Rect {
   var bounds = deck
-  for row in placed { bounds = bounds.joined(row.area) }
+  for it in placed { bounds = bounds.joined(it.area) }
   bounds
 }
 

@@ -4,6 +4,7 @@ import ../../share/stacking
 import ../../src/sheets { Sheet }
 import ./figures { Figures }
 import ./layer_drawing { LayerDrawing, rows_in_words }
+import ./placing
 import ./review_views { StatusBadge }
 import ./stack_drawing { StackDrawing }
 
@@ -31,7 +32,7 @@ view Layers(sheet: Sheet) {
   <div class="layers">
     if sheet.details.is_interlocked and sheet.fit.layers > 1 {
       <Layer title="Odd layers" rows={rows} sheet={sheet}/>
-      <Layer title="Even layers" rows={rows.reversed()} sheet={sheet}/>
+      <Layer title="Even layers" rows={placing.turned(rows)} sheet={sheet}/>
     } else {
       <Layer title="Every layer" rows={rows} sheet={sheet}/>
     }

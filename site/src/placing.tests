@@ -1,8 +1,8 @@
 import ../../share/stacking { RowCount, box, euro_tower, rows_of }
 
 test "a layer is centered on the pallet" {
-  placed = place(rows_of("2L 3C"), box(400, 300, 250, 1), euro_tower().pallet)
-  expect placed.flat_map(row => row.cartons()).map(it => (it.x, it.y, it.length, it.width)) == [
+  placed = lay_out(rows_of("2L 3C"), box(400, 300, 250, 1), euro_tower().pallet)
+  expect placed.map(it => it.area).map(it => (it.x, it.y, it.length, it.width)) == [
     (200, 50, 400, 300),
     (600, 50, 400, 300),
     (150, 350, 300, 400),
@@ -27,13 +27,22 @@ test "a carton is drawn over the edge exactly when the check says that the layer
 
   (carton, tower) = (box(length, width, 250, 1), euro_tower())
   found = stacking.fit(rows, carton, tower)
-  drawn = place(rows, carton, tower.pallet).flat_map(row => row.cartons())
+  drawn = lay_out(rows, carton, tower.pallet)
   expect drawn.size == found.per_layer
-  expect drawn.any(it => not deck(tower.pallet).contains(it)) == found.overhangs()
+  expect drawn.any(it => it.is_over) == found.overhangs()
 }
 
 test "an overhang of one millimeter is drawn over the edge" {
   (rows, carton) = each(("1L", box(1_201, 800, 9, 1)), ("1L", box(1_200, 801, 9, 1)))
   pallet = euro_tower().pallet
-  expect not deck(pallet).contains(place(rows_of(rows), carton, pallet)[0].area)
+  expect lay_out(rows_of(rows), carton, pallet)[0].is_over
+}
+
+test "a turned layer is the same one, seen from the opposite side" {
+  (rows, carton, pallet) = (rows_of("2L 3C 1L"), box(400, 200, 250, 1), euro_tower().pallet)
+  seen_from_behind = lay_out(rows, carton, pallet).reversed().map(it => {
+    Rect { ..it.area, x: 1_200 - it.area.end_x(), y: 800 - it.area.end_y() }
+  })
+
+  expect lay_out(turned(rows), carton, pallet).map(it => it.area) == seen_from_behind
 }

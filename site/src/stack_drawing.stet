@@ -19,7 +19,7 @@ pub view StackDrawing(
   deck = placing.deck(tower.pallet)
   odd = placing.place(rows, carton, tower.pallet)
   even = if is_interlocked {
-    placing.place(rows.reversed(), carton, tower.pallet)
+    placing.place(placing.turned(rows), carton, tower.pallet)
   } else {
     copy odd
   }
