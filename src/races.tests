@@ -1,0 +1,57 @@
+// Each pair of changes that can meet, both made from the same screen. A simulation of the whole
+// server only has time for a few orders of its tasks, so the first test takes every order of the
+// calls themselves, and the second checks that calls which overlap end as one of those orders does.
+import tasks
+import server/scenarios
+import ./main { play }
+import ./model { Book, Deed, Person, facts_of, look, stock }
+import ./patterns { open_warehouse }
+
+// The first pattern is waiting, and the second is approved.
+const deeds: List<(Person, Deed)> = [
+  (:packer, :correct(:heavy)),
+  (:supervisor, :correct(:long)),
+  (:supervisor, :set_limits(:narrow)),
+  (:packer, :add(:third, :pairs)),
+  (:packer, :edit_pattern(:first, :pairs)),
+  (:supervisor, :edit_pattern(:second, :block)),
+  (:supervisor, :approve(:first)),
+  (:supervisor, :send_back(:first)),
+  (:packer, :delete_pattern(:first)),
+  (:supervisor, :delete_carton),
+]
+
+test "any two changes from one screen end as the model says, in either order" with scenarios {
+  set_time_limit(2m)
+  pair = [deeds[each(0..deeds.size)], deeds[each(0..deeds.size)]]
+  play(() => {
+    house = open_warehouse()
+    (seen, screen) = (stock(house), look(house))
+    var book = copy seen
+    for (who, deed) in pair {
+      expect screen.attempt(house, who, deed) == book.apply(who, deed, seen)
+    }
+
+    expect facts_of(house) == book.facts()
+  })
+}
+
+test "any two changes at once end as if one had come first" with scenarios {
+  set_time_limit(5m)
+  first = each(0..deeds.size)
+  pair = [deeds[first], deeds[each(first..deeds.size)]]
+  play(() => {
+    house = open_warehouse()
+    (seen, screen) = (stock(house), look(house))
+    accepted = simulate(only: [], () => {
+      tasks.map_index(2, i => screen.attempt(house, pair[i].0, pair[i].1))
+    })
+
+    found = facts_of(house)
+    expect [[0, 1], [1, 0]].any(order => {
+      var book = copy seen
+      order.all(i => book.apply(pair[i].0, pair[i].1, seen) == accepted[i])
+        and book.facts() == found
+    })
+  })
+}
