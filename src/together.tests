@@ -18,6 +18,16 @@ fn count_in_history(house: Warehouse, word: Str) -> Int {
   page.lines.count(line => line.text.contains(word))
 }
 
+// Makes `count` calls at once, and returns their statuses. A simulation of the whole server only
+// has time for a few orders, so it's repeated with each caller held back by a little, and by more.
+fn race(count: Int, call: concurrent fn(Int) -> Int) -> List<Int> {
+  (late, delay) = (each(0..count), each(0ms, 1ms, 5ms, 50ms))
+  simulate(only: [], () => tasks.map_index(count, i => {
+    if i == late { _ = tasks.sleep(delay) }
+    call(i)
+  }))
+}
+
 test "if an approval races a correction, the new measurements are never left approved"
     with scenarios {
   play(() => {
@@ -29,7 +39,7 @@ test "if an approval races a correction, the new measurements are never left app
       house.ann.new_call(Server.cartons.correct(house.carton_id, Edit.of(tomatoes(), heavier))),
     ]
 
-    statuses = simulate(only: [], () => tasks.map_index(2, i => racing[i].send().status()))
+    statuses = race(2, i => racing[i].send().status())
     sheet = house.sheet(id)
     expect statuses[1] == 200 and sheet.carton == heavier and not sheet.is_recommended
     expect if statuses[0] == 200 {
@@ -44,11 +54,11 @@ test "of three packers who correct a carton at once, one is saved and two are to
   play(() => {
     house = open_warehouse()
     packers = ["bo", "cy", "di"].map(name => joined(name))
-    statuses = simulate(only: [], () => tasks.map_index(3, i => {
+    statuses = race(3, i => {
       typed = CartonDetails { ..tomatoes(), measurements: box(400, 300, 100 + i, 12.5) }
       packers[i].post_call(Server.cartons.correct(house.carton_id, Edit.of(tomatoes(), typed)))
         .status()
-    }))
+    })
 
     winner = statuses.find(200) else panic("nobody's correction was saved")
     saved = house.ann.send(Server.cartons.get(house.carton_id)).details
@@ -66,7 +76,7 @@ test "if two supervisors decide differently at once, only one decision stands" w
       signed_in("admin").new_call(Server.approvals.send_back(house.look_at(id), "It leans.")),
     ]
 
-    statuses = simulate(only: [], () => tasks.map_index(2, i => racing[i].send().status()))
+    statuses = race(2, i => racing[i].send().status())
     expect statuses.count(it => it == 200) == 1
     expect house.sheet(id).is_recommended == (statuses[0] == 200)
   })
