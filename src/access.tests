@@ -1,14 +1,16 @@
 import calls { Edit }
 import server/access_test { Customer }
-import server/scenarios { anonymous }
+import server/scenarios { anonymous, as_user, checkpoint, wait }
 import server/two_worlds
 import ../share/stacking { euro_tower }
-import ./account { joined, signed_in }
+import ./account { joined, mailed_code, signed_in }
+import ./approvals
 import ./cartons { CartonDetails, tomatoes }
 import ./limits { set_tower }
 import ./main { play }
-import ./patterns { described }
+import ./patterns { Warehouse, described }
 import ./people { invited }
+import ./reset
 
 // This fails if a user can see or change what's another's, or use what's only for staff. It finds
 // each export by itself. Everyone works on the same book, so its routes are listed as shared.
@@ -45,6 +47,47 @@ test "only supervisors can tell what a packer's email address is" with scenarios
       _ = outsider.post_call(Server.limits.set(Edit.of(none, some(euro_tower()))))
       _ = outsider.post_call(Server.patterns.add("1", block))
       _ = outsider.post_call(Server.patterns.update("1", Edit.of(block, block)))
+    }
+  })
+}
+
+// Ann has done nothing in the test above, so it can't see an address that's shown with her work.
+test "a packer can't tell the address of someone who has worked on the book" with scenarios {
+  set_time_limit(5m)
+
+  // Outsiders try every word of the scene, and so would sign in with Sue's own password. The test
+  // above covers signing in.
+  two_worlds.run(play, except: ["POST /_calls/account/sign_in"], worlds => {
+    (admin, (bo, _), since) = (signed_in("admin"), invited("bo"), checkpoint())
+    _ = worlds.secretly_either(
+      owner: admin,
+      outsiders: [bo, anonymous()],
+      () => admin.post_call(Server.people.invite("Sue", "sue@example.com", :supervisor)),
+      () => admin.post_call(Server.people.invite("Sue", "sal@example.com", :supervisor)),
+    )
+
+    // Sue signs in at the admin's desk, since `anonymous()` would count as an outsider who knew
+    // both her address and her password.
+    wait(20s)
+    mailbox = if since.outgoing_calls("MAIL sue@example.com").is_empty() { "sal" } else { "sue" }
+    desk = signed_in("admin")
+    desk.send(Server.reset.set_password(mailed_code(mailbox, since), "her-password"))
+    signing_in = Server.account.sign_in("{mailbox}@example.com", "her-password")
+    sue = as_user("sue").with_login(desk.post_call(signing_in))
+    set_tower(sue, euro_tower())
+    house = Warehouse { sue, ann: sue, carton_id: sue.send(Server.cartons.add(tomatoes())) }
+    (block, brick) = (house.add("Block", "4C 4C"), house.add("Brick", "3L 4C"))
+    house.approve(block)
+    sue.send(Server.approvals.send_back(house.look_at(brick), "It leans."))
+
+    // Each of these is refused, and the refusal mustn't tell either.
+    details = described("Block", "4C 4C")
+    for outsider in [bo, anonymous()] {
+      _ = outsider.post_call(Server.limits.set(Edit.of(none, some(euro_tower()))))
+      _ = outsider.post_call(Server.cartons.add(tomatoes()))
+      _ = outsider.post_call(Server.patterns.add(house.carton_id, details))
+      _ = outsider.post_call(Server.patterns.update(block, Edit.of(details, details)))
+      _ = outsider.post_call(Server.patterns.delete(house.look_at(brick)))
     }
   })
 }
