@@ -15,14 +15,15 @@ Who may do what:
 
 The book:
 - The layer count is the largest whole number within both the height limit and the weight limit, counting the pallet itself.
+- The drawing of a layer agrees with the check: it has each carton once, with none overlapping, and all on the pallet unless the layer overhangs.
 - Every drawing and figure comes from the carton's measurements and the tower's limits as they are now.
 - The recommended pattern is the approved one that holds the most cartons.
 - A pattern that overhangs, or has no room for even one layer, is never recommended and can't be approved.
-- An approval is refused if the carton, the pattern or the limits have changed since the supervisor looked.
+- An approval is refused if the carton, the pattern or the limits have changed since the supervisor looked. So is sending a pattern back, or deleting it.
 - An approval counts only for the measurements that it was given for, and ends when the pattern is edited.
 - Nobody's correction silently overwrites someone else's.
 - No two cartons have the same code, and every pattern belongs to a carton.
-- Every correction of a carton is in the history, under the name of whoever made it, and the history is never rewritten.
+- Every change to a carton, a pattern or the limits is in the history, under the name of whoever made it. The history tells only of what happened, and is never rewritten.
 
 ## Other rules that a user would notice
 - Sizes are whole millimeters, up to 10,000, and weights are kilograms to the gram, up to 10,000. A load may exactly meet a limit, and a layer may be flush with the pallet's edge.

@@ -15,32 +15,56 @@ Open http://127.0.0.1:8081 and sign in. Set the limits under Tower, and invite p
 
 ## What's proved
 
-For any carton, pattern and limits (share/stacking.stet and src/recommendation.stet):
-- The layer count is the largest whole number within both limits, counting the pallet, and the load's height, weight and number of cartons are worked out correctly.
-- A layer is said to overhang exactly when a row is longer than the pallet, or its rows together are wider.
-- The pattern that's chosen is approved for the carton's measurements, doesn't overhang, and has room for a layer. No other such pattern holds more, and one is chosen whenever there is one. Fetching the carton's patterns for that choice, and breaking ties, are only tested.
-- A suggested layer is one that the tower would take, and splitting a delivery into pallets loses no carton.
+**The figures,** for any carton, pattern and limits (share/stacking.stet):
+- The layer count is the largest whole number within both limits, counting the pallet. The load's height, weight and number of cartons are right, and so is the number of layers that each limit would allow by itself.
+- A layer is said to overhang exactly when a row is longer than the pallet, or its rows together are wider, and by just that much.
 
-For every mutation, including any that's added later (src/state.stet):
+**The recommendation, as the server sends it** (recommendation, sheets and cartons.stet in src/):
+- The list of cartons, a carton's patterns and a pattern's own sheet all recommend the same one: of the patterns that are approved for the carton's measurements and that fit, the one that holds the most. A tie goes to the one with fewer layers, and then to the one with the lower id. There's a recommendation whenever there's such a pattern. That an older pattern has a lower id is only tested.
+- The load that's recommended has at least one layer, is within both limits and doesn't overhang.
+- Those three, and the sheets in the supervisors' queue, give figures from the carton and the limits as they're saved now. The list has every carton once, and a carton's patterns are each there once. The order of the patterns, which of them are in the queue, and the preview of new limits are only tested.
+
+**The drawing of a layer** (site/src/placing.stet):
+- It has as many cartons as the pattern does, as many of them lengthwise, each at its true size, and no two overlap.
+- They're all wholly on the pallet exactly when the check says that the layer doesn't overhang, and a carton is marked as over the edge exactly when it is. Turning a layer keeps its rows, and doesn't change whether it overhangs.
+- The proof stops at those rectangles. Making a picture of them, and the picture of the whole load, are only tested.
+
+A suggested layer is one that the tower would take, and splitting a delivery into pallets loses no carton.
+
+**Acting on an out-of-date screen** (approvals, patterns, cartons, limits and edits.stet in src/):
+- Approving a pattern, sending it back and deleting it are each refused unless the revisions that are sent, of the carton, the pattern and the limits, are still the saved ones. If they are, a supervisor's call is accepted, apart from approving a pattern that doesn't fit. It changes that pattern and no other.
+- Deleting a carton is refused if its history has grown since the supervisor looked, as it does with any change to the carton or its patterns. It takes all of that carton's patterns, and no others.
+- A correction of a carton, an edit of a pattern and new limits only replace the value that their author began from, and save what was typed. A correction that began from the saved carton is accepted, unless another carton has its code. That the other two are accepted is only tested.
+- These are claims about today's mutations, so a new one needs its own. The exception is a correction of a carton, which src/main.stet covers for any mutation that records it with `history.record`.
+- That the page sends the revisions and values that it showed is only tested.
+
+**For every mutation, including any that's added later** (src/state.stet):
 - Only a supervisor sets the limits, deletes a carton, approves or sends back a pattern, or changes one that's approved. A packer deletes only their own patterns.
 - A pattern is only approved if it fits, and for the carton's measurements at that moment. Editing it ends the approval.
 - Each change to a carton, a pattern or the limits gives it a new revision.
-- Each change to a carton adds an entry to its history, in the caller's name, and no entry is ever changed or removed. What an entry says is only tested.
+- Every pattern belongs to a carton, and a deleted carton leaves none behind.
+- Each change to a carton, a pattern or the limits adds an entry to the history that tells of that very change, such as a correction's details before and after. A deleted carton's entry stands for its patterns too. A new entry has the caller's id and the time, and never tells of something that didn't happen. No entry is ever changed or removed. An entry's wording, and the names of the person and the carton in it, are only tested.
 
-The mutation that approves is proved to refuse unless the revisions that it's sent, of the carton, the pattern and the limits, are still the saved ones. That the page sends those of what it showed is only tested.
+The proofs take Stet's store and its sign-in at their word, and say nothing of a call that panics. The rules about changes don't cover rows that another release saved, though a start checks that each pattern has its carton.
 
-The proofs take Stet's store at its word. The server also checks on every change that codes are unique, and that a deleted carton leaves no pattern behind.
+## What's checked on every change
+
+The server refuses a change that would give two cartons the same code, or two of a carton's patterns the same name, or in which a packer sets someone else's name.
 
 ## What's only tested
 
-Everything that the page draws and says, signing in, that allowed calls succeed, and that one correction doesn't overwrite another. src/together.tests has races, crashes and a restart. test/large_book.sh runs the built server with 1,000 cartons against a plain model.
+Besides what's named above, that's everything that the page says, signing in, who may invite whom, and that nobody joins uninvited.
+- src/model.tests compares the server with a plain model, while a packer and a supervisor act from screens that may be out of date.
+- src/races.tests takes each pair of ten kinds of change, sends them in both orders, and also sends them at once. Calls that overlap are only tried in a sample of the orders that the server's tasks could take. src/together.tests has more races, crashes and a restart.
+- src/access.tests checks that no reply to a packer or a stranger depends on someone's email address, including a refusal. It doesn't compare how long a reply takes.
+- src/state.tests breaks each rule on purpose, and test/large_book.sh runs the built server with 1,000 cartons against a plain model.
 
 The app checks only height, weight and overhang. Whether a load is stable, or its bottom cartons can bear it, is for the supervisor to judge.
 
 ## Where things are
 
 - share/ has the arithmetic, which the server decides with and the page previews with.
-- src/ is the server. Start with records.stet and state.stet, and then sheets.stet. access.stet says who may do what. No table is private, since everyone who is signed in may read the whole book.
+- src/ is the server. Start with records.stet and state.stet, and then sheets.stet. access.stet says who may do what, and rules.stet and history_rules.stet have the longer rules. No table is private, since everyone who is signed in may read the whole book.
 - site/ is the page, which starts in site/src/app.stet.
 
 The page uses Stet's look, data table, sortable list, dialogs, toasts, icons and avatars. It leaves out the combobox, since the table's search already chooses a carton, and extra/zoomable, since a layer is drawn whole and large enough to read. The accounts and the history are lists of sentences and buttons, with nothing to sort, so they aren't data tables.
