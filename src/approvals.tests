@@ -196,6 +196,39 @@ test "Approve is stopped once if a correction arrives while the supervisor is lo
   })
 }
 
+test "Approve is refused after an old correction, though another pattern was approved first"
+    with scenarios, test_tabs {
+  play(() => {
+    house = open_warehouse()
+    id = house.add("Block", "4C 4C")
+    beans = house.ann.send(Server.cartons.add(records.CartonDetails { ..tomatoes(), code: "BEA" }))
+    _ = house.ann.send(Server.patterns.add(beans, described("Brick", "3L 4C")))
+    tab = house.sue.open_tab("/approvals")
+    remeasure(house.ann, house.carton_id, box(400, 300, 250, 25))
+    wait(11m)
+    tab.click("Approve Brick for BEA")
+    wait(5s)
+    tab.click("Approve Block for TOM-12")
+    expect house.sheet(id).status is :waiting
+  })
+}
+
+test "Approve is refused if corrections took the pattern out of the queue and put it back"
+    with scenarios, test_tabs {
+  play(() => {
+    house = open_warehouse()
+    id = house.add("Block", "4C 4C")
+    tab = house.sue.open_tab("/approvals")
+    for length in [4_000, 400] {
+      remeasure(house.ann, house.carton_id, box(length, 300, 250, 25))
+      wait(5s)
+    }
+
+    tab.click("Approve Block for TOM-12")
+    expect house.sheet(id).status is :waiting
+  })
+}
+
 test "Approve is refused if a correction overtakes it on the way" with scenarios, test_tabs {
   play(() => {
     house = open_warehouse()
