@@ -34,6 +34,7 @@ The book:
 - An approval comes back if the carton is corrected back to the measurements that it was given for. Changing only a carton's code or name leaves its approvals alone.
 - New limits leave approvals alone too. Each pattern is rechecked, and an approved one that no longer fits goes to the supervisors' queue.
 - A pattern that doesn't fit can be saved. If it has never been approved, it stays out of the queue until it fits.
+- A supervisor has looked at a pattern as it was when it first appeared on their screen. If it's redrawn after that, their next Approve or Send back is refused once, however much later. Opening the screen again counts as a new look.
 - Sending a pattern back takes a reason, and ends any approval. It returns to the queue once it's edited, and a supervisor can still approve it from its own screen.
 - Codes, and the names of one carton's patterns, have to differ by more than case or the spaces around them.
 - Deleting a carton deletes its patterns, and leaves its history. It's refused if the carton or any of its patterns has changed since the supervisor looked.

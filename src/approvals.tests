@@ -189,10 +189,30 @@ test "Approve is stopped once if a correction arrives while the supervisor is lo
     tab = house.sue.open_tab(each("/approvals", "/patterns/{id}"))
     remeasure(house.ann, house.carton_id, box(400, 300, 250, 25))
     wait(5s)
-    tab.click("Approve Block for TOM-12")
-    expect tab.has_text(css("body"), "has changed since") and house.sheet(id).status is :waiting
+    tab.double_click("Approve Block for TOM-12")
+    expect tab.has_text(css("body"), "Someone has changed the carton since you looked.")
+    expect house.sheet(id).status is :waiting
+    wait(1s)
     tab.click("Approve Block for TOM-12")
     expect house.sheet(id).status is :approved(_, _)
+  })
+}
+
+test "a supervisor's own decision doesn't stop their next one" with scenarios, test_tabs {
+  play(() => {
+    house = open_warehouse()
+    id = house.add("Block", "4C 4C")
+    tab = house.sue.open_tab("/patterns/{id}")
+    tab.click("Approve Block for TOM-12")
+    tab.click("Send back Block for TOM-12")
+    tab.type("What's wrong with it?", "It leans.")
+    tab.click("Send it back")
+    expect house.sheet(id).status is :sent_back(_, _, _)
+    tab.click("Approve Block for TOM-12")
+    expect house.sheet(id).status is :approved(_, _)
+    tab.click("Delete pattern")
+    tab.click("Delete")
+    expect tab.is_visible("Nobody has described a pattern for this carton yet.")
   })
 }
 

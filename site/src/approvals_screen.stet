@@ -4,11 +4,12 @@ import ./carton_screen { CartonFacts }
 import ./figures { Figures }
 import ./layer_drawing { LayerDrawing }
 import ./layout { Shell }
-import ./review_views { Decision, StatusBadge, StatusStory }
+import ./review_views { Decision, FirstShown, StatusBadge, StatusStory }
 
 view ApprovalsScreen() at "/approvals" in Shell {
   live queue = await Server.sheets.queue()
   live size = await Server.sheets.queue_size()
+  var first_shown: FirstShown = Map()
 
   <title>"Approvals"</title>
   <header>
@@ -19,7 +20,7 @@ view ApprovalsScreen() at "/approvals" in Shell {
   </header>
   if @queue.is_empty() { <p class="empty">"Nothing is waiting for you."</p> }
   <ul class="queue">
-    for sheet in @queue { <QueueItem sheet={sheet}/> }
+    for sheet in @queue { <QueueItem sheet={sheet} first_shown={edit @first_shown}/> }
   </ul>
   if @size > @queue.size {
     <p class="muted">
@@ -28,7 +29,7 @@ view ApprovalsScreen() at "/approvals" in Shell {
   }
 }
 
-view QueueItem(sheet: Sheet) {
+view QueueItem(sheet: Sheet, edit first_shown: FirstShown) {
   <li class="card">
     <LayerDrawing
       rows={sheet.details.rows}
@@ -44,7 +45,7 @@ view QueueItem(sheet: Sheet) {
       <StatusStory sheet={sheet}/>
       if sheet.details.is_interlocked { <p>"Every second layer is turned half way round."</p> }
       if not sheet.details.note.is_blank() { <p>"Note for packers: {sheet.details.note}"</p> }
-      <div class="row"><Decision sheet={sheet}/></div>
+      <div class="row"><Decision sheet={sheet} first_shown={edit @first_shown}/></div>
     </div>
     <Figures fit={sheet.fit} tower={sheet.tower}/>
   </li>

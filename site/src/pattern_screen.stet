@@ -9,11 +9,12 @@ import ../../src/sheets { Sheet }
 import ./carton_screen { CartonFacts }
 import ./layout { Shell }
 import ./pattern_views { Plan, PrintButton }
-import ./review_views { Decision, StatusBadge, StatusStory }
+import ./review_views { Decision, FirstShown, StatusBadge, StatusStory }
 
 view PatternScreen(id: Text) at "/patterns/{id}" in Shell {
   live sheet = await Server.sheets.get(id)
   live is_supervisor = await Server.account.is_supervisor()
+  var first_shown: FirstShown = Map()
 
   <title>"{@sheet.details.name}, for {@sheet.carton.name}"</title>
   <header>
@@ -42,7 +43,7 @@ view PatternScreen(id: Text) at "/patterns/{id}" in Shell {
       <StatusBadge sheet={@sheet}/>
       <StatusStory sheet={@sheet}/>
       if @is_supervisor {
-        <div class="row end screen-only"><Decision sheet={@sheet}/></div>
+        <div class="row end screen-only"><Decision sheet={@sheet} first_shown={edit @first_shown}/></div>
       }
     </div>
     <Plan sheet={@sheet}/>

@@ -1,12 +1,12 @@
 // Where a pattern stands with the supervisors, and their buttons for deciding on it.
-import calls
+import calls { CallError, Seen }
 import icons { Icon }
 import locale
 import widgets/dialog
 import widgets/toasts
 import ../../share/measures { Measurements }
 import ../../src/approvals
-import ../../src/sheets { Sheet }
+import ../../src/sheets { Sheet, Versions }
 
 // A pattern that fails isn't called approved, whatever was decided before it began to fail.
 pub view StatusBadge(sheet: Sheet) {
@@ -41,12 +41,31 @@ pub view StatusStory(sheet: Sheet) {
   </p>
 }
 
-// If a change arrives while this is on the screen, the next press is stopped, since the supervisor
-// may not have noticed it. The server refuses a press from a screen that hasn't had the change.
-pub view Decision(sheet: Sheet) {
-  live decision = calls.deciding_on(sheet.versions)
+// By each pattern's id, the versions that a screen first showed of it.
+pub type FirstShown = Map<Text, Versions>
+
+// A change that arrives later may go unnoticed, so a press sends the versions that were first shown,
+// and the server refuses it. The screen keeps those, since a pattern can leave the queue and come
+// back. `calls.deciding_on` wouldn't do, as it forgets a change then, or after ten minutes.
+pub view Decision(sheet: Sheet, edit first_shown: FirstShown) {
+  live seen = Seen.of(@first_shown.get(sheet.id) else sheet.versions)
   live title = "{sheet.details.name} for {sheet.carton.code}"
   var is_sending_back = false
+
+  task note_versions {
+    run while not @first_shown.has(sheet.id)
+    restart on sheet.id
+
+    @first_shown[sheet.id] = sheet.versions
+  }
+
+  // Once the supervisor has decided, or has been told of a change, they look afresh.
+  fn start_over() { _ = @first_shown.swap_remove(sheet.id) }
+
+  fn report(error: CallError) {
+    if error.code == "changed_elsewhere" { start_over() }
+    fail error
+  }
 
   if sheet.status is not :sent_back(_, _, _) {
     <button aria-label="Send back {@title}" on.click={@is_sending_back = true}>"Send back"</button>
@@ -57,7 +76,8 @@ pub view Decision(sheet: Sheet) {
       aria-label="Approve {@title}"
       on.click={
         message = "{@title} is approved."
-        await Server.approvals.approve(@decision.seen)
+        await Server.approvals.approve(@seen) catch error { report(error) }
+        start_over()
         toasts.show(message, kind: :success)
       }
     >
@@ -69,7 +89,8 @@ pub view Decision(sheet: Sheet) {
     <dialog.Dialog aria-label="Send back" on.close={@is_sending_back = false}>
       <form
         on.submit={
-          await Server.approvals.send_back(@decision.seen, form)
+          await Server.approvals.send_back(@seen, form) catch error { report(error) }
+          start_over()
           @is_sending_back = false
         }
       >
