@@ -170,6 +170,20 @@ test "a packer copies a pattern, and then turns and reorders its rows" with scen
   })
 }
 
+test "a pattern's rows outlast a look at the tower's limits" with scenarios, test_tabs {
+  play(() => {
+    house = open_warehouse()
+    tab = house.ann.open_tab("/cartons/{house.carton_id}/new-pattern")
+    tab.type("Pattern name", "Brick")
+    tab.click("Add a crosswise row")
+    tab.click("Tower")
+    tab.back()
+    expect tab.texts(css(".total")) == ["42 cartons 6 layers of 7"]
+    tab.click("Save pattern")
+    expect house.summary() == ["Brick 42"]
+  })
+}
+
 test "a pattern is added once, whatever the network does" with scenarios, test_tabs {
   play(() => {
     house = open_warehouse()
