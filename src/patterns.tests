@@ -1,4 +1,4 @@
-import test_tabs { css, wait }
+import test_tabs { BrowserTab, css, wait }
 import server/scenarios { TestClient }
 import ../share/stacking { Tower, box, euro_tower, rows_of }
 import ./account { joined, signed_in }
@@ -205,5 +205,58 @@ test "a packer starts from a suggested layer" with scenarios, test_tabs {
     tab.type("Pattern name", "Block")
     tab.click("Save pattern")
     expect house.summary() == ["Block 48"]
+  })
+}
+
+// All that the form holds: its name, its note, whether layers are turned, and its rows.
+fn form_contents(tab: BrowserTab) -> (Text, Text, Bool, Text?) {
+  (
+    tab.value("Pattern name"),
+    tab.value("Note for packers"),
+    tab.is_checked("Turn every second layer half way round"),
+    tab.attribute(css("aside .layer"), "aria-label"),
+  )
+}
+
+type Work = add_row | remove_row | turn_row | use_suggestion | interlock | write_note
+
+fn Work.do_in(self, tab: BrowserTab) {
+  match self {
+    :add_row => tab.click("Add a lengthwise row")
+    :remove_row => tab.click("Remove row 1")
+    :turn_row => tab.type("How row 2 is laid", "lengthwise")
+    :use_suggestion => tab.click("Use 2 rows of 3 lengthwise")
+    :interlock => tab.click("Turn every second layer half way round")
+    :write_note => tab.type("Note for packers", "Labels out.")
+  }
+}
+
+test "whatever a packer has done to a pattern is kept until they save or cancel"
+    with scenarios, test_tabs {
+  set_time_limit(5m)
+  play(() => {
+    house = open_warehouse()
+    id = house.add("Block", "4C 2C")
+    address = each("/patterns/{id}/edit", "/cartons/{house.carton_id}/new-pattern?like={id}")
+    tab = house.ann.open_tab(address)
+    untouched = form_contents(tab)
+    Work.all[each(0..Work.all.size)].do_in(tab)
+    made = form_contents(tab)
+    expect made != untouched
+
+    tab.click("Tower")
+    tab.back()
+    expect form_contents(tab) == made
+    tab.reload()
+    expect form_contents(tab) == made
+
+    tab.type("Pattern name", "Brick")
+    button = each("Cancel", "Save pattern")
+    tab.click(button)
+    tab.visit(address)
+    is_edited = button == "Save pattern" and address.ends_with("/edit")
+    expect form_contents(tab)
+      == if is_edited { ("Brick", made.1, made.2, made.3) } else { untouched }
+    expect not tab.has_text(css("body"), "draft")
   })
 }
