@@ -33,6 +33,7 @@ The book:
 - If two approved patterns hold the same, the one with fewer layers is recommended, and after that the older one.
 - An approval comes back if the carton is corrected back to the measurements that it was given for. Changing only a carton's code or name leaves its approvals alone.
 - New limits leave approvals alone too. Each pattern is rechecked, and an approved one that no longer fits goes to the supervisors' queue.
+- A pattern that's being described or edited is kept on that device, for that person, until they save it, cancel or discard it.
 - A pattern that doesn't fit can be saved. If it has never been approved, it stays out of the queue until it fits.
 - A supervisor has looked at a pattern as it was when it first appeared on their screen. If it's redrawn after that, their next Approve or Send back is refused once, however much later. Opening the screen again counts as a new look.
 - Sending a pattern back takes a reason, and ends any approval. It returns to the queue once it's edited, and a supervisor can still approve it from its own screen.

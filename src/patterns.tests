@@ -257,6 +257,6 @@ test "whatever a packer has done to a pattern is kept until they save or cancel"
     is_edited = button == "Save pattern" and address.ends_with("/edit")
     expect form_contents(tab)
       == if is_edited { ("Brick", made.1, made.2, made.3) } else { untouched }
-    expect not tab.has_text(css("body"), "draft")
+    expect not tab.has_text(css("body"), "hasn't been saved")
   })
 }

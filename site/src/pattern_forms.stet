@@ -1,4 +1,5 @@
 // Describing a new pattern, and editing one. Both draw and check the layer as it's typed.
+import drafts
 import editing { Draft }
 import router
 import ../../share/measures { Measurements }
@@ -49,12 +50,16 @@ view NewPatternForm(carton: cartons.ShownCarton, tower: Tower, original: Pattern
       router.push("/patterns/{id}")
     }
   >
-    <PatternFields
-      draft={edit @draft}
-      carton={carton.details.measurements}
-      tower={tower}
-      on.cancel={router.push("/cartons/{carton.id}")}
-    />
+    <div class="card stack">
+      <drafts.Autosave name="pattern"/>
+      <PatternFields
+        draft={edit @draft}
+        carton={carton.details.measurements}
+        tower={tower}
+        on.cancel={router.push("/cartons/{carton.id}")}
+      />
+    </div>
+    <Preview draft={edit @draft} carton={carton.details.measurements} tower={tower}/>
   </form>
 }
 
@@ -81,12 +86,16 @@ view EditPattern(id: Text) at "/patterns/{id}/edit" in Shell {
       router.push("/patterns/{id}")
     }
   >
-    <PatternFields
-      draft={edit @draft}
-      carton={@sheet.carton.measurements}
-      tower={@sheet.tower}
-      on.cancel={router.push("/patterns/{id}")}
-    />
+    <div class="card stack">
+      <drafts.Autosave name="pattern"/>
+      <PatternFields
+        draft={edit @draft}
+        carton={@sheet.carton.measurements}
+        tower={@sheet.tower}
+        on.cancel={router.push("/patterns/{id}")}
+      />
+    </div>
+    <Preview draft={edit @draft} carton={@sheet.carton.measurements} tower={@sheet.tower}/>
   </form>
 }
 
@@ -110,27 +119,28 @@ view PatternFields(
     }
   }
 
-  <div class="card stack">
-    <Field label="Pattern name" value={edit @draft.name} required autocomplete="off"/>
-    <Suggestions carton={carton} tower={tower} on.choose={use_rows(value)}/>
-    <RowEditor draft={edit @draft} carton={carton} pallet={tower.pallet}/>
-    if @draft.rows.value() is some(rows) {
-      <div class="near-preview">
-        <LayerDrawing rows={rows} carton={carton} pallet={tower.pallet}/>
-      </div>
-    }
-    <label>
-      <input type="checkbox" checked={edit @draft.is_interlocked}/>
-      "Turn every second layer half way round"
-    </label>
-    <div>
-      <label>"Note for packers" <textarea value={edit @draft.note}></textarea></label>
+  <Field label="Pattern name" value={edit @draft.name} required autocomplete="off"/>
+  <Suggestions carton={carton} tower={tower} on.choose={use_rows(value)}/>
+  <RowEditor draft={edit @draft} carton={carton} pallet={tower.pallet}/>
+  if @draft.rows.value() is some(rows) {
+    <div class="near-preview">
+      <LayerDrawing rows={rows} carton={carton} pallet={tower.pallet}/>
     </div>
-    <div class="row">
-      <button type="button" class="end" on.click={on.cancel()}>"Cancel"</button>
-      <button class="primary">"Save pattern"</button>
-    </div>
+  }
+  <label>
+    <input type="checkbox" checked={edit @draft.is_interlocked}/>
+    "Turn every second layer half way round"
+  </label>
+  <div>
+    <label>"Note for packers" <textarea value={edit @draft.note}></textarea></label>
   </div>
+  <div class="row">
+    <button type="button" class="end" on.click={form.reset(); on.cancel()}>"Cancel"</button>
+    <button class="primary">"Save pattern"</button>
+  </div>
+}
+
+view Preview(edit draft: Draft<PatternDetails>, carton: Measurements, tower: Tower) {
   <aside class="card stack" aria-label="Preview">
     if @draft.rows.value() is some(rows) {
       <LayerDrawing rows={rows} carton={carton} pallet={tower.pallet} has_dimensions/>
