@@ -116,3 +116,15 @@ test "a packer isn't offered Edit or Delete once a pattern is approved" with sce
     expect not tab.is_visible("Edit") and not tab.is_visible("Delete pattern")
   })
 }
+
+test "a note with a long link stays on the printout" with scenarios, test_tabs {
+  play(() => {
+    house = open_warehouse()
+    note = "See https://example.com/{"a".repeat(200)} before stacking."
+    details = PatternDetails { name: "Brick", rows: rows_of("3L 4C"), note }
+    id = house.ann.send(Server.patterns.add(house.carton_id, details))
+    tab = house.ann.open_tab("/patterns/{id}")
+    tab.set_printing(true)
+    expect not tab.overflows_horizontally(css("html"))
+  })
+}
