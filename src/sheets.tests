@@ -2,9 +2,12 @@
 import test_tabs { BrowserTab, css, wait }
 import server/scenarios
 import ../share/stacking { box, rows_of }
-import ./cartons { remeasure }
+import ./account { signed_in }
+import ./approvals
+import ./cartons { remeasure, tomatoes }
 import ./main { play }
 import ./patterns { open_warehouse }
+import ./people
 
 // Gives a carton's place in the drawing, as "x y length width". Its drawing's first is number 1.
 fn drawn_at(tab: BrowserTab, number: Int, figure: Int = 1) -> Text {
@@ -126,5 +129,38 @@ test "a note with a long link stays on the printout" with scenarios, test_tabs {
     tab = house.ann.open_tab("/patterns/{id}")
     tab.set_printing(true)
     expect not tab.overflows_horizontally(css("html"))
+  })
+}
+
+test "every screen fits a phone and a desk, with the longest words that can be saved"
+    with scenarios, test_tabs {
+  set_time_limit(2m)
+  play(() => {
+    (house, name, text) = (open_warehouse(), "W".repeat(80), "W".repeat(300))
+    admin = signed_in("admin")
+    admin.send(Server.people.invite("W".repeat(100), "{"w".repeat(60)}@example.com", :packer))
+    carton = CartonDetails { ..tomatoes(), code: "W".repeat(30), name }
+    carton_id = house.ann.send(Server.cartons.add(carton))
+    ids = ["A", "B", "C"].map(letter => {
+      details = PatternDetails { name: letter.repeat(80), rows: rows_of("3L 4C"), note: text }
+      house.ann.send(Server.patterns.add(carton_id, details))
+    })
+
+    house.approve(ids[0])
+    house.sue.send(Server.approvals.send_back(house.look_at(ids[1]), text))
+    screens = [
+      "/", "/approvals", "/history", "/people", "/cartons/{carton_id}",
+      "/cartons/{carton_id}/correct", "/cartons/{carton_id}/new-pattern", "/patterns/{ids[1]}",
+      "/patterns/{ids[1]}/edit",
+    ]
+
+    tab = admin.open_tab("/")
+    tab.resize(each(390, 1_280), 800)
+    too_wide = screens.filter(address => {
+      tab.visit(address)
+      tab.overflows_horizontally(css("html"))
+    })
+
+    expect too_wide.is_empty()
   })
 }
