@@ -14,6 +14,9 @@
   --over-seam: #9b1c1c;
 }
 
+/* A name or a note may have no spaces to break at. */
+main :is(h1, h2, h3, p) { overflow-wrap: anywhere }
+
 .doorway { max-width: 28rem; padding-block-start: 10vh }
 .doorway h1 { font-size: 1.2rem }
 .doorway > hgroup { display: grid; justify-items: center; gap: 0.25rem; margin-block-end: 1.5rem; text-align: center }
@@ -21,7 +24,6 @@
 .doorway > hgroup strong { display: block; font-size: 1.6rem }
 .refusal { display: grid; justify-items: center; gap: 1.5rem; padding: 15vh 1rem; text-align: center }
 .alert { max-width: none }
-.story { overflow-wrap: anywhere }
 .short-form { max-width: 32rem }
 
 .sign-in { width: 100%; max-width: 24rem; margin-inline: auto }
