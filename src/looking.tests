@@ -7,7 +7,6 @@ import ./limits { set_tower }
 import ./main { play }
 import ./model { Limit, Pack }
 import ./patterns { described, open_warehouse }
-import ./sheets
 
 // There are two cartons, and each has one pattern. It's the first that gets corrected.
 type Carton = tomatoes | beans

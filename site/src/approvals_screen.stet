@@ -20,7 +20,9 @@ view ApprovalsScreen() at "/approvals" in Shell {
   </header>
   if @queue.is_empty() { <p class="empty">"Nothing is waiting for you."</p> }
   <ul class="queue">
-    for sheet in @queue { <QueueItem sheet={sheet} first_shown={edit @first_shown}/> }
+    for sheet in @queue {
+      <QueueItem sheet={sheet} first_shown={edit @first_shown}/>
+    }
   </ul>
   if @size > @queue.size {
     <p class="muted">

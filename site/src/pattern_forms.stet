@@ -135,7 +135,16 @@ view PatternFields(
     <label>"Note for packers" <textarea value={edit @draft.note}></textarea></label>
   </div>
   <div class="row">
-    <button type="button" class="end" on.click={form.reset(); on.cancel()}>"Cancel"</button>
+    <button
+      type="button"
+      class="end"
+      on.click={
+        form.reset()
+        on.cancel()
+      }
+    >
+      "Cancel"
+    </button>
     <button class="primary">"Save pattern"</button>
   </div>
 }

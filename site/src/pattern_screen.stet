@@ -43,7 +43,9 @@ view PatternScreen(id: Text) at "/patterns/{id}" in Shell {
       <StatusBadge sheet={@sheet}/>
       <StatusStory sheet={@sheet}/>
       if @is_supervisor {
-        <div class="row end screen-only"><Decision sheet={@sheet} first_shown={edit @first_shown}/></div>
+        <div class="row end screen-only">
+          <Decision sheet={@sheet} first_shown={edit @first_shown}/>
+        </div>
       }
     </div>
     <Plan sheet={@sheet}/>

@@ -44,10 +44,11 @@ pub view StatusStory(sheet: Sheet) {
 // By each pattern's id, the versions that a screen first showed of it.
 pub type FirstShown = Map<Text, Versions>
 
-// A change that arrives later may go unnoticed, so a press sends the versions that were first shown,
-// and the server refuses it. The screen keeps those, since a pattern can leave the queue and come
-// back. `calls.deciding_on` wouldn't do, as it forgets a change then, or after ten minutes.
+// A change that arrives later may go unnoticed, so a press sends the versions that were first
+// shown, and the server refuses it. The screen keeps those, since a pattern can leave the queue and
+// come back.
 pub view Decision(sheet: Sheet, edit first_shown: FirstShown) {
+  // allow(unchecked-edit): deciding_on forgets a change if its row goes, or after ten minutes.
   live seen = Seen.of(@first_shown.get(sheet.id) else sheet.versions)
   live title = "{sheet.details.name} for {sheet.carton.code}"
   var is_sending_back = false
