@@ -66,6 +66,9 @@ fn decide(edit db: State, id: Str, pattern: Pattern, review: Review) {
 
 // Returns the pattern, unless the supervisor's screen was out of date.
 fn pattern_as_seen(db: State, seen: Seen<Versions>) -> Pattern {
+  claim succeeds == is_up_to_date(seen.value, db)
+  claim if succeeds { db.patterns.row(seen.value.pattern_id) == result }
+
   id = seen.value.pattern_id
   pattern = access.pattern(db, id)
   current = sheets.versions(db, id, pattern)

@@ -12,21 +12,47 @@ import server/config
 import server/earlier_pages
 import server/http
 import server/saved_state
+import ../share/stacking { Tower }
+import ./approvals
+import ./cartons
 import ./history
 import ./people
 import ./records
 import ./routes
+import ./sheets
 import ./state { database }
 
-// Whichever mutation records a correction, it has first checked that its author began from the
-// details that it replaces.
-claim before history.record(_, _, _, event) {
-  if event is :carton_corrected(was, now) {
-    any calls.Edit<records.CartonDetails>.over(_, saved, _) returned typed {
+// Whichever mutation records a change to something that was saved, it has first checked what its
+// caller was looking at. The match has no `else`, so a new kind of event needs its own answer.
+claim before history.record(_, _, carton_id, event) {
+  match event {
+    :carton_recorded(_) | :pattern_added(_) => true
+    :carton_corrected(was, now) => any calls.Edit<records.CartonDetails>.over(
+      _, saved, _,
+    ) returned typed {
       saved == was and typed == now
+    }
+    :limits_set(was, now) => any calls.Edit<Tower?>.over(_, saved, _) returned typed {
+      saved == was and typed == now
+    }
+    :pattern_edited(name) => any calls.Edit<records.PatternDetails>.over(_, _, _) returned typed {
+      typed.name == name
+    }
+    :pattern_approved(name) | :pattern_sent_back(name, _) => any approvals.pattern_as_seen(
+      _, _,
+    ) returned pattern {
+      pattern.carton_id == carton_id and pattern.details.name == name
+    }
+    :pattern_deleted(_) => calls.Seen<sheets.Versions>.check_unchanged returned _
+    :carton_deleted => any calls.Seen<cartons.ShownCarton>.check_unchanged(_, saved, _) returned _ {
+      saved.id == carton_id
     }
   }
 }
+
+// What a caller saw comes from the caller, and the server never makes it up.
+claim never uses calls.Seen.of
+claim never uses calls.Edit.of
 
 fn main() {
   system.private_file_modes()  // so that this machine's other users can't read what it saves
