@@ -11,6 +11,9 @@ pub table Role.rank(self) -> Int {
   :admin      => 5
 }
 
+// Every rule about supervisors goes by these ranks, and would be empty if a packer's were as high.
+claim Role.packer.rank() < Role.supervisor.rank() < Role.admin.rank()
+
 pub fn with_rank(rank: Int) -> Role {
   Role.all.filter(role => role.rank() <= rank).max_by(role => role.rank()) else :packer
 }
