@@ -98,13 +98,38 @@ const most_in_queue = 30
 // What the supervisors should look at next, oldest first.
 export query queue(staff: Staff, db: State) -> List<Sheet> {
   claim if succeeds {
-    every it in result { is_current(it, db) }
+    every it in result {
+      is_current(it, db) and db.patterns.row(it.id) is some(pattern) and is_due(pattern, db)
+    }
   }
 
-  var waiting = db.patterns.all().to_list().filter(((_, pattern)) => needs_a_look(db, pattern))
-  waiting.truncate(most_in_queue)
-  prove every (id, pattern) in waiting { db.patterns.row(id) == pattern }
-  waiting.map(((id, pattern)) => sheet(db, staff.id, staff.role, id, pattern))
+  // A pattern is only left out if 30 others are shown.
+  claim if succeeds and result.size < 30 {
+    every id: Text {
+      if db.patterns.row(id) is some(pattern) and is_due(pattern, db) {
+        any it in result { it.id == id }
+      }
+    }
+  }
+
+  var found = List<Sheet>()
+  saved = db.patterns.all().to_list()
+  for done, (id, pattern) in saved {
+    invariant every it in found {
+      is_current(it, db) and db.patterns.row(it.id) is some(its_pattern) and is_due(its_pattern, db)
+    }
+
+    invariant every earlier in saved[..done] {
+      if is_due(earlier.1, db) {
+        any it in found { it.id == earlier.0 }
+      }
+    }
+
+    if found.size == most_in_queue { break }
+    if needs_a_look(db, pattern) { found.push(sheet(db, staff.id, staff.role, id, pattern)) }
+  }
+
+  found
 }
 
 export query queue_size(_user: User, db: State) -> Int {
@@ -113,6 +138,8 @@ export query queue_size(_user: User, db: State) -> Int {
 
 // A new pattern that fails is left to its author, who can see why.
 fn needs_a_look(db: State, pattern: Pattern) -> Bool {
+  claim if succeeds { result == is_due(pattern, db) }
+
   carton = access.carton(db, pattern.carton_id).details.measurements
   passes = stacking.fit(pattern.details.rows, carton, access.limits(db).tower).passes()
   match pattern.review {
@@ -171,6 +198,17 @@ spec fn can_be_shown(id: Str, db: State) -> Bool {
   db.patterns.row(id) is some(pattern)
     and db.cartons.row(pattern.carton_id) is not none
     and db.limits is not none
+}
+
+// A supervisor is due to look at a new pattern that fits, and at an approved one that can no longer
+// be recommended.
+spec fn is_due(pattern: Pattern, db: State) -> Bool {
+  opaque
+  carton = db.cartons.row(pattern.carton_id)?.details.measurements else return false
+  tower = db.limits?.tower else return false
+  fits = stacking.is_accepted(1, pattern.details.rows, carton, tower)
+  (pattern.review is :waiting and fits)
+    or (pattern.review is :approved(approval) and (approval.measurements != carton or not fits))
 }
 
 // Whether these are still the revisions that are saved.
