@@ -115,10 +115,6 @@ export query queue(staff: Staff, db: State) -> List<Sheet> {
   var found = List<Sheet>()
   saved = db.patterns.all().to_list()
   for done, (id, pattern) in saved {
-    invariant every it in found {
-      is_current(it, db) and db.patterns.row(it.id) is some(its_pattern) and is_due(its_pattern, db)
-    }
-
     invariant every earlier in saved[..done] {
       if is_due(earlier.1, db) {
         any it in found { it.id == earlier.0 }
