@@ -4,6 +4,11 @@
 - **Does an approval outlast a correction?** The brief doesn't say. It refuses an approval if the carton has changed, so we take an approval to vouch for the measurements too. After a correction, every pattern is redrawn and rechecked at once, but none is recommended until a supervisor approves it again. The cost is that a small correction leaves a carton with no recommendation until a supervisor has looked.
 - **Is there more than one kind of pallet?** We assume one tower and one pallet, and that no overhang at all is tolerated.
 - **May a supervisor approve their own pattern?** We let them, since a shift may have only one.
+- **May a packer edit or delete a pattern whose approval has lapsed?** We let them, so that they can refit it. But any packer can correct a carton by a gram, rewrite its approved pattern, and correct it back, and the approved rows are then gone for good. The alternative is that only a supervisor changes a pattern that has been approved, and packers copy it.
+- **Should higher limits need a new approval?** They don't, so a pattern that was approved at 6 layers may be recommended at 9, though nobody has judged whether its bottom cartons can bear that. The alternative is to queue any pattern whose layer count has risen.
+- **Should a reason for sending a pattern back outlast an edit?** It's then only in the history. A packer who was already editing is never shown it, and the next supervisor sees an ordinary new pattern. The alternative is to show it until the pattern is approved.
+- **Are two codes that only look alike the same?** We take them to differ, so a pasted code with an invisible character in it can make a second carton, which a correction of the first won't reach. The alternative is to refuse such characters. Two people can have the same name too, and the history doesn't tell them apart.
+- **Should the book limit what one packer can add?** It doesn't. Thirty patterns of 5,000 cartons each make the supervisors' queue very slow to draw. The alternatives are a lower limit on a layer, or leaving out such drawings in lists.
 
 ## Rules that must always hold
 Who may do what:

@@ -22,12 +22,14 @@ Open http://127.0.0.1:8081 and sign in. Set the limits under Tower, and invite p
 **The recommendation, as the server sends it** (recommendation, sheets and cartons.stet in src/):
 - The list of cartons, a carton's patterns and a pattern's own sheet all recommend the same one: of the patterns that are approved for the carton's measurements and that fit, the one that holds the most. A tie goes to the one with fewer layers, and then to the one with the lower id. There's a recommendation whenever there's such a pattern. That an older pattern has a lower id is only tested.
 - The load that's recommended has at least one layer, is within both limits and doesn't overhang.
-- Those three, and the sheets in the supervisors' queue, give figures from the carton and the limits as they're saved now. The list has every carton once, and a carton's patterns are each there once. The order of the patterns, which of them are in the queue, and the preview of new limits are only tested.
+- Those three, and the sheets in the supervisors' queue, give figures from the carton and the limits as they're saved now. The list has every carton once, and a carton's patterns are each there once. The order of the patterns is only tested.
+- The queue has only new patterns that fit, and approved ones that have lapsed or no longer fit. It has all of those unless it's showing 30 or more. Its order and the count beside it are only tested.
+- The preview of new limits lists just the cartons whose recommended pattern or count would change, with the right ones before and after (src/limits.stet). That the queue and the preview answer at all is only tested.
 
 **The drawing of a layer** (site/src/placing.stet):
 - It has as many cartons as the pattern does, as many of them lengthwise, each at its true size, and no two overlap.
 - They're all wholly on the pallet exactly when the check says that the layer doesn't overhang, and a carton is marked as over the edge exactly when it is. Turning a layer keeps its rows, and doesn't change whether it overhangs.
-- The proof stops at those rectangles. Making a picture of them, and the picture of the whole load, are only tested.
+- The proof stops at those rectangles. That the drawing has the rows in their order, that a turned layer has them reversed, making a picture of them, and the picture of the whole load, are only tested.
 
 A suggested layer is one that the tower would take, and splitting a delivery into pallets loses no carton.
 
@@ -35,8 +37,8 @@ A suggested layer is one that the tower would take, and splitting a delivery int
 - Approving a pattern, sending it back and deleting it are each refused unless the revisions that are sent, of the carton, the pattern and the limits, are still the saved ones. If they are, a supervisor's call is accepted, apart from approving a pattern that doesn't fit. It changes that pattern and no other.
 - Deleting a carton is refused if its history has grown since the supervisor looked, as it does with any change to the carton or its patterns. It takes all of that carton's patterns, and no others.
 - A correction of a carton, an edit of a pattern and new limits only replace the value that their author began from, and save what was typed. A correction that began from the saved carton is accepted, unless another carton has its code. That the other two are accepted is only tested.
-- These are claims about today's mutations, so a new one needs its own. The exception is a correction of a carton, which src/main.stet covers for any mutation that records it with `history.record`.
-- That the page sends the revisions and values that it showed is only tested.
+- Those are claims about today's mutations. A later one that writes its entry with `history.record` has to make the same check before it approves, sends back, corrects a carton or sets the limits (src/main.stet). For editing a pattern or deleting, it has to make a check, but what it compares needs a claim of its own.
+- The server can't know what anyone has read. That the page sends the revisions that the supervisor was first shown, and the values that an edit began from, is only tested.
 
 **For every mutation, including any that's added later** (src/state.stet):
 - Only a supervisor sets the limits, deletes a carton, approves or sends back a pattern, or changes one that's approved. A packer deletes only their own patterns.
@@ -56,6 +58,7 @@ The server refuses a change that would give two cartons the same code, or two of
 Besides what's named above, that's everything that the page says, signing in, who may invite whom, and that nobody joins uninvited.
 - src/model.tests compares the server with a plain model, while a packer and a supervisor act from screens that may be out of date.
 - src/races.tests takes each pair of ten kinds of change, sends them in both orders, and also sends them at once. Calls that overlap are only tried in a sample of the orders that the server's tasks could take. src/together.tests has more races, crashes and a restart.
+- src/looking.tests presses the queue's buttons after mixes of corrections, new limits and time away.
 - src/access.tests checks that no reply to a packer or a stranger depends on someone's email address, including a refusal. It doesn't compare how long a reply takes.
 - src/state.tests breaks each rule on purpose, and test/large_book.sh runs the built server with 1,000 cartons against a plain model.
 
@@ -67,7 +70,7 @@ The app checks only height, weight and overhang. Whether a load is stable, or it
 - src/ is the server. Start with records.stet and state.stet, and then sheets.stet. access.stet says who may do what, and rules.stet and history_rules.stet have the longer rules. No table is private, since everyone who is signed in may read the whole book.
 - site/ is the page, which starts in site/src/app.stet.
 
-The page uses Stet's look, data table, sortable list, dialogs, toasts, icons and avatars. It leaves out the combobox, since the table's search already chooses a carton, and extra/zoomable, since a layer is drawn whole and large enough to read. The accounts and the history are lists of sentences and buttons, with nothing to sort, so they aren't data tables.
+The page uses Stet's look, data table, sortable list, dialogs, drafts, toasts, icons and avatars. It leaves out the combobox, since the table's search already chooses a carton, and extra/zoomable, since a layer is drawn whole and large enough to read. The accounts and the history are lists of sentences and buttons, with nothing to sort, so they aren't data tables.
 
 ## Putting it online
 Stet's pages are experimental.
