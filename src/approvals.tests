@@ -2,7 +2,7 @@ import calls { Edit }
 import test_tabs { css, wait }
 import server/scenarios
 import ../share/stacking { Tower, box, euro_tower }
-import ./cartons { remeasure, tomatoes }
+import ./cartons { remeasure, tea, tomatoes }
 import ./limits { set_tower }
 import ./main { play }
 import ./patterns { described, open_warehouse }
@@ -126,6 +126,31 @@ test "a packer can't decide on a pattern, or change one that's approved" with sc
     expect ann.send(Server.patterns.delete(house.look_at(id))) fails e and e.kind is :forbidden
     expect ann.send(Server.approvals.send_back(house.look_at(id), "No.")) fails e
       and e.kind is :forbidden
+  })
+}
+
+test "a packer can't edit or delete a pattern whose approval has lapsed" with scenarios, test_tabs {
+  play(() => {
+    house = open_warehouse(tea())
+    (ann, id) = (house.ann, house.add("Block", "4C 4C"))
+    house.approve(id)
+    remeasure(ann, house.carton_id, box(400, 300, 250, 10.001))
+
+    recorded = ann.send(Server.history.page(none, none, 50))
+    change = Edit.of(described("Block", "4C 4C"), described("Block", "4C"))
+    expect ann.send(Server.patterns.update(id, change)) fails e and e.kind is :forbidden
+    expect ann.send(Server.patterns.delete(house.look_at(id))) fails e and e.kind is :forbidden
+    expect ann.send(Server.history.page(none, none, 50)) == recorded
+
+    tab = ann.open_tab("/patterns/{id}")
+    expect not tab.is_visible("Edit") and not tab.is_visible("Delete pattern")
+    tab.click("Copy")
+    tab.type("Pattern name", "Twin")
+    tab.click("Save pattern")
+    expect tab.texts(css("h1, .total")) == ["Twin", "48 cartons 6 layers of 8"]
+
+    remeasure(ann, house.carton_id, tea().measurements)
+    expect house.sheet(id).is_recommended and house.sheet(id).fit.cartons() == 48
   })
 }
 

@@ -11,6 +11,10 @@ pub fn tomatoes() -> CartonDetails {
   CartonDetails { code: "TOM-12", name: "Tomatoes", measurements }
 }
 
+pub fn tea() -> CartonDetails {
+  CartonDetails { code: "TEA-12", name: "Tea", measurements: box(400, 300, 250, 10) }
+}
+
 pub fn remeasure(packer: TestClient, id: Str, measurements: Measurements) {
   was = packer.send(Server.cartons.get(id)).details
   _ = packer.send(Server.cartons.correct(id, Edit.of(was, CartonDetails { ..was, measurements })))

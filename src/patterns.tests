@@ -13,13 +13,13 @@ pub fn described(name: Str, rows: Str) -> PatternDetails {
 }
 
 // Most scenes start from this. Sue is a supervisor, and has set the limits of `euro_tower`. Ann is
-// a packer, and has recorded the carton of `tomatoes`.
+// a packer, and has recorded one carton.
 pub type Warehouse { pub sue: TestClient, pub ann: TestClient, pub carton_id: Text }
 
-pub fn open_warehouse() -> Warehouse {
+pub fn open_warehouse(carton: records.CartonDetails = tomatoes()) -> Warehouse {
   ((sue, _), ann) = (invited("sue", :supervisor), joined("ann"))
   set_tower(sue, euro_tower())
-  carton_id = ann.send(Server.cartons.add(tomatoes()))
+  carton_id = ann.send(Server.cartons.add(carton))
   Warehouse { sue, ann, carton_id }
 }
 
