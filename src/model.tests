@@ -97,11 +97,11 @@ fn Book.allows(self, who: Person, deed: Deed, seen: Book) -> Bool {
     :edit_pattern(name, _) => @entry(name) is some(it)
       and seen.entry(name) is some(was)
       and (it.added_at, it.shape) == (was.added_at, was.shape)
-      and (is_supervisor or it.approved_for != @pack)
+      and (is_supervisor or it.approved_for is none)
     :approve(name) => is_supervisor and @as_seen(name, seen) is some(it) and @load(it).0 > 0
     :send_back(name) => is_supervisor and @as_seen(name, seen) is not none
     :delete_pattern(name) =>
-      @as_seen(name, seen) is some(it) and (is_supervisor or it.approved_for != @pack)
+      @as_seen(name, seen) is some(it) and (is_supervisor or it.approved_for is none)
     :delete_carton => is_supervisor
       and @pack is not none
       and (@carton_at, @patterns_at) == (seen.carton_at, seen.patterns_at)
@@ -252,5 +252,25 @@ test "the server agrees with the model, whatever people do from whatever screen"
     kill()
     start([])
     expect facts_of(house) == book.facts()
+  })
+}
+
+// This doesn't ask the model, which could share a mistake with the rules.
+test "nothing that a packer does, in any number of steps, costs the book an approved pattern" (
+  deeds: List<Deed>,
+) with scenarios {
+  set_time_limit(2m)
+  play(() => {
+    house = open_warehouse()
+    _ = stock(house)
+    approved = facts_of(house).listed
+    for deed in deeds {
+      _ = look(house).attempt(house, :packer, deed)
+      expect not look(house).attempt(house, :packer, :edit_pattern(:second, :pairs))
+      expect not look(house).attempt(house, :packer, :delete_pattern(:second))
+    }
+
+    expect look(house).attempt(house, :packer, :correct(:usual))
+    expect approved is not none and facts_of(house).listed == approved
   })
 }

@@ -70,9 +70,7 @@ pub fn edits_end_approvals(before: State, after: State) -> Bool {
   })
 }
 
+// This goes by the pattern's own row alone, so no series of changes to other rows can unlock it.
 pub fn leaves_approved_patterns(before: State, after: State) -> Bool {
-  after.patterns.all_old_rows(before.patterns, pattern => {
-    carton = before.cartons.get(pattern.carton_id) else return true
-    not pattern.is_approved_for(carton.details.measurements)
-  })
+  after.patterns.all_old_rows(before.patterns, pattern => pattern.review is not :approved(_))
 }

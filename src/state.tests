@@ -19,6 +19,7 @@ fn sample_book() -> State {
   book.cartons.insert("beans", Carton { details: CartonDetails { ..tomatoes(), code: "BEA" } })
   book.patterns.insert("block", anns_pattern())
   book.patterns.insert("pair", reviewed("2L", approval_by("sue")))
+  book.patterns.insert("lapsed", reviewed("1L", approval_by("sue", height: 251)))
   book.history.insert(("tomatoes", "1"), entry_by("ann", :carton_recorded(tomatoes().measurements)))
   book
 }
@@ -84,7 +85,7 @@ test "only a supervisor deletes a carton" {
 }
 
 fn delete_tomatoes(edit book: State) {
-  for id in ["block", "pair"] { book.patterns.remove(id) }
+  for id in ["block", "pair", "lapsed"] { book.patterns.remove(id) }
   book.cartons.remove("tomatoes")
 }
 
@@ -171,8 +172,9 @@ test "an edit ends an approval" {
 
 test "only a supervisor changes an approved pattern" {
   rule = "only a supervisor changes an approved pattern"
-  expect ann.puts("pair", reviewed("3L", :waiting, revision: 3), :pattern_edited("3L")) == rule
-  expect ann.breaks(:pattern_deleted("2L"), book => book.patterns.remove("pair")) == rule
+  (id, name) = each(("pair", "2L"), ("lapsed", "1L"))
+  expect ann.puts(id, reviewed("3L", :waiting, revision: 3), :pattern_edited("3L")) == rule
+  expect ann.breaks(:pattern_deleted(name), book => book.patterns.remove(id)) == rule
 }
 
 test "each change to a carton is in the history, and no other entry will do" {
