@@ -1,7 +1,6 @@
 # Notes
 
 ## Open questions
-- **May a packer edit or delete a pattern whose approval has lapsed?** We let them, so that they can refit it. But any packer can correct a carton by a gram, rewrite its approved pattern, and correct it back, and the approved rows are then gone for good. The alternative is that only a supervisor changes a pattern that has been approved, and packers copy it.
 - **Should a reason for sending a pattern back outlast an edit?** It's then only in the history. A packer who was already editing is never shown it, and the next supervisor sees an ordinary new pattern. The alternative is to show it until the pattern is approved.
 - **Are two codes that only look alike the same?** We take them to differ, so a pasted code with an invisible character in it can make a second carton, which a correction of the first won't reach. The alternative is to refuse such characters.
 
@@ -10,7 +9,8 @@ Who may do what:
 - Only people who have been invited can see or change the book. All of them can read all of it.
 - A packer records and corrects cartons, and describes and edits patterns.
 - Only a supervisor sets the tower's limits, approves a pattern, sends one back, or deletes a carton. A supervisor can also do all that a packer can, and invite or disable packers.
-- Only a supervisor edits or deletes a pattern while it's approved. A packer can delete only their own patterns.
+- Nothing that packers do, in any number of steps, changes or removes a pattern that a supervisor approved, until a supervisor sends it back or edits it. That holds even if the approval has lapsed or the pattern no longer fits. They can still copy it, and correct its carton.
+- A packer can delete only their own patterns.
 - An admin is a supervisor who also gives out roles. Only supervisors and admins see email addresses.
 
 The book:

@@ -2,7 +2,6 @@
 // supervisors takes `Staff`, and any other test of the user is in this file.
 import calls
 import server/backend { Tx }
-import ../share/measures { Measurements }
 import ./records { Carton, Limits, Pattern }
 import ./roles { Role }
 import ./state { State }
@@ -26,25 +25,18 @@ pub fn pattern_to(action: PatternAction, db: State, tx: Tx, id: Str) -> Pattern 
   claim succeeds == may(action, db, tx.user_id, tx.role, id)
 
   saved = pattern(db, id)
-  measurements = carton(db, saved.carton_id).details.measurements
-  if refusal(tx.user_id, tx.role, action, saved, measurements) is some(reason) {
-    fail calls.forbidden(reason)
-  }
+  if refusal(tx.user_id, tx.role, action, saved) is some(reason) { fail calls.forbidden(reason) }
 
   saved
 }
 
 // Returns why someone may not do `action` to a pattern, or none if they may. A sheet asks this too,
 // so the page offers only what the server would allow.
-pub fn refusal(
-  user_id: Str,
-  rank: Int,
-  action: PatternAction,
-  saved: Pattern,
-  measurements: Measurements,
-) -> Str? {
+pub fn refusal(user_id: Str, rank: Int, action: PatternAction, saved: Pattern) -> Str? {
   if rank >= Role.supervisor.rank() { return none }
-  packer_rules(action, saved.is_approved_for(measurements), is_author: saved.author_id == user_id)
+
+  // An approval that has lapsed counts too, since any packer can make one lapse.
+  packer_rules(action, saved.review is :approved(_), is_author: saved.author_id == user_id)
 }
 
 // The first row that matches wins.
@@ -57,8 +49,7 @@ table packer_rules(action: PatternAction, is_approved: Bool, is_author: Bool) ->
 // For claims: what NOTES.md says about who may edit or delete the pattern that has this id.
 pub spec fn may(action: PatternAction, db: State, user_id: Str, rank: Int, id: Str) -> Bool {
   saved = db.patterns.row(id) else return false
-  measurements = db.cartons.row(saved.carton_id)?.details.measurements else return false
   if rank >= Role.supervisor.rank() { return true }
-  if saved.review is :approved(approval) and approval.measurements == measurements { return false }
+  if saved.review is :approved(_) { return false }
   action is :update or saved.author_id == user_id
 }

@@ -154,6 +154,24 @@ test "a packer can't edit or delete a pattern whose approval has lapsed" with sc
   })
 }
 
+test "a lapsed pattern that overhangs is locked, until a supervisor sends it back or edits it"
+    with scenarios, test_tabs {
+  play(() => {
+    house = open_warehouse(tea())
+    id = house.add("Block", "4C 4C")
+    house.approve(id)
+    remeasure(house.ann, house.carton_id, box(400, 301, 250, 10))
+    expect house.sheet(id).fit.length_overhang == 4
+    expect house.lay_out(house.ann, id, "3L 3L") fails e and e.kind is :forbidden
+
+    is_sent_back = each(true, false)
+    if is_sent_back { house.send_back(id, "Refit it") } else { house.lay_out(house.sue, id, "3C") }
+    house.lay_out(house.ann, id, "3L 3L")
+    tab = house.sue.open_tab("/approvals")
+    expect tab.texts(css(".queue .total")) == ["36 cartons 6 layers of 6"]
+  })
+}
+
 // ## Through the page
 
 test "a supervisor works through the queue, and the packer sees why a pattern came back"

@@ -21,13 +21,13 @@ test "the history says who did what, newest first, and outlasts the carton"
     house.approve(id)
     corrected = CartonDetails { code: "TOM-6", name: "Plums", measurements: box(390, 300, 250, 6) }
     _ = ann.send(Server.cartons.correct(house.carton_id, Edit.of(tomatoes(), corrected)))
-    ann.send(Server.patterns.delete(house.look_at(id)))
+    sue.send(Server.patterns.delete(house.look_at(id)))
     sue.send(Server.cartons.delete(Seen.of(sue.send(Server.cartons.get(house.carton_id)))))
 
     tab = ann.open_tab("/history")
     expect tab.texts(css(".history p")) == [
       "sue deleted Plums, with its patterns",
-      "ann deleted Brick, for Plums",
+      "sue deleted Brick, for Plums",
       "ann corrected Plums: code TOM-12 → TOM-6, name Tomatoes → Plums, length 400 mm → 390 mm, weight 12.5 kg → 6 kg",
       "sue approved Brick, for Tomatoes",
       "sue set the tower's limits to 1,800 mm and 900 kg",

@@ -33,6 +33,19 @@ pub fn Warehouse.look_at(self, id: Str) -> Seen<Versions> { Seen.of(@sheet(id).v
 
 pub fn Warehouse.approve(self, id: Str) { @sue.send(Server.approvals.approve(@look_at(id))) }
 
+pub fn Warehouse.send_back(self, id: Str, reason: Str) {
+  @sue.send(Server.approvals.send_back(@look_at(id), reason))
+}
+
+// Has someone edit a pattern's rows.
+pub fn Warehouse.lay_out(self, who: TestClient, id: Str, rows: Str) {
+  was = @sheet(id).details
+  _ = who.send(Server.patterns.update(id, Edit.of(was, PatternDetails {
+    ..was,
+    rows: rows_of(rows),
+  })))
+}
+
 // Each pattern's name, count and check, in the order that they're listed.
 fn Warehouse.summary(self) -> List<Text> {
   @ann.send(Server.sheets.for_carton(@carton_id)).map(sheet => {

@@ -43,6 +43,10 @@ export query get(user: User, db: State, id: Text) -> Sheet {
   }
 
   claim if succeeds and result.is_recommended { is_safe_to_build(result) }
+  claim if succeeds {
+    result.may_edit == access.may(:update, db, user.id, user.role, id)
+      and result.may_delete == access.may(:delete, db, user.id, user.role, id)
+  }
 
   pattern = access.pattern(db, id)
   is_recommended = recommendation.for_carton(db, pattern.carton_id)?.0 == id
@@ -173,8 +177,8 @@ fn sheet(db: State, user_id: Str, rank: Int, id: Str, pattern: Pattern) -> Sheet
     fit: stacking.fit(pattern.details.rows, carton.measurements, tower),
     status: status(db, pattern, carton.measurements),
     versions: versions(db, id, pattern),
-    may_edit: access.refusal(user_id, rank, :update, pattern, carton.measurements) is none,
-    may_delete: access.refusal(user_id, rank, :delete, pattern, carton.measurements) is none,
+    may_edit: access.refusal(user_id, rank, :update, pattern) is none,
+    may_delete: access.refusal(user_id, rank, :delete, pattern) is none,
   }
 }
 

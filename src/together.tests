@@ -128,6 +128,28 @@ test "a packer's edit is refused if the pattern was approved while they typed"
   })
 }
 
+test "a packer's open screens can't change a pattern that has since been approved and has lapsed"
+    with scenarios, test_tabs {
+  play(() => {
+    house = open_warehouse()
+    id = house.add("Block", "4C 4C")
+    (editor, screen) =
+      (house.ann.open_tab("/patterns/{id}/edit"), house.ann.open_tab("/patterns/{id}"))
+    editor.type("Cartons in row 1", "2")
+    screen.click("Delete pattern")
+    house.approve(id)
+    remeasure(house.ann, house.carton_id, box(400, 300, 250, 12.501))
+    lapsed = house.sheet(id)
+    wait(5s)
+    expect editor.has_text(css("main > .alert"), "This pattern was approved, so only a supervisor")
+
+    editor.click("Save pattern")
+    expect editor.has_text(css("form"), "Only a supervisor can change an approved pattern.")
+    expect screen.is_visible("This page changed before you could answer “Delete Block?”")
+    expect not screen.is_visible("Delete pattern") and house.sheet(id) == lapsed
+  })
+}
+
 test "a supervisor who has been demoted can't approve, and what they approved stands"
     with scenarios {
   play(() => {
