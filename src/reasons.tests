@@ -1,10 +1,12 @@
 // The reason for sending a pattern back, as each screen shows it.
-import test_tabs { css }
+import test_tabs { css, wait }
 import server/scenarios
-import ./cartons { tea }
+import ../share/stacking { box }
+import ./cartons { remeasure, tea }
 import ./main { play }
 import ./patterns { open_warehouse }
 import ./people { invited }
+import ./sheets
 
 test "the next supervisor is shown why an edited pattern was sent back" with scenarios, test_tabs {
   play(() => {
@@ -15,5 +17,49 @@ test "the next supervisor is shown why an edited pattern was sent back" with sce
     floor.type("Note for packers", "Labels out.")
     floor.click("Save pattern")
     expect sam.open_tab("/approvals").has_text(css(".queue"), "Leans")
+  })
+}
+
+type Step = send_back | packer_edits | supervisor_edits | approve | correct
+type Steps = List<Step> where 6 <= it.size <= 9
+
+test "whatever happens, each open screen has just the latest reason, until the pattern is approved" (
+  steps: Steps,
+) with scenarios, test_tabs {
+  set_time_limit(5m)
+  play(() => {
+    house = open_warehouse(tea())
+    id = house.add("Block", "4C 4C")
+    (queue, screen) = (house.sue.open_tab("/approvals"), house.sue.open_tab("/patterns/{id}"))
+    editor = house.ann.open_tab("/patterns/{id}/edit")
+
+    // Each reason has the number of the step that gave it.
+    var latest: Int? = none, is_edited = false
+    for number, step in steps {
+      other_rows = if house.sheet(id).fit.per_layer == 8 { "3L 3L" } else { "4C 4C" }
+      match step {
+        :send_back => {
+          house.send_back(id, "Fault {number}")
+          (latest, is_edited) = (number, false)
+        }
+        :packer_edits if not house.ann.send(Server.sheets.get(id)).may_edit => continue
+        :packer_edits | :supervisor_edits => {
+          house.lay_out(if step is :packer_edits { house.ann } else { house.sue }, id, other_rows)
+          is_edited = true
+        }
+        :approve => {
+          house.approve(id)
+          latest = none
+        }
+        :correct => remeasure(house.ann, house.carton_id, box(400, 300, 251 + number, 10))
+      }
+
+      wait(2s)
+      for (tab, is_listed) in [(screen, true), (editor, true), (queue, is_edited)] {
+        (text, due) = (tab.screen(), if is_listed { latest } else { none })
+        for given in 0..=number { expect text.contains("Fault {given}") == (due == given) }
+        expect text.contains("edited since") == (due is not none and is_edited)
+      }
+    }
   })
 }

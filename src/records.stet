@@ -41,6 +41,14 @@ pub data Approval { by: Text, at: Moment, measurements: Measurements }
 pub data SendingBack { by: Text, at: Moment, reason: Reason }
 pub type Review = waiting | approved(Approval) | sent_back(SendingBack)
 
+// The latest time that the pattern was sent back, unless it has been approved since.
+pub fn Review.sending_back(self) -> SendingBack? {
+  match self {
+    :sent_back(sending) => sending
+    :waiting | :approved(_) => none
+  }
+}
+
 // A pattern holds no figures of its own, so a correction can't leave it behind.
 pub data Pattern {
   carton_id: Text,

@@ -74,3 +74,12 @@ pub fn edits_end_approvals(before: State, after: State) -> Bool {
 pub fn leaves_approved_patterns(before: State, after: State) -> Bool {
   after.patterns.all_old_rows(before.patterns, pattern => pattern.review is not :approved(_))
 }
+
+// Only a supervisor's decision gives a pattern a reason, replaces it or takes it away.
+pub fn reasons_stay(before: State, after: State) -> Bool {
+  after.patterns.all_changes(before.patterns, (_, was, now) => {
+    pattern = now else return true
+    pattern.review is :approved(_) | :sent_back(_)
+      or pattern.review.sending_back() == was?.review.sending_back()
+  })
+}

@@ -119,6 +119,10 @@ pub State is saved_state.Stored {
     )
     proved require approved_patterns_are_locked
 
+    reasons_stay =
+      tx.keeps_rule("a reason stays until the next decision", rules.reasons_stay(before, after))
+    proved require reasons_stay
+
     corrections_are_recorded = tx.keeps_rule(
       "each change to a carton is in the history",
       history_rules.has_carton_changes(before, after),

@@ -20,6 +20,7 @@ fn sample_book() -> State {
   book.patterns.insert("block", anns_pattern())
   book.patterns.insert("pair", reviewed("2L", approval_by("sue")))
   book.patterns.insert("lapsed", reviewed("1L", approval_by("sue", height: 251)))
+  book.patterns.insert("leaning", reviewed("1C", sent_back_by("sue")))
   book.history.insert(("tomatoes", "1"), entry_by("ann", :carton_recorded(tomatoes().measurements)))
   book
 }
@@ -85,7 +86,7 @@ test "only a supervisor deletes a carton" {
 }
 
 fn delete_tomatoes(edit book: State) {
-  for id in ["block", "pair", "lapsed"] { book.patterns.remove(id) }
+  for id in ["block", "pair", "lapsed", "leaning"] { book.patterns.remove(id) }
   book.cartons.remove("tomatoes")
 }
 
@@ -175,6 +176,15 @@ test "only a supervisor changes an approved pattern" {
   (id, name) = each(("pair", "2L"), ("lapsed", "1L"))
   expect ann.puts(id, reviewed("3L", :waiting, revision: 3), :pattern_edited("3L")) == rule
   expect ann.breaks(:pattern_deleted(name), book => book.patterns.remove(id)) == rule
+}
+
+test "a reason stays until the next decision" {
+  rule = "a reason stays until the next decision"
+  wiped = reviewed("3L", :waiting, revision: 3)
+  expect each(ann, sue).puts("leaning", wiped, :pattern_edited("3L")) == rule
+
+  approved = reviewed("1C", approval_by("sue"), revision: 3)
+  expect sue.puts("leaning", approved, :pattern_approved("1C")) is none
 }
 
 test "each change to a carton is in the history, and no other entry will do" {
