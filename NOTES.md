@@ -1,7 +1,6 @@
 # Notes
 
 ## Open questions
-- **Should a reason for sending a pattern back outlast an edit?** It's then only in the history. A packer who was already editing is never shown it, and the next supervisor sees an ordinary new pattern. The alternative is to show it until the pattern is approved.
 - **Are two codes that only look alike the same?** We take them to differ, so a pasted code with an invisible character in it can make a second carton, which a correction of the first won't reach. The alternative is to refuse such characters.
 
 ## Rules that must always hold
@@ -21,6 +20,7 @@ The book:
 - A pattern that overhangs, or has no room for even one layer, is never recommended and can't be approved.
 - An approval is refused if the carton, the pattern or the limits have changed since the supervisor looked. So is sending a pattern back, or deleting it.
 - An approval counts only for the measurements that it was given for, and ends when the pattern is edited.
+- Wherever a supervisor can approve a pattern that has been sent back and not approved since, they're shown the latest reason.
 - Nobody's correction silently overwrites someone else's.
 - No two cartons have the same code, and every pattern belongs to a carton.
 - Every change to a carton, a pattern or the limits is in the history, under the name of whoever made it. The history tells only of what happened, and is never rewritten.
@@ -40,6 +40,7 @@ The book:
 - A pattern that doesn't fit can be saved. If it has never been approved, it stays out of the queue until it fits.
 - A supervisor has looked at a pattern as it was when it first appeared on their screen. If it's redrawn after that, their next Approve or Send back is refused once, however much later. Opening the screen again counts as a new look.
 - Sending a pattern back takes a reason, and ends any approval. It returns to the queue once it's edited, and a supervisor can still approve it from its own screen.
+- The latest reason, with who gave it and when, stays through any edits until the pattern is next approved. It's on the pattern's screen, in the queue and on the form for editing it, which all say if the pattern has been edited since. A copy starts with no reason.
 - Codes, and the names of one carton's patterns, have to differ by more than case or the spaces around them.
 - Deleting a carton deletes its patterns, and leaves its history. It's refused if the carton or any of its patterns has changed since the supervisor looked.
 - The picture of the whole load is left out if it would have more than 600 rows.

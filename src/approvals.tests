@@ -169,6 +169,7 @@ test "a lapsed pattern that overhangs is locked, until a supervisor sends it bac
     house.lay_out(house.ann, id, "3L 3L")
     tab = house.sue.open_tab("/approvals")
     expect tab.texts(css(".queue .total")) == ["36 cartons 6 layers of 6"]
+    expect tab.has_text(css(".queue"), "“Refit it”") == is_sent_back
   })
 }
 

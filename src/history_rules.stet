@@ -63,7 +63,7 @@ fn pattern_event(was: Pattern?, now: Pattern?) -> (Text, Event)? {
   event: Event = match (was, now?.review) {
     (none, _) => :pattern_added(name)
     (_, none) => :pattern_deleted(name)
-    (_, some(:waiting)) => :pattern_edited(name)
+    (_, some(:waiting | :reworked(_))) => :pattern_edited(name)
     (_, some(:approved(_))) => :pattern_approved(name)
     (_, some(:sent_back(sending))) => :pattern_sent_back(name, sending.reason)
   }

@@ -5,7 +5,7 @@ import server/backend { Tx }
 import ./access
 import ./edits
 import ./history
-import ./records { Pattern }
+import ./records { Pattern, Review }
 import ./sheets { Versions }
 import ./state { State }
 
@@ -24,7 +24,7 @@ export mutation add(edit db: State, edit tx: Tx, carton_id: Text, details: Patte
   id
 }
 
-// An edited pattern has to be approved again.
+// An edited pattern has to be approved again, and keeps any reason that it was sent back for.
 export mutation update(
   edit db: State,
   edit tx: Tx,
@@ -45,7 +45,8 @@ export mutation update(
   if details == saved.details { return details }
 
   check_name_is_free(db, saved.carton_id, details.name, id)
-  db.patterns.put(id, Pattern { ..saved, details, review: :waiting, revision: saved.revision + 1 })
+  review: Review = if saved.review.sending_back() is some(it) { :reworked(it) } else { :waiting }
+  db.patterns.put(id, Pattern { ..saved, details, review, revision: saved.revision + 1 })
   history.record(edit db, edit tx, saved.carton_id, :pattern_edited(details.name))
   details
 }

@@ -1,6 +1,6 @@
 // The reason for sending a pattern back, as each screen shows it.
 import test_tabs { css, wait }
-import server/scenarios
+import server/scenarios { kill, start }
 import ../share/stacking { box }
 import ./cartons { remeasure, tea }
 import ./main { play }
@@ -17,6 +17,67 @@ test "the next supervisor is shown why an edited pattern was sent back" with sce
     floor.type("Note for packers", "Labels out.")
     floor.click("Save pattern")
     expect sam.open_tab("/approvals").has_text(css(".queue"), "Leans")
+  })
+}
+
+test "a reason reaches an open form, outlasts edits and a restart, and isn't copied"
+    with scenarios, test_tabs {
+  play(() => {
+    house = open_warehouse(tea())
+    id = house.add("Block", "4C 4C")
+    floor = house.ann.open_tab("/patterns/{id}/edit")
+    floor.type("Note for packers", "Labels")
+    house.send_back(id, "Leans")
+    wait(5s)
+    expect floor.texts(css("main > .alert")) == ["Sent back by sue on Mar 1, 2027: “Leans”"]
+    expect floor.value("Note for packers") == "Labels" and floor.is_focused("Note for packers")
+
+    scenarios.move_clock(24h)  // The date that's shown is the reason's, and not an edit's.
+    told = "Sent back by sue on Mar 1, 2027, and edited since: “Leans”"
+    floor.click("Save pattern")
+    floor.click("Edit")
+    expect floor.texts(css("main > .alert")) == [told]
+    floor.type("Note for packers", "Labels out.")
+    floor.click("Save pattern")
+    kill()
+    start([])
+    for address in ["/approvals", "/patterns/{id}"] {
+      expect house.sue.open_tab(address).texts(css("main .badge, .story"))
+        == ["Waiting for approval", "Added by ann. {told}"]
+    }
+
+    floor.click("Copy")
+    expect not floor.has_text(css("main"), "Leans")
+    floor.type("Pattern name", "Twin")
+    floor.click("Save pattern")
+    expect floor.texts(css("h1, .story, .note")) == ["Twin", "Added by ann.", "Labels out."]
+  })
+}
+
+test "a later reason replaces an earlier one, and an approval leaves both only in the history"
+    with scenarios, test_tabs {
+  play(() => {
+    house = open_warehouse(tea())
+    id = house.add("Block", "4C 4C")
+    for (reason, rows) in [("Leans", "3C 3C"), ("Gap in the middle", "3L 3L")] {
+      house.send_back(id, reason)
+      house.lay_out(house.ann, id, rows)
+    }
+
+    expect house.sheet(id).status is :reworked("sue", _, "Gap in the middle")
+    house.approve(id)
+    expect house.sheet(id).status is :approved(_, _)
+    remeasure(house.ann, house.carton_id, box(400, 300, 260, 10))
+    expect house.sheet(id).status is :lapsed(_, _, _)
+    house.lay_out(house.sue, id, "4C 4C")
+    tab = house.sue.open_tab("/approvals")
+    expect tab.texts(css(".story")) == ["Added by ann."]
+
+    tab.click("History")
+    expect tab.texts(css(".history p")).filter(line => line.contains("sent back")) == [
+      "sue sent back Block, for Tea: “Gap in the middle”",
+      "sue sent back Block, for Tea: “Leans”",
+    ]
   })
 }
 

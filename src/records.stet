@@ -39,12 +39,14 @@ pub type Reason = Text
 // `measurements` are the carton's, as the supervisor saw them.
 pub data Approval { by: Text, at: Moment, measurements: Measurements }
 pub data SendingBack { by: Text, at: Moment, reason: Reason }
-pub type Review = waiting | approved(Approval) | sent_back(SendingBack)
+
+// A reworked pattern was sent back and has been edited since, so it's waiting again.
+pub type Review = waiting | approved(Approval) | sent_back(SendingBack) | reworked(SendingBack)
 
 // The latest time that the pattern was sent back, unless it has been approved since.
 pub fn Review.sending_back(self) -> SendingBack? {
   match self {
-    :sent_back(sending) => sending
+    :sent_back(sending) | :reworked(sending) => sending
     :waiting | :approved(_) => none
   }
 }

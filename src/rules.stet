@@ -43,6 +43,7 @@ pub fn decisions_are_signed(
     pattern => pattern.review,
     review => match review {
       :waiting => true
+      :reworked(_) => true  // `reasons_stay` says which reason it has to have.
       :approved(approval) => is_supervisor and approval.by == user_id
       :sent_back(sending) => is_supervisor and sending.by == user_id
     },
@@ -66,7 +67,7 @@ pub fn approvals_are_sound(before: State, after: State) -> Bool {
 pub fn edits_end_approvals(before: State, after: State) -> Bool {
   after.patterns.all_changes(before.patterns, (_, was, now) => {
     (some(original), some(pattern)) = (was, now) else return true
-    pattern.details == original.details or pattern.review is :waiting
+    pattern.details == original.details or pattern.review is :waiting | :reworked(_)
   })
 }
 

@@ -6,7 +6,7 @@ import ../share/stacking { Fit, Tower }
 import ./access
 import ./account
 import ./recommendation
-import ./records { CartonDetails, Pattern, PatternDetails }
+import ./records { CartonDetails, Pattern, PatternDetails, Review }
 import ./state { State }
 
 // Which versions of a pattern, its carton and the limits a sheet shows. Someone who decides about
@@ -14,12 +14,14 @@ import ./state { State }
 pub data Versions { pattern_id: Text, pattern: Int, carton: Int, limits: Int }
 
 // Where a pattern stands with the supervisors. An approval has lapsed if the carton has been
-// remeasured since, and `was` is what it measured then. `by` is a name.
+// remeasured since, and `was` is what it measured then. A reworked pattern is waiting again, since
+// it was edited after it was sent back. `by` is a name.
 pub type Status =
   | waiting
   | approved(by: Text, at: Moment)
   | lapsed(by: Text, at: Moment, was: Measurements)
   | sent_back(by: Text, at: Moment, reason: Text)
+  | reworked(by: Text, at: Moment, reason: Text)
 
 pub data Sheet {
   key id: Text,
@@ -143,7 +145,7 @@ fn needs_a_look(db: State, pattern: Pattern) -> Bool {
   carton = access.carton(db, pattern.carton_id).details.measurements
   passes = stacking.fit(pattern.details.rows, carton, access.limits(db).tower).passes()
   match pattern.review {
-    :waiting => passes
+    :waiting | :reworked(_) => passes
     :approved(_) => not (passes and pattern.is_approved_for(carton))
     :sent_back(_) => false
   }
@@ -188,6 +190,7 @@ fn status(db: State, pattern: Pattern, carton: Measurements) -> Status {
     :approved(it) if pattern.is_approved_for(carton) => :approved(account.name_of(db, it.by), it.at)
     :approved(it) => :lapsed(account.name_of(db, it.by), it.at, it.measurements)
     :sent_back(it) => :sent_back(account.name_of(db, it.by), it.at, it.reason)
+    :reworked(it) => :reworked(account.name_of(db, it.by), it.at, it.reason)
   }
 }
 
@@ -200,14 +203,14 @@ spec fn can_be_shown(id: Str, db: State) -> Bool {
     and db.limits is not none
 }
 
-// A supervisor is due to look at a new pattern that fits, and at an approved one that can no longer
-// be recommended.
+// A supervisor is due to look at a new or edited pattern that fits, and at an approved one that can
+// no longer be recommended.
 spec fn is_due(pattern: Pattern, db: State) -> Bool {
   opaque
   carton = db.cartons.row(pattern.carton_id)?.details.measurements else return false
   tower = db.limits?.tower else return false
   fits = stacking.is_accepted(1, pattern.details.rows, carton, tower)
-  (pattern.review is :waiting and fits)
+  (pattern.review is :waiting | :reworked(_) and fits)
     or (pattern.review is :approved(approval) and (approval.measurements != carton or not fits))
 }
 
@@ -220,7 +223,7 @@ pub spec fn is_up_to_date(seen: Versions, db: State) -> Bool {
 }
 
 // The sheet has the pattern, its carton and the limits as they're saved now, with the figures for
-// those, and the revisions of those.
+// those, the revisions of those, and any reason that the pattern has.
 spec fn is_current(it: Sheet, db: State) -> Bool {
   opaque
   pattern = db.patterns.row(it.id) else return false
@@ -233,6 +236,18 @@ spec fn is_current(it: Sheet, db: State) -> Bool {
     and is_up_to_date(it.versions, db)
     and (it.status is :approved(_, _))
       == (pattern.review is :approved(approval) and approval.measurements == it.carton.measurements)
+    and tells_reason(it.status, pattern.review, db)
+}
+
+spec fn tells_reason(shown: Status, review: Review, db: State) -> Bool {
+  match shown {
+    :sent_back(by, at, reason) | :reworked(by, at, reason) => review.sending_back() is some(it)
+      and by == (db.names.row(it.by) else "")
+      and at == it.at
+      and reason == it.reason
+      and (shown is :reworked(_, _, _)) == (review is :reworked(_))
+    else => review.sending_back() is none
+  }
 }
 
 spec fn is_marked_rightly(it: Sheet, db: State) -> Bool {

@@ -148,10 +148,12 @@ test "every screen fits a phone and a desk, with the longest words that can be s
 
     house.approve(ids[0])
     house.sue.send(Server.approvals.send_back(house.look_at(ids[1]), text))
+    house.send_back(ids[2], text)
+    house.lay_out(house.ann, ids[2], "4C")
     screens = [
       "/", "/approvals", "/history", "/people", "/cartons/{carton_id}",
       "/cartons/{carton_id}/correct", "/cartons/{carton_id}/new-pattern", "/patterns/{ids[1]}",
-      "/patterns/{ids[1]}/edit",
+      "/patterns/{ids[1]}/edit", "/patterns/{ids[2]}",
     ]
 
     tab = admin.open_tab("/")

@@ -139,9 +139,11 @@ fn Caller.reviews(self, review: Review, event: Event) -> Text? {
   @puts("block", Pattern { ..anns_pattern(), review, revision: 2 }, event)
 }
 
-fn sent_back_by(user_id: Str) -> Review {
-  :sent_back(SendingBack { by: user_id, at: Moment.epoch(), reason: "It leans." })
+fn it_leans(user_id: Str) -> SendingBack {
+  SendingBack { by: user_id, at: Moment.epoch(), reason: "It leans." }
 }
+
+fn sent_back_by(user_id: Str) -> Review { :sent_back(it_leans(user_id)) }
 
 test "only a supervisor approves a pattern or sends it back" {
   rule = "only a supervisor approves a pattern or sends it back"
@@ -182,6 +184,13 @@ test "a reason stays until the next decision" {
   rule = "a reason stays until the next decision"
   wiped = reviewed("3L", :waiting, revision: 3)
   expect each(ann, sue).puts("leaning", wiped, :pattern_edited("3L")) == rule
+
+  kept = reviewed("3L", :reworked(it_leans("sue")), revision: 3)
+  expect ann.puts("leaning", kept, :pattern_edited("3L")) is none
+  expect ann.puts("block", kept, :pattern_edited("3L")) == rule
+  expect ann.puts("copy", kept, :pattern_added("3L")) == rule
+  altered = reviewed("3L", :reworked(it_leans("sam")), revision: 3)
+  expect ann.puts("leaning", altered, :pattern_edited("3L")) == rule
 
   approved = reviewed("1C", approval_by("sue"), revision: 3)
   expect sue.puts("leaning", approved, :pattern_approved("1C")) is none

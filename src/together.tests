@@ -82,6 +82,27 @@ test "if two supervisors decide differently at once, only one decision stands" w
   })
 }
 
+test "if sending back races an edit, a reason that was accepted is never lost" with scenarios {
+  play(() => {
+    house = open_warehouse()
+    id = house.add("Block", "4C 4C")
+    change = Edit.of(described("Block", "4C 4C"), described("Block", "4C"))
+    racing = [
+      house.sue.new_call(Server.approvals.send_back(house.look_at(id), "It leans.")),
+      house.ann.new_call(Server.patterns.update(id, change)),
+    ]
+
+    statuses = race(2, i => racing[i].send().status())
+    status = house.sheet(id).status
+    expect statuses[1] == 200
+    expect if statuses[0] == 200 {
+      status is :reworked("sue", _, "It leans.")
+    } else {
+      status is :waiting
+    }
+  })
+}
+
 test "an approval is saved once, even if the server crashes or its disk fails" with scenarios {
   play(() => {
     house = open_warehouse()

@@ -13,6 +13,7 @@ import ./figures { Figures }
 import ./form_parts { Field }
 import ./layer_drawing { LayerDrawing }
 import ./layout { Shell }
+import ./review_views { WhySentBack }
 import ./row_editor { RowEditor }
 import ./stack_drawing { StackDrawing }
 import ./suggestions { Suggestions }
@@ -80,6 +81,8 @@ view EditPattern(id: Text) at "/patterns/{id}/edit" in Shell {
     <p class="alert warning">
       "This pattern was approved, so only a supervisor can change it. You can copy it."
     </p>
+  } else if @sheet.status is :sent_back(_, _, _) | :reworked(_, _, _) {
+    <p class="alert warning" role="status"><WhySentBack status={@sheet.status}/></p>
   }
   <form
     class="workbench"

@@ -6,7 +6,7 @@ import widgets/dialog
 import widgets/toasts
 import ../../share/measures { Measurements }
 import ../../src/approvals
-import ../../src/sheets { Sheet, Versions }
+import ../../src/sheets { Sheet, Status, Versions }
 
 // A pattern that fails isn't called approved, whatever was decided before it began to fail.
 pub view StatusBadge(sheet: Sheet) {
@@ -16,7 +16,7 @@ pub view StatusBadge(sheet: Sheet) {
     <span class="badge success"><Icon name={icons.star}/>"Recommended"</span>
   } else {
     match sheet.status {
-      :waiting => <span class="badge">"Waiting for approval"</span>
+      :waiting | :reworked(_, _, _) => <span class="badge">"Waiting for approval"</span>
       :approved(_, _) => <span class="badge success">"Approved"</span>
       :lapsed(_, _, _) => <span class="badge warning">"Needs approving again"</span>
       :sent_back(_, _, _) => <span class="badge danger">"Sent back"</span>
@@ -36,9 +36,21 @@ pub view StatusStory(sheet: Sheet) {
         "The carton has been corrected since {by} approved this: "
         "{measures.differences(was, sheet.carton.measurements)}."
       }
-      :sent_back(by, at, reason) => "Sent back by {by} on {locale.moment_date(at)}: “{reason}”"
+      :sent_back(_, _, _) => <WhySentBack status={sheet.status}/>
+      :reworked(_, _, _) => {
+        "Added by {sheet.author}. "
+        <strong class="warning"><WhySentBack status={sheet.status}/></strong>
+      }
     }
   </p>
+}
+
+pub view WhySentBack(status: Status) {
+  if status is :sent_back(by, at, reason) | :reworked(by, at, reason) {
+    "Sent back by {by} on {locale.moment_date(at)}"
+    if status is :reworked(_, _, _) { ", and edited since" }
+    ": “{reason}”"
+  }
 }
 
 // By each pattern's id, the versions that a screen first showed of it.
