@@ -12,3 +12,37 @@ test "a pasted code can't make a twin of a carton" with scenarios {
     expect ann.send(Server.cartons.list()).size == 1
   })
 }
+
+// These three lists are from the Unicode standard, and share nothing with the code.
+fn is_control(point: Int) -> Bool { point is 0..=0x1F | 0x7F..=0x9F }
+
+fn is_white_space(point: Int) -> Bool {
+  point is 0x9..=0xD | 0x20 | 0x85 | 0xA0 | 0x1680 | 0x2000..=0x200A
+    or point is 0x2028 | 0x2029 | 0x202F | 0x205F | 0x3000
+}
+
+fn is_ignorable(point: Int) -> Bool {
+  point is 0xAD | 0x34F | 0x61C | 0x115F | 0x1160 | 0x17B4 | 0x17B5 | 0x180B..=0x180F
+    or point is 0x200B..=0x200F | 0x202A..=0x202E | 0x2060..=0x206F | 0x3164
+    or point is 0xFE00..=0xFE0F | 0xFEFF | 0xFFA0 | 0xFFF0..=0xFFF8
+    or point is 0x1BCA0..=0x1BCA3 | 0x1D173..=0x1D17A | 0xE0000..=0xE0FFF
+}
+
+test "of every character there is, just the hidden ones are refused, unless they're ignored" {
+  set_time_limit(2m)
+  plane = each(0..=16)
+  for point in plane * 0x10000..(plane + 1) * 0x10000 {
+    c = Char.of(point) else continue
+    can_be_seen =
+      c == ' ' or not (is_control(point) or is_white_space(point) or is_ignorable(point))
+    is_ignored = is_white_space(point) or point == 0xFEFF
+    expect is_allowed("A{c}1", none) == can_be_seen
+    expect is_allowed("{c}A1", none) == (can_be_seen or is_ignored)
+    expect is_allowed("A1{c}", "A1") == (can_be_seen or is_ignored)
+
+    // Whatever is let through unseen can't make a twin.
+    if is_ignored {
+      expect unicode.name_key("{c}A1{c}") == unicode.name_key("A1")
+    }
+  }
+}

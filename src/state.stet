@@ -3,6 +3,7 @@
 import server/members
 import server/saved_state
 import server/store
+import ./codes
 import ./history_rules
 import ./records {
   Carton, CartonIndexes, Entry, EntryIndexes, Limits, Pattern, PatternIndexes, UserName,
@@ -78,6 +79,15 @@ pub State is saved_state.Stored {
       is_supervisor or cartons.all_changes(before.cartons, (_, _, now) => now is not none),
     )
     proved require only_supervisors_delete_cartons
+
+    codes_can_be_seen = tx.keeps_rule(
+      "a new or changed code has no hidden character",
+      cartons.all_changes(before.cartons, (_, was, now) => {
+        carton = now else return true
+        codes.is_allowed(carton.details.code, was?.details.code)
+      }),
+    )
+    proved require codes_can_be_seen
 
     revisions_go_up =
       tx.keeps_rule("each change is a new revision", rules.revisions_go_up(before, after))

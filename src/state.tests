@@ -96,6 +96,17 @@ fn rename_carton(edit book: State, revision: Int = 2) {
   book.cartons.put("tomatoes", Carton { details: plums(), revision })
 }
 
+test "a new or changed code has no hidden character" {
+  rule = "a new or changed code has no hidden character"
+  twin = Carton { details: CartonDetails { ..tomatoes(), code: "BEA\u{200B}" }, revision: 2 }
+  (id, event) = each(
+    ("twin", Event.carton_recorded(twin.details.measurements)),
+    ("tomatoes", Event.carton_corrected(tomatoes(), twin.details)),
+  )
+
+  expect sue.breaks(event, under: id, book => book.cartons.put(id, twin)) == rule
+}
+
 test "each change is a new revision" {
   rule = "each change is a new revision"
   revision = each(1, 2)

@@ -1,0 +1,15 @@
+// A pasted code can hold a character that nobody sees, and so pass for another carton's. This isn't
+// a `where` on CartonCode, since an older book may have such a code and still has to open.
+import unicode
+
+// `was` is the carton's saved code, or none for a new carton. What `trim` takes off is what's
+// ignored when two cartons' codes are compared.
+pub fn is_allowed(code: Str, was: Str?) -> Bool {
+  trimmed = unicode.trim(code)
+  if was is some(saved) and unicode.trim(saved) == trimmed { return true }
+  not trimmed.chars.any(is_hidden)
+}
+
+fn is_hidden(c: Char) -> Bool {
+  unicode.category(c) is :control or unicode.is_default_ignorable(c) or (c.is_space() and c != ' ')
+}
