@@ -1,7 +1,7 @@
 # Notes
 
 ## Open questions
-- **Are two codes that only look alike the same?** We take them to differ, so a pasted code with an invisible character in it can make a second carton, which a correction of the first won't reach. The alternative is to refuse such characters.
+There are none.
 
 ## Rules that must always hold
 Who may do what:
@@ -23,6 +23,8 @@ The book:
 - Wherever a supervisor can approve a pattern that has been sent back and not approved since, they're shown the latest reason.
 - Nobody's correction silently overwrites someone else's.
 - No two cartons have the same code, and every pattern belongs to a carton.
+- No new or changed code has a hidden character.
+- A book that an earlier release saved still opens, with the same recommendations.
 - Every change to a carton, a pattern or the limits is in the history, under the name of whoever made it. The history tells only of what happened, and is never rewritten.
 
 ## Other rules that a user would notice
@@ -42,6 +44,8 @@ The book:
 - Sending a pattern back takes a reason, and ends any approval. It returns to the queue once it's edited, and a supervisor can still approve it from its own screen.
 - The latest reason, with who gave it and when, stays through any edits until the pattern is next approved. It's on the pattern's screen, in the queue and on the form for editing it, which all say if the pattern has been edited since. A copy starts with no reason.
 - Codes, and the names of one carton's patterns, have to differ by more than case or the spaces around them.
+- A hidden character is a control character, one that Unicode calls default ignorable, or any space but the ordinary one. The code's field says to type it by hand, unless the code is already refused as blank or too long. White space and byte order marks around a code are allowed and ignored, so adding or removing them doesn't count as changing it.
+- A carton that's already saved with a hidden character in its code can be corrected without changing the code.
 - Deleting a carton deletes its patterns, and leaves its history. It's refused if the carton or any of its patterns has changed since the supervisor looked.
 - The picture of the whole load is left out if it would have more than 600 rows.
 - Two people may share a name, since whoever invites them chooses it.

@@ -5,6 +5,7 @@ import server/backend { Staff, Tx, User }
 import ../share/measures { Measurements }
 import ../share/stacking { Fit, Rows }
 import ./access
+import ./codes
 import ./edits
 import ./history
 import ./recommendation
@@ -61,6 +62,7 @@ export query get(_user: User, db: State, id: Text) -> ShownCarton {
 // Returns the new carton's id.
 export mutation add(edit db: State, edit tx: Tx, details: CartonDetails) -> Text {
   id = tx.new_id()
+  codes.check(details.code, was: none)
   check_code_is_free(db, details.code, id)
   db.cartons.insert(id, Carton { details })
   history.record(edit db, edit tx, id, :carton_recorded(details.measurements))
@@ -83,15 +85,18 @@ export mutation correct(
     if other != id { db.cartons.row(other) == (old db).cartons.row(other) }
   }
 
-  // It's accepted if they began from what's saved, unless another carton has the code.
+  // It's accepted if they began from what's saved, unless the code is taken or isn't allowed.
   claim if (old db).cartons.row(id) is some(was) and change.over(was.details) returns typed {
-    if is_code_free(old db, typed.code, id) { succeeds }
+    if is_code_free(old db, typed.code, id) and codes.is_allowed(typed.code, was.details.code) {
+      succeeds
+    }
   }
 
   saved = access.carton(db, id)
   details = change.over(saved.details)
   if details == saved.details { return details }
 
+  codes.check(details.code, was: saved.details.code)
   check_code_is_free(db, details.code, id)
   db.cartons.put(id, Carton { details, revision: saved.revision + 1 })
   history.record(edit db, edit tx, id, :carton_corrected(saved.details, details))

@@ -1,6 +1,13 @@
 // A pasted code can hold a character that nobody sees, and so pass for another carton's. This isn't
 // a `where` on CartonCode, since an older book may have such a code and still has to open.
+import calls
 import unicode
+
+pub fn check(code: Str, was: Str?) {
+  if not is_allowed(code, was) {
+    fail calls.invalid("This code has a hidden character. Type it by hand.", field: "code")
+  }
+}
 
 // `was` is the carton's saved code, or none for a new carton. What `trim` takes off is what's
 // ignored when two cartons' codes are compared.

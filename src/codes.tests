@@ -1,3 +1,5 @@
+import calls { Edit }
+import test_tabs { css }
 import server/scenarios
 import ./cartons { CartonDetails, tea }
 import ./main { play }
@@ -10,6 +12,47 @@ test "a pasted code can't make a twin of a carton" with scenarios {
     ann = open_warehouse(tea()).ann
     expect ann.send(Server.cartons.add(coded("TEA-12\u{200B}"))) fails e and e.kind is :invalid
     expect ann.send(Server.cartons.list()).size == 1
+  })
+}
+
+test "a code with a hidden character is refused at its field, in both forms"
+    with scenarios, test_tabs {
+  play(() => {
+    house = open_warehouse(tea())
+    other_id = house.ann.send(Server.cartons.add(coded("OTHER")))
+    tab = house.ann.open_tab(each("/cartons/new", "/cartons/{other_id}/correct"))
+    for field in ["Name", "Length (mm)", "Width (mm)", "Height (mm)", "Weight (kg)"] {
+      tab.type(field, "100")
+    }
+
+    for code in ["TEA-12\u{200B}", "TEA\u{AD}-12", "TEA\u{1}-12", "TEA\u{A0}12", "NEW-1\u{200E}"] {
+      tab.type("Code", code)
+      tab.click(css("form .primary"))
+      expect tab.texts(css(".field-error"))
+        == ["This code has a hidden character. Type it by hand."]
+      expect tab.attribute("Code", "aria-invalid") == "true"
+      expect house.ann.send(Server.cartons.list()).map(it => copy it.carton.details)
+        == [tea(), coded("OTHER")]
+    }
+
+    tab.type("Code", "NEW-1")
+    tab.click(css("form .primary"))
+    expect tab.is_visible("NEW-1 · 100 × 100 × 100 mm · 100 kg")
+  })
+}
+
+test "a code may have spaces and any script's letters, and a tab after it is ignored"
+    with scenarios {
+  play(() => {
+    house = open_warehouse(tea())
+    for code in ["TEA 12", "TÉ-12", "茶-12", "NEW-1\t"] {
+      expect house.ann.send(Server.cartons.add(coded(code))) succeeds
+    }
+
+    expect house.ann.send(Server.cartons.add(coded("tea-12\t"))) fails e
+      and e.message == "“Tea” already has that code."
+    change = Edit.of(tea(), coded("ЧАЙ 12\t"))
+    expect house.ann.send(Server.cartons.correct(house.carton_id, change)) succeeds
   })
 }
 
