@@ -4,6 +4,7 @@ import http.client
 import json
 import os
 import random
+import shutil
 import socket
 import subprocess
 import sys
@@ -107,9 +108,12 @@ def wait_for(port):
     sys.exit("The server didn't start.")
 
 
-def main():
+def serve(check, saved=None):
+    """Runs `check` on the built server, which starts from the archive `saved` if there is one."""
     port = free_port()
     with tempfile.TemporaryDirectory() as folder:
+        if saved:
+            shutil.unpack_archive(saved, folder)
         settings = {
             "PORT": str(port),
             "DATA": f"{folder}/data",
@@ -125,4 +129,5 @@ def main():
             server.wait()
 
 
-main()
+if __name__ == "__main__":
+    serve(check)
