@@ -2,7 +2,7 @@
 
 A warehouse's shared book of carton stacking patterns. Packers record cartons, and describe each layer as rows laid lengthwise or crosswise. A supervisor sets the storage tower's limits and approves patterns. The app draws each layer and the whole load, works out how many layers are allowed, and recommends the approved pattern that holds the most. When someone corrects a carton, every open screen is redrawn and rechecked.
 
-It also shows what a correction or a new limit would do before it's saved, suggests layers to start from, splits a delivery into pallets, prints a pattern for the floor, and keeps a history. NOTES.md has the rules, and the questions that the brief left open.
+It also shows what a correction or a new limit would do before it's saved, suggests layers to start from, splits a delivery into pallets, prints a pattern for the floor, and keeps a history. NOTES.md has the rules.
 
 ## Starting it
 
@@ -23,7 +23,8 @@ Open http://127.0.0.1:8081 and sign in. Set the limits under Tower, and invite p
 - The list of cartons, a carton's patterns and a pattern's own sheet all recommend the same one: of the patterns that are approved for the carton's measurements and that fit, the one that holds the most. A tie goes to the one with fewer layers, and then to the one with the lower id. There's a recommendation whenever there's such a pattern. That an older pattern has a lower id is only tested.
 - The load that's recommended has at least one layer, is within both limits and doesn't overhang.
 - Those three, and the sheets in the supervisors' queue, give figures from the carton and the limits as they're saved now. The list has every carton once, and a carton's patterns are each there once. The order of the patterns is only tested.
-- The queue has only new patterns that fit, and approved ones that have lapsed or no longer fit. It has all of those unless it's showing 30 or more. Its order and the count beside it are only tested.
+- The queue has only new or edited patterns that fit, and approved ones that have lapsed or no longer fit. It has all of those unless it's showing 30 or more. Its order and the count beside it are only tested.
+- Every sheet, in the queue or elsewhere, has the pattern's reason for being sent back if it has one, with who gave it and when, and otherwise has none. A pattern's own sheet says that someone may edit or delete it exactly when they may. That the screens show those is only tested.
 - The preview of new limits lists just the cartons whose recommended pattern or count would change, with the right ones before and after (src/limits.stet). That the queue and the preview answer at all is only tested.
 
 **The drawing of a layer** (site/src/placing.stet):
@@ -36,12 +37,15 @@ A suggested layer is one that the tower would take, and splitting a delivery int
 **Acting on an out-of-date screen** (approvals, patterns, cartons, limits and edits.stet in src/):
 - Approving a pattern, sending it back and deleting it are each refused unless the revisions that are sent, of the carton, the pattern and the limits, are still the saved ones. If they are, a supervisor's call is accepted, apart from approving a pattern that doesn't fit. It changes that pattern and no other.
 - Deleting a carton is refused if its history has grown since the supervisor looked, as it does with any change to the carton or its patterns. It takes all of that carton's patterns, and no others.
-- A correction of a carton, an edit of a pattern and new limits only replace the value that their author began from, and save what was typed. A correction that began from the saved carton is accepted, unless another carton has its code. That the other two are accepted is only tested.
+- A correction of a carton, an edit of a pattern and new limits only replace the value that their author began from, and save what was typed. A correction that began from the saved carton is accepted, unless another carton has its code, or the code is changed and has a hidden character. That the other two are accepted is only tested.
 - Those are claims about today's mutations. A later one that writes its entry with `history.record` has to make the same check before it approves, sends back, corrects a carton or sets the limits (src/main.stet). For editing a pattern or deleting, it has to make a check, but what it compares needs a claim of its own.
 - The server can't know what anyone has read. That the page sends the revisions that the supervisor was first shown, and the values that an edit began from, is only tested.
 
 **For every mutation, including any that's added later** (src/state.stet):
-- Only a supervisor sets the limits, deletes a carton, approves or sends back a pattern, or changes one that's approved. A packer deletes only their own patterns.
+- Only a supervisor sets the limits, deletes a carton, or approves or sends back a pattern. A packer deletes only their own patterns.
+- Nothing that packers do changes or removes a pattern that was approved, even if the approval has lapsed or it no longer fits, until a supervisor sends it back or edits it.
+- A pattern that's sent back keeps that reason through any edits, until a supervisor approves it or gives another. A new pattern has none.
+- A new or changed code is only saved if it passes the check for hidden characters in src/codes.stet. Which characters that refuses is only tested, on every one in Unicode.
 - A pattern is only approved if it fits, and for the carton's measurements at that moment. Editing it ends the approval.
 - Each change to a carton, a pattern or the limits gives it a new revision.
 - Every pattern belongs to a carton, and a deleted carton leaves none behind.
@@ -59,10 +63,14 @@ Besides what's named above, that's everything that the page says, signing in, wh
 - src/model.tests compares the server with a plain model, while a packer and a supervisor act from screens that may be out of date.
 - src/races.tests takes each pair of ten kinds of change, sends them in both orders, and also sends them at once. Calls that overlap are only tried in a sample of the orders that the server's tasks could take. src/together.tests has more races, crashes and a restart.
 - src/looking.tests presses the queue's buttons after mixes of corrections, new limits and time away.
+- src/reasons.tests reads the queue, a pattern's screen and its form after mixes of decisions, edits and corrections.
 - src/access.tests checks that no reply to a packer or a stranger depends on someone's email address, including a refusal. It doesn't compare how long a reply takes.
 - src/state.tests breaks each rule on purpose, and test/large_book.sh runs the built server with 1,000 cartons against a plain model.
+- test/older_book.sh opens a book that an earlier release saved, which has two codes that look the same.
 
 The app checks only height, weight and overhang. Whether a load is stable, or its bottom cartons can bear it, is for the supervisor to judge.
+
+Codes with visible lookalikes, such as O and 0, a Latin and a Cyrillic A, or one space and two, count as different, so they can still make two cartons that look alike.
 
 ## Where things are
 
