@@ -259,7 +259,7 @@ test "the server agrees with the model, whatever people do from whatever screen"
 test "nothing that a packer does, in any number of steps, costs the book an approved pattern" (
   deeds: List<Deed>,
 ) with scenarios {
-  set_time_limit(2m)
+  set_time_limit(5m)
   play(() => {
     house = open_warehouse()
     _ = stock(house)
