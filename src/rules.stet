@@ -80,7 +80,8 @@ pub fn leaves_approved_patterns(before: State, after: State) -> Bool {
 pub fn reasons_stay(before: State, after: State) -> Bool {
   after.patterns.all_changes(before.patterns, (_, was, now) => {
     pattern = now else return true
+    original = was else return pattern.review.sending_back() is none
     pattern.review is :approved(_) | :sent_back(_)
-      or pattern.review.sending_back() == was?.review.sending_back()
+      or pattern.review.sending_back() == original.review.sending_back()
   })
 }

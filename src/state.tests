@@ -200,6 +200,8 @@ test "a reason stays until the next decision" {
   expect ann.puts("leaning", kept, :pattern_edited("3L")) is none
   expect ann.puts("block", kept, :pattern_edited("3L")) == rule
   expect ann.puts("copy", kept, :pattern_added("3L")) == rule
+  copied = Pattern { ..reviewed("3L", sent_back_by("sue")), author_id: "sue" }
+  expect sue.puts("copy", copied, :pattern_added("3L")) == rule
   altered = reviewed("3L", :reworked(it_leans("sam")), revision: 3)
   expect ann.puts("leaning", altered, :pattern_edited("3L")) == rule
 
