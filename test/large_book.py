@@ -108,25 +108,33 @@ def wait_for(port):
     sys.exit("The server didn't start.")
 
 
-def serve(check, saved=None):
-    """Runs `check` on the built server, which starts from the archive `saved` if there is one."""
-    port = free_port()
+def serve(*checks, saved=None):
+    """Starts the built server afresh for each check, on one data folder.
+
+    That begins as the archive `saved`, if there is one.
+    """
     with tempfile.TemporaryDirectory() as folder:
         if saved:
             shutil.unpack_archive(saved, folder)
-        settings = {
-            "PORT": str(port),
-            "DATA": f"{folder}/data",
-            "ADMIN_EMAIL": ADMIN["email"],
-            "ADMIN_PASSWORD": ADMIN["password"],
-        }
-        server = subprocess.Popen(sys.argv[1], env=os.environ | settings, stderr=subprocess.DEVNULL)
-        try:
-            wait_for(port)
-            check(Client(port))
-        finally:
-            server.terminate()
-            server.wait()
+        for check in checks:
+            serve_from(folder, check)
+
+
+def serve_from(folder, check):
+    port = free_port()
+    settings = {
+        "PORT": str(port),
+        "DATA": f"{folder}/data",
+        "ADMIN_EMAIL": ADMIN["email"],
+        "ADMIN_PASSWORD": ADMIN["password"],
+    }
+    server = subprocess.Popen(sys.argv[1], env=os.environ | settings, stderr=subprocess.DEVNULL)
+    try:
+        wait_for(port)
+        check(Client(port))
+    finally:
+        server.terminate()
+        server.wait()
 
 
 if __name__ == "__main__":
