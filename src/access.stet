@@ -2,12 +2,16 @@
 // supervisors takes `Staff`, and any other test of the user is in this file.
 import calls
 import server/backend { Tx }
-import ./records { Carton, Limits, Pattern }
+import ./records { Carton, Kind, Limits, Pattern }
 import ./roles { Role }
 import ./state { State }
 
 pub fn carton(db: State, id: Str) -> Carton {
   db.cartons.get(id) else fail calls.not_found("That carton isn't in the book any more.")
+}
+
+pub fn kind(db: State, id: Int) -> Kind {
+  db.kinds.get(id) else fail calls.not_found("There's no such kind of pallet.")
 }
 
 pub fn limits(db: State) -> Limits {

@@ -22,6 +22,7 @@ test "each route keeps users apart" with scenarios {
     :shared("/_calls/approvals/*"),
     :shared("/_calls/cartons/*"),
     :shared("/_calls/history/*"),
+    :shared("/_calls/kinds/*"),
     :shared("/_calls/limits/*"),
     :shared("/_calls/patterns/*"),
     :shared("/_calls/sheets/*"),
@@ -120,6 +121,7 @@ fn set_up_users(name: Str) -> Customer {
     staff_only: [
       "/_calls/approvals/*", "/_calls/cartons/delete", "/_calls/limits/set",
       "/_calls/limits/effects", "/_calls/sheets/queue", "/_calls/people/*",
+      "/_calls/kinds/add", "/_calls/kinds/correct",
     ],
     refused: [(signed_out, needs_an_account), (leaver, needs_an_account), (clerk, only_for_admins)],
   }

@@ -3,9 +3,10 @@
 import calls
 import unicode
 
-pub fn check(code: Str, was: Str?) {
+// A kind of pallet's name follows the same rules, so `field` says which this is.
+pub fn check(code: Str, was: Str?, field: Literal = "code") {
   if not is_allowed(code, was) {
-    fail calls.invalid("This code has a hidden character. Type it by hand.", field: "code")
+    fail calls.invalid("This {field} has a hidden character. Type it by hand.", field: field)
   }
 }
 

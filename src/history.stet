@@ -3,10 +3,10 @@ import server/backend { Tx, User }
 import ../share/measures { kg, mm }
 import ../share/stacking { Tower }
 import ./account
-import ./records { CartonDetails, Entry, Event }
+import ./records { CartonDetails, Entry, Event, KindDetails }
 import ./state { State }
 
-// An entry about the tower has "" for its carton's id.
+// An entry about the limits or a kind of pallet has "" for its carton's id.
 pub fn record(edit db: State, edit tx: Tx, carton_id: Str, event: Event) {
   carton_name = db.cartons.get(carton_id)?.details.name else ""
   entry = Entry { by: tx.user_id, at: tx.now, carton_name, event }
@@ -57,12 +57,25 @@ fn deed(event: Event, carton: Str) -> Text {
     :pattern_deleted(name) => "deleted {name}, for {carton}"
     :pattern_approved(name) => "approved {name}, for {carton}"
     :pattern_sent_back(name, reason) => "sent back {name}, for {carton}: “{reason}”"
+    :kind_added(it) =>
+      "added the pallet {it.name}: {it.measurements.size_text()}, {kg(it.measurements.grams())}"
+    :kind_corrected(was, now) => "corrected the pallet {now.name}: {kind_corrections(was, now)}"
   }
 }
 
 fn corrections(was: CartonDetails, now: CartonDetails) -> Text {
   var parts = List<Text>()
   if was.code != now.code { parts.push("code {was.code} → {now.code}") }
+  if was.name != now.name { parts.push("name {was.name} → {now.name}") }
+  if was.measurements != now.measurements {
+    parts.push(measures.differences(was.measurements, now.measurements))
+  }
+
+  parts.join(", ")
+}
+
+fn kind_corrections(was: KindDetails, now: KindDetails) -> Text {
+  var parts = List<Text>()
   if was.name != now.name { parts.push("name {was.name} → {now.name}") }
   if was.measurements != now.measurements {
     parts.push(measures.differences(was.measurements, now.measurements))

@@ -1,6 +1,6 @@
 // The tests that `State.rules` makes of the history. They work out from a change what its entry has
 // to say, and share no code with the mutations that write one.
-import ./records { Carton, Event, Pattern }
+import ./records { Carton, Event, Kind, Pattern }
 import ./state { State }
 
 pub fn has_carton_changes(before: State, after: State) -> Bool {
@@ -15,6 +15,12 @@ pub fn has_pattern_changes(before: State, after: State) -> Bool {
     (carton_id, event) = pattern_event(was, now) else return true
     (now is none and not after.cartons.has(carton_id))
       or has_new_entry(before, after, carton_id, event)
+  })
+}
+
+pub fn has_kind_changes(before: State, after: State) -> Bool {
+  after.kinds.all_changes(before.kinds, (_, was, now) => {
+    kind_event(was, now) is some(event) and has_new_entry(before, after, "", event)
   })
 }
 
@@ -33,6 +39,8 @@ pub fn has_only_what_happened(before: State, after: State, time: Moment) -> Bool
 fn has_happened(before: State, after: State, carton_id: Str, event: Event) -> Bool {
   match event {
     :limits_set(_, _) => carton_id == "" and limits_event(before, after) == event
+    :kind_added(_) | :kind_corrected(_, _) => carton_id == ""
+      and not after.kinds.all_changes(before.kinds, (_, was, now) => kind_event(was, now) != event)
     :carton_recorded(_) | :carton_corrected(_, _) | :carton_deleted => {
       (was, now) = (before.cartons.get(carton_id), after.cartons.get(carton_id))
       was != now and carton_event(was, now) == event
@@ -69,6 +77,12 @@ fn pattern_event(was: Pattern?, now: Pattern?) -> (Text, Event)? {
   }
 
   (pattern.carton_id, event)
+}
+
+fn kind_event(was: Kind?, now: Kind?) -> Event? {
+  kind = try now
+  original = was else return :kind_added(kind.details)
+  :kind_corrected(original.details, kind.details)
 }
 
 fn limits_event(before: State, after: State) -> Event? {

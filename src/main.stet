@@ -26,8 +26,13 @@ import ./state { database }
 // caller was looking at. The match has no `else`, so a new kind of event needs its own answer.
 claim before history.record(_, _, carton_id, event) {
   match event {
-    :carton_recorded(_) | :pattern_added(_) => true
+    :carton_recorded(_) | :pattern_added(_) | :kind_added(_) => true
     :carton_corrected(was, now) => any calls.Edit<records.CartonDetails>.over(
+      _, saved, _,
+    ) returned typed {
+      saved == was and typed == now
+    }
+    :kind_corrected(was, now) => any calls.Edit<records.KindDetails>.over(
       _, saved, _,
     ) returned typed {
       saved == was and typed == now

@@ -28,6 +28,23 @@ pub CartonIndexes is store.Indexes<Text, Carton> {
   }
 }
 
+pub type KindName = Text
+  where not it.is_blank() and it.char_count() <= 30, "Enter a name of up to 30 characters."
+
+// What a supervisor records about a kind of pallet. The measurements are of an empty one.
+pub data KindDetails { name: KindName, measurements: Measurements }
+
+// As with a carton, `revision` goes up with every change.
+pub data Kind { details: KindDetails, revision: Int = 1 }
+
+pub data KindIndexes { name: store.Index<Text> }
+
+pub KindIndexes is store.Indexes<Int, Kind> {
+  fn add_keys(edit self, _id: Int, kind: Kind) {
+    @name.add_unique(unicode.name_key(kind.details.name))
+  }
+}
+
 pub type Note = Text where it.char_count() <= 300, "Keep this to 300 characters."
 
 // What a packer describes. In an interlocked pattern, every second layer is turned half way round.
@@ -88,6 +105,8 @@ pub type Event =
   | pattern_deleted(name: Text)
   | pattern_approved(name: Text)
   | pattern_sent_back(name: Text, reason: Text)
+  | kind_added(KindDetails)
+  | kind_corrected(was: KindDetails, now: KindDetails)
 
 // An entry keeps the carton's name, so that it still makes sense once the carton has gone.
 pub data Entry { by: Text, at: Moment, carton_name: Text, event: Event }

@@ -6,6 +6,7 @@ import ./account_mail
 import ./approvals
 import ./cartons
 import ./history
+import ./kinds
 import ./limits
 import ./patterns
 import ./people
@@ -26,6 +27,7 @@ pub fn add(edit router: backend.Router) {
   approvals.add_routes(edit router)
   cartons.add_routes(edit router)
   history.add_routes(edit router)
+  kinds.add_routes(edit router)
   limits.add_routes(edit router)
   patterns.add_routes(edit router)
   people.add_routes(edit router)

@@ -13,9 +13,13 @@ pub fn revisions_go_up(before: State, after: State) -> Bool {
     is_newer(was?.revision, now?.revision)
   })
 
+  of_kinds = after.kinds.all_changes(before.kinds, (_, was, now) => {
+    is_newer(was?.revision, now?.revision)
+  })
+
   of_limits = after.limits == before.limits
     or (after.limits is not none and is_newer(before.limits?.revision, after.limits?.revision))
-  of_cartons and of_patterns and of_limits
+  of_cartons and of_patterns and of_kinds and of_limits
 }
 
 fn is_newer(was: Int?, now: Int?) -> Bool {

@@ -6,7 +6,8 @@ import server/store
 import ./codes
 import ./history_rules
 import ./records {
-  Carton, CartonIndexes, Entry, EntryIndexes, Limits, Pattern, PatternIndexes, UserName,
+  Carton, CartonIndexes, Entry, EntryIndexes, Kind, KindIndexes, Limits, Pattern, PatternIndexes,
+  UserName,
 }
 import ./roles { Role }
 import ./rules
@@ -16,6 +17,9 @@ pub type State {
   // By user id. Show these to others, and not email addresses.
   pub names: store.Table<Text, UserName> = store.Table(),
   pub limits: Limits? = none,  // until a supervisor has set them
+
+  // Kinds of pallet. None is ever deleted, so they're numbered from 0 in the order they're added.
+  pub kinds: store.Table<Int, Kind, store.InMemory, KindIndexes> = store.Table(),
   pub cartons: store.Table<Text, Carton, store.InMemory, CartonIndexes> = store.Table(),
   pub patterns: store.Table<Text, Pattern, store.InMemory, PatternIndexes> = store.Table(),
 
@@ -62,7 +66,7 @@ pub State is saved_state.Stored {
   // This runs after every change, whichever mutation made it. If a rule is broken, nothing is
   // saved. Each `proved require` has `stet prove` show that no mutation can break that rule.
   fn rules(before: State, after: State, edit tx: saved_state.Tx) {
-    State { names, limits, cartons, patterns, history } = after
+    State { names, limits, kinds, cartons, patterns, history } = after
     (user_id, is_supervisor) = (copy tx.user_id, tx.role >= Role.supervisor.rank())
 
     tx.guard_rule(
@@ -73,6 +77,27 @@ pub State is saved_state.Stored {
     only_supervisors_set_limits =
       tx.keeps_rule("only a supervisor sets the limits", is_supervisor or limits == before.limits)
     proved require only_supervisors_set_limits
+
+    only_supervisors_change_kinds = tx.keeps_rule(
+      "only a supervisor changes a kind",
+      is_supervisor or kinds.all_changes(before.kinds, (_, _, _) => false),
+    )
+    proved require only_supervisors_change_kinds
+
+    kinds_stay = tx.keeps_rule(
+      "no kind is deleted",
+      kinds.all_changes(before.kinds, (_, _, now) => now is not none),
+    )
+    proved require kinds_stay
+
+    kind_names_can_be_seen = tx.keeps_rule(
+      "a kind's new or changed name has no hidden character",
+      kinds.all_changes(before.kinds, (_, was, now) => {
+        kind = now else return true
+        codes.is_allowed(kind.details.name, was?.details.name)
+      }),
+    )
+    proved require kind_names_can_be_seen
 
     only_supervisors_delete_cartons = tx.keeps_rule(
       "only a supervisor deletes a carton",
@@ -144,6 +169,12 @@ pub State is saved_state.Stored {
       history_rules.has_pattern_changes(before, after),
     )
     proved require patterns_are_recorded
+
+    kinds_are_recorded = tx.keeps_rule(
+      "each change to a kind is in the history",
+      history_rules.has_kind_changes(before, after),
+    )
+    proved require kinds_are_recorded
 
     limits_are_recorded = tx.keeps_rule(
       "each change to the limits is in the history",

@@ -4,8 +4,9 @@
 
 import ../share/stacking { Tower, box, euro_tower }
 import ./cartons { tomatoes }
+import ./kinds { euro, industrial }
 import ./patterns { described }
-import ./records { Approval, CartonDetails, Event, Review, SendingBack }
+import ./records { Approval, CartonDetails, Event, KindDetails, Review, SendingBack }
 
 data Caller { id: Str, role: Role }
 
@@ -15,6 +16,7 @@ const sue = Caller { id: "sue", role: :supervisor }
 
 fn sample_book() -> State {
   var book = State { limits: Limits { tower: euro_tower() } }
+  book.kinds.insert(0, Kind { details: euro() })
   book.cartons.insert("tomatoes", Carton { details: tomatoes() })
   book.cartons.insert("beans", Carton { details: CartonDetails { ..tomatoes(), code: "BEA" } })
   book.patterns.insert("block", anns_pattern())
@@ -78,6 +80,34 @@ test "only a supervisor sets the limits" {
   expect ann.raises_limits() == "only a supervisor sets the limits"
 }
 
+fn Caller.puts_kind(self, id: Int, kind: Kind, event: Event?) -> Text? {
+  @breaks(event, under: "", book => book.kinds.put(id, kind))
+}
+
+fn Caller.corrects_euro(self, details: KindDetails, revision: Int = 2) -> Text? {
+  @puts_kind(0, Kind { details, revision }, :kind_corrected(euro(), details))
+}
+
+test "only a supervisor changes a kind, and nobody deletes one" {
+  rule = "only a supervisor changes a kind"
+  expect sue.corrects_euro(industrial()) is none and ann.corrects_euro(industrial()) == rule
+  expect sue.puts_kind(1, Kind { details: industrial() }, :kind_added(industrial())) is none
+  expect ann.puts_kind(1, Kind { details: industrial() }, :kind_added(industrial())) == rule
+  expect sue.breaks(none, book => book.kinds.remove(0)) == "no kind is deleted"
+}
+
+test "a kind's new or changed name has no hidden character" {
+  expect sue.corrects_euro(KindDetails { ..euro(), name: "Half\u{200B}" })
+    == "a kind's new or changed name has no hidden character"
+}
+
+test "each change to a kind is in the history, and no other entry will do" {
+  wrong: Event? =
+    each(none, some(:kind_added(industrial())), some(:kind_corrected(industrial(), euro())))
+  expect sue.puts_kind(0, Kind { details: industrial(), revision: 2 }, wrong)
+    == "each change to a kind is in the history"
+}
+
 test "only a supervisor deletes a carton" {
   rule = "only a supervisor deletes a carton"
   expect sue.breaks(:carton_deleted, book => delete_tomatoes(edit book)) is none
@@ -117,6 +147,7 @@ test "each change is a new revision" {
   edited = Pattern { ..anns_pattern(), details: described("Block", "4C"), revision }
   expect ann.puts("block", edited, :pattern_edited("Block")) == verdict
   expect sue.raises_limits(revision: revision) == verdict
+  expect sue.corrects_euro(industrial(), revision: revision) == verdict
   expect sue.breaks(none, book => { book.limits = none }) == rule
 }
 
@@ -248,6 +279,8 @@ test "a new entry says what has just happened" {
     :carton_deleted,
     :pattern_approved("Block"),
     :limits_set(euro_tower(), euro_tower()),
+    :kind_added(euro()),
+    :kind_corrected(euro(), industrial()),
   )
 
   expect sue.breaks(made_up, under: each("tomatoes", "eggs", ""), _ => {}) == rule

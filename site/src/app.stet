@@ -9,6 +9,7 @@ import ./carton_forms
 import ./carton_screen
 import ./cartons_screen
 import ./history_screen
+import ./kind_forms
 import ./pattern_forms
 import ./pattern_screen
 import ./people_screen

@@ -4,13 +4,16 @@ import widgets/toasts
 import ../../share/measures { Measurements, kg, mm }
 import ../../share/stacking { Tower }
 import ../../src/account
+import ../../src/kinds
 import ../../src/limits
 import ./form_parts { Field, MeasurementFields }
+import ./kinds_table { KindsTable }
 import ./layout { Shell }
 import ./previews { LimitsPreview }
 
 view TowerScreen() at "/tower" in Shell {
   live tower = await Server.limits.current()
+  live all_kinds = await Server.kinds.list()
   live is_supervisor = await Server.account.is_supervisor()
 
   <title>"Tower limits"</title>
@@ -28,6 +31,7 @@ view TowerScreen() at "/tower" in Shell {
     </p>
   }
   if @is_supervisor { <TowerForm tower={@tower}/> }
+  <KindsTable all={@all_kinds} is_supervisor={@is_supervisor}/>
 }
 
 view LimitFigures(tower: Tower) {

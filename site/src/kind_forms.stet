@@ -1,0 +1,94 @@
+// Adding a kind of pallet, and correcting one.
+import editing { Draft }
+import router
+import widgets/toasts
+import ../../share/measures { Measurements }
+import ../../src/kinds { KindDetails }
+import ./form_parts { Field, MeasurementFields }
+import ./layout { Shell }
+
+view NewKind() at "/tower/kinds/new" in Shell {
+  var draft = Draft<KindDetails>.blank()
+
+  <title>"Add a kind of pallet"</title>
+  <header>
+    <hgroup><h1>"Add a kind of pallet"</h1><p>"Measure and weigh an empty one."</p></hgroup>
+  </header>
+  <form
+    class="card short-form"
+    edits={edit @draft}
+    key="new"
+    on.submit={
+      _ = await Server.kinds.add(form)
+      form.reset()
+      router.push("/tower")
+    }
+  >
+    <KindFields draft={edit @draft}/>
+    <footer>
+      <button type="button" on.click={router.push("/tower")}>"Cancel"</button>
+      <button class="primary">"Save kind"</button>
+    </footer>
+  </form>
+}
+
+view CorrectKind(id: Int) at "/tower/kinds/{id}/correct" in Shell {
+  live kind = await Server.kinds.get(id)
+  var draft = Draft.of(@kind.details)
+
+  <title>"Correct {@kind.details.name}"</title>
+  <header>
+    <hgroup>
+      <h1>"Correct {@kind.details.name}"</h1>
+      <p>"Every pattern on this kind of pallet is redrawn and rechecked when you save."</p>
+    </hgroup>
+  </header>
+  <div class="workbench">
+    <form
+      class="card"
+      edits={edit @draft}
+      key={id}
+      on.submit={
+        await Server.kinds.correct(id, form)
+        toasts.show("The correction is saved.", kind: :success)
+        router.push("/tower")
+      }
+    >
+      <KindFields draft={edit @draft}/>
+      <footer>
+        <button type="button" on.click={router.push("/tower")}>"Cancel"</button>
+        <button class="primary">"Save correction"</button>
+      </footer>
+    </form>
+  </div>
+}
+
+type CommonPallet = euro | industrial | american
+
+table CommonPallet.label(self) -> Str {
+  :euro       => "Euro"
+  :industrial => "Industrial"
+  :american   => "48 × 40 inch"
+}
+
+table CommonPallet.measurements(self) -> Measurements {
+  :euro       => Measurements { length: 1_200, width: 800, height: 144, weight: 25 }
+  :industrial => Measurements { length: 1_200, width: 1_000, height: 162, weight: 35 }
+  :american   => Measurements { length: 1_219, width: 1_016, height: 141, weight: 22 }
+}
+
+view KindFields(edit draft: Draft<KindDetails>) {
+  fn fill_in(common: CommonPallet) {
+    if @draft.name.text().is_blank() { @draft.name.set(common.label()) }
+    @draft.measurements.set(common.measurements())
+  }
+
+  <Field label="Name" value={edit @draft.name} required autocomplete="off"/>
+  <MeasurementFields draft={edit @draft.measurements}/>
+  <div class="row">
+    <span class="muted">"Fill in a typical one:"</span>
+    for common in CommonPallet.all {
+      <button type="button" class="small" on.click={fill_in(common)}>{common.label()}</button>
+    }
+  </div>
+}

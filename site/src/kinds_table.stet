@@ -1,0 +1,57 @@
+// The kinds of pallet, which everyone can read and a supervisor can change.
+import fields
+import icons { Icon }
+import extra/data_table
+import ../../share/measures { kg }
+import ../../src/kinds { ShownKind }
+
+// The table sorts by these fields.
+data Line { id: Int, name: Text, size: Text, grams: Int }
+
+Line is fields.Fields
+
+fn line_for(kind: ShownKind) -> Line {
+  pallet = kind.details.measurements
+  Line { id: kind.id, name: kind.details.name, size: pallet.size_text(), grams: pallet.grams() }
+}
+
+pub view KindsTable(all: List<ShownKind>, is_supervisor: Bool) {
+  live lines = all.map(kind => line_for(kind))
+  live columns = [
+    data_table.column("name", "Kind"),
+    data_table.column("size", "Size", sortable: false),
+    data_table.column("grams", "Weight"),
+    data_table.actions_column("Changes", width: 220),
+  ]
+  live table = data_table.table(@lines, line => "{line.id}", @columns)
+
+  <section>
+    <header>
+      <h2>"Kinds of pallet"</h2>
+      if is_supervisor {
+        <a class="button" href="/tower/kinds/new"><Icon name={icons.plus}/>"Add a kind"</a>
+      }
+    </header>
+    <data_table.Table
+      table={@table}
+      label="Kinds of pallet"
+      empty="A supervisor has to add a kind of pallet before any pattern can be added."
+    >
+      view cell(line, field) {
+        match field {
+          "name" => <strong>{line.name}</strong>
+          "grams" => "{kg(line.grams)}"
+          "actions" => if is_supervisor { <Actions line={line}/> }
+          else => "{@table.cell_text(line, field)}"
+        }
+      }
+    </data_table.Table>
+    if @table.page_count > 1 { <data_table.Footer table={@table}/> }
+  </section>
+}
+
+view Actions(line: Line) {
+  <a class="button small" href="/tower/kinds/{line.id}/correct" aria-label="Correct {line.name}">
+    "Correct"
+  </a>
+}

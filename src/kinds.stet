@@ -1,0 +1,86 @@
+// The kinds of pallet. No change here touches a pattern, since a pattern's figures and whether its
+// approval counts are worked out whenever they're read.
+import calls { Edit }
+import unicode
+import server/backend { Staff, Tx, User }
+import ./access
+import ./codes
+import ./edits
+import ./history
+import ./records { Kind }
+import ./state { State }
+
+pub type KindDetails = records.KindDetails
+
+pub data ShownKind { key id: Int, details: KindDetails, revision: Int }
+
+pub fn shown(id: Int, kind: Kind) -> ShownKind {
+  ShownKind { id, details: kind.details, revision: kind.revision }
+}
+
+// Oldest first.
+export query list(_user: User, db: State) -> List<ShownKind> {
+  db.kinds.all().to_list().map(((id, kind)) => shown(id, kind))
+}
+
+export query get(_user: User, db: State, id: Int) -> ShownKind { shown(id, access.kind(db, id)) }
+
+// Returns the new kind's id.
+export mutation add(_: Staff, edit db: State, edit tx: Tx, details: KindDetails) -> Int {
+  claim if succeeds {
+    (old db).kinds.row(result) is none
+      and db.kinds.row(result)?.details == details
+      and changes_only(result, old db, db)
+  }
+
+  id: Int = db.kinds.size()
+  check(db, id, details)
+  db.kinds.insert(id, Kind { details })
+  history.record(edit db, edit tx, "", :kind_added(details))
+  id
+}
+
+export mutation correct(
+  _: Staff,
+  edit db: State,
+  edit tx: Tx,
+  id: Int,
+  change: Edit<KindDetails>,
+) -> KindDetails {
+  // A correction only replaces the details that its author began from (edits.stet).
+  claim if succeeds {
+    (old db).kinds.row(id) is some(was) and edits.leads(change, from: was.details, to: result)
+  }
+
+  claim if succeeds {
+    db.kinds.row(id)?.details == result and changes_only(id, old db, db)
+  }
+
+  saved = access.kind(db, id)
+  details = change.over(saved.details)
+  if details == saved.details { return details }
+
+  check(db, id, details)
+  db.kinds.put(id, Kind { ..saved, details, revision: saved.revision + 1 })
+  history.record(edit db, edit tx, "", :kind_corrected(saved.details, details))
+  details
+}
+
+// Refuses details that the kind with this id can't have.
+fn check(db: State, id: Int, details: KindDetails) {
+  codes.check(details.name, was: db.kinds.get(id)?.details.name, field: "name")
+  holder = db.kinds.find(it => it.name, unicode.name_key(details.name))
+  if holder is some((holder_id, kind)) and holder_id != id {
+    fail calls.invalid("There's already a kind named “{kind.details.name}”.", field: "name")
+  }
+}
+
+// ## For claims
+
+// Apart from the history, nothing in the book differs but the kind that has this id.
+pub spec fn changes_only(id: Int, before: State, after: State) -> Bool {
+  after.kinds.differs_only_at(before.kinds, id)
+    and identical(after.patterns, before.patterns)
+    and identical(after.cartons, before.cartons)
+    and after.limits == before.limits
+}

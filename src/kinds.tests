@@ -1,0 +1,102 @@
+import test_tabs { css }
+import server/scenarios { TestClient }
+import ../share/measures { Measurements }
+import ../share/stacking { box }
+import ./account { joined, signed_in }
+import ./main { play }
+import ./people { invited }
+
+pub fn euro() -> KindDetails {
+  KindDetails { name: "Euro", measurements: box(1_200, 800, 144, 25) }
+}
+
+pub fn industrial() -> KindDetails {
+  KindDetails { name: "Industrial", measurements: box(1_200, 1_000, 162, 35) }
+}
+
+pub fn correct_kind(who: TestClient, id: Int, measurements: Measurements, name: Str? = none) {
+  was = who.send(Server.kinds.get(id)).details
+  typed = KindDetails { name: name else was.name, measurements }
+  _ = who.send(Server.kinds.correct(id, Edit.of(was, typed)))
+}
+
+fn details_of_all(who: TestClient) -> List<KindDetails> {
+  who.send(Server.kinds.list()).map(kind => copy kind.details)
+}
+
+test "a supervisor adds and corrects kinds, and a packer reads them" with scenarios, test_tabs {
+  play(() => {
+    office = signed_in("admin").open_tab("/tower")
+    expect office.has_text(css("main"), "has to add a kind of pallet before any pattern")
+    office.click("Add a kind")
+    office.click("Euro")
+    office.click("Save kind")
+    office.click("Add a kind")
+    office.type("Name", "Big")
+    office.click("Industrial")
+    office.click("Save kind")
+    office.click("Correct Big")
+    office.type("Name", "UK")
+    office.type("Weight (kg)", "35.5")
+    office.click("Save correction")
+
+    floor = joined("ann").open_tab("/tower")
+    expect floor.texts(css("tbody tr"))
+      == ["Euro 1,200 × 800 × 144 mm 25 kg", "UK 1,200 × 1,000 × 162 mm 35.5 kg"]
+    expect not floor.is_visible("Add a kind") and not floor.is_visible("Correct UK")
+    floor.click("History")
+    expect floor.texts(css(".history p")) == [
+      "Admin corrected the pallet UK: name Big → UK, weight 35 kg → 35.5 kg",
+      "Admin added the pallet Big: 1,200 × 1,000 × 162 mm, 35 kg",
+      "Admin added the pallet Euro: 1,200 × 800 × 144 mm, 25 kg",
+    ]
+  })
+}
+
+test "a packer can't add or correct a kind" with scenarios {
+  play(() => {
+    (id, ann) = (signed_in("admin").send(Server.kinds.add(euro())), joined("ann"))
+    expect ann.send(Server.kinds.add(industrial())) fails e and e.kind is :forbidden
+    expect correct_kind(ann, id, box(1_200, 800, 144, 26)) fails e and e.kind is :forbidden
+    expect details_of_all(ann) == [euro()]
+  })
+}
+
+test "a kind's name follows the rules for a carton's code, in both forms"
+    with scenarios, test_tabs {
+  play(() => {
+    admin = signed_in("admin")
+    ids = [euro(), industrial()].map(details => admin.send(Server.kinds.add(details)))
+    tab = admin.open_tab(each("/tower/kinds/new", "/tower/kinds/{ids[1]}/correct"))
+    tab.click("48 × 40 inch")
+    for (name, message) in [
+      (" euro ", "There's already a kind named “Euro”."),
+      ("Half\u{200B}", "This name has a hidden character. Type it by hand."),
+      (" ", "Enter a name of up to 30 characters."),
+      ("1234567890123456789012345678901", "Enter a name of up to 30 characters."),
+    ] {
+      tab.type("Name", name)
+      tab.click(css("form .primary"))
+      expect tab.texts(css(".field-error")) == [message]
+      expect details_of_all(admin) == [euro(), industrial()]
+    }
+
+    correct_kind(admin, ids[0], euro().measurements, name: "EURO")
+  })
+}
+
+test "one correction of a kind doesn't silently overwrite another" with scenarios, test_tabs {
+  play(() => {
+    (admin, (sue, _)) = (signed_in("admin"), invited("sue", :supervisor))
+    id = admin.send(Server.kinds.add(euro()))
+    tab = sue.open_tab("/tower/kinds/{id}/correct")
+    tab.type("Weight (kg)", "27")
+    correct_kind(admin, id, box(1_200, 800, 144, 26))
+    tab.click("Save correction")
+    expect tab.has_text(css("form"), "This changed to “26.000” while you were editing")
+
+    late = Edit.of(euro(), KindDetails { ..euro(), measurements: box(1_200, 800, 144, 27) })
+    expect sue.send(Server.kinds.correct(id, late)) fails e and e.code == "changed_elsewhere"
+    expect details_of_all(sue)[0].measurements.weight == 26
+  })
+}
