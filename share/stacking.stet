@@ -1,11 +1,36 @@
 // How a pattern stacks up: how big its layer is, and how many layers the tower allows. The server
 // decides with these functions, and the page previews with them.
-import ./measures { Measurements, Millimeters, Weight }
+import ./measures { Measurements, Millimeters, Weight, kg, mm }
 
 // The tower's limits are for the whole load, with the pallet that it stands on.
+pub data TowerLimits { max_height: Millimeters, max_weight: Weight }
+
+// The limits together with one kind of pallet, which is what a pattern is checked against.
 pub data Tower { pallet: Measurements, max_height: Millimeters, max_weight: Weight }
   where pallet.height < max_height and pallet.weight < max_weight,
     "The limits have to be more than the empty pallet's own height and weight."
+
+// Returns none if the empty pallet would reach either limit.
+pub fn TowerLimits.around(self, pallet: Measurements) -> Tower? {
+  claim (result is none) == (pallet.height >= @max_height or pallet.weight >= @max_weight)
+  claim if result is some(tower) {
+    tower.pallet == pallet and tower.max_height == @max_height and tower.max_weight == @max_weight
+  }
+
+  if pallet.height >= @max_height or pallet.weight >= @max_weight { return none }
+  Tower { pallet, max_height: @max_height, max_weight: @max_weight }
+}
+
+pub fn Tower.limits(self) -> TowerLimits {
+  TowerLimits { max_height: @max_height, max_weight: @max_weight }
+}
+
+// Says why these limits and the kind of pallet that has this name can't go together, if they can't.
+pub fn TowerLimits.clash(self, name: Str, pallet: Measurements) -> Text? {
+  if @around(pallet) is not none { return none }
+  empty = "{name} is {mm(pallet.height)} tall and {kg(pallet.grams())} when empty"
+  "The limits have to be more than each pallet's own height and weight, and {empty}."
+}
 
 // Rows run along the pallet's length. A carton that's laid lengthwise has its length that way too.
 pub type Lay = lengthwise | crosswise

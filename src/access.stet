@@ -2,6 +2,7 @@
 // supervisors takes `Staff`, and any other test of the user is in this file.
 import calls
 import server/backend { Tx }
+import ../share/stacking { Tower }
 import ./records { Carton, Kind, Limits, Pattern }
 import ./roles { Role }
 import ./state { State }
@@ -16,6 +17,11 @@ pub fn kind(db: State, id: Int) -> Kind {
 
 pub fn limits(db: State) -> Limits {
   db.limits else fail calls.invalid("A supervisor has to set the tower's limits first.")
+}
+
+// What a pattern on this saved kind is checked against.
+pub fn tower(db: State, kind: Kind) -> Tower {
+  limits(db).tower.around(kind.details.measurements) else panic("a kind is over the limits")
 }
 
 pub fn pattern(db: State, id: Str) -> Pattern {

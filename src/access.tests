@@ -6,7 +6,8 @@ import ../share/stacking { euro_tower }
 import ./account { joined, mailed_code, signed_in }
 import ./approvals
 import ./cartons { CartonDetails, tomatoes }
-import ./limits { set_tower }
+import ./kinds { KindDetails, euro }
+import ./limits { set_limits, set_tower }
 import ./main { play }
 import ./patterns { Warehouse, described }
 import ./people { invited }
@@ -21,6 +22,7 @@ test "each route keeps users apart" with scenarios {
     :shared("/_calls/reset/*"),
     :shared("/_calls/approvals/*"),
     :shared("/_calls/cartons/*"),
+    :shared("/_calls/effects/*"),
     :shared("/_calls/history/*"),
     :shared("/_calls/kinds/*"),
     :shared("/_calls/limits/*"),
@@ -45,7 +47,7 @@ test "only supervisors can tell what a packer's email address is" with scenarios
     // The test can't make up these calls' arguments by itself.
     block = described("Block", "4C 4C")
     for outsider in [bo, anonymous()] {
-      _ = outsider.post_call(Server.limits.set(Edit.of(none, some(euro_tower()))))
+      _ = outsider.post_call(Server.limits.set(Edit.of(none, some(euro_tower().limits()))))
       _ = outsider.post_call(Server.patterns.add("1", block))
       _ = outsider.post_call(Server.patterns.update("1", Edit.of(block, block)))
     }
@@ -84,7 +86,7 @@ test "a packer can't tell the address of someone who has worked on the book" wit
     // Each of these is refused, and the refusal mustn't tell either.
     details = described("Block", "4C 4C")
     for outsider in [bo, anonymous()] {
-      _ = outsider.post_call(Server.limits.set(Edit.of(none, some(euro_tower()))))
+      _ = outsider.post_call(Server.limits.set(Edit.of(none, some(euro_tower().limits()))))
       _ = outsider.post_call(Server.cartons.add(tomatoes()))
       _ = outsider.post_call(Server.patterns.add(house.carton_id, details))
       _ = outsider.post_call(Server.patterns.update(block, Edit.of(details, details)))
@@ -111,16 +113,17 @@ fn set_up_users(name: Str) -> Customer {
   expect signed_out.post("/_calls/sign_out", "").status() == 204
   ((clerk, _), (leaver, leaver_id)) =
     (invited("clerk-{name}", :supervisor), invited("left-{name}", :supervisor))
-  set_tower(admin, euro_tower())
+  set_limits(admin, euro_tower().limits())
+  kind_id = admin.send(Server.kinds.add(KindDetails { ..euro(), name }))
   carton_id = user.send(Server.cartons.add(CartonDetails { ..tomatoes(), code: name }))
-  _ = user.send(Server.patterns.add(carton_id, described("Brick", "3L 4C")))
+  _ = user.send(Server.patterns.add(carton_id, described("Brick", "3L 4C", kind_id: kind_id)))
   admin.send(Server.people.set_disabled(leaver_id, true))
   Customer {
     people: [user],
     staff: [copy admin, copy clerk],  // They may see every user's data.
     staff_only: [
       "/_calls/approvals/*", "/_calls/cartons/delete", "/_calls/limits/set",
-      "/_calls/limits/effects", "/_calls/sheets/queue", "/_calls/people/*",
+      "/_calls/effects/*", "/_calls/sheets/queue", "/_calls/people/*",
       "/_calls/kinds/add", "/_calls/kinds/correct",
     ],
     refused: [(signed_out, needs_an_account), (leaver, needs_an_account), (clerk, only_for_admins)],

@@ -22,7 +22,8 @@ export mutation approve(_: Staff, edit db: State, edit tx: Tx, seen: Seen<Versio
   id = seen.value.pattern_id
   pattern = pattern_as_seen(db, seen)
   measurements = access.carton(db, pattern.carton_id).details.measurements
-  fit = stacking.fit(pattern.details.rows, measurements, access.limits(db).tower)
+  kind = access.kind(db, pattern.details.kind_id)
+  fit = stacking.fit(pattern.details.rows, measurements, access.tower(db, kind))
   if fit.overhangs() {
     fail calls.invalid("This pattern overhangs, so it can't be approved.")
   }
@@ -81,16 +82,19 @@ fn what_changed(seen: Versions, current: Versions) -> Str {
     "Someone has changed the carton since you looked. Check the pattern again."
   } else if seen.limits != current.limits {
     "The tower's limits have changed since you looked. Check the pattern again."
-  } else {
+  } else if seen.pattern != current.pattern {
     "Someone has edited this pattern or decided on it since you looked. Check it again."
+  } else {
+    "The pallet has changed since you looked. Check the pattern again."
   }
 }
 
 spec fn would_pass(id: Str, db: State) -> Bool {
   db.patterns.row(id) is some(pattern)
     and db.cartons.row(pattern.carton_id) is some(carton)
-    and db.limits is some(limits)
-    and stacking.is_accepted(1, pattern.details.rows, carton.details.measurements, limits.tower)
+    and db.kinds.row(pattern.details.kind_id) is some(kind)
+    and db.limits?.tower.around(kind.details.measurements) is some(tower)
+    and stacking.is_accepted(1, pattern.details.rows, carton.details.measurements, tower)
 }
 
 // The decision is on the pattern that the supervisor looked at, and nothing else in the book
@@ -101,5 +105,6 @@ spec fn is_decided(id: Str, before: State, after: State, is_decision: fn(Review)
     and before.patterns.row(id)?.details == pattern.details
     and after.patterns.differs_only_at(before.patterns, id)
     and identical(after.cartons, before.cartons)
+    and identical(after.kinds, before.kinds)
     and after.limits == before.limits
 }

@@ -3,9 +3,11 @@ import test_tabs { css, wait }
 import server/scenarios
 import ../share/stacking { Tower, box, euro_tower }
 import ./cartons { remeasure, tea, tomatoes }
+import ./kinds { correct_kind, euro, industrial }
 import ./limits { set_tower }
 import ./main { play }
 import ./patterns { described, open_warehouse }
+import ./people { invited }
 
 test "an approval is refused if the carton has changed in any way since the supervisor looked"
     with scenarios {
@@ -58,7 +60,8 @@ test "sending back or deleting a pattern is refused from an out-of-date screen t
     house = open_warehouse()
     id = house.add("Block", "4C 4C")
     seen = house.look_at(id)
-    match each("carton", "limits", "review") {
+    match each("carton", "limits", "kind", "review") {
+      "kind" => correct_kind(house.sue, 0, euro().measurements, name: "EUR 1")
       "carton" => remeasure(house.ann, house.carton_id, box(400, 300, 251, 12.5))
       "limits" => set_tower(house.sue, Tower { ..euro_tower(), max_height: 2_400 })
       else => house.approve(id)
@@ -238,6 +241,38 @@ test "Approve is stopped once if a correction arrives while the supervisor is lo
     expect house.sheet(id).status is :waiting
     wait(1s)
     tab.click("Approve Block for TOM-12")
+    expect house.sheet(id).status is :approved(_, _)
+  })
+}
+
+test "Approve is refused once after any change to the pattern's own kind, and not to another"
+    with scenarios, test_tabs {
+  play(() => {
+    (house, (sam, _)) = (open_warehouse(tea()), invited("sam", :supervisor))
+    other = sam.send(Server.kinds.add(industrial()))
+    id = house.add("Spare", "3L 3L")
+    tab = house.sue.open_tab(each("/approvals", "/patterns/{id}"))
+    change = each("its own", "another", "a third")
+    match change {
+      "its own" => {
+        correct_kind(sam, 0, box(1_200, 800, 144, 26))
+        correct_kind(sam, 0, euro().measurements)
+      }
+      "another" => correct_kind(sam, other, box(1_200, 1_010, 162, 35))
+      else => {
+        _ = sam.send(Server.kinds.add(kinds.KindDetails { ..euro(), name: "Plastic" }))
+      }
+    }
+
+    wait(5s)
+    tab.click("Approve Spare for TEA-12")
+    if change == "its own" {
+      expect tab.has_text(css("body"), "The pallet has changed since you looked.")
+      expect house.sheet(id).status is :waiting
+      wait(1s)
+      tab.click("Approve Spare for TEA-12")
+    }
+
     expect house.sheet(id).status is :approved(_, _)
   })
 }

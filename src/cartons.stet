@@ -34,10 +34,9 @@ export query list(_user: User, db: State) -> List<ListedCarton> {
 fn recommended(db: State, id: Str) -> Recommended? {
   claim if db.cartons.row(id) is not none { succeeds and is_right(result, db, id) }
 
-  (_, pattern) = try recommendation.for_carton(db, id)
-  (rows, tower) = (pattern.details.rows, access.limits(db).tower)
-  fit = stacking.fit(rows, access.carton(db, id).details.measurements, tower)
-  Recommended { name: pattern.details.name, rows, pallet: tower.pallet, fit }
+  best = try recommendation.for_carton(db, id, :overall)
+  (details, pallet) = (best.pattern.details, best.kind.details.measurements)
+  Recommended { name: details.name, rows: details.rows, pallet, fit: best.fit }
 }
 
 // `changes` counts the entries in its history, so it goes up whenever the carton or one of its
@@ -149,20 +148,21 @@ fn check_code_is_free(db: State, code: Str, carton_id: Str) {
   }
 }
 
-// Whether this is the carton's best pattern, with the figures for the carton and the limits as
-// they're saved now. It may only be none if there's nothing to recommend.
+// Whether this is the carton's best pattern, with the figures for the carton, its kind and the
+// limits as they're saved now. It may only be none if there's nothing to recommend.
 spec fn is_right(found: Recommended?, db: State, carton_id: Str) -> Bool {
-  tower = db.limits?.tower else return found is none
+  limits = db.limits?.tower else return found is none
   carton = db.cartons.row(carton_id)?.details.measurements else return false
-  it = found else return not recommendation.has_candidate(db, carton_id, tower)
-  it.pallet == tower.pallet
-    and it.fit == stacking.fit(it.rows, carton, tower)
+  it = found else return not recommendation.has_candidate(db, carton_id, :overall, limits)
+  tower = limits.around(it.pallet) else return false
+  it.fit == stacking.fit(it.rows, carton, tower)
     and stacking.is_accepted(it.fit.layers, it.rows, carton, tower)
     and any id: Text {
-      recommendation.is_best(id, db, carton_id, tower)
+      recommendation.is_best(id, db, carton_id, :overall, limits)
         and db.patterns.row(id) is some(pattern)
         and it.name == pattern.details.name
         and it.rows == pattern.details.rows
+        and db.kinds.row(pattern.details.kind_id)?.details.measurements == it.pallet
     }
 }
 

@@ -1,7 +1,7 @@
 // Who did what to the book, and when.
 import server/backend { Tx, User }
 import ../share/measures { kg, mm }
-import ../share/stacking { Tower }
+import ../share/stacking { Tower, TowerLimits }
 import ./account
 import ./records { CartonDetails, Entry, Event, KindDetails }
 import ./state { State }
@@ -48,7 +48,8 @@ fn line(db: State, key: (Text, Text), entry: Entry) -> Line {
 
 fn deed(event: Event, carton: Str) -> Text {
   match event {
-    :limits_set(was, now) => limits_deed(was, now)
+    :limits_set(was, now) => older_limits_deed(was, now)
+    :limits_changed(_, now) => limits_deed(now)
     :carton_recorded(it) => "recorded {carton}: {it.size_text()}, {kg(it.grams())}"
     :carton_corrected(was, now) => "corrected {carton}: {corrections(was, now)}"
     :carton_deleted => "deleted {carton}, with its patterns"
@@ -84,8 +85,12 @@ fn kind_corrections(was: KindDetails, now: KindDetails) -> Text {
   parts.join(", ")
 }
 
-fn limits_deed(was: Tower?, now: Tower) -> Text {
-  limits = "set the tower's limits to {mm(now.max_height)} and {kg(now.max_weight.units)}"
+fn limits_deed(now: TowerLimits) -> Text {
+  "set the tower's limits to {mm(now.max_height)} and {kg(now.max_weight.units)}"
+}
+
+fn older_limits_deed(was: Tower?, now: Tower) -> Text {
+  limits = limits_deed(now.limits())
   if was?.pallet == now.pallet { return limits }
   "{limits}, on a pallet of {now.pallet.size_text()} and {kg(now.pallet.grams())}"
 }

@@ -35,7 +35,8 @@ test "the history says who did what, newest first, and outlasts the carton"
       "sue sent back Block, for Tomatoes: “It leans.”",
       "ann added Block, for Tomatoes",
       "ann recorded Tomatoes: 400 × 300 × 250 mm, 12.5 kg",
-      "sue set the tower's limits to 1,800 mm and 1,000 kg, on a pallet of 1,200 × 800 × 144 mm and 25 kg",
+      "sue added the pallet Euro: 1,200 × 800 × 144 mm, 25 kg",
+      "sue set the tower's limits to 1,800 mm and 1,000 kg",
     ]
     expect not tab.is_visible("Open carton")
   })
@@ -61,6 +62,6 @@ test "a carton's history has only its own changes, a page at a time" with scenar
     ]
     tab.click("Show the whole book")
     tab.click("Older changes")
-    expect tab.count(css(".history p")) == 4
+    expect tab.count(css(".history p")) == 5
   })
 }

@@ -19,8 +19,9 @@ pub fn has_pattern_changes(before: State, after: State) -> Bool {
 }
 
 pub fn has_kind_changes(before: State, after: State) -> Bool {
-  after.kinds.all_changes(before.kinds, (_, was, now) => {
-    kind_event(was, now) is some(event) and has_new_entry(before, after, "", event)
+  after.kinds.all_changes(before.kinds, (id, was, now) => {
+    before.is_inherited(id, was, now)
+      or (kind_event(was, now) is some(event) and has_new_entry(before, after, "", event))
   })
 }
 
@@ -38,7 +39,8 @@ pub fn has_only_what_happened(before: State, after: State, time: Moment) -> Bool
 
 fn has_happened(before: State, after: State, carton_id: Str, event: Event) -> Bool {
   match event {
-    :limits_set(_, _) => carton_id == "" and limits_event(before, after) == event
+    :limits_set(_, _) => false
+    :limits_changed(_, _) => carton_id == "" and limits_event(before, after) == event
     :kind_added(_) | :kind_corrected(_, _) => carton_id == ""
       and not after.kinds.all_changes(before.kinds, (_, was, now) => kind_event(was, now) != event)
     :carton_recorded(_) | :carton_corrected(_, _) | :carton_deleted => {
@@ -87,5 +89,5 @@ fn kind_event(was: Kind?, now: Kind?) -> Event? {
 
 fn limits_event(before: State, after: State) -> Event? {
   if after.limits == before.limits { return none }
-  :limits_set(before.limits?.tower, try after.limits?.tower)
+  :limits_changed(before.limits?.tower, try after.limits?.tower)
 }

@@ -3,12 +3,13 @@
 import calls { Edit }
 import unicode
 import server/backend { Staff, Tx, User }
+import server/rules
 import ./access
 import ./codes
 import ./edits
 import ./history
 import ./records { Kind }
-import ./state { State }
+import ./state { State, database }
 
 pub type KindDetails = records.KindDetails
 
@@ -73,6 +74,22 @@ fn check(db: State, id: Int, details: KindDetails) {
   if holder is some((holder_id, kind)) and holder_id != id {
     fail calls.invalid("There's already a kind named “{kind.details.name}”.", field: "name")
   }
+
+  if db.limits?.tower.clash(details.name, details.measurements) is some(problem) {
+    fail calls.invalid(problem)
+  }
+}
+
+// Run as the server starts. An `upgrade` only sees its own row, so it can't add a kind by itself.
+pub fn inherit_old_pallet() {
+  database.change(rules.no_caller(), (db, _) => add_standard(edit db))
+}
+
+fn add_standard(edit db: State) {
+  if db.kinds.has(0) { return }
+  standard = db.limits?.standard_kind() else return
+  check(db, 0, standard.details)
+  db.kinds.insert(0, standard)
 }
 
 // ## For claims

@@ -1,13 +1,24 @@
 import test_tabs { css, wait }
 import server/scenarios { TestClient }
-import ../share/stacking { euro_tower }
+import ../share/stacking { Tower, box, euro_tower }
 import ./account { joined, signed_in }
+import ./kinds { KindDetails, correct_kind, euro, industrial }
 import ./main { play }
 import ./patterns { open_warehouse }
 
-pub fn set_tower(supervisor: TestClient, tower: Tower) {
+pub fn set_limits(supervisor: TestClient, tower: TowerLimits) {
   was = supervisor.send(Server.limits.current())
   _ = supervisor.send(Server.limits.set(Edit.of(was, some(copy tower))))
+}
+
+// Sets the limits and the measurements of the first kind, which is added as Euro if there's none.
+pub fn set_tower(supervisor: TestClient, tower: Tower) {
+  set_limits(supervisor, tower.limits())
+  if supervisor.send(Server.kinds.list()).is_empty() {
+    _ = supervisor.send(Server.kinds.add(KindDetails { ..euro(), measurements: tower.pallet }))
+  } else {
+    correct_kind(supervisor, 0, tower.pallet)
+  }
 }
 
 test "a supervisor sets the limits, and a packer reads them" with scenarios, test_tabs {
@@ -15,29 +26,60 @@ test "a supervisor sets the limits, and a packer reads them" with scenarios, tes
     office = signed_in("admin").open_tab("/tower")
     office.type("Height limit (mm)", "1800")
     office.type("Weight limit (kg)", "750.5")
-    office.click("Euro")
     office.click("Save limits")
+    office.click("Add a kind")
+    office.click("Euro")
+    office.click("Save kind")
 
     floor = joined("ann").open_tab("/tower")
-    expect floor.texts(css(".stats > div")) == [
-      "Height limit 1,800 mm Leaves 1,656 mm for cartons",
-      "Weight limit 750.5 kg Leaves 725.5 kg for cartons",
-      "Pallet 1,200 × 800 mm 144 mm tall and 25 kg when empty",
+    expect floor.texts(css(".stats > div, tbody tr")) == [
+      "Height limit 1,800 mm With the pallet",
+      "Weight limit 750.5 kg With the pallet",
+      "Euro 1,200 × 800 × 144 mm 25 kg 1,656 mm and 725.5 kg",
     ]
     expect not floor.is_visible("Save limits")
   })
 }
 
-test "limits that the empty pallet would fill are refused" with scenarios, test_tabs {
+test "limits that an empty pallet would fill are refused, naming its kind"
+    with scenarios, test_tabs {
   play(() => {
     admin = signed_in("admin")
     set_tower(admin, euro_tower())
+    _ = admin.send(Server.kinds.add(industrial()))
     tab = admin.open_tab("/tower")
-    (field, value) = each(("Height limit (mm)", "144"), ("Weight limit (kg)", "25"))
+    (field, value, kind) = each(
+      ("Height limit (mm)", "144", "Euro"),
+      ("Weight limit (kg)", "25", "Euro"),
+      ("Height limit (mm)", "162", "Industrial"),
+      ("Weight limit (kg)", "35", "Industrial"),
+    )
+
     tab.type(field, value)
     tab.click("Save limits")
-    expect tab.has_text(css("form"), "more than the empty pallet's own height and weight")
-    expect admin.send(Server.limits.current()) == euro_tower()
+    for place in ["form", "aside"] {
+      expect tab.has_text(
+        css(place),
+        "more than each pallet's own height and weight, and {kind} is",
+      )
+    }
+
+    expect admin.send(Server.limits.current()) == euro_tower().limits()
+    set_limits(admin, TowerLimits { max_height: 163, max_weight: 35.001 })
+  })
+}
+
+test "a kind that would fill the limits is refused by name, whether it's new or corrected"
+    with scenarios {
+  play(() => {
+    admin = signed_in("admin")
+    set_tower(admin, euro_tower())
+    id = admin.send(Server.kinds.add(industrial()))
+    measurements = each(box(1_200, 1_000, 1_800, 35), box(1_200, 1_000, 162, 1_000))
+    expect correct_kind(admin, id, measurements) fails e and e.message.contains("Industrial is")
+    expect admin.send(Server.kinds.add(KindDetails { name: "Steel", measurements })) fails e
+      and e.message.contains("Steel is")
+    correct_kind(admin, id, box(1_200, 1_000, 1_799, 999.999))
   })
 }
 
@@ -47,11 +89,11 @@ test "the limits can't be set by a packer, cleared, or set from a stale screen" 
     set_tower(admin, euro_tower())
     taller = Tower { ..euro_tower(), max_height: 2_400 }
     expect set_tower(ann, taller) fails e and e.kind is :forbidden
-    expect admin.send(Server.limits.set(Edit.of(some(euro_tower()), none))) fails e
+    expect admin.send(Server.limits.set(Edit.of(some(euro_tower().limits()), none))) fails e
       and e.message == "Enter the tower's limits."
-    expect admin.send(Server.limits.set(Edit.of(none, some(taller)))) fails e
+    expect admin.send(Server.limits.set(Edit.of(none, some(taller.limits())))) fails e
       and e.code == "changed_elsewhere"
-    expect ann.send(Server.limits.current()) == euro_tower()
+    expect ann.send(Server.limits.current()) == euro_tower().limits()
   })
 }
 
@@ -64,12 +106,12 @@ test "a new limit's effect on each carton is shown before it's saved" with scena
       ("Height limit (mm)", "1644", "No carton's recommendation would change."),
       ("Height limit (mm)", "1643", "Block, 48 cartons → Block, 40 cartons"),
       ("Weight limit (kg)", "500", "Block, 48 cartons → Brick, 35 cartons"),
-      ("Length (mm)", "1199", "Block, 48 cartons → nothing to recommend"),
+      ("Height limit (mm)", "393", "Block, 48 cartons → nothing to recommend"),
     )
 
     tab.type(field, value)
     wait(2s)
     expect tab.texts(css("aside p")) == [shown]
-    expect house.sue.send(Server.limits.current()) == euro_tower()
+    expect house.sue.send(Server.limits.current()) == euro_tower().limits()
   })
 }

@@ -12,10 +12,11 @@ import server/config
 import server/earlier_pages
 import server/http
 import server/saved_state
-import ../share/stacking { Tower }
+import ../share/stacking { TowerLimits }
 import ./approvals
 import ./cartons
 import ./history
+import ./kinds
 import ./people
 import ./records
 import ./routes
@@ -37,7 +38,8 @@ claim before history.record(_, _, carton_id, event) {
     ) returned typed {
       saved == was and typed == now
     }
-    :limits_set(was, now) => any calls.Edit<Tower?>.over(_, saved, _) returned typed {
+    :limits_set(_, _) => false
+    :limits_changed(was, now) => any calls.Edit<TowerLimits?>.over(_, saved, _) returned typed {
       saved == was and typed == now
     }
     :pattern_edited(name) => any calls.Edit<records.PatternDetails>.over(_, _, _) returned typed {
@@ -68,6 +70,7 @@ fn main() {
   with saved_state.Store = database.open(state.store_options) {
     // After a deploy, a returning visitor then downloads only what has changed in the scripts.
     earlier_pages.remember(edit page, database.upload_folder().path)
+    kinds.inherit_old_pallet()
     people.add_first_admin()
 
     // Up to four cores serve requests. They share what's provided above, and each has its own

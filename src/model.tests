@@ -4,9 +4,10 @@
 import calls { Edit, Seen }
 import server/scenarios { TestClient, kill, start }
 import ../share/measures { Measurements }
-import ../share/stacking { Tower, box, euro_tower, rows_of }
+import ../share/stacking { TowerLimits, box, euro_tower, rows_of }
 import ./approvals
 import ./cartons { CartonDetails, ShownCarton, tomatoes }
+import ./kinds { KindDetails, ShownKind, euro }
 import ./limits
 import ./main { play }
 import ./patterns { Warehouse, described, open_warehouse }
@@ -19,10 +20,14 @@ pub table Pack | measurements: Measurements {
   long         | box(401, 300, 250, 12.5)
 }
 
-pub table Limit | tower: Tower {
-  usual         | euro_tower()
-  low           | Tower { ..euro_tower(), max_height: 380 }
-  narrow        | Tower { ..euro_tower(), pallet: box(1_200, 799, 144, 25) }
+pub table Limit | tower: TowerLimits {
+  usual         | euro_tower().limits()
+  low           | TowerLimits { max_height: 380, max_weight: 1_000 }
+}
+
+pub table Build | pallet: Measurements {
+  usual         | euro().measurements
+  narrow        | box(1_200, 799, 144, 25)
 }
 
 pub table Shape | rows: Str {
@@ -37,6 +42,7 @@ pub type Person = packer | supervisor
 pub type Deed =
   | correct(Pack)
   | set_limits(Limit)
+  | correct_kind(Build)
   | add(Name, Shape)
   | edit_pattern(Name, Shape)
   | approve(Name)
@@ -52,10 +58,12 @@ data Entry { name: Name, shape: Shape, approved_for: Pack?, added_at: Int, chang
 pub data Book {
   pack: Pack? = :usual,  // none once the carton is deleted
   limit: Limit = :usual,
+  build: Build = :usual,
   entries: List<Entry> = [],  // oldest first
   changes: Int = 0,
   carton_at: Int = 0,
   limits_at: Int = 0,
+  kind_at: Int = 0,
   patterns_at: Int = 0,
 }
 
@@ -66,9 +74,11 @@ pub fn Book.apply(edit self, who: Person, deed: Deed, seen: Book) -> Bool {
   match deed {
     :correct(pack) if @pack == pack => return true
     :set_limits(limit) if @limit == limit => return true
+    :correct_kind(build) if @build == build => return true
     :edit_pattern(name, shape) if @entry(name)?.shape == shape => return true
     :correct(pack) => (@pack, @carton_at) = (pack, now)
     :set_limits(limit) => (@limit, @limits_at) = (limit, now)
+    :correct_kind(build) => (@build, @kind_at) = (build, now)
     :delete_carton => (@pack, @entries) = (none, [])
     :add(name, shape) =>
       @entries.push(Entry { name, shape, approved_for: none, added_at: now, changed_at: now })
@@ -81,7 +91,7 @@ pub fn Book.apply(edit self, who: Person, deed: Deed, seen: Book) -> Bool {
     }
   }
 
-  if deed is not (:correct(_) | :set_limits(_)) { @patterns_at = now }
+  if deed is not (:correct(_) | :set_limits(_) | :correct_kind(_)) { @patterns_at = now }
   @changes = now
   true
 }
@@ -93,6 +103,7 @@ fn Book.allows(self, who: Person, deed: Deed, seen: Book) -> Bool {
   match deed {
     :correct(_) => @pack is not none and @pack == seen.pack
     :set_limits(_) => is_supervisor and @limit == seen.limit
+    :correct_kind(_) => is_supervisor and @build == seen.build
     :add(name, _) => @pack is not none and @entry(name) is none
     :edit_pattern(name, _) => @entry(name) is some(it)
       and seen.entry(name) is some(was)
@@ -108,27 +119,28 @@ fn Book.allows(self, who: Person, deed: Deed, seen: Book) -> Bool {
   }
 }
 
-// Returns the pattern, unless it, its carton or the limits have changed since `seen`.
+// Returns the pattern, unless it, its carton, its kind or the limits have changed since `seen`.
 fn Book.as_seen(self, name: Name, seen: Book) -> Entry? {
   if (@carton_at, @limits_at) != (seen.carton_at, seen.limits_at) { return none }
+  if @kind_at != seen.kind_at { return none }
   if @entry(name) == seen.entry(name) { @entry(name) } else { none }
 }
 
 // Stacks a layer at a time, and returns the cartons and the layers. An overhang holds nothing.
 fn Book.load(self, entry: Entry) -> (Int, Int) {
-  (carton, tower) = ((@pack else :usual).measurements, @limit.tower)
+  (carton, pallet, tower) = ((@pack else :usual).measurements, @build.pallet, @limit.tower)
   var per_layer = 0, width = 0
   for row in rows_of(entry.shape.rows) {
     sides = [carton.length, carton.width]
-    if row.count * sides[Int(row.lay)] > tower.pallet.length { return (0, 0) }
+    if row.count * sides[Int(row.lay)] > pallet.length { return (0, 0) }
     width += sides[1 - Int(row.lay)]
     per_layer += row.count
   }
 
   var layers = 0
-  while width <= tower.pallet.width
-      and tower.pallet.height + (layers + 1) * carton.height <= tower.max_height
-      and tower.pallet.weight + carton.weight * ((layers + 1) * per_layer) <= tower.max_weight {
+  while width <= pallet.width
+      and pallet.height + (layers + 1) * carton.height <= tower.max_height
+      and pallet.weight + carton.weight * ((layers + 1) * per_layer) <= tower.max_weight {
     layers += 1
   }
 
@@ -152,19 +164,25 @@ pub fn Book.facts(self) -> Facts {
 // it's approved, and whether it's recommended. `listed` is what the list of cartons recommends.
 pub data Facts {
   carton: Measurements?,
-  tower: Tower?,
+  tower: TowerLimits?,
   patterns: List<(Text, Int, Bool, Bool)>,
   listed: (Text, Int)?,
 }
 
 // ## The server
 
-pub type Screen { carton: ShownCarton, tower: Tower?, sheets: List<Sheet> }
+pub type Screen {
+  carton: ShownCarton,
+  tower: TowerLimits?,
+  kinds: List<ShownKind>,
+  sheets: List<Sheet>,
+}
 
 pub fn look(house: Warehouse) -> Screen {
   Screen {
     carton: house.sue.send(Server.cartons.get(house.carton_id)),
     tower: house.sue.send(Server.limits.current()),
+    kinds: house.sue.send(Server.kinds.list()),
     sheets: house.sue.send(Server.sheets.for_carton(house.carton_id)),
   }
 }
@@ -196,6 +214,10 @@ pub fn Screen.attempt(self, house: Warehouse, who: Person, deed: Deed) -> Bool {
       client.post_call(Server.cartons.correct(@carton.id, Edit.of(@carton.details, typed)))
     }
     :set_limits(limit) => client.post_call(Server.limits.set(Edit.of(@tower, some(limit.tower))))
+    :correct_kind(build) => {
+      typed = KindDetails { ..euro(), measurements: build.pallet }
+      client.post_call(Server.kinds.correct(0, Edit.of(@kinds[0].details, typed)))
+    }
     :add(name, shape) =>
       client.post_call(Server.patterns.add(@carton.id, described(name.name, shape.rows)))
     :edit_pattern(name, shape) => {

@@ -13,12 +13,13 @@ pub type PatternDetails = records.PatternDetails
 
 // Returns the new pattern's id.
 export mutation add(edit db: State, edit tx: Tx, carton_id: Text, details: PatternDetails) -> Text {
-  // A pattern can't be checked without both of these.
+  // A pattern can't be checked without all of these.
   _ = access.carton(db, carton_id)
   _ = access.limits(db)
+  _ = access.kind(db, details.kind_id)
 
   id = tx.new_id()
-  check_name_is_free(db, carton_id, details.name, id)
+  check_name_is_free(db, carton_id, details, id)
   db.patterns.insert(id, Pattern { carton_id, author_id: tx.user_id, details })
   history.record(edit db, edit tx, carton_id, :pattern_added(details.name))
   id
@@ -44,7 +45,8 @@ export mutation update(
   details = change.over(saved.details)
   if details == saved.details { return details }
 
-  check_name_is_free(db, saved.carton_id, details.name, id)
+  _ = access.kind(db, details.kind_id)
+  check_name_is_free(db, saved.carton_id, details, id)
   review: Review = if saved.review.sending_back() is some(it) { :reworked(it) } else { :waiting }
   db.patterns.put(id, Pattern { ..saved, details, review, revision: saved.revision + 1 })
   history.record(edit db, edit tx, saved.carton_id, :pattern_edited(details.name))
@@ -66,9 +68,10 @@ export mutation delete(edit db: State, edit tx: Tx, seen: Seen<Versions>) {
   history.record(edit db, edit tx, saved.carton_id, :pattern_deleted(saved.details.name))
 }
 
-fn check_name_is_free(db: State, carton_id: Str, name: Str, pattern_id: Str) {
-  key = (Text(carton_id), unicode.name_key(name))
+fn check_name_is_free(db: State, carton_id: Str, details: PatternDetails, pattern_id: Str) {
+  key = (Text(carton_id), details.kind_id, unicode.name_key(details.name))
   if db.patterns.find(it => it.name, key) is some((holder_id, _)) and holder_id != pattern_id {
-    fail calls.invalid("This carton already has a pattern with that name.", field: "name")
+    kind = access.kind(db, details.kind_id).details.name
+    fail calls.invalid("This carton already has a pattern with that name on {kind}.", field: "name")
   }
 }

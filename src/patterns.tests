@@ -3,17 +3,17 @@ import server/scenarios { TestClient }
 import ../share/stacking { Tower, box, euro_tower, rows_of }
 import ./account { joined, signed_in }
 import ./cartons { remeasure, tomatoes }
-import ./limits { set_tower }
+import ./limits { set_limits, set_tower }
 import ./main { play }
 import ./people { invited }
 import ./approvals
 
-pub fn described(name: Str, rows: Str) -> PatternDetails {
-  PatternDetails { name, rows: rows_of(rows) }
+pub fn described(name: Str, rows: Str, kind_id: Int = 0) -> PatternDetails {
+  PatternDetails { name, kind_id, rows: rows_of(rows) }
 }
 
-// Most scenes start from this. Sue is a supervisor, and has set the limits of `euro_tower`. Ann is
-// a packer, and has recorded one carton.
+// Most scenes start from this. Sue is a supervisor, and has set up `euro_tower`, with Euro as kind
+// 0. Ann is a packer, and has recorded one carton.
 pub type Warehouse { pub sue: TestClient, pub ann: TestClient, pub carton_id: Text }
 
 pub fn open_warehouse(carton: records.CartonDetails = tomatoes()) -> Warehouse {
@@ -24,8 +24,8 @@ pub fn open_warehouse(carton: records.CartonDetails = tomatoes()) -> Warehouse {
 }
 
 // Has Ann add a pattern, and returns its id.
-pub fn Warehouse.add(self, name: Str, rows: Str) -> Text {
-  @ann.send(Server.patterns.add(@carton_id, described(name, rows)))
+pub fn Warehouse.add(self, name: Str, rows: Str, kind_id: Int = 0) -> Text {
+  @ann.send(Server.patterns.add(@carton_id, described(name, rows, kind_id: kind_id)))
 }
 
 pub fn Warehouse.sheet(self, id: Str) -> sheets.Sheet { @sue.send(Server.sheets.get(id)) }
@@ -67,18 +67,22 @@ test "every pattern is rechecked when its carton or the limits change" with scen
   })
 }
 
-test "a pattern needs the limits, its carton, and a name of its own" with scenarios {
+test "a pattern needs the limits, a kind, its carton, and a name of its own" with scenarios {
   play(() => {
     (ann, block) = (joined("ann"), described("Block", "4C 4C"))
     carton_id = ann.send(Server.cartons.add(tomatoes()))
     expect ann.send(Server.patterns.add(carton_id, block)) fails e
       and e.message == "A supervisor has to set the tower's limits first."
 
+    set_limits(signed_in("admin"), euro_tower().limits())
+    expect ann.send(Server.patterns.add(carton_id, block)) fails e
+      and e.message == "There's no such kind of pallet."
+
     set_tower(signed_in("admin"), euro_tower())
     expect ann.send(Server.patterns.add("no-such-carton", block)) fails e and e.kind is :not_found
     _ = ann.send(Server.patterns.add(carton_id, block))
     expect ann.send(Server.patterns.add(carton_id, described("block ", "3L"))) fails e
-      and e.message == "This carton already has a pattern with that name."
+      and e.message == "This carton already has a pattern with that name on Euro."
   })
 }
 

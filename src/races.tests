@@ -11,7 +11,8 @@ import ./patterns { open_warehouse }
 const deeds: List<(Person, Deed)> = [
   (:packer, :correct(:heavy)),
   (:supervisor, :correct(:long)),
-  (:supervisor, :set_limits(:narrow)),
+  (:supervisor, :set_limits(:low)),
+  (:supervisor, :correct_kind(:narrow)),
   (:packer, :add(:third, :pairs)),
   (:packer, :edit_pattern(:first, :pairs)),
   (:supervisor, :edit_pattern(:second, :block)),

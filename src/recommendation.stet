@@ -1,97 +1,101 @@
 // Which pattern the packers should use for a carton.
 import ../share/measures { Measurements }
-import ../share/stacking { Tower, fit, is_within_limits, stays_on_pallet }
+import ../share/stacking { Fit, Tower, TowerLimits, fit, is_within_limits, stays_on_pallet }
 import ./access
-import ./records { Pattern }
+import ./records { Kind, Pattern }
 import ./state { State }
 
-// Returns the recommended pattern with its id, or none if the carton has none.
-pub fn for_carton(db: State, carton_id: Str) -> (Text, Pattern)? {
-  claim if succeeds and db.limits is some(limits) { is_answer(result, db, carton_id, limits.tower) }
+// Which of a carton's patterns compete. A preview passes a kind that isn't as it's saved.
+pub type Scope = overall | on_kind(id: Int, kind: Kind)
+
+// A pattern that may be recommended, with its kind and its figures.
+pub data Choice { id: Text, pattern: Pattern, kind: Kind, fit: Fit }
+
+// Returns none if the carton has no pattern to recommend.
+pub fn for_carton(db: State, carton_id: Str, scope: Scope) -> Choice? {
+  claim if succeeds and db.limits is some(limits) {
+    is_answer(result, db, carton_id, scope, limits.tower)
+  }
+
   claim if db.limits is none { succeeds and result is none }
 
-  within(try db.limits?.tower, db, carton_id)
+  within(try db.limits?.tower, db, carton_id, scope)
 }
 
-// The same, for limits that may not be the saved ones.
-pub fn within(tower: Tower, db: State, carton_id: Str) -> (Text, Pattern)? {
+// The same, for limits that may not be the saved ones. Of two patterns that hold the same, the one
+// with fewer layers stands steadier, and after that the older one wins.
+pub fn within(limits: TowerLimits, db: State, carton_id: Str, scope: Scope) -> Choice? {
   claim succeeds == (db.cartons.row(carton_id) is not none)
-  claim if succeeds { is_answer(result, db, carton_id, tower) }
+  claim if succeeds { is_answer(result, db, carton_id, scope, limits) }
 
   carton = access.carton(db, carton_id).details.measurements
-  saved = db.patterns_of(carton_id)
-  saved[try best(saved, carton, tower)]
+  choices = scope.patterns(db, carton_id).filter_map(((id, pattern)) => {
+    kind = try scope.kind_of(db, pattern)
+    tower = try limits.around(kind.details.measurements)
+    found = fit(pattern.details.rows, carton, tower)
+    if not pattern.is_approved_for(carton) or not found.passes() { return none }
+    Choice { id, pattern, kind, fit: found }
+  })
+
+  choices.min_by(it => (-it.fit.cartons(), it.fit.layers, copy it.id))
 }
 
-// Returns the position of the approved pattern that holds the most. Of two that hold the same, the
-// one with fewer layers stands steadier, and after that the older one wins.
-fn best(saved: [(Text, Pattern)], carton: Measurements, tower: Tower) -> Size? {
-  proved require every i in 1..saved.size { saved[i - 1].0 < saved[i].0 }
-  claim (result is none) == every (_, pattern) in saved { not is_usable(pattern, carton, tower) }
+fn Scope.patterns(self, db: State, carton_id: Str) -> List<(Text, Pattern)> {
+  :on_kind(kind_id, _) = self else return db.patterns_of(carton_id)
+  db.patterns.all_with_key(it => it.carton_and_kind, (Text(carton_id), kind_id)).to_list()
+}
 
-  // It's approved for this very carton, it doesn't overhang, and it has room for a layer.
-  claim if result is some(at) { at < saved.size and is_usable(saved[at].1, carton, tower) }
-
-  claim if result is some(at) {
-    every other in saved {
-      if is_usable(other.1, carton, tower) { is_no_worse(saved[at], other, carton, tower) }
-    }
-  }
-
-  var chosen: Size? = none, most = 0, fewest_layers = 0
-  for at, (_, pattern) in saved {
-    invariant match chosen {
-      none => most == 0
-      some(i) => i < at
-        and is_usable(saved[i].1, carton, tower)
-        and most == fit(saved[i].1.details.rows, carton, tower).cartons()
-        and fewest_layers == fit(saved[i].1.details.rows, carton, tower).layers
-    }
-
-    invariant every other in saved[..at] {
-      if is_usable(other.1, carton, tower) {
-        chosen is some(i) and is_no_worse(saved[i], other, carton, tower)
-      }
-    }
-
-    found = fit(pattern.details.rows, carton, tower)
-    if not pattern.is_approved_for(carton) or not found.passes() { continue }
-    if found.cartons() > most or (found.cartons() == most and found.layers < fewest_layers) {
-      (chosen, most, fewest_layers) = (at, found.cartons(), found.layers)
-    }
-  }
-
-  chosen
+fn Scope.kind_of(self, db: State, pattern: Pattern) -> Kind? {
+  :on_kind(_, kind) = self else return db.kinds.get(pattern.details.kind_id)
+  kind
 }
 
 // ## What the packers are promised
 // These are for claims. They read the saved rows themselves, and use no index.
 
 // Whether the pattern that has this id is the one to recommend for this carton.
-pub spec fn is_best(id: Str, db: State, carton_id: Str, tower: Tower) -> Bool {
-  pattern = db.patterns.row(id) else return false
-  carton = db.cartons.row(carton_id)?.details.measurements else return false
-  is_candidate(id, db, carton_id, tower) and every other_id: Text {
-    if is_candidate(other_id, db, carton_id, tower) and db.patterns.row(other_id) is some(other) {
-      is_no_worse((Text(id), pattern), (other_id, other), carton, tower)
+pub spec fn is_best(id: Str, db: State, carton_id: Str, scope: Scope, limits: TowerLimits) -> Bool {
+  load_of(id, db, carton_id, scope, limits) is some(ours) and every other_id: Text {
+    if load_of(other_id, db, carton_id, scope, limits) is some(theirs) {
+      is_no_worse(id, ours, other_id, theirs)
     }
   }
 }
 
-pub spec fn has_candidate(db: State, carton_id: Str, tower: Tower) -> Bool {
-  any id: Text { is_candidate(id, db, carton_id, tower) }
+pub spec fn has_candidate(db: State, carton_id: Str, scope: Scope, limits: TowerLimits) -> Bool {
+  any id: Text { load_of(id, db, carton_id, scope, limits) is not none }
 }
 
-spec fn is_answer(found: (Text, Pattern)?, db: State, carton_id: Str, tower: Tower) -> Bool {
-  (id, pattern) = found else return not has_candidate(db, carton_id, tower)
-  db.patterns.row(id) == pattern and is_best(id, db, carton_id, tower)
+spec fn is_answer(
+  found: Choice?,
+  db: State,
+  carton_id: Str,
+  scope: Scope,
+  limits: TowerLimits,
+) -> Bool {
+  it = found else return not has_candidate(db, carton_id, scope, limits)
+  db.patterns.row(it.id) == it.pattern
+    and kind_in(scope, db, it.pattern.details.kind_id) == it.kind
+    and load_of(it.id, db, carton_id, scope, limits) == it.fit
+    and is_best(it.id, db, carton_id, scope, limits)
 }
 
-spec fn is_candidate(id: Str, db: State, carton_id: Str, tower: Tower) -> Bool {
-  db.patterns.row(id) is some(pattern)
-    and pattern.carton_id == carton_id
-    and db.cartons.row(carton_id) is some(carton)
-    and is_usable(pattern, carton.details.measurements, tower)
+// The figures of the pattern that has this id, or none unless it's a candidate for this carton.
+pub spec fn load_of(id: Str, db: State, carton_id: Str, scope: Scope, limits: TowerLimits) -> Fit? {
+  pattern = try db.patterns.row(id)
+  carton = try db.cartons.row(carton_id)?.details.measurements
+  kind = try kind_in(scope, db, pattern.details.kind_id)
+  tower = try limits.around(kind.details.measurements)
+  if pattern.carton_id != carton_id or not is_usable(pattern, carton, tower) { return none }
+  fit(pattern.details.rows, carton, tower)
+}
+
+// The kind that has this id, or none if it's out of the scope.
+spec fn kind_in(scope: Scope, db: State, kind_id: Int) -> Kind? {
+  match scope {
+    :overall => db.kinds.row(kind_id)
+    :on_kind(id, kind) => if id == kind_id { some(kind) } else { none }
+  }
 }
 
 spec fn is_usable(pattern: Pattern, carton: Measurements, tower: Tower) -> Bool {
@@ -101,16 +105,9 @@ spec fn is_usable(pattern: Pattern, carton: Measurements, tower: Tower) -> Bool 
     and is_within_limits(1, pattern.details.rows, carton, tower)
 }
 
-// Each is a pattern with its id, and an older pattern has a lower id.
-spec fn is_no_worse(
-  one: (Text, Pattern),
-  other: (Text, Pattern),
-  carton: Measurements,
-  tower: Tower,
-) -> Bool {
-  (ours, theirs) =
-    (fit(one.1.details.rows, carton, tower), fit(other.1.details.rows, carton, tower))
+// An older pattern has a lower id.
+spec fn is_no_worse(our_id: Str, ours: Fit, their_id: Str, theirs: Fit) -> Bool {
   if ours.cartons() != theirs.cartons() { return ours.cartons() > theirs.cartons() }
   if ours.layers != theirs.layers { return ours.layers < theirs.layers }
-  one.0 <= other.0
+  our_id <= their_id
 }

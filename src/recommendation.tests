@@ -2,6 +2,7 @@ import test_tabs { css, wait }
 import server/scenarios
 import ../share/stacking { box, euro_tower }
 import ./cartons { remeasure, tomatoes }
+import ./kinds { euro }
 import ./limits { set_tower }
 import ./main { play }
 import ./patterns { described, open_warehouse }
@@ -11,12 +12,21 @@ import ./sheets
 // Says which of these layers is recommended, when all of them are approved.
 fn best_of(layers: [Str], carton: Measurements) -> Text? {
   approval = Approval { by: "sue", at: Moment.epoch(), measurements: carton }
-  approved = List.filled_by(layers.size, i => {
-    details = described(layers[i], layers[i])
-    ("{i}", Pattern { carton_id: "1", author_id: "ann", details, review: :approved(approval) })
+  var db = State { limits: records.Limits { tower: euro_tower().limits() } }
+  db.kinds.insert(0, Kind { details: euro() })
+  db.cartons.insert("1", records.Carton {
+    details: CartonDetails { ..tomatoes(), measurements: carton },
   })
 
-  layers[try best(approved, carton, euro_tower())]
+  for i, layer in layers {
+    details = described(layer, layer)
+    pattern = Pattern { carton_id: "1", author_id: "ann", details, review: :approved(approval) }
+    db.patterns.insert("{i}", pattern)
+  }
+
+  for_carton(db, "1", each(Scope.overall, :on_kind(0, Kind {
+    details: euro(),
+  })))?.pattern.details.name
 }
 
 test "the fullest pallet wins, and not the fullest layer" {

@@ -2,7 +2,7 @@
 import unicode
 import server/store
 import ../share/measures { Measurements }
-import ../share/stacking { Rows, Tower }
+import ../share/stacking { Rows, Tower, TowerLimits }
 
 // A form shows the message that follows each `where`.
 pub type UserName = Text
@@ -48,7 +48,13 @@ pub KindIndexes is store.Indexes<Int, Kind> {
 pub type Note = Text where it.char_count() <= 300, "Keep this to 300 characters."
 
 // What a packer describes. In an interlocked pattern, every second layer is turned half way round.
-pub data PatternDetails { name: Title, rows: Rows, is_interlocked: Bool = false, note: Note = "" }
+pub data PatternDetails {
+  name: Title,
+  kind_id: Int = 0,  // An older book's patterns are on its one pallet, which becomes kind 0.
+  rows: Rows,
+  is_interlocked: Bool = false,
+  note: Note = "",
+}
 
 pub type Reason = Text
   where not it.is_blank() and it.char_count() <= 300, "Say why, in up to 300 characters."
@@ -82,21 +88,45 @@ pub fn Pattern.is_approved_for(self, carton: Measurements) -> Bool {
   @review is :approved(approval) and approval.measurements == carton
 }
 
-pub data PatternIndexes { carton: store.Index<Text>, name: store.Index<(Text, Text)> }
+pub data PatternIndexes {
+  carton: store.Index<Text>,
+  carton_and_kind: store.Index<(Text, Int)>,
+  name: store.Index<(Text, Int, Text)>,
+}
 
 pub PatternIndexes is store.Indexes<Text, Pattern> {
   fn add_keys(edit self, _id: Text, pattern: Pattern) {
+    kind_id = pattern.details.kind_id
     @carton.add(pattern.carton_id)
-    @name.add_unique((copy pattern.carton_id, unicode.name_key(pattern.details.name)))
+    @carton_and_kind.add((copy pattern.carton_id, kind_id))
+    @name.add_unique((copy pattern.carton_id, kind_id, unicode.name_key(pattern.details.name)))
   }
 }
 
-// As with a carton, `revision` goes up with every change.
-pub data Limits { tower: Tower, revision: Int = 1 }
+// As with a carton, `revision` goes up with every change. `old_pallet` is the one that an older
+// book saved with its limits. It's only read to make a kind of it.
+pub data Limits { tower: TowerLimits, revision: Int = 1, old_pallet: Measurements? = none }
+
+pub Limits is store.Row {
+  version = 2
+
+  fn upgrade(take old: LimitsV1) -> Limits {
+    Limits { tower: old.tower.limits(), revision: old.revision, old_pallet: old.tower.pallet }
+  }
+}
+
+// The limits as they were saved before there were kinds of pallet.
+data LimitsV1 { tower: Tower, revision: Int = 1 }
+pub LimitsV1 is store.Row
+
+// The kind that an older book's one pallet becomes.
+pub fn Limits.standard_kind(self) -> Kind? {
+  Kind { details: KindDetails { name: "Standard", measurements: try @old_pallet } }
+}
 
 // A pattern goes by the name that it had at the time.
 pub type Event =
-  | limits_set(was: Tower?, now: Tower)
+  | limits_set(was: Tower?, now: Tower)  // Only an older book has these.
   | carton_recorded(Measurements)
   | carton_corrected(was: CartonDetails, now: CartonDetails)
   | carton_deleted
@@ -105,6 +135,7 @@ pub type Event =
   | pattern_deleted(name: Text)
   | pattern_approved(name: Text)
   | pattern_sent_back(name: Text, reason: Text)
+  | limits_changed(was: TowerLimits?, now: TowerLimits)
   | kind_added(KindDetails)
   | kind_corrected(was: KindDetails, now: KindDetails)
 

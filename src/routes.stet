@@ -5,6 +5,7 @@ import ./account
 import ./account_mail
 import ./approvals
 import ./cartons
+import ./effects
 import ./history
 import ./kinds
 import ./limits
@@ -26,6 +27,7 @@ pub fn add(edit router: backend.Router) {
   account.add_routes(edit router)
   approvals.add_routes(edit router)
   cartons.add_routes(edit router)
+  effects.add_routes(edit router)
   history.add_routes(edit router)
   kinds.add_routes(edit router)
   limits.add_routes(edit router)

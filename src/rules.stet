@@ -1,5 +1,6 @@
 // The longer tests that `State.rules` makes of a change. In each, `was` is none for a row that's
 // being added, and `now` is none for one that's being removed.
+import ../share/measures { Measurements }
 import ../share/stacking
 import ./state { State }
 
@@ -25,6 +26,24 @@ pub fn revisions_go_up(before: State, after: State) -> Bool {
 fn is_newer(was: Int?, now: Int?) -> Bool {
   (some(old_revision), some(new_revision)) = (was, now) else return true
   new_revision > old_revision
+}
+
+// New limits are tested against every kind, and a new or corrected kind against the limits.
+pub fn limits_leave_room(before: State, after: State) -> Bool {
+  limits = after.limits?.tower else return true
+  if before.limits?.tower != limits {
+    return after.kinds.all().values().all(kind => has_room(limits, kind.details.measurements))
+  }
+
+  after.kinds.all_new_values(
+    before.kinds,
+    it => it.details.measurements,
+    it => has_room(limits, it),
+  )
+}
+
+fn has_room(limits: stacking.TowerLimits, pallet: Measurements) -> Bool {
+  pallet.height < limits.max_height and pallet.weight < limits.max_weight
 }
 
 pub fn authors_are_true(before: State, after: State, user_id: Str) -> Bool {
@@ -62,9 +81,10 @@ pub fn approvals_are_sound(before: State, after: State) -> Bool {
     if was?.review == pattern.review { return true }
 
     carton = after.cartons.get(pattern.carton_id) else return false
-    limits = after.limits else return false
+    kind = after.kinds.get(pattern.details.kind_id) else return false
+    tower = after.limits?.tower.around(kind.details.measurements) else return false
     approval.measurements == carton.details.measurements
-      and stacking.fit(pattern.details.rows, approval.measurements, limits.tower).passes()
+      and stacking.fit(pattern.details.rows, approval.measurements, tower).passes()
   })
 }
 

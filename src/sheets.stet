@@ -9,9 +9,9 @@ import ./recommendation
 import ./records { CartonDetails, Pattern, PatternDetails, Review }
 import ./state { State }
 
-// Which versions of a pattern, its carton and the limits a sheet shows. Someone who decides about
-// the pattern sends this back, and is refused if any of them has changed.
-pub data Versions { pattern_id: Text, pattern: Int, carton: Int, limits: Int }
+// Which versions of a pattern, its carton, its kind and the limits a sheet shows. Someone who
+// decides about the pattern sends this back, and is refused if any of them has changed.
+pub data Versions { pattern_id: Text, pattern: Int, carton: Int, kind: Int, limits: Int }
 
 // Where a pattern stands with the supervisors. An approval has lapsed if the carton has been
 // remeasured since, and `was` is what it measured then. A reworked pattern is waiting again, since
@@ -51,13 +51,16 @@ export query get(user: User, db: State, id: Text) -> Sheet {
   }
 
   pattern = access.pattern(db, id)
-  is_recommended = recommendation.for_carton(db, pattern.carton_id)?.0 == id
+  is_recommended = recommendation.for_carton(db, pattern.carton_id, :overall)?.id == id
   Sheet { ..sheet(db, user.id, user.role, id, pattern), is_recommended }
 }
 
 // Those that hold the most come first, and those that the tower would reject come last.
 export query for_carton(user: User, db: State, carton_id: Text) -> List<Sheet> {
-  claim if db.cartons.row(carton_id) is not none and db.limits is not none { succeeds }
+  claim if db.cartons.row(carton_id) is not none and has_all_kinds(db, carton_id) {
+    db.limits is none or succeeds
+  }
+
   claim if succeeds {
     every it in result {
       it.carton_id == carton_id and is_current(it, db) and is_marked_rightly(it, db)
@@ -75,7 +78,7 @@ export query for_carton(user: User, db: State, carton_id: Text) -> List<Sheet> {
   }
 
   claim if succeeds and db.limits is some(limits) {
-    recommendation.has_candidate(db, carton_id, limits.tower)
+    recommendation.has_candidate(db, carton_id, :overall, limits.tower)
       == any it in result { it.is_recommended }
   }
 
@@ -85,7 +88,7 @@ export query for_carton(user: User, db: State, carton_id: Text) -> List<Sheet> {
     }
   }
 
-  best_id = copy recommendation.for_carton(db, carton_id)?.0
+  best_id = copy recommendation.for_carton(db, carton_id, :overall)?.id
   sheets = db.patterns_of(carton_id).map(((id, pattern)) => {
     Sheet { ..sheet(db, user.id, user.role, id, pattern), is_recommended: best_id == id }
   })
@@ -143,7 +146,8 @@ fn needs_a_look(db: State, pattern: Pattern) -> Bool {
   claim if succeeds { result == is_due(pattern, db) }
 
   carton = access.carton(db, pattern.carton_id).details.measurements
-  passes = stacking.fit(pattern.details.rows, carton, access.limits(db).tower).passes()
+  kind = access.kind(db, pattern.details.kind_id)
+  passes = stacking.fit(pattern.details.rows, carton, access.tower(db, kind)).passes()
   match pattern.review {
     :waiting | :reworked(_) => passes
     :approved(_) => not (passes and pattern.is_approved_for(carton))
@@ -156,6 +160,7 @@ pub fn versions(db: State, id: Str, pattern: Pattern) -> Versions {
     pattern_id: id,
     pattern: pattern.revision,
     carton: access.carton(db, pattern.carton_id).revision,
+    kind: access.kind(db, pattern.details.kind_id).revision,
     limits: access.limits(db).revision,
   }
 }
@@ -168,7 +173,8 @@ fn sheet(db: State, user_id: Str, rank: Int, id: Str, pattern: Pattern) -> Sheet
   }
 
   carton = access.carton(db, pattern.carton_id).details
-  tower = access.limits(db).tower
+  kind = access.kind(db, pattern.details.kind_id)
+  tower = access.tower(db, kind)
   Sheet {
     id,
     details: pattern.details,
@@ -197,9 +203,18 @@ fn status(db: State, pattern: Pattern, carton: Measurements) -> Status {
 // ## What a sheet promises
 // These are for claims.
 
+spec fn has_all_kinds(db: State, carton_id: Str) -> Bool {
+  every id: Text {
+    if db.patterns.row(id) is some(pattern) and pattern.carton_id == carton_id {
+      db.kinds.row(pattern.details.kind_id) is not none
+    }
+  }
+}
+
 spec fn can_be_shown(id: Str, db: State) -> Bool {
   db.patterns.row(id) is some(pattern)
     and db.cartons.row(pattern.carton_id) is not none
+    and db.kinds.row(pattern.details.kind_id) is not none
     and db.limits is not none
 }
 
@@ -208,7 +223,8 @@ spec fn can_be_shown(id: Str, db: State) -> Bool {
 spec fn is_due(pattern: Pattern, db: State) -> Bool {
   opaque
   carton = db.cartons.row(pattern.carton_id)?.details.measurements else return false
-  tower = db.limits?.tower else return false
+  kind = db.kinds.row(pattern.details.kind_id) else return false
+  tower = db.limits?.tower.around(kind.details.measurements) else return false
   fits = stacking.is_accepted(1, pattern.details.rows, carton, tower)
   (pattern.review is :waiting | :reworked(_) and fits)
     or (pattern.review is :approved(approval) and (approval.measurements != carton or not fits))
@@ -219,18 +235,21 @@ pub spec fn is_up_to_date(seen: Versions, db: State) -> Bool {
   db.patterns.row(seen.pattern_id) is some(pattern)
     and pattern.revision == seen.pattern
     and db.cartons.row(pattern.carton_id)?.revision == seen.carton
+    and db.kinds.row(pattern.details.kind_id)?.revision == seen.kind
     and db.limits?.revision == seen.limits
 }
 
-// The sheet has the pattern, its carton and the limits as they're saved now, with the figures for
-// those, the revisions of those, and any reason that the pattern has.
+// The sheet has the pattern, its carton, its kind and the limits as they're saved now, with the
+// figures for those, the revisions of those, and any reason that the pattern has.
 spec fn is_current(it: Sheet, db: State) -> Bool {
   opaque
   pattern = db.patterns.row(it.id) else return false
+  kind = db.kinds.row(pattern.details.kind_id) else return false
   it.details == pattern.details
     and it.carton_id == pattern.carton_id
     and db.cartons.row(pattern.carton_id)?.details == it.carton
-    and db.limits?.tower == it.tower
+    and kind.details.measurements == it.tower.pallet
+    and db.limits?.tower == it.tower.limits()
     and it.fit == stacking.fit(it.details.rows, it.carton.measurements, it.tower)
     and it.versions.pattern_id == it.id
     and is_up_to_date(it.versions, db)
@@ -251,7 +270,7 @@ spec fn tells_reason(shown: Status, review: Review, db: State) -> Bool {
 }
 
 spec fn is_marked_rightly(it: Sheet, db: State) -> Bool {
-  it.is_recommended == recommendation.is_best(it.id, db, it.carton_id, it.tower)
+  it.is_recommended == recommendation.is_best(it.id, db, it.carton_id, :overall, it.tower.limits())
 }
 
 // A packer who builds what the sheet shows gets a load that a supervisor has approved, and that the

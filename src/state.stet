@@ -46,6 +46,12 @@ pub fn State.patterns_of(self, carton_id: Str) -> List<(Text, Pattern)> {
   @patterns.all_with_key(it => it.carton, carton_id).to_list()
 }
 
+// Whether this change to a kind is the one that the server makes as it first opens an older book.
+// Nobody makes it, so it needs no supervisor and has no entry in the history.
+pub fn State.is_inherited(self, id: Int, was: Kind?, now: Kind?) -> Bool {
+  id == 0 and was is none and @limits?.standard_kind() is some(standard) and now == standard
+}
+
 pub const database = saved_state.Database<State>.new()
 
 // Users sign in with an email address that they've shown is theirs. Their session is in a cookie.
@@ -80,7 +86,8 @@ pub State is saved_state.Stored {
 
     only_supervisors_change_kinds = tx.keeps_rule(
       "only a supervisor changes a kind",
-      is_supervisor or kinds.all_changes(before.kinds, (_, _, _) => false),
+      is_supervisor
+        or kinds.all_changes(before.kinds, (id, was, now) => before.is_inherited(id, was, now)),
     )
     proved require only_supervisors_change_kinds
 
@@ -104,6 +111,13 @@ pub State is saved_state.Stored {
       is_supervisor or cartons.all_changes(before.cartons, (_, _, now) => now is not none),
     )
     proved require only_supervisors_delete_cartons
+
+    // This isn't an invariant, since a start tests those before an older book has its kind.
+    patterns_have_kinds = tx.keeps_rule(
+      "a pattern is only put on a kind that's in the book",
+      patterns.all_new_values(before.patterns, it => it.details.kind_id, id => kinds.has(id)),
+    )
+    proved require patterns_have_kinds
 
     codes_can_be_seen = tx.keeps_rule(
       "a new or changed code has no hidden character",
@@ -209,5 +223,11 @@ pub State is saved_state.Stored {
 
     took_patterns = checks.keeps_rule("a deleted carton leaves no pattern behind", none_left_behind)
     proved require took_patterns
+
+    left_room = checks.keeps_rule(
+      "the limits are more than every kind's own height and weight",
+      rules.limits_leave_room(before, after),
+    )
+    proved require left_room
   }
 }

@@ -2,7 +2,7 @@
 // would notice if a rule were weakened or removed. Each refusal names its rule, so that one rule
 // can't cover for another.
 
-import ../share/stacking { Tower, box, euro_tower }
+import ../share/stacking { TowerLimits, box, euro_tower }
 import ./cartons { tomatoes }
 import ./kinds { euro, industrial }
 import ./patterns { described }
@@ -15,7 +15,7 @@ const bo = Caller { id: "bo", role: :packer }
 const sue = Caller { id: "sue", role: :supervisor }
 
 fn sample_book() -> State {
-  var book = State { limits: Limits { tower: euro_tower() } }
+  var book = State { limits: Limits { tower: usual() } }
   book.kinds.insert(0, Kind { details: euro() })
   book.cartons.insert("tomatoes", Carton { details: tomatoes() })
   book.cartons.insert("beans", Carton { details: CartonDetails { ..tomatoes(), code: "BEA" } })
@@ -65,12 +65,13 @@ test "only a supervisor can set someone else's name" {
     == "only a supervisor can set someone else's name"
 }
 
-fn taller() -> Tower { Tower { ..euro_tower(), max_height: 2_400 } }
+fn usual() -> TowerLimits { euro_tower().limits() }
+fn taller() -> TowerLimits { TowerLimits { ..usual(), max_height: 2_400 } }
 
 fn Caller.raises_limits(
   self,
   revision: Int = 2,
-  event: Event? = :limits_set(euro_tower(), taller()),
+  event: Event? = :limits_changed(usual(), taller()),
 ) -> Text? {
   @breaks(event, under: "", book => { book.limits = Limits { tower: taller(), revision } })
 }
@@ -94,6 +95,35 @@ test "only a supervisor changes a kind, and nobody deletes one" {
   expect sue.puts_kind(1, Kind { details: industrial() }, :kind_added(industrial())) is none
   expect ann.puts_kind(1, Kind { details: industrial() }, :kind_added(industrial())) == rule
   expect sue.breaks(none, book => book.kinds.remove(0)) == "no kind is deleted"
+}
+
+test "only an older book's own pallet becomes a kind without a supervisor or an entry" {
+  before = State { limits: Limits { tower: usual(), old_pallet: euro().measurements } }
+  standard = KindDetails { ..euro(), name: "Standard" }
+  (id, details) =
+    (each(0, 1), each(standard, euro(), KindDetails { ..industrial(), name: "Standard" }))
+  var after = copy before, tx = saved_state.fake_tx("", Moment.epoch(), each(0, 1))
+  after.kinds.insert(id, Kind { details })
+  saved_state.run_rules(before, after, edit tx)
+  expect (tx.broken_rule is none) == (id == 0 and details == standard)
+}
+
+test "the limits are more than every kind's own height and weight" {
+  rule = "the limits are more than every kind's own height and weight"
+  measurements = each(box(1_200, 800, 1_800, 25), box(1_200, 800, 144, 1_000))
+  expect sue.corrects_euro(KindDetails { ..euro(), measurements }) == rule
+
+  tower =
+    each(TowerLimits { ..usual(), max_height: 144 }, TowerLimits { ..usual(), max_weight: 25 })
+  expect sue.breaks(:limits_changed(usual(), tower), under: "", book => {
+    book.limits = Limits { tower, revision: 2 }
+  }) == rule
+}
+
+test "a pattern is only put on a kind that's in the book" {
+  stray = Pattern { ..anns_pattern(), details: described("Block", "4C", kind_id: 7), revision: 2 }
+  expect ann.puts(each("block", "new"), stray, :pattern_edited("Block"))
+    == "a pattern is only put on a kind that's in the book"
 }
 
 test "a kind's new or changed name has no hidden character" {
@@ -268,7 +298,7 @@ test "each change to a pattern or the limits is in the history" {
     == rule
   expect sue.reviews(sent_back_by("sue"), :pattern_sent_back("Block", "It's fine.")) == rule
   expect sue.breaks(none, book => book.patterns.remove("block")) == rule
-  expect sue.raises_limits(event: each(none, some(:limits_set(none, taller()))))
+  expect sue.raises_limits(event: each(none, some(:limits_changed(none, taller()))))
     == "each change to the limits is in the history"
 }
 
@@ -279,6 +309,7 @@ test "a new entry says what has just happened" {
     :carton_deleted,
     :pattern_approved("Block"),
     :limits_set(euro_tower(), euro_tower()),
+    :limits_changed(usual(), usual()),
     :kind_added(euro()),
     :kind_corrected(euro(), industrial()),
   )

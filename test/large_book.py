@@ -13,7 +13,7 @@ import time
 
 CARTONS = 1_000
 PALLET = {"length": 1200, "width": 800, "height": 144, "weight": 25}
-TOWER = {"pallet": PALLET, "max_height": 1800, "max_weight": 1000}
+TOWER = {"max_height": 1800, "max_weight": 1000}
 ADMIN = {"email": "admin@example.com", "password": "a-long-password"}
 
 
@@ -80,6 +80,7 @@ def add_carton(client, code, rng):
 def check(client):
     client.call("account/sign_in", **ADMIN)
     client.call("limits/set", change={"was": None, "now": TOWER})
+    client.call("kinds/add", details={"name": "Euro", "measurements": PALLET})
     rng = random.Random(1)
     expected = {str(number): add_carton(client, str(number), rng) for number in range(CARTONS)}
 

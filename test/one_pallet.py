@@ -6,6 +6,11 @@ showed for one_pallet.tar.gz. no_limits.tar.gz has one carton, and nothing else.
 
 from large_book import ADMIN, serve
 
+STANDARD = {
+    "name": "Standard",
+    "measurements": {"length": 1200, "width": 800, "height": 144, "weight": 25},
+}
+
 HISTORY = [
     "Admin corrected Beans: height 200 mm → 210 mm",
     "Admin edited Brick, for Beans",
@@ -37,6 +42,8 @@ def queue(client):
 
 def opens_as_it_was(client):
     client.call("account/sign_in", **ADMIN)
+    assert [kind["details"] for kind in client.call("kinds/list")] == [STANDARD]
+    assert client.call("limits/current") == {"max_height": 1800, "max_weight": 1000}
     assert recommendations(client) == [("Block", 48), None]
     assert queue(client) == [("Pairs", "lapsed"), ("Brick", "reworked")]
     by, _, reason = client.call("sheets/queue")[1]["status"]["reworked"]
@@ -47,6 +54,7 @@ def opens_as_it_was(client):
 def opens_with_no_limits(client):
     client.call("account/sign_in", **ADMIN)
     assert client.call("limits/current") is None
+    assert client.call("kinds/list") == []
     assert history(client) == ["Admin recorded Tea: 400 × 300 × 250 mm, 10 kg"]
 
 

@@ -4,6 +4,7 @@ import icons { Icon }
 import extra/data_table { DataTable }
 import ../../share/measures { kg }
 import ../../src/cartons { ListedCarton }
+import ../../src/kinds
 import ../../src/limits
 import ./figures
 import ./layer_drawing { LayerDrawing }
@@ -41,6 +42,7 @@ fn line_for(index: Int, listed: ListedCarton) -> Line {
 view CartonsScreen() at "/" in Shell {
   live listed = await Server.cartons.list()
   live tower = await Server.limits.current()
+  live all_kinds = await Server.kinds.list()
   live lines = List.filled_by(@listed.size, index => line_for(index, @listed[index]))
   live columns = [
     data_table.column("name", "Carton"),
@@ -57,11 +59,11 @@ view CartonsScreen() at "/" in Shell {
     <hgroup><h1>"Cartons"</h1><p>"Choose a carton to see how to stack it."</p></hgroup>
     <a class="button primary" href="/cartons/new"><Icon name={icons.plus}/>"Record a carton"</a>
   </header>
-  if @tower is none {
+  if @tower is none or @all_kinds.is_empty() {
     <p class="alert warning">
       <span>
-        "A supervisor has to set "
-        <a href="/tower">"the tower's limits"</a>
+        "A supervisor has to enter "
+        <a href="/tower">"the tower's limits and a kind of pallet"</a>
         " before any pattern can be added."
       </span>
     </p>

@@ -2,25 +2,37 @@
 import fields
 import icons { Icon }
 import extra/data_table
-import ../../share/measures { kg }
+import ../../share/measures { kg, mm }
+import ../../share/stacking { TowerLimits }
 import ../../src/kinds { ShownKind }
 
 // The table sorts by these fields.
-data Line { id: Int, name: Text, size: Text, grams: Int }
+data Line { id: Int, name: Text, size: Text, grams: Int, room: Text }
 
 Line is fields.Fields
 
-fn line_for(kind: ShownKind) -> Line {
+fn line_for(kind: ShownKind, tower: TowerLimits?) -> Line {
   pallet = kind.details.measurements
-  Line { id: kind.id, name: kind.details.name, size: pallet.size_text(), grams: pallet.grams() }
+  room = tower.map(it => {
+    "{mm(it.max_height - pallet.height)} and {kg(it.max_weight.units - pallet.grams())}"
+  })
+
+  Line {
+    id: kind.id,
+    name: kind.details.name,
+    size: pallet.size_text(),
+    grams: pallet.grams(),
+    room: room else "",
+  }
 }
 
-pub view KindsTable(all: List<ShownKind>, is_supervisor: Bool) {
-  live lines = all.map(kind => line_for(kind))
+pub view KindsTable(all: List<ShownKind>, tower: TowerLimits?, is_supervisor: Bool) {
+  live lines = all.map(kind => line_for(kind, tower))
   live columns = [
     data_table.column("name", "Kind"),
     data_table.column("size", "Size", sortable: false),
     data_table.column("grams", "Weight"),
+    data_table.column("room", "Leaves for cartons", sortable: false),
     data_table.actions_column("Changes", width: 220),
   ]
   live table = data_table.table(@lines, line => "{line.id}", @columns)

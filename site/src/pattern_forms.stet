@@ -5,6 +5,7 @@ import router
 import ../../share/measures { Measurements }
 import ../../share/stacking { Tower }
 import ../../src/cartons { CartonDetails }
+import ../../src/kinds
 import ../../src/limits
 import ../../src/patterns { PatternDetails }
 import ../../src/sheets
@@ -22,14 +23,18 @@ import ./suggestions { Suggestions }
 view NewPattern(id: Text, like: Text = "") at "/cartons/{id}/new-pattern" in Shell {
   live carton = await Server.cartons.get(id)
   live others = await Server.sheets.for_carton(id)
-  live tower = await Server.limits.current()
+  live tower_limits = await Server.limits.current()
+  live all_kinds = await Server.kinds.list()
 
   <Heading title="New pattern" carton={@carton.details}/>
-  if @tower is some(tower) {
+  if @all_kinds.first() is some(kind)
+      and @tower_limits?.around(kind.details.measurements) is some(tower) {
     original = @others.first_where(sheet => sheet.id == like)?.details
     <NewPatternForm carton={@carton} tower={tower} original={original}/>
   } else {
-    <p class="alert warning">"A supervisor has to set the tower's limits first."</p>
+    <p class="alert warning">
+      "A supervisor has to set the tower's limits and add a kind of pallet first."
+    </p>
   }
 }
 

@@ -1,7 +1,7 @@
 // What a correction or a new limit would do, shown before it's saved.
 import ../../share/measures { Measurements }
-import ../../share/stacking { Fit, Tower }
-import ../../src/limits
+import ../../share/stacking { Fit, TowerLimits }
+import ../../src/effects
 import ../../src/sheets { Sheet }
 import ./figures { carton_count }
 import ./layer_drawing { LayerDrawing }
@@ -36,19 +36,19 @@ fn outcome(was: Fit, now: Fit) -> Text {
   if was.cartons() == now.cartons() { load } else { "{was.cartons().with_commas()} → {load}" }
 }
 
-pub view LimitsPreview(typed: Tower) {
-  live found = Server.limits.effects(typed)
+pub view LimitsPreview(typed: TowerLimits) {
+  live found = Server.effects.of_limits(typed)
 
-  effects = @found else return
+  changes = @found else return
 
-  if effects.is_empty() {
+  if changes.is_empty() {
     <p class="muted">"No carton's recommendation would change."</p>
   }
   <ul class="list effects">
-    for effect in effects {
+    for effect in changes key (effect.carton_id, effect.kind_id) {
       <li>
         <div>
-          <strong>{effect.carton}</strong>
+          <strong>"{effect.carton} ({effect.code}) on {effect.kind}"</strong>
           <p class.danger={effect.now is none}>"{in_words(effect.was)} → {in_words(effect.now)}"</p>
         </div>
       </li>
@@ -56,7 +56,7 @@ pub view LimitsPreview(typed: Tower) {
   </ul>
 }
 
-fn in_words(found: limits.Load?) -> Text {
+fn in_words(found: effects.Load?) -> Text {
   load = found else return "nothing to recommend"
   "{load.pattern}, {carton_count(load.cartons)}"
 }

@@ -30,7 +30,7 @@ pub view StatusStory(sheet: Sheet) {
       :waiting => "Added by {sheet.author}."
       :approved(by, at) => {
         "Approved by {by} on {locale.moment_date(at)}"
-        if sheet.fit.passes() { "." } else { ", before the tower's limits changed." }
+        if sheet.fit.passes() { "." } else { ", before the tower's limits or the pallet changed." }
       }
       :lapsed(by, _, was) => {
         "The carton has been corrected since {by} approved this: "

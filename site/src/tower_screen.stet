@@ -1,12 +1,12 @@
-// The tower's limits, which everyone can read and a supervisor can set.
+// The tower's limits and the kinds of pallet, which everyone can read and a supervisor can change.
 import editing { Draft }
 import widgets/toasts
-import ../../share/measures { Measurements, kg, mm }
-import ../../share/stacking { Tower }
+import ../../share/measures { kg, mm }
+import ../../share/stacking { TowerLimits }
 import ../../src/account
-import ../../src/kinds
+import ../../src/kinds { ShownKind }
 import ../../src/limits
-import ./form_parts { Field, MeasurementFields }
+import ./form_parts { Field }
 import ./kinds_table { KindsTable }
 import ./layout { Shell }
 import ./previews { LimitsPreview }
@@ -30,47 +30,20 @@ view TowerScreen() at "/tower" in Shell {
       "A supervisor has to set the limits before any pattern can be added."
     </p>
   }
-  if @is_supervisor { <TowerForm tower={@tower}/> }
-  <KindsTable all={@all_kinds} is_supervisor={@is_supervisor}/>
+  if @is_supervisor { <TowerForm tower={@tower} all_kinds={@all_kinds}/> }
+  <KindsTable all={@all_kinds} tower={@tower} is_supervisor={@is_supervisor}/>
 }
 
-view LimitFigures(tower: Tower) {
-  pallet = tower.pallet
-
+view LimitFigures(tower: TowerLimits) {
   <dl class="stats">
+    <div><dt>"Height limit"</dt><dd>{mm(tower.max_height)}</dd><dd>"With the pallet"</dd></div>
     <div>
-      <dt>"Height limit"</dt>
-      <dd>{mm(tower.max_height)}</dd>
-      <dd>"Leaves {mm(tower.max_height - pallet.height)} for cartons"</dd>
-    </div>
-    <div>
-      <dt>"Weight limit"</dt>
-      <dd>{kg(tower.max_weight.units)}</dd>
-      <dd>"Leaves {kg(tower.max_weight.units - pallet.grams())} for cartons"</dd>
-    </div>
-    <div>
-      <dt>"Pallet"</dt>
-      <dd>"{pallet.length.with_commas()} × {mm(pallet.width)}"</dd>
-      <dd>"{mm(pallet.height)} tall and {kg(pallet.grams())} when empty"</dd>
+      <dt>"Weight limit"</dt><dd>{kg(tower.max_weight.units)}</dd><dd>"With the pallet"</dd>
     </div>
   </dl>
 }
 
-type CommonPallet = euro | industrial | american
-
-table CommonPallet.label(self) -> Str {
-  :euro       => "Euro"
-  :industrial => "Industrial"
-  :american   => "48 × 40 inch"
-}
-
-table CommonPallet.measurements(self) -> Measurements {
-  :euro       => Measurements { length: 1_200, width: 800, height: 144, weight: 25 }
-  :industrial => Measurements { length: 1_200, width: 1_000, height: 162, weight: 35 }
-  :american   => Measurements { length: 1_219, width: 1_016, height: 141, weight: 22 }
-}
-
-view TowerForm(tower: Tower?) {
+view TowerForm(tower: TowerLimits?, all_kinds: [ShownKind]) {
   var draft = Draft.of(tower)
 
   <div class="workbench">
@@ -98,23 +71,19 @@ view TowerForm(tower: Tower?) {
           required
         />
       </div>
-      <h2>"The empty pallet"</h2>
-      <MeasurementFields draft={edit @draft.pallet}/>
-      <div class="row">
-        <span class="muted">"Fill in a typical one:"</span>
-        for common in CommonPallet.all {
-          <button type="button" class="small" on.click={@draft.pallet.set(common.measurements())}>
-            {common.label()}
-          </button>
-        }
-      </div>
       <footer><button class="primary">"Save limits"</button></footer>
     </form>
     if tower is not none {
       <aside class="card stack">
         <h2>"What would change"</h2>
         if @draft.value() is some(typed) and tower != typed {
-          <LimitsPreview typed={typed}/>
+          clashes =
+            all_kinds.filter_map(it => typed.clash(it.details.name, it.details.measurements))
+          if clashes.first() is some(problem) {
+            <p class="danger">{problem}</p>
+          } else {
+            <LimitsPreview typed={typed}/>
+          }
         } else {
           <p class="muted">
             "Enter new limits to see what they'd do to each carton, before you save."
