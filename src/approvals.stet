@@ -33,7 +33,8 @@ export mutation approve(_: Staff, edit db: State, edit tx: Tx, seen: Seen<Versio
   }
 
   decide(edit db, id, pattern, :approved(Approval { by: tx.user_id, at: tx.now, measurements }))
-  history.record(edit db, edit tx, pattern.carton_id, :pattern_approved(pattern.details.name))
+  (name, kind_id) = (pattern.details.name, pattern.details.kind_id)
+  history.record(edit db, edit tx, pattern.carton_id, :pattern_approved(name), kind_id: kind_id)
 }
 
 // This also takes back an approval. The pattern waits for a supervisor again once it's edited.
@@ -57,8 +58,14 @@ export mutation send_back(
   pattern = pattern_as_seen(db, seen)
   review: Review = :sent_back(SendingBack { by: tx.user_id, at: tx.now, reason })
   decide(edit db, seen.value.pattern_id, pattern, review)
-  name = pattern.details.name
-  history.record(edit db, edit tx, pattern.carton_id, :pattern_sent_back(name, reason))
+  (name, kind_id) = (pattern.details.name, pattern.details.kind_id)
+  history.record(
+    edit db,
+    edit tx,
+    pattern.carton_id,
+    :pattern_sent_back(name, reason),
+    kind_id: kind_id,
+  )
 }
 
 fn decide(edit db: State, id: Str, pattern: Pattern, review: Review) {

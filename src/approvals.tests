@@ -188,8 +188,8 @@ test "a supervisor works through the queue, and the packer sees why a pattern ca
     expect office.texts(css(".queue h2")) == ["Block, for Tomatoes", "Brick, for Tomatoes"]
     expect office.texts(css("nav .badge")) == ["2"]
 
-    office.click("Approve Block for TOM-12")
-    office.click("Send back Brick for TOM-12")
+    office.click("Approve Block for TOM-12 on Euro")
+    office.click("Send back Brick for TOM-12 on Euro")
     office.click("Send it back")
     expect office.is_visible("Say why, in up to 300 characters.")
     office.type("What's wrong with it?", "It leans.")
@@ -219,12 +219,12 @@ test "a correction or a new limit brings an approved pattern back to the queue"
     expect tab.texts(css(".story")) == [
       "The carton has been corrected since sue approved this: height 250 mm → 280 mm, weight 12.5 kg → 13 kg.",
     ]
-    tab.click("Approve Block for TOM-12")
+    tab.click("Approve Block for TOM-12 on Euro")
 
     set_tower(house.sue, Tower { ..euro_tower(), pallet: box(1_200, 790, 144, 25) })
     wait(5s)
     expect tab.is_visible("Overhangs: 10 mm too wide") and tab.is_visible("Doesn't fit")
-    expect not tab.is_visible("Approve Block for TOM-12")
+    expect not tab.is_visible("Approve Block for TOM-12 on Euro")
   })
 }
 
@@ -236,11 +236,11 @@ test "Approve is stopped once if a correction arrives while the supervisor is lo
     tab = house.sue.open_tab(each("/approvals", "/patterns/{id}"))
     remeasure(house.ann, house.carton_id, box(400, 300, 250, 25))
     wait(5s)
-    tab.double_click("Approve Block for TOM-12")
+    tab.double_click("Approve Block for TOM-12 on Euro")
     expect tab.has_text(css("body"), "Someone has changed the carton since you looked.")
     expect house.sheet(id).status is :waiting
     wait(1s)
-    tab.click("Approve Block for TOM-12")
+    tab.click("Approve Block for TOM-12 on Euro")
     expect house.sheet(id).status is :approved(_, _)
   })
 }
@@ -265,12 +265,12 @@ test "Approve is refused once after any change to the pattern's own kind, and no
     }
 
     wait(5s)
-    tab.click("Approve Spare for TEA-12")
+    tab.click("Approve Spare for TEA-12 on Euro")
     if change == "its own" {
       expect tab.has_text(css("body"), "The pallet has changed since you looked.")
       expect house.sheet(id).status is :waiting
       wait(1s)
-      tab.click("Approve Spare for TEA-12")
+      tab.click("Approve Spare for TEA-12 on Euro")
     }
 
     expect house.sheet(id).status is :approved(_, _)
@@ -282,12 +282,12 @@ test "a supervisor's own decision doesn't stop their next one" with scenarios, t
     house = open_warehouse()
     id = house.add("Block", "4C 4C")
     tab = house.sue.open_tab("/patterns/{id}")
-    tab.click("Approve Block for TOM-12")
-    tab.click("Send back Block for TOM-12")
+    tab.click("Approve Block for TOM-12 on Euro")
+    tab.click("Send back Block for TOM-12 on Euro")
     tab.type("What's wrong with it?", "It leans.")
     tab.click("Send it back")
     expect house.sheet(id).status is :sent_back(_, _, _)
-    tab.click("Approve Block for TOM-12")
+    tab.click("Approve Block for TOM-12 on Euro")
     expect house.sheet(id).status is :approved(_, _)
     tab.click("Delete pattern")
     tab.click("Delete")
@@ -305,9 +305,9 @@ test "Approve is refused after an old correction, though another pattern was app
     tab = house.sue.open_tab("/approvals")
     remeasure(house.ann, house.carton_id, box(400, 300, 250, 25))
     wait(11m)
-    tab.click("Approve Brick for BEA")
+    tab.click("Approve Brick for BEA on Euro")
     wait(5s)
-    tab.click("Approve Block for TOM-12")
+    tab.click("Approve Block for TOM-12 on Euro")
     expect house.sheet(id).status is :waiting
   })
 }
@@ -323,7 +323,7 @@ test "Approve is refused if corrections took the pattern out of the queue and pu
       wait(5s)
     }
 
-    tab.click("Approve Block for TOM-12")
+    tab.click("Approve Block for TOM-12 on Euro")
     expect house.sheet(id).status is :waiting
   })
 }
@@ -334,7 +334,7 @@ test "Approve is refused if a correction overtakes it on the way" with scenarios
     id = house.add("Block", "4C 4C")
     tab = house.sue.open_tab("/approvals")
     tab.set_network(:late_request(2s))
-    tab.click("Approve Block for TOM-12")
+    tab.click("Approve Block for TOM-12 on Euro")
     remeasure(house.ann, house.carton_id, box(400, 300, 250, 25))
     wait(5s)
     expect tab.has_text(css("body"), "Someone has changed the carton since you looked.")
@@ -349,7 +349,7 @@ test "a long queue shows its oldest patterns, and counts the rest" with scenario
     for number in 1..=32 { _ = house.add("No. {number}", "1L") }
     tab = house.sue.open_tab("/approvals")
     expect tab.is_visible("2 more will follow as you decide on these.")
-    tab.click("Approve No. 1 for TOM-12")
+    tab.click("Approve No. 1 for TOM-12 on Euro")
     titles = tab.texts(css(".queue h2"))
     expect titles.size == 30 and titles[29] == "No. 31, for Tomatoes"
     expect tab.texts(css("nav .badge")) == ["31"]

@@ -2,19 +2,18 @@
 import calls { Edit, Seen }
 import unicode
 import server/backend { Staff, Tx, User }
-import ../share/measures { Measurements }
 import ../share/stacking { Fit, Rows }
 import ./access
 import ./codes
 import ./edits
 import ./history
 import ./recommendation
-import ./records { Carton }
+import ./records { Carton, KindDetails }
 import ./state { State }
 
 pub type CartonDetails = records.CartonDetails
 
-pub data Recommended { name: Text, rows: Rows, pallet: Measurements, fit: Fit }
+pub data Recommended { name: Text, rows: Rows, kind: KindDetails, fit: Fit }
 
 pub data ListedCarton { carton: ShownCarton, recommended: Recommended? }
 
@@ -35,8 +34,8 @@ fn recommended(db: State, id: Str) -> Recommended? {
   claim if db.cartons.row(id) is not none { succeeds and is_right(result, db, id) }
 
   best = try recommendation.for_carton(db, id, :overall)
-  (details, pallet) = (best.pattern.details, best.kind.details.measurements)
-  Recommended { name: details.name, rows: details.rows, pallet, fit: best.fit }
+  details = best.pattern.details
+  Recommended { name: details.name, rows: details.rows, kind: best.kind.details, fit: best.fit }
 }
 
 // `changes` counts the entries in its history, so it goes up whenever the carton or one of its
@@ -154,7 +153,7 @@ spec fn is_right(found: Recommended?, db: State, carton_id: Str) -> Bool {
   limits = db.limits?.tower else return found is none
   carton = db.cartons.row(carton_id)?.details.measurements else return false
   it = found else return not recommendation.has_candidate(db, carton_id, :overall, limits)
-  tower = limits.around(it.pallet) else return false
+  tower = limits.around(it.kind.measurements) else return false
   it.fit == stacking.fit(it.rows, carton, tower)
     and stacking.is_accepted(it.fit.layers, it.rows, carton, tower)
     and any id: Text {
@@ -162,7 +161,7 @@ spec fn is_right(found: Recommended?, db: State, carton_id: Str) -> Bool {
         and db.patterns.row(id) is some(pattern)
         and it.name == pattern.details.name
         and it.rows == pattern.details.rows
-        and db.kinds.row(pattern.details.kind_id)?.details.measurements == it.pallet
+        and db.kinds.row(pattern.details.kind_id)?.details == it.kind
     }
 }
 

@@ -6,10 +6,12 @@ import ./account
 import ./records { CartonDetails, Entry, Event, KindDetails }
 import ./state { State }
 
-// An entry about the limits or a kind of pallet has "" for its carton's id.
-pub fn record(edit db: State, edit tx: Tx, carton_id: Str, event: Event) {
+// An entry about the limits or a kind of pallet has "" for its carton's id. One about a pattern
+// needs the id of the pattern's kind.
+pub fn record(edit db: State, edit tx: Tx, carton_id: Str, event: Event, kind_id: Int? = none) {
   carton_name = db.cartons.get(carton_id)?.details.name else ""
-  entry = Entry { by: tx.user_id, at: tx.now, carton_name, event }
+  kind_name: Text? = if kind_id is some(id) { db.kinds.get(id)?.details.name } else { none }
+  entry = Entry { by: tx.user_id, at: tx.now, carton_name, kind_name, event }
   db.history.insert((Text(carton_id), tx.new_id()), entry)
 }
 
@@ -41,23 +43,25 @@ fn line(db: State, key: (Text, Text), entry: Entry) -> Line {
   Line {
     id,
     at: entry.at,
-    text: "{account.name_of(db, entry.by)} {deed(entry.event, entry.carton_name)}",
+    text: "{account.name_of(db, entry.by)} {deed(entry)}",
     carton_id: if db.cartons.has(carton_id) { some(carton_id) } else { none },
   }
 }
 
-fn deed(event: Event, carton: Str) -> Text {
-  match event {
+fn deed(entry: Entry) -> Text {
+  carton = entry.carton_name
+  load = if entry.kind_name is some(kind) { "{carton} on {kind}" } else { copy carton }
+  match entry.event {
     :limits_set(was, now) => older_limits_deed(was, now)
     :limits_changed(_, now) => limits_deed(now)
     :carton_recorded(it) => "recorded {carton}: {it.size_text()}, {kg(it.grams())}"
     :carton_corrected(was, now) => "corrected {carton}: {corrections(was, now)}"
     :carton_deleted => "deleted {carton}, with its patterns"
-    :pattern_added(name) => "added {name}, for {carton}"
-    :pattern_edited(name) => "edited {name}, for {carton}"
-    :pattern_deleted(name) => "deleted {name}, for {carton}"
-    :pattern_approved(name) => "approved {name}, for {carton}"
-    :pattern_sent_back(name, reason) => "sent back {name}, for {carton}: “{reason}”"
+    :pattern_added(name) => "added {name}, for {load}"
+    :pattern_edited(name) => "edited {name}, for {load}"
+    :pattern_deleted(name) => "deleted {name}, for {load}"
+    :pattern_approved(name) => "approved {name}, for {load}"
+    :pattern_sent_back(name, reason) => "sent back {name}, for {load}: “{reason}”"
     :kind_added(it) =>
       "added the pallet {it.name}: {it.measurements.size_text()}, {kg(it.measurements.grams())}"
     :kind_corrected(was, now) => "corrected the pallet {now.name}: {kind_corrections(was, now)}"

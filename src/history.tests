@@ -27,13 +27,13 @@ test "the history says who did what, newest first, and outlasts the carton"
     tab = ann.open_tab("/history")
     expect tab.texts(css(".history p")) == [
       "sue deleted Plums, with its patterns",
-      "sue deleted Brick, for Plums",
+      "sue deleted Brick, for Plums on Euro",
       "ann corrected Plums: code TOM-12 → TOM-6, name Tomatoes → Plums, length 400 mm → 390 mm, weight 12.5 kg → 6 kg",
-      "sue approved Brick, for Tomatoes",
+      "sue approved Brick, for Tomatoes on Euro",
       "sue set the tower's limits to 1,800 mm and 900 kg",
-      "ann edited Brick, for Tomatoes",
-      "sue sent back Block, for Tomatoes: “It leans.”",
-      "ann added Block, for Tomatoes",
+      "ann edited Brick, for Tomatoes on Euro",
+      "sue sent back Block, for Tomatoes on Euro: “It leans.”",
+      "ann added Block, for Tomatoes on Euro",
       "ann recorded Tomatoes: 400 × 300 × 250 mm, 12.5 kg",
       "sue added the pallet Euro: 1,200 × 800 × 144 mm, 25 kg",
       "sue set the tower's limits to 1,800 mm and 1,000 kg",

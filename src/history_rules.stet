@@ -9,12 +9,17 @@ pub fn has_carton_changes(before: State, after: State) -> Bool {
   })
 }
 
-// The entry that says a carton was deleted speaks for its patterns too.
+// The entry names the pattern's kind. One that says a carton was deleted speaks for its patterns.
 pub fn has_pattern_changes(before: State, after: State) -> Bool {
   after.patterns.all_changes(before.patterns, (_, was, now) => {
     (carton_id, event) = pattern_event(was, now) else return true
-    (now is none and not after.cartons.has(carton_id))
-      or has_new_entry(before, after, carton_id, event)
+    if now is none and not after.cartons.has(carton_id) { return true }
+
+    kind_id = (now else was)?.details.kind_id else return true
+    kind_name = after.kinds.get(kind_id)?.details.name
+    not after.history.all_changes(before.history, (key, _, entry) => {
+      key.0 != carton_id or entry?.event != event or entry?.kind_name != kind_name
+    })
   })
 }
 

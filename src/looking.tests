@@ -17,7 +17,7 @@ type Step = correct(Pack) | set_limits(Limit) | press(Carton, Button) | walk_awa
 type Look = not_shown | up_to_date | out_of_date
 
 fn Button.label(self, carton: Carton) -> Text {
-  "{if self is :approve { "Approve" } else { "Send back" }} Block for {carton.name}"
+  "{if self is :approve { "Approve" } else { "Send back" }} Block for {carton.name} on Euro"
 }
 
 fn press(tab: BrowserTab, carton: Carton, button: Button) {

@@ -25,7 +25,7 @@ import ./state { database }
 
 // Whichever mutation records a change to something that was saved, it has first checked what its
 // caller was looking at. The match has no `else`, so a new kind of event needs its own answer.
-claim before history.record(_, _, carton_id, event) {
+claim before history.record(_, _, carton_id, event, _) {
   match event {
     :carton_recorded(_) | :pattern_added(_) | :kind_added(_) => true
     :carton_corrected(was, now) => any calls.Edit<records.CartonDetails>.over(

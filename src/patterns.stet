@@ -21,11 +21,18 @@ export mutation add(edit db: State, edit tx: Tx, carton_id: Text, details: Patte
   id = tx.new_id()
   check_name_is_free(db, carton_id, details, id)
   db.patterns.insert(id, Pattern { carton_id, author_id: tx.user_id, details })
-  history.record(edit db, edit tx, carton_id, :pattern_added(details.name))
+  history.record(
+    edit db,
+    edit tx,
+    carton_id,
+    :pattern_added(details.name),
+    kind_id: details.kind_id,
+  )
   id
 }
 
 // An edited pattern has to be approved again, and keeps any reason that it was sent back for.
+// Moving it to another kind is an edit like any other.
 export mutation update(
   edit db: State,
   edit tx: Tx,
@@ -49,7 +56,13 @@ export mutation update(
   check_name_is_free(db, saved.carton_id, details, id)
   review: Review = if saved.review.sending_back() is some(it) { :reworked(it) } else { :waiting }
   db.patterns.put(id, Pattern { ..saved, details, review, revision: saved.revision + 1 })
-  history.record(edit db, edit tx, saved.carton_id, :pattern_edited(details.name))
+  history.record(
+    edit db,
+    edit tx,
+    saved.carton_id,
+    :pattern_edited(details.name),
+    kind_id: details.kind_id,
+  )
   details
 }
 
@@ -65,7 +78,8 @@ export mutation delete(edit db: State, edit tx: Tx, seen: Seen<Versions>) {
   saved = access.pattern_to(:delete, db, tx, id)
   seen.check_unchanged(sheets.versions(db, id, saved))
   db.patterns.remove(id)
-  history.record(edit db, edit tx, saved.carton_id, :pattern_deleted(saved.details.name))
+  (name, kind_id) = (saved.details.name, saved.details.kind_id)
+  history.record(edit db, edit tx, saved.carton_id, :pattern_deleted(name), kind_id: kind_id)
 }
 
 fn check_name_is_free(db: State, carton_id: Str, details: PatternDetails, pattern_id: Str) {

@@ -75,8 +75,8 @@ test "a later reason replaces an earlier one, and an approval leaves both only i
 
     tab.click("History")
     expect tab.texts(css(".history p")).filter(line => line.contains("sent back")) == [
-      "sue sent back Block, for Tea: “Gap in the middle”",
-      "sue sent back Block, for Tea: “Leans”",
+      "sue sent back Block, for Tea on Euro: “Gap in the middle”",
+      "sue sent back Block, for Tea on Euro: “Leans”",
     ]
   })
 }

@@ -100,9 +100,9 @@ test "the list gives each carton its own recommendation" with scenarios, test_ta
 
     tab = house.ann.open_tab("/")
     expect tab.texts(css("tbody tr")) == [
-      "Apples APP-1 600 × 400 × 300 mm 18 kg Square 5 layers of 4 20",
+      "Apples APP-1 600 × 400 × 300 mm 18 kg Square 5 layers of 4 Euro 20",
       "Beans BEA-1 400 × 300 × 250 mm 12.5 kg None recommended",
-      "Tomatoes TOM-12 400 × 300 × 250 mm 12.5 kg Brick 6 layers of 7 42",
+      "Tomatoes TOM-12 400 × 300 × 250 mm 12.5 kg Brick 6 layers of 7 Euro 42",
     ]
     tab.type("Search", "tom-")
     wait(1s)

@@ -139,8 +139,9 @@ pub type Event =
   | kind_added(KindDetails)
   | kind_corrected(was: KindDetails, now: KindDetails)
 
-// An entry keeps the carton's name, so that it still makes sense once the carton has gone.
-pub data Entry { by: Text, at: Moment, carton_name: Text, event: Event }
+// An entry keeps the carton's name, so that it still makes sense once the carton has gone. One
+// about a pattern has its kind's name too, unless it's from before there were kinds.
+pub data Entry { by: Text, at: Moment, carton_name: Text, kind_name: Text? = none, event: Event }
 
 pub data EntryIndexes { order: store.Index<Text> }
 

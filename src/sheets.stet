@@ -5,6 +5,7 @@ import ../share/measures { Measurements }
 import ../share/stacking { Fit, Tower }
 import ./access
 import ./account
+import ./kinds { ShownKind }
 import ./recommendation
 import ./records { CartonDetails, Pattern, PatternDetails, Review }
 import ./state { State }
@@ -29,6 +30,7 @@ pub data Sheet {
   author: Text,
   carton_id: Text,
   carton: CartonDetails,
+  kind: ShownKind,
   tower: Tower,
   fit: Fit,
   status: Status,
@@ -181,6 +183,7 @@ fn sheet(db: State, user_id: Str, rank: Int, id: Str, pattern: Pattern) -> Sheet
     author: account.name_of(db, pattern.author_id),
     carton_id: pattern.carton_id,
     carton,
+    kind: kinds.shown(pattern.details.kind_id, kind),
     tower,
     fit: stacking.fit(pattern.details.rows, carton.measurements, tower),
     status: status(db, pattern, carton.measurements),
@@ -248,6 +251,8 @@ spec fn is_current(it: Sheet, db: State) -> Bool {
   it.details == pattern.details
     and it.carton_id == pattern.carton_id
     and db.cartons.row(pattern.carton_id)?.details == it.carton
+    and it.kind.id == pattern.details.kind_id
+    and it.kind.details == kind.details
     and kind.details.measurements == it.tower.pallet
     and db.limits?.tower == it.tower.limits()
     and it.fit == stacking.fit(it.details.rows, it.carton.measurements, it.tower)

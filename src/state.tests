@@ -28,7 +28,7 @@ fn sample_book() -> State {
 }
 
 fn entry_by(user_id: Str, event: Event) -> Entry {
-  Entry { by: user_id, at: Moment.epoch(), carton_name: "Tomatoes", event }
+  Entry { by: user_id, at: Moment.epoch(), carton_name: "Tomatoes", kind_name: "Euro", event }
 }
 
 fn anns_pattern() -> Pattern {
@@ -300,6 +300,17 @@ test "each change to a pattern or the limits is in the history" {
   expect sue.breaks(none, book => book.patterns.remove("block")) == rule
   expect sue.raises_limits(event: each(none, some(:limits_changed(none, taller()))))
     == "each change to the limits is in the history"
+}
+
+test "an entry about a pattern names its kind" {
+  kind_name: Text? = each(none, some("Industrial"))
+  expect sue.breaks(none, book => {
+    book.patterns.remove("block")
+    book.history.insert(("tomatoes", "2"), Entry {
+      ..entry_by("sue", :pattern_deleted("Block")),
+      kind_name,
+    })
+  }) == "each change to a pattern is in the history"
 }
 
 test "a new entry says what has just happened" {

@@ -166,7 +166,7 @@ test "a packer's open screens can't change a pattern that has since been approve
 
     editor.click("Save pattern")
     expect editor.has_text(css("form"), "Only a supervisor can change an approved pattern.")
-    expect screen.is_visible("This page changed before you could answer “Delete Block?”")
+    expect screen.is_visible("This page changed before you could answer “Delete Block on Euro?”")
     expect not screen.is_visible("Delete pattern") and house.sheet(id) == lapsed
   })
 }

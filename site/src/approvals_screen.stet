@@ -1,7 +1,7 @@
 // The patterns that a supervisor should look at.
 import ../../src/sheets { Sheet }
 import ./carton_screen { CartonFacts }
-import ./figures { Figures }
+import ./figures { Figures, KindFacts }
 import ./layer_drawing { LayerDrawing }
 import ./layout { Shell }
 import ./review_views { Decision, FirstShown, StatusBadge, StatusStory }
@@ -43,6 +43,7 @@ view QueueItem(sheet: Sheet, edit first_shown: FirstShown) {
         <h2><a href="/patterns/{sheet.id}">"{sheet.details.name}, for {sheet.carton.name}"</a></h2>
         <p><CartonFacts details={sheet.carton}/></p>
       </hgroup>
+      <KindFacts kind={sheet.kind}/>
       <div><StatusBadge sheet={sheet}/></div>
       <StatusStory sheet={sheet}/>
       if sheet.details.is_interlocked { <p>"Every second layer is turned half way round."</p> }

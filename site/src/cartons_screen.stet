@@ -19,6 +19,7 @@ data Line {
   size: Text,
   grams: Int,
   pattern: Text,
+  kind: Text,
   per_pallet: Int?,
 }
 
@@ -35,6 +36,7 @@ fn line_for(index: Int, listed: ListedCarton) -> Line {
     size: details.measurements.size_text(),
     grams: details.measurements.grams(),
     pattern: listed.recommended?.name else lack,
+    kind: listed.recommended?.kind.name else "",
     per_pallet: listed.recommended?.fit.cartons(),
   }
 }
@@ -50,6 +52,7 @@ view CartonsScreen() at "/" in Shell {
     data_table.column("size", "Size", sortable: false),
     data_table.column("grams", "Weight", searchable: false),
     data_table.column("pattern", "Recommended pattern"),
+    data_table.column("kind", "Pallet"),
     data_table.column("per_pallet", "Per pallet", searchable: false),
   ]
   live table = data_table.table(@lines, line => line.id, @columns, default_sort: "name")
@@ -88,7 +91,7 @@ view PatternCell(listed: ListedCarton, text: Str) {
       <LayerDrawing
         rows={best.rows}
         carton={listed.carton.details.measurements}
-        pallet={best.pallet}
+        pallet={best.kind.measurements}
       />
       <div>{text} " " <small class="muted">{figures.breakdown(best.fit)}</small></div>
     </div>

@@ -2,6 +2,7 @@
 import icons { Icon }
 import ../../share/measures { kg, mm }
 import ../../share/stacking { Fit, Tower }
+import ../../src/kinds { ShownKind }
 
 // Says why the tower would reject the pattern, or none if it passes.
 pub fn problem(fit: Fit) -> Text? {
@@ -24,6 +25,12 @@ fn why_no_more(fit: Fit) -> Str {
   if fit.layers_by_height < fit.layers_by_weight { return "Another layer would be too tall." }
   if fit.layers_by_weight < fit.layers_by_height { return "Another layer would be too heavy." }
   "Another layer would be too tall and too heavy."
+}
+
+pub view KindFacts(kind: ShownKind) {
+  <p class="kind">
+    "On " <strong>{kind.details.name}</strong> ", {kind.details.measurements.size_text()}"
+  </p>
 }
 
 // A pattern that fails gets no total, so that nobody takes it for a load to build.

@@ -3,14 +3,14 @@ import drafts
 import editing { Draft }
 import router
 import ../../share/measures { Measurements }
-import ../../share/stacking { Tower }
+import ../../share/stacking { Tower, TowerLimits }
 import ../../src/cartons { CartonDetails }
-import ../../src/kinds
+import ../../src/kinds { ShownKind }
 import ../../src/limits
 import ../../src/patterns { PatternDetails }
 import ../../src/sheets
 import ./carton_screen { CartonFacts }
-import ./figures { Figures }
+import ./figures { Figures, KindFacts }
 import ./form_parts { Field }
 import ./layer_drawing { LayerDrawing }
 import ./layout { Shell }
@@ -19,18 +19,30 @@ import ./row_editor { RowEditor }
 import ./stack_drawing { StackDrawing }
 import ./suggestions { Suggestions }
 
+// A kind of pallet, with what a pattern on it is checked against.
+data Pallet { kind: ShownKind, tower: Tower }
+
+fn pallets_of(all: [ShownKind], tower_limits: TowerLimits?) -> List<Pallet> {
+  all.filter_map(kind => Pallet {
+    kind,
+    tower: try tower_limits?.around(kind.details.measurements),
+  })
+}
+
+fn with_id(pallets: [Pallet], id: Int?) -> Pallet? { pallets.first_where(it => it.kind.id == id) }
+
 // `like` is the id of a pattern to start from.
 view NewPattern(id: Text, like: Text = "") at "/cartons/{id}/new-pattern" in Shell {
   live carton = await Server.cartons.get(id)
   live others = await Server.sheets.for_carton(id)
   live tower_limits = await Server.limits.current()
   live all_kinds = await Server.kinds.list()
+  live pallets = pallets_of(@all_kinds, @tower_limits)
+  live original = @others.first_where(sheet => sheet.id == like)?.details
 
   <Heading title="New pattern" carton={@carton.details}/>
-  if @all_kinds.first() is some(kind)
-      and @tower_limits?.around(kind.details.measurements) is some(tower) {
-    original = @others.first_where(sheet => sheet.id == like)?.details
-    <NewPatternForm carton={@carton} tower={tower} original={original}/>
+  if (with_id(@pallets, @original?.kind_id) else @pallets.first()) is some(start) {
+    <NewPatternForm carton={@carton} pallets={@pallets} start={start} original={@original}/>
   } else {
     <p class="alert warning">
       "A supervisor has to set the tower's limits and add a kind of pallet first."
@@ -38,9 +50,16 @@ view NewPattern(id: Text, like: Text = "") at "/cartons/{id}/new-pattern" in She
   }
 }
 
-view NewPatternForm(carton: cartons.ShownCarton, tower: Tower, original: PatternDetails?) {
+view NewPatternForm(
+  carton: cartons.ShownCarton,
+  pallets: [Pallet],
+  start: Pallet,
+  original: PatternDetails?,
+) {
   var draft = Draft<PatternDetails>.blank().preset((edit new) => {
-    first_row = suggestions.full_row(0, :lengthwise, carton.details.measurements, tower.pallet)
+    first_row =
+      suggestions.full_row(0, :lengthwise, carton.details.measurements, start.tower.pallet)
+    new.kind_id.set(start.kind.id)
     new.rows.set(copy (original?.rows else [first_row]))
     new.is_interlocked.set(original?.is_interlocked else false)
     new.note.set(original?.note else "")
@@ -61,16 +80,18 @@ view NewPatternForm(carton: cartons.ShownCarton, tower: Tower, original: Pattern
       <PatternFields
         draft={edit @draft}
         carton={carton.details.measurements}
-        tower={tower}
+        pallets={pallets}
         on.cancel={router.push("/cartons/{carton.id}")}
       />
     </div>
-    <Preview draft={edit @draft} carton={carton.details.measurements} tower={tower}/>
+    <Preview draft={edit @draft} carton={carton.details.measurements} pallets={pallets}/>
   </form>
 }
 
 view EditPattern(id: Text) at "/patterns/{id}/edit" in Shell {
   live sheet = await Server.sheets.get(id)
+  live all_kinds = await Server.kinds.list()
+  live pallets = pallets_of(@all_kinds, @sheet.tower.limits())
   var draft = Draft.of(@sheet.details)
 
   <Heading title="Edit {@sheet.details.name}" carton={@sheet.carton}/>
@@ -103,11 +124,11 @@ view EditPattern(id: Text) at "/patterns/{id}/edit" in Shell {
       <PatternFields
         draft={edit @draft}
         carton={@sheet.carton.measurements}
-        tower={@sheet.tower}
+        pallets={@pallets}
         on.cancel={router.push("/patterns/{id}")}
       />
     </div>
-    <Preview draft={edit @draft} carton={@sheet.carton.measurements} tower={@sheet.tower}/>
+    <Preview draft={edit @draft} carton={@sheet.carton.measurements} pallets={@pallets}/>
   </form>
 }
 
@@ -121,7 +142,7 @@ view Heading(title: Str, carton: CartonDetails) {
 view PatternFields(
   edit draft: Draft<PatternDetails>,
   carton: Measurements,
-  tower: Tower,
+  pallets: [Pallet],
   on.cancel,
 ) {
   fn use_rows(rows: stacking.Rows) {
@@ -132,12 +153,24 @@ view PatternFields(
   }
 
   <Field label="Pattern name" value={edit @draft.name} required autocomplete="off"/>
-  <Suggestions carton={carton} tower={tower} on.choose={use_rows(value)}/>
-  <RowEditor draft={edit @draft} carton={carton} pallet={tower.pallet}/>
-  if @draft.rows.value() is some(rows) {
-    <div class="near-preview">
-      <LayerDrawing rows={rows} carton={carton} pallet={tower.pallet}/>
-    </div>
+  <div>
+    <label>
+      "Kind of pallet"
+      <select value={edit @draft.kind_id}>
+        for it in pallets key it.kind.id {
+          <option value="{it.kind.id}">{it.kind.details.name}</option>
+        }
+      </select>
+    </label>
+  </div>
+  if with_id(pallets, @draft.kind_id.value())?.tower is some(tower) {
+    <Suggestions carton={carton} tower={tower} on.choose={use_rows(value)}/>
+    <RowEditor draft={edit @draft} carton={carton} pallet={tower.pallet}/>
+    if @draft.rows.value() is some(rows) {
+      <div class="near-preview">
+        <LayerDrawing rows={rows} carton={carton} pallet={tower.pallet}/>
+      </div>
+    }
   }
   <label>
     <input type="checkbox" checked={edit @draft.is_interlocked}/>
@@ -161,8 +194,12 @@ view PatternFields(
   </div>
 }
 
-view Preview(edit draft: Draft<PatternDetails>, carton: Measurements, tower: Tower) {
+view Preview(edit draft: Draft<PatternDetails>, carton: Measurements, pallets: [Pallet]) {
+  chosen = with_id(pallets, @draft.kind_id.value()) else return
+  tower = chosen.tower
+
   <aside class="card stack" aria-label="Preview">
+    <KindFacts kind={chosen.kind}/>
     if @draft.rows.value() is some(rows) {
       <LayerDrawing rows={rows} carton={carton} pallet={tower.pallet} has_dimensions/>
       fit = stacking.fit(rows, carton, tower)

@@ -60,7 +60,7 @@ view DeletePattern(sheet: Sheet) {
     aria-label="Delete pattern"
     on.click={
       if await dialog.confirm(
-        "Delete {sheet.details.name}?",
+        "Delete {sheet.details.name} on {sheet.kind.details.name}?",
         detail: "This can't be undone.",
         accept: "Delete",
         is_destructive: true,

@@ -9,6 +9,7 @@ figcaption strong { display: block; color: var(--foreground) }
 
 .pattern-card { position: relative; display: grid; gap: 0.35rem; align-content: start }
 .pattern-card :is(h3, p) { margin: 0 }
+.pattern-card small { overflow-wrap: anywhere }
 .pattern-card:hover { border-color: var(--primary) }
 .pattern-card > :global(svg) { aspect-ratio: 3 / 2; margin-block-end: 0.5rem }
 .pattern-card a { color: inherit; text-decoration: none; overflow-wrap: anywhere }

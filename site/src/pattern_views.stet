@@ -2,7 +2,7 @@
 import icons { Icon }
 import ../../share/stacking
 import ../../src/sheets { Sheet }
-import ./figures { Figures }
+import ./figures { Figures, KindFacts }
 import ./layer_drawing { LayerDrawing, rows_in_words }
 import ./placing
 import ./review_views { StatusBadge }
@@ -10,6 +10,7 @@ import ./stack_drawing { StackDrawing }
 
 // All that a packer needs to build the pallet.
 pub view Plan(sheet: Sheet) {
+  <KindFacts kind={sheet.kind}/>
   <div class="plan">
     <Layers sheet={sheet}/>
     <StackDrawing
@@ -59,6 +60,7 @@ pub view PatternCard(sheet: Sheet) {
       pallet={sheet.tower.pallet}
     />
     <h3><a href="/patterns/{sheet.id}">{sheet.details.name}</a></h3>
+    <small class="muted">"On {sheet.kind.details.name}"</small>
     if figures.problem(sheet.fit) is some(problem) {
       <p class="danger">{problem}</p>
     } else {

@@ -62,7 +62,7 @@ pub type FirstShown = Map<Text, Versions>
 pub view Decision(sheet: Sheet, edit first_shown: FirstShown) {
   // allow(unchecked-edit): deciding_on forgets a change if its row goes, or after ten minutes.
   live seen = Seen.of(@first_shown.get(sheet.id) else sheet.versions)
-  live title = "{sheet.details.name} for {sheet.carton.code}"
+  live title = "{sheet.details.name} for {sheet.carton.code} on {sheet.kind.details.name}"
   var is_sending_back = false
 
   task note_versions {
@@ -107,7 +107,7 @@ pub view Decision(sheet: Sheet, edit first_shown: FirstShown) {
           @is_sending_back = false
         }
       >
-        <h2>"Send back {sheet.details.name}"</h2>
+        <h2>"Send back {sheet.details.name} on {sheet.kind.details.name}"</h2>
         if sheet.status is :approved(_, _) { <p>"This takes back its approval."</p> }
         <div>
           <label>"What's wrong with it?" <textarea name="reason" autofocus></textarea></label>
