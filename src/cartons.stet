@@ -7,7 +7,7 @@ import ./access
 import ./codes
 import ./edits
 import ./history
-import ./recommendation
+import ./recommendation { Scope }
 import ./records { Carton, KindDetails }
 import ./state { State }
 
@@ -17,23 +17,34 @@ pub data Recommended { name: Text, rows: Rows, kind: KindDetails, fit: Fit }
 
 pub data ListedCarton { carton: ShownCarton, recommended: Recommended? }
 
-export query list(_user: User, db: State) -> List<ListedCarton> {
+// The recommendations are for the kind that has this id, or else they're the overall ones.
+export query list(_user: User, db: State, kind_id: Int? = none) -> List<ListedCarton> {
+  spec asked = scope_of(kind_id, db)
+  claim succeeds == (asked is not none)
+
   // Every carton is listed once, as it is now, and with the pattern that's to be recommended.
-  claim succeeds and result.map(it => it.carton.id) == db.cartons.entries().map(row => row.0)
-  claim succeeds and every it in result {
-    db.cartons.row(it.carton.id)?.details == it.carton.details
-      and is_right(it.recommended, db, it.carton.id)
+  claim if succeeds {
+    result.map(it => it.carton.id) == db.cartons.entries().map(row => row.0)
   }
 
+  claim if succeeds and asked is some(scope) {
+    every it in result {
+      db.cartons.row(it.carton.id)?.details == it.carton.details
+        and is_right(it.recommended, db, it.carton.id, scope)
+    }
+  }
+
+  scope: Scope = if kind_id is some(id) { :on_kind(id, access.kind(db, id)) } else { :overall }
   db.cartons.all().keys().map(id => {
-    ListedCarton { carton: shown(db, id), recommended: recommended(db, id) }
+    ListedCarton { carton: shown(db, id), recommended: recommended(db, id, scope) }
   })
 }
 
-fn recommended(db: State, id: Str) -> Recommended? {
-  claim if db.cartons.row(id) is not none { succeeds and is_right(result, db, id) }
+fn recommended(db: State, id: Str, scope: Scope) -> Recommended? {
+  proved require if scope is :on_kind(kind_id, kind) { db.kinds.row(kind_id) == kind }
+  claim if db.cartons.row(id) is not none { succeeds and is_right(result, db, id, scope) }
 
-  best = try recommendation.for_carton(db, id, :overall)
+  best = try recommendation.for_carton(db, id, scope)
   details = best.pattern.details
   Recommended { name: details.name, rows: details.rows, kind: best.kind.details, fit: best.fit }
 }
@@ -147,17 +158,22 @@ fn check_code_is_free(db: State, code: Str, carton_id: Str) {
   }
 }
 
+spec fn scope_of(kind_id: Int?, db: State) -> Scope? {
+  id = kind_id else return :overall
+  :on_kind(id, try db.kinds.row(id))
+}
+
 // Whether this is the carton's best pattern, with the figures for the carton, its kind and the
 // limits as they're saved now. It may only be none if there's nothing to recommend.
-spec fn is_right(found: Recommended?, db: State, carton_id: Str) -> Bool {
+spec fn is_right(found: Recommended?, db: State, carton_id: Str, scope: Scope) -> Bool {
   limits = db.limits?.tower else return found is none
   carton = db.cartons.row(carton_id)?.details.measurements else return false
-  it = found else return not recommendation.has_candidate(db, carton_id, :overall, limits)
+  it = found else return not recommendation.has_candidate(db, carton_id, scope, limits)
   tower = limits.around(it.kind.measurements) else return false
   it.fit == stacking.fit(it.rows, carton, tower)
     and stacking.is_accepted(it.fit.layers, it.rows, carton, tower)
     and any id: Text {
-      recommendation.is_best(id, db, carton_id, :overall, limits)
+      recommendation.is_best(id, db, carton_id, scope, limits)
         and db.patterns.row(id) is some(pattern)
         and it.name == pattern.details.name
         and it.rows == pattern.details.rows

@@ -22,8 +22,20 @@ pub fn for_carton(db: State, carton_id: Str, scope: Scope) -> Choice? {
   within(try db.limits?.tower, db, carton_id, scope)
 }
 
-// The same, for limits that may not be the saved ones. Of two patterns that hold the same, the one
-// with fewer layers stands steadier, and after that the older one wins.
+// The ids of the patterns that are recommended for this carton, one for each kind that has any.
+pub fn on_each_kind(db: State, carton_id: Str) -> List<Text> {
+  claim if db.cartons.row(carton_id) is not none { succeeds }
+  claim if succeeds {
+    every id: Text { result.has(id) == is_best_on_its_kind(id, db, carton_id) }
+  }
+
+  db.kinds.all()
+    .to_list()
+    .filter_map(((id, kind)) => { for_carton(db, carton_id, :on_kind(id, kind))?.id })
+}
+
+// The limits may not be the saved ones. Of two patterns that hold the same, the one with fewer
+// layers stands steadier, and after that the older one wins.
 pub fn within(limits: TowerLimits, db: State, carton_id: Str, scope: Scope) -> Choice? {
   claim succeeds == (db.cartons.row(carton_id) is not none)
   claim if succeeds { is_answer(result, db, carton_id, scope, limits) }
@@ -60,6 +72,13 @@ pub spec fn is_best(id: Str, db: State, carton_id: Str, scope: Scope, limits: To
       is_no_worse(id, ours, other_id, theirs)
     }
   }
+}
+
+pub spec fn is_best_on_its_kind(id: Str, db: State, carton_id: Str) -> Bool {
+  kind_id = db.patterns.row(id)?.details.kind_id else return false
+  db.kinds.row(kind_id) is some(kind)
+    and db.limits is some(limits)
+    and is_best(id, db, carton_id, :on_kind(kind_id, kind), limits.tower)
 }
 
 pub spec fn has_candidate(db: State, carton_id: Str, scope: Scope, limits: TowerLimits) -> Bool {

@@ -52,9 +52,9 @@ test "the recommendation follows approvals, limits and corrections" with scenari
     house = open_warehouse()
     (brick, block) = (house.add("Brick", "3L 4C"), house.add("Block", "4C 4C"))
     tab = house.ann.open_tab("/cartons/{house.carton_id}")
-    headline = css(".recommendation h2, .recommendation .total, main > .alert")
+    headline = css(".recommendation h2, .recommendation .total, [role=tabpanel] > .alert")
     expect tab.texts(headline)
-      == ["No pattern is recommended until a supervisor approves one that fits."]
+      == ["No pattern is recommended on Euro until a supervisor approves one that fits."]
 
     house.approve(brick)
     wait(5s)
@@ -81,7 +81,7 @@ test "the recommendation follows approvals, limits and corrections" with scenari
     remeasure(house.ann, house.carton_id, box(401, 300, 200, 12.5))
     wait(5s)
     expect tab.texts(headline)
-      == ["No pattern is recommended, since the tower would reject them all."]
+      == ["No pattern is recommended on Euro, since the tower would reject them all."]
   })
 }
 

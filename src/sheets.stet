@@ -34,7 +34,8 @@ pub data Sheet {
   tower: Tower,
   fit: Fit,
   status: Status,
-  is_recommended: Bool = false,
+  is_recommended: Bool = false,  // on its own kind
+  is_best_overall: Bool = false,
   versions: Versions,
   may_edit: Bool,
   may_delete: Bool,
@@ -46,15 +47,23 @@ export query get(user: User, db: State, id: Text) -> Sheet {
     result.id == id and is_current(result, db) and is_marked_rightly(result, db)
   }
 
-  claim if succeeds and result.is_recommended { is_safe_to_build(result) }
+  claim if succeeds and (result.is_recommended or result.is_best_overall) {
+    is_safe_to_build(result)
+  }
+
   claim if succeeds {
     result.may_edit == access.may(:update, db, user.id, user.role, id)
       and result.may_delete == access.may(:delete, db, user.id, user.role, id)
   }
 
   pattern = access.pattern(db, id)
-  is_recommended = recommendation.for_carton(db, pattern.carton_id, :overall)?.id == id
-  Sheet { ..sheet(db, user.id, user.role, id, pattern), is_recommended }
+  (carton_id, kind_id) = (pattern.carton_id, pattern.details.kind_id)
+  its_kind = recommendation.Scope.on_kind(kind_id, access.kind(db, kind_id))
+  Sheet {
+    ..sheet(db, user.id, user.role, id, pattern),
+    is_recommended: recommendation.for_carton(db, carton_id, its_kind)?.id == id,
+    is_best_overall: recommendation.for_carton(db, carton_id, :overall)?.id == id,
+  }
 }
 
 // Those that hold the most come first, and those that the tower would reject come last.
@@ -81,26 +90,42 @@ export query for_carton(user: User, db: State, carton_id: Text) -> List<Sheet> {
 
   claim if succeeds and db.limits is some(limits) {
     recommendation.has_candidate(db, carton_id, :overall, limits.tower)
-      == any it in result { it.is_recommended }
+      == any it in result { it.is_best_overall }
+  }
+
+  claim if succeeds and db.limits is some(limits) {
+    every kind_id: Int {
+      if db.kinds.row(kind_id) is some(kind) {
+        recommendation.has_candidate(db, carton_id, :on_kind(kind_id, kind), limits.tower)
+          == any it in result { it.is_recommended and it.kind.id == kind_id }
+      }
+    }
   }
 
   claim if succeeds {
     every it in result {
-      if it.is_recommended { is_safe_to_build(it) }
+      if it.is_recommended or it.is_best_overall { is_safe_to_build(it) }
     }
   }
 
   best_id = copy recommendation.for_carton(db, carton_id, :overall)?.id
+  recommended_ids = recommendation.on_each_kind(db, carton_id)
   sheets = db.patterns_of(carton_id).map(((id, pattern)) => {
-    Sheet { ..sheet(db, user.id, user.role, id, pattern), is_recommended: best_id == id }
+    Sheet {
+      ..sheet(db, user.id, user.role, id, pattern),
+      is_recommended: recommended_ids.has(id),
+      is_best_overall: best_id == id,
+    }
   })
 
   prove sheets.all_distinct(it => it.id)
   prove if best_id is some(id) {
-    any it in sheets { it.id == id and it.is_recommended }
+    any it in sheets { it.id == id and it.is_best_overall }
   }
 
-  sheets.sorted_by(it => (not it.fit.passes(), -it.fit.cartons(), not it.is_recommended))
+  sheets.sorted_by(it => {
+    (not it.fit.passes(), -it.fit.cartons(), not it.is_best_overall, not it.is_recommended)
+  })
 }
 
 // A change of pallet can put the whole book in the queue, which would be too much to draw.
@@ -171,7 +196,10 @@ fn sheet(db: State, user_id: Str, rank: Int, id: Str, pattern: Pattern) -> Sheet
   proved require db.patterns.row(id) == pattern
   claim succeeds == can_be_shown(id, db)
   claim if succeeds {
-    result.id == id and is_current(result, db) and not result.is_recommended
+    result.id == id
+      and is_current(result, db)
+      and not result.is_recommended
+      and not result.is_best_overall
   }
 
   carton = access.carton(db, pattern.carton_id).details
@@ -275,7 +303,9 @@ spec fn tells_reason(shown: Status, review: Review, db: State) -> Bool {
 }
 
 spec fn is_marked_rightly(it: Sheet, db: State) -> Bool {
-  it.is_recommended == recommendation.is_best(it.id, db, it.carton_id, :overall, it.tower.limits())
+  it.is_recommended == recommendation.is_best_on_its_kind(it.id, db, it.carton_id)
+    and it.is_best_overall
+      == recommendation.is_best(it.id, db, it.carton_id, :overall, it.tower.limits())
 }
 
 // A packer who builds what the sheet shows gets a load that a supervisor has approved, and that the

@@ -1,9 +1,11 @@
 // Patterns in a warehouse that loads two kinds of pallet.
 import calls { Edit }
-import test_tabs { css }
+import test_tabs { css, wait }
 import server/scenarios
+import ../share/stacking { TowerLimits, box }
 import ./cartons { remeasure, tea }
 import ./kinds { correct_kind, euro, industrial }
+import ./limits { set_limits }
 import ./main { play }
 import ./patterns { Warehouse, described, open_warehouse }
 
@@ -20,6 +22,112 @@ pub fn open_with_two_kinds() -> (Warehouse, Text, Text) {
   house.approve(block)
   house.approve(brick)
   (house, block, brick)
+}
+
+// What the list of cartons recommends: overall, on Euro and on Industrial.
+pub fn recommendations(house: Warehouse) -> List<Text> {
+  scopes: List<Int?> = [none, euro_id, industrial_id]
+  scopes.map(kind_id => {
+    best = house.ann.send(Server.cartons.list(kind_id))[0].recommended else return "nothing"
+    "{best.name} {best.fit.cartons()}"
+  })
+}
+
+test "the list has the overall recommendation, and can be switched to one kind"
+    with scenarios, test_tabs {
+  play(() => {
+    tab = open_with_two_kinds().0.ann.open_tab("/")
+    (rows, facts) = (css("tbody tr"), "Tea TEA-12 400 × 300 × 250 mm 10 kg")
+    expect tab.texts(rows) == ["{facts} Brick 6 layers of 10 Industrial 60"]
+    tab.type("Kind of pallet", "Euro")
+    wait(1s)
+    expect tab.texts(rows) == ["{facts} Block 6 layers of 8 Euro 48"]
+    expect tab.attribute(css("tbody .deck"), "height") == "800"
+    tab.type("Kind of pallet", "Best on any pallet")
+    wait(1s)
+    expect tab.texts(rows) == ["{facts} Brick 6 layers of 10 Industrial 60"]
+  })
+}
+
+test "choosing a kind on a carton's screen changes the plan, the split and the printout"
+    with scenarios, test_tabs {
+  play(() => {
+    (house, _, _) = open_with_two_kinds()
+    tab = house.ann.open_tab("/cartons/{house.carton_id}")
+    expect tab.texts(css("[role=tab]")) == ["Euro: 48 cartons", "Industrial: 60 cartons"]
+    expect tab.texts(css(".pattern-card .badge")) == ["Recommended", "Recommended on this pallet"]
+    tab.type("Cartons to stack", "500")
+    plan = css(".recommendation h2, .total, output")
+    expect tab.texts(plan)
+      == ["Brick", "60 cartons 6 layers of 10", "8 full pallets, and one more with 2 layers."]
+
+    tab.click("Euro: 48 cartons")
+    expect tab.texts(plan) == [
+      "Block",
+      "48 cartons 6 layers of 8",
+      "10 full pallets, and one more with 2 layers and 4 cartons.",
+    ]
+
+    tab.set_printing(true)
+    expect tab.texts(css("h1, h2, h3, .kind")) == ["Tea", "Block", "On Euro, 1,200 × 800 × 144 mm"]
+    expect not tab.screen().contains("Industrial")
+  })
+}
+
+test "a carton's screen starts on the overall recommendation, though a waiting pattern holds more"
+    with scenarios, test_tabs {
+  play(() => {
+    (house, _, brick) = open_with_two_kinds()
+    house.lay_out(house.sue, brick, "3L 3L 3L")
+    tab = house.ann.open_tab("/cartons/{house.carton_id}")
+    expect tab.texts(css("[role=tab][aria-selected=true], .recommendation h2"))
+      == ["Euro: 48 cartons", "Block"]
+  })
+}
+
+test "a new pattern starts on the kind that the carton's screen shows" with scenarios, test_tabs {
+  play(() => {
+    (house, _, _) = open_with_two_kinds()
+    tab = house.ann.open_tab("/cartons/{house.carton_id}")
+    (label, kind) = each(("Euro: 48 cartons", "Euro"), ("Industrial: 60 cartons", "Industrial"))
+    tab.click(label)
+    tab.click("New pattern")
+    expect tab.texts(css(".kind strong")) == [kind]
+  })
+}
+
+test "a new limit is previewed for each kind, and can change which is best overall"
+    with scenarios, test_tabs {
+  play(() => {
+    (house, _, brick) = open_with_two_kinds()
+    tab = house.sue.open_tab("/tower")
+    tab.type("Weight limit (kg)", "535")
+    wait(2s)
+    expect tab.texts(css(".effects li"))
+      == ["Tea (TEA-12) on Industrial Brick, 60 cartons → Brick, 50 cartons"]
+    tab.click("Save limits")
+    expect recommendations(house) == ["Brick 50", "Block 48", "Brick 50"]
+    expect house.sheet(brick).fit.grams == 535_000
+
+    set_limits(house.sue, TowerLimits { max_height: 1_800, max_weight: 534.999 })
+    expect recommendations(house) == ["Block 48", "Block 48", "Brick 40"]
+    expect house.sheet(brick).is_recommended and not house.sheet(brick).is_best_overall
+  })
+}
+
+test "a tie between kinds goes to fewer layers, and then to the older pattern" with scenarios {
+  play(() => {
+    house = open_warehouse(tea())
+    _ = house.sue.send(Server.kinds.add(industrial()))
+    house.approve(house.add("Older", "4C 4C", kind_id: industrial_id))
+    house.approve(house.add("Newer", "4C 4C"))
+    expect recommendations(house) == ["Older 48", "Newer 48", "Older 48"]
+
+    // Weight allows 5 layers of 8, or 4 of 10.
+    house.approve(house.add("Low", "3L 3L 4C", kind_id: industrial_id))
+    set_limits(house.sue, TowerLimits { max_height: 1_800, max_weight: 440 })
+    expect recommendations(house) == ["Low 40", "Newer 40", "Low 40"]
+  })
 }
 
 test "a pattern's form draws, checks and suggests for the kind that's chosen"
@@ -91,6 +199,11 @@ test "only a supervisor moves an approved pattern, and that ends its approval"
     tab.type("Kind of pallet", "Industrial")
     tab.click("Save pattern")
     expect house.sheet(block).status is :waiting and house.sheet(block).kind.id == industrial_id
+    tab.visit("/cartons/{house.carton_id}")
+    expect tab.texts(css("[role=tab]")) == ["Euro: no recommendation", "Industrial: 60 cartons"]
+    tab.click("Euro: no recommendation")
+    expect tab.is_visible("No pattern is recommended on Euro, since nobody has described one.")
+    expect not tab.is_visible("Print")
   })
 }
 

@@ -3,21 +3,29 @@ import calls
 import icons { Icon }
 import router
 import widgets/dialog
+import widgets/tabs
 import ../../share/measures { kg }
 import ../../src/account
 import ../../src/cartons { ShownCarton }
+import ../../src/kinds { ShownKind }
 import ../../src/sheets { Sheet }
 import ./delivery { DeliveryPlanner }
+import ./figures { carton_count }
 import ./history_screen { RecentChanges }
 import ./layout { Shell }
 import ./pattern_views { PatternCard, Plan, PrintButton }
 import ./review_views { StatusBadge, StatusStory }
 
-view CartonScreen(id: Text) at "/cartons/{id}" in Shell {
+// `kind` is the id of the kind of pallet that has been chosen, if any.
+view CartonScreen(id: Text, edit kind: Int? = none) at "/cartons/{id}" in Shell {
   live carton = await Server.cartons.get(id)
   live all = await Server.sheets.for_carton(id)
   live is_supervisor = await Server.account.is_supervisor()
+  live offered = await Server.kinds.list()
   live details = @carton.details
+  live leader = @all.first_where(sheet => sheet.is_best_overall) else @all.first()
+  live chosen = with_id(@offered, @kind) else with_id(@offered, @leader?.kind.id) else @offered.first()
+  live on_chosen = @all.filter(sheet => sheet.kind.id == @chosen?.id)
 
   <title>{@details.name}</title>
   <header>
@@ -26,20 +34,38 @@ view CartonScreen(id: Text) at "/cartons/{id}" in Shell {
       <p><CartonFacts details={@details}/></p>
     </hgroup>
     <div class="row screen-only">
-      if @all.any(sheet => sheet.is_recommended) { <PrintButton/> }
+      if @on_chosen.any(sheet => sheet.is_recommended) { <PrintButton/> }
       <a class="button" href="/cartons/{id}/correct"><Icon name={icons.ruler}/>"Correct carton"</a>
       if @is_supervisor { <DeleteCarton carton={@carton}/> }
     </div>
   </header>
-  if @all.first_where(sheet => sheet.is_recommended) is some(best) {
-    <Recommendation sheet={best}/>
-  } else if not @all.is_empty() {
-    <p class="alert warning"><Icon name={icons.triangle_alert}/>{why_none(@all)}</p>
+  if @chosen is some(chosen) {
+    <tabs.Tabs
+      id="kinds"
+      class="screen-only"
+      aria-label="Kinds of pallet"
+      items={@offered}
+      selected={chosen}
+      on.select={@kind = value.id}
+    >
+      view label(it) { <KindLabel kind={it} all={@all}/> }
+    </tabs.Tabs>
+    <tabs.Panel id="kinds">
+      if @on_chosen.first_where(sheet => sheet.is_recommended) is some(best) {
+        <Recommendation sheet={best}/>
+      } else {
+        <p class="alert warning">
+          <Icon name={icons.triangle_alert}/>{why_none(@on_chosen, chosen.details.name)}
+        </p>
+      }
+    </tabs.Panel>
   }
   <section class="screen-only">
     <header>
       <h2>"Patterns"</h2>
-      <a class="button" href="/cartons/{id}/new-pattern"><Icon name={icons.plus}/>"New pattern"</a>
+      <a class="button" href="/cartons/{id}/new-pattern?kind={@chosen?.id else 0}">
+        <Icon name={icons.plus}/>"New pattern"
+      </a>
     </header>
     if @all.is_empty() {
       <p class="empty">"Nobody has described a pattern for this carton yet."</p>
@@ -49,6 +75,15 @@ view CartonScreen(id: Text) at "/cartons/{id}" in Shell {
     </ul>
   </section>
   <RecentChanges carton_id={id}/>
+}
+
+fn with_id(all: [ShownKind], id: Int?) -> ShownKind? { all.first_where(it => it.id == id) }
+
+view KindLabel(kind: ShownKind, all: [Sheet]) {
+  best = all.first_where(sheet => sheet.is_recommended and sheet.kind.id == kind.id)
+  holds = best.map(sheet => carton_count(sheet.fit.cartons())) else "no recommendation"
+
+  "{kind.details.name}: {holds}"
 }
 
 view Recommendation(sheet: Sheet) {
@@ -63,14 +98,19 @@ view Recommendation(sheet: Sheet) {
   </article>
 }
 
-fn why_none(all: [Sheet]) -> Str {
-  if all.any(sheet => sheet.status is :lapsed(_, _, _) and sheet.fit.passes()) {
-    "No pattern is recommended. This carton has been corrected, so a supervisor has to approve one again."
+// `all` are the carton's patterns on the kind that has this name.
+fn why_none(all: [Sheet], kind: Str) -> Text {
+  why = if all.is_empty() {
+    ", since nobody has described one."
+  } else if all.any(sheet => sheet.status is :lapsed(_, _, _) and sheet.fit.passes()) {
+    ". This carton has been corrected, so a supervisor has to approve one again."
   } else if all.any(sheet => sheet.fit.passes()) {
-    "No pattern is recommended until a supervisor approves one that fits."
+    " until a supervisor approves one that fits."
   } else {
-    "No pattern is recommended, since the tower would reject them all."
+    ", since the tower would reject them all."
   }
+
+  "No pattern is recommended on {kind}{why}"
 }
 
 pub view CartonFacts(details: cartons.CartonDetails) {

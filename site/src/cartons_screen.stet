@@ -41,8 +41,9 @@ fn line_for(index: Int, listed: ListedCarton) -> Line {
   }
 }
 
-view CartonsScreen() at "/" in Shell {
-  live listed = await Server.cartons.list()
+// `kind` is the id of the one kind of pallet to recommend on.
+view CartonsScreen(edit kind: Int? = none) at "/" in Shell {
+  live listed = await Server.cartons.list(@kind)
   live tower = await Server.limits.current()
   live all_kinds = await Server.kinds.list()
   live lines = List.filled_by(@listed.size, index => line_for(index, @listed[index]))
@@ -72,6 +73,12 @@ view CartonsScreen() at "/" in Shell {
     </p>
   }
   <DataTable table={@table} label="Cartons" empty="No cartons have been recorded yet.">
+    view filters() {
+      <select aria-label="Kind of pallet" value={edit @kind}>
+        <option value="">"Best on any pallet"</option>
+        for it in @all_kinds { <option value="{it.id}">{it.details.name}</option> }
+      </select>
+    }
     view cell(line, field) {
       match field {
         "name" => <a class="row-link" href="/cartons/{line.id}"><strong>{line.name}</strong></a>

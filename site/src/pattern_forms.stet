@@ -31,8 +31,12 @@ fn pallets_of(all: [ShownKind], tower_limits: TowerLimits?) -> List<Pallet> {
 
 fn with_id(pallets: [Pallet], id: Int?) -> Pallet? { pallets.first_where(it => it.kind.id == id) }
 
-// `like` is the id of a pattern to start from.
-view NewPattern(id: Text, like: Text = "") at "/cartons/{id}/new-pattern" in Shell {
+// `like` is the id of a pattern to start from, and `kind` that of a kind to start on.
+view NewPattern(
+  id: Text,
+  like: Text = "",
+  kind: Int? = none,
+) at "/cartons/{id}/new-pattern" in Shell {
   live carton = await Server.cartons.get(id)
   live others = await Server.sheets.for_carton(id)
   live tower_limits = await Server.limits.current()
@@ -41,7 +45,7 @@ view NewPattern(id: Text, like: Text = "") at "/cartons/{id}/new-pattern" in She
   live original = @others.first_where(sheet => sheet.id == like)?.details
 
   <Heading title="New pattern" carton={@carton.details}/>
-  if (with_id(@pallets, @original?.kind_id) else @pallets.first()) is some(start) {
+  if (with_id(@pallets, @original?.kind_id else kind) else @pallets.first()) is some(start) {
     <NewPatternForm carton={@carton} pallets={@pallets} start={start} original={@original}/>
   } else {
     <p class="alert warning">

@@ -12,8 +12,10 @@ import ../../src/sheets { Sheet, Status, Versions }
 pub view StatusBadge(sheet: Sheet) {
   if not sheet.fit.passes() {
     <span class="badge danger">"Doesn't fit"</span>
-  } else if sheet.is_recommended {
+  } else if sheet.is_best_overall {
     <span class="badge success"><Icon name={icons.star}/>"Recommended"</span>
+  } else if sheet.is_recommended {
+    <span class="badge success">"Recommended on this pallet"</span>
   } else {
     match sheet.status {
       :waiting | :reworked(_, _, _) => <span class="badge">"Waiting for approval"</span>
