@@ -17,6 +17,11 @@ pub data Measurements {
 
 pub fn Measurements.grams(self) -> Int { @weight.units }
 
+// The top of a pallet, which is all of it that an approval depends on.
+pub data Deck { length: Millimeters, width: Millimeters }
+
+pub fn Measurements.deck(self) -> Deck { Deck { length: @length, width: @width } }
+
 pub fn Measurements.size_text(self) -> Text {
   "{@length.with_commas()} × {@width.with_commas()} × {mm(@height)}"
 }

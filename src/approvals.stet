@@ -32,7 +32,14 @@ export mutation approve(_: Staff, edit db: State, edit tx: Tx, seen: Seen<Versio
     fail calls.invalid("Even one layer is over the limits, so this pattern can't be approved.")
   }
 
-  decide(edit db, id, pattern, :approved(Approval { by: tx.user_id, at: tx.now, measurements }))
+  deck = kind.details.measurements.deck()
+  decide(edit db, id, pattern, :approved(Approval {
+    by: tx.user_id,
+    at: tx.now,
+    measurements,
+    deck,
+  }))
+
   (name, kind_id) = (pattern.details.name, pattern.details.kind_id)
   history.record(edit db, edit tx, pattern.carton_id, :pattern_approved(name), kind_id: kind_id)
 }

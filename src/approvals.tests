@@ -103,7 +103,7 @@ test "an approval lapses with a correction, comes back if that's undone, and end
     id = house.add("Block", "4C 4C")
     house.approve(id)
     remeasure(house.ann, house.carton_id, box(400, 300, 250, 1.25))
-    expect house.sheet(id).status is :lapsed("sue", _, was) and was == tomatoes().measurements
+    expect house.sheet(id).status is :lapsed("sue", _, was, _) and was == tomatoes().measurements
     remeasure(house.ann, house.carton_id, tomatoes().measurements)
     expect house.sheet(id).status is :approved(_, _)
 

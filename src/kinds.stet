@@ -36,7 +36,7 @@ export mutation add(_: Staff, edit db: State, edit tx: Tx, details: KindDetails)
 
   id: Int = db.kinds.size()
   check(db, id, details)
-  db.kinds.insert(id, Kind { details })
+  db.kinds.insert(id, Kind(details))
   history.record(edit db, edit tx, "", :kind_added(details))
   id
 }

@@ -53,7 +53,13 @@ pub type Deed =
 // ## The model
 
 // Each `…_at` is the number of the change that last touched that thing.
-data Entry { name: Name, shape: Shape, approved_for: Pack?, added_at: Int, changed_at: Int }
+data Entry {
+  name: Name,
+  shape: Shape,
+  approved_for: (Pack, Build)?,
+  added_at: Int,
+  changed_at: Int,
+}
 
 pub data Book {
   pack: Pack? = :usual,  // none once the carton is deleted
@@ -70,7 +76,7 @@ pub data Book {
 // Does the deed of someone who is looking at `seen`. Returns false if it's refused.
 pub fn Book.apply(edit self, who: Person, deed: Deed, seen: Book) -> Bool {
   if not @allows(who, deed, seen) { return false }
-  now = @changes + 1
+  (now, measured) = (@changes + 1, @measured())
   match deed {
     :correct(pack) if @pack == pack => return true
     :set_limits(limit) if @limit == limit => return true
@@ -86,7 +92,7 @@ pub fn Book.apply(edit self, who: Person, deed: Deed, seen: Book) -> Bool {
     :edit_pattern(name, _) | :approve(name) | :send_back(name) => for edit it in @entries {
       if it.name != name { continue }
       if deed is :edit_pattern(_, shape) { it.shape = shape }
-      it.approved_for = if deed is :approve(_) { @pack } else { none }
+      it.approved_for = if deed is :approve(_) { measured } else { none }
       it.changed_at = now
     }
   }
@@ -95,6 +101,8 @@ pub fn Book.apply(edit self, who: Person, deed: Deed, seen: Book) -> Bool {
   @changes = now
   true
 }
+
+fn Book.measured(self) -> (Pack, Build)? { (try @pack, @build) }
 
 fn Book.entry(self, name: Name) -> Entry? { @entries.first_where(it => it.name == name) }
 
@@ -148,13 +156,13 @@ fn Book.load(self, entry: Entry) -> (Int, Int) {
 }
 
 pub fn Book.facts(self) -> Facts {
-  usable = @entries.filter(it => it.approved_for == @pack and @load(it).0 > 0)
+  usable = @entries.filter(it => it.approved_for == @measured() and @load(it).0 > 0)
   best = usable.min_by(it => (-@load(it).0, @load(it).1, it.added_at))
   Facts {
     carton: @pack?.measurements,
     tower: @limit.tower,
     patterns: @entries.sorted_by(it => it.name.name).map(it => {
-      (Text(it.name.name), @load(it).0, it.approved_for == @pack, best == it)
+      (Text(it.name.name), @load(it).0, it.approved_for == @measured(), best == it)
     }),
     listed: best.map(it => (Text(it.name.name), @load(it).0)),
   }

@@ -68,7 +68,7 @@ test "a later reason replaces an earlier one, and an approval leaves both only i
     house.approve(id)
     expect house.sheet(id).status is :approved(_, _)
     remeasure(house.ann, house.carton_id, box(400, 300, 260, 10))
-    expect house.sheet(id).status is :lapsed(_, _, _)
+    expect house.sheet(id).status is :lapsed(_, _, _, _)
     house.lay_out(house.sue, id, "4C 4C")
     tab = house.sue.open_tab("/approvals")
     expect tab.texts(css(".story")) == ["Added by ann."]

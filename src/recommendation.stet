@@ -45,7 +45,7 @@ pub fn within(limits: TowerLimits, db: State, carton_id: Str, scope: Scope) -> C
     kind = try scope.kind_of(db, pattern)
     tower = try limits.around(kind.details.measurements)
     found = fit(pattern.details.rows, carton, tower)
-    if not pattern.is_approved_for(carton) or not found.passes() { return none }
+    if not pattern.is_approved_for(carton, kind) or not found.passes() { return none }
     Choice { id, pattern, kind, fit: found }
   })
 
@@ -105,7 +105,7 @@ pub spec fn load_of(id: Str, db: State, carton_id: Str, scope: Scope, limits: To
   carton = try db.cartons.row(carton_id)?.details.measurements
   kind = try kind_in(scope, db, pattern.details.kind_id)
   tower = try limits.around(kind.details.measurements)
-  if pattern.carton_id != carton_id or not is_usable(pattern, carton, tower) { return none }
+  if pattern.carton_id != carton_id or not is_usable(pattern, carton, kind, tower) { return none }
   fit(pattern.details.rows, carton, tower)
 }
 
@@ -117,9 +117,17 @@ spec fn kind_in(scope: Scope, db: State, kind_id: Int) -> Kind? {
   }
 }
 
-spec fn is_usable(pattern: Pattern, carton: Measurements, tower: Tower) -> Bool {
-  pattern.review is :approved(approval)
-    and approval.measurements == carton
+// Whether the pattern was approved for the carton as it is, and for the kind's length and width.
+pub spec fn has_approval(pattern: Pattern, carton: Measurements, kind: Kind) -> Bool {
+  :approved(approval) = pattern.review else return false
+  (given_for, pallet) = (approval.deck else kind.first_deck, kind.details.measurements)
+  approval.measurements == carton
+    and given_for.length == pallet.length
+    and given_for.width == pallet.width
+}
+
+spec fn is_usable(pattern: Pattern, carton: Measurements, kind: Kind, tower: Tower) -> Bool {
+  has_approval(pattern, carton, kind)
     and stays_on_pallet(pattern.details.rows, carton, tower.pallet)
     and is_within_limits(1, pattern.details.rows, carton, tower)
 }

@@ -13,7 +13,7 @@ import ./sheets
 fn best_of(layers: [Str], carton: Measurements) -> Text? {
   approval = Approval { by: "sue", at: Moment.epoch(), measurements: carton }
   var db = State { limits: records.Limits { tower: euro_tower().limits() } }
-  db.kinds.insert(0, Kind { details: euro() })
+  db.kinds.insert(0, Kind(euro()))
   db.cartons.insert("1", records.Carton {
     details: CartonDetails { ..tomatoes(), measurements: carton },
   })
@@ -24,9 +24,8 @@ fn best_of(layers: [Str], carton: Measurements) -> Text? {
     db.patterns.insert("{i}", pattern)
   }
 
-  for_carton(db, "1", each(Scope.overall, :on_kind(0, Kind {
-    details: euro(),
-  })))?.pattern.details.name
+  scope = each(Scope.overall, :on_kind(0, Kind(euro())))
+  for_carton(db, "1", scope)?.pattern.details.name
 }
 
 test "the fullest pallet wins, and not the fullest layer" {
@@ -68,6 +67,9 @@ test "the recommendation follows approvals, limits and corrections" with scenari
 
     // Block is 800 mm wide, and Brick is 700.
     set_tower(house.sue, Tower { ..euro_tower(), pallet: box(1_200, 799, 144, 25) })
+    wait(5s)
+    expect tab.texts(headline)[0].contains("a supervisor has to approve one again")
+    house.approve(brick)
     wait(5s)
     expect tab.texts(headline) == ["Brick", "42 cartons 6 layers of 7"]
 

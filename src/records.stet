@@ -1,7 +1,7 @@
 // The records that the server saves. state.stet has their tables.
 import unicode
 import server/store
-import ../share/measures { Measurements }
+import ../share/measures { Deck, Measurements }
 import ../share/stacking { Rows, Tower, TowerLimits }
 
 // A form shows the message that follows each `where`.
@@ -34,8 +34,13 @@ pub type KindName = Text
 // What a supervisor records about a kind of pallet. The measurements are of an empty one.
 pub data KindDetails { name: KindName, measurements: Measurements }
 
-// As with a carton, `revision` goes up with every change.
-pub data Kind { details: KindDetails, revision: Int = 1 }
+// `first_deck` is the length and width that it began with. As with a carton, `revision` goes up
+// with every change.
+pub data Kind { details: KindDetails, first_deck: Deck, revision: Int = 1 }
+
+pub fn Kind.new(details: KindDetails) -> Kind {
+  Kind { details, first_deck: details.measurements.deck() }
+}
 
 pub data KindIndexes { name: store.Index<Text> }
 
@@ -59,8 +64,12 @@ pub data PatternDetails {
 pub type Reason = Text
   where not it.is_blank() and it.char_count() <= 300, "Say why, in up to 300 characters."
 
-// `measurements` are the carton's, as the supervisor saw them.
-pub data Approval { by: Text, at: Moment, measurements: Measurements }
+// `measurements` are the carton's and `deck` is the pallet's, as the supervisor saw them.
+pub data Approval { by: Text, at: Moment, measurements: Measurements, deck: Deck? = none }
+
+// An older book's approval has no deck, and counts as given for the one that its kind began with.
+pub fn Approval.deck_on(self, kind: Kind) -> Deck { @deck else kind.first_deck }
+
 pub data SendingBack { by: Text, at: Moment, reason: Reason }
 
 // A reworked pattern was sent back and has been edited since, so it's waiting again.
@@ -83,9 +92,12 @@ pub data Pattern {
   revision: Int = 1,
 }
 
-// An approval counts only while the carton has the measurements that it was given for.
-pub fn Pattern.is_approved_for(self, carton: Measurements) -> Bool {
-  @review is :approved(approval) and approval.measurements == carton
+// An approval counts only while the carton has the measurements that it was given for, and the
+// pallet has the length and width.
+pub fn Pattern.is_approved_for(self, carton: Measurements, kind: Kind) -> Bool {
+  @review is :approved(approval)
+    and approval.measurements == carton
+    and approval.deck_on(kind) == kind.details.measurements.deck()
 }
 
 pub data PatternIndexes {
@@ -121,7 +133,7 @@ pub LimitsV1 is store.Row
 
 // The kind that an older book's one pallet becomes.
 pub fn Limits.standard_kind(self) -> Kind? {
-  Kind { details: KindDetails { name: "Standard", measurements: try @old_pallet } }
+  Kind(KindDetails { name: "Standard", measurements: try @old_pallet })
 }
 
 // A pattern goes by the name that it had at the time.

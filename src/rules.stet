@@ -73,7 +73,8 @@ pub fn decisions_are_signed(
   )
 }
 
-// A new approval is for the carton as it is now, and for a pattern that the tower would take.
+// A new approval is for the carton and the pallet as they are now, and for a pattern that the tower
+// would take.
 pub fn approvals_are_sound(before: State, after: State) -> Bool {
   after.patterns.all_changes(before.patterns, (_, was, now) => {
     pattern = now else return true
@@ -84,6 +85,7 @@ pub fn approvals_are_sound(before: State, after: State) -> Bool {
     kind = after.kinds.get(pattern.details.kind_id) else return false
     tower = after.limits?.tower.around(kind.details.measurements) else return false
     approval.measurements == carton.details.measurements
+      and approval.deck == tower.pallet.deck()
       and stacking.fit(pattern.details.rows, approval.measurements, tower).passes()
   })
 }

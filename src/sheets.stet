@@ -1,26 +1,26 @@
 // A sheet has all that's needed to draw a pattern and judge it. It's worked out afresh each time
 // that it's read, so no figure is ever left over from before a correction.
 import server/backend { Staff, User }
-import ../share/measures { Measurements }
+import ../share/measures { Deck, Measurements }
 import ../share/stacking { Fit, Tower }
 import ./access
 import ./account
 import ./kinds { ShownKind }
 import ./recommendation
-import ./records { CartonDetails, Pattern, PatternDetails, Review }
+import ./records { CartonDetails, Kind, Pattern, PatternDetails, Review }
 import ./state { State }
 
 // Which versions of a pattern, its carton, its kind and the limits a sheet shows. Someone who
 // decides about the pattern sends this back, and is refused if any of them has changed.
 pub data Versions { pattern_id: Text, pattern: Int, carton: Int, kind: Int, limits: Int }
 
-// Where a pattern stands with the supervisors. An approval has lapsed if the carton has been
-// remeasured since, and `was` is what it measured then. A reworked pattern is waiting again, since
-// it was edited after it was sent back. `by` is a name.
+// Where a pattern stands with the supervisors. An approval has lapsed if the carton, or the
+// pallet's deck, has been remeasured since, and `was` and `deck` are what they measured then. A
+// reworked pattern is waiting again, since it was edited after it was sent back. `by` is a name.
 pub type Status =
   | waiting
   | approved(by: Text, at: Moment)
-  | lapsed(by: Text, at: Moment, was: Measurements)
+  | lapsed(by: Text, at: Moment, was: Measurements, deck: Deck)
   | sent_back(by: Text, at: Moment, reason: Text)
   | reworked(by: Text, at: Moment, reason: Text)
 
@@ -128,7 +128,7 @@ export query for_carton(user: User, db: State, carton_id: Text) -> List<Sheet> {
   })
 }
 
-// A change of pallet can put the whole book in the queue, which would be too much to draw.
+// A correction of a pallet can put the whole book in the queue, which would be too much to draw.
 const most_in_queue = 30
 
 // What the supervisors should look at next, oldest first.
@@ -177,7 +177,7 @@ fn needs_a_look(db: State, pattern: Pattern) -> Bool {
   passes = stacking.fit(pattern.details.rows, carton, access.tower(db, kind)).passes()
   match pattern.review {
     :waiting | :reworked(_) => passes
-    :approved(_) => not (passes and pattern.is_approved_for(carton))
+    :approved(_) => not (passes and pattern.is_approved_for(carton, kind))
     :sent_back(_) => false
   }
 }
@@ -214,18 +214,19 @@ fn sheet(db: State, user_id: Str, rank: Int, id: Str, pattern: Pattern) -> Sheet
     kind: kinds.shown(pattern.details.kind_id, kind),
     tower,
     fit: stacking.fit(pattern.details.rows, carton.measurements, tower),
-    status: status(db, pattern, carton.measurements),
+    status: status(db, pattern, carton.measurements, kind),
     versions: versions(db, id, pattern),
     may_edit: access.refusal(user_id, rank, :update, pattern) is none,
     may_delete: access.refusal(user_id, rank, :delete, pattern) is none,
   }
 }
 
-fn status(db: State, pattern: Pattern, carton: Measurements) -> Status {
+fn status(db: State, pattern: Pattern, carton: Measurements, kind: Kind) -> Status {
   match pattern.review {
     :waiting => :waiting
-    :approved(it) if pattern.is_approved_for(carton) => :approved(account.name_of(db, it.by), it.at)
-    :approved(it) => :lapsed(account.name_of(db, it.by), it.at, it.measurements)
+    :approved(it) if pattern.is_approved_for(carton, kind) =>
+      :approved(account.name_of(db, it.by), it.at)
+    :approved(it) => :lapsed(account.name_of(db, it.by), it.at, it.measurements, it.deck_on(kind))
     :sent_back(it) => :sent_back(account.name_of(db, it.by), it.at, it.reason)
     :reworked(it) => :reworked(account.name_of(db, it.by), it.at, it.reason)
   }
@@ -258,7 +259,8 @@ spec fn is_due(pattern: Pattern, db: State) -> Bool {
   tower = db.limits?.tower.around(kind.details.measurements) else return false
   fits = stacking.is_accepted(1, pattern.details.rows, carton, tower)
   (pattern.review is :waiting | :reworked(_) and fits)
-    or (pattern.review is :approved(approval) and (approval.measurements != carton or not fits))
+    or (pattern.review is :approved(_)
+      and not (recommendation.has_approval(pattern, carton, kind) and fits))
 }
 
 // Whether these are still the revisions that are saved.
@@ -287,8 +289,15 @@ spec fn is_current(it: Sheet, db: State) -> Bool {
     and it.versions.pattern_id == it.id
     and is_up_to_date(it.versions, db)
     and (it.status is :approved(_, _))
-      == (pattern.review is :approved(approval) and approval.measurements == it.carton.measurements)
+      == recommendation.has_approval(pattern, it.carton.measurements, kind)
+    and tells_lapse(it.status, pattern.review, kind)
     and tells_reason(it.status, pattern.review, db)
+}
+
+spec fn tells_lapse(shown: Status, review: Review, kind: Kind) -> Bool {
+  :lapsed(_, _, was, deck) =
+    shown else return shown is :approved(_, _) or review is not :approved(_)
+  review is :approved(it) and was == it.measurements and deck == (it.deck else kind.first_deck)
 }
 
 spec fn tells_reason(shown: Status, review: Review, db: State) -> Bool {

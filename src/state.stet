@@ -97,6 +97,15 @@ pub State is saved_state.Stored {
     )
     proved require kinds_stay
 
+    // An older book's approvals go by it.
+    first_decks_stay = tx.keeps_rule(
+      "a kind remembers the length and width that it began with",
+      kinds.all_changes(before.kinds, (_, was, now) => {
+        now?.first_deck == (was?.first_deck else now?.details.measurements.deck())
+      }),
+    )
+    proved require first_decks_stay
+
     kind_names_can_be_seen = tx.keeps_rule(
       "a kind's new or changed name has no hidden character",
       kinds.all_changes(before.kinds, (_, was, now) => {
@@ -153,7 +162,7 @@ pub State is saved_state.Stored {
     proved require only_supervisors_decide
 
     approvals_are_sound = tx.keeps_rule(
-      "only a pattern that passes is approved, and for the carton as it is",
+      "only a pattern that passes is approved, and for the carton and the pallet as they are",
       rules.approvals_are_sound(before, after),
     )
     proved require approvals_are_sound

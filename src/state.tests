@@ -2,6 +2,7 @@
 // would notice if a rule were weakened or removed. Each refusal names its rule, so that one rule
 // can't cover for another.
 
+import ../share/measures { Deck }
 import ../share/stacking { TowerLimits, box, euro_tower }
 import ./cartons { tomatoes }
 import ./kinds { euro, industrial }
@@ -16,7 +17,7 @@ const sue = Caller { id: "sue", role: :supervisor }
 
 fn sample_book() -> State {
   var book = State { limits: Limits { tower: usual() } }
-  book.kinds.insert(0, Kind { details: euro() })
+  book.kinds.insert(0, Kind(euro()))
   book.cartons.insert("tomatoes", Carton { details: tomatoes() })
   book.cartons.insert("beans", Carton { details: CartonDetails { ..tomatoes(), code: "BEA" } })
   book.patterns.insert("block", anns_pattern())
@@ -39,8 +40,13 @@ fn reviewed(rows: Str, review: Review, revision: Int = 2) -> Pattern {
   Pattern { ..anns_pattern(), details: described(rows, rows), review, revision }
 }
 
-fn approval_by(user_id: Str, height: Int = 250) -> Review {
-  :approved(Approval { by: user_id, at: Moment.epoch(), measurements: box(400, 300, height, 12.5) })
+fn approval_by(
+  user_id: Str,
+  height: Int = 250,
+  deck: Deck? = euro().measurements.deck(),
+) -> Review {
+  measurements = box(400, 300, height, 12.5)
+  :approved(Approval { by: user_id, at: Moment.epoch(), measurements, deck })
 }
 
 // Makes this edit to the sample book, and adds `event` to the history of the carton `under`.
@@ -86,14 +92,14 @@ fn Caller.puts_kind(self, id: Int, kind: Kind, event: Event?) -> Text? {
 }
 
 fn Caller.corrects_euro(self, details: KindDetails, revision: Int = 2) -> Text? {
-  @puts_kind(0, Kind { details, revision }, :kind_corrected(euro(), details))
+  @puts_kind(0, Kind { ..Kind(euro()), details, revision }, :kind_corrected(euro(), details))
 }
 
 test "only a supervisor changes a kind, and nobody deletes one" {
   rule = "only a supervisor changes a kind"
   expect sue.corrects_euro(industrial()) is none and ann.corrects_euro(industrial()) == rule
-  expect sue.puts_kind(1, Kind { details: industrial() }, :kind_added(industrial())) is none
-  expect ann.puts_kind(1, Kind { details: industrial() }, :kind_added(industrial())) == rule
+  expect sue.puts_kind(1, Kind(industrial()), :kind_added(industrial())) is none
+  expect ann.puts_kind(1, Kind(industrial()), :kind_added(industrial())) == rule
   expect sue.breaks(none, book => book.kinds.remove(0)) == "no kind is deleted"
 }
 
@@ -103,7 +109,7 @@ test "only an older book's own pallet becomes a kind without a supervisor or an 
   (id, details) =
     (each(0, 1), each(standard, euro(), KindDetails { ..industrial(), name: "Standard" }))
   var after = copy before, tx = saved_state.fake_tx("", Moment.epoch(), each(0, 1))
-  after.kinds.insert(id, Kind { details })
+  after.kinds.insert(id, Kind(details))
   saved_state.run_rules(before, after, edit tx)
   expect (tx.broken_rule is none) == (id == 0 and details == standard)
 }
@@ -126,6 +132,14 @@ test "a pattern is only put on a kind that's in the book" {
     == "a pattern is only put on a kind that's in the book"
 }
 
+test "a kind remembers the length and width that it began with" {
+  rule = "a kind remembers the length and width that it began with"
+  forgetful = Kind { ..Kind(industrial()), revision: 2 }
+  expect sue.puts_kind(0, forgetful, :kind_corrected(euro(), industrial())) == rule
+  expect sue.puts_kind(1, Kind { ..Kind(euro()), details: industrial() }, :kind_added(industrial()))
+    == rule
+}
+
 test "a kind's new or changed name has no hidden character" {
   expect sue.corrects_euro(KindDetails { ..euro(), name: "Half\u{200B}" })
     == "a kind's new or changed name has no hidden character"
@@ -134,7 +148,7 @@ test "a kind's new or changed name has no hidden character" {
 test "each change to a kind is in the history, and no other entry will do" {
   wrong: Event? =
     each(none, some(:kind_added(industrial())), some(:kind_corrected(industrial(), euro())))
-  expect sue.puts_kind(0, Kind { details: industrial(), revision: 2 }, wrong)
+  expect sue.puts_kind(0, Kind { ..Kind(euro()), details: industrial(), revision: 2 }, wrong)
     == "each change to a kind is in the history"
 }
 
@@ -229,9 +243,12 @@ test "only a supervisor approves a pattern or sends it back" {
   expect Caller { ..sue, id: "sam" }.reviews(review, event) == rule
 }
 
-test "only a pattern that passes is approved, and for the carton as it is" {
-  rule = "only a pattern that passes is approved, and for the carton as it is"
+test "only a pattern that passes is approved, and for the carton and the pallet as they are" {
+  rule = "only a pattern that passes is approved, and for the carton and the pallet as they are"
   expect sue.reviews(approval_by("sue", height: 251), :pattern_approved("Block")) == rule
+  deck: Deck? =
+    each(none, some(Deck { length: 1_201, width: 800 }), some(Deck { length: 1_200, width: 801 }))
+  expect sue.reviews(approval_by("sue", deck: deck), :pattern_approved("Block")) == rule
 
   rows = each("3L", "4L")
   pattern = Pattern { ..reviewed(rows, approval_by("sue")), author_id: "sue" }

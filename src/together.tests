@@ -43,7 +43,7 @@ test "if an approval races a correction, the new measurements are never left app
     sheet = house.sheet(id)
     expect statuses[1] == 200 and sheet.carton == heavier and not sheet.is_recommended
     expect if statuses[0] == 200 {
-      sheet.status is :lapsed(_, _, _)
+      sheet.status is :lapsed(_, _, _, _)
     } else {
       sheet.status is :waiting
     }

@@ -8,6 +8,7 @@ import ./kinds { correct_kind, euro, industrial }
 import ./limits { set_limits }
 import ./main { play }
 import ./patterns { Warehouse, described, open_warehouse }
+import ./sheets
 
 pub const euro_id = 0
 pub const industrial_id = 1
@@ -229,5 +230,70 @@ test "every screen that shows a pattern names its kind" with scenarios, test_tab
     tab.visit("/approvals")
     expect tab.texts(css(".queue h2, .kind"))
       == ["Block, for Tea", "On Industrial, 1,200 × 1,000 × 162 mm"]
+  })
+}
+
+test "a new length or width lapses a kind's approvals, and a new name, height or weight doesn't"
+    with scenarios, test_tabs {
+  play(() => {
+    (house, block, brick) = open_with_two_kinds()
+    on_euro = house.sheet(block)
+    (measurements, change) = each(
+      (box(1_200, 1_010, 162, 35), "width 1,000 mm → 1,010 mm"),
+      (box(1_201, 1_000, 170, 30), "length 1,200 mm → 1,201 mm"),
+    )
+
+    correct_kind(house.sue, industrial_id, measurements)
+    tab = house.sue.open_tab("/approvals")
+    expect tab.texts(css(".queue h2, .story"))
+      == ["Brick, for Tea", "The pallet has been corrected since sue approved this: {change}."]
+    expect house.lay_out(house.ann, brick, "1L") fails e and e.kind is :forbidden
+    expect recommendations(house) == ["Block 48", "Block 48", "nothing"]
+    expect house.sheet(block) == sheets.Sheet { ..on_euro, is_best_overall: true }
+
+    correct_kind(house.sue, industrial_id, industrial().measurements)
+    expect recommendations(house) == ["Brick 60", "Block 48", "Brick 60"]
+
+    correct_kind(house.sue, industrial_id, box(1_200, 1_000, 301, 36), name: "UK")
+    expect house.sheet(brick).status is :approved(_, _) and house.sheet(brick).fit.layers == 5
+    expect recommendations(house) == ["Brick 50", "Block 48", "Brick 50"]
+    tab.click("History")
+    expect tab.texts(css(".history p")).count(line => line.contains("corrected the pallet")) == 3
+  })
+}
+
+test "an approval only comes back once both the carton and the pallet are as they were"
+    with scenarios, test_tabs {
+  play(() => {
+    (house, _, brick) = open_with_two_kinds()
+    remeasure(house.ann, house.carton_id, box(400, 300, 250, 11))
+    correct_kind(house.sue, industrial_id, box(1_200, 1_010, 162, 35))
+    expect house.ann.open_tab("/patterns/{brick}").texts(css(".story")) == [
+      "The carton has been corrected since sue approved this: weight 10 kg → 11 kg. "
+        + "The pallet has been corrected since sue approved this: width 1,000 mm → 1,010 mm.",
+    ]
+
+    for thing in each(["carton", "pallet"], ["pallet", "carton"]) {
+      expect house.sheet(brick).status is :lapsed(_, _, _, _)
+      if thing == "carton" {
+        remeasure(house.ann, house.carton_id, tea().measurements)
+      } else {
+        correct_kind(house.sue, industrial_id, industrial().measurements)
+      }
+    }
+
+    expect house.sheet(brick).is_best_overall
+  })
+}
+
+test "a pallet that leaves no room for a layer puts its approved patterns in the queue"
+    with scenarios, test_tabs {
+  play(() => {
+    (house, _, _) = open_with_two_kinds()
+    correct_kind(house.sue, industrial_id, box(1_200, 1_000, 1_551, 35))
+    expect house.sue.open_tab("/approvals").texts(css(".story, .figures .alert")) == [
+      "Approved by sue on Mar 1, 2027, before the tower's limits or the pallet changed.",
+      "Even one layer is too tall",
+    ]
   })
 }

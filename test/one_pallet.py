@@ -51,6 +51,27 @@ def opens_as_it_was(client):
     assert history(client) == HISTORY
 
 
+def correct_width(client, width):
+    [kind] = client.call("kinds/list")
+    typed = STANDARD | {"measurements": STANDARD["measurements"] | {"width": width}}
+    client.call("kinds/correct", id=kind["id"], change={"was": kind["details"], "now": typed})
+
+
+def lapses_on_a_wider_pallet(client):
+    opens_as_it_was(client)
+    correct_width(client, 810)
+    assert recommendations(client) == [None, None]
+
+
+def comes_back_after_a_restart(client):
+    client.call("account/sign_in", **ADMIN)
+    assert recommendations(client) == [None, None]
+    assert queue(client)[0] == ("Block", "lapsed")
+    correct_width(client, 800)
+    assert recommendations(client) == [("Block", 48), None]
+    assert history(client)[2:] == HISTORY
+
+
 def opens_with_no_limits(client):
     client.call("account/sign_in", **ADMIN)
     assert client.call("limits/current") is None
@@ -58,5 +79,10 @@ def opens_with_no_limits(client):
     assert history(client) == ["Admin recorded Tea: 400 × 300 × 250 mm, 10 kg"]
 
 
-serve(opens_as_it_was, opens_as_it_was, saved="one_pallet.tar.gz")
+serve(
+    opens_as_it_was,
+    lapses_on_a_wider_pallet,
+    comes_back_after_a_restart,
+    saved="one_pallet.tar.gz",
+)
 serve(opens_with_no_limits, saved="no_limits.tar.gz")

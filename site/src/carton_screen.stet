@@ -24,7 +24,8 @@ view CartonScreen(id: Text, edit kind: Int? = none) at "/cartons/{id}" in Shell 
   live offered = await Server.kinds.list()
   live details = @carton.details
   live leader = @all.first_where(sheet => sheet.is_best_overall) else @all.first()
-  live chosen = with_id(@offered, @kind) else with_id(@offered, @leader?.kind.id) else @offered.first()
+  live chosen =
+    with_id(@offered, @kind) else with_id(@offered, @leader?.kind.id) else @offered.first()
   live on_chosen = @all.filter(sheet => sheet.kind.id == @chosen?.id)
 
   <title>{@details.name}</title>
@@ -80,10 +81,11 @@ view CartonScreen(id: Text, edit kind: Int? = none) at "/cartons/{id}" in Shell 
 fn with_id(all: [ShownKind], id: Int?) -> ShownKind? { all.first_where(it => it.id == id) }
 
 view KindLabel(kind: ShownKind, all: [Sheet]) {
-  best = all.first_where(sheet => sheet.is_recommended and sheet.kind.id == kind.id)
-  holds = best.map(sheet => carton_count(sheet.fit.cartons())) else "no recommendation"
-
-  "{kind.details.name}: {holds}"
+  if all.first_where(sheet => sheet.is_recommended and sheet.kind.id == kind.id) is some(best) {
+    "{kind.details.name}: {carton_count(best.fit.cartons())}"
+  } else {
+    "{kind.details.name}: no recommendation"
+  }
 }
 
 view Recommendation(sheet: Sheet) {
@@ -102,8 +104,8 @@ view Recommendation(sheet: Sheet) {
 fn why_none(all: [Sheet], kind: Str) -> Text {
   why = if all.is_empty() {
     ", since nobody has described one."
-  } else if all.any(sheet => sheet.status is :lapsed(_, _, _) and sheet.fit.passes()) {
-    ". This carton has been corrected, so a supervisor has to approve one again."
+  } else if all.any(sheet => sheet.status is :lapsed(_, _, _, _) and sheet.fit.passes()) {
+    ". The carton or the pallet has been corrected, so a supervisor has to approve one again."
   } else if all.any(sheet => sheet.fit.passes()) {
     " until a supervisor approves one that fits."
   } else {

@@ -107,7 +107,7 @@ view EditPattern(id: Text) at "/patterns/{id}/edit" in Shell {
         "This pattern is approved, so only a supervisor can change it. You can copy it."
       }
     </p>
-  } else if @sheet.status is :lapsed(_, _, _) and not @sheet.may_edit {
+  } else if @sheet.status is :lapsed(_, _, _, _) and not @sheet.may_edit {
     <p class="alert warning">
       "This pattern was approved, so only a supervisor can change it. You can copy it."
     </p>

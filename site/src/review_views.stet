@@ -4,7 +4,7 @@ import icons { Icon }
 import locale
 import widgets/dialog
 import widgets/toasts
-import ../../share/measures { Measurements }
+import ../../share/measures { Deck, Measurements }
 import ../../src/approvals
 import ../../src/sheets { Sheet, Status, Versions }
 
@@ -20,7 +20,7 @@ pub view StatusBadge(sheet: Sheet) {
     match sheet.status {
       :waiting | :reworked(_, _, _) => <span class="badge">"Waiting for approval"</span>
       :approved(_, _) => <span class="badge success">"Approved"</span>
-      :lapsed(_, _, _) => <span class="badge warning">"Needs approving again"</span>
+      :lapsed(_, _, _, _) => <span class="badge warning">"Needs approving again"</span>
       :sent_back(_, _, _) => <span class="badge danger">"Sent back"</span>
     }
   }
@@ -34,10 +34,7 @@ pub view StatusStory(sheet: Sheet) {
         "Approved by {by} on {locale.moment_date(at)}"
         if sheet.fit.passes() { "." } else { ", before the tower's limits or the pallet changed." }
       }
-      :lapsed(by, _, was) => {
-        "The carton has been corrected since {by} approved this: "
-        "{measures.differences(was, sheet.carton.measurements)}."
-      }
+      :lapsed(by, _, was, deck) => "{why_lapsed(sheet, by, was, deck)}"
       :sent_back(_, _, _) => <WhySentBack status={sheet.status}/>
       :reworked(_, _, _) => {
         "Added by {sheet.author}. "
@@ -45,6 +42,25 @@ pub view StatusStory(sheet: Sheet) {
       }
     }
   </p>
+}
+
+fn why_lapsed(sheet: Sheet, by: Str, carton: Measurements, deck: Deck) -> Text {
+  pallet = sheet.tower.pallet
+  changes = [
+    ("carton", measures.differences(carton, sheet.carton.measurements)),
+    (
+      "pallet",
+      measures.differences(
+        Measurements { ..pallet, length: deck.length, width: deck.width },
+        pallet,
+      ),
+    ),
+  ]
+
+  changes
+    .filter(it => not it.1.is_empty())
+    .map(((thing, change)) => "The {thing} has been corrected since {by} approved this: {change}.")
+    .join(" ")
 }
 
 pub view WhySentBack(status: Status) {
