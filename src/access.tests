@@ -115,6 +115,10 @@ fn set_up_users(name: Str) -> Customer {
     (invited("clerk-{name}", :supervisor), invited("left-{name}", :supervisor))
   set_limits(admin, euro_tower().limits())
   kind_id = admin.send(Server.kinds.add(KindDetails { ..euro(), name }))
+  for spare in 1..=3 {  // The last kind in use can't be retired.
+    _ = admin.send(Server.kinds.add(KindDetails { ..euro(), name: "{name} {spare}" }))
+  }
+
   carton_id = user.send(Server.cartons.add(CartonDetails { ..tomatoes(), code: name }))
   _ = user.send(Server.patterns.add(carton_id, described("Brick", "3L 4C", kind_id: kind_id)))
   admin.send(Server.people.set_disabled(leaver_id, true))
@@ -124,7 +128,8 @@ fn set_up_users(name: Str) -> Customer {
     staff_only: [
       "/_calls/approvals/*", "/_calls/cartons/delete", "/_calls/limits/set",
       "/_calls/effects/*", "/_calls/sheets/queue", "/_calls/people/*",
-      "/_calls/kinds/add", "/_calls/kinds/correct",
+      "/_calls/kinds/add", "/_calls/kinds/correct", "/_calls/kinds/retire",
+      "/_calls/kinds/bring_back",
     ],
     refused: [(signed_out, needs_an_account), (leaver, needs_an_account), (clerk, only_for_admins)],
   }

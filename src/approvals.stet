@@ -11,8 +11,8 @@ import ./state { State }
 pub type Reason = records.Reason
 
 export mutation approve(_: Staff, edit db: State, edit tx: Tx, seen: Seen<Versions>) {
-  // An approval is refused if anything that the supervisor looked at has changed since, or if the
-  // tower would reject the pattern, and for no other reason.
+  // An approval is refused if anything that the supervisor looked at has changed since, if its kind
+  // is retired, or if the tower would reject the pattern, and for no other reason.
   claim succeeds
     == (is_up_to_date(seen.value, old db) and would_pass(seen.value.pattern_id, old db))
   claim if succeeds {
@@ -23,6 +23,10 @@ export mutation approve(_: Staff, edit db: State, edit tx: Tx, seen: Seen<Versio
   pattern = pattern_as_seen(db, seen)
   measurements = access.carton(db, pattern.carton_id).details.measurements
   kind = access.kind(db, pattern.details.kind_id)
+  if kind.is_retired {
+    fail calls.invalid("{kind.details.name} is retired, so this pattern can't be approved.")
+  }
+
   fit = stacking.fit(pattern.details.rows, measurements, access.tower(db, kind))
   if fit.overhangs() {
     fail calls.invalid("This pattern overhangs, so it can't be approved.")
@@ -107,6 +111,7 @@ spec fn would_pass(id: Str, db: State) -> Bool {
   db.patterns.row(id) is some(pattern)
     and db.cartons.row(pattern.carton_id) is some(carton)
     and db.kinds.row(pattern.details.kind_id) is some(kind)
+    and not kind.is_retired
     and db.limits?.tower.around(kind.details.measurements) is some(tower)
     and stacking.is_accepted(1, pattern.details.rows, carton.details.measurements, tower)
 }

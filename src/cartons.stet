@@ -177,7 +177,9 @@ spec fn is_right(found: Recommended?, db: State, carton_id: Str, scope: Scope) -
         and db.patterns.row(id) is some(pattern)
         and it.name == pattern.details.name
         and it.rows == pattern.details.rows
-        and db.kinds.row(pattern.details.kind_id)?.details == it.kind
+        and db.kinds.row(pattern.details.kind_id) is some(kind)
+        and kind.details == it.kind
+        and not kind.is_retired
     }
 }
 

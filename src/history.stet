@@ -65,6 +65,8 @@ fn deed(entry: Entry) -> Text {
     :kind_added(it) =>
       "added the pallet {it.name}: {it.measurements.size_text()}, {kg(it.measurements.grams())}"
     :kind_corrected(was, now) => "corrected the pallet {now.name}: {kind_corrections(was, now)}"
+    :kind_retired(name) => "retired the pallet {name}"
+    :kind_brought_back(name) => "brought back the pallet {name}"
   }
 }
 

@@ -46,7 +46,8 @@ fn has_happened(before: State, after: State, carton_id: Str, event: Event) -> Bo
   match event {
     :limits_set(_, _) => false
     :limits_changed(_, _) => carton_id == "" and limits_event(before, after) == event
-    :kind_added(_) | :kind_corrected(_, _) => carton_id == ""
+    :kind_added(_) | :kind_corrected(_, _) | :kind_retired(_) | :kind_brought_back(_) => carton_id
+        == ""
       and not after.kinds.all_changes(before.kinds, (_, was, now) => kind_event(was, now) != event)
     :carton_recorded(_) | :carton_corrected(_, _) | :carton_deleted => {
       (was, now) = (before.cartons.get(carton_id), after.cartons.get(carton_id))
@@ -86,10 +87,17 @@ fn pattern_event(was: Pattern?, now: Pattern?) -> (Text, Event)? {
   (pattern.carton_id, event)
 }
 
+// Returns none for a change that no one entry could tell of.
 fn kind_event(was: Kind?, now: Kind?) -> Event? {
   kind = try now
-  original = was else return :kind_added(kind.details)
-  :kind_corrected(original.details, kind.details)
+  original = was else return if kind.is_retired { none } else { some(:kind_added(kind.details)) }
+  if kind.is_retired == original.is_retired {
+    return :kind_corrected(original.details, kind.details)
+  }
+
+  if kind.details != original.details { return none }
+  name = kind.details.name
+  if kind.is_retired { :kind_retired(name) } else { :kind_brought_back(name) }
 }
 
 fn limits_event(before: State, after: State) -> Event? {

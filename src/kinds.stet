@@ -1,6 +1,6 @@
 // The kinds of pallet. No change here touches a pattern, since a pattern's figures and whether its
 // approval counts are worked out whenever they're read.
-import calls { Edit }
+import calls { Edit, Seen }
 import unicode
 import server/backend { Staff, Tx, User }
 import server/rules
@@ -13,10 +13,10 @@ import ./state { State, database }
 
 pub type KindDetails = records.KindDetails
 
-pub data ShownKind { key id: Int, details: KindDetails, revision: Int }
+pub data ShownKind { key id: Int, details: KindDetails, is_retired: Bool, revision: Int }
 
 pub fn shown(id: Int, kind: Kind) -> ShownKind {
-  ShownKind { id, details: kind.details, revision: kind.revision }
+  ShownKind { id, details: kind.details, is_retired: kind.is_retired, revision: kind.revision }
 }
 
 // Oldest first.
@@ -67,6 +67,42 @@ export mutation correct(
   details
 }
 
+export mutation retire(_: Staff, edit db: State, edit tx: Tx, seen: Seen<ShownKind>) {
+  claim succeeds
+    == (is_up_to_date(seen.value, old db) and has_another_in_use(old db, seen.value.id))
+  claim if succeeds { is_switched(seen.value.id, old db, db, is_retired: true) }
+
+  (id, kind) = (seen.value.id, kind_as_seen(db, seen))
+  if not db.kinds.all()
+      .to_list()
+      .any(((other_id, other)) => other_id != id and not other.is_retired) {
+    fail calls.invalid("{kind.details.name} is the last kind in use, so it can't be retired.")
+  }
+
+  if kind.is_retired { return }
+
+  db.kinds.put(id, Kind { ..kind, is_retired: true, revision: kind.revision + 1 })
+  history.record(edit db, edit tx, "", :kind_retired(kind.details.name))
+}
+
+export mutation bring_back(_: Staff, edit db: State, edit tx: Tx, seen: Seen<ShownKind>) {
+  claim succeeds == is_up_to_date(seen.value, old db)
+  claim if succeeds { is_switched(seen.value.id, old db, db, is_retired: false) }
+
+  kind = kind_as_seen(db, seen)
+  if not kind.is_retired { return }
+
+  db.kinds.put(seen.value.id, Kind { ..kind, is_retired: false, revision: kind.revision + 1 })
+  history.record(edit db, edit tx, "", :kind_brought_back(kind.details.name))
+}
+
+// Returns the kind, unless the supervisor's screen was out of date.
+fn kind_as_seen(db: State, seen: Seen<ShownKind>) -> Kind {
+  kind = access.kind(db, seen.value.id)
+  seen.check_unchanged(shown(seen.value.id, kind))
+  kind
+}
+
 // Refuses details that the kind with this id can't have.
 fn check(db: State, id: Int, details: KindDetails) {
   codes.check(details.name, was: db.kinds.get(id)?.details.name, field: "name")
@@ -93,6 +129,23 @@ fn add_standard(edit db: State) {
 }
 
 // ## For claims
+
+spec fn is_up_to_date(seen: ShownKind, db: State) -> Bool {
+  db.kinds.row(seen.id) is some(kind)
+    and kind.details == seen.details
+    and kind.is_retired == seen.is_retired
+    and kind.revision == seen.revision
+}
+
+spec fn has_another_in_use(db: State, id: Int) -> Bool {
+  any other: Int { other != id and db.kinds.row(other)?.is_retired == false }
+}
+
+spec fn is_switched(id: Int, before: State, after: State, is_retired: Bool) -> Bool {
+  after.kinds.row(id)?.is_retired == is_retired
+    and after.kinds.row(id)?.details == before.kinds.row(id)?.details
+    and changes_only(id, before, after)
+}
 
 // Apart from the history, nothing in the book differs but the kind that has this id.
 pub spec fn changes_only(id: Int, before: State, after: State) -> Bool {

@@ -1,8 +1,9 @@
 import test_tabs { css }
 import server/scenarios { TestClient }
 import ../share/measures { Measurements }
-import ../share/stacking { box }
+import ../share/stacking { TowerLimits, box }
 import ./account { joined, signed_in }
+import ./limits { set_limits }
 import ./main { play }
 import ./people { invited }
 
@@ -18,6 +19,14 @@ pub fn correct_kind(who: TestClient, id: Int, measurements: Measurements, name: 
   was = who.send(Server.kinds.get(id)).details
   typed = KindDetails { name: name else was.name, measurements }
   _ = who.send(Server.kinds.correct(id, Edit.of(was, typed)))
+}
+
+pub fn retire_kind(who: TestClient, id: Int) {
+  who.send(Server.kinds.retire(Seen.of(who.send(Server.kinds.get(id)))))
+}
+
+pub fn bring_kind_back(who: TestClient, id: Int) {
+  who.send(Server.kinds.bring_back(Seen.of(who.send(Server.kinds.get(id)))))
 }
 
 fn details_of_all(who: TestClient) -> List<KindDetails> {
@@ -42,7 +51,7 @@ test "a supervisor adds and corrects kinds, and a packer reads them" with scenar
 
     floor = joined("ann").open_tab("/tower")
     expect floor.texts(css("tbody tr"))
-      == ["Euro 1,200 × 800 × 144 mm 25 kg", "UK 1,200 × 1,000 × 162 mm 35.5 kg"]
+      == ["Euro 1,200 × 800 × 144 mm 25 kg In use", "UK 1,200 × 1,000 × 162 mm 35.5 kg In use"]
     expect not floor.is_visible("Add a kind") and not floor.is_visible("Correct UK")
     floor.click("History")
     expect floor.texts(css(".history p")) == [
@@ -53,12 +62,36 @@ test "a supervisor adds and corrects kinds, and a packer reads them" with scenar
   })
 }
 
-test "a packer can't add or correct a kind" with scenarios {
+test "a packer can't add, correct, retire or bring back a kind" with scenarios {
   play(() => {
-    (id, ann) = (signed_in("admin").send(Server.kinds.add(euro())), joined("ann"))
+    (admin, ann) = (signed_in("admin"), joined("ann"))
+    ids = ["Euro", "Plastic", "Steel"].map(name => admin.send(Server.kinds.add(KindDetails {
+      ..euro(),
+      name,
+    })))
+
+    retire_kind(admin, ids[2])
+    as_they_were = ann.send(Server.kinds.list())
     expect ann.send(Server.kinds.add(industrial())) fails e and e.kind is :forbidden
-    expect correct_kind(ann, id, box(1_200, 800, 144, 26)) fails e and e.kind is :forbidden
-    expect details_of_all(ann) == [euro()]
+    expect correct_kind(ann, ids[0], box(1_200, 800, 144, 26)) fails e and e.kind is :forbidden
+    expect retire_kind(ann, ids[1]) fails e and e.kind is :forbidden
+    expect bring_kind_back(ann, ids[2]) fails e and e.kind is :forbidden
+    expect ann.send(Server.kinds.list()) == as_they_were
+  })
+}
+
+test "a retired kind keeps its name, and still has to be under the limits" with scenarios {
+  play(() => {
+    admin = signed_in("admin")
+    ids = [euro(), industrial()].map(details => admin.send(Server.kinds.add(details)))
+    retire_kind(admin, ids[1])
+    expect admin.send(Server.kinds.add(industrial())) fails e and e.kind is :invalid
+    expect set_limits(admin, TowerLimits { max_height: 162, max_weight: 1_000 }) fails e
+      and e.message.contains("Industrial is")
+
+    correct_kind(admin, ids[1], box(1_200, 1_000, 161, 35))
+    set_limits(admin, TowerLimits { max_height: 162, max_weight: 1_000 })
+    expect admin.send(Server.kinds.get(ids[1])).is_retired
   })
 }
 

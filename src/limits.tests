@@ -35,7 +35,7 @@ test "a supervisor sets the limits, and a packer reads them" with scenarios, tes
     expect floor.texts(css(".stats > div, tbody tr")) == [
       "Height limit 1,800 mm With the pallet",
       "Weight limit 750.5 kg With the pallet",
-      "Euro 1,200 × 800 × 144 mm 25 kg 1,656 mm and 725.5 kg",
+      "Euro 1,200 × 800 × 144 mm 25 kg 1,656 mm and 725.5 kg In use",
     ]
     expect not floor.is_visible("Save limits")
   })

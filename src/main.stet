@@ -38,6 +38,9 @@ claim before history.record(_, _, carton_id, event, _) {
     ) returned typed {
       saved == was and typed == now
     }
+    :kind_retired(name) | :kind_brought_back(name) => any kinds.kind_as_seen(_, _) returned kind {
+      kind.details.name == name
+    }
     :limits_set(_, _) => false
     :limits_changed(was, now) => any calls.Edit<TowerLimits?>.over(_, saved, _) returned typed {
       saved == was and typed == now

@@ -16,7 +16,7 @@ export mutation add(edit db: State, edit tx: Tx, carton_id: Text, details: Patte
   // A pattern can't be checked without all of these.
   _ = access.carton(db, carton_id)
   _ = access.limits(db)
-  _ = access.kind(db, details.kind_id)
+  check_kind_is_in_use(db, details.kind_id)
 
   id = tx.new_id()
   check_name_is_free(db, carton_id, details, id)
@@ -52,7 +52,7 @@ export mutation update(
   details = change.over(saved.details)
   if details == saved.details { return details }
 
-  _ = access.kind(db, details.kind_id)
+  if details.kind_id != saved.details.kind_id { check_kind_is_in_use(db, details.kind_id) }
   check_name_is_free(db, saved.carton_id, details, id)
   review: Review = if saved.review.sending_back() is some(it) { :reworked(it) } else { :waiting }
   db.patterns.put(id, Pattern { ..saved, details, review, revision: saved.revision + 1 })
@@ -80,6 +80,13 @@ export mutation delete(edit db: State, edit tx: Tx, seen: Seen<Versions>) {
   db.patterns.remove(id)
   (name, kind_id) = (saved.details.name, saved.details.kind_id)
   history.record(edit db, edit tx, saved.carton_id, :pattern_deleted(name), kind_id: kind_id)
+}
+
+fn check_kind_is_in_use(db: State, kind_id: Int) {
+  kind = access.kind(db, kind_id)
+  if kind.is_retired {
+    fail calls.invalid("{kind.details.name} is retired. Choose another kind.", field: "kind_id")
+  }
 }
 
 fn check_name_is_free(db: State, carton_id: Str, details: PatternDetails, pattern_id: Str) {

@@ -45,7 +45,10 @@ pub fn within(limits: TowerLimits, db: State, carton_id: Str, scope: Scope) -> C
     kind = try scope.kind_of(db, pattern)
     tower = try limits.around(kind.details.measurements)
     found = fit(pattern.details.rows, carton, tower)
-    if not pattern.is_approved_for(carton, kind) or not found.passes() { return none }
+    if kind.is_retired or not pattern.is_approved_for(carton, kind) or not found.passes() {
+      return none
+    }
+
     Choice { id, pattern, kind, fit: found }
   })
 
@@ -127,7 +130,8 @@ pub spec fn has_approval(pattern: Pattern, carton: Measurements, kind: Kind) -> 
 }
 
 spec fn is_usable(pattern: Pattern, carton: Measurements, kind: Kind, tower: Tower) -> Bool {
-  has_approval(pattern, carton, kind)
+  not kind.is_retired
+    and has_approval(pattern, carton, kind)
     and stays_on_pallet(pattern.details.rows, carton, tower.pallet)
     and is_within_limits(1, pattern.details.rows, carton, tower)
 }

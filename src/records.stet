@@ -36,7 +36,12 @@ pub data KindDetails { name: KindName, measurements: Measurements }
 
 // `first_deck` is the length and width that it began with. As with a carton, `revision` goes up
 // with every change.
-pub data Kind { details: KindDetails, first_deck: Deck, revision: Int = 1 }
+pub data Kind {
+  details: KindDetails,
+  first_deck: Deck,
+  is_retired: Bool = false,
+  revision: Int = 1,
+}
 
 pub fn Kind.new(details: KindDetails) -> Kind {
   Kind { details, first_deck: details.measurements.deck() }
@@ -150,6 +155,8 @@ pub type Event =
   | limits_changed(was: TowerLimits?, now: TowerLimits)
   | kind_added(KindDetails)
   | kind_corrected(was: KindDetails, now: KindDetails)
+  | kind_retired(name: Text)
+  | kind_brought_back(name: Text)
 
 // An entry keeps the carton's name, so that it still makes sense once the carton has gone. One
 // about a pattern has its kind's name too, unless it's from before there were kinds.

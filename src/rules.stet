@@ -46,6 +46,16 @@ fn has_room(limits: stacking.TowerLimits, pallet: Measurements) -> Bool {
   pallet.height < limits.max_height and pallet.weight < limits.max_weight
 }
 
+pub fn keeps_a_kind_in_use(before: State, after: State) -> Bool {
+  after.kinds.all_new_values(
+    before.kinds,
+    kind => kind.is_retired,
+    is_retired => {
+      not is_retired or after.kinds.all().values().any(kind => not kind.is_retired)
+    },
+  )
+}
+
 pub fn authors_are_true(before: State, after: State, user_id: Str) -> Bool {
   after.patterns.all_changes(before.patterns, (_, was, now) => {
     pattern = now else return true
@@ -74,7 +84,7 @@ pub fn decisions_are_signed(
 }
 
 // A new approval is for the carton and the pallet as they are now, and for a pattern that the tower
-// would take.
+// would take, on a kind that's in use.
 pub fn approvals_are_sound(before: State, after: State) -> Bool {
   after.patterns.all_changes(before.patterns, (_, was, now) => {
     pattern = now else return true
@@ -85,6 +95,7 @@ pub fn approvals_are_sound(before: State, after: State) -> Bool {
     kind = after.kinds.get(pattern.details.kind_id) else return false
     tower = after.limits?.tower.around(kind.details.measurements) else return false
     approval.measurements == carton.details.measurements
+      and not kind.is_retired
       and approval.deck == tower.pallet.deck()
       and stacking.fit(pattern.details.rows, approval.measurements, tower).passes()
   })

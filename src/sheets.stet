@@ -66,7 +66,8 @@ export query get(user: User, db: State, id: Text) -> Sheet {
   }
 }
 
-// Those that hold the most come first, and those that the tower would reject come last.
+// Those that hold the most come first, then those that the tower would reject, and those on retired
+// kinds last.
 export query for_carton(user: User, db: State, carton_id: Text) -> List<Sheet> {
   claim if db.cartons.row(carton_id) is not none and has_all_kinds(db, carton_id) {
     db.limits is none or succeeds
@@ -124,7 +125,13 @@ export query for_carton(user: User, db: State, carton_id: Text) -> List<Sheet> {
   }
 
   sheets.sorted_by(it => {
-    (not it.fit.passes(), -it.fit.cartons(), not it.is_best_overall, not it.is_recommended)
+    (
+      it.kind.is_retired,
+      not it.fit.passes(),
+      -it.fit.cartons(),
+      not it.is_best_overall,
+      not it.is_recommended,
+    )
   })
 }
 
@@ -174,6 +181,8 @@ fn needs_a_look(db: State, pattern: Pattern) -> Bool {
 
   carton = access.carton(db, pattern.carton_id).details.measurements
   kind = access.kind(db, pattern.details.kind_id)
+  if kind.is_retired { return false }
+
   passes = stacking.fit(pattern.details.rows, carton, access.tower(db, kind)).passes()
   match pattern.review {
     :waiting | :reworked(_) => passes
@@ -251,12 +260,14 @@ spec fn can_be_shown(id: Str, db: State) -> Bool {
 }
 
 // A supervisor is due to look at a new or edited pattern that fits, and at an approved one that can
-// no longer be recommended.
+// no longer be recommended, unless its kind is retired.
 spec fn is_due(pattern: Pattern, db: State) -> Bool {
   opaque
   carton = db.cartons.row(pattern.carton_id)?.details.measurements else return false
   kind = db.kinds.row(pattern.details.kind_id) else return false
   tower = db.limits?.tower.around(kind.details.measurements) else return false
+  if kind.is_retired { return false }
+
   fits = stacking.is_accepted(1, pattern.details.rows, carton, tower)
   (pattern.review is :waiting | :reworked(_) and fits)
     or (pattern.review is :approved(_)
@@ -283,6 +294,7 @@ spec fn is_current(it: Sheet, db: State) -> Bool {
     and db.cartons.row(pattern.carton_id)?.details == it.carton
     and it.kind.id == pattern.details.kind_id
     and it.kind.details == kind.details
+    and it.kind.is_retired == kind.is_retired
     and kind.details.measurements == it.tower.pallet
     and db.limits?.tower == it.tower.limits()
     and it.fit == stacking.fit(it.details.rows, it.carton.measurements, it.tower)
@@ -317,9 +329,10 @@ spec fn is_marked_rightly(it: Sheet, db: State) -> Bool {
       == recommendation.is_best(it.id, db, it.carton_id, :overall, it.tower.limits())
 }
 
-// A packer who builds what the sheet shows gets a load that a supervisor has approved, and that the
-// tower takes.
+// A packer who builds what the sheet shows gets a load that a supervisor has approved, on a kind
+// that's in use, and that the tower takes.
 spec fn is_safe_to_build(it: Sheet) -> Bool {
   it.status is :approved(_, _)
+    and not it.kind.is_retired
     and stacking.is_accepted(it.fit.layers, it.details.rows, it.carton.measurements, it.tower)
 }

@@ -97,6 +97,10 @@ pub State is saved_state.Stored {
     )
     proved require kinds_stay
 
+    one_stays_in_use =
+      tx.keeps_rule("the last kind in use isn't retired", rules.keeps_a_kind_in_use(before, after))
+    proved require one_stays_in_use
+
     // An older book's approvals go by it.
     first_decks_stay = tx.keeps_rule(
       "a kind remembers the length and width that it began with",
@@ -121,10 +125,15 @@ pub State is saved_state.Stored {
     )
     proved require only_supervisors_delete_cartons
 
-    // This isn't an invariant, since a start tests those before an older book has its kind.
+    // No kind is deleted, so every pattern has one. That isn't among the invariants, since a start
+    // tests those before an older book has its kind.
     patterns_have_kinds = tx.keeps_rule(
-      "a pattern is only put on a kind that's in the book",
-      patterns.all_new_values(before.patterns, it => it.details.kind_id, id => kinds.has(id)),
+      "a pattern is only put on a kind that's in use",
+      patterns.all_new_values(
+        before.patterns,
+        it => it.details.kind_id,
+        id => kinds.get(id)?.is_retired == false,
+      ),
     )
     proved require patterns_have_kinds
 

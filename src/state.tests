@@ -18,6 +18,7 @@ const sue = Caller { id: "sue", role: :supervisor }
 fn sample_book() -> State {
   var book = State { limits: Limits { tower: usual() } }
   book.kinds.insert(0, Kind(euro()))
+  book.kinds.insert(2, steel())
   book.cartons.insert("tomatoes", Carton { details: tomatoes() })
   book.cartons.insert("beans", Carton { details: CartonDetails { ..tomatoes(), code: "BEA" } })
   book.patterns.insert("block", anns_pattern())
@@ -26,6 +27,10 @@ fn sample_book() -> State {
   book.patterns.insert("leaning", reviewed("1C", sent_back_by("sue")))
   book.history.insert(("tomatoes", "1"), entry_by("ann", :carton_recorded(tomatoes().measurements)))
   book
+}
+
+fn steel() -> Kind {
+  Kind { ..Kind(KindDetails { ..euro(), name: "Steel" }), is_retired: true }
 }
 
 fn entry_by(user_id: Str, event: Event) -> Entry {
@@ -126,10 +131,42 @@ test "the limits are more than every kind's own height and weight" {
   }) == rule
 }
 
-test "a pattern is only put on a kind that's in the book" {
-  stray = Pattern { ..anns_pattern(), details: described("Block", "4C", kind_id: 7), revision: 2 }
+test "a pattern is only put on a kind that's in use" {
+  stray = Pattern {
+    ..anns_pattern(),
+    details: described("Block", "4C", kind_id: each(2, 7)),
+    revision: 2,
+  }
+
   expect ann.puts(each("block", "new"), stray, :pattern_edited("Block"))
-    == "a pattern is only put on a kind that's in the book"
+    == "a pattern is only put on a kind that's in use"
+}
+
+test "the last kind in use isn't retired" {
+  retired = Kind { ..Kind(euro()), is_retired: true, revision: 2 }
+  expect sue.puts_kind(0, retired, :kind_retired("Euro")) == "the last kind in use isn't retired"
+}
+
+test "bringing a kind back has its own entry, which can't hide a correction" {
+  rule = "each change to a kind is in the history"
+  back = Kind { ..steel(), is_retired: false, revision: 2 }
+  expect sue.puts_kind(2, back, :kind_brought_back("Steel")) is none
+  expect sue.puts_kind(
+    2,
+    back,
+    each(:kind_retired("Steel"), :kind_corrected(back.details, back.details)),
+  ) == rule
+  expect sue.puts_kind(2, Kind { ..back, details: industrial() }, :kind_brought_back("Industrial"))
+    == rule
+}
+
+test "no pattern is approved on a retired kind" {
+  var before = sample_book(), tx = saved_state.fake_tx("sue", Moment.epoch(), sue.role.rank())
+  before.kinds.put(0, Kind { ..Kind(euro()), is_retired: true })
+  var after = copy before
+  after.patterns.put("block", Pattern { ..anns_pattern(), review: approval_by("sue"), revision: 2 })
+  saved_state.run_rules(before, after, edit tx)
+  expect tx.broken_rule is some(rule) and rule.text().starts_with("only a pattern that passes")
 }
 
 test "a kind remembers the length and width that it began with" {

@@ -21,7 +21,8 @@ view CartonScreen(id: Text, edit kind: Int? = none) at "/cartons/{id}" in Shell 
   live carton = await Server.cartons.get(id)
   live all = await Server.sheets.for_carton(id)
   live is_supervisor = await Server.account.is_supervisor()
-  live offered = await Server.kinds.list()
+  live all_kinds = await Server.kinds.list()
+  live offered = @all_kinds.filter(it => not it.is_retired)
   live details = @carton.details
   live leader = @all.first_where(sheet => sheet.is_best_overall) else @all.first()
   live chosen =

@@ -76,7 +76,9 @@ view CartonsScreen(edit kind: Int? = none) at "/" in Shell {
     view filters() {
       <select aria-label="Kind of pallet" value={edit @kind}>
         <option value="">"Best on any pallet"</option>
-        for it in @all_kinds { <option value="{it.id}">{it.details.name}</option> }
+        for it in @all_kinds if not it.is_retired or it.id == @kind {
+          <option value="{it.id}">{figures.kind_name(it)}</option>
+        }
       </select>
     }
     view cell(line, field) {

@@ -27,9 +27,13 @@ fn why_no_more(fit: Fit) -> Str {
   "Another layer would be too tall and too heavy."
 }
 
+pub fn kind_name(kind: ShownKind) -> Text {
+  if kind.is_retired { "{kind.details.name} (retired)" } else { copy kind.details.name }
+}
+
 pub view KindFacts(kind: ShownKind) {
   <p class="kind">
-    "On " <strong>{kind.details.name}</strong> ", {kind.details.measurements.size_text()}"
+    "On " <strong>{kind_name(kind)}</strong> ", {kind.details.measurements.size_text()}"
   </p>
 }
 

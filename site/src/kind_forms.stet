@@ -1,4 +1,5 @@
-// Adding a kind of pallet, and correcting one.
+// Adding a kind of pallet, correcting one and retiring one.
+import calls
 import editing { Draft }
 import router
 import widgets/toasts
@@ -61,6 +62,31 @@ view CorrectKind(id: Int) at "/tower/kinds/{id}/correct" in Shell {
       </footer>
     </form>
   </div>
+}
+
+view RetireKind(id: Int) at "/tower/kinds/{id}/retire" in Shell {
+  live kind = await Server.kinds.get(id)
+  live decision = calls.deciding_on(@kind)
+
+  <title>"Retire {@kind.details.name}"</title>
+  <header>
+    <hgroup>
+      <h1>"Retire {@kind.details.name}"</h1>
+      <p>"Its patterns stay in the book, but aren't recommended unless you bring it back."</p>
+    </hgroup>
+  </header>
+  <form
+    class="card short-form"
+    on.submit={
+      await Server.kinds.retire(@decision.seen)
+      router.push("/tower")
+    }
+  >
+    <footer>
+      <button type="button" on.click={router.push("/tower")}>"Cancel"</button>
+      <button class="danger">"Retire kind"</button>
+    </footer>
+  </form>
 }
 
 type CommonPallet = euro | industrial | american

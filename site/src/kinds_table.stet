@@ -1,4 +1,5 @@
 // The kinds of pallet, which everyone can read and a supervisor can change.
+import calls
 import fields
 import icons { Icon }
 import extra/data_table
@@ -7,7 +8,7 @@ import ../../share/stacking { TowerLimits }
 import ../../src/kinds { ShownKind }
 
 // The table sorts by these fields.
-data Line { id: Int, name: Text, size: Text, grams: Int, room: Text }
+data Line { id: Int, name: Text, size: Text, grams: Int, room: Text, status: Text }
 
 Line is fields.Fields
 
@@ -23,6 +24,7 @@ fn line_for(kind: ShownKind, tower: TowerLimits?) -> Line {
     size: pallet.size_text(),
     grams: pallet.grams(),
     room: room else "",
+    status: if kind.is_retired { "Retired" } else { "In use" },
   }
 }
 
@@ -33,6 +35,7 @@ pub view KindsTable(all: List<ShownKind>, tower: TowerLimits?, is_supervisor: Bo
     data_table.column("size", "Size", sortable: false),
     data_table.column("grams", "Weight"),
     data_table.column("room", "Leaves for cartons", sortable: false),
+    data_table.column("status", "Status"),
     data_table.actions_column("Changes", width: 220),
   ]
   live table = data_table.table(@lines, line => "{line.id}", @columns)
@@ -53,7 +56,9 @@ pub view KindsTable(all: List<ShownKind>, tower: TowerLimits?, is_supervisor: Bo
         match field {
           "name" => <strong>{line.name}</strong>
           "grams" => "{kg(line.grams)}"
-          "actions" => if is_supervisor { <Actions line={line}/> }
+          "actions" => if is_supervisor and all.first_where(it => it.id == line.id) is some(kind) {
+            <Actions kind={kind}/>
+          }
           else => "{@table.cell_text(line, field)}"
         }
       }
@@ -62,8 +67,26 @@ pub view KindsTable(all: List<ShownKind>, tower: TowerLimits?, is_supervisor: Bo
   </section>
 }
 
-view Actions(line: Line) {
-  <a class="button small" href="/tower/kinds/{line.id}/correct" aria-label="Correct {line.name}">
-    "Correct"
-  </a>
+view Actions(kind: ShownKind) {
+  live decision = calls.deciding_on(kind)
+  live name = kind.details.name
+
+  <div class="row">
+    <a class="button small" href="/tower/kinds/{kind.id}/correct" aria-label="Correct {@name}">
+      "Correct"
+    </a>
+    if kind.is_retired {
+      <button
+        class="small"
+        aria-label="Bring back {@name}"
+        on.click={await Server.kinds.bring_back(@decision.seen)}
+      >
+        "Bring back"
+      </button>
+    } else {
+      <a class="button small" href="/tower/kinds/{kind.id}/retire" aria-label="Retire {@name}">
+        "Retire"
+      </a>
+    }
+  </div>
 }

@@ -42,10 +42,11 @@ view NewPattern(
   live tower_limits = await Server.limits.current()
   live all_kinds = await Server.kinds.list()
   live pallets = pallets_of(@all_kinds, @tower_limits)
+  live in_use = @pallets.filter(it => not it.kind.is_retired)
   live original = @others.first_where(sheet => sheet.id == like)?.details
 
   <Heading title="New pattern" carton={@carton.details}/>
-  if (with_id(@pallets, @original?.kind_id else kind) else @pallets.first()) is some(start) {
+  if (with_id(@in_use, @original?.kind_id else kind) else @in_use.first()) is some(start) {
     <NewPatternForm carton={@carton} pallets={@pallets} start={start} original={@original}/>
   } else {
     <p class="alert warning">
@@ -129,6 +130,7 @@ view EditPattern(id: Text) at "/patterns/{id}/edit" in Shell {
         draft={edit @draft}
         carton={@sheet.carton.measurements}
         pallets={@pallets}
+        saved_kind_id={@sheet.kind.id}
         on.cancel={router.push("/patterns/{id}")}
       />
     </div>
@@ -147,6 +149,7 @@ view PatternFields(
   edit draft: Draft<PatternDetails>,
   carton: Measurements,
   pallets: [Pallet],
+  saved_kind_id: Int? = none,
   on.cancel,
 ) {
   fn use_rows(rows: stacking.Rows) {
@@ -156,13 +159,18 @@ view PatternFields(
     }
   }
 
+  // A kind that's retired while it's chosen stays chosen, so that nothing is moved unnoticed.
+  offered = pallets.filter(it => {
+    not it.kind.is_retired or it.kind.id == @draft.kind_id.value() or it.kind.id == saved_kind_id
+  })
+
   <Field label="Pattern name" value={edit @draft.name} required autocomplete="off"/>
   <div>
     <label>
       "Kind of pallet"
       <select value={edit @draft.kind_id}>
-        for it in pallets key it.kind.id {
-          <option value="{it.kind.id}">{it.kind.details.name}</option>
+        for it in offered key it.kind.id {
+          <option value="{it.kind.id}">{figures.kind_name(it.kind)}</option>
         }
       </select>
     </label>

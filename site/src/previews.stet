@@ -21,7 +21,7 @@ pub view CorrectionPreview(patterns: [Sheet], typed: Measurements) {
       <li>
         <LayerDrawing rows={sheet.details.rows} carton={typed} pallet={sheet.tower.pallet}/>
         <div>
-          <strong>"{sheet.details.name} on {sheet.kind.details.name}"</strong>
+          <strong>"{sheet.details.name} on {figures.kind_name(sheet.kind)}"</strong>
           <p class.danger={not fit.passes()}>{outcome(sheet.fit, fit)}</p>
         </div>
       </li>

@@ -8,9 +8,11 @@ import ../../share/measures { Deck, Measurements }
 import ../../src/approvals
 import ../../src/sheets { Sheet, Status, Versions }
 
-// A pattern that fails isn't called approved, whatever was decided before it began to fail.
+// A pattern that fails or is retired isn't called approved, whatever was decided before.
 pub view StatusBadge(sheet: Sheet) {
-  if not sheet.fit.passes() {
+  if sheet.kind.is_retired {
+    <span class="badge warning">"Retired"</span>
+  } else if not sheet.fit.passes() {
     <span class="badge danger">"Doesn't fit"</span>
   } else if sheet.is_best_overall {
     <span class="badge success"><Icon name={icons.star}/>"Recommended"</span>
@@ -101,7 +103,7 @@ pub view Decision(sheet: Sheet, edit first_shown: FirstShown) {
   if sheet.status is not :sent_back(_, _, _) {
     <button aria-label="Send back {@title}" on.click={@is_sending_back = true}>"Send back"</button>
   }
-  if sheet.fit.passes() and sheet.status is not :approved(_, _) {
+  if sheet.fit.passes() and not sheet.kind.is_retired and sheet.status is not :approved(_, _) {
     <button
       class="primary"
       aria-label="Approve {@title}"
