@@ -1,9 +1,10 @@
-// What a change would do to the recommendations. Nothing here saves anything.
+// What a change would do to the recommendations and the approvals. Nothing here saves anything.
 import server/backend { Staff }
+import ../share/measures { Measurements }
 import ../share/stacking { TowerLimits }
 import ./access
 import ./recommendation
-import ./records { Kind }
+import ./records { Kind, KindDetails, Pattern }
 import ./state { State }
 
 pub data Load { pattern: Text, cartons: Int }
@@ -19,9 +20,13 @@ pub data Effect {
   now: Load?,
 }
 
+// `lapsing` counts the approvals that would lapse.
+pub data Preview { effects: List<Effect>, lapsing: Int }
+
 // A kind and the limits, either as they're saved or as they would be.
 data Setting { kind: Kind, limits: TowerLimits }
 
+// No approval depends on the limits, so none would lapse.
 export query of_limits(_: Staff, db: State, typed: TowerLimits) -> List<Effect> {
   claim if succeeds and db.limits?.tower is some(limits) {
     every it in result {
@@ -40,6 +45,51 @@ export query of_limits(_: Staff, db: State, typed: TowerLimits) -> List<Effect> 
   db.kinds.all().to_list().flat_map(((id, kind)) => {
     on_kind(db, id, Setting { kind, limits }, Setting { kind, limits: typed })
   })
+}
+
+export query of_correction(_: Staff, db: State, id: Int, measurements: Measurements) -> Preview {
+  claim if succeeds {
+    db.kinds.row(id) is some(saved)
+      and is_preview(
+        result,
+        id,
+        Kind { ..saved, details: KindDetails { ..saved.details, measurements } },
+        db,
+      )
+  }
+
+  kind = access.kind(db, id)
+  preview(db, id, Kind { ..kind, details: KindDetails { ..kind.details, measurements } })
+}
+
+export query of_retiring(_: Staff, db: State, id: Int) -> Preview {
+  claim if succeeds {
+    db.kinds.row(id) is some(saved)
+      and is_preview(result, id, Kind { ..saved, is_retired: true }, db)
+  }
+
+  claim if succeeds { result.lapsing == 0 }
+
+  preview(db, id, Kind { ..access.kind(db, id), is_retired: true })
+}
+
+// What would follow if the kind that has this id were `typed`.
+fn preview(db: State, id: Int, typed: Kind) -> Preview {
+  claim if succeeds { is_preview(result, id, typed, db) }
+
+  kind = access.kind(db, id)
+  lapsing = db.patterns.all().values().count(pattern => {
+    if pattern.details.kind_id != id { return false }
+    carton =
+      db.cartons.get(pattern.carton_id)?.details.measurements else panic("a pattern has no carton")
+    pattern.is_approved_for(carton, kind) and not pattern.is_approved_for(carton, typed)
+  })
+
+  limits = db.limits?.tower else return Preview { effects: [], lapsing }
+  Preview {
+    effects: on_kind(db, id, Setting { kind, limits }, Setting { kind: typed, limits }),
+    lapsing,
+  }
 }
 
 fn on_kind(db: State, kind_id: Int, saved: Setting, typed: Setting) -> List<Effect> {
@@ -77,6 +127,25 @@ fn best_load(setting: Setting, db: State, carton_id: Str, kind_id: Int) -> Load?
 }
 
 // ## For claims
+
+spec fn is_preview(it: Preview, id: Int, typed: Kind, db: State) -> Bool {
+  kind = db.kinds.row(id) else return false
+  lapsing = db.patterns.entries()
+    .map(row => row.1)
+    .count(pattern => would_lapse(pattern, id, kind, typed, db))
+  limits = db.limits?.tower else return it.effects.is_empty() and it.lapsing == lapsing
+  (was, now) = (Setting { kind, limits }, Setting { kind: typed, limits })
+  it.lapsing == lapsing
+    and misses_nothing(it.effects, id, was, now, db)
+    and every effect in it.effects { effect.kind_id == id and is_effect(effect, was, now, db) }
+}
+
+spec fn would_lapse(pattern: Pattern, id: Int, saved: Kind, typed: Kind, db: State) -> Bool {
+  pattern.details.kind_id == id
+    and db.cartons.row(pattern.carton_id)?.details.measurements is some(carton)
+    and recommendation.has_approval(pattern, carton, saved)
+    and not recommendation.has_approval(pattern, carton, typed)
+}
 
 spec fn is_effect(it: Effect, saved: Setting, typed: Setting, db: State) -> Bool {
   it.was != it.now

@@ -111,7 +111,7 @@ test "a new limit's effect on each carton is shown before it's saved" with scena
 
     tab.type(field, value)
     wait(2s)
-    expect tab.texts(css("aside p")) == [shown]
+    expect tab.texts(css("aside p")) == ["No approval would lapse.", shown]
     expect house.sue.send(Server.limits.current()) == euro_tower().limits()
   })
 }

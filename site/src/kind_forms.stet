@@ -4,9 +4,12 @@ import editing { Draft }
 import router
 import widgets/toasts
 import ../../share/measures { Measurements }
+import ../../src/effects
 import ../../src/kinds { KindDetails }
+import ../../src/limits
 import ./form_parts { Field, MeasurementFields }
 import ./layout { Shell }
+import ./previews { Effects, KindPreview }
 
 view NewKind() at "/tower/kinds/new" in Shell {
   var draft = Draft<KindDetails>.blank()
@@ -35,6 +38,7 @@ view NewKind() at "/tower/kinds/new" in Shell {
 
 view CorrectKind(id: Int) at "/tower/kinds/{id}/correct" in Shell {
   live kind = await Server.kinds.get(id)
+  live tower = await Server.limits.current()
   var draft = Draft.of(@kind.details)
 
   <title>"Correct {@kind.details.name}"</title>
@@ -61,11 +65,24 @@ view CorrectKind(id: Int) at "/tower/kinds/{id}/correct" in Shell {
         <button class="primary">"Save correction"</button>
       </footer>
     </form>
+    <aside class="card stack">
+      <h2>"What would change"</h2>
+      if @draft.measurements.value() is some(typed) {
+        if @tower?.clash(@kind.details.name, typed) is some(problem) {
+          <p class="danger">{problem}</p>
+        } else {
+          <KindPreview id={id} typed={typed}/>
+        }
+      } else {
+        <p class="muted">"Fill in all four measurements to see."</p>
+      }
+    </aside>
   </div>
 }
 
 view RetireKind(id: Int) at "/tower/kinds/{id}/retire" in Shell {
   live kind = await Server.kinds.get(id)
+  live preview = await Server.effects.of_retiring(id)
   live decision = calls.deciding_on(@kind)
 
   <title>"Retire {@kind.details.name}"</title>
@@ -82,6 +99,8 @@ view RetireKind(id: Int) at "/tower/kinds/{id}/retire" in Shell {
       router.push("/tower")
     }
   >
+    <h2>"What would change"</h2>
+    <Effects changes={@preview.effects} lapsing={@preview.lapsing}/>
     <footer>
       <button type="button" on.click={router.push("/tower")}>"Cancel"</button>
       <button class="danger">"Retire kind"</button>

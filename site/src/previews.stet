@@ -1,4 +1,4 @@
-// What a correction or a new limit would do, shown before it's saved.
+// What a correction, a new limit or retiring a kind would do, shown before it's saved.
 import ../../share/measures { Measurements }
 import ../../share/stacking { Fit, TowerLimits }
 import ../../src/effects
@@ -39,8 +39,23 @@ fn outcome(was: Fit, now: Fit) -> Text {
 pub view LimitsPreview(typed: TowerLimits) {
   live found = Server.effects.of_limits(typed)
 
-  changes = @found else return
+  if @found is some(changes) { <Effects changes={changes} lapsing={0}/> }
+}
 
+pub view KindPreview(id: Int, typed: Measurements) {
+  live found = Server.effects.of_correction(id, typed)
+
+  if @found is some(preview) {
+    <Effects changes={preview.effects} lapsing={preview.lapsing}/>
+  }
+}
+
+pub view Effects(changes: [effects.Effect], lapsing: Int) {
+  if lapsing > 0 {
+    <p class="alert warning">"{lapsing.with_noun("approval", "approvals")} would lapse."</p>
+  } else {
+    <p class="muted">"No approval would lapse."</p>
+  }
   if changes.is_empty() {
     <p class="muted">"No carton's recommendation would change."</p>
   }
