@@ -7,12 +7,16 @@ import ./main { play }
 import ./model { Book, Deed, Person, facts_of, look, stock }
 import ./patterns { open_warehouse }
 
-// The first pattern is waiting, and the second is approved.
+// The first pattern is waiting, and the second is approved. Both are on Euro.
 const deeds: List<(Person, Deed)> = [
   (:packer, :correct(:heavy)),
   (:supervisor, :correct(:long)),
   (:supervisor, :set_limits(:low)),
-  (:supervisor, :correct_kind(:narrow)),
+  (:supervisor, :correct_kind(:euro, :narrow)),
+  (:supervisor, :correct_kind(:industrial, :tall)),
+  (:supervisor, :retire(:euro)),
+  (:supervisor, :retire(:industrial)),
+  (:packer, :move_pattern(:first)),
   (:packer, :add(:third, :pairs)),
   (:packer, :edit_pattern(:first, :pairs)),
   (:supervisor, :edit_pattern(:second, :block)),
@@ -23,7 +27,7 @@ const deeds: List<(Person, Deed)> = [
 ]
 
 test "any two changes from one screen end as the model says, in either order" with scenarios {
-  set_time_limit(2m)
+  set_time_limit(5m)
   pair = [deeds[each(0..deeds.size)], deeds[each(0..deeds.size)]]
   play(() => {
     house = open_warehouse()

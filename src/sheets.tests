@@ -5,6 +5,7 @@ import ../share/stacking { box, rows_of }
 import ./account { signed_in }
 import ./approvals
 import ./cartons { remeasure, tomatoes }
+import ./kinds { KindDetails, correct_kind, euro }
 import ./main { play }
 import ./patterns { open_warehouse }
 import ./people
@@ -139,6 +140,11 @@ test "every screen fits a phone and a desk, with the longest words that can be s
     (house, name, text) = (open_warehouse(), "W".repeat(80), "W".repeat(300))
     admin = signed_in("admin")
     admin.send(Server.people.invite("W".repeat(100), "{"w".repeat(60)}@example.com", :packer))
+    correct_kind(admin, 0, euro().measurements, name: "W".repeat(30))
+    for letter in ["A", "B", "C"] {
+      _ = admin.send(Server.kinds.add(KindDetails { ..euro(), name: "{letter}{"W".repeat(29)}" }))
+    }
+
     carton = CartonDetails { ..tomatoes(), code: "W".repeat(30), name }
     carton_id = house.ann.send(Server.cartons.add(carton))
     ids = ["A", "B", "C"].map(letter => {
@@ -151,9 +157,20 @@ test "every screen fits a phone and a desk, with the longest words that can be s
     house.send_back(ids[2], text)
     house.lay_out(house.ann, ids[2], "4C")
     screens = [
-      "/", "/approvals", "/history", "/people", "/cartons/{carton_id}",
-      "/cartons/{carton_id}/correct", "/cartons/{carton_id}/new-pattern", "/patterns/{ids[1]}",
-      "/patterns/{ids[1]}/edit", "/patterns/{ids[2]}",
+      "/",
+      "/approvals",
+      "/history",
+      "/people",
+      "/cartons/{carton_id}",
+      "/cartons/{carton_id}/correct",
+      "/cartons/{carton_id}/new-pattern",
+      "/patterns/{ids[1]}",
+      "/patterns/{ids[1]}/edit",
+      "/patterns/{ids[2]}",
+      "/tower",
+      "/tower/kinds/new",
+      "/tower/kinds/0/correct",
+      "/tower/kinds/0/retire",
     ]
 
     tab = admin.open_tab("/")

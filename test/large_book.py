@@ -12,7 +12,10 @@ import tempfile
 import time
 
 CARTONS = 1_000
-PALLET = {"length": 1200, "width": 800, "height": 144, "weight": 25}
+PALLETS = {
+    "Euro": {"length": 1200, "width": 800, "height": 144, "weight": 25},
+    "Industrial": {"length": 1200, "width": 1000, "height": 162, "weight": 35},
+}
 TOWER = {"max_height": 1800, "max_weight": 1000}
 ADMIN = {"email": "admin@example.com", "password": "a-long-password"}
 
@@ -35,17 +38,17 @@ class Client:
         return json.loads(body) if body else None
 
 
-def cartons_held(rows, carton):
+def cartons_held(rows, carton, pallet):
     """Stacks a layer at a time. A pattern that overhangs holds nothing."""
     length, width = carton["length"], carton["width"]
     sides = {"lengthwise": (length, width), "crosswise": (width, length)}
-    if any(row["count"] * sides[row["lay"]][0] > PALLET["length"] for row in rows):
+    if any(row["count"] * sides[row["lay"]][0] > pallet["length"] for row in rows):
         return 0
-    if sum(sides[row["lay"]][1] for row in rows) > PALLET["width"]:
+    if sum(sides[row["lay"]][1] for row in rows) > pallet["width"]:
         return 0
 
     per_layer = sum(row["count"] for row in rows)
-    held, height, weight = 0, PALLET["height"], PALLET["weight"]
+    held, height, weight = 0, pallet["height"], pallet["weight"]
     while True:
         height += carton["height"]
         weight += per_layer * carton["weight"]
@@ -55,23 +58,28 @@ def cartons_held(rows, carton):
 
 
 def add_carton(client, code, rng):
-    """Adds a carton, tries to approve three patterns for it, and returns the most that one holds."""
+    """Adds a carton, and returns the most that each kind holds of it."""
     carton = {side: rng.randint(150, 400) for side in ("length", "width", "height")}
     carton["weight"] = rng.randint(1, 40)
     details = {"code": code, "name": f"Carton {code}", "measurements": carton}
     carton_id = client.call("cartons/add", details=details)
+    kinds = enumerate(PALLETS.values())
+    return [add_patterns(client, carton_id, carton, *kind, rng) for kind in kinds]
 
+
+def add_patterns(client, carton_id, carton, kind_id, pallet, rng):
+    """Tries to approve three patterns on one kind, and returns the most that one holds."""
     most = 0
     for name in "ABC":
         rows = [
             {"id": i, "lay": rng.choice(["lengthwise", "crosswise"]), "count": rng.randint(2, 5)}
             for i in range(rng.randint(1, 3))
         ]
-        pattern = {"name": name, "rows": rows}
+        pattern = {"name": name, "kind_id": kind_id, "rows": rows}
         pattern_id = client.call("patterns/add", carton_id=carton_id, details=pattern)
         seen = client.call("sheets/get", id=pattern_id)["versions"]
         status, body = client.post("approvals/approve", seen=seen)
-        held = cartons_held(rows, carton)
+        held = cartons_held(rows, carton, pallet)
         assert (status == 200) == (held > 0), (carton, rows, status, body)
         most = max(most, held)
     return most
@@ -80,18 +88,29 @@ def add_carton(client, code, rng):
 def check(client):
     client.call("account/sign_in", **ADMIN)
     client.call("limits/set", change={"was": None, "now": TOWER})
-    client.call("kinds/add", details={"name": "Euro", "measurements": PALLET})
+    for name, pallet in PALLETS.items():
+        client.call("kinds/add", details={"name": name, "measurements": pallet})
     rng = random.Random(1)
     expected = {str(number): add_carton(client, str(number), rng) for number in range(CARTONS)}
 
+    assert counts(client, None) == {code: max(held) for code, held in expected.items()}
+    for kind_id in range(len(PALLETS)):
+        on_kind = {code: held[kind_id] for code, held in expected.items()}
+        assert counts(client, kind_id) == on_kind
+        effects = client.call("effects/of_retiring", id=kind_id)["effects"]
+        losses = {effect["code"]: effect["was"]["cartons"] for effect in effects}
+        assert losses == {code: held for code, held in on_kind.items() if held}
+
+
+def counts(client, kind_id):
     start = time.monotonic()
-    listed = client.call("cartons/list")
+    listed = client.call("cartons/list", kind_id=kind_id)
     print(f"Listing {len(listed)} cartons took {time.monotonic() - start:.3f} s.")
     found = {}
     for line in listed:
         fit = (line.get("recommended") or {}).get("fit")
         found[line["carton"]["details"]["code"]] = fit["layers"] * fit["per_layer"] if fit else 0
-    assert found == expected
+    return found
 
 
 def free_port():
