@@ -8,6 +8,7 @@ import ./access
 import ./codes
 import ./edits
 import ./history
+import ./recommendation
 import ./records { Kind }
 import ./state { State, database }
 
@@ -122,6 +123,18 @@ pub fn inherit_old_pallet() {
 }
 
 fn add_standard(edit db: State) {
+  claim changes_only(0, old db, db) and identical(db.history, (old db).history)
+  claim if (old db).kinds.row(0) is not none or db.limits?.old_pallet is none {
+    identical(db.kinds, (old db).kinds)
+  }
+
+  claim if succeeds and (old db).kinds.row(0) is none and db.limits?.old_pallet is some(pallet) {
+    db.kinds.row(0) is some(kind)
+      and kind.details.measurements == pallet
+      and kind.first_deck == pallet.deck()
+      and not kind.is_retired
+  }
+
   if db.kinds.has(0) { return }
   standard = db.limits?.standard_kind() else return
   check(db, 0, standard.details)
@@ -153,4 +166,18 @@ pub spec fn changes_only(id: Int, before: State, after: State) -> Bool {
     and identical(after.patterns, before.patterns)
     and identical(after.cartons, before.cartons)
     and after.limits == before.limits
+}
+
+// Such a change leaves every pattern on another kind as it was. It has the same carton, kind and
+// limits, which are all that its figures and its approval come from, and is as recommended there.
+pub proof fn leaves_other_kinds(id: Int, before: State, after: State, pattern_id: Str) {
+  claim if changes_only(id, before, after) and before.patterns.row(pattern_id) is some(pattern) {
+    if pattern.details.kind_id != id {
+      after.patterns.row(pattern_id) == pattern
+        and after.cartons.row(pattern.carton_id) == before.cartons.row(pattern.carton_id)
+        and after.kinds.row(pattern.details.kind_id) == before.kinds.row(pattern.details.kind_id)
+        and recommendation.is_best_on_its_kind(pattern_id, after, pattern.carton_id)
+          == recommendation.is_best_on_its_kind(pattern_id, before, pattern.carton_id)
+    }
+  }
 }

@@ -26,12 +26,53 @@ pub fn for_carton(db: State, carton_id: Str, scope: Scope) -> Choice? {
 pub fn on_each_kind(db: State, carton_id: Str) -> List<Text> {
   claim if db.cartons.row(carton_id) is not none { succeeds }
   claim if succeeds {
-    every id: Text { result.has(id) == is_best_on_its_kind(id, db, carton_id) }
+    every id: Text {
+      if is_best_on_its_kind(id, db, carton_id) { result.has(id) }
+    }
   }
 
-  db.kinds.all()
-    .to_list()
-    .filter_map(((id, kind)) => { for_carton(db, carton_id, :on_kind(id, kind))?.id })
+  claim if succeeds {
+    every id in result { is_best_on_its_kind(id, db, carton_id) }
+  }
+
+  claim if succeeds {
+    every kind_id: Int {
+      if db.kinds.row(kind_id) is some(kind) { covers(result, db, carton_id, kind_id, kind) }
+    }
+  }
+
+  var found = List<Text>()
+  saved = db.kinds.all().to_list()
+  for done, (kind_id, kind) in saved {
+    invariant every id in found { is_best_on_its_kind(id, db, carton_id) }
+    invariant every earlier in saved[..done] { covers(found, db, carton_id, earlier.0, earlier.1) }
+
+    if best_id_on(db, carton_id, kind_id, kind) is some(id) { found.push(id) }
+  }
+
+  found
+}
+
+// The id of the pattern that's recommended on this kind, which has to be as it's saved.
+pub fn best_id_on(db: State, carton_id: Str, kind_id: Int, kind: Kind) -> Text? {
+  proved require db.kinds.row(kind_id) == kind
+  claim if db.cartons.row(carton_id) is not none { succeeds }
+  claim if succeeds {
+    every id: Text {
+      (result == id)
+        == (is_best_on_its_kind(id, db, carton_id)
+          and db.patterns.row(id)?.details.kind_id == kind_id)
+    }
+  }
+
+  claim if succeeds and db.limits is some(limits) {
+    match result {
+      some(id) => is_best(id, db, carton_id, :on_kind(kind_id, kind), limits.tower)
+      none => not has_candidate(db, carton_id, :on_kind(kind_id, kind), limits.tower)
+    }
+  }
+
+  for_carton(db, carton_id, :on_kind(kind_id, kind))?.id
 }
 
 // The limits may not be the saved ones. Of two patterns that hold the same, the one with fewer
@@ -40,22 +81,51 @@ pub fn within(limits: TowerLimits, db: State, carton_id: Str, scope: Scope) -> C
   claim succeeds == (db.cartons.row(carton_id) is not none)
   claim if succeeds { is_answer(result, db, carton_id, scope, limits) }
 
-  carton = access.carton(db, carton_id).details.measurements
-  choices = scope.patterns(db, carton_id).filter_map(((id, pattern)) => {
-    kind = try scope.kind_of(db, pattern)
-    tower = try limits.around(kind.details.measurements)
-    found = fit(pattern.details.rows, carton, tower)
-    if kind.is_retired or not pattern.is_approved_for(carton, kind) or not found.passes() {
-      return none
+  choices(limits, db, carton_id, scope).min_by(it => (-it.fit.cartons(), it.fit.layers, copy it.id))
+}
+
+// Every pattern in the scope that could be recommended.
+fn choices(limits: TowerLimits, db: State, carton_id: Str, scope: Scope) -> List<Choice> {
+  claim succeeds == (db.cartons.row(carton_id) is not none)
+  claim if succeeds {
+    every it in result { is_choice(it, db, carton_id, scope, limits) }
+  }
+
+  claim if succeeds {
+    every id: Text {
+      if load_of(id, db, carton_id, scope, limits) is not none {
+        any it in result { it.id == id }
+      }
     }
+  }
 
-    Choice { id, pattern, kind, fit: found }
+  carton = access.carton(db, carton_id).details.measurements
+  scope.patterns(db, carton_id).filter_map(((id, pattern)) => {
+    kind = try scope.kind_of(db, pattern)
+    Choice { id, pattern, kind, fit: try usable_fit(pattern, carton, kind, limits) }
   })
+}
 
-  choices.min_by(it => (-it.fit.cartons(), it.fit.layers, copy it.id))
+// Returns the pattern's figures, or none if it can't be recommended.
+fn usable_fit(pattern: Pattern, carton: Measurements, kind: Kind, limits: TowerLimits) -> Fit? {
+  claim result == load_on(pattern, carton, kind, limits)
+
+  if kind.is_retired or not pattern.is_approved_for(carton, kind) { return none }
+  found = fit(pattern.details.rows, carton, try limits.around(kind.details.measurements))
+  if found.passes() { found } else { none }
 }
 
 fn Scope.patterns(self, db: State, carton_id: Str) -> List<(Text, Pattern)> {
+  claim every (id, pattern) in result {
+    db.patterns.row(id) == pattern and competes(pattern, carton_id, self)
+  }
+
+  claim every id: Text {
+    if db.patterns.row(id) is some(pattern) and competes(pattern, carton_id, self) {
+      any listed in result { listed.0 == id }
+    }
+  }
+
   :on_kind(kind_id, _) = self else return db.patterns_of(carton_id)
   db.patterns.all_with_key(it => it.carton_and_kind, (Text(carton_id), kind_id)).to_list()
 }
@@ -88,6 +158,15 @@ pub spec fn has_candidate(db: State, carton_id: Str, scope: Scope, limits: Tower
   any id: Text { load_of(id, db, carton_id, scope, limits) is not none }
 }
 
+// Whether `ids` has the pattern that's recommended on this kind, if it has anything to recommend.
+pub spec fn covers(ids: [Text], db: State, carton_id: Str, kind_id: Int, kind: Kind) -> Bool {
+  limits = db.limits?.tower else return true
+  scope = Scope.on_kind(kind_id, kind)
+  if has_candidate(db, carton_id, scope, limits) {
+    any id in ids { is_best(id, db, carton_id, scope, limits) }
+  }
+}
+
 spec fn is_answer(
   found: Choice?,
   db: State,
@@ -96,27 +175,52 @@ spec fn is_answer(
   limits: TowerLimits,
 ) -> Bool {
   it = found else return not has_candidate(db, carton_id, scope, limits)
+  is_choice(it, db, carton_id, scope, limits) and is_best(it.id, db, carton_id, scope, limits)
+}
+
+spec fn is_choice(
+  it: Choice,
+  db: State,
+  carton_id: Str,
+  scope: Scope,
+  limits: TowerLimits,
+) -> Bool {
   db.patterns.row(it.id) == it.pattern
-    and kind_in(scope, db, it.pattern.details.kind_id) == it.kind
+    and kind_in(scope, db, it.pattern) == it.kind
     and load_of(it.id, db, carton_id, scope, limits) == it.fit
-    and is_best(it.id, db, carton_id, scope, limits)
 }
 
 // The figures of the pattern that has this id, or none unless it's a candidate for this carton.
 pub spec fn load_of(id: Str, db: State, carton_id: Str, scope: Scope, limits: TowerLimits) -> Fit? {
   pattern = try db.patterns.row(id)
   carton = try db.cartons.row(carton_id)?.details.measurements
-  kind = try kind_in(scope, db, pattern.details.kind_id)
-  tower = try limits.around(kind.details.measurements)
-  if pattern.carton_id != carton_id or not is_usable(pattern, carton, kind, tower) { return none }
-  fit(pattern.details.rows, carton, tower)
+  if not competes(pattern, carton_id, scope) { return none }
+  load_on(pattern, carton, try kind_in(scope, db, pattern), limits)
 }
 
-// The kind that has this id, or none if it's out of the scope.
-spec fn kind_in(scope: Scope, db: State, kind_id: Int) -> Kind? {
+spec fn competes(pattern: Pattern, carton_id: Str, scope: Scope) -> Bool {
+  pattern.carton_id == carton_id and if scope is :on_kind(id, _) { pattern.details.kind_id == id }
+}
+
+spec fn kind_in(scope: Scope, db: State, pattern: Pattern) -> Kind? {
   match scope {
-    :overall => db.kinds.row(kind_id)
-    :on_kind(id, kind) => if id == kind_id { some(kind) } else { none }
+    :overall => db.kinds.row(pattern.details.kind_id)
+    :on_kind(_, kind) => kind
+  }
+}
+
+pub spec fn load_on(
+  pattern: Pattern,
+  carton: Measurements,
+  kind: Kind,
+  limits: TowerLimits,
+) -> Fit? {
+  opaque
+  tower = try limits.around(kind.details.measurements)
+  if is_usable(pattern, carton, kind, tower) {
+    fit(pattern.details.rows, carton, tower)
+  } else {
+    none
   }
 }
 
@@ -141,4 +245,19 @@ spec fn is_no_worse(our_id: Str, ours: Fit, their_id: Str, theirs: Fit) -> Bool 
   if ours.cartons() != theirs.cartons() { return ours.cartons() > theirs.cartons() }
   if ours.layers != theirs.layers { return ours.layers < theirs.layers }
   our_id <= their_id
+}
+
+// The overall recommendation is one of the kinds' own, and no other kind's is better.
+pub proof fn overall_is_best_of_each_kind(db: State, carton_id: Str, id: Str, other_id: Str) {
+  claim if db.limits?.tower is some(limits) and is_best(id, db, carton_id, :overall, limits) {
+    is_best_on_its_kind(id, db, carton_id)
+  }
+
+  claim if db.limits?.tower is some(limits) and is_best(id, db, carton_id, :overall, limits) {
+    if is_best_on_its_kind(other_id, db, carton_id) {
+      load_of(id, db, carton_id, :overall, limits) is some(ours)
+        and load_of(other_id, db, carton_id, :overall, limits) is some(theirs)
+        and is_no_worse(id, ours, other_id, theirs)
+    }
+  }
 }

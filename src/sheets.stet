@@ -58,12 +58,13 @@ export query get(user: User, db: State, id: Text) -> Sheet {
 
   pattern = access.pattern(db, id)
   (carton_id, kind_id) = (pattern.carton_id, pattern.details.kind_id)
-  its_kind = recommendation.Scope.on_kind(kind_id, access.kind(db, kind_id))
-  Sheet {
-    ..sheet(db, user.id, user.role, id, pattern),
-    is_recommended: recommendation.for_carton(db, carton_id, its_kind)?.id == id,
+  kind = access.kind(db, kind_id)
+  marks = Marks {
+    is_recommended: recommendation.best_id_on(db, carton_id, kind_id, kind) == id,
     is_best_overall: recommendation.for_carton(db, carton_id, :overall)?.id == id,
   }
+
+  marked_sheet(db, user, id, pattern, marks)
 }
 
 // Those that hold the most come first, then those that the tower would reject, and those on retired
@@ -94,13 +95,8 @@ export query for_carton(user: User, db: State, carton_id: Text) -> List<Sheet> {
       == any it in result { it.is_best_overall }
   }
 
-  claim if succeeds and db.limits is some(limits) {
-    every kind_id: Int {
-      if db.kinds.row(kind_id) is some(kind) {
-        recommendation.has_candidate(db, carton_id, :on_kind(kind_id, kind), limits.tower)
-          == any it in result { it.is_recommended and it.kind.id == kind_id }
-      }
-    }
+  claim if succeeds {
+    every kind_id: Int { marks_one_on(kind_id, result, db, carton_id) }
   }
 
   claim if succeeds {
@@ -111,17 +107,40 @@ export query for_carton(user: User, db: State, carton_id: Text) -> List<Sheet> {
 
   best_id = copy recommendation.for_carton(db, carton_id, :overall)?.id
   recommended_ids = recommendation.on_each_kind(db, carton_id)
-  sheets = db.patterns_of(carton_id).map(((id, pattern)) => {
-    Sheet {
-      ..sheet(db, user.id, user.role, id, pattern),
-      is_recommended: recommended_ids.has(id),
-      is_best_overall: best_id == id,
+  saved = db.patterns_of(carton_id)
+  var sheets = List<Sheet>()
+  for done, (id, pattern) in saved {
+    invariant sheets.size == done and every i in 0..done { sheets[i].id == saved[i].0 }
+    invariant every it in sheets {
+      it.carton_id == carton_id and is_current(it, db) and is_marked_rightly(it, db)
     }
-  })
 
+    invariant every it in sheets { it.is_best_overall == (best_id == it.id) }
+
+    marks = Marks { is_recommended: recommended_ids.has(id), is_best_overall: best_id == id }
+    sheets.push(marked_sheet(db, user, id, pattern, marks))
+  }
+
+  prove every i in 1..sheets.size { sheets[i - 1].id < sheets[i].id }
   prove sheets.all_distinct(it => it.id)
   prove if best_id is some(id) {
     any it in sheets { it.id == id and it.is_best_overall }
+  }
+
+  prove every id: Text {
+    if db.patterns.row(id)?.carton_id == carton_id {
+      any it in sheets { it.id == id }
+    }
+  }
+
+  prove every it in sheets {
+    if it.is_recommended or it.is_best_overall { is_safe_to_build(it) }
+  } by {
+    recommended_is_safe(it, db)
+  }
+
+  prove every kind_id: Int { marks_one_on(kind_id, sheets, db, carton_id) } by {
+    finds_best_on(kind_id, sheets, recommended_ids, db, carton_id)
   }
 
   sheets.sorted_by(it => {
@@ -199,6 +218,43 @@ pub fn versions(db: State, id: Str, pattern: Pattern) -> Versions {
     kind: access.kind(db, pattern.details.kind_id).revision,
     limits: access.limits(db).revision,
   }
+}
+
+data Marks { is_recommended: Bool, is_best_overall: Bool }
+
+fn marked_sheet(db: State, user: User, id: Str, pattern: Pattern, marks: Marks) -> Sheet {
+  proved require db.patterns.row(id) == pattern
+  proved require marks.is_recommended
+    == recommendation.is_best_on_its_kind(id, db, pattern.carton_id)
+  proved require if db.limits is some(limits) {
+    marks.is_best_overall
+      == recommendation.is_best(id, db, pattern.carton_id, :overall, limits.tower)
+  }
+
+  claim succeeds == can_be_shown(id, db)
+  claim if succeeds {
+    result.id == id
+      and result.carton_id == pattern.carton_id
+      and result.kind.id == pattern.details.kind_id
+      and result.is_recommended == marks.is_recommended
+      and result.is_best_overall == marks.is_best_overall
+  }
+
+  claim if succeeds { is_current(result, db) and is_marked_rightly(result, db) }
+  claim if succeeds and (marks.is_recommended or marks.is_best_overall) { is_safe_to_build(result) }
+  claim if succeeds {
+    result.may_edit == access.may(:update, db, user.id, user.role, id)
+      and result.may_delete == access.may(:delete, db, user.id, user.role, id)
+  }
+
+  marked = Sheet {
+    ..sheet(db, user.id, user.role, id, pattern),
+    is_recommended: marks.is_recommended,
+    is_best_overall: marks.is_best_overall,
+  }
+
+  proof recommended_is_safe(marked, db)
+  marked
 }
 
 fn sheet(db: State, user_id: Str, rank: Int, id: Str, pattern: Pattern) -> Sheet {
@@ -324,15 +380,59 @@ spec fn tells_reason(shown: Status, review: Review, db: State) -> Bool {
 }
 
 spec fn is_marked_rightly(it: Sheet, db: State) -> Bool {
+  opaque
   it.is_recommended == recommendation.is_best_on_its_kind(it.id, db, it.carton_id)
     and it.is_best_overall
       == recommendation.is_best(it.id, db, it.carton_id, :overall, it.tower.limits())
 }
 
+// One of the sheets is recommended on this kind exactly if the carton has a pattern that could be.
+spec fn marks_one_on(kind_id: Int, all: [Sheet], db: State, carton_id: Str) -> Bool {
+  kind = db.kinds.row(kind_id) else return true
+  limits = db.limits?.tower else return true
+  recommendation.has_candidate(db, carton_id, :on_kind(kind_id, kind), limits)
+    == any it in all { it.is_recommended and it.kind.id == kind_id }
+}
+
 // A packer who builds what the sheet shows gets a load that a supervisor has approved, on a kind
 // that's in use, and that the tower takes.
 spec fn is_safe_to_build(it: Sheet) -> Bool {
+  opaque
   it.status is :approved(_, _)
     and not it.kind.is_retired
     and stacking.is_accepted(it.fit.layers, it.details.rows, it.carton.measurements, it.tower)
+}
+
+// ## Lemmas
+
+proof fn recommended_is_safe(it: Sheet, db: State) {
+  require is_current(it, db) and is_marked_rightly(it, db)
+  claim if it.is_recommended { is_safe_to_build(it) }
+  claim if it.is_best_overall { is_safe_to_build(it) }
+
+  if db.patterns.row(it.id) is some(pattern) and db.kinds.row(it.kind.id) is some(kind) {
+    load = recommendation.load_on(pattern, it.carton.measurements, kind, it.tower.limits())
+    prove if it.is_recommended or it.is_best_overall { load is not none }
+    prove it.tower.limits().around(kind.details.measurements) == it.tower
+    prove if load is not none { is_safe_to_build(it) }
+  }
+}
+
+// If `all` has every one of the carton's patterns, it has the one that `ids` has for this kind.
+proof fn finds_best_on(kind_id: Int, all: [Sheet], ids: [Text], db: State, carton_id: Str) {
+  require every it in all {
+    it.carton_id == carton_id and is_current(it, db) and is_marked_rightly(it, db)
+  }
+
+  require every id: Text {
+    if db.patterns.row(id)?.carton_id == carton_id {
+      any it in all { it.id == id }
+    }
+  }
+
+  require if db.kinds.row(kind_id) is some(kind) {
+    recommendation.covers(ids, db, carton_id, kind_id, kind)
+  }
+
+  claim marks_one_on(kind_id, all, db, carton_id)
 }
