@@ -3,6 +3,7 @@ import server/scenarios { TestClient }
 import ../share/stacking { Tower, box, euro_tower, rows_of }
 import ./account { joined, signed_in }
 import ./cartons { remeasure, tomatoes }
+import ./kinds { euro }
 import ./limits { set_limits, set_tower }
 import ./main { play }
 import ./people { invited }
@@ -141,6 +142,29 @@ test "a carton isn't deleted if its patterns have changed, even if there are jus
 }
 
 // ## Through the page
+
+test "a new book's screens ask for both the limits and a kind" with scenarios, test_tabs {
+  play(() => {
+    admin = signed_in("admin")
+    carton_id = admin.send(Server.cartons.add(tomatoes()))
+    if each("limits", "kind") == "limits" {
+      set_limits(admin, euro_tower().limits())
+    } else {
+      _ = admin.send(Server.kinds.add(euro()))
+    }
+
+    tab = admin.open_tab("/")
+    expect tab.has_text(css("main > .alert"), "the tower's limits and a kind of pallet")
+    tab.visit("/cartons/{carton_id}")
+    tab.click("New pattern")
+    expect tab.is_visible(
+      "A supervisor has to set the tower's limits and add a kind of pallet first."
+    )
+    set_tower(admin, euro_tower())
+    wait(5s)
+    expect tab.is_visible("Save pattern")
+  })
+}
 
 test "a packer describes a pattern, and sees it checked as they type" with scenarios, test_tabs {
   play(() => {

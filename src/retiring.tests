@@ -91,6 +91,13 @@ test "a half-typed pattern can't be saved on a kind that has been retired, and s
     tab.click("Add a crosswise row")
     retire_kind(house.sue, industrial_id)
     wait(5s)
+    if each(false, true) {
+      tab.reload()
+
+      // The form no longer starts on the retired kind, so it asks before it goes back to that.
+      if start == industrial_id { tab.click("Continue here") }
+    }
+
     tab.click("Save pattern")
     expect tab.texts(css(".field-error")) == ["Industrial is retired. Choose another kind."]
     expect tab.value("Pattern name") == "Half"
