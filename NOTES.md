@@ -25,6 +25,7 @@ The book:
 - A pattern that overhangs, or has no room for even one layer, is never recommended and can't be approved.
 - An approval is refused if the carton, the pattern, its kind or the limits have changed in any way since the supervisor looked. So is sending a pattern back, or deleting it. A change to another kind refuses none of them.
 - An approval counts only for the carton's measurements, and the pallet's length and width, that it was given for. It ends when the pattern is edited, which includes moving it to another kind.
+- Approving several patterns again in one go only ever approves ones whose approval had lapsed and that fit. Each is judged as a single approval would be, and gets its own entry in the history. One that's refused doesn't hold up the others, and no other pattern changes.
 - Wherever a supervisor can approve a pattern that has been sent back and not approved since, they're shown the latest reason.
 - Nobody's correction silently overwrites someone else's.
 - No two cartons have the same code, no two kinds have the same name, and every pattern belongs to a carton and a kind.
@@ -55,6 +56,9 @@ The book:
 - A pattern that's being described or edited is kept on that device, for that person, until they save it, cancel or discard it.
 - A pattern that doesn't fit can be saved. If it has never been approved, it stays out of the queue until it fits.
 - A supervisor has looked at a pattern as it was when it first appeared on their screen. If it's redrawn after that, their next Approve or Send back is refused once, however much later. Opening the screen again counts as a new look.
+- The button at the top of Approvals, such as "Approve 12 again", counts the patterns shown in the queue whose approval has lapsed and that fit, and is hidden if there are none. It asks once, and covers just the patterns that were shown when it was pressed, so at most 30.
+- That button goes by the same look as each pattern's own Approve. It counts a pattern that has been redrawn since, but leaves it unapproved and says what changed. That's the one refusal, so the next press of either button approves it.
+- Afterward, a message says how many were approved, and names each lapsed pattern that was shown and wasn't, with its carton, its kind and why. One that has changed and also doesn't fit is named as not fitting. The message stays until the supervisor dismisses it, confirms another press or leaves the screen.
 - Sending a pattern back takes a reason, and ends any approval. It returns to the queue once it's edited, and a supervisor can still approve it from its own screen.
 - The latest reason, with who gave it and when, stays through any edits until the pattern is next approved. It's on the pattern's screen, in the queue and on the form for editing it, which all say if the pattern has been edited since. A copy starts with no reason.
 - Codes, and the names of one carton's patterns on one kind, have to differ by more than case or the spaces around them.
