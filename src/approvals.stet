@@ -19,8 +19,56 @@ export mutation approve(_: Staff, edit db: State, edit tx: Tx, seen: Seen<Versio
     is_decided(seen.value.pattern_id, old db, db, review => review is :approved(_))
   }
 
-  id = seen.value.pattern_id
   pattern = pattern_as_seen(db, seen)
+  give_approval(edit db, edit tx, seen.value.pattern_id, pattern)
+}
+
+// What became of a pattern that a screen showed as lapsed. If it's `changed`, the screen was out of
+// date, and `why` tells the supervisor how.
+pub type Outcome = approved | does_not_fit | changed(why: Text)
+
+// Takes the lapsed patterns that the queue showed, and returns their outcomes in the same order.
+export mutation approve_again(
+  _: Staff,
+  edit db: State,
+  edit tx: Tx,
+  seen: Seen<List<Versions>>,
+) -> List<Outcome> {
+  if seen.value.size > sheets.most_in_queue {
+    fail calls.invalid("That's more patterns than the queue shows at once.")
+  }
+
+  var outcomes = List<Outcome>()
+  for at in 0..seen.value.size {
+    outcome = approve_if_lapsed(edit db, edit tx, seen, at) catch error { :changed(error.message) }
+    outcomes.push(outcome)
+  }
+
+  outcomes
+}
+
+// Out-of-date revisions are tested last, since each of the other refusals says more.
+fn approve_if_lapsed(edit db: State, edit tx: Tx, seen: Seen<List<Versions>>, at: Int) -> Outcome {
+  id = seen.value[at].pattern_id
+  pattern = access.pattern(db, id)
+  carton = access.carton(db, pattern.carton_id).details.measurements
+  kind = access.kind(db, pattern.details.kind_id)
+  if kind.is_retired { return :changed("{kind.details.name} has been retired.") }
+  if pattern.review is not :approved(_) {
+    return :changed("Someone has edited it or sent it back since you looked.")
+  }
+
+  if pattern.is_approved_for(carton, kind) { return :changed("It's already approved.") }
+  if not stacking.fit(pattern.details.rows, carton, access.tower(db, kind)).passes() {
+    return :does_not_fit
+  }
+
+  give_approval(edit db, edit tx, id, listed_pattern_as_seen(db, seen, at))
+  :approved
+}
+
+// A refusal comes before any edit, so a caller can go on to another pattern.
+fn give_approval(edit db: State, edit tx: Tx, id: Str, pattern: Pattern) {
   measurements = access.carton(db, pattern.carton_id).details.measurements
   kind = access.kind(db, pattern.details.kind_id)
   if kind.is_retired {
@@ -92,6 +140,16 @@ fn pattern_as_seen(db: State, seen: Seen<Versions>) -> Pattern {
   pattern = access.pattern(db, id)
   current = sheets.versions(db, id, pattern)
   seen.check_unchanged(current, message: what_changed(seen.value, current))
+  pattern
+}
+
+// The same for one pattern of a list. `check_unchanged` would refuse the whole list for any one.
+fn listed_pattern_as_seen(db: State, seen: Seen<List<Versions>>, at: Int) -> Pattern {
+  versions = seen.value[at]
+  pattern = access.pattern(db, versions.pattern_id)
+  current = sheets.versions(db, versions.pattern_id, pattern)
+  if versions != current { fail calls.invalid(what_changed(versions, current)) }
+
   pattern
 }
 

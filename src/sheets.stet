@@ -155,7 +155,7 @@ export query for_carton(user: User, db: State, carton_id: Text) -> List<Sheet> {
 }
 
 // A correction of a pallet can put the whole book in the queue, which would be too much to draw.
-const most_in_queue = 30
+pub const most_in_queue = 30
 
 // What the supervisors should look at next, oldest first.
 export query queue(staff: Staff, db: State) -> List<Sheet> {
