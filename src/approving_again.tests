@@ -1,6 +1,7 @@
 // Approving a screenful of lapsed patterns again in one go.
 import calls { Edit, Seen }
-import server/scenarios { TestClient }
+import test_tabs { BrowserTab, css, wait }
+import server/scenarios { TestClient, kill, start }
 import ../share/stacking { TowerLimits, box }
 import ./account { signed_in }
 import ./approvals { Outcome }
@@ -9,7 +10,7 @@ import ./kinds { correct_kind, euro, industrial, retire_kind }
 import ./limits { set_limits }
 import ./main { play }
 import ./patterns { Warehouse, described, open_warehouse }
-import ./two_kinds { euro_id, industrial_id }
+import ./two_kinds { euro_id, industrial_id, recommendations }
 import ./sheets
 import ./history
 
@@ -142,5 +143,202 @@ test "a call may have as many patterns as the queue shows, and no more" with sce
     expect scene.approve_again(List.filled(31, scene.brick)) fails e
       and e.message == "That's more patterns than the queue shows at once."
     expect scene.approve_again(List.filled(30, scene.brick))[0] is :approved
+  })
+}
+
+// ## Through the page
+
+fn button(tab: BrowserTab) -> Text? { tab.texts(css("main > header button")).first() }
+fn message(tab: BrowserTab) -> List<Text> { tab.texts(css(".report p, .report li")) }
+fn queue(tab: BrowserTab) -> List<Text> { tab.texts(css(".queue h2")) }
+
+fn press_and_confirm(tab: BrowserTab, count: Int) {
+  wait(1s)  // A quicker press would be taken for half of a double click.
+  tab.click("Approve {count} again")
+  tab.click("Approve again")
+}
+
+test "one press approves a corrected pallet's patterns again, and every screen follows"
+    with scenarios, test_tabs {
+  play(() => {
+    scene = open_scene()
+    house = scene.house
+    scene.set_industrial_width(1_010)
+    (tab, floor) = (house.sue.open_tab("/approvals"), house.ann.open_tab("/"))
+    desk = scene.admin.open_tab("/approvals")
+    tab.click("Approve 2 again")
+    expect tab.has_text(css("dialog"), "Approve 2 patterns again?")
+    tab.click("Cancel")
+    expect tab.texts(css(".queue .badge")) == ["Needs approving again", "Needs approving again"]
+    expect message(tab).is_empty() and scene.sues_approvals().is_empty()
+
+    press_and_confirm(tab, 2)
+    expect message(tab) == ["2 patterns were approved."]
+    wait(5s)
+    for screen in [tab, desk] {
+      expect screen.is_visible("Nothing is waiting for you.") and button(screen) is none
+      expect screen.count(css("nav .badge")) == 0
+    }
+
+    expect floor.texts(css("tbody tr"))
+      == ["Tea TEA-12 400 × 300 × 250 mm 10 kg Brick 6 layers of 10 Industrial 60"]
+    if each(false, true) {
+      kill()
+      start([])
+    }
+
+    expect house.sue.send(Server.sheets.queue()).is_empty()
+    expect recommendations(house) == ["Brick 60", "Block 48", "Brick 60"]
+    expect scene.sues_approvals()
+      == ["sue approved Brick, for Tea on Industrial", "sue approved Spare, for Tea on Industrial"]
+    expect house.sheet(scene.block).status is :approved("Admin", _)
+
+    // The new approvals are for the new width, and their return counts as a new look.
+    scene.set_industrial_width(1_000)
+    wait(1m)
+    story = "The pallet has been corrected since sue approved this: width 1,010 mm → 1,000 mm."
+    expect tab.texts(css(".queue h2, .story")) == ["Brick, for Tea", story, "Spare, for Tea", story]
+    press_and_confirm(tab, 2)
+    expect message(tab) == ["2 patterns were approved."]
+  })
+}
+
+test "a lapsed pattern that doesn't fit is named, and stays in the queue"
+    with scenarios, test_tabs {
+  play(() => {
+    scene = open_scene()
+    house = scene.house
+    scene.set_industrial_width(990)
+    remeasure(house.ann, house.carton_id, box(400, 300, 250, 11))
+    tab = house.sue.open_tab("/approvals")
+    expect queue(tab) == ["Block, for Tea", "Brick, for Tea", "Spare, for Tea"]
+    press_and_confirm(tab, 2)
+    expect message(tab)
+      == ["2 patterns were approved. 1 wasn't:", "Brick, for TEA-12 on Industrial: It doesn't fit."]
+    expect queue(tab) == ["Brick, for Tea"] and button(tab) is none
+    expect recommendations(house) == ["Spare 54", "Block 48", "Spare 54"]
+    expect house.sheet(scene.spare).fit.grams == 629_000
+  })
+}
+
+test "new and edited patterns are left to be approved one by one" with scenarios, test_tabs {
+  play(() => {
+    scene = open_scene()
+    house = scene.house
+    (_, leaning) = (house.add("Pairs", "2L 2L"), house.add("Tower", "3L 3L"))
+    house.send_back(leaning, "Leans")
+    house.lay_out(house.ann, leaning, "3C 3C")
+    tab = house.sue.open_tab("/approvals")
+    expect queue(tab) == ["Pairs, for Tea", "Tower, for Tea"] and button(tab) is none
+
+    scene.set_industrial_width(1_010)
+    if each(true, false) { tab.reload() } else { wait(5s) }
+    expect queue(tab).size == 4
+    press_and_confirm(tab, 2)
+    expect message(tab) == ["2 patterns were approved."]
+    expect queue(tab) == ["Pairs, for Tea", "Tower, for Tea"] and button(tab) is none
+    expect tab.texts(css(".queue .badge")) == ["Waiting for approval", "Waiting for approval"]
+    expect tab.texts(css(".story")).map(story => story.contains("“Leans”")) == [false, true]
+  })
+}
+
+test "seventy lapsed patterns take three presses" with scenarios, test_tabs {
+  set_time_limit(5m)
+  play(() => {
+    scene = open_scene()
+    house = scene.house
+    for number in 1..=69 {
+      details = CartonDetails { ..tea(), code: "TEA-12-{number}", name: "Tea {number}" }
+      carton_id = house.ann.send(Server.cartons.add(details))
+      id = house.ann.send(Server.patterns.add(carton_id, described("Block", "4C 4C")))
+      scene.admin.send(Server.approvals.approve(house.look_at(id)))
+    }
+
+    correct_kind(scene.admin, euro_id, box(1_200, 810, 144, 25))
+    tab = house.sue.open_tab("/approvals")
+    for (waiting, count, oldest) in [(70, 30, "Tea"), (40, 30, "Tea 30"), (10, 10, "Tea 60")] {
+      expect tab.texts(css("nav .badge")) == ["{waiting}"]
+        and queue(tab)[0] == "Block, for {oldest}"
+      press_and_confirm(tab, count)
+      expect message(tab) == ["{count} patterns were approved."]
+    }
+
+    expect tab.is_visible("Nothing is waiting for you.") and button(tab) is none
+    approvals = scene.sues_approvals()
+    expect approvals.size == 70 and Set.of(approvals).size == 70
+    listed = house.ann.send(Server.cartons.list(euro_id))
+    expect listed.count(line => line.recommended?.fit.cartons() == 48) == 70
+  })
+}
+
+test "the button's number follows the queue, and leaves out an approval that hasn't lapsed"
+    with scenarios, test_tabs {
+  play(() => {
+    scene = open_scene()
+    house = scene.house
+    scene.set_industrial_width(1_010)
+
+    // Block has no room for a layer, though its approval stands.
+    correct_kind(scene.admin, euro_id, box(1_200, 800, 1_600, 25))
+    tab = house.sue.open_tab("/approvals")
+    expect queue(tab).size == 3 and button(tab) == "Approve 2 again"
+    tab.click("Approve Brick for TEA-12 on Industrial")
+    press_and_confirm(tab, 1)
+    expect message(tab) == ["1 pattern was approved."] and queue(tab) == ["Block, for Tea"]
+  })
+}
+
+test "the message stays until it's dismissed, the button is used again or the screen is left"
+    with scenarios, test_tabs {
+  play(() => {
+    scene = open_scene()
+    scene.set_industrial_width(1_010)
+    tab = scene.house.sue.open_tab("/approvals")
+    press_and_confirm(tab, 2)
+    correct_kind(scene.admin, euro_id, box(1_200, 810, 144, 25))
+    wait(11m)
+    tab.click("Approve 1 again")
+    tab.click("Cancel")
+    expect message(tab) == ["2 patterns were approved."]
+    ending = each("dismiss", "use", "leave")
+    match ending {
+      "dismiss" => tab.click("Dismiss")
+      "use" => {
+        tab.set_network(:late_request(2s))
+        press_and_confirm(tab, 1)
+      }
+      else => {
+        tab.click("History")
+        tab.back()
+      }
+    }
+
+    expect message(tab).is_empty() and queue(tab) == ["Block, for Tea"]
+    wait(5s)
+    expect message(tab).first()
+      == if ending == "use" { some("1 pattern was approved.") } else { none }
+  })
+}
+
+test "the button and its message fit a phone, with the longest words that can be saved"
+    with scenarios, test_tabs {
+  set_time_limit(2m)
+  play(() => {
+    scene = open_scene()
+    house = scene.house
+    correct_kind(scene.admin, industrial_id, industrial().measurements, name: "W".repeat(30))
+    carton_id = house.ann.send(Server.cartons.add(CartonDetails { ..tea(), code: "W".repeat(30) }))
+    details = described("W".repeat(80), "3L 3L 4C", kind_id: industrial_id)
+    house.approve(house.ann.send(Server.patterns.add(carton_id, details)))
+    scene.set_industrial_width(990)
+
+    tab = house.sue.open_tab("/approvals")
+    tab.resize(320, 640)
+    expect not tab.overflows_horizontally(css("html"))
+    press_and_confirm(tab, 1)
+    expect message(tab).size == 3 and not tab.overflows_horizontally(css("html"))
+    expect not tab.overflows_horizontally(css(".report"))
+    tab.click("Dismiss")
+    expect message(tab).is_empty()
   })
 }

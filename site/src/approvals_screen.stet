@@ -1,5 +1,6 @@
 // The patterns that a supervisor should look at.
 import ../../src/sheets { Sheet }
+import ./approving_again { ApproveAgainButton, Report, ReportMessage }
 import ./carton_screen { CartonFacts }
 import ./figures { Figures, KindFacts }
 import ./layer_drawing { LayerDrawing }
@@ -10,6 +11,7 @@ view ApprovalsScreen() at "/approvals" in Shell {
   live queue = await Server.sheets.queue()
   live size = await Server.sheets.queue_size()
   var first_shown: FirstShown = Map()
+  var report: Report? = none
 
   <title>"Approvals"</title>
   <header>
@@ -17,7 +19,9 @@ view ApprovalsScreen() at "/approvals" in Shell {
       <h1>"Approvals"</h1>
       <p>"New patterns, and approved ones that a correction or a new limit has affected."</p>
     </hgroup>
+    <ApproveAgainButton queue={@queue} first_shown={edit @first_shown} report={edit @report}/>
   </header>
+  if @report is some(report) { <ReportMessage report={report} on.dismiss={@report = none}/> }
   if @queue.is_empty() { <p class="empty">"Nothing is waiting for you."</p> }
   <ul class="queue">
     for sheet in @queue {
