@@ -56,7 +56,7 @@ The book:
 - A pattern that's being described or edited is kept on that device, for that person, until they save it, cancel or discard it.
 - A pattern that doesn't fit can be saved. If it has never been approved, it stays out of the queue until it fits.
 - A supervisor has looked at a pattern as it was when it first appeared on their screen. If it's redrawn after that, their next Approve or Send back is refused once, however much later. Opening the screen again counts as a new look.
-- The button at the top of Approvals, such as "Approve 12 again", counts the patterns shown in the queue whose approval has lapsed and that fit, and is hidden if there are none. It asks once, and covers just the patterns that were shown when it was pressed, so at most 30.
+- The button at the top of Approvals, such as "Approve 12 again", counts the patterns shown in the queue whose approval has lapsed and that fit, and is hidden if there are none. It asks once, and covers just the patterns that were shown when it was pressed, so at most 30. If nothing is left to approve while it's asking, the question goes, with a notice.
 - That button goes by the same look as each pattern's own Approve. It counts a pattern that has been redrawn since, but leaves it unapproved and says what changed. That's the one refusal, so the next press of either button approves it.
 - Afterward, a message says how many were approved, and names each lapsed pattern that was shown and wasn't, with its carton, its kind and why. One that has changed and also doesn't fit is named as not fitting. The message stays until the supervisor dismisses it, confirms another press or leaves the screen.
 - Sending a pattern back takes a reason, and ends any approval. It returns to the queue once it's edited, and a supervisor can still approve it from its own screen.

@@ -342,3 +342,163 @@ test "the button and its message fit a phone, with the longest words that can be
     expect message(tab).is_empty()
   })
 }
+
+// ## While the book changes
+
+test "a pattern that has been redrawn since the look is refused once, however much later"
+    with scenarios, test_tabs {
+  play(() => {
+    scene = open_scene()
+    house = scene.house
+    remeasure(house.ann, house.carton_id, box(400, 300, 250, 11))
+    tab = house.sue.open_tab("/approvals")
+    timing = each("before the press", "during the question", "on the way")
+    if timing == "before the press" {
+      scene.set_industrial_width(1_010)
+      wait(11m)
+    }
+
+    tab.click("Approve 3 again")
+    if timing == "during the question" {
+      scene.set_industrial_width(1_010)
+      wait(5s)
+    }
+
+    if timing == "on the way" { tab.set_network(:late_request(2s)) }
+    tab.click("Approve again")
+    if timing == "on the way" { scene.set_industrial_width(1_010) }
+    wait(5s)
+    why = "The pallet has changed since you looked. Check the pattern again."
+    expect message(tab) == [
+      "1 pattern was approved. 2 weren't:",
+      "Brick, for TEA-12 on Industrial: {why}",
+      "Spare, for TEA-12 on Industrial: {why}",
+    ]
+
+    expect scene.sues_approvals() == ["sue approved Block, for Tea on Euro"]
+    tab.set_network(:ok)
+    tab.click("Approve Brick for TEA-12 on Industrial")
+    press_and_confirm(tab, 1)
+    expect message(tab) == ["1 pattern was approved."] and queue(tab).is_empty()
+  })
+}
+
+test "a press that approves nothing still counts as the one refusal" with scenarios, test_tabs {
+  play(() => {
+    scene = open_scene()
+    scene.set_industrial_width(1_010)
+    tab = scene.house.sue.open_tab("/approvals")
+    set_limits(scene.admin, TowerLimits { max_height: 2_400, max_weight: 1_000 })
+    wait(5s)
+    press_and_confirm(tab, 2)
+    expect message(tab)[..2] == [
+      "0 patterns were approved. 2 weren't:",
+      "Brick, for TEA-12 on Industrial: "
+        + "The tower's limits have changed since you looked. Check the pattern again.",
+    ]
+
+    press_and_confirm(tab, 2)
+    expect message(tab) == ["2 patterns were approved."]
+  })
+}
+
+test "a pattern that lapses or comes to fit during the question isn't approved with the others"
+    with scenarios, test_tabs {
+  play(() => {
+    scene = open_scene()
+    correct_kind(scene.admin, euro_id, box(1_200, 790, 144, 25))
+    was_shown = each(true, false)
+    if not was_shown { correct_kind(scene.admin, euro_id, euro().measurements) }
+    scene.set_industrial_width(1_010)
+    tab = scene.house.sue.open_tab("/approvals")
+    tab.click("Approve 2 again")
+    correct_kind(scene.admin, euro_id, box(1_200, 810, 144, 25))
+    wait(5s)
+    expect tab.has_text(css("dialog"), "Approve 2 patterns again?")
+    tab.click("Approve again")
+    expect queue(tab) == ["Block, for Tea"] and button(tab) == "Approve 1 again"
+    expect message(tab).any(line => line.starts_with("Block")) == was_shown
+    expect scene.sues_approvals().size == 2
+  })
+}
+
+test "patterns that leave the queue as the call is on its way are named, though the button has gone"
+    with scenarios, test_tabs {
+  play(() => {
+    scene = open_scene()
+    house = scene.house
+    scene.set_industrial_width(1_010)
+    tab = house.sue.open_tab("/approvals")
+    tab.set_network(:late_request(5s))
+    press_and_confirm(tab, 2)
+    scene.admin.send(Server.patterns.delete(house.look_at(scene.brick)))
+    scene.admin.send(Server.approvals.approve(house.look_at(scene.spare)))
+    wait(10s)
+    expect message(tab) == [
+      "0 patterns were approved. 2 weren't:",
+      "Brick, for TEA-12 on Industrial: That pattern isn't in the book any more.",
+      "Spare, for TEA-12 on Industrial: It's already approved.",
+    ]
+
+    expect house.sheet(scene.spare).status is :approved("Admin", _)
+  })
+}
+
+test "the question is taken back, with a notice, if nothing is left to approve"
+    with scenarios, test_tabs {
+  play(() => {
+    scene = open_scene()
+    scene.set_industrial_width(1_010)
+    tab = scene.house.sue.open_tab("/approvals")
+    tab.click("Approve 2 again")
+    retire_kind(scene.admin, industrial_id)
+    wait(5s)
+    expect tab.is_visible("This page changed before you could answer “Approve 2 patterns again?”")
+    expect not tab.is_visible("Approve again") and scene.sues_approvals().is_empty()
+  })
+}
+
+test "if the reply is lost, each pattern is approved once and the message is still right"
+    with scenarios, test_tabs {
+  play(() => {
+    scene = open_scene()
+    scene.set_industrial_width(1_010)
+    tab = scene.house.sue.open_tab("/approvals")
+    tab.click("Approve 2 again")
+    tab.set_network(:lost_reply(1))
+    tab.click("Approve again")
+    wait(20s)
+    expect message(tab) == ["2 patterns were approved."] and scene.sues_approvals().size == 2
+  })
+}
+
+test "a double click on the answer doesn't approve the next screenful, or a new pattern"
+    with scenarios, test_tabs {
+  set_time_limit(2m)
+  play(() => {
+    scene = open_scene()
+    house = scene.house
+    for number in 1..=30 { house.approve(house.add("No. {number}", "1L")) }
+    _ = house.add("New", "1L")
+    correct_kind(scene.admin, euro_id, box(1_200, 810, 144, 25))
+    tab = house.sue.open_tab("/approvals")
+    tab.click("Approve 30 again")
+    tab.double_click("Approve again")
+    wait(5s)
+    expect queue(tab) == ["No. 30, for Tea", "New, for Tea"]
+  })
+}
+
+test "the approvals are each saved once, even if the server crashes or its disk fails"
+    with scenarios {
+  set_time_limit(2m)
+  play(() => {
+    scene = open_scene()
+    scene.set_industrial_width(1_010)
+    sue = scene.house.sue.with_header("idempotency-key", "first-press")
+    approving = Server.approvals.approve_again(scene.look_at([scene.brick, scene.spare]))
+    _ = simulate(() => sue.post_call(approving))
+    expect sue.send(approving) == [Outcome.approved, :approved]
+    expect scene.sues_approvals().size == 2
+  })
+}
