@@ -66,6 +66,7 @@ pub type Deed =
   | edit_pattern(Name, Shape)
   | move_pattern(Name)
   | approve(Name)
+  | approve_again
   | send_back(Name)
   | delete_pattern(Name)
   | delete_carton
@@ -101,6 +102,13 @@ pub fn Book.apply(edit self, who: Person, deed: Deed, seen: Book) -> Bool {
   if not @allows(who, deed, seen) { return false }
   now = @changes + 1
   match deed {
+    :approve_again => {
+      for name in Name.all {
+        if seen.shows_as_lapsed(name) { _ = @apply(who, :approve(name), seen) }
+      }
+
+      return true
+    }
     :correct(pack) if @pack == pack => return true
     :set_limits(limit) if @limit == limit => return true
     :correct_kind(sort, build) if @stock(sort).build == build => return true
@@ -172,6 +180,7 @@ fn Book.allows(self, who: Person, deed: Deed, seen: Book) -> Bool {
       and @as_seen(name, seen) is some(it)
       and @load(it).0 > 0
       and not @stock(name.sort).is_retired
+    :approve_again => is_supervisor
     :send_back(name) => is_supervisor and @as_seen(name, seen) is not none
     :delete_pattern(name) =>
       @as_seen(name, seen) is some(it) and (is_supervisor or it.approved_for is none)
@@ -222,6 +231,10 @@ fn Book.load(self, entry: Entry) -> (Int, Int) {
 }
 
 fn Book.is_approved(self, entry: Entry) -> Bool { entry.approved_for == @measured(entry.name.sort) }
+
+fn Book.shows_as_lapsed(self, name: Name) -> Bool {
+  @entry(name) is some(it) and it.approved_for is not none and not @is_approved(it)
+}
 
 // The best pattern on this kind, or else the best of those on each kind.
 fn Book.best(self, sort: Sort?) -> Entry? {
@@ -361,6 +374,9 @@ pub fn Screen.attempt(self, house: Warehouse, who: Person, deed: Deed) -> Bool {
       client.post_call(Server.patterns.update(sheet.id, Edit.of(sheet.details, moved)))
     }
     :approve(name) => client.post_call(Server.approvals.approve(@seen(name) else return false))
+    // The page sends only the lapsed ones, but the server mustn't depend on that.
+    :approve_again =>
+      client.post_call(Server.approvals.approve_again(Seen.of(@sheets.map(it => copy it.versions))))
     :send_back(name) =>
       client.post_call(Server.approvals.send_back(@seen(name) else return false, "It leans."))
     :delete_pattern(name) => client.post_call(Server.patterns.delete(@seen(name) else return false))

@@ -60,3 +60,44 @@ test "any two changes at once end as if one had come first" with scenarios {
     })
   })
 }
+
+// A correction has made the second and the fourth lapse, which are on different kinds. A rival can
+// make the press stale for one of them or for both, or can be another such press.
+const rivals: List<(Person, Deed)> = [
+  (:supervisor, :approve_again),
+  (:packer, :correct(:usual)),
+  (:supervisor, :approve(:second)),
+  (:supervisor, :send_back(:second)),
+  (:supervisor, :delete_pattern(:second)),
+]
+
+test "approving again and any other change end as the model says, in either order or at once"
+    with scenarios {
+  set_time_limit(5m)
+  others = rivals + deeds
+  pair = [(Person.supervisor, Deed.approve_again), others[each(0..others.size)]]
+  orders: List<List<Int>> = each([[0, 1]], [[1, 0]], [[0, 1], [1, 0]])
+  play(() => {
+    house = open_warehouse()
+    var seen = stock(house)
+    expect look(house).attempt(house, :packer, :correct(:heavy))
+      and seen.apply(:packer, :correct(:heavy), copy seen)
+
+    screen = look(house)
+    var accepted = List.filled(2, false)
+    if orders is [order] {
+      for i in order { accepted[i] = screen.attempt(house, pair[i].0, pair[i].1) }
+    } else {
+      accepted = simulate(only: [], () => {
+        tasks.map_index(2, i => screen.attempt(house, pair[i].0, pair[i].1))
+      })
+    }
+
+    found = facts_of(house)
+    expect orders.any(order => {
+      var book = copy seen
+      order.all(i => book.apply(pair[i].0, pair[i].1, seen) == accepted[i])
+        and book.facts() == found
+    })
+  })
+}

@@ -101,6 +101,25 @@ def check(client):
         losses = {effect["code"]: effect["was"]["cartons"] for effect in effects}
         assert losses == {code: held for code, held in on_kind.items() if held}
 
+    # A wider Euro makes all of its approvals lapse, though each of those patterns still fits.
+    was = client.call("kinds/get", id=0)["details"]
+    wider = {"name": "Euro", "measurements": PALLETS["Euro"] | {"width": 801}}
+    client.call("kinds/correct", id=0, change={"was": was, "now": wider})
+    assert not any(counts(client, 0).values())
+    approve_all_again(client)
+    assert counts(client, 0) == {code: held[0] for code, held in expected.items()}
+
+
+def approve_all_again(client):
+    """Sends what the button on Approvals would, until the queue shows no lapsed pattern."""
+    times = []
+    while lapsed := [it for it in client.call("sheets/queue") if "lapsed" in it["status"]]:
+        seen = [it["versions"] for it in lapsed]
+        start = time.monotonic()
+        assert client.call("approvals/approve_again", seen=seen) == ["approved"] * len(seen)
+        times.append(time.monotonic() - start)
+    print(f"Approving again took {len(times)} presses, and the slowest took {max(times):.3f} s.")
+
 
 def counts(client, kind_id):
     start = time.monotonic()
