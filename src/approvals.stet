@@ -4,6 +4,7 @@ import server/backend { Staff, Tx }
 import ../share/stacking
 import ./access
 import ./history
+import ./recommendation
 import ./records { Approval, Pattern, Review, SendingBack }
 import ./sheets { Versions, is_up_to_date }
 import ./state { State }
@@ -34,12 +35,36 @@ export mutation approve_again(
   edit tx: Tx,
   seen: Seen<List<Versions>>,
 ) -> List<Outcome> {
+  // No pattern holds up the others. Each is approved if it had lapsed, fits and is as the
+  // supervisor saw it, and otherwise it isn't. One that's listed twice counts once.
+  claim succeeds == (seen.value.size <= 30)
+  claim if succeeds { are_outcomes(result, seen.value, old db) }
+
+  // Those patterns get a new approval and an entry each, and nothing else in the book changes.
+  claim if succeeds { are_approved_again(seen.value, old db, db, old tx.user_id) }
+  claim if succeeds {
+    has_entry_for_each(old db, db) and has_no_other_entry(old db, db, old tx.now)
+  }
+
+  claim if succeeds {
+    db.history.size() == (old db).history.size() + result.count(it => it is :approved)
+  }
+
   if seen.value.size > sheets.most_in_queue {
     fail calls.invalid("That's more patterns than the queue shows at once.")
   }
 
   var outcomes = List<Outcome>()
   for at in 0..seen.value.size {
+    invariant are_outcomes(outcomes, seen.value[..at], old db)
+    invariant are_approved_again(seen.value[..at], old db, db, tx.user_id)
+    invariant db.history.size() == (old db).history.size() + outcomes.count(it => it is :approved)
+
+    // The rules about the history only see the edits that were made since the change began.
+    invariant db.patterns.has_same_origin((old db).patterns)
+      and db.history.has_same_origin((old db).history)
+    invariant has_entry_for_each(old db, db) and has_no_other_entry(old db, db, tx.now)
+
     outcome = approve_if_lapsed(edit db, edit tx, seen, at) catch error { :changed(error.message) }
     outcomes.push(outcome)
   }
@@ -145,6 +170,10 @@ fn pattern_as_seen(db: State, seen: Seen<Versions>) -> Pattern {
 
 // The same for one pattern of a list. `check_unchanged` would refuse the whole list for any one.
 fn listed_pattern_as_seen(db: State, seen: Seen<List<Versions>>, at: Int) -> Pattern {
+  require 0 <= at < seen.value.size
+  claim succeeds == is_up_to_date(seen.value[at], db)
+  claim if succeeds { db.patterns.row(seen.value[at].pattern_id) == result }
+
   versions = seen.value[at]
   pattern = access.pattern(db, versions.pattern_id)
   current = sheets.versions(db, versions.pattern_id, pattern)
@@ -172,6 +201,80 @@ spec fn would_pass(id: Str, db: State) -> Bool {
     and not kind.is_retired
     and db.limits?.tower.around(kind.details.measurements) is some(tower)
     and stacking.is_accepted(1, pattern.details.rows, carton.details.measurements, tower)
+}
+
+spec fn can_approve_again(seen: Versions, db: State) -> Bool {
+  is_up_to_date(seen, db) and has_lapsed(seen.pattern_id, db) and would_pass(seen.pattern_id, db)
+}
+
+spec fn has_lapsed(id: Str, db: State) -> Bool {
+  db.patterns.row(id) is some(pattern)
+    and db.cartons.row(pattern.carton_id) is some(carton)
+    and db.kinds.row(pattern.details.kind_id) is some(kind)
+    and pattern.review is :approved(_)
+    and not recommendation.has_approval(pattern, carton.details.measurements, kind)
+}
+
+spec fn are_outcomes(outcomes: [Outcome], shown: [Versions], db: State) -> Bool {
+  outcomes.size == shown.size and every i in 0..shown.size {
+    (outcomes[i] is :approved) == (can_approve_again(shown[i], db) and not shown[..i].has(shown[i]))
+      and (outcomes[i] is not :does_not_fit or not would_pass(shown[i].pattern_id, db))
+  }
+}
+
+spec fn are_approved_again(shown: [Versions], before: State, after: State, user_id: Str) -> Bool {
+  identical(after.cartons, before.cartons)
+    and identical(after.kinds, before.kinds)
+    and after.limits == before.limits
+    and every id: Text {
+      if any it in shown { it.pattern_id == id and can_approve_again(it, before) } {
+        has_new_approval(id, before, after, user_id)
+      } else {
+        identical(after.patterns.row(id), before.patterns.row(id))
+      }
+    }
+}
+
+// It's the same pattern, approved by this user for its carton and its pallet as they are.
+spec fn has_new_approval(id: Str, before: State, after: State, user_id: Str) -> Bool {
+  before.patterns.row(id) is some(was)
+    and after.patterns.row(id) is some(pattern)
+    and pattern.details == was.details
+    and pattern.carton_id == was.carton_id
+    and pattern.review is :approved(approval)
+    and approval.by == user_id
+    and before.cartons.row(was.carton_id)?.details.measurements == approval.measurements
+    and before.kinds.row(was.details.kind_id)?.details.measurements.deck() == approval.deck
+}
+
+spec fn has_entry_for_each(before: State, after: State) -> Bool {
+  every id: Text {
+    if not identical(after.patterns.row(id), before.patterns.row(id)) {
+      any key: (Text, Text) { tells_of_approval(key, id, before, after) }
+    }
+  }
+}
+
+spec fn has_no_other_entry(before: State, after: State, now: Moment) -> Bool {
+  every key: (Text, Text) {
+    if not identical(after.history.row(key), before.history.row(key)) {
+      after.history.row(key)?.at == now
+        and any id: Text { tells_of_approval(key, id, before, after) }
+    }
+  }
+}
+
+// Whether there's a new entry at this key, about this pattern's new approval.
+spec fn tells_of_approval(key: (Text, Text), id: Str, before: State, after: State) -> Bool {
+  before.history.row(key) is none
+    and after.history.row(key) is some(entry)
+    and after.patterns.row(id) is some(pattern)
+    and pattern.review is :approved(_)
+    and before.patterns.row(id) is some(was)
+    and was.review != pattern.review
+    and key.0 == pattern.carton_id
+    and entry.event == :pattern_approved(pattern.details.name)
+    and entry.kind_name == after.kinds.row(pattern.details.kind_id)?.details.name
 }
 
 // The decision is on the pattern that the supervisor looked at, and nothing else in the book

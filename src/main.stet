@@ -51,9 +51,10 @@ claim before history.record(_, _, carton_id, event, _) {
     :pattern_approved(name) | :pattern_sent_back(name, _) => {
       (any approvals.pattern_as_seen(_, _) returned pattern {
         pattern.carton_id == carton_id and pattern.details.name == name
-      }) or (any approvals.listed_pattern_as_seen(_, _, _) returned pattern {
-        pattern.carton_id == carton_id and pattern.details.name == name
       })
+        or (any approvals.listed_pattern_as_seen(_, _, _) returned pattern {
+          pattern.carton_id == carton_id and pattern.details.name == name
+        })
     }
     :pattern_deleted(_) => calls.Seen<sheets.Versions>.check_unchanged returned _
     :carton_deleted => any calls.Seen<cartons.ShownCarton>.check_unchanged(_, saved, _) returned _ {

@@ -21,7 +21,9 @@ view ApprovalsScreen() at "/approvals" in Shell {
     </hgroup>
     <ApproveAgainButton queue={@queue} first_shown={edit @first_shown} report={edit @report}/>
   </header>
-  if @report is some(report) { <ReportMessage report={report} on.dismiss={@report = none}/> }
+  if @report is some(report) {
+    <ReportMessage report={report} on.dismiss={@report = none}/>
+  }
   if @queue.is_empty() { <p class="empty">"Nothing is waiting for you."</p> }
   <ul class="queue">
     for sheet in @queue {

@@ -9,7 +9,11 @@ import ./review_views { FirstShown }
 // `refusals` has a line for each lapsed pattern that was shown and wasn't approved.
 pub data Report { approved: Int = 0, refusals: List<Text> = [] }
 
-pub view ApproveAgainButton(queue: List<Sheet>, edit first_shown: FirstShown, edit report: Report?) {
+pub view ApproveAgainButton(
+  queue: List<Sheet>,
+  edit first_shown: FirstShown,
+  edit report: Report?,
+) {
   live lapsed = queue.filter(sheet => sheet.status is :lapsed(_, _, _, _))
   live count = @lapsed.count(sheet => sheet.fit.passes())
 
@@ -56,7 +60,10 @@ fn report_on(shown: [Sheet], outcomes: [approvals.Outcome]) -> Report {
 }
 
 pub view ReportMessage(report: Report, on.dismiss) {
-  <div class="alert report {if report.refusals.is_empty() { "success" } else { "warning" }}" role="alert">
+  <div
+    class="alert report {if report.refusals.is_empty() { "success" } else { "warning" }}"
+    role="alert"
+  >
     <div>
       <p>
         <strong>"{report.approved.with_noun("pattern was", "patterns were")} approved."</strong>
