@@ -1,6 +1,6 @@
 # The Pallet Pattern Book
 
-A warehouse's shared book of carton stacking patterns. Packers record cartons, and describe each layer as rows laid lengthwise or crosswise. A supervisor sets the storage tower's limits, keeps the kinds of pallet, and approves patterns. The app draws each layer and the whole load, works out how many layers are allowed, and recommends the approved pattern that holds the most, on each kind and overall. When someone corrects a carton or a kind, every open screen is redrawn and rechecked.
+A warehouse's shared book of carton stacking patterns. Packers record cartons, and describe each layer as rows laid lengthwise or crosswise. A supervisor sets the storage tower's limits, keeps the kinds of pallet, and approves patterns. The app draws each layer and the whole load, works out how many layers are allowed, and recommends the approved pattern that holds the most, on each kind and overall. When someone corrects a carton or a kind, every open screen is redrawn and rechecked, and a supervisor can approve the patterns that still fit again, a screenful at a time.
 
 It also shows what a correction, a new limit or retiring a kind would do before it's saved, suggests layers to start from, splits a delivery into pallets, prints a pattern for the floor, and keeps a history. NOTES.md has the rules.
 
@@ -48,6 +48,12 @@ A suggested layer is one that the tower would take, and splitting a delivery int
 - Those are claims about today's mutations. A later one that writes its entry with `history.record` has to make the same check before it approves, sends back, corrects a carton or a kind, or sets the limits (src/main.stet). For editing a pattern, deleting, retiring or bringing back, it has to make a check, but what it compares needs a claim of its own.
 - The server can't know what anyone has read. That the page sends the revisions that the supervisor was first shown, and the values that an edit began from, is only tested.
 
+**Approving lapsed patterns again in one go** (src/approvals.stet):
+- Of up to 30 patterns that a supervisor sends, it approves just those whose approval had lapsed, that fit on a kind that's in use, and whose four revisions are still the saved ones. The rest don't hold those up. A longer list is refused.
+- Each is approved in that supervisor's name, for the carton and the pallet as they are. No other pattern changes, and nor does any carton, kind or limit.
+- The history gains one entry for each, and no others.
+- The reply says exactly which were approved, and never says that a pattern doesn't fit if it could be approved. Its other reasons are only tested. So are the button's number, which patterns and revisions the page sends, and the message.
+
 **For every mutation, including any that's added later** (src/state.stet):
 - Only a supervisor sets the limits, changes a kind, deletes a carton, or approves or sends back a pattern. A packer deletes only their own patterns.
 - No kind is deleted, and the last one in use isn't retired. No pattern is added on a retired kind, or moved to one.
@@ -72,11 +78,12 @@ The server refuses a change that would give two cartons the same code, two kinds
 
 Besides what's named above, that's everything that the page says, signing in, who may invite whom, and that nobody joins uninvited.
 - src/model.tests compares the server with a plain model of two kinds, while a packer and a supervisor act from screens that may be out of date.
-- src/races.tests takes each pair of 15 changes, sends them in both orders, and also sends them at once. Calls that overlap are only tried in a sample of the orders that the server's tasks could take. src/together.tests has more races, crashes and a restart.
+- src/races.tests takes each pair of 15 changes, sends them in both orders, and also sends them at once. It does the same for approving again, against 20 changes. Calls that overlap are only tried in a sample of the orders that the server's tasks could take. src/together.tests has more races, crashes and a restart.
 - src/looking.tests presses the queue's buttons after mixes of corrections, new limits and time away.
+- src/approving_again.tests uses the button that approves lapsed patterns again while the book changes, with a lost reply, and on a phone.
 - src/reasons.tests reads the queue, a pattern's screen and its form after mixes of decisions, edits and corrections.
 - src/access.tests checks that no reply to a packer or a stranger depends on someone's email address, including a refusal. It doesn't compare how long a reply takes.
-- src/state.tests breaks each rule on purpose, and test/large_book.sh runs the built server with 1,000 cartons on two kinds against a plain model.
+- src/state.tests breaks each rule on purpose, and test/large_book.sh runs the built server with 1,000 cartons on two kinds against a plain model, and then corrects a kind and approves its patterns again.
 - test/older_book.sh opens a book that an earlier release saved, which has two codes that look the same. test/one_pallet.sh opens two from just before there were kinds, and corrects Standard across a restart.
 
 The app checks only height, weight and overhang. Whether a load is stable, or its bottom cartons can bear it, is for the supervisor to judge.
@@ -89,7 +96,7 @@ Codes with visible lookalikes, such as O and 0, a Latin and a Cyrillic A, or one
 - src/ is the server. Start with records.stet and state.stet, and then sheets.stet. access.stet says who may do what, and rules.stet and history_rules.stet have the longer rules. No table is private, since everyone who is signed in may read the whole book.
 - site/ is the page, which starts in site/src/app.stet.
 
-The page uses Stet's look, data table, sortable list, tabs, dialogs, drafts, toasts, icons and avatars. It leaves out the combobox, since the table's search already chooses a carton and there are few kinds, and extra/zoomable, since a layer is drawn whole and large enough to read. The accounts and the history are lists of sentences and buttons, with nothing to sort, so they aren't data tables.
+The page uses Stet's look, data table, sortable list, tabs, dialogs, drafts, toasts, icons and avatars. It leaves out the combobox, since the table's search already chooses a carton and there are few kinds, and extra/zoomable, since a layer is drawn whole and large enough to read. The accounts and the history are lists of sentences and buttons, with nothing to sort, so they aren't data tables. The message after approving again isn't a toast, since it can have 30 lines and belongs to its screen.
 
 ## Putting it online
 Stet's pages are experimental.
