@@ -15,60 +15,76 @@ Open http://127.0.0.1:8081 and sign in. Set the limits and add a kind of pallet 
 
 ## What's proved
 
+An approval has *lapsed* if the carton's measurements, or the pallet's length or width, differ from those that it was given for. A pattern *fits* if it doesn't overhang and has room for at least one layer.
+
+Apart from the drawing, the suggested layers and the delivery's split, the proofs are about what the server saves and sends. What the screens show and say, and what they send to the server, are only tested.
+
 **The figures,** for any carton, pattern, pallet and limits (share/stacking.stet):
 - The layer count is the largest whole number within both limits, counting the pallet. The load's height, weight and number of cartons are right, and so is the number of layers that each limit would allow by itself.
 - A layer is said to overhang exactly when a row is longer than the pallet, or its rows together are wider, and by just that much.
 
-**The recommendation, as the server sends it** (recommendation, sheets and cartons.stet in src/):
-- The list of cartons, a carton's patterns and a pattern's own sheet all recommend the same one on each kind in use: of that kind's patterns that fit, and that are approved for the carton's measurements and the pallet's length and width, the one that holds the most. A tie goes to the one with fewer layers, and then to the one with the lower id. There's a recommendation whenever there's such a pattern. That an older pattern has a lower id is only tested.
-- They also agree on the overall recommendation, which is the best of those by the same rules and ties.
-- A load that's recommended is on a kind that's in use, has at least one layer, doesn't overhang, and is within both limits, counting that pallet.
-- Those three, and the sheets in the supervisors' queue, give figures from the carton, the kind and the limits as they're saved now. The list has every carton once, and a carton's patterns are each there once. The order of the patterns is only tested.
-- The queue has only new or edited patterns that fit, and approved ones that have lapsed or no longer fit, and none on a retired kind. It has all of those unless it's showing 30 or more. Its order and the count beside it are only tested.
-- A lapsed pattern's sheet has the measurements, and the pallet's length and width, that it was approved for. The sentence that says what changed is only tested.
-- Every sheet, in the queue or elsewhere, has the pattern's reason for being sent back if it has one, with who gave it and when, and otherwise has none. A pattern's own sheet says that someone may edit or delete it exactly when they may. That the screens show those is only tested.
-- The preview of new limits, of a kind's correction or of its retirement lists just the cartons and kinds whose recommended pattern or count would change, with the right ones before and after (src/effects.stet). The last two have the right number of approvals that would lapse. New limits lapse none. That the queue and the previews answer at all, and a preview's names for cartons and kinds, are only tested.
+**The recommendation** (recommendation, sheets and cartons.stet in src/):
+- On each kind in use, it's the pattern that holds the most, of those that fit and whose approval hasn't lapsed. There's one whenever there's such a pattern. The overall recommendation is the best of those.
+- A tie goes to the pattern with fewer layers, and then to the one with the lower id. That this is the older one is only tested.
+- The list of cartons, a carton's screen and a pattern's screen are all sent the same recommendation.
+- A recommended load is on a kind that's in use, has at least one layer, doesn't overhang, and is within both limits, counting that pallet.
+
+**What the screens are sent** (sheets, cartons and effects.stet in src/):
+- A pattern's figures come from its carton, its kind and the limits as they're saved now.
+- The list has every carton once, and a carton's screen has each of its patterns once. The order of the patterns is only tested.
+- The supervisors' queue has only new or edited patterns that fit, and approved ones that have lapsed or no longer fit. None is on a retired kind, and none is left out unless 30 others are shown. Its order and the count beside it are only tested.
+- A lapsed pattern comes with the measurements that it was approved for. The name and date that come with an approval are only tested.
+- A pattern that has a reason for being sent back comes with that reason, who gave it and when. No other pattern has one.
+- A pattern's screen is told that someone may edit or delete it exactly when they may.
+- The preview of new limits, or of correcting or retiring a kind, lists just the cartons and kinds whose recommended pattern or count would change, with the right ones before and after. A kind's preview also has the right number of approvals that would lapse, and new limits lapse none.
+- The preview of a carton's correction is only tested. So are the names of cartons and kinds in a preview, and that the queue and the previews answer at all.
 
 **Kinds of pallet** (src/kinds.stet):
-- Adding, correcting, retiring or bringing back a kind changes only that kind and the history. A pattern on another kind keeps all that its figures and its approval come from, and is recommended there exactly if it was before. The overall recommendation can change. A mutation that's added later needs its own claim for this.
-- A book with an older release's pallet and no kinds gets a kind in use with that pallet's measurements, and its patterns, cartons and history are left alone. Reading such a book from disk, and that it then has the same recommendations, queue and history, are only tested.
+- Adding, correcting, retiring or bringing back a kind changes only that kind and the history. On every other kind, the figures, approvals and recommendations stay as they were. The overall recommendation can change.
+- Converting an older book makes its one pallet a kind in use, with the same measurements, and leaves its patterns, cartons and history alone. That such a book opens, and then has the same recommendations and queue, is only tested.
 
 **The drawing of a layer** (site/src/placing.stet):
 - It has as many cartons as the pattern does, as many of them lengthwise, each at its true size, and no two overlap.
 - They're all wholly on the pallet exactly when the check says that the layer doesn't overhang, and a carton is marked as over the edge exactly when it is. Turning a layer keeps its rows, and doesn't change whether it overhangs.
-- The proof stops at those rectangles. That the drawing has the rows in their order, that a turned layer has them reversed, making a picture of them, and the picture of the whole load, are only tested.
+- The proof stops at where each carton goes. The order of the rows, that a turned layer has them reversed, and the pictures themselves are only tested.
 
-A suggested layer is one that the tower would take, and splitting a delivery into pallets loses no carton.
+**Suggested layers and deliveries** (suggestions and delivery.stet in site/src/):
+- A suggested layer is one that the tower would take. That any are suggested, and which, is only tested.
+- Splitting a delivery into pallets loses no carton.
 
 **Acting on an out-of-date screen** (approvals, patterns, cartons, kinds, limits and edits.stet in src/):
-- Approving a pattern, sending it back and deleting it are each refused unless the revisions that are sent, of the carton, the pattern, its kind and the limits, are still the saved ones. If they are, a supervisor's call is accepted, apart from approving a pattern that doesn't fit or is on a retired kind. It changes that pattern and no other.
-- Retiring a kind or bringing it back is refused if the kind has changed since the supervisor looked. Otherwise it's accepted, apart from retiring a kind while no other is in use.
-- Deleting a carton is refused if its history has grown since the supervisor looked, as it does with any change to the carton or its patterns. It takes all of that carton's patterns, and no others.
-- A correction of a carton or a kind, an edit of a pattern and new limits only replace the value that their author began from, and save what was typed. A correction that began from the saved carton is accepted, unless another carton has its code, or the code is changed and has a hidden character. That the others are accepted is only tested.
-- Those are claims about today's mutations. A later one that writes its entry with `history.record` has to make the same check before it approves, sends back, corrects a carton or a kind, or sets the limits (src/main.stet). For editing a pattern, deleting, retiring or bringing back, it has to make a check, but what it compares needs a claim of its own.
-- The server can't know what anyone has read. That the page sends the revisions that the supervisor was first shown, and the values that an edit began from, is only tested.
+
+With each decision or edit, the page says which version it began from, and the server compares that with what's saved. The comparison is proved. That the page sends the version that the person first saw isn't, and REVIEWS.md has a case in which Bring back doesn't.
+- Approving a pattern, sending it back or deleting it is refused if the pattern, its carton, its kind or the limits have changed. Otherwise a supervisor's decision is accepted, apart from approving a pattern that doesn't fit or is on a retired kind. It changes no other pattern.
+- Retiring a kind or bringing it back is refused if the kind has changed. Otherwise it's accepted, apart from retiring a kind while no other is in use.
+- Deleting a carton is refused if it or any of its patterns has changed. It takes all of that carton's patterns, and no others.
+- Correcting a carton or a kind, editing a pattern or setting the limits saves what was typed, and only replaces the value that its author began from.
+- An up-to-date correction of a carton is accepted, unless another carton has its code, or a changed code has a hidden character. That the other edits, and deleting a carton, are accepted when they should be is only tested.
 
 **Approving lapsed patterns again in one go** (src/approvals.stet):
-- Of up to 30 patterns that a supervisor sends, it approves just those whose approval had lapsed, that fit on a kind that's in use, and whose four revisions are still the saved ones. The rest don't hold those up. A longer list is refused.
+- Of up to 30 patterns that a supervisor sends, it approves just those whose approval had lapsed, that fit on a kind that's in use, and that aren't out of date, as above. The rest don't hold those up. A longer list is refused.
 - Each is approved in that supervisor's name, for the carton and the pallet as they are. No other pattern changes, and nor does any carton, kind or limit.
 - The history gains one entry for each, and no others.
-- The reply says exactly which were approved, and never says that a pattern doesn't fit if it could be approved. Its other reasons are only tested. So are the button's number, which patterns and revisions the page sends, and the message.
+- The reply says exactly which were approved, and never says that a pattern doesn't fit if it could be approved. Its other reasons are only tested.
 
-**For every mutation, including any that's added later** (src/state.stet):
+The rules above are proved for today's features, and a new feature needs claims of its own. A claim in src/main.stet has it check for an out-of-date screen before it writes an edit or a decision with `history.record`, but doesn't show that the check is of the right record.
+
+**For every change to the book, including any that a later feature makes** (src/state.stet):
 - Only a supervisor sets the limits, changes a kind, deletes a carton, or approves or sends back a pattern. A packer deletes only their own patterns.
 - No kind is deleted, and the last one in use isn't retired. No pattern is added on a retired kind, or moved to one.
-- No change leaves a limit at or below a kind's own height or weight, even a retired kind's. That the refusal names the kind is only tested.
-- Nothing that packers do changes or removes a pattern that was approved, even if the approval has lapsed or it no longer fits, until a supervisor sends it back or edits it.
+- No change leaves a limit at or below a kind's own height or weight, even a retired kind's.
+- No packer changes or removes a pattern that was approved, even one that has lapsed or no longer fits, until a supervisor sends it back or edits it. A packer can still correct its carton, which can make the approval lapse or come back.
 - A pattern that's sent back keeps that reason through any edits, until a supervisor approves it or gives another. A new pattern has none.
 - A new or changed code, or name of a kind, is only saved if it passes the check for hidden characters in src/codes.stet. Which characters that refuses is only tested, on every one in Unicode.
 - A pattern is only approved if it fits and its kind is in use, and for the carton's measurements and the pallet's length and width at that moment. Editing it, or moving it to another kind, ends the approval.
-- Each change to a carton, a pattern, a kind or the limits gives it a new revision.
+- Each change to a carton, a pattern, a kind or the limits makes a new version of it, so even a change that's undone counts as one.
 - Every pattern belongs to a carton, and a deleted carton leaves none behind.
-- Each change to a carton, a pattern, a kind or the limits adds an entry to the history that tells of that very change, such as a correction's details before and after. A pattern's entry has its kind's name. A deleted carton's entry stands for its patterns too. A new entry has the caller's id and the time, and never tells of something that didn't happen. No entry is ever changed or removed. An entry's wording, and the names of the person and the carton in it, are only tested.
+- Each change to a carton, a pattern, a kind or the limits adds an entry to the history that tells of that very change, such as a correction's details before and after. A pattern's entry names its kind. A deleted carton's entry stands for its patterns too.
+- A new entry records who made the change and when, and never tells of something that didn't happen. No entry is ever changed or removed. An entry's wording, and the names shown for the person and the carton, are only tested.
 
 Making an older book's pallet into the kind named Standard is the one change that needs no supervisor and has no entry.
 
-The proofs take Stet's store and its sign-in at their word, and say nothing of a call that panics. The rules about changes don't cover rows that another release saved, though a start checks that each pattern has its carton, and that the limits are above every kind.
+The proofs take Stet's store and its sign-in at their word, including on who is a supervisor, and say nothing of a request that panics. The rules about changes don't cover what another release saved, though each start checks that every pattern has its carton, and that the limits are above every kind.
 
 ## What's checked on every change
 
@@ -76,7 +92,7 @@ The server refuses a change that would give two cartons the same code, two kinds
 
 ## What's only tested
 
-Besides what's named above, that's everything that the page says, signing in, who may invite whom, and that nobody joins uninvited.
+Besides what's named above, that's the wording of refusals, signing in, keeping strangers out, and who may invite, disable or give a role to whom.
 - src/model.tests compares the server with a plain model of two kinds, while a packer and a supervisor act from screens that may be out of date.
 - src/races.tests takes each pair of 15 changes, sends them in both orders, and also sends them at once. It does the same for approving again, against 20 changes. Calls that overlap are only tried in a sample of the orders that the server's tasks could take. src/together.tests has more races, crashes and a restart.
 - src/looking.tests presses the queue's buttons after mixes of corrections, new limits and time away.
