@@ -20,7 +20,7 @@ fn count_in_history(house: Warehouse, word: Str) -> Int {
 
 // Makes `count` calls at once, and returns their statuses. A simulation of the whole server only
 // has time for a few orders, so it's repeated with each caller held back by a little, and by more.
-fn race(count: Int, call: concurrent fn(Int) -> Int) -> List<Int> {
+pub fn race(count: Int, call: concurrent fn(Int) -> Int) -> List<Int> {
   (late, delay) = (each(0..count), each(0ms, 1ms, 5ms, 50ms))
   simulate(only: [], () => tasks.map_index(count, i => {
     if i == late { _ = tasks.sleep(delay) }
