@@ -7,7 +7,8 @@ There are none.
 Who may do what:
 - Only people who have been invited can see or change the book. All of them can read all of it.
 - A packer records and corrects cartons, and describes and edits patterns.
-- Only a supervisor sets the tower's limits, adds, corrects, retires or brings back a kind of pallet, approves a pattern, sends one back, or deletes a carton. A supervisor can also do all that a packer can, and invite or disable packers.
+- Only a supervisor sets the tower's limits, adds, corrects, retires or brings back a kind of pallet, approves a pattern, sends one back, or deletes a carton. A supervisor can also do all that a packer can, and invite, disable or enable packers.
+- An invitation never lets anyone in once its sender has been disabled or demoted.
 - Nothing that packers do, in any number of steps, changes or removes a pattern that a supervisor approved, until a supervisor sends it back or edits it. That holds even if the approval has lapsed or the pattern no longer fits. They can still copy it, and correct its carton.
 - A packer can delete only their own patterns.
 - An admin is a supervisor who also gives out roles. Only supervisors and admins see email addresses.
@@ -66,5 +67,6 @@ The book:
 - A carton that's already saved with a hidden character in its code can be corrected without changing the code.
 - Deleting a carton deletes its patterns, and leaves its history. It's refused if the carton or any of its patterns has changed since the supervisor looked.
 - The picture of the whole load is left out if it would have more than 600 rows.
+- An invitation belongs to whoever sent it last, and People names them. Disabling someone, or lowering their role at all, deletes each of theirs that hasn't been accepted, which frees its address. Enabling or promoting them brings none back.
 - Two people may share a name, since whoever invites them chooses it.
 - There's no limit on how many cartons, patterns or kinds can be added.

@@ -16,6 +16,9 @@ import ./rules
 pub type State {
   // By user id. Show these to others, and not email addresses.
   pub names: store.Table<Text, UserName> = store.Table(),
+
+  // By user id, the id of whoever last invited them. An earlier release's invitations have no row.
+  pub inviters: store.Table<Text, Text> = store.Table(),
   pub limits: Limits? = none,  // until a supervisor has set them
 
   // Kinds of pallet. None is ever deleted, so they're numbered from 0 in the order they're added.
@@ -72,12 +75,17 @@ pub State is saved_state.Stored {
   // This runs after every change, whichever mutation made it. If a rule is broken, nothing is
   // saved. Each `proved require` has `stet prove` show that no mutation can break that rule.
   fn rules(before: State, after: State, edit tx: saved_state.Tx) {
-    State { names, limits, kinds, cartons, patterns, history } = after
+    State { names, inviters, limits, kinds, cartons, patterns, history } = after
     (user_id, is_supervisor) = (copy tx.user_id, tx.role >= Role.supervisor.rank())
 
     tx.guard_rule(
       "only a supervisor can set someone else's name",
       is_supervisor or names.all_changes(before.names, (id, _, _) => id == user_id),
+    )
+
+    tx.guard_rule(
+      "an invitation is in the name of whoever sends it",
+      inviters.all_new_values(before.inviters, id => copy id, id => id == user_id),
     )
 
     only_supervisors_set_limits =

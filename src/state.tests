@@ -76,6 +76,12 @@ test "only a supervisor can set someone else's name" {
     == "only a supervisor can set someone else's name"
 }
 
+test "an invitation is in the name of whoever sends it" {
+  expect sue.breaks(none, book => book.inviters.put("dee", "sue")) is none
+  expect sue.breaks(none, book => book.inviters.put("dee", "bo"))
+    == "an invitation is in the name of whoever sends it"
+}
+
 fn usual() -> TowerLimits { euro_tower().limits() }
 fn taller() -> TowerLimits { TowerLimits { ..usual(), max_height: 2_400 } }
 

@@ -66,7 +66,10 @@ view PersonRow(person: Person, is_admin: Bool) {
       <span class="badge" class.primary={person.role is not :packer}>{person.role.name}</span>
       <small>
         {person.email}
-        if person.is_invited { ", invited" }
+        if person.is_invited {
+          ", invited"
+          if person.invited_by is some(sender) { " by {sender}" }
+        }
         if person.is_disabled { ", disabled" }
       </small>
     </div>
