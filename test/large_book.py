@@ -3,7 +3,9 @@
 import http.client
 import json
 import os
+import pathlib
 import random
+import re
 import shutil
 import socket
 import subprocess
@@ -21,7 +23,8 @@ ADMIN = {"email": "admin@example.com", "password": "a-long-password"}
 
 
 class Client:
-    def __init__(self, port):
+    def __init__(self, port, log):
+        self.port, self.log = port, log
         self.connection = http.client.HTTPConnection("127.0.0.1", port, timeout=60)
         self.headers = {"content-type": "application/json", "origin": f"http://127.0.0.1:{port}"}
 
@@ -36,6 +39,23 @@ class Client:
         status, body = self.post(export, **arguments)
         assert status in (200, 204), (export, status, body)
         return json.loads(body) if body else None
+
+    def invite(self, name, email, role):
+        """Returns the code in the invitation's link, which the server prints in place of mail."""
+        printed = len(self.log.read_bytes())
+        self.call("people/invite", name=name, email=email, role=role)
+        for _ in range(300):
+            if link := re.search(rb"/reset#([\w-]+)", self.log.read_bytes()[printed:]):
+                return link[1].decode()
+            time.sleep(0.1)
+        sys.exit("No invitation was printed.")
+
+    def add_member(self, name, email, role):
+        """Returns a client for someone who has accepted an invitation from this one."""
+        member, password = Client(self.port, self.log), ADMIN["password"]
+        member.call("reset/set_password", code=self.invite(name, email, role), password=password)
+        member.call("account/sign_in", email=email, password=password)
+        return member
 
 
 def cartons_held(rows, carton, pallet):
@@ -166,11 +186,14 @@ def serve_from(folder, check):
         "DATA": f"{folder}/data",
         "ADMIN_EMAIL": ADMIN["email"],
         "ADMIN_PASSWORD": ADMIN["password"],
+        "SMTP": "log",
     }
-    server = subprocess.Popen(sys.argv[1], env=os.environ | settings, stderr=subprocess.DEVNULL)
+    log = pathlib.Path(folder, "log")
+    with log.open("w") as output:
+        server = subprocess.Popen(sys.argv[1], env=os.environ | settings, stderr=output)
     try:
         wait_for(port)
-        check(Client(port))
+        check(Client(port, log))
     finally:
         server.terminate()
         server.wait()
