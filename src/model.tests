@@ -269,7 +269,10 @@ pub fn Book.facts(self) -> Facts {
       is_best_overall: @best(none) == it,
     }),
     listed: scopes.map(scope => @best(scope).map(it => (Text(it.name.text), @load(it).0))),
-    queue: @entries.filter(it => @is_queued(it)).map(it => it.name),
+    queue: @entries
+      .filter(it => @is_queued(it))
+      .sorted_by(it => (@load(it).0 == 0, it.added_at))
+      .map(it => it.name),
   }
 }
 

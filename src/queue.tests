@@ -6,7 +6,6 @@ import ./cartons { tea }
 import ./kinds { correct_kind }
 import ./main { play }
 import ./patterns { open_warehouse }
-import ./sheets
 
 fn numbered(name: Str, count: Int) -> List<Text> { List.filled_by(count, i => "{name} {i + 1}") }
 fn titles(names: [Text]) -> List<Text> { names.map(name => "{name}, for Tea") }

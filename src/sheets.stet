@@ -174,6 +174,29 @@ export query queue(staff: Staff, db: State) -> List<Sheet> {
     }
   }
 
+  // No pattern that fits is left off the screen while one that doesn't is on it.
+  claim if succeeds and any it in result { not it.fit.passes() } {
+    every id: Text {
+      if db.patterns.row(id) is some(pattern) and is_due(pattern, db) and would_fit(id, db) {
+        any it in result { it.id == id }
+      }
+    }
+  }
+
+  // Those that are shown are in order, and come before all that are left out.
+  claim if succeeds {
+    result.size <= 30
+      and every i in 1..result.size { comes_first(result[i - 1].id, result[i].id, db) }
+  }
+
+  claim if succeeds {
+    every id: Text {
+      if db.patterns.row(id) is some(pattern) and is_due(pattern, db) {
+        (any it in result { it.id == id }) or every it in result { comes_first(it.id, id, db) }
+      }
+    }
+  }
+
   var found = List<Sheet>()
   saved = db.patterns.all().to_list()
   for done, (id, pattern) in saved {
@@ -328,6 +351,20 @@ spec fn is_due(pattern: Pattern, db: State) -> Bool {
   (pattern.review is :waiting | :reworked(_) and fits)
     or (pattern.review is :approved(_)
       and not (recommendation.has_approval(pattern, carton, kind) and fits))
+}
+
+spec fn would_fit(id: Str, db: State) -> Bool {
+  opaque
+  pattern = db.patterns.row(id) else return false
+  carton = db.cartons.row(pattern.carton_id)?.details.measurements else return false
+  kind = db.kinds.row(pattern.details.kind_id) else return false
+  tower = db.limits?.tower.around(kind.details.measurements) else return false
+  stacking.is_accepted(1, pattern.details.rows, carton, tower)
+}
+
+// The queue's order for two patterns' ids. An older pattern has a lower one.
+spec fn comes_first(id: Str, other: Str, db: State) -> Bool {
+  if would_fit(id, db) == would_fit(other, db) { id < other } else { would_fit(id, db) }
 }
 
 // Whether these are still the revisions that are saved.
