@@ -24,6 +24,7 @@ The book:
 - No kind is ever deleted, and the last one in use can't be retired.
 - A retired kind's patterns keep their approvals, locks and reasons. They're never recommended, can't be approved, and stay out of the queue and its count. No pattern is added on that kind or moved to it.
 - A pattern that overhangs, or has no room for even one layer, is never recommended and can't be approved.
+- No pattern that fits is left off the queue's screen while one that doesn't is on it.
 - An approval is refused if the carton, the pattern, its kind or the limits have changed in any way since the supervisor looked. So is sending a pattern back, or deleting it. A change to another kind refuses none of them.
 - An approval counts only for the carton's measurements, and the pallet's length and width, that it was given for. It ends when the pattern is edited, which includes moving it to another kind.
 - Approving several patterns again in one go only ever approves ones whose approval had lapsed and that fit. Each is judged as a single approval would be, and gets its own entry in the history. One that's refused doesn't hold up the others, and no other pattern changes.
@@ -56,6 +57,7 @@ The book:
 - A supervisor may approve their own pattern.
 - A pattern that's being described or edited is kept on that device, for that person, until they save it, cancel or discard it.
 - A pattern that doesn't fit can be saved. If it has never been approved, it stays out of the queue until it fits.
+- The queue shows 30 patterns at a time: first those that fit and then those that don't, oldest first within each.
 - A supervisor has looked at a pattern as it was when it first appeared on their screen. If it's redrawn after that, their next Approve or Send back is refused once, however much later. Opening the screen again counts as a new look.
 - The button at the top of Approvals, such as "Approve 12 again", counts the patterns shown in the queue whose approval has lapsed and that fit, and is hidden if there are none. It asks once, and covers just the patterns that were shown when it was pressed, so at most 30. If nothing is left to approve while it's asking, the question goes, with a notice.
 - That button goes by the same look as each pattern's own Approve. It counts a pattern that has been redrawn since, but leaves it unapproved and says what changed. That's the one refusal, so the next press of either button approves it.

@@ -211,7 +211,7 @@ test "a lapsed pattern that doesn't fit is named, and stays in the queue"
     scene.set_industrial_width(990)
     remeasure(house.ann, house.carton_id, box(400, 300, 250, 11))
     tab = house.sue.open_tab("/approvals")
-    expect queue(tab) == ["Block, for Tea", "Brick, for Tea", "Spare, for Tea"]
+    expect queue(tab) == ["Block, for Tea", "Spare, for Tea", "Brick, for Tea"]
     press_and_confirm(tab, 2)
     expect message(tab)
       == ["2 patterns were approved. 1 wasn't:", "Brick, for TEA-12 on Industrial: It doesn't fit."]

@@ -32,3 +32,23 @@ test "thirty patterns that overhang don't hold up the newer ones that fit"
     expect tab.texts(css(".queue h2")) == titles(["New"]) + titles(numbered("Block", 29))
   })
 }
+
+test "a reason that's being typed stays open when its pattern moves in the queue"
+    with scenarios, test_tabs {
+  play(() => {
+    house = open_warehouse(tea())
+    block = house.add("Block", "4C 4C")
+    house.approve(block)
+    for name in numbered("Pairs", 3) { _ = house.add(name, "3L 3L") }
+    correct_kind(house.sue, 0, box(1_200, 801, 144, 25))
+    tab = house.sue.open_tab("/approvals")
+    tab.click("Send back Block for TEA-12 on Euro")
+    tab.type("What's wrong with it?", "It leans.")
+
+    correct_kind(house.sue, 0, box(1_200, 799, 144, 25))
+    wait(5s)
+    expect tab.texts(css(".queue hgroup h2")).last() == "Block, for Tea"
+    expect tab.count(css("dialog:modal")) == 1 and tab.value("What's wrong with it?") == "It leans."
+    expect tab.is_focused("What's wrong with it?")
+  })
+}

@@ -157,7 +157,7 @@ export query for_carton(user: User, db: State, carton_id: Text) -> List<Sheet> {
 // A correction of a pallet can put the whole book in the queue, which would be too much to draw.
 pub const most_in_queue = 30
 
-// What the supervisors should look at next, oldest first.
+// What the supervisors should look at next: those that fit and then the rest, each oldest first.
 export query queue(staff: Staff, db: State) -> List<Sheet> {
   claim if succeeds {
     every it in result {
@@ -177,7 +177,7 @@ export query queue(staff: Staff, db: State) -> List<Sheet> {
   // No pattern that fits is left off the screen while one that doesn't is on it.
   claim if succeeds and any it in result { not it.fit.passes() } {
     every id: Text {
-      if db.patterns.row(id) is some(pattern) and is_due(pattern, db) and would_fit(id, db) {
+      if db.patterns.row(id) is some(pattern) and is_due(pattern, db) and would_fit(pattern, db) {
         any it in result { it.id == id }
       }
     }
@@ -197,40 +197,60 @@ export query queue(staff: Staff, db: State) -> List<Sheet> {
     }
   }
 
-  var found = List<Sheet>()
+  var fitting = List<Sheet>(), failing = List<Sheet>()
   saved = db.patterns.all().to_list()
   for done, (id, pattern) in saved {
-    invariant every earlier in saved[..done] {
-      if is_due(earlier.1, db) {
-        any it in found { it.id == earlier.0 }
-      }
+    invariant are_oldest(fitting, saved[..done], db, fit: true)
+    invariant are_oldest(failing, saved[..done], db, fit: false)
+
+    if fitting.size == most_in_queue {
+      prove every later in saved[done..] { id <= later.0 }
+      prove every it in fitting { it.id < id }
+      prove are_oldest(fitting, saved, db, fit: true)
+      break
     }
 
-    if found.size == most_in_queue { break }
-    if needs_a_look(db, pattern) { found.push(sheet(db, staff.id, staff.role, id, pattern)) }
+    match queue_part(db, pattern) {
+      some(:fitting) => fitting.push(sheet(db, staff.id, staff.role, id, pattern))
+      some(:failing) if failing.size < most_in_queue =>
+        failing.push(sheet(db, staff.id, staff.role, id, pattern))
+      else => {}
+    }
   }
 
-  found
+  prove every j in 0..failing.size {
+    every i in 0..j { failing[i].id < failing[j].id }
+  }
+
+  failing.truncate(most_in_queue - fitting.size)
+  fitting + failing
 }
 
 export query queue_size(_user: User, db: State) -> Int {
-  db.patterns.all().values().count(pattern => needs_a_look(db, pattern))
+  db.patterns.all().values().count(pattern => queue_part(db, pattern) is not none)
 }
 
-// A new pattern that fails is left to its author, who can see why.
-fn needs_a_look(db: State, pattern: Pattern) -> Bool {
-  claim if succeeds { result == is_due(pattern, db) }
+type QueuePart = fitting | failing
+
+// Returns none if the pattern doesn't need a look. A new one that fails is left to its author, who
+// can see why.
+fn queue_part(db: State, pattern: Pattern) -> QueuePart? {
+  claim if succeeds { (result is not none) == is_due(pattern, db) }
+  claim if succeeds and result is some(part) { (part is :fitting) == would_fit(pattern, db) }
 
   carton = access.carton(db, pattern.carton_id).details.measurements
   kind = access.kind(db, pattern.details.kind_id)
-  if kind.is_retired { return false }
+  if kind.is_retired { return none }
 
   passes = stacking.fit(pattern.details.rows, carton, access.tower(db, kind)).passes()
-  match pattern.review {
+  needs_a_look = match pattern.review {
     :waiting | :reworked(_) => passes
     :approved(_) => not (passes and pattern.is_approved_for(carton, kind))
     :sent_back(_) => false
   }
+
+  if not needs_a_look { return none }
+  if passes { :fitting } else { :failing }
 }
 
 pub fn versions(db: State, id: Str, pattern: Pattern) -> Versions {
@@ -353,9 +373,8 @@ spec fn is_due(pattern: Pattern, db: State) -> Bool {
       and not (recommendation.has_approval(pattern, carton, kind) and fits))
 }
 
-spec fn would_fit(id: Str, db: State) -> Bool {
+spec fn would_fit(pattern: Pattern, db: State) -> Bool {
   opaque
-  pattern = db.patterns.row(id) else return false
   carton = db.cartons.row(pattern.carton_id)?.details.measurements else return false
   kind = db.kinds.row(pattern.details.kind_id) else return false
   tower = db.limits?.tower.around(kind.details.measurements) else return false
@@ -364,7 +383,28 @@ spec fn would_fit(id: Str, db: State) -> Bool {
 
 // The queue's order for two patterns' ids. An older pattern has a lower one.
 spec fn comes_first(id: Str, other: Str, db: State) -> Bool {
-  if would_fit(id, db) == would_fit(other, db) { id < other } else { would_fit(id, db) }
+  (some(first), some(second)) = (db.patterns.row(id), db.patterns.row(other)) else return false
+  if would_fit(first, db) == would_fit(second, db) { id < other } else { would_fit(first, db) }
+}
+
+// Of the rows that are due and that fit, or else that don't, these are the first 30 in order.
+spec fn are_oldest(found: [Sheet], rows: [(Text, Pattern)], db: State, fit: Bool) -> Bool {
+  found.size <= 30
+    and (every i in 1..found.size { found[i - 1].id < found[i].id })
+    and (every it in found {
+      is_current(it, db)
+        and it.fit.passes() == fit
+        and db.patterns.row(it.id) is some(pattern)
+        and is_due(pattern, db)
+        and would_fit(pattern, db) == fit
+        and rows.last() is some(last)
+        and it.id <= last.0
+    })
+    and every (id, pattern) in rows {
+      if is_due(pattern, db) and would_fit(pattern, db) == fit {
+        (any it in found { it.id == id }) or (found.size == 30 and every it in found { it.id < id })
+      }
+    }
 }
 
 // Whether these are still the revisions that are saved.
