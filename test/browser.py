@@ -1,6 +1,5 @@
 """Drives Chromium, to find where each character is drawn. A scene can only measure an element."""
 
-import collections
 import contextlib
 import json
 import os
@@ -10,27 +9,31 @@ import sys
 import tempfile
 import time
 
-Glyph = collections.namedtuple("Glyph", "char left top bottom")
-
-# Gives the characters that are drawn inside what matches a selector, in the text's order, with a
-# list for each paragraph.
-MEASURE = """selector => {
+# Gives each paragraph's characters, with how far from the left each is drawn once the paragraph is
+# on one line. Spaces, hidden characters and an avatar's initials are left out.
+MEASURE = """() => {
   const paragraphs = new Map(), range = document.createRange()
   const walker = document.createTreeWalker(document.body, NodeFilter.SHOW_TEXT)
+  for (const it of document.body.querySelectorAll("*")) it.style.textWrapMode = "nowrap"
   for (let node; node = walker.nextNode();) {
     let block = node.parentElement
-    if (!block.closest(selector)) continue
+    if (block.closest(".avatar")) continue
     while (getComputedStyle(block).display == "inline") block = block.parentElement
     if (!paragraphs.has(block)) paragraphs.set(block, [])
     for (const {0: char, index} of node.data.matchAll(/[^\\s\\p{Cf}\\p{Cc}]/gu)) {
       range.setStart(node, index)
       range.setEnd(node, index + char.length)
-      const {left, top, bottom, height} = range.getBoundingClientRect()
-      if (height) paragraphs.get(block).push([char, left, top, bottom])
+      const {left, width, height} = range.getBoundingClientRect()
+      if (height) paragraphs.get(block).push([left + width / 2, char])
     }
   }
-  return [...paragraphs.values()].filter(it => it.length)
+  return [...paragraphs.values()]
 }"""
+
+# The server draws the first screen, which begins with a comment until the script has taken it over.
+# A press from here would be lost before then.
+IS_READY = """selector => document.body?.firstChild?.data != "first-draw"
+  && [...document.querySelectorAll(selector)].some(it => it.checkVisibility())"""
 
 
 class Tab:
@@ -64,9 +67,8 @@ class Tab:
         return reply["result"].get("value")
 
     def wait_for(self, selector):
-        is_drawn = "s => [...document.querySelectorAll(s)].some(it => it.checkVisibility())"
         for _ in range(600):
-            if self.run(is_drawn, selector):
+            if self.run(IS_READY, selector):
                 return
             time.sleep(0.05)
         sys.exit(f"There's no {selector} in: " + self.run("() => document.body.innerText"))
@@ -95,8 +97,10 @@ class Tab:
     def set_printing(self, is_printing):
         self.send("Emulation.setEmulatedMedia", media="print" if is_printing else "screen")
 
-    def paragraphs(self, selector):
-        return [[Glyph(*it) for it in glyphs] for glyphs in self.run(MEASURE, selector)]
+    def paragraphs(self):
+        """Gives each one twice: in the order of its text, and as it's drawn from left to right."""
+        joined = lambda glyphs: "".join(char for _, char in glyphs)
+        return [(joined(it), joined(sorted(it))) for it in self.run(MEASURE)]
 
 
 @contextlib.contextmanager
