@@ -1,5 +1,6 @@
 // How a pattern stacks up: how big its layer is, and how many layers the tower allows. The server
 // decides with these functions, and the page previews with them.
+import ./direction { isolated }
 import ./measures { Measurements, Millimeters, Weight, kg, mm }
 
 // The tower's limits are for the whole load, with the pallet that it stands on.
@@ -28,7 +29,7 @@ pub fn Tower.limits(self) -> TowerLimits {
 // Says why these limits and the kind of pallet that has this name can't go together, if they can't.
 pub fn TowerLimits.clash(self, name: Str, pallet: Measurements) -> Text? {
   if @around(pallet) is not none { return none }
-  empty = "{name} is {mm(pallet.height)} tall and {kg(pallet.grams())} when empty"
+  empty = "{isolated(name)} is {mm(pallet.height)} tall and {kg(pallet.grams())} when empty"
   "The limits have to be more than each pallet's own height and weight, and {empty}."
 }
 

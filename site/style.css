@@ -17,6 +17,9 @@
 /* A name or a note may have no spaces to break at. */
 main :is(h1, h2, h3, p) { overflow-wrap: anywhere }
 
+/* Stet draws the search box and a leftover draft. What's typed there reads in its own direction. */
+input[type=search], .draft dd { unicode-bidi: plaintext }
+
 .doorway { max-width: 28rem; padding-block-start: 10vh }
 .doorway h1 { font-size: 1.2rem }
 .doorway > hgroup { display: grid; justify-items: center; gap: 0.25rem; margin-block-end: 1.5rem; text-align: center }

@@ -1,6 +1,7 @@
 // A supervisor's decisions about patterns.
 import calls { Seen }
 import server/backend { Staff, Tx }
+import ../share/direction { isolated }
 import ../share/stacking
 import ./access
 import ./history
@@ -78,7 +79,10 @@ fn approve_if_lapsed(edit db: State, edit tx: Tx, seen: Seen<List<Versions>>, at
   pattern = access.pattern(db, id)
   carton = access.carton(db, pattern.carton_id).details.measurements
   kind = access.kind(db, pattern.details.kind_id)
-  if kind.is_retired { return :changed("{kind.details.name} has been retired.") }
+  if kind.is_retired {
+    return :changed("{isolated(kind.details.name)} has been retired.")
+  }
+
   if pattern.review is not :approved(_) {
     return :changed("Someone has edited it or sent it back since you looked.")
   }
@@ -97,7 +101,9 @@ fn give_approval(edit db: State, edit tx: Tx, id: Str, pattern: Pattern) {
   measurements = access.carton(db, pattern.carton_id).details.measurements
   kind = access.kind(db, pattern.details.kind_id)
   if kind.is_retired {
-    fail calls.invalid("{kind.details.name} is retired, so this pattern can't be approved.")
+    fail calls.invalid(
+      "{isolated(kind.details.name)} is retired, so this pattern can't be approved."
+    )
   }
 
   fit = stacking.fit(pattern.details.rows, measurements, access.tower(db, kind))

@@ -2,6 +2,7 @@
 import calls { Edit, Seen }
 import unicode
 import server/backend { Staff, Tx, User }
+import ../share/direction { isolated }
 import ../share/stacking { Fit, Rows }
 import ./access
 import ./codes
@@ -154,7 +155,7 @@ fn check_code_is_free(db: State, code: Str, carton_id: Str) {
 
   (holder_id, holder) = db.cartons.find(it => it.code, unicode.name_key(code)) else return
   if holder_id != carton_id {
-    fail calls.invalid("“{holder.details.name}” already has that code.", field: "code")
+    fail calls.invalid("“{isolated(holder.details.name)}” already has that code.", field: "code")
   }
 }
 

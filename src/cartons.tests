@@ -82,7 +82,7 @@ test "one correction doesn't silently overwrite another" with scenarios, test_ta
     tab.type("Height (mm)", "270")
     remeasure(ann, id, box(400, 300, 260, 12.5))
     tab.click("Save correction")
-    expect tab.has_text(css("form"), "This changed to “260” while you were editing")
+    expect tab.has_text(css("form"), "This changed to “\u{2068}260\u{2069}” while you were editing")
     expect ann.send(Server.cartons.get(id)).details.measurements.height == 260
 
     tab.click("Keep mine")

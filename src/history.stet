@@ -1,6 +1,7 @@
 // Who did what to the book, and when.
 import server/backend { Tx, User }
-import ../share/measures { kg, mm }
+import ../share/direction { isolated }
+import ../share/measures { Measurements, kg, mm }
 import ../share/stacking { Tower, TowerLimits }
 import ./account
 import ./records { CartonDetails, Entry, Event, KindDetails }
@@ -43,37 +44,40 @@ fn line(db: State, key: (Text, Text), entry: Entry) -> Line {
   Line {
     id,
     at: entry.at,
-    text: "{account.name_of(db, entry.by)} {deed(entry)}",
+    text: "{isolated(account.name_of(db, entry.by))} {deed(entry)}",
     carton_id: if db.cartons.has(carton_id) { some(carton_id) } else { none },
   }
 }
 
 fn deed(entry: Entry) -> Text {
-  carton = entry.carton_name
-  load = if entry.kind_name is some(kind) { "{carton} on {kind}" } else { copy carton }
+  carton = isolated(entry.carton_name)
+  load = if entry.kind_name is some(kind) { "{carton} on {isolated(kind)}" } else { copy carton }
   match entry.event {
     :limits_set(was, now) => older_limits_deed(was, now)
     :limits_changed(_, now) => limits_deed(now)
-    :carton_recorded(it) => "recorded {carton}: {it.size_text()}, {kg(it.grams())}"
+    :carton_recorded(it) => "recorded {carton}: {size_and_weight(it)}"
     :carton_corrected(was, now) => "corrected {carton}: {corrections(was, now)}"
     :carton_deleted => "deleted {carton}, with its patterns"
-    :pattern_added(name) => "added {name}, for {load}"
-    :pattern_edited(name) => "edited {name}, for {load}"
-    :pattern_deleted(name) => "deleted {name}, for {load}"
-    :pattern_approved(name) => "approved {name}, for {load}"
-    :pattern_sent_back(name, reason) => "sent back {name}, for {load}: “{reason}”"
-    :kind_added(it) =>
-      "added the pallet {it.name}: {it.measurements.size_text()}, {kg(it.measurements.grams())}"
-    :kind_corrected(was, now) => "corrected the pallet {now.name}: {kind_corrections(was, now)}"
-    :kind_retired(name) => "retired the pallet {name}"
-    :kind_brought_back(name) => "brought back the pallet {name}"
+    :pattern_added(name) => "added {isolated(name)}, for {load}"
+    :pattern_edited(name) => "edited {isolated(name)}, for {load}"
+    :pattern_deleted(name) => "deleted {isolated(name)}, for {load}"
+    :pattern_approved(name) => "approved {isolated(name)}, for {load}"
+    :pattern_sent_back(name, reason) =>
+      "sent back {isolated(name)}, for {load}: “{isolated(reason)}”"
+    :kind_added(it) => "added the pallet {isolated(it.name)}: {size_and_weight(it.measurements)}"
+    :kind_corrected(was, now) =>
+      "corrected the pallet {isolated(now.name)}: {kind_corrections(was, now)}"
+    :kind_retired(name) => "retired the pallet {isolated(name)}"
+    :kind_brought_back(name) => "brought back the pallet {isolated(name)}"
   }
 }
 
+fn size_and_weight(it: Measurements) -> Text { "{it.size_text()}, {kg(it.grams())}" }
+
 fn corrections(was: CartonDetails, now: CartonDetails) -> Text {
   var parts = List<Text>()
-  if was.code != now.code { parts.push("code {was.code} → {now.code}") }
-  if was.name != now.name { parts.push("name {was.name} → {now.name}") }
+  if was.code != now.code { parts.push(renaming("code", was.code, now.code)) }
+  if was.name != now.name { parts.push(renaming("name", was.name, now.name)) }
   if was.measurements != now.measurements {
     parts.push(measures.differences(was.measurements, now.measurements))
   }
@@ -83,13 +87,15 @@ fn corrections(was: CartonDetails, now: CartonDetails) -> Text {
 
 fn kind_corrections(was: KindDetails, now: KindDetails) -> Text {
   var parts = List<Text>()
-  if was.name != now.name { parts.push("name {was.name} → {now.name}") }
+  if was.name != now.name { parts.push(renaming("name", was.name, now.name)) }
   if was.measurements != now.measurements {
     parts.push(measures.differences(was.measurements, now.measurements))
   }
 
   parts.join(", ")
 }
+
+fn renaming(field: Str, was: Str, now: Str) -> Text { "{field} {isolated(was)} → {isolated(now)}" }
 
 fn limits_deed(now: TowerLimits) -> Text {
   "set the tower's limits to {mm(now.max_height)} and {kg(now.max_weight.units)}"

@@ -4,6 +4,7 @@ import calls { Edit, Seen }
 import unicode
 import server/backend { Staff, Tx, User }
 import server/rules
+import ../share/direction { isolated }
 import ./access
 import ./codes
 import ./edits
@@ -77,7 +78,9 @@ export mutation retire(_: Staff, edit db: State, edit tx: Tx, seen: Seen<ShownKi
   if not db.kinds.all()
       .to_list()
       .any(((other_id, other)) => other_id != id and not other.is_retired) {
-    fail calls.invalid("{kind.details.name} is the last kind in use, so it can't be retired.")
+    fail calls.invalid(
+      "{isolated(kind.details.name)} is the last kind in use, so it can't be retired."
+    )
   }
 
   if kind.is_retired { return }
@@ -109,7 +112,10 @@ fn check(db: State, id: Int, details: KindDetails) {
   codes.check(details.name, was: db.kinds.get(id)?.details.name, field: "name")
   holder = db.kinds.find(it => it.name, unicode.name_key(details.name))
   if holder is some((holder_id, kind)) and holder_id != id {
-    fail calls.invalid("There's already a kind named “{kind.details.name}”.", field: "name")
+    fail calls.invalid(
+      "There's already a kind named “{isolated(kind.details.name)}”.",
+      field: "name",
+    )
   }
 
   if db.limits?.tower.clash(details.name, details.measurements) is some(problem) {

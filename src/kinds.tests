@@ -126,7 +126,10 @@ test "one correction of a kind doesn't silently overwrite another" with scenario
     tab.type("Weight (kg)", "27")
     correct_kind(admin, id, box(1_200, 800, 144, 26))
     tab.click("Save correction")
-    expect tab.has_text(css("form"), "This changed to “26.000” while you were editing")
+    expect tab.has_text(
+      css("form"),
+      "This changed to “\u{2068}26.000\u{2069}” while you were editing",
+    )
 
     late = Edit.of(euro(), KindDetails { ..euro(), measurements: box(1_200, 800, 144, 27) })
     expect sue.send(Server.kinds.correct(id, late)) fails e and e.code == "changed_elsewhere"

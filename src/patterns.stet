@@ -2,6 +2,7 @@
 import calls { Edit, Seen }
 import unicode
 import server/backend { Tx }
+import ../share/direction { isolated }
 import ./access
 import ./edits
 import ./history
@@ -85,14 +86,17 @@ export mutation delete(edit db: State, edit tx: Tx, seen: Seen<Versions>) {
 fn check_kind_is_in_use(db: State, kind_id: Int) {
   kind = access.kind(db, kind_id)
   if kind.is_retired {
-    fail calls.invalid("{kind.details.name} is retired. Choose another kind.", field: "kind_id")
+    fail calls.invalid(
+      "{isolated(kind.details.name)} is retired. Choose another kind.",
+      field: "kind_id",
+    )
   }
 }
 
 fn check_name_is_free(db: State, carton_id: Str, details: PatternDetails, pattern_id: Str) {
   key = (Text(carton_id), details.kind_id, unicode.name_key(details.name))
   if db.patterns.find(it => it.name, key) is some((holder_id, _)) and holder_id != pattern_id {
-    kind = access.kind(db, details.kind_id).details.name
+    kind = isolated(access.kind(db, details.kind_id).details.name)
     fail calls.invalid("This carton already has a pattern with that name on {kind}.", field: "name")
   }
 }

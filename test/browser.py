@@ -10,14 +10,14 @@ import tempfile
 import time
 
 # Gives each paragraph's characters, with how far from the left each is drawn once the paragraph is
-# on one line. Spaces, hidden characters and an avatar's initials are left out.
+# on one line. It leaves out spaces, hidden characters, initials and a drawing's upright label.
 MEASURE = """() => {
   const paragraphs = new Map(), range = document.createRange()
   const walker = document.createTreeWalker(document.body, NodeFilter.SHOW_TEXT)
   for (const it of document.body.querySelectorAll("*")) it.style.textWrapMode = "nowrap"
   for (let node; node = walker.nextNode();) {
     let block = node.parentElement
-    if (block.closest(".avatar")) continue
+    if (block.closest(".avatar, svg")) continue
     while (getComputedStyle(block).display == "inline") block = block.parentElement
     if (!paragraphs.has(block)) paragraphs.set(block, [])
     for (const {0: char, index} of node.data.matchAll(/[^\\s\\p{Cf}\\p{Cc}]/gu)) {

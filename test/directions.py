@@ -188,6 +188,19 @@ def check_every_screen(admin):
         look("/tower/kinds/0/retire", ".effects li")
         look("/history", ".history li")
         look("/people", ".list li", type=("[name=name]", text()))
+
+        # Stet's own words for a clash between two edits, and for a draft whose form has gone.
+        look(f"/cartons/{tea}/correct", "form", type=("form input", text()))
+        carton["code"] = text()
+        correct(sue, "cartons", tea, code=carton["code"])
+        tab.click("form .primary")
+        tab.wait_for(".field-error")
+        text.check(tab)
+        look(f"/patterns/{sent_back}/edit", "form", type=("textarea", text()))
+        sue.call("patterns/delete", seen=sheet(sent_back)["versions"])
+        tab.wait_for(".draft dd")
+        text.check(tab)
+
         tab.set_printing(True)
         look(f"/cartons/{tea}", ".plan")
         tab.set_printing(False)

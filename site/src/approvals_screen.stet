@@ -6,6 +6,7 @@ import ./figures { Figures, KindFacts }
 import ./layer_drawing { LayerDrawing }
 import ./layout { Shell }
 import ./review_views { Decision, FirstShown, StatusBadge, StatusStory }
+import ./typed { Typed }
 
 view ApprovalsScreen() at "/approvals" in Shell {
   live queue = await Server.sheets.queue()
@@ -46,14 +47,20 @@ view QueueItem(sheet: Sheet, edit first_shown: FirstShown) {
     />
     <div class="stack">
       <hgroup>
-        <h2><a href="/patterns/{sheet.id}">"{sheet.details.name}, for {sheet.carton.name}"</a></h2>
+        <h2>
+          <a href="/patterns/{sheet.id}">
+            <Typed text={sheet.details.name}/> ", for " <Typed text={sheet.carton.name}/>
+          </a>
+        </h2>
         <p><CartonFacts details={sheet.carton}/></p>
       </hgroup>
       <KindFacts kind={sheet.kind}/>
       <div><StatusBadge sheet={sheet}/></div>
       <StatusStory sheet={sheet}/>
       if sheet.details.is_interlocked { <p>"Every second layer is turned half way round."</p> }
-      if not sheet.details.note.is_blank() { <p>"Note for packers: {sheet.details.note}"</p> }
+      if not sheet.details.note.is_blank() {
+        <p>"Note for packers: " <Typed text={sheet.details.note}/></p>
+      }
       <div class="row"><Decision sheet={sheet} first_shown={edit @first_shown}/></div>
     </div>
     <Figures fit={sheet.fit} tower={sheet.tower}/>

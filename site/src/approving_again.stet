@@ -2,6 +2,7 @@
 import calls { Seen }
 import icons { Icon }
 import widgets/dialog
+import ../../share/direction { isolated }
 import ../../src/approvals
 import ../../src/sheets { Sheet }
 import ./review_views { FirstShown }
@@ -48,7 +49,8 @@ pub view ApproveAgainButton(
 fn report_on(shown: [Sheet], outcomes: [approvals.Outcome]) -> Report {
   var report = Report {}
   for at, sheet in shown {
-    title = "{sheet.details.name}, for {sheet.carton.code} on {sheet.kind.details.name}"
+    load = "{isolated(sheet.carton.code)} on {isolated(sheet.kind.details.name)}"
+    title = "{isolated(sheet.details.name)}, for {load}"
     match outcomes[at] {
       :approved => report.approved += 1
       :does_not_fit => report.refusals.push("{title}: It doesn't fit.")

@@ -2,11 +2,13 @@
 import editing { Draft }
 import router
 import widgets/toasts
+import ../../share/direction { isolated }
 import ../../src/cartons { CartonDetails }
 import ../../src/sheets
 import ./form_parts { Field, MeasurementFields }
 import ./layout { Shell }
 import ./previews { CorrectionPreview }
+import ./typed { Typed }
 
 view NewCarton() at "/cartons/new" in Shell {
   var draft = Draft<CartonDetails>.blank()
@@ -41,10 +43,10 @@ view CorrectCarton(id: Text) at "/cartons/{id}/correct" in Shell {
   live patterns = await Server.sheets.for_carton(id)
   var draft = Draft.of(@carton.details)
 
-  <title>"Correct {@carton.details.name}"</title>
+  <title>"Correct {isolated(@carton.details.name)}"</title>
   <header>
     <hgroup>
-      <h1>"Correct {@carton.details.name}"</h1>
+      <h1>"Correct " <Typed text={@carton.details.name}/></h1>
       <p>"Every pattern for this carton is redrawn and rechecked when you save."</p>
     </hgroup>
   </header>

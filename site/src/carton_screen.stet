@@ -4,6 +4,7 @@ import icons { Icon }
 import router
 import widgets/dialog
 import widgets/tabs
+import ../../share/direction { isolated }
 import ../../share/measures { kg }
 import ../../src/account
 import ../../src/cartons { ShownCarton }
@@ -15,6 +16,7 @@ import ./history_screen { RecentChanges }
 import ./layout { Shell }
 import ./pattern_views { PatternCard, Plan, PrintButton }
 import ./review_views { StatusBadge, StatusStory }
+import ./typed { Typed }
 
 // `kind` is the id of the kind of pallet that has been chosen, if any.
 view CartonScreen(id: Text, edit kind: Int? = none) at "/cartons/{id}" in Shell {
@@ -29,10 +31,10 @@ view CartonScreen(id: Text, edit kind: Int? = none) at "/cartons/{id}" in Shell 
     with_id(@offered, @kind) else with_id(@offered, @leader?.kind.id) else @offered.first()
   live on_chosen = @all.filter(sheet => sheet.kind.id == @chosen?.id)
 
-  <title>{@details.name}</title>
+  <title>{isolated(@details.name)}</title>
   <header>
     <hgroup>
-      <h1>{@details.name}</h1>
+      <h1><Typed text={@details.name}/></h1>
       <p><CartonFacts details={@details}/></p>
     </hgroup>
     <div class="row screen-only">
@@ -82,17 +84,20 @@ view CartonScreen(id: Text, edit kind: Int? = none) at "/cartons/{id}" in Shell 
 fn with_id(all: [ShownKind], id: Int?) -> ShownKind? { all.first_where(it => it.id == id) }
 
 view KindLabel(kind: ShownKind, all: [Sheet]) {
-  if all.first_where(sheet => sheet.is_recommended and sheet.kind.id == kind.id) is some(best) {
-    "{kind.details.name}: {carton_count(best.fit.cartons())}"
-  } else {
-    "{kind.details.name}: no recommendation"
-  }
+  <span>
+    <Typed text={kind.details.name}/>
+    if all.first_where(sheet => sheet.is_recommended and sheet.kind.id == kind.id) is some(best) {
+      ": {carton_count(best.fit.cartons())}"
+    } else {
+      ": no recommendation"
+    }
+  </span>
 }
 
 view Recommendation(sheet: Sheet) {
   <article class="card stack recommendation">
     <div class="row">
-      <h2><a href="/patterns/{sheet.id}">{sheet.details.name}</a></h2>
+      <h2><a href="/patterns/{sheet.id}"><Typed text={sheet.details.name}/></a></h2>
       <StatusBadge sheet={sheet}/>
       <div class="end muted"><StatusStory sheet={sheet}/></div>
     </div>
@@ -113,11 +118,12 @@ fn why_none(all: [Sheet], kind: Str) -> Text {
     ", since the tower would reject them all."
   }
 
-  "No pattern is recommended on {kind}{why}"
+  "No pattern is recommended on {isolated(kind)}{why}"
 }
 
 pub view CartonFacts(details: cartons.CartonDetails) {
-  "{details.code} · {details.measurements.size_text()} · {kg(details.measurements.grams())}"
+  <Typed text={details.code}/>
+  " · {details.measurements.size_text()} · {kg(details.measurements.grams())}"
 }
 
 view DeleteCarton(carton: ShownCarton) {
@@ -128,7 +134,7 @@ view DeleteCarton(carton: ShownCarton) {
     aria-label="Delete carton"
     on.click={
       if await dialog.confirm(
-        "Delete {carton.details.name}?",
+        "Delete {isolated(carton.details.name)}?",
         detail: "Its {carton.pattern_count.with_noun("pattern", "patterns")} will go too, for good.",
         accept: "Delete",
         is_destructive: true,

@@ -9,6 +9,7 @@ import ../../src/limits
 import ./figures
 import ./layer_drawing { LayerDrawing }
 import ./layout { Shell }
+import ./typed { Typed }
 
 // The table sorts and searches by these fields. `index` is the carton's place in the server's list.
 data Line {
@@ -83,7 +84,11 @@ view CartonsScreen(edit kind: Int? = none) at "/" in Shell {
     }
     view cell(line, field) {
       match field {
-        "name" => <a class="row-link" href="/cartons/{line.id}"><strong>{line.name}</strong></a>
+        "name" => <a class="row-link" href="/cartons/{line.id}">
+          <strong><Typed text={line.name}/></strong>
+        </a>
+        "code" => <Typed text={line.code}/>
+        "kind" => <Typed text={line.kind}/>
         "grams" => "{kg(line.grams)}"
         "pattern" => if @listed.get(line.index) is some(listed) {
           <PatternCell listed={listed} text={line.pattern}/>
@@ -102,7 +107,7 @@ view PatternCell(listed: ListedCarton, text: Str) {
         carton={listed.carton.details.measurements}
         pallet={best.kind.measurements}
       />
-      <div>{text} " " <small class="muted">{figures.breakdown(best.fit)}</small></div>
+      <div><Typed text={text}/> " " <small class="muted">{figures.breakdown(best.fit)}</small></div>
     </div>
   } else {
     <span class="badge" class.warning={listed.carton.pattern_count > 0}>{text}</span>

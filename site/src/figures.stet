@@ -1,5 +1,6 @@
 // A pattern's figures and problems, in the words that every screen uses for them.
 import icons { Icon }
+import ../../share/direction { isolated }
 import ../../share/measures { kg, mm }
 import ../../share/stacking { Fit, Tower }
 import ../../src/kinds { ShownKind }
@@ -28,7 +29,7 @@ fn why_no_more(fit: Fit) -> Str {
 }
 
 pub fn kind_name(kind: ShownKind) -> Text {
-  if kind.is_retired { "{kind.details.name} (retired)" } else { copy kind.details.name }
+  "{isolated(kind.details.name)}{if kind.is_retired { " (retired)" } else { "" }}"
 }
 
 pub view KindFacts(kind: ShownKind) {

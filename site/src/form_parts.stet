@@ -4,7 +4,7 @@ import ../../share/measures { Measurements }
 
 // An input and its label. If what's typed is refused, Stet puts the reason after the label, inside
 // the div.
-pub view Field(label: Str, ...input) {<div><label>{label} <input .../></label></div>}
+pub view Field(label: Str, ...input) {<div><label>{label} <input dir="auto" .../></label></div>}
 
 pub view MeasurementFields(edit draft: Draft<Measurements>) {
   <div class="field-grid">

@@ -3,6 +3,7 @@ import calls
 import editing { Draft }
 import router
 import widgets/toasts
+import ../../share/direction { isolated }
 import ../../share/measures { Measurements }
 import ../../src/effects
 import ../../src/kinds { KindDetails }
@@ -10,6 +11,7 @@ import ../../src/limits
 import ./form_parts { Field, MeasurementFields }
 import ./layout { Shell }
 import ./previews { Effects, KindPreview }
+import ./typed { Typed }
 
 view NewKind() at "/tower/kinds/new" in Shell {
   var draft = Draft<KindDetails>.blank()
@@ -41,10 +43,10 @@ view CorrectKind(id: Int) at "/tower/kinds/{id}/correct" in Shell {
   live tower = await Server.limits.current()
   var draft = Draft.of(@kind.details)
 
-  <title>"Correct {@kind.details.name}"</title>
+  <title>"Correct {isolated(@kind.details.name)}"</title>
   <header>
     <hgroup>
-      <h1>"Correct {@kind.details.name}"</h1>
+      <h1>"Correct " <Typed text={@kind.details.name}/></h1>
       <p>"Every pattern on this kind of pallet is redrawn and rechecked when you save."</p>
     </hgroup>
   </header>
@@ -85,10 +87,10 @@ view RetireKind(id: Int) at "/tower/kinds/{id}/retire" in Shell {
   live preview = await Server.effects.of_retiring(id)
   live decision = calls.deciding_on(@kind)
 
-  <title>"Retire {@kind.details.name}"</title>
+  <title>"Retire {isolated(@kind.details.name)}"</title>
   <header>
     <hgroup>
-      <h1>"Retire {@kind.details.name}"</h1>
+      <h1>"Retire " <Typed text={@kind.details.name}/></h1>
       <p>"Its patterns stay in the book, but aren't recommended unless you bring it back."</p>
     </hgroup>
   </header>

@@ -6,6 +6,7 @@ import extra/data_table
 import ../../share/measures { kg, mm }
 import ../../share/stacking { TowerLimits }
 import ../../src/kinds { ShownKind }
+import ./typed { Typed }
 
 // The table sorts by these fields.
 data Line { id: Int, name: Text, size: Text, grams: Int, room: Text, status: Text }
@@ -54,7 +55,7 @@ pub view KindsTable(all: List<ShownKind>, tower: TowerLimits?, is_supervisor: Bo
     >
       view cell(line, field) {
         match field {
-          "name" => <strong>{line.name}</strong>
+          "name" => <strong><Typed text={line.name}/></strong>
           "grams" => "{kg(line.grams)}"
           "actions" => if is_supervisor and all.first_where(it => it.id == line.id) is some(kind) {
             <Actions kind={kind}/>

@@ -8,6 +8,7 @@ import widgets/toasts
 import ../../src/account
 import ../../src/sheets
 import ./sign_in { SignInAgain }
+import ./typed { Typed }
 
 // Goes around every screen.
 pub view Layout(children: view()) {
@@ -53,7 +54,7 @@ pub view Shell(children: view()) in Layout {
       <div class="row">
         <a class="button ghost" href="/account" aria-label="Your account">
           <Avatar name={@name}/>
-          <span class="wide-only">{@name}</span>
+          <span class="wide-only"><Typed text={@name}/></span>
         </a>
         <button class="ghost" on.click={Server.sign_out("/")}>"Sign out"</button>
       </div>

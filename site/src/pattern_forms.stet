@@ -2,6 +2,7 @@
 import drafts
 import editing { Draft }
 import router
+import ../../share/direction { isolated }
 import ../../share/measures { Measurements }
 import ../../share/stacking { Tower, TowerLimits }
 import ../../src/cartons { CartonDetails }
@@ -18,6 +19,7 @@ import ./review_views { WhySentBack }
 import ./row_editor { RowEditor }
 import ./stack_drawing { StackDrawing }
 import ./suggestions { Suggestions }
+import ./typed { Typed }
 
 // A kind of pallet, with what a pattern on it is checked against.
 data Pallet { kind: ShownKind, tower: Tower }
@@ -99,7 +101,7 @@ view EditPattern(id: Text) at "/patterns/{id}/edit" in Shell {
   live pallets = pallets_of(@all_kinds, @sheet.tower.limits())
   var draft = Draft.of(@sheet.details)
 
-  <Heading title="Edit {@sheet.details.name}" carton={@sheet.carton}/>
+  <Heading title="Edit {isolated(@sheet.details.name)}" carton={@sheet.carton}/>
   if @sheet.status is :approved(_, _) {
     <p class="alert warning">
       if @sheet.may_edit {
@@ -113,7 +115,7 @@ view EditPattern(id: Text) at "/patterns/{id}/edit" in Shell {
       "This pattern was approved, so only a supervisor can change it. You can copy it."
     </p>
   } else if @sheet.status is :sent_back(_, _, _) | :reworked(_, _, _) {
-    <p class="alert warning" role="status"><WhySentBack status={@sheet.status}/></p>
+    <p class="alert warning" role="status"><span><WhySentBack status={@sheet.status}/></span></p>
   }
   <form
     class="workbench"
@@ -141,7 +143,9 @@ view EditPattern(id: Text) at "/patterns/{id}/edit" in Shell {
 view Heading(title: Str, carton: CartonDetails) {
   <title>{title}</title>
   <header>
-    <hgroup><h1>{title}</h1><p>"{carton.name} · " <CartonFacts details={carton}/></p></hgroup>
+    <hgroup>
+      <h1>{title}</h1><p><Typed text={carton.name}/> " · " <CartonFacts details={carton}/></p>
+    </hgroup>
   </header>
 }
 
@@ -189,7 +193,7 @@ view PatternFields(
     "Turn every second layer half way round"
   </label>
   <div>
-    <label>"Note for packers" <textarea value={edit @draft.note}></textarea></label>
+    <label>"Note for packers" <textarea dir="auto" value={edit @draft.note}></textarea></label>
   </div>
   <div class="row">
     <button

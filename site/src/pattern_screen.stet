@@ -3,6 +3,7 @@ import calls
 import icons { Icon }
 import router
 import widgets/dialog
+import ../../share/direction { isolated }
 import ../../src/account
 import ../../src/patterns
 import ../../src/sheets { Sheet }
@@ -10,18 +11,19 @@ import ./carton_screen { CartonFacts }
 import ./layout { Shell }
 import ./pattern_views { Plan, PrintButton }
 import ./review_views { Decision, FirstShown, StatusBadge, StatusStory }
+import ./typed { Typed }
 
 view PatternScreen(id: Text) at "/patterns/{id}" in Shell {
   live sheet = await Server.sheets.get(id)
   live is_supervisor = await Server.account.is_supervisor()
   var first_shown: FirstShown = Map()
 
-  <title>"{@sheet.details.name}, for {@sheet.carton.name}"</title>
+  <title>"{isolated(@sheet.details.name)}, for {isolated(@sheet.carton.name)}"</title>
   <header>
     <hgroup>
-      <h1>{@sheet.details.name}</h1>
+      <h1><Typed text={@sheet.details.name}/></h1>
       <p>
-        <a href="/cartons/{@sheet.carton_id}">{@sheet.carton.name}</a>
+        <a href="/cartons/{@sheet.carton_id}"><Typed text={@sheet.carton.name}/></a>
         " · "
         <CartonFacts details={@sheet.carton}/>
       </p>
@@ -60,7 +62,7 @@ view DeletePattern(sheet: Sheet) {
     aria-label="Delete pattern"
     on.click={
       if await dialog.confirm(
-        "Delete {sheet.details.name} on {sheet.kind.details.name}?",
+        "Delete {isolated(sheet.details.name)} on {isolated(sheet.kind.details.name)}?",
         detail: "This can't be undone.",
         accept: "Delete",
         is_destructive: true,

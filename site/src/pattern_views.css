@@ -5,7 +5,8 @@
 figure { flex: 1 1 12rem; max-width: 32rem; margin: 0 }
 figcaption { text-align: center; color: var(--muted-foreground) }
 figcaption strong { display: block; color: var(--foreground) }
-.note { white-space: pre-line; margin: 0 }
+/* Each line of a note reads in its own direction. */
+.note { display: block; white-space: pre-line; unicode-bidi: plaintext; margin: 0 }
 
 .pattern-card { position: relative; display: grid; gap: 0.35rem; align-content: start }
 .pattern-card :is(h3, p) { margin: 0 }

@@ -7,6 +7,7 @@ import ./layer_drawing { LayerDrawing, rows_in_words }
 import ./placing
 import ./review_views { StatusBadge }
 import ./stack_drawing { StackDrawing }
+import ./typed { Typed }
 
 // All that a packer needs to build the pallet.
 pub view Plan(sheet: Sheet) {
@@ -59,8 +60,8 @@ pub view PatternCard(sheet: Sheet) {
       carton={sheet.carton.measurements}
       pallet={sheet.tower.pallet}
     />
-    <h3><a href="/patterns/{sheet.id}">{sheet.details.name}</a></h3>
-    <small class="muted">"On {sheet.kind.details.name}"</small>
+    <h3><a href="/patterns/{sheet.id}"><Typed text={sheet.details.name}/></a></h3>
+    <small class="muted">"On " <Typed text={sheet.kind.details.name}/></small>
     if figures.problem(sheet.fit) is some(problem) {
       <p class="danger">{problem}</p>
     } else {

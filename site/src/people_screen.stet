@@ -7,6 +7,7 @@ import ../../src/people { Person }
 import ../../src/roles { Role }
 import ./form_parts { Field }
 import ./layout { Shell }
+import ./typed { Typed }
 
 view PeopleScreen() at "/people" in Shell {
   live everyone = await Server.people.list()
@@ -62,13 +63,14 @@ view PersonRow(person: Person, is_admin: Bool) {
   <li tabindex="-1">
     <Avatar name={person.name}/>
     <div>
-      "{person.name} "
+      <Typed text={person.name}/>
+      " "
       <span class="badge" class.primary={person.role is not :packer}>{person.role.name}</span>
       <small>
-        {person.email}
+        <Typed text={person.email}/>
         if person.is_invited {
           ", invited"
-          if person.invited_by is some(sender) { " by {sender}" }
+          if person.invited_by is some(sender) { " by " <Typed text={sender}/> }
         }
         if person.is_disabled { ", disabled" }
       </small>

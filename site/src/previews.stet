@@ -1,10 +1,12 @@
 // What a correction, a new limit or retiring a kind would do, shown before it's saved.
+import ../../share/direction { isolated }
 import ../../share/measures { Measurements }
 import ../../share/stacking { Fit, TowerLimits }
 import ../../src/effects
 import ../../src/sheets { Sheet }
 import ./figures { carton_count }
 import ./layer_drawing { LayerDrawing }
+import ./typed { Typed }
 
 pub view CorrectionPreview(patterns: [Sheet], typed: Measurements) {
   lapsing = patterns.count(it => it.status is :approved(_, _) and it.carton.measurements != typed)
@@ -21,7 +23,7 @@ pub view CorrectionPreview(patterns: [Sheet], typed: Measurements) {
       <li>
         <LayerDrawing rows={sheet.details.rows} carton={typed} pallet={sheet.tower.pallet}/>
         <div>
-          <strong>"{sheet.details.name} on {figures.kind_name(sheet.kind)}"</strong>
+          <strong><Typed text={sheet.details.name}/> " on {figures.kind_name(sheet.kind)}"</strong>
           <p class.danger={not fit.passes()}>{outcome(sheet.fit, fit)}</p>
         </div>
       </li>
@@ -63,7 +65,13 @@ pub view Effects(changes: [effects.Effect], lapsing: Int) {
     for effect in changes key (effect.carton_id, effect.kind_id) {
       <li>
         <div>
-          <strong>"{effect.carton} ({effect.code}) on {effect.kind}"</strong>
+          <strong>
+            <Typed text={effect.carton}/>
+            " ("
+            <Typed text={effect.code}/>
+            ") on "
+            <Typed text={effect.kind}/>
+          </strong>
           <p class.danger={effect.now is none}>"{in_words(effect.was)} → {in_words(effect.now)}"</p>
         </div>
       </li>
@@ -73,5 +81,5 @@ pub view Effects(changes: [effects.Effect], lapsing: Int) {
 
 fn in_words(found: effects.Load?) -> Text {
   load = found else return "nothing to recommend"
-  "{load.pattern}, {carton_count(load.cartons)}"
+  "{isolated(load.pattern)}, {carton_count(load.cartons)}"
 }

@@ -4,9 +4,11 @@ import icons { Icon }
 import locale
 import widgets/dialog
 import widgets/toasts
+import ../../share/direction { isolated }
 import ../../share/measures { Deck, Measurements }
 import ../../src/approvals
 import ../../src/sheets { Sheet, Status, Versions }
+import ./typed { Typed }
 
 // A pattern that fails or is retired isn't called approved, whatever was decided before.
 pub view StatusBadge(sheet: Sheet) {
@@ -31,15 +33,15 @@ pub view StatusBadge(sheet: Sheet) {
 pub view StatusStory(sheet: Sheet) {
   <p class="story">
     match sheet.status {
-      :waiting => "Added by {sheet.author}."
+      :waiting => { "Added by " <Typed text={sheet.author}/> "." }
       :approved(by, at) => {
-        "Approved by {by} on {locale.moment_date(at)}"
+        "Approved by " <Typed text={by}/> " on {locale.moment_date(at)}"
         if sheet.fit.passes() { "." } else { ", before the tower's limits or the pallet changed." }
       }
       :lapsed(by, _, was, deck) => "{why_lapsed(sheet, by, was, deck)}"
       :sent_back(_, _, _) => <WhySentBack status={sheet.status}/>
       :reworked(_, _, _) => {
-        "Added by {sheet.author}. "
+        "Added by " <Typed text={sheet.author}/> ". "
         <strong class="warning"><WhySentBack status={sheet.status}/></strong>
       }
     }
@@ -47,7 +49,7 @@ pub view StatusStory(sheet: Sheet) {
 }
 
 fn why_lapsed(sheet: Sheet, by: Str, carton: Measurements, deck: Deck) -> Text {
-  pallet = sheet.tower.pallet
+  (pallet, who) = (sheet.tower.pallet, isolated(by))
   changes = [
     ("carton", measures.differences(carton, sheet.carton.measurements)),
     (
@@ -61,15 +63,15 @@ fn why_lapsed(sheet: Sheet, by: Str, carton: Measurements, deck: Deck) -> Text {
 
   changes
     .filter(it => not it.1.is_empty())
-    .map(((thing, change)) => "The {thing} has been corrected since {by} approved this: {change}.")
+    .map(((thing, change)) => "The {thing} has been corrected since {who} approved this: {change}.")
     .join(" ")
 }
 
 pub view WhySentBack(status: Status) {
   if status is :sent_back(by, at, reason) | :reworked(by, at, reason) {
-    "Sent back by {by} on {locale.moment_date(at)}"
+    "Sent back by " <Typed text={by}/> " on {locale.moment_date(at)}"
     if status is :reworked(_, _, _) { ", and edited since" }
-    ": “{reason}”"
+    ": “" <Typed text={reason}/> "”"
   }
 }
 
@@ -108,7 +110,8 @@ pub view Decision(sheet: Sheet, edit first_shown: FirstShown) {
       class="primary"
       aria-label="Approve {@title}"
       on.click={
-        message = "{@title} is approved."
+        load = "{isolated(sheet.carton.code)} on {isolated(sheet.kind.details.name)}"
+        message = "{isolated(sheet.details.name)} for {load} is approved."
         await Server.approvals.approve(@seen) catch error { report(error) }
         start_over()
         toasts.show(message, kind: :success)
@@ -127,10 +130,17 @@ pub view Decision(sheet: Sheet, edit first_shown: FirstShown) {
           @is_sending_back = false
         }
       >
-        <h2>"Send back {sheet.details.name} on {sheet.kind.details.name}"</h2>
+        <h2>
+          "Send back "
+          <Typed text={sheet.details.name}/>
+          " on "
+          <Typed text={sheet.kind.details.name}/>
+        </h2>
         if sheet.status is :approved(_, _) { <p>"This takes back its approval."</p> }
         <div>
-          <label>"What's wrong with it?" <textarea name="reason" autofocus></textarea></label>
+          <label>
+            "What's wrong with it?" <textarea dir="auto" name="reason" autofocus></textarea>
+          </label>
         </div>
         <footer>
           <button type="button" on.click={@is_sending_back = false}>"Cancel"</button>
