@@ -75,6 +75,36 @@ test "choosing a kind on a carton's screen changes the plan, the split and the p
   })
 }
 
+test "a carton that's opened from the list starts on the kind that the list was switched to"
+    with scenarios, test_tabs {
+  play(() => {
+    (house, block, _) = open_with_two_kinds()
+    tab = house.ann.open_tab("/")
+    tab.type("Kind of pallet", "Euro")
+    tab.click("Tea")
+    tab.type("Cartons to stack", "500")
+    expect tab.texts(css("output"))
+      == ["10 full pallets, and one more with 2 layers and 4 cartons."]
+    for is_printing in [true, false] {
+      tab.set_printing(is_printing)
+      expect tab.texts(css(".recommendation h2, .kind strong")) == ["Block", "Euro"]
+    }
+
+    tab.back()
+    tab.type("Kind of pallet", "Best on any pallet")
+    tab.click("Tea")
+    expect tab.texts(css(".recommendation h2, .kind strong")) == ["Brick", "Industrial"]
+
+    house.send_back(block, "It leans.")
+    tab.back()
+    tab.type("Kind of pallet", "Euro")
+    tab.click("Tea")
+    expect tab.is_visible(
+      "No pattern is recommended on Euro until a supervisor approves one that fits."
+    )
+  })
+}
+
 test "a carton's screen starts on the overall recommendation, though a waiting pattern holds more"
     with scenarios, test_tabs {
   play(() => {
