@@ -4,7 +4,7 @@ import test_tabs { css, wait }
 import server/scenarios
 import ../share/stacking { TowerLimits, box }
 import ./cartons { remeasure, tea }
-import ./kinds { correct_kind, euro, industrial }
+import ./kinds { correct_kind, euro, industrial, retire_kind }
 import ./limits { set_limits }
 import ./main { play }
 import ./patterns { Warehouse, described, open_warehouse }
@@ -102,6 +102,36 @@ test "a carton that's opened from the list starts on the kind that the list was 
     expect tab.is_visible(
       "No pattern is recommended on Euro until a supervisor approves one that fits."
     )
+  })
+}
+
+test "a row of the list opens on the plan that it showed, unless the list's kind is retired"
+    with scenarios, test_tabs {
+  set_time_limit(3m)
+  play(() => {
+    (house, block, brick) = open_with_two_kinds()
+    tab = house.ann.open_tab("/")
+    choice = each("Best on any pallet", "Euro", "Industrial")
+    tab.type("Kind of pallet", choice)
+    for id in [block, brick] {
+      if each(false, true) { house.send_back(id, "It leans.") }
+    }
+
+    retired: Int? = each(none, euro_id, industrial_id)
+    if retired is some(id) { retire_kind(house.sue, id) }
+    wait(5s)
+
+    // What the row would show for the kinds that the carton may start on.
+    in_use = house.ann.send(Server.kinds.list()).filter(it => not it.is_retired)
+    kind_id = in_use.first_where(it => it.details.name == choice)?.id
+    best = house.ann.send(Server.cartons.list(kind_id))[0].recommended
+
+    tab.click("Tea")
+    expect tab.texts(css(".recommendation h2")).first() == best?.name
+    expect tab.texts(css(".kind strong")).first() == best?.kind.name
+    if kind_id is not none {
+      expect tab.has_text(css("[role=tab][aria-selected=true]"), choice)
+    }
   })
 }
 
