@@ -47,6 +47,7 @@ The book:
 - The one pallet of an older book becomes a kind named Standard, with every pattern on it and no entry in the history. Its approvals count as given for the length and width that it had then. An older book with no limits has no kinds.
 - A new pattern starts on the kind that the carton's screen was showing, and a copy on the original's. If that isn't in use, it starts on the oldest kind that is.
 - The list of cartons and a carton's screen start on the overall recommendation, and can be switched to any kind in use. On a carton's screen that changes the plan, the delivery's split and the printout.
+- A carton that's opened from the list starts on the kind that the list was switched to, even if nothing is recommended there, unless that kind is retired.
 - If two approved patterns hold the same, the one with fewer layers is recommended, and after that the older one. That goes for patterns on different kinds too.
 - Correcting a carton's measurements makes its approvals lapse, so nothing is recommended for it until a supervisor approves a pattern again.
 - Correcting a kind's length or width makes its patterns' approvals lapse in the same way, and each says what changed.

@@ -97,6 +97,7 @@ test "a carton that's opened from the list starts on the kind that the list was 
 
     house.send_back(block, "It leans.")
     tab.back()
+    wait(1s)  // The page drops a press on a row that has only just moved.
     tab.type("Kind of pallet", "Euro")
     tab.click("Tea")
     expect tab.is_visible(

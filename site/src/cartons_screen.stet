@@ -47,6 +47,7 @@ view CartonsScreen(edit kind: Int? = none) at "/" in Shell {
   live listed = await Server.cartons.list(@kind)
   live tower = await Server.limits.current()
   live all_kinds = await Server.kinds.list()
+  live kind_in_use = @all_kinds.first_where(it => it.id == @kind and not it.is_retired)?.id
   live lines = List.filled_by(@listed.size, index => line_for(index, @listed[index]))
   live columns = [
     data_table.column("name", "Carton"),
@@ -84,7 +85,7 @@ view CartonsScreen(edit kind: Int? = none) at "/" in Shell {
     }
     view cell(line, field) {
       match field {
-        "name" => <a class="row-link" href="/cartons/{line.id}">
+        "name" => <a class="row-link" href={carton_address(line.id, @kind_in_use)}>
           <strong><Typed text={line.name}/></strong>
         </a>
         "code" => <Typed text={line.code}/>
@@ -97,6 +98,10 @@ view CartonsScreen(edit kind: Int? = none) at "/" in Shell {
       }
     }
   </DataTable>
+}
+
+fn carton_address(id: Str, kind_id: Int?) -> Href {
+  if kind_id is some(kind) { "/cartons/{id}?kind={kind}" } else { "/cartons/{id}" }
 }
 
 view PatternCell(listed: ListedCarton, text: Str) {
