@@ -3,8 +3,9 @@ import calls { Edit, Seen }
 import test_tabs { css, wait }
 import server/scenarios
 import ../share/stacking { box }
+import ./account { signed_in }
 import ./cartons { remeasure }
-import ./kinds { bring_kind_back, correct_kind, industrial, retire_kind }
+import ./kinds { KindDetails, bring_kind_back, correct_kind, industrial, retire_kind }
 import ./main { play }
 import ./patterns { Warehouse, described }
 import ./sheets
@@ -143,5 +144,28 @@ test "a decision from before a kind was retired and brought back is refused" wit
     expect house.sue.send(Server.approvals.approve(seen)) fails e
       and e.message.starts_with("The pallet has changed")
     expect house.sue.send(Server.kinds.retire(kind)) fails e and e.code == "changed_elsewhere"
+  })
+}
+
+test "Bring back is refused once after a correction, though another kind was brought back first"
+    with scenarios, test_tabs {
+  play(() => {
+    (house, admin) = (open_with_two_kinds().0, signed_in("admin"))
+    half = KindDetails { name: "Half", measurements: box(800, 600, 144, 10) }
+    half_id = admin.send(Server.kinds.add(half))
+    for id in [industrial_id, half_id] { retire_kind(admin, id) }
+    tab = house.sue.open_tab("/tower")
+    correct_kind(admin, industrial_id, box(1_200, 1_000, 100, 20))
+    wait(5s)
+    scenarios.wait(each(1m, 11m, 24h), jumps: 1)
+
+    tab.click("Bring back Half")
+    wait(1s)
+    tab.click("Bring back Industrial")
+    expect admin.send(Server.kinds.list()).map(it => it.is_retired) == [false, true, false]
+    expect tab.has_text(css("body"), "because this has changed since you")
+    wait(1s)
+    tab.click("Bring back Industrial")
+    expect not admin.send(Server.kinds.get(industrial_id)).is_retired
   })
 }
