@@ -1,12 +1,17 @@
 // The server can only compare the revisions that a page sends, and a page that follows changes has
 // the newest, whether or not anyone has read them. So this goes through the page.
-import test_tabs { BrowserTab, wait }
+import test_tabs { BrowserTab, css, wait }
 import server/scenarios
+import ../share/stacking { box }
+import ./account { sign_in_by_form, signed_in }
 import ./cartons { CartonDetails, remeasure, tomatoes }
+import ./history
+import ./kinds { KindDetails, correct_kind, euro, industrial, retire_kind }
 import ./limits { set_limits }
 import ./main { play }
 import ./model { Limit, Pack }
 import ./patterns { described, open_warehouse }
+import ./people { id_of }
 
 // There are two cartons, and each has one pattern. It's the first that gets corrected.
 type Carton = tomatoes | beans
@@ -78,5 +83,116 @@ test "a press in the queue is refused exactly when there's a change that hasn't 
         }
       }
     }
+  })
+}
+
+// ## Every decision, whatever happens first
+
+// The last two are about Industrial, and the others about the carton or its pattern.
+table Verdict    | buttons: List<Text> {
+  approve        | ["Approve Block for TOM-12 on Euro"]
+  delete_pattern | ["Delete pattern", "Delete"]
+  delete_carton  | ["Delete carton", "Delete"]
+  retire         | ["Retire kind"]
+  bring_back     | ["Bring back Industrial"]
+}
+
+// How a correction reaches the open screen. With the last two, it comes in the answer to a call.
+type Arrival = no_correction | live | on_signing_in | on_saving_limits
+
+// What the supervisor does before they decide. All but the first two are on Tower.
+type Detour = nothing | walk_away | walk_away_and_decide | turn_the_page | press_tower
+
+fn check_decision(verdict: Verdict, arrival: Arrival, detour: Detour) {
+  (house, admin) = (open_warehouse(), signed_in("admin"))
+  block = house.add("Block", "4C 4C")
+  kind_id = admin.send(Server.kinds.add(industrial()))
+  if verdict is :bring_back {
+    retire_kind(admin, kind_id)
+    for number in 1..=(if detour is :turn_the_page { 25 } else { 1 }) {
+      spare = KindDetails { ..euro(), name: "Spare {number}" }
+      retire_kind(admin, admin.send(Server.kinds.add(spare)))
+    }
+  }
+
+  tab = house.sue.open_tab(match verdict {
+    :approve | :delete_pattern => "/patterns/{block}"
+    :delete_carton => "/cartons/{house.carton_id}"
+    :retire => "/tower/kinds/{kind_id}/retire"
+    :bring_back => "/tower"
+  })
+
+  if arrival is :on_signing_in {
+    for is_disabled in [true, false] {
+      admin.send(Server.people.set_disabled(id_of(admin, "sue"), is_disabled))
+      wait(1m)
+    }
+  }
+
+  if arrival is :on_saving_limits {
+    tab.type("Height limit (mm)", "1900")
+    tab.set_network(:late_request(2s))
+    tab.click("Save limits")
+  }
+
+  if arrival is not :no_correction {
+    if verdict is :retire | :bring_back {
+      correct_kind(admin, kind_id, box(1_200, 1_000, 100, 20))
+    } else {
+      remeasure(house.ann, house.carton_id, box(400, 300, 250, 25))
+    }
+  }
+
+  if arrival is :on_signing_in { sign_in_by_form(tab, "sue", "a-password") }
+  wait(5s)
+  if arrival is :on_saving_limits { tab.set_network(:ok) }
+  if detour is :walk_away | :walk_away_and_decide { scenarios.wait(11m, jumps: 1) }
+  match detour {
+    :nothing | :walk_away => {}
+    :walk_away_and_decide => tab.click("Bring back Spare 1")
+    :turn_the_page => for page in ["Page 2", "Page 1"] { tab.click(page) }
+    :press_tower => tab.click(css("nav a", text: "Tower"))
+  }
+
+  presses = if arrival is :no_correction { 1 } else { 2 }
+  recorded = admin.send(Server.history.page(none, none, 1))
+  for count in 1..=presses {
+    wait(1s)
+    for button in verdict.buttons { tab.click(button) }
+    is_saved = admin.send(Server.history.page(none, none, 1)) != recorded
+    expect is_saved == (count == presses)
+  }
+}
+
+test "each decision is refused once after a correction, however that came and however much later"
+    with scenarios, test_tabs {
+  set_time_limit(5m)
+  verdict = Verdict.all[each(0..Verdict.all.size)]
+  arrival = each(Arrival.no_correction, Arrival.live, Arrival.on_signing_in)
+  detour = each(Detour.nothing, Detour.walk_away)
+  play(() => check_decision(verdict, arrival, detour))
+}
+
+test "Bring back is refused once after a correction, whatever else is done on Tower"
+    with scenarios, test_tabs {
+  set_time_limit(5m)
+  arrival = Arrival.all[each(0..Arrival.all.size)]
+  detour = Detour.all[each(0..Detour.all.size)]
+  play(() => check_decision(:bring_back, arrival, detour))
+}
+
+test "pressing Approvals while it's open isn't a new look, but coming back to it is"
+    with scenarios, test_tabs {
+  play(() => {
+    house = open_warehouse()
+    id = house.add("Block", "4C 4C")
+    tab = house.sue.open_tab("/approvals")
+    remeasure(house.ann, house.carton_id, box(400, 300, 250, 25))
+    wait(5s)
+    leaves = each(false, true)
+    if leaves { tab.click("History") }
+    tab.click(css("nav [href='/approvals']"))
+    tab.click("Approve Block for TOM-12 on Euro")
+    expect (house.sheet(id).status is :approved(_, _)) == leaves
   })
 }

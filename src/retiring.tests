@@ -149,6 +149,7 @@ test "a decision from before a kind was retired and brought back is refused" wit
 
 test "Bring back is refused once after a correction, though another kind was brought back first"
     with scenarios, test_tabs {
+  set_time_limit(3m)
   play(() => {
     (house, admin) = (open_with_two_kinds().0, signed_in("admin"))
     half = KindDetails { name: "Half", measurements: box(800, 600, 144, 10) }
@@ -157,7 +158,7 @@ test "Bring back is refused once after a correction, though another kind was bro
     tab = house.sue.open_tab("/tower")
     correct_kind(admin, industrial_id, box(1_200, 1_000, 100, 20))
     wait(5s)
-    scenarios.wait(each(1m, 11m, 24h), jumps: 1)
+    scenarios.wait(each(1m, 11m, 24h))
 
     tab.click("Bring back Half")
     wait(1s)
