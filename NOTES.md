@@ -26,6 +26,7 @@ The book:
 - A pattern that overhangs, or has no room for even one layer, is never recommended and can't be approved.
 - No pattern that fits is left off the queue's screen while one that doesn't is on it.
 - An approval is refused if the carton, the pattern, its kind or the limits have changed in any way since the supervisor looked. So is sending a pattern back, or deleting it. A change to another kind refuses none of them.
+- A decision is refused if what it's about has changed since the supervisor looked, however long the screen has been open.
 - An approval counts only for the carton's measurements, and the pallet's length and width, that it was given for. It ends when the pattern is edited, which includes moving it to another kind.
 - Approving several patterns again in one go only ever approves ones whose approval had lapsed and that fit. Each is judged as a single approval would be, and gets its own entry in the history. One that's refused doesn't hold up the others, and no other pattern changes.
 - Wherever a supervisor can approve a pattern that has been sent back and not approved since, they're shown the latest reason.
@@ -55,12 +56,13 @@ The book:
 - New limits, or a kind's new height or weight, leave approvals alone too. Each pattern is rechecked, and an approved one that no longer fits goes to the supervisors' queue. Higher limits may add layers with no new approval, since a supervisor sets them and sees the preview.
 - The preview of new limits, a kind's correction or its retirement has each carton and kind whose recommendation would change, before and after, and how many approvals would lapse. One that has already lapsed isn't counted.
 - A retired kind's patterns are marked as retired, and listed last. Whoever could before can still edit, move, copy, send back or delete them. Once the kind is brought back, they're judged on the book as it is.
-- Retiring a kind, or bringing it back, is refused if it has changed since the supervisor looked.
+- Retiring a kind, or bringing it back, is refused if it has changed since the supervisor looked, even if that was only someone retiring it.
 - A supervisor may approve their own pattern.
 - A pattern that's being described or edited is kept on that device, for that person, until they save it, cancel or discard it.
 - A pattern that doesn't fit can be saved. If it has never been approved, it stays out of the queue until it fits.
 - The queue shows 30 patterns at a time: first those that fit and then those that don't, oldest first within each.
-- A supervisor has looked at a pattern as it was when it first appeared on their screen. If it's redrawn after that, their next Approve or Send back is refused once, however much later. Opening the screen again counts as a new look.
+- A supervisor has looked at a pattern, a carton or a kind as it was when it first appeared on their screen. If it changes after that, their next Approve, Send back, Delete, Retire or Bring back for it is refused once, however much later and whatever else they do there. On Tower, that goes for the kinds on every page of the table.
+- Opening the screen again counts as a new look. Pressing Approvals or Tower while already there doesn't.
 - The button at the top of Approvals, such as "Approve 12 again", counts the patterns shown in the queue whose approval has lapsed and that fit, and is hidden if there are none. It asks once, and covers just the patterns that were shown when it was pressed, so at most 30. If nothing is left to approve while it's asking, the question goes, with a notice.
 - That button goes by the same look as each pattern's own Approve. It counts a pattern that has been redrawn since, but leaves it unapproved and says what changed. That's the one refusal, so the next press of either button approves it.
 - Afterward, a message says how many were approved, and names each lapsed pattern that was shown and wasn't, with its carton, its kind and why. One that has changed and also doesn't fit is named as not fitting. The message stays until the supervisor dismisses it, confirms another press or leaves the screen.

@@ -11,7 +11,9 @@ limits src/main.stet
 // The sites that the page may load from or send to. It checks each address against this as it runs (stet doc NEEDS, Pages).
 limits site
   may connect to self
-  // It lets a change go unmentioned after a while, or if that came with the answer to a save.
+  // A decision sends what was first shown. deciding_on lets a change go unmentioned after a while,
+  // or if that came with the answer to a save.
+  only site/src/looks may use calls.Seen.of
   nobody may use calls.deciding_on
 
 ui site/

@@ -196,3 +196,20 @@ test "pressing Approvals while it's open isn't a new look, but coming back to it
     expect (house.sheet(id).status is :approved(_, _)) == leaves
   })
 }
+
+test "a correction that overtakes Bring back refuses just that press" with scenarios, test_tabs {
+  play(() => {
+    (house, admin) = (open_warehouse(), signed_in("admin"))
+    id = admin.send(Server.kinds.add(industrial()))
+    retire_kind(admin, id)
+    tab = house.sue.open_tab("/tower")
+    tab.set_network(:late_request(2s))
+    tab.click("Bring back Industrial")
+    correct_kind(admin, id, box(1_200, 1_000, 100, 20))
+    wait(10s)
+    expect admin.send(Server.kinds.get(id)).is_retired
+    tab.click("Bring back Industrial")
+    wait(10s)
+    expect not admin.send(Server.kinds.get(id)).is_retired
+  })
+}

@@ -1,17 +1,18 @@
 // The patterns that a supervisor should look at.
-import ../../src/sheets { Sheet }
+import ../../src/sheets { Sheet, Versions }
 import ./approving_again { ApproveAgainButton, Report, ReportMessage }
 import ./carton_screen { CartonFacts }
 import ./figures { Figures, KindFacts }
 import ./layer_drawing { LayerDrawing }
 import ./layout { Shell }
-import ./review_views { Decision, FirstShown, StatusBadge, StatusStory }
+import ./looks { looks_at }
+import ./review_views { Decision, StatusBadge, StatusStory }
 import ./typed { Typed }
 
 view ApprovalsScreen() at "/approvals" in Shell {
   live queue = await Server.sheets.queue()
   live size = await Server.sheets.queue_size()
-  var first_shown: FirstShown = Map()
+  live looks = looks_at(@queue.map(sheet => sheet.versions), it => it.pattern_id)
   var report: Report? = none
 
   <title>"Approvals"</title>
@@ -20,7 +21,7 @@ view ApprovalsScreen() at "/approvals" in Shell {
       <h1>"Approvals"</h1>
       <p>"New patterns, and approved ones that a correction or a new limit has affected."</p>
     </hgroup>
-    <ApproveAgainButton queue={@queue} first_shown={edit @first_shown} report={edit @report}/>
+    <ApproveAgainButton queue={@queue} looks={@looks} report={edit @report}/>
   </header>
   if @report is some(report) {
     <ReportMessage report={report} on.dismiss={@report = none}/>
@@ -28,7 +29,7 @@ view ApprovalsScreen() at "/approvals" in Shell {
   if @queue.is_empty() { <p class="empty">"Nothing is waiting for you."</p> }
   <ul class="queue">
     for sheet in @queue {
-      <QueueItem sheet={sheet} first_shown={edit @first_shown}/>
+      <QueueItem sheet={sheet} looks={@looks}/>
     }
   </ul>
   if @size > @queue.size {
@@ -38,7 +39,7 @@ view ApprovalsScreen() at "/approvals" in Shell {
   }
 }
 
-view QueueItem(sheet: Sheet, edit first_shown: FirstShown) {
+view QueueItem(sheet: Sheet, looks: looks_at<Versions>) {
   <li class="card">
     <LayerDrawing
       rows={sheet.details.rows}
@@ -61,7 +62,7 @@ view QueueItem(sheet: Sheet, edit first_shown: FirstShown) {
       if not sheet.details.note.is_blank() {
         <p>"Note for packers: " <Typed text={sheet.details.note}/></p>
       }
-      <div class="row"><Decision sheet={sheet} first_shown={edit @first_shown}/></div>
+      <div class="row"><Decision sheet={sheet} looks={looks}/></div>
     </div>
     <Figures fit={sheet.fit} tower={sheet.tower}/>
   </li>

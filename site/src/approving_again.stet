@@ -1,40 +1,32 @@
 // The button that approves a screenful of lapsed patterns again, and the message that it leaves.
-import calls { Seen }
 import icons { Icon }
 import widgets/dialog
 import ../../share/direction { isolated }
 import ../../src/approvals
-import ../../src/sheets { Sheet }
-import ./review_views { FirstShown }
+import ../../src/sheets { Sheet, Versions }
+import ./looks { looks_at }
 
 // `refusals` has a line for each lapsed pattern that was shown and wasn't approved.
 pub data Report { approved: Int = 0, refusals: List<Text> = [] }
 
-pub view ApproveAgainButton(
-  queue: List<Sheet>,
-  edit first_shown: FirstShown,
-  edit report: Report?,
-) {
+pub view ApproveAgainButton(queue: List<Sheet>, looks: looks_at<Versions>, edit report: Report?) {
   live lapsed = queue.filter(sheet => sheet.status is :lapsed(_, _, _, _))
   live count = @lapsed.count(sheet => sheet.fit.passes())
 
   // The queue can change while the question is open, so this goes by what the press found.
   fn approve_again() {
     shown = copy @lapsed
-    versions = shown.map(sheet => @first_shown.get(sheet.id) else copy sheet.versions)
+    seen = looks.all_seen(shown.map(sheet => sheet.versions))
     question = "Approve {@count.with_noun("pattern", "patterns")} again?"
     detail = "This is only for patterns shown here whose approval has lapsed and that still fit."
     if not await dialog.confirm(question, detail: detail, accept: "Approve again") { return }
 
     @report = none
-
-    // allow(unchecked-edit): these are the versions that were first shown, as for one Approve.
-    outcomes = await Server.approvals.approve_again(Seen.of(versions))
+    outcomes = await Server.approvals.approve_again(seen)
     @report = report_on(shown, outcomes)
 
-    // Once the supervisor has decided, or has been told of a change, they look afresh.
     for at, sheet in shown {
-      if outcomes[at] is not :does_not_fit { _ = @first_shown.swap_remove(sheet.id) }
+      if outcomes[at] is not :does_not_fit { looks.start_over(sheet.versions) }
     }
   }
 

@@ -1,5 +1,4 @@
 // One carton, and how to stack it.
-import calls
 import icons { Icon }
 import router
 import widgets/dialog
@@ -14,6 +13,7 @@ import ./delivery { DeliveryPlanner }
 import ./figures { carton_count }
 import ./history_screen { RecentChanges }
 import ./layout { Shell }
+import ./looks { looks_at }
 import ./pattern_views { PatternCard, Plan, PrintButton }
 import ./review_views { StatusBadge, StatusStory }
 import ./typed { Typed }
@@ -127,7 +127,7 @@ pub view CartonFacts(details: cartons.CartonDetails) {
 }
 
 view DeleteCarton(carton: ShownCarton) {
-  live decision = calls.deciding_on(carton)
+  live looks = looks_at([carton], it => it.id)
 
   <button
     class="ghost icon"
@@ -139,7 +139,10 @@ view DeleteCarton(carton: ShownCarton) {
         accept: "Delete",
         is_destructive: true,
       ) {
-        await Server.cartons.delete(@decision.seen)
+        await Server.cartons.delete(@looks.seen(carton)) catch error {
+          @looks.report(carton, error)
+        }
+
         router.push("/")
       }
     }

@@ -1,5 +1,4 @@
 // Adding a kind of pallet, correcting one and retiring one.
-import calls
 import editing { Draft }
 import router
 import widgets/toasts
@@ -10,6 +9,7 @@ import ../../src/kinds { KindDetails }
 import ../../src/limits
 import ./form_parts { Field, MeasurementFields }
 import ./layout { Shell }
+import ./looks { looks_at }
 import ./previews { Effects, KindPreview }
 import ./typed { Typed }
 
@@ -85,7 +85,7 @@ view CorrectKind(id: Int) at "/tower/kinds/{id}/correct" in Shell {
 view RetireKind(id: Int) at "/tower/kinds/{id}/retire" in Shell {
   live kind = await Server.kinds.get(id)
   live preview = await Server.effects.of_retiring(id)
-  live decision = calls.deciding_on(@kind)
+  live looks = looks_at([@kind], it => "{it.id}")
 
   <title>"Retire {isolated(@kind.details.name)}"</title>
   <header>
@@ -97,7 +97,7 @@ view RetireKind(id: Int) at "/tower/kinds/{id}/retire" in Shell {
   <form
     class="card short-form"
     on.submit={
-      await Server.kinds.retire(@decision.seen)
+      await Server.kinds.retire(@looks.seen(@kind)) catch error { @looks.report(@kind, error) }
       router.push("/tower")
     }
   >

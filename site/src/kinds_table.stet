@@ -1,11 +1,11 @@
 // The kinds of pallet, which everyone can read and a supervisor can change.
-import calls
 import fields
 import icons { Icon }
 import extra/data_table
 import ../../share/measures { kg, mm }
 import ../../share/stacking { TowerLimits }
 import ../../src/kinds { ShownKind }
+import ./looks { looks_at }
 import ./typed { Typed }
 
 // The table sorts by these fields.
@@ -30,6 +30,7 @@ fn line_for(kind: ShownKind, tower: TowerLimits?) -> Line {
 }
 
 pub view KindsTable(all: List<ShownKind>, tower: TowerLimits?, is_supervisor: Bool) {
+  live looks = looks_at(all, kind => "{kind.id}")
   live lines = all.map(kind => line_for(kind, tower))
   live columns = [
     data_table.column("name", "Kind"),
@@ -58,7 +59,7 @@ pub view KindsTable(all: List<ShownKind>, tower: TowerLimits?, is_supervisor: Bo
           "name" => <strong><Typed text={line.name}/></strong>
           "grams" => "{kg(line.grams)}"
           "actions" => if is_supervisor and all.first_where(it => it.id == line.id) is some(kind) {
-            <Actions kind={kind}/>
+            <Actions kind={kind} looks={@looks}/>
           }
           else => "{@table.cell_text(line, field)}"
         }
@@ -68,8 +69,7 @@ pub view KindsTable(all: List<ShownKind>, tower: TowerLimits?, is_supervisor: Bo
   </section>
 }
 
-view Actions(kind: ShownKind) {
-  live decision = calls.deciding_on(kind)
+view Actions(kind: ShownKind, looks: looks_at<ShownKind>) {
   live name = kind.details.name
 
   <div class="row">
@@ -80,7 +80,9 @@ view Actions(kind: ShownKind) {
       <button
         class="small"
         aria-label="Bring back {@name}"
-        on.click={await Server.kinds.bring_back(@decision.seen)}
+        on.click={
+          await Server.kinds.bring_back(looks.seen(kind)) catch error { looks.report(kind, error) }
+        }
       >
         "Bring back"
       </button>

@@ -1,22 +1,22 @@
 // One pattern, with what can be done to it.
-import calls
 import icons { Icon }
 import router
 import widgets/dialog
 import ../../share/direction { isolated }
 import ../../src/account
 import ../../src/patterns
-import ../../src/sheets { Sheet }
+import ../../src/sheets { Sheet, Versions }
 import ./carton_screen { CartonFacts }
 import ./layout { Shell }
+import ./looks { looks_at }
 import ./pattern_views { Plan, PrintButton }
-import ./review_views { Decision, FirstShown, StatusBadge, StatusStory }
+import ./review_views { Decision, StatusBadge, StatusStory }
 import ./typed { Typed }
 
 view PatternScreen(id: Text) at "/patterns/{id}" in Shell {
   live sheet = await Server.sheets.get(id)
   live is_supervisor = await Server.account.is_supervisor()
-  var first_shown: FirstShown = Map()
+  live looks = looks_at([@sheet.versions], it => it.pattern_id)
 
   <title>"{isolated(@sheet.details.name)}, for {isolated(@sheet.carton.name)}"</title>
   <header>
@@ -37,7 +37,7 @@ view PatternScreen(id: Text) at "/patterns/{id}" in Shell {
       if @sheet.may_edit {
         <a class="button" href="/patterns/{id}/edit"><Icon name={icons.pencil}/>"Edit"</a>
       }
-      if @sheet.may_delete { <DeletePattern sheet={@sheet}/> }
+      if @sheet.may_delete { <DeletePattern sheet={@sheet} looks={@looks}/> }
     </div>
   </header>
   <article class="card stack">
@@ -46,7 +46,7 @@ view PatternScreen(id: Text) at "/patterns/{id}" in Shell {
       <StatusStory sheet={@sheet}/>
       if @is_supervisor {
         <div class="row end screen-only">
-          <Decision sheet={@sheet} first_shown={edit @first_shown}/>
+          <Decision sheet={@sheet} looks={@looks}/>
         </div>
       }
     </div>
@@ -54,9 +54,7 @@ view PatternScreen(id: Text) at "/patterns/{id}" in Shell {
   </article>
 }
 
-view DeletePattern(sheet: Sheet) {
-  live decision = calls.deciding_on(sheet.versions)
-
+view DeletePattern(sheet: Sheet, looks: looks_at<Versions>) {
   <button
     class="ghost icon"
     aria-label="Delete pattern"
@@ -67,7 +65,10 @@ view DeletePattern(sheet: Sheet) {
         accept: "Delete",
         is_destructive: true,
       ) {
-        await Server.patterns.delete(@decision.seen)
+        await Server.patterns.delete(looks.seen(sheet.versions)) catch error {
+          looks.report(sheet.versions, error)
+        }
+
         router.push("/cartons/{sheet.carton_id}")
       }
     }

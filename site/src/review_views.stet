@@ -1,5 +1,4 @@
 // Where a pattern stands with the supervisors, and their buttons for deciding on it.
-import calls { CallError, Seen }
 import icons { Icon }
 import locale
 import widgets/dialog
@@ -8,6 +7,7 @@ import ../../share/direction { isolated }
 import ../../share/measures { Deck, Measurements }
 import ../../src/approvals
 import ../../src/sheets { Sheet, Status, Versions }
+import ./looks { looks_at }
 import ./typed { Typed }
 
 // A pattern that fails or is retired isn't called approved, whatever was decided before.
@@ -75,32 +75,9 @@ pub view WhySentBack(status: Status) {
   }
 }
 
-// By each pattern's id, the versions that a screen first showed of it.
-pub type FirstShown = Map<Text, Versions>
-
-// A change that arrives later may go unnoticed, so a press sends the versions that were first
-// shown, and the server refuses it. The screen keeps those, since a pattern can leave the queue and
-// come back.
-pub view Decision(sheet: Sheet, edit first_shown: FirstShown) {
-  // allow(unchecked-edit): deciding_on forgets a change if its row goes, or after ten minutes.
-  live seen = Seen.of(@first_shown.get(sheet.id) else sheet.versions)
+pub view Decision(sheet: Sheet, looks: looks_at<Versions>) {
   live title = "{sheet.details.name} for {sheet.carton.code} on {sheet.kind.details.name}"
   var is_sending_back = false
-
-  task note_versions {
-    run while not @first_shown.has(sheet.id)
-    restart on sheet.id
-
-    @first_shown[sheet.id] = sheet.versions
-  }
-
-  // Once the supervisor has decided, or has been told of a change, they look afresh.
-  fn start_over() { _ = @first_shown.swap_remove(sheet.id) }
-
-  fn report(error: CallError) {
-    if error.code == "changed_elsewhere" { start_over() }
-    fail error
-  }
 
   if sheet.status is not :sent_back(_, _, _) {
     <button aria-label="Send back {@title}" on.click={@is_sending_back = true}>"Send back"</button>
@@ -112,8 +89,10 @@ pub view Decision(sheet: Sheet, edit first_shown: FirstShown) {
       on.click={
         load = "{isolated(sheet.carton.code)} on {isolated(sheet.kind.details.name)}"
         message = "{isolated(sheet.details.name)} for {load} is approved."
-        await Server.approvals.approve(@seen) catch error { report(error) }
-        start_over()
+        await Server.approvals.approve(looks.seen(sheet.versions)) catch error {
+          looks.report(sheet.versions, error)
+        }
+        looks.start_over(sheet.versions)
         toasts.show(message, kind: :success)
       }
     >
@@ -125,8 +104,10 @@ pub view Decision(sheet: Sheet, edit first_shown: FirstShown) {
     <dialog.Dialog aria-label="Send back" on.close={@is_sending_back = false}>
       <form
         on.submit={
-          await Server.approvals.send_back(@seen, form) catch error { report(error) }
-          start_over()
+          await Server.approvals.send_back(looks.seen(sheet.versions), form) catch error {
+            looks.report(sheet.versions, error)
+          }
+          looks.start_over(sheet.versions)
           @is_sending_back = false
         }
       >
