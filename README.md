@@ -32,7 +32,8 @@ Apart from the drawing, the suggested layers and the delivery's split, the proof
 **What the screens are sent** (sheets, cartons and effects.stet in src/):
 - A pattern's figures come from its carton, its kind and the limits as they're saved now.
 - The list has every carton once, and a carton's screen has each of its patterns once. The order of the patterns is only tested.
-- The supervisors' queue has only new or edited patterns that fit, and approved ones that have lapsed or no longer fit. None is on a retired kind, and none is left out unless 30 others are shown. Its order and the count beside it are only tested.
+- The supervisors' queue has only new or edited patterns that fit, and approved ones that have lapsed or no longer fit. None is on a retired kind, and none is left out unless 30 others are shown.
+- The queue has at most 30: first those that fit and then those that don't, by id within each. All that are left out come after them in that order, so none that fits is left out while one that doesn't is shown. That a lower id is older, and the count beside the queue, are only tested.
 - A lapsed pattern comes with the measurements that it was approved for. The name and date that come with an approval are only tested.
 - A pattern that has a reason for being sent back comes with that reason, who gave it and when. No other pattern has one.
 - A pattern's screen is told that someone may edit or delete it exactly when they may.
@@ -54,7 +55,7 @@ Apart from the drawing, the suggested layers and the delivery's split, the proof
 
 **Acting on an out-of-date screen** (approvals, patterns, cartons, kinds, limits and edits.stet in src/):
 
-With each decision or edit, the page says which version it began from, and the server compares that with what's saved. The comparison is proved. That the page sends the version that the person first saw isn't, and REVIEWS.md has a case in which Bring back doesn't.
+With each decision or edit, the page says which version it began from, and the server compares that with what's saved. The comparison is proved. That the page sends the version that the person first saw is only tested, though package.stet has every decision get it from site/src/looks.stet.
 - Approving a pattern, sending it back or deleting it is refused if the pattern, its carton, its kind or the limits have changed. Otherwise a supervisor's decision is accepted, apart from approving a pattern that doesn't fit or is on a retired kind. It changes no other pattern.
 - Retiring a kind or bringing it back is refused if the kind has changed. Otherwise it's accepted, apart from retiring a kind while no other is in use.
 - Deleting a carton is refused if it or any of its patterns has changed. It takes all of that carton's patterns, and no others.
@@ -88,23 +89,34 @@ The proofs take Stet's store and its sign-in at their word, including on who is 
 
 ## What's checked on every change
 
-The server refuses a change that would give two cartons the same code, two kinds the same name, or two of a carton's patterns on one kind the same name, or in which a packer sets someone else's name.
+The server refuses a change that would give two cartons the same code, two kinds the same name, or two of a carton's patterns on one kind the same name, in which a packer sets someone else's name, or that saves an invitation as sent by someone else.
 
 ## What's only tested
 
-Besides what's named above, that's the wording of refusals, signing in, keeping strangers out, and who may invite, disable or give a role to whom.
+Besides what's named above, that's the wording of refusals, signing in, keeping strangers out, who may invite, disable or give a role to whom, and that invitations end when their sender is disabled or demoted.
+- src/invitations.tests tries every link that was mailed against a plain model, while people are invited, disabled, enabled and given roles. test/older_invitation.sh opens a book whose invitations have no sender.
 - src/model.tests compares the server with a plain model of two kinds, while a packer and a supervisor act from screens that may be out of date.
 - src/races.tests takes each pair of 15 changes, sends them in both orders, and also sends them at once. It does the same for approving again, against 20 changes. Calls that overlap are only tried in a sample of the orders that the server's tasks could take. src/together.tests has more races, crashes and a restart.
-- src/looking.tests presses the queue's buttons after mixes of corrections, new limits and time away.
+- src/looking.tests presses the queue's buttons after mixes of corrections, new limits and time away. It also tries Delete, Retire and Bring back on screens that have been left open.
 - src/approving_again.tests uses the button that approves lapsed patterns again while the book changes, with a lost reply, and on a phone.
 - src/reasons.tests reads the queue, a pattern's screen and its form after mixes of decisions, edits and corrections.
 - src/access.tests checks that no reply to a packer or a stranger depends on someone's email address, including a refusal. It doesn't compare how long a reply takes.
+- test/directions.sh types Hebrew into every name, code, note and reason, and checks where Chromium draws each character on the screens, the printout and the messages. It tries other scripts and hidden characters on a pattern's screen and in the history.
 - src/state.tests breaks each rule on purpose, and test/large_book.sh runs the built server with 1,000 cartons on two kinds against a plain model, and then corrects a kind and approves its patterns again.
 - test/older_book.sh opens a book that an earlier release saved, which has two codes that look the same. test/one_pallet.sh opens two from just before there were kinds, and corrects Standard across a restart.
+
+## Limits
 
 The app checks only height, weight and overhang. Whether a load is stable, or its bottom cartons can bear it, is for the supervisor to judge.
 
 Codes with visible lookalikes, such as O and 0, a Latin and a Cyrillic A, or one space and two, count as different, so they can still make two cartons that look alike.
+
+- An account that has been accepted stays when whoever invited it is disabled or demoted. So look through People for any that are really theirs.
+- An invitation that was sent before the book saved senders has none, and stays too. People shows it as just "invited". Delete it, or send it again to give it a sender.
+- A carton keeps its approvals under a new code and name.
+- A pattern that's deleted and added again has no reason for having been sent back. That's left only in the history.
+- Patterns' names aren't checked for hidden characters.
+- The history knows cartons by name alone, so it can't tell apart two that share one.
 
 ## Where things are
 
@@ -124,4 +136,4 @@ For a hosting service, run `stet release --verify --target x86_64-linux-gnu` and
 - ADMIN_EMAIL and ADMIN_PASSWORD add an admin. Use an address that's yours, since its mail can reset the password. If no admin can sign in, a new address adds another.
 - SMTP is the mail relay's HOST:PORT, and SMTP_LOGIN is user:password@HOST if it needs a login. MAIL_FROM is the sender's address, and SITE_URL is where a mail's links lead.
 
-Take a backup before you upgrade a book that was saved before there were kinds of pallet. It's converted as the server starts, and the earlier release can't open it after that.
+Take a backup before you upgrade a book that was saved before there were kinds of pallet. It's converted as the server starts, and the earlier release can't open it after that. Nor can a release that didn't save invitations' senders open a book once this one has invited someone.

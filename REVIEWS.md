@@ -1,5 +1,7 @@
 # Reviews
 
+Both bugs below have since been fixed, and the owner has settled every question. NOTES.md and README.md say what holds today.
+
 ## 2027-01-09, at cb9b551
 
 One small bug was found. No wrong figure, wrong recommendation or lost data was.
