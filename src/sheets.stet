@@ -204,9 +204,9 @@ export query queue(staff: Staff, db: State) -> List<Sheet> {
     invariant are_oldest(failing, saved[..done], db, fit: false)
 
     if fitting.size == most_in_queue {
+      // Every row that's left is newer than those that are shown.
       prove every later in saved[done..] { id <= later.0 }
       prove every it in fitting { it.id < id }
-      prove are_oldest(fitting, saved, db, fit: true)
       break
     }
 

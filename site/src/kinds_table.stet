@@ -80,9 +80,9 @@ view Actions(kind: ShownKind, looks: looks_at<ShownKind>) {
       <button
         class="small"
         aria-label="Bring back {@name}"
-        on.click={
-          await Server.kinds.bring_back(looks.seen(kind)) catch error { looks.report(kind, error) }
-        }
+        on.click={await Server.kinds.bring_back(looks.seen(kind)) catch error {
+          looks.report(kind, error)
+        }}
       >
         "Bring back"
       </button>
