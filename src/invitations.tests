@@ -67,17 +67,22 @@ test "demoting someone ends the invitations that they sent last, and promoting t
   })
 }
 
-test "People says who sent each invitation last" with scenarios, test_tabs {
+test "People says who sent each invitation last, on a phone too" with scenarios, test_tabs {
+  set_time_limit(2m)
   play(() => {
     ((bob, _), (sue, _)) = (invited("bob", :admin), invited("sue", :supervisor))
     _ = (invite(bob, "robert", :admin), invite(bob, "dee"), invite(sue, "dee"))
-    expect accounts(sue.open_tab("/people")) == [
+    tab = sue.open_tab("/people")
+    expect accounts(tab) == [
       "admin@example.com",
       "bob@example.com",
       "sue@example.com",
       "robert@example.com, invited by bob",
       "dee@example.com, invited by sue",
     ]
+
+    tab.resize(390, 700)
+    expect not tab.overflows_horizontally(css(".list li:last-child small"))
   })
 }
 
