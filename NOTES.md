@@ -41,7 +41,7 @@ The book:
 - No overhang at all is tolerated.
 - A kind's name follows the rules for a carton's code. A retired kind keeps its name, still has to be under the limits, and can be corrected.
 - Every screen and printout that shows a pattern names its kind. So does each new entry about it in the history, by the name that the kind had then.
-- Wherever something that a person typed is shown or printed, it reads in its own direction, which its first letter decides. The words, numbers and arrows around it go from left to right, whatever hidden characters it has. That goes for old history too, and nothing is added to what's saved.
+- Wherever something that a person typed is shown or printed, it reads in its own direction, which its first letter decides. The words, numbers and arrows around it go from left to right. That goes for old history too, and nothing is added to what's saved.
 - Rows run along the pallet's length, and a lengthwise carton has its length that way too. Rows touch, and each is centered. A layer has up to 50 rows of up to 100 cartons.
 - All of a load's layers are the same, though every second one may be turned half way round.
 - No limits or kinds are assumed. Cartons and kinds can be added before a supervisor has set the limits, but a pattern needs both the limits and a kind.

@@ -116,6 +116,7 @@ Codes with visible lookalikes, such as O and 0, a Latin and a Cyrillic A, or one
 - A carton keeps its approvals under a new code and name.
 - A pattern that's deleted and added again has no reason for having been sent back. That's left only in the history.
 - Patterns' names aren't checked for hidden characters.
+- Where one of Stet's own messages quotes typed text, as when two edits clash, site/catalogs/en.json gives that text its direction. A stray hidden direction mark in it can still reorder the rest of that message.
 - The history knows cartons by name alone, so it can't tell apart two that share one.
 
 ## Where things are
