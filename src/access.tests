@@ -3,14 +3,15 @@ import server/access_test { Customer }
 import server/scenarios { anonymous, as_user, checkpoint, wait }
 import server/two_worlds
 import ../share/stacking { euro_tower }
-import ./account { joined, mailed_code, signed_in }
+import ./account
 import ./approvals
 import ./cartons { CartonDetails, tomatoes }
+import ./helpers/accounts { id_of, invited, mailed_code, signed_in }
 import ./kinds { KindDetails, euro }
 import ./limits { set_limits, set_tower }
 import ./main { play }
 import ./patterns { Warehouse, described }
-import ./people { invited }
+import ./people
 import ./reset
 
 // This fails if a user can see or change what's another's, or use what's only for staff. It finds
@@ -36,7 +37,7 @@ test "each route keeps users apart" with scenarios {
 test "only supervisors can tell what a packer's email address is" with scenarios {
   set_time_limit(5m)
   two_worlds.run(play, worlds => {
-    (admin, (bo, _)) = (signed_in("admin"), invited("bo"))
+    (admin, bo) = (signed_in("admin"), invited("bo"))
     _ = worlds.secretly_either(
       owner: admin,
       outsiders: [bo, anonymous()],
@@ -61,7 +62,7 @@ test "a packer can't tell the address of someone who has worked on the book" wit
   // Outsiders try every word of the scene, and so would sign in with Sue's own password. The test
   // above covers signing in.
   two_worlds.run(play, except: ["POST /_calls/account/sign_in"], worlds => {
-    (admin, (bo, _), since) = (signed_in("admin"), invited("bo"), checkpoint())
+    (admin, bo, since) = (signed_in("admin"), invited("bo"), checkpoint())
     _ = worlds.secretly_either(
       owner: admin,
       outsiders: [bo, anonymous()],
@@ -109,10 +110,9 @@ const needs_an_account = """
 // This is called for each of two users, on one server. If the test can't make an export work, it
 // prints a line to add here, and a release waits for that.
 fn set_up_users(name: Str) -> Customer {
-  (user, signed_out, admin) = (joined(name), joined("old-{name}"), signed_in("admin"))
+  (user, signed_out, admin) = (invited(name), invited("old-{name}"), signed_in("admin"))
   expect signed_out.post("/_calls/sign_out", "").status() == 204
-  ((clerk, _), (leaver, leaver_id)) =
-    (invited("clerk-{name}", :supervisor), invited("left-{name}", :supervisor))
+  (clerk, leaver) = (invited("clerk-{name}", :supervisor), invited("left-{name}", :supervisor))
   set_limits(admin, euro_tower().limits())
   kind_id = admin.send(Server.kinds.add(KindDetails { ..euro(), name }))
   for spare in 1..=3 {  // The last kind in use can't be retired.
@@ -121,7 +121,7 @@ fn set_up_users(name: Str) -> Customer {
 
   carton_id = user.send(Server.cartons.add(CartonDetails { ..tomatoes(), code: name }))
   _ = user.send(Server.patterns.add(carton_id, described("Brick", "3L 4C", kind_id: kind_id)))
-  admin.send(Server.people.set_disabled(leaver_id, true))
+  admin.send(Server.people.set_disabled(id_of(admin, "left-{name}"), true))
   Customer {
     people: [user],
     staff: [copy admin, copy clerk],  // They may see every user's data.

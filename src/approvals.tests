@@ -3,11 +3,11 @@ import test_tabs { css, wait }
 import server/scenarios
 import ../share/stacking { Tower, box, euro_tower }
 import ./cartons { remeasure, tea, tomatoes }
+import ./helpers/accounts { invited }
 import ./kinds { correct_kind, euro, industrial }
 import ./limits { set_tower }
 import ./main { play }
 import ./patterns { described, open_warehouse }
-import ./people { invited }
 
 test "an approval is refused if the carton has changed in any way since the supervisor looked"
     with scenarios {
@@ -248,7 +248,7 @@ test "Approve is stopped once if a correction arrives while the supervisor is lo
 test "Approve is refused once after any change to the pattern's own kind, and not to another"
     with scenarios, test_tabs {
   play(() => {
-    (house, (sam, _)) = (open_warehouse(tea()), invited("sam", :supervisor))
+    (house, sam) = (open_warehouse(tea()), invited("sam", :supervisor))
     other = sam.send(Server.kinds.add(industrial()))
     id = house.add("Spare", "3L 3L")
     tab = house.sue.open_tab(each("/approvals", "/patterns/{id}"))

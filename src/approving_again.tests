@@ -1,18 +1,18 @@
 // Approving a screenful of lapsed patterns again in one go.
-import calls { Edit, Seen }
+import calls { Seen }
 import test_tabs { BrowserTab, css, wait }
 import server/scenarios { TestClient, kill, start }
 import ../share/stacking { TowerLimits, box }
-import ./account { signed_in }
 import ./approvals { Outcome }
 import ./cartons { CartonDetails, remeasure, tea }
+import ./helpers/accounts { signed_in }
+import ./history
 import ./kinds { correct_kind, euro, industrial, retire_kind }
 import ./limits { set_limits }
 import ./main { play }
 import ./patterns { Warehouse, described, open_warehouse }
-import ./two_kinds { euro_id, industrial_id, recommendations }
 import ./sheets
-import ./history
+import ./two_kinds { euro_id, industrial_id, recommendations }
 
 // The admin has approved three patterns for tea. Block holds 48 on Euro, and on Industrial, Brick
 // holds 60 and Spare holds 54.

@@ -2,7 +2,7 @@ import test_tabs { css, wait }
 import server/scenarios { TestClient, anonymous }
 import ../share/measures { Measurements }
 import ../share/stacking { box }
-import ./account { joined, signed_in }
+import ./helpers/accounts { invited, signed_in }
 import ./main { play }
 import ./patterns { open_warehouse }
 
@@ -22,9 +22,9 @@ pub fn remeasure(packer: TestClient, id: Str, measurements: Measurements) {
 
 test "a carton that one packer records is listed for another" with scenarios, test_tabs {
   play(() => {
-    tab = joined("bo").open_tab("/")
+    tab = invited("bo").open_tab("/")
     expect tab.is_visible("No cartons have been recorded yet.")
-    _ = joined("ann").send(Server.cartons.add(tomatoes()))
+    _ = invited("ann").send(Server.cartons.add(tomatoes()))
     wait(5s)
     expect tab.texts(css("tbody tr"))
       == ["Tomatoes TOM-12 400 × 300 × 250 mm 12.5 kg No patterns yet"]
@@ -34,7 +34,7 @@ test "a carton that one packer records is listed for another" with scenarios, te
 
 test "no two cartons have the same code, however it's typed" with scenarios {
   play(() => {
-    ann = joined("ann")
+    ann = invited("ann")
     _ = ann.send(Server.cartons.add(tomatoes()))
     twin = CartonDetails { ..tomatoes(), code: " tom-12", name: "Beans" }
     expect ann.send(Server.cartons.add(twin)) fails e
@@ -50,7 +50,7 @@ test "no two cartons have the same code, however it's typed" with scenarios {
 test "a packer records a carton, is told of their slips, and corrects it"
     with scenarios, test_tabs {
   play(() => {
-    tab = joined("ann").open_tab("/")
+    tab = invited("ann").open_tab("/")
     tab.click("Record a carton")
     tab.type("Code", "TOM-12")
     tab.type("Name", "Tomatoes")
@@ -76,7 +76,7 @@ test "a packer records a carton, is told of their slips, and corrects it"
 
 test "one correction doesn't silently overwrite another" with scenarios, test_tabs {
   play(() => {
-    (ann, bo) = (joined("ann"), joined("bo"))
+    (ann, bo) = (invited("ann"), invited("bo"))
     id = ann.send(Server.cartons.add(tomatoes()))
     tab = bo.open_tab("/cartons/{id}/correct")
     tab.type("Height (mm)", "270")
@@ -93,7 +93,7 @@ test "one correction doesn't silently overwrite another" with scenarios, test_ta
 
 test "only a supervisor can delete a carton" with scenarios, test_tabs {
   play(() => {
-    ann = joined("ann")
+    ann = invited("ann")
     id = ann.send(Server.cartons.add(tomatoes()))
     floor = ann.open_tab("/cartons/{id}")
     expect not floor.is_visible("Delete carton")

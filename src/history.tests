@@ -2,11 +2,11 @@ import calls { Edit, Seen }
 import test_tabs { css }
 import server/scenarios
 import ../share/stacking { box, euro_tower }
+import ./approvals
 import ./cartons { remeasure, tomatoes }
 import ./limits { set_tower }
 import ./main { play }
 import ./patterns { described, open_warehouse }
-import ./approvals
 
 test "the history says who did what, newest first, and outlasts the carton"
     with scenarios, test_tabs {

@@ -1,33 +1,21 @@
 // What becomes of an invitation when its sender is disabled or demoted.
 import test_tabs { BrowserTab, css }
 import server/scenarios { TestClient, anonymous, checkpoint, consistently, kill, start, wait }
-import ./account { mailed_code, signed_in }
-import ./main { play }
+import ./account
+import ./helpers/accounts { follow_link, id_of, invited, send_invitation, signed_in }
+import ./main { play, race }
 import ./people
-import ./people { id_of, invited }
 import ./reset
 import ./roles { Role }
-import ./together { race }
-
-// Returns the code in the link that's mailed.
-fn invite(sender: TestClient, name: Str, role: Role = :packer) -> Text {
-  since = checkpoint()
-  sender.send(Server.people.invite(name, "{name}@example.com", role))
-  mailed_code(name, since)
-}
-
-fn follow_link(code: Str) -> Bool {
-  anonymous().post_call(Server.reset.set_password(code, "a-password")).status() == 200
-}
 
 fn accounts(tab: BrowserTab) -> List<Text> { tab.texts(css(".list small")) }
 
 test "disabling an admin ends their invitations for good, and no others" with scenarios, test_tabs {
   play(() => {
-    ((bob, _), (sue, _)) = (invited("bob", :admin), invited("sue", :supervisor))
-    roberts = invite(bob, "robert", :admin)
-    expect follow_link(invite(bob, "cy"))
-    dees = invite(sue, "dee")
+    (bob, sue) = (invited("bob", :admin), invited("sue", :supervisor))
+    roberts = send_invitation(bob, "robert", :admin)
+    expect follow_link(send_invitation(bob, "cy"))
+    dees = send_invitation(sue, "dee")
     kill()
     start([])
 
@@ -56,22 +44,26 @@ test "disabling an admin ends their invitations for good, and no others" with sc
 test "demoting someone ends the invitations that they sent last, and promoting them ends none"
     with scenarios, test_tabs {
   play(() => {
-    ((sue, _), admin) = (invited("sue", :supervisor), signed_in("admin"))
-    (dees, _) = (invite(sue, "dee"), invite(sue, "eve"))
-    eves = invite(admin, "eve")
+    (sue, admin) = (invited("sue", :supervisor), signed_in("admin"))
+    (dees, _) = (send_invitation(sue, "dee"), send_invitation(sue, "eve"))
+    eves = send_invitation(admin, "eve")
     office = admin.open_tab("/people")
     role = each(Role.packer, Role.admin)
     office.click("Make sue@example.com {role.name}")
     expect follow_link(dees) == (role is :admin) and follow_link(eves)
-    if role is :packer { expect follow_link(invite(admin, "dee")) }
+    if role is :packer { expect follow_link(send_invitation(admin, "dee")) }
   })
 }
 
 test "People says who sent each invitation last, on a phone too" with scenarios, test_tabs {
   set_time_limit(2m)
   play(() => {
-    ((bob, _), (sue, _)) = (invited("bob", :admin), invited("sue", :supervisor))
-    _ = (invite(bob, "robert", :admin), invite(bob, "dee"), invite(sue, "dee"))
+    (bob, sue) = (invited("bob", :admin), invited("sue", :supervisor))
+    _ = (
+      send_invitation(bob, "robert", :admin),
+      send_invitation(bob, "dee"),
+      send_invitation(sue, "dee"),
+    )
     tab = sue.open_tab("/people")
     expect accounts(tab) == [
       "admin@example.com",
@@ -123,7 +115,7 @@ fn Roster.take_step(edit self, admin: TestClient, step: Step) {
   match step {
     :invite(sender, name, role) => if @may_invite(sender) {
       client = if sender is :member(it) { signed_in(it.name) } else { copy admin }
-      code = invite(client, name.name, role) catch _ { return }
+      code = send_invitation(client, name.name, role) catch _ { return }
       @accounts[name] = Account { role, sender, link: code }
       @mailed.push((name, code))
     }
@@ -181,7 +173,8 @@ test "a link works just until it's used, replaced or deleted, or its sender is d
 
 test "a sender who's disabled or demoted as they invite leaves no invitation" with scenarios {
   play(() => {
-    ((bob, bob_id), admin) = (invited("bob", :admin), signed_in("admin"))
+    (bob, admin) = (invited("bob", :admin), signed_in("admin"))
+    bob_id = id_of(admin, "bob")
     racing = [
       bob.new_call(Server.people.invite("robert", "robert@example.com", :packer)),
       each(

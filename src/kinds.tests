@@ -2,10 +2,9 @@ import test_tabs { css }
 import server/scenarios { TestClient }
 import ../share/measures { Measurements }
 import ../share/stacking { TowerLimits, box }
-import ./account { joined, signed_in }
+import ./helpers/accounts { invited, signed_in }
 import ./limits { set_limits }
 import ./main { play }
-import ./people { invited }
 
 pub fn euro() -> KindDetails {
   KindDetails { name: "Euro", measurements: box(1_200, 800, 144, 25) }
@@ -49,7 +48,7 @@ test "a supervisor adds and corrects kinds, and a packer reads them" with scenar
     office.type("Weight (kg)", "35.5")
     office.click("Save correction")
 
-    floor = joined("ann").open_tab("/tower")
+    floor = invited("ann").open_tab("/tower")
     expect floor.texts(css("tbody tr"))
       == ["Euro 1,200 × 800 × 144 mm 25 kg In use", "UK 1,200 × 1,000 × 162 mm 35.5 kg In use"]
     expect not floor.is_visible("Add a kind") and not floor.is_visible("Correct UK")
@@ -64,7 +63,7 @@ test "a supervisor adds and corrects kinds, and a packer reads them" with scenar
 
 test "a packer can't add, correct, retire or bring back a kind" with scenarios {
   play(() => {
-    (admin, ann) = (signed_in("admin"), joined("ann"))
+    (admin, ann) = (signed_in("admin"), invited("ann"))
     ids = ["Euro", "Plastic", "Steel"].map(name => admin.send(Server.kinds.add(KindDetails {
       ..euro(),
       name,
@@ -120,7 +119,7 @@ test "a kind's name follows the rules for a carton's code, in both forms"
 
 test "one correction of a kind doesn't silently overwrite another" with scenarios, test_tabs {
   play(() => {
-    (admin, (sue, _)) = (signed_in("admin"), invited("sue", :supervisor))
+    (admin, sue) = (signed_in("admin"), invited("sue", :supervisor))
     id = admin.send(Server.kinds.add(euro()))
     tab = sue.open_tab("/tower/kinds/{id}/correct")
     tab.type("Weight (kg)", "27")

@@ -1,7 +1,7 @@
 import test_tabs { css, wait }
 import server/scenarios { TestClient }
 import ../share/stacking { Tower, box, euro_tower }
-import ./account { joined, signed_in }
+import ./helpers/accounts { invited, signed_in }
 import ./kinds { KindDetails, correct_kind, euro, industrial }
 import ./main { play }
 import ./patterns { open_warehouse }
@@ -31,7 +31,7 @@ test "a supervisor sets the limits, and a packer reads them" with scenarios, tes
     office.click("Euro")
     office.click("Save kind")
 
-    floor = joined("ann").open_tab("/tower")
+    floor = invited("ann").open_tab("/tower")
     expect floor.texts(css(".stats > div, tbody tr")) == [
       "Height limit 1,800 mm With the pallet",
       "Weight limit 750.5 kg With the pallet",
@@ -85,7 +85,7 @@ test "a kind that would fill the limits is refused by name, whether it's new or 
 
 test "the limits can't be set by a packer, cleared, or set from a stale screen" with scenarios {
   play(() => {
-    (admin, ann) = (signed_in("admin"), joined("ann"))
+    (admin, ann) = (signed_in("admin"), invited("ann"))
     set_tower(admin, euro_tower())
     taller = Tower { ..euro_tower(), max_height: 2_400 }
     expect set_tower(ann, taller) fails e and e.kind is :forbidden

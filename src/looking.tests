@@ -3,15 +3,15 @@
 import test_tabs { BrowserTab, css, wait }
 import server/scenarios
 import ../share/stacking { box }
-import ./account { sign_in_by_form, signed_in }
 import ./cartons { CartonDetails, remeasure, tomatoes }
+import ./helpers/accounts { id_of, sign_in_by_form, signed_in }
 import ./history
 import ./kinds { KindDetails, correct_kind, euro, industrial, retire_kind }
 import ./limits { set_limits }
 import ./main { play }
 import ./model { Limit, Pack }
 import ./patterns { described, open_warehouse }
-import ./people { id_of }
+import ./people
 
 // There are two cartons, and each has one pattern. It's the first that gets corrected.
 type Carton = tomatoes | beans

@@ -2,7 +2,7 @@
 // shares no logic with the server. People act on the screen that they last saw, which may be out of
 // date.
 import calls { Edit, Seen }
-import server/scenarios { TestClient, kill, start }
+import server/scenarios { kill, start }
 import ../share/measures { Measurements }
 import ../share/stacking { TowerLimits, box, euro_tower, rows_of }
 import ./approvals

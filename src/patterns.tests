@@ -1,13 +1,12 @@
 import test_tabs { BrowserTab, css, wait }
 import server/scenarios { TestClient }
 import ../share/stacking { Tower, box, euro_tower, rows_of }
-import ./account { joined, signed_in }
+import ./approvals
 import ./cartons { remeasure, tomatoes }
+import ./helpers/accounts { invited, signed_in }
 import ./kinds { euro }
 import ./limits { set_limits, set_tower }
 import ./main { play }
-import ./people { invited }
-import ./approvals
 
 pub fn described(name: Str, rows: Str, kind_id: Int = 0) -> PatternDetails {
   PatternDetails { name, kind_id, rows: rows_of(rows) }
@@ -18,7 +17,7 @@ pub fn described(name: Str, rows: Str, kind_id: Int = 0) -> PatternDetails {
 pub type Warehouse { pub sue: TestClient, pub ann: TestClient, pub carton_id: Text }
 
 pub fn open_warehouse(carton: records.CartonDetails = tomatoes()) -> Warehouse {
-  ((sue, _), ann) = (invited("sue", :supervisor), joined("ann"))
+  (sue, ann) = (invited("sue", :supervisor), invited("ann"))
   set_tower(sue, euro_tower())
   carton_id = ann.send(Server.cartons.add(carton))
   Warehouse { sue, ann, carton_id }
@@ -70,7 +69,7 @@ test "every pattern is rechecked when its carton or the limits change" with scen
 
 test "a pattern needs the limits, a kind, its carton, and a name of its own" with scenarios {
   play(() => {
-    (ann, block) = (joined("ann"), described("Block", "4C 4C"))
+    (ann, block) = (invited("ann"), described("Block", "4C 4C"))
     carton_id = ann.send(Server.cartons.add(tomatoes()))
     expect ann.send(Server.patterns.add(carton_id, block)) fails e
       and e.message == "A supervisor has to set the tower's limits first."
@@ -89,7 +88,7 @@ test "a pattern needs the limits, a kind, its carton, and a name of its own" wit
 
 test "any packer can edit a pattern, but not delete someone else's" with scenarios {
   play(() => {
-    (house, bo) = (open_warehouse(), joined("bo"))
+    (house, bo) = (open_warehouse(), invited("bo"))
     id = house.add("Block", "4C 4C")
     before_the_edit = house.look_at(id)
     change = Edit.of(described("Block", "4C 4C"), described("Block", "4C 3C"))

@@ -4,7 +4,7 @@
 import tasks
 import server/scenarios
 import ./main { play }
-import ./model { Book, Deed, Person, facts_of, look, stock }
+import ./model { Deed, Person, facts_of, look, stock }
 import ./patterns { open_warehouse }
 
 // The first pattern is waiting, and the second is approved. Both are on Euro.

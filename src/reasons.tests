@@ -3,14 +3,14 @@ import test_tabs { css, wait }
 import server/scenarios { kill, start }
 import ../share/stacking { box }
 import ./cartons { remeasure, tea }
+import ./helpers/accounts { invited }
 import ./main { play }
 import ./patterns { open_warehouse }
-import ./people { invited }
 import ./sheets
 
 test "the next supervisor is shown why an edited pattern was sent back" with scenarios, test_tabs {
   play(() => {
-    (house, (sam, _)) = (open_warehouse(tea()), invited("sam", :supervisor))
+    (house, sam) = (open_warehouse(tea()), invited("sam", :supervisor))
     id = house.add("Block", "4C 4C")
     house.send_back(id, "Leans")
     floor = house.ann.open_tab("/patterns/{id}/edit")

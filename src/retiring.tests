@@ -3,14 +3,14 @@ import calls { Edit, Seen }
 import test_tabs { css, wait }
 import server/scenarios
 import ../share/stacking { box }
-import ./account { signed_in }
+import ./approvals
 import ./cartons { remeasure }
-import ./kinds { KindDetails, bring_kind_back, correct_kind, industrial, retire_kind }
+import ./helpers/accounts { signed_in }
+import ./kinds { KindDetails, bring_kind_back, correct_kind, retire_kind }
 import ./main { play }
 import ./patterns { Warehouse, described }
 import ./sheets
 import ./two_kinds { euro_id, industrial_id, open_with_two_kinds, recommendations }
-import ./approvals
 
 fn queued(house: Warehouse) -> List<Text> {
   names = house.sue.send(Server.sheets.queue()).map(sheet => Text(sheet.details.name))

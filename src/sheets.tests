@@ -2,9 +2,9 @@
 import test_tabs { BrowserTab, css, wait }
 import server/scenarios
 import ../share/stacking { box, rows_of }
-import ./account { signed_in }
 import ./approvals
 import ./cartons { remeasure, tomatoes }
+import ./helpers/accounts { signed_in }
 import ./kinds { KindDetails, correct_kind, euro }
 import ./main { play }
 import ./patterns { open_warehouse }

@@ -1,31 +1,20 @@
 // What happens between people: calls that race, a server that dies, and a caller with no page.
 import calls { Edit }
-import tasks
 import test_tabs { css, wait }
 import server/scenarios { anonymous, kill, start }
 import ../share/stacking { box }
-import ./account { joined, signed_in }
 import ./approvals
 import ./cartons { CartonDetails, remeasure, tomatoes }
+import ./helpers/accounts { id_of, invited, signed_in }
 import ./history
-import ./main { play }
+import ./main { play, race }
 import ./patterns { Warehouse, described, open_warehouse }
-import ./people { invited }
+import ./people
 import ./sheets
 
 fn count_in_history(house: Warehouse, word: Str) -> Int {
   page = house.sue.send(Server.history.page(house.carton_id, none, 50))
   page.lines.count(line => line.text.contains(word))
-}
-
-// Makes `count` calls at once, and returns their statuses. A simulation of the whole server only
-// has time for a few orders, so it's repeated with each caller held back by a little, and by more.
-pub fn race(count: Int, call: concurrent fn(Int) -> Int) -> List<Int> {
-  (late, delay) = (each(0..count), each(0ms, 1ms, 5ms, 50ms))
-  simulate(only: [], () => tasks.map_index(count, i => {
-    if i == late { _ = tasks.sleep(delay) }
-    call(i)
-  }))
 }
 
 test "if an approval races a correction, the new measurements are never left approved"
@@ -53,7 +42,7 @@ test "if an approval races a correction, the new measurements are never left app
 test "of three packers who correct a carton at once, one is saved and two are told" with scenarios {
   play(() => {
     house = open_warehouse()
-    packers = ["bo", "cy", "di"].map(name => joined(name))
+    packers = ["bo", "cy", "di"].map(name => invited(name))
     statuses = race(3, i => {
       typed = CartonDetails { ..tomatoes(), measurements: box(400, 300, 100 + i, 12.5) }
       packers[i].post_call(Server.cartons.correct(house.carton_id, Edit.of(tomatoes(), typed)))
@@ -174,10 +163,11 @@ test "a packer's open screens can't change a pattern that has since been approve
 test "a supervisor who has been demoted can't approve, and what they approved stands"
     with scenarios {
   play(() => {
-    (house, (sam, sam_id)) = (open_warehouse(), invited("sam", :supervisor))
+    (house, sam) = (open_warehouse(), invited("sam", :supervisor))
     (block, brick) = (house.add("Block", "4C 4C"), house.add("Brick", "3L 4C"))
     sam.send(Server.approvals.approve(house.look_at(brick)))
-    signed_in("admin").send(Server.people.set_role(sam_id, :packer))
+    admin = signed_in("admin")
+    admin.send(Server.people.set_role(id_of(admin, "sam"), :packer))
     expect sam.send(Server.approvals.approve(house.look_at(block))) fails e and e.kind is :forbidden
     expect house.sheet(brick).is_recommended
   })
