@@ -2,15 +2,15 @@ import calls { Edit }
 import server/access_test { Customer }
 import server/scenarios { anonymous, as_user, checkpoint, wait }
 import server/two_worlds
-import ../share/stacking { euro_tower }
+import ../share/samples { euro_tower }
 import ./account
-import ./approvals
-import ./cartons { CartonDetails, tomatoes }
+import ./cartons { CartonDetails }
 import ./helpers/accounts { id_of, invited, mailed_code, signed_in }
-import ./kinds { KindDetails, euro }
-import ./limits { set_limits, set_tower }
+import ./helpers/warehouse { Warehouse, described, euro, set_limits, set_tower, tomatoes }
+import ./kinds { KindDetails }
+import ./limits
 import ./main { play }
-import ./patterns { Warehouse, described }
+import ./patterns
 import ./people
 import ./reset
 
@@ -82,7 +82,7 @@ test "a packer can't tell the address of someone who has worked on the book" wit
     house = Warehouse { sue, ann: sue, carton_id: sue.send(Server.cartons.add(tomatoes())) }
     (block, brick) = (house.add("Block", "4C 4C"), house.add("Brick", "3L 4C"))
     house.approve(block)
-    sue.send(Server.approvals.send_back(house.look_at(brick), "It leans."))
+    house.send_back(brick, "It leans.")
 
     // Each of these is refused, and the refusal mustn't tell either.
     details = described("Block", "4C 4C")

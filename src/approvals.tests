@@ -1,13 +1,16 @@
 import calls { Edit }
 import test_tabs { css, wait }
 import server/scenarios
-import ../share/stacking { Tower, box, euro_tower }
-import ./cartons { remeasure, tea, tomatoes }
+import ../share/samples { box, euro_tower }
+import ../share/stacking { Tower }
+import ./cartons
 import ./helpers/accounts { invited }
-import ./kinds { correct_kind, euro, industrial }
-import ./limits { set_tower }
+import ./helpers/warehouse {
+  correct_kind, described, euro, industrial, open_warehouse, remeasure, set_tower, tea, tomatoes,
+}
+import ./kinds
 import ./main { play }
-import ./patterns { described, open_warehouse }
+import ./patterns
 
 test "an approval is refused if the carton has changed in any way since the supervisor looked"
     with scenarios {
@@ -49,7 +52,7 @@ test "an approval is refused if the limits, the pattern or its review have chang
     expect house.sue.send(approving) fails e and e.message.starts_with("Someone has edited")
 
     approving = Server.approvals.approve(house.look_at(id))
-    house.sue.send(Server.approvals.send_back(house.look_at(id), "It leans."))
+    house.send_back(id, "It leans.")
     expect house.sue.send(approving) fails e and e.message.starts_with("Someone has edited")
     expect house.sheet(id).status is :sent_back("sue", _, "It leans.")
   })
@@ -119,7 +122,7 @@ test "a packer can't decide on a pattern, or change one that's approved" with sc
   play(() => {
     house = open_warehouse()
     (ann, id) = (house.ann, house.add("Block", "4C 4C"))
-    expect ann.send(Server.approvals.approve(house.look_at(id))) fails e and e.kind is :forbidden
+    expect house.approve(id, by: ann) fails e and e.kind is :forbidden
     house.approve(id)
 
     sheet = ann.send(Server.sheets.get(id))
@@ -127,8 +130,7 @@ test "a packer can't decide on a pattern, or change one that's approved" with sc
     change = Edit.of(sheet.details, described("Block", "4C"))
     expect ann.send(Server.patterns.update(id, change)) fails e and e.kind is :forbidden
     expect ann.send(Server.patterns.delete(house.look_at(id))) fails e and e.kind is :forbidden
-    expect ann.send(Server.approvals.send_back(house.look_at(id), "No.")) fails e
-      and e.kind is :forbidden
+    expect house.send_back(id, "No.", by: ann) fails e and e.kind is :forbidden
   })
 }
 

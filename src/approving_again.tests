@@ -2,30 +2,29 @@
 import calls { Seen }
 import test_tabs { BrowserTab, css, wait }
 import server/scenarios { TestClient, kill, start }
-import ../share/stacking { TowerLimits, box }
+import ../share/samples { box }
+import ../share/stacking { TowerLimits }
 import ./approvals { Outcome }
-import ./cartons { CartonDetails, remeasure, tea }
+import ./cartons { CartonDetails }
 import ./helpers/accounts { signed_in }
+import ./helpers/warehouse {
+  Warehouse, correct_kind, described, euro, euro_id, industrial, industrial_id, open_with_two_kinds,
+  remeasure, retire_kind, set_limits, tea,
+}
 import ./history
-import ./kinds { correct_kind, euro, industrial, retire_kind }
-import ./limits { set_limits }
 import ./main { play }
-import ./patterns { Warehouse, described, open_warehouse }
+import ./patterns
 import ./sheets
-import ./two_kinds { euro_id, industrial_id, recommendations }
 
 // The admin has approved three patterns for tea. Block holds 48 on Euro, and on Industrial, Brick
 // holds 60 and Spare holds 54.
 data Scene { house: Warehouse, admin: TestClient, block: Text, brick: Text, spare: Text }
 
 fn open_scene() -> Scene {
-  (house, admin) = (open_warehouse(tea()), signed_in("admin"))
-  _ = admin.send(Server.kinds.add(industrial()))
-  block = house.add("Block", "4C 4C")
-  brick = house.add("Brick", "3L 3L 4C", kind_id: industrial_id)
+  admin = signed_in("admin")
+  (house, block, brick) = open_with_two_kinds(approved_by: admin)
   spare = house.add("Spare", "3L 3L 3L", kind_id: industrial_id)
-  for id in [block, brick, spare] { admin.send(Server.approvals.approve(house.look_at(id))) }
-
+  house.approve(spare, by: admin)
   Scene { house, admin, block, brick, spare }
 }
 
@@ -117,11 +116,11 @@ test "a pattern that has changed since the look is refused, and doesn't hold up 
         :changed("Someone has edited it or sent it back since you looked.")
       }
       4 => {
-        admin.send(Server.approvals.send_back(house.look_at(id), "Leans"))
+        house.send_back(id, "Leans", by: admin)
         :changed("Someone has edited it or sent it back since you looked.")
       }
       5 => {
-        admin.send(Server.approvals.approve(house.look_at(id)))
+        house.approve(id, by: admin)
         :changed("It's already approved.")
       }
       else => {
@@ -188,7 +187,7 @@ test "one press approves a corrected pallet's patterns again, and every screen f
     }
 
     expect house.sue.send(Server.sheets.queue()).is_empty()
-    expect recommendations(house) == ["Brick 60", "Block 48", "Brick 60"]
+    expect house.recommendations() == ["Brick 60", "Block 48", "Brick 60"]
     expect scene.sues_approvals()
       == ["sue approved Brick, for Tea on Industrial", "sue approved Spare, for Tea on Industrial"]
     expect house.sheet(scene.block).status is :approved("Admin", _)
@@ -216,7 +215,7 @@ test "a lapsed pattern that doesn't fit is named, and stays in the queue"
     expect message(tab)
       == ["2 patterns were approved. 1 wasn't:", "Brick, for TEA-12 on Industrial: It doesn't fit."]
     expect queue(tab) == ["Brick, for Tea"] and button(tab) is none
-    expect recommendations(house) == ["Spare 54", "Block 48", "Spare 54"]
+    expect house.recommendations() == ["Spare 54", "Block 48", "Spare 54"]
     expect house.sheet(scene.spare).fit.grams == 629_000
   })
 }
@@ -251,7 +250,7 @@ test "seventy lapsed patterns take three presses" with scenarios, test_tabs {
       details = CartonDetails { ..tea(), code: "TEA-12-{number}", name: "Tea {number}" }
       carton_id = house.ann.send(Server.cartons.add(details))
       id = house.ann.send(Server.patterns.add(carton_id, described("Block", "4C 4C")))
-      scene.admin.send(Server.approvals.approve(house.look_at(id)))
+      house.approve(id, by: scene.admin)
     }
 
     correct_kind(scene.admin, euro_id, box(1_200, 810, 144, 25))
@@ -432,7 +431,7 @@ test "patterns that leave the queue as the call is on its way are named, though 
     tab.set_network(:late_request(5s))
     press_and_confirm(tab, 2)
     scene.admin.send(Server.patterns.delete(house.look_at(scene.brick)))
-    scene.admin.send(Server.approvals.approve(house.look_at(scene.spare)))
+    house.approve(scene.spare, by: scene.admin)
     wait(10s)
     expect message(tab) == [
       "0 patterns were approved. 2 weren't:",

@@ -1,24 +1,9 @@
 import test_tabs { css, wait }
-import server/scenarios { TestClient, anonymous }
-import ../share/measures { Measurements }
-import ../share/stacking { box }
+import server/scenarios { anonymous }
+import ../share/samples { box }
 import ./helpers/accounts { invited, signed_in }
+import ./helpers/warehouse { open_warehouse, remeasure, tomatoes }
 import ./main { play }
-import ./patterns { open_warehouse }
-
-pub fn tomatoes() -> CartonDetails {
-  measurements = Measurements { length: 400, width: 300, height: 250, weight: 12.5 }
-  CartonDetails { code: "TOM-12", name: "Tomatoes", measurements }
-}
-
-pub fn tea() -> CartonDetails {
-  CartonDetails { code: "TEA-12", name: "Tea", measurements: box(400, 300, 250, 10) }
-}
-
-pub fn remeasure(packer: TestClient, id: Str, measurements: Measurements) {
-  was = packer.send(Server.cartons.get(id)).details
-  _ = packer.send(Server.cartons.correct(id, Edit.of(was, CartonDetails { ..was, measurements })))
-}
 
 test "a carton that one packer records is listed for another" with scenarios, test_tabs {
   play(() => {

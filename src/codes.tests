@@ -1,9 +1,9 @@
 import calls { Edit }
 import test_tabs { css }
 import server/scenarios
-import ./cartons { CartonDetails, tea }
+import ./cartons { CartonDetails }
+import ./helpers/warehouse { open_warehouse, tea }
 import ./main { play }
-import ./patterns { open_warehouse }
 
 fn coded(code: Str) -> CartonDetails { CartonDetails { ..tea(), code } }
 

@@ -1,11 +1,13 @@
 import test_tabs { css, wait }
 import server/scenarios
-import ../share/stacking { box }
-import ./cartons { CartonDetails, remeasure, tea }
-import ./kinds { correct_kind, industrial }
+import ../share/samples { box }
+import ./cartons { CartonDetails }
+import ./helpers/warehouse {
+  correct_kind, described, industrial, industrial_id, open_with_two_kinds, remeasure, tea,
+}
+import ./kinds
 import ./main { play }
-import ./patterns { described }
-import ./two_kinds { industrial_id, open_with_two_kinds, recommendations }
+import ./patterns
 
 test "a kind's correction is previewed before it's saved" with scenarios, test_tabs {
   play(() => {
@@ -72,6 +74,6 @@ test "retiring a kind is previewed before it's saved" with scenarios, test_tabs 
       "Brick, 60 cartons → nothing to recommend",
     ]
     tab.click("Cancel")
-    expect recommendations(house) == ["Brick 60", "Block 48", "Brick 60"]
+    expect house.recommendations() == ["Brick 60", "Block 48", "Brick 60"]
   })
 }

@@ -1,19 +1,18 @@
 import calls { Edit, Seen }
 import test_tabs { css }
 import server/scenarios
-import ../share/stacking { box, euro_tower }
-import ./approvals
-import ./cartons { remeasure, tomatoes }
-import ./limits { set_tower }
+import ../share/samples { box, euro_tower }
+import ./cartons
+import ./helpers/warehouse { described, open_warehouse, remeasure, set_tower, tomatoes }
 import ./main { play }
-import ./patterns { described, open_warehouse }
+import ./patterns
 
 test "the history says who did what, newest first, and outlasts the carton"
     with scenarios, test_tabs {
   play(() => {
     house = open_warehouse()
     (ann, sue, id) = (house.ann, house.sue, house.add("Block", "4C 4C"))
-    sue.send(Server.approvals.send_back(house.look_at(id), "It leans."))
+    house.send_back(id, "It leans.")
     _ = ann.send(
       Server.patterns.update(id, Edit.of(house.sheet(id).details, described("Brick", "3L")))
     )

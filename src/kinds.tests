@@ -1,32 +1,12 @@
 import test_tabs { css }
 import server/scenarios { TestClient }
-import ../share/measures { Measurements }
-import ../share/stacking { TowerLimits, box }
+import ../share/samples { box }
+import ../share/stacking { TowerLimits }
 import ./helpers/accounts { invited, signed_in }
-import ./limits { set_limits }
+import ./helpers/warehouse {
+  bring_kind_back, correct_kind, euro, industrial, retire_kind, set_limits,
+}
 import ./main { play }
-
-pub fn euro() -> KindDetails {
-  KindDetails { name: "Euro", measurements: box(1_200, 800, 144, 25) }
-}
-
-pub fn industrial() -> KindDetails {
-  KindDetails { name: "Industrial", measurements: box(1_200, 1_000, 162, 35) }
-}
-
-pub fn correct_kind(who: TestClient, id: Int, measurements: Measurements, name: Str? = none) {
-  was = who.send(Server.kinds.get(id)).details
-  typed = KindDetails { name: name else was.name, measurements }
-  _ = who.send(Server.kinds.correct(id, Edit.of(was, typed)))
-}
-
-pub fn retire_kind(who: TestClient, id: Int) {
-  who.send(Server.kinds.retire(Seen.of(who.send(Server.kinds.get(id)))))
-}
-
-pub fn bring_kind_back(who: TestClient, id: Int) {
-  who.send(Server.kinds.bring_back(Seen.of(who.send(Server.kinds.get(id)))))
-}
 
 fn details_of_all(who: TestClient) -> List<KindDetails> {
   who.send(Server.kinds.list()).map(kind => copy kind.details)

@@ -1,25 +1,11 @@
 import test_tabs { css, wait }
-import server/scenarios { TestClient }
-import ../share/stacking { Tower, box, euro_tower }
+import server/scenarios
+import ../share/samples { box, euro_tower }
+import ../share/stacking { Tower }
 import ./helpers/accounts { invited, signed_in }
-import ./kinds { KindDetails, correct_kind, euro, industrial }
+import ./helpers/warehouse { correct_kind, industrial, open_warehouse, set_limits, set_tower }
+import ./kinds { KindDetails }
 import ./main { play }
-import ./patterns { open_warehouse }
-
-pub fn set_limits(supervisor: TestClient, tower: TowerLimits) {
-  was = supervisor.send(Server.limits.current())
-  _ = supervisor.send(Server.limits.set(Edit.of(was, some(copy tower))))
-}
-
-// Sets the limits and the measurements of the first kind, which is added as Euro if there's none.
-pub fn set_tower(supervisor: TestClient, tower: Tower) {
-  set_limits(supervisor, tower.limits())
-  if supervisor.send(Server.kinds.list()).is_empty() {
-    _ = supervisor.send(Server.kinds.add(KindDetails { ..euro(), measurements: tower.pallet }))
-  } else {
-    correct_kind(supervisor, 0, tower.pallet)
-  }
-}
 
 test "a supervisor sets the limits, and a packer reads them" with scenarios, test_tabs {
   play(() => {

@@ -2,15 +2,18 @@
 // the newest, whether or not anyone has read them. So this goes through the page.
 import test_tabs { BrowserTab, css, wait }
 import server/scenarios
-import ../share/stacking { box }
-import ./cartons { CartonDetails, remeasure, tomatoes }
+import ../share/samples { box }
+import ./cartons { CartonDetails }
 import ./helpers/accounts { id_of, sign_in_by_form, signed_in }
+import ./helpers/warehouse {
+  correct_kind, described, euro, industrial, open_warehouse, remeasure, retire_kind, set_limits,
+  tomatoes,
+}
 import ./history
-import ./kinds { KindDetails, correct_kind, euro, industrial, retire_kind }
-import ./limits { set_limits }
+import ./kinds { KindDetails }
 import ./main { play }
 import ./model { Limit, Pack }
-import ./patterns { described, open_warehouse }
+import ./patterns
 import ./people
 
 // There are two cartons, and each has one pattern. It's the first that gets corrected.

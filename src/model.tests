@@ -4,13 +4,17 @@
 import calls { Edit, Seen }
 import server/scenarios { kill, start }
 import ../share/measures { Measurements }
-import ../share/stacking { TowerLimits, box, euro_tower, rows_of }
+import ../share/samples { box, euro_tower, rows_of }
+import ../share/stacking { TowerLimits }
 import ./approvals
-import ./cartons { CartonDetails, ShownCarton, tomatoes }
-import ./kinds { KindDetails, ShownKind, euro, industrial }
+import ./cartons { CartonDetails, ShownCarton }
+import ./helpers/warehouse {
+  Warehouse, correct_kind, described, euro, industrial, open_warehouse, set_limits, tomatoes,
+}
+import ./kinds { KindDetails, ShownKind }
 import ./limits
 import ./main { play }
-import ./patterns { PatternDetails, Warehouse, described, open_warehouse }
+import ./patterns { PatternDetails }
 import ./sheets { Sheet }
 
 // There are few of each thing, so that steps often meet. Between them they make overhangs and ties.

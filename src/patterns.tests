@@ -1,54 +1,18 @@
 import test_tabs { BrowserTab, css, wait }
-import server/scenarios { TestClient }
-import ../share/stacking { Tower, box, euro_tower, rows_of }
-import ./approvals
-import ./cartons { remeasure, tomatoes }
+import server/scenarios
+import ../share/samples { box, euro_tower }
+import ../share/stacking { Tower }
+import ./cartons
 import ./helpers/accounts { invited, signed_in }
-import ./kinds { euro }
-import ./limits { set_limits, set_tower }
+import ./helpers/warehouse {
+  Warehouse, described, euro, open_warehouse, remeasure, set_limits, set_tower, tomatoes,
+}
+import ./kinds
 import ./main { play }
 
-pub fn described(name: Str, rows: Str, kind_id: Int = 0) -> PatternDetails {
-  PatternDetails { name, kind_id, rows: rows_of(rows) }
-}
-
-// Most scenes start from this. Sue is a supervisor, and has set up `euro_tower`, with Euro as kind
-// 0. Ann is a packer, and has recorded one carton.
-pub type Warehouse { pub sue: TestClient, pub ann: TestClient, pub carton_id: Text }
-
-pub fn open_warehouse(carton: records.CartonDetails = tomatoes()) -> Warehouse {
-  (sue, ann) = (invited("sue", :supervisor), invited("ann"))
-  set_tower(sue, euro_tower())
-  carton_id = ann.send(Server.cartons.add(carton))
-  Warehouse { sue, ann, carton_id }
-}
-
-// Has Ann add a pattern, and returns its id.
-pub fn Warehouse.add(self, name: Str, rows: Str, kind_id: Int = 0) -> Text {
-  @ann.send(Server.patterns.add(@carton_id, described(name, rows, kind_id: kind_id)))
-}
-
-pub fn Warehouse.sheet(self, id: Str) -> sheets.Sheet { @sue.send(Server.sheets.get(id)) }
-pub fn Warehouse.look_at(self, id: Str) -> Seen<Versions> { Seen.of(@sheet(id).versions) }
-
-pub fn Warehouse.approve(self, id: Str) { @sue.send(Server.approvals.approve(@look_at(id))) }
-
-pub fn Warehouse.send_back(self, id: Str, reason: Str) {
-  @sue.send(Server.approvals.send_back(@look_at(id), reason))
-}
-
-// Has someone edit a pattern's rows.
-pub fn Warehouse.lay_out(self, who: TestClient, id: Str, rows: Str) {
-  was = @sheet(id).details
-  _ = who.send(Server.patterns.update(id, Edit.of(was, PatternDetails {
-    ..was,
-    rows: rows_of(rows),
-  })))
-}
-
 // Each pattern's name, count and check, in the order that they're listed.
-fn Warehouse.summary(self) -> List<Text> {
-  @ann.send(Server.sheets.for_carton(@carton_id)).map(sheet => {
+fn summary(house: Warehouse) -> List<Text> {
+  house.ann.send(Server.sheets.for_carton(house.carton_id)).map(sheet => {
     "{sheet.details.name} {if sheet.fit.passes() { "{sheet.fit.cartons()}" } else { "fails" }}"
   })
 }
@@ -57,13 +21,13 @@ test "every pattern is rechecked when its carton or the limits change" with scen
   play(() => {
     house = open_warehouse()
     _ = (house.add("Brick", "3L 4C"), house.add("Wide", "3L 3L 3L"), house.add("Block", "4C 4C"))
-    expect house.summary() == ["Block 48", "Brick 42", "Wide fails"]
+    expect summary(house) == ["Block 48", "Brick 42", "Wide fails"]
 
     remeasure(house.ann, house.carton_id, box(400, 260, 200, 12.5))
-    expect house.summary() == ["Wide 72", "Block 64", "Brick 56"]
+    expect summary(house) == ["Wide 72", "Block 64", "Brick 56"]
 
     set_tower(house.sue, Tower { ..euro_tower(), max_weight: 500 })
-    expect house.summary() == ["Wide 36", "Brick 35", "Block 32"]
+    expect summary(house) == ["Wide 36", "Brick 35", "Block 32"]
   })
 }
 
@@ -93,7 +57,7 @@ test "any packer can edit a pattern, but not delete someone else's" with scenari
     before_the_edit = house.look_at(id)
     change = Edit.of(described("Block", "4C 4C"), described("Block", "4C 3C"))
     _ = bo.send(Server.patterns.update(id, change))
-    expect house.summary() == ["Block 42"]
+    expect summary(house) == ["Block 42"]
 
     expect not bo.send(Server.sheets.get(id)).may_delete
     expect bo.send(Server.patterns.delete(house.look_at(id))) fails e
@@ -101,7 +65,7 @@ test "any packer can edit a pattern, but not delete someone else's" with scenari
     expect house.ann.send(Server.patterns.delete(before_the_edit)) fails e
       and e.code == "changed_elsewhere"
     house.ann.send(Server.patterns.delete(house.look_at(id)))
-    expect house.summary().is_empty()
+    expect summary(house).is_empty()
   })
 }
 
@@ -136,7 +100,7 @@ test "a carton isn't deleted if its patterns have changed, even if there are jus
 
     expect house.sue.send(Server.cartons.delete(Seen.of(as_it_was))) fails e
       and e.code == "changed_elsewhere"
-    expect house.summary() == ["Brick 42"]
+    expect summary(house) == ["Brick 42"]
   })
 }
 
@@ -188,7 +152,7 @@ test "a packer describes a pattern, and sees it checked as they type" with scena
     tab.type("Note for packers", "Labels out.")
     tab.click("Save pattern")
     expect tab.texts(css("figcaption")) == ["Every layer 3 crosswise, then 3 lengthwise"]
-    expect tab.is_visible("Labels out.") and house.summary() == ["Brick 36"]
+    expect tab.is_visible("Labels out.") and summary(house) == ["Brick 36"]
   })
 }
 
@@ -206,7 +170,7 @@ test "a packer copies a pattern, and then turns and reorders its rows" with scen
     tab.press("space")
     tab.click("Save pattern")
     expect tab.texts(css("figcaption")) == ["Every layer 2 lengthwise, then 4 crosswise"]
-    expect house.summary() == ["Block 36", "Brick 36"]
+    expect summary(house) == ["Block 36", "Brick 36"]
   })
 }
 
@@ -220,7 +184,7 @@ test "a pattern's rows outlast a look at the tower's limits" with scenarios, tes
     tab.back()
     expect tab.texts(css(".total")) == ["42 cartons 6 layers of 7"]
     tab.click("Save pattern")
-    expect house.summary() == ["Brick 42"]
+    expect summary(house) == ["Brick 42"]
   })
 }
 
@@ -232,7 +196,7 @@ test "a pattern is added once, whatever the network does" with scenarios, test_t
     tab.set_network(each(:lost_request(1), :lost_reply(1), :repeat(5s)))
     tab.click("Save pattern")
     wait(45s)
-    expect house.summary() == ["Single 18"] and tab.texts(css("h1")) == ["Single"]
+    expect summary(house) == ["Single 18"] and tab.texts(css("h1")) == ["Single"]
   })
 }
 
@@ -244,7 +208,7 @@ test "a packer starts from a suggested layer" with scenarios, test_tabs {
     tab.click("Use 2 rows of 4 crosswise")
     tab.type("Pattern name", "Block")
     tab.click("Save pattern")
-    expect house.summary() == ["Block 48"]
+    expect summary(house) == ["Block 48"]
   })
 }
 

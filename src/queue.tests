@@ -1,11 +1,10 @@
 // Which patterns the supervisors' queue shows, and in what order.
 import test_tabs { css, wait }
 import server/scenarios
-import ../share/stacking { box }
-import ./cartons { tea }
-import ./kinds { correct_kind }
+import ../share/samples { box }
+import ./cartons
+import ./helpers/warehouse { correct_kind, open_warehouse, tea }
 import ./main { play }
-import ./patterns { open_warehouse }
 
 fn numbered(name: Str, count: Int) -> List<Text> { List.filled_by(count, i => "{name} {i + 1}") }
 fn titles(names: [Text]) -> List<Text> { names.map(name => "{name}, for Tea") }

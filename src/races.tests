@@ -3,9 +3,9 @@
 // calls themselves, and the second checks that calls which overlap end as one of those orders does.
 import tasks
 import server/scenarios
+import ./helpers/warehouse { open_warehouse }
 import ./main { play }
 import ./model { Deed, Person, facts_of, look, stock }
-import ./patterns { open_warehouse }
 
 // The first pattern is waiting, and the second is approved. Both are on Euro.
 const deeds: List<(Person, Deed)> = [

@@ -1,11 +1,10 @@
 // The reason for sending a pattern back, as each screen shows it.
 import test_tabs { css, wait }
 import server/scenarios { kill, start }
-import ../share/stacking { box }
-import ./cartons { remeasure, tea }
+import ../share/samples { box }
 import ./helpers/accounts { invited }
+import ./helpers/warehouse { open_warehouse, remeasure, tea }
 import ./main { play }
-import ./patterns { open_warehouse }
 import ./sheets
 
 test "the next supervisor is shown why an edited pattern was sent back" with scenarios, test_tabs {

@@ -1,11 +1,10 @@
 import test_tabs { css, wait }
 import server/scenarios
-import ../share/stacking { box, euro_tower }
-import ./cartons { remeasure, tomatoes }
-import ./kinds { euro }
-import ./limits { set_tower }
+import ../share/samples { box, euro_tower }
+import ./cartons
+import ./helpers/warehouse { described, euro, open_warehouse, remeasure, set_tower, tomatoes }
 import ./main { play }
-import ./patterns { described, open_warehouse }
+import ./patterns
 import ./records { Approval, CartonDetails }
 import ./sheets
 

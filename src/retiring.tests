@@ -2,15 +2,17 @@
 import calls { Edit, Seen }
 import test_tabs { css, wait }
 import server/scenarios
-import ../share/stacking { box }
+import ../share/samples { box }
 import ./approvals
-import ./cartons { remeasure }
 import ./helpers/accounts { signed_in }
-import ./kinds { KindDetails, bring_kind_back, correct_kind, retire_kind }
+import ./helpers/warehouse {
+  Warehouse, bring_kind_back, correct_kind, described, euro_id, industrial_id, open_with_two_kinds,
+  remeasure, retire_kind,
+}
+import ./kinds { KindDetails }
 import ./main { play }
-import ./patterns { Warehouse, described }
+import ./patterns
 import ./sheets
-import ./two_kinds { euro_id, industrial_id, open_with_two_kinds, recommendations }
 
 fn queued(house: Warehouse) -> List<Text> {
   names = house.sue.send(Server.sheets.queue()).map(sheet => Text(sheet.details.name))
@@ -29,7 +31,7 @@ test "a retired kind's patterns are out of the running, and are judged afresh on
     office.click("Retire kind")
     expect office.texts(css("tbody tr"))[1].contains("Retired")
 
-    expect recommendations(house) == ["Block 48", "Block 48", "nothing"]
+    expect house.recommendations() == ["Block 48", "Block 48", "nothing"]
       and queued(house).is_empty()
     expect house.approve(spare) fails e
       and e.message == "Industrial is retired, so this pattern can't be approved."
@@ -45,7 +47,7 @@ test "a retired kind's patterns are out of the running, and are judged afresh on
     office.click("Tower")
     office.click("Bring back Industrial")
     expect queued(house) == ["Block", "Brick", "Spare"]
-    expect recommendations(house) == ["nothing", "nothing", "nothing"]
+    expect house.recommendations() == ["nothing", "nothing", "nothing"]
     office.click("History")
     expect office.texts(css(".history p"))[..3] == [
       "sue brought back the pallet Industrial",

@@ -1,13 +1,13 @@
 // These read back what the page draws and prints for a pattern.
 import test_tabs { BrowserTab, css, wait }
 import server/scenarios
-import ../share/stacking { box, rows_of }
-import ./approvals
-import ./cartons { remeasure, tomatoes }
+import ../share/samples { box, rows_of }
+import ./cartons
 import ./helpers/accounts { signed_in }
-import ./kinds { KindDetails, correct_kind, euro }
+import ./helpers/warehouse { correct_kind, euro, open_warehouse, remeasure, tomatoes }
+import ./kinds { KindDetails }
 import ./main { play }
-import ./patterns { open_warehouse }
+import ./patterns
 import ./people
 
 // Gives a carton's place in the drawing, as "x y length width". Its drawing's first is number 1.
@@ -153,7 +153,7 @@ test "every screen fits a phone and a desk, with the longest words that can be s
     })
 
     house.approve(ids[0])
-    house.sue.send(Server.approvals.send_back(house.look_at(ids[1]), text))
+    house.send_back(ids[1], text)
     house.send_back(ids[2], text)
     house.lay_out(house.ann, ids[2], "4C")
     screens = [

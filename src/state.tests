@@ -3,10 +3,9 @@
 // can't cover for another.
 
 import ../share/measures { Deck }
-import ../share/stacking { TowerLimits, box, euro_tower }
-import ./cartons { tomatoes }
-import ./kinds { euro, industrial }
-import ./patterns { described }
+import ../share/samples { box, euro_tower }
+import ../share/stacking { TowerLimits }
+import ./helpers/warehouse { described, euro, industrial, tomatoes }
 import ./records { Approval, CartonDetails, Event, KindDetails, Review, SendingBack }
 
 data Caller { id: Str, role: Role }

@@ -2,13 +2,14 @@
 import calls { Edit }
 import test_tabs { css, wait }
 import server/scenarios { anonymous, kill, start }
-import ../share/stacking { box }
+import ../share/samples { box }
 import ./approvals
-import ./cartons { CartonDetails, remeasure, tomatoes }
+import ./cartons { CartonDetails }
 import ./helpers/accounts { id_of, invited, signed_in }
+import ./helpers/warehouse { Warehouse, described, open_warehouse, remeasure, tomatoes }
 import ./history
 import ./main { play, race }
-import ./patterns { Warehouse, described, open_warehouse }
+import ./patterns
 import ./people
 import ./sheets
 
@@ -165,10 +166,10 @@ test "a supervisor who has been demoted can't approve, and what they approved st
   play(() => {
     (house, sam) = (open_warehouse(), invited("sam", :supervisor))
     (block, brick) = (house.add("Block", "4C 4C"), house.add("Brick", "3L 4C"))
-    sam.send(Server.approvals.approve(house.look_at(brick)))
+    house.approve(brick, by: sam)
     admin = signed_in("admin")
     admin.send(Server.people.set_role(id_of(admin, "sam"), :packer))
-    expect sam.send(Server.approvals.approve(house.look_at(block))) fails e and e.kind is :forbidden
+    expect house.approve(block, by: sam) fails e and e.kind is :forbidden
     expect house.sheet(brick).is_recommended
   })
 }
@@ -179,8 +180,7 @@ test "a stranger can't read or change the book" with scenarios {
     id = house.add("Block", "4C 4C")
     expect stranger.send(Server.sheets.get(id)) fails e and e.kind is :signed_out
     expect stranger.send(Server.cartons.add(tomatoes())) fails e and e.kind is :signed_out
-    expect stranger.send(Server.approvals.approve(house.look_at(id))) fails e
-      and e.kind is :signed_out
+    expect house.approve(id, by: stranger) fails e and e.kind is :signed_out
   })
 }
 

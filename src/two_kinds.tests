@@ -2,37 +2,17 @@
 import calls { Edit }
 import test_tabs { css, wait }
 import server/scenarios
-import ../share/stacking { TowerLimits, box }
-import ./cartons { remeasure, tea }
-import ./kinds { correct_kind, euro, industrial, retire_kind }
-import ./limits { set_limits }
+import ../share/samples { box }
+import ../share/stacking { TowerLimits }
+import ./cartons
+import ./helpers/warehouse {
+  correct_kind, described, euro, euro_id, industrial, industrial_id, open_warehouse,
+  open_with_two_kinds, remeasure, retire_kind, set_limits, tea,
+}
+import ./kinds
 import ./main { play }
-import ./patterns { Warehouse, described, open_warehouse }
+import ./patterns
 import ./sheets
-
-pub const euro_id = 0
-pub const industrial_id = 1
-
-// Returns the warehouse with the ids of two approved patterns for tea. Block holds 48 on Euro, and
-// Brick holds 60 on Industrial.
-pub fn open_with_two_kinds() -> (Warehouse, Text, Text) {
-  house = open_warehouse(tea())
-  expect house.sue.send(Server.kinds.add(industrial())) == industrial_id
-  (block, brick) =
-    (house.add("Block", "4C 4C"), house.add("Brick", "3L 3L 4C", kind_id: industrial_id))
-  house.approve(block)
-  house.approve(brick)
-  (house, block, brick)
-}
-
-// What the list of cartons recommends: overall, on Euro and on Industrial.
-pub fn recommendations(house: Warehouse) -> List<Text> {
-  scopes: List<Int?> = [none, euro_id, industrial_id]
-  scopes.map(kind_id => {
-    best = house.ann.send(Server.cartons.list(kind_id))[0].recommended else return "nothing"
-    "{best.name} {best.fit.cartons()}"
-  })
-}
 
 test "the list has the overall recommendation, and can be switched to one kind"
     with scenarios, test_tabs {
@@ -168,11 +148,11 @@ test "a new limit is previewed for each kind, and can change which is best overa
     expect tab.texts(css(".effects li"))
       == ["Tea (TEA-12) on Industrial Brick, 60 cartons → Brick, 50 cartons"]
     tab.click("Save limits")
-    expect recommendations(house) == ["Brick 50", "Block 48", "Brick 50"]
+    expect house.recommendations() == ["Brick 50", "Block 48", "Brick 50"]
     expect house.sheet(brick).fit.grams == 535_000
 
     set_limits(house.sue, TowerLimits { max_height: 1_800, max_weight: 534.999 })
-    expect recommendations(house) == ["Block 48", "Block 48", "Brick 40"]
+    expect house.recommendations() == ["Block 48", "Block 48", "Brick 40"]
     expect house.sheet(brick).is_recommended and not house.sheet(brick).is_best_overall
   })
 }
@@ -183,12 +163,12 @@ test "a tie between kinds goes to fewer layers, and then to the older pattern" w
     _ = house.sue.send(Server.kinds.add(industrial()))
     house.approve(house.add("Older", "4C 4C", kind_id: industrial_id))
     house.approve(house.add("Newer", "4C 4C"))
-    expect recommendations(house) == ["Older 48", "Newer 48", "Older 48"]
+    expect house.recommendations() == ["Older 48", "Newer 48", "Older 48"]
 
     // Weight allows 5 layers of 8, or 4 of 10.
     house.approve(house.add("Low", "3L 3L 4C", kind_id: industrial_id))
     set_limits(house.sue, TowerLimits { max_height: 1_800, max_weight: 440 })
-    expect recommendations(house) == ["Low 40", "Newer 40", "Low 40"]
+    expect house.recommendations() == ["Low 40", "Newer 40", "Low 40"]
   })
 }
 
@@ -309,15 +289,15 @@ test "a new length or width lapses a kind's approvals, and a new name, height or
     expect tab.texts(css(".queue h2, .story"))
       == ["Brick, for Tea", "The pallet has been corrected since sue approved this: {change}."]
     expect house.lay_out(house.ann, brick, "1L") fails e and e.kind is :forbidden
-    expect recommendations(house) == ["Block 48", "Block 48", "nothing"]
+    expect house.recommendations() == ["Block 48", "Block 48", "nothing"]
     expect house.sheet(block) == sheets.Sheet { ..on_euro, is_best_overall: true }
 
     correct_kind(house.sue, industrial_id, industrial().measurements)
-    expect recommendations(house) == ["Brick 60", "Block 48", "Brick 60"]
+    expect house.recommendations() == ["Brick 60", "Block 48", "Brick 60"]
 
     correct_kind(house.sue, industrial_id, box(1_200, 1_000, 301, 36), name: "UK")
     expect house.sheet(brick).status is :approved(_, _) and house.sheet(brick).fit.layers == 5
-    expect recommendations(house) == ["Brick 50", "Block 48", "Brick 50"]
+    expect house.recommendations() == ["Brick 50", "Block 48", "Brick 50"]
     tab.click("History")
     expect tab.texts(css(".history p")).count(line => line.contains("corrected the pallet")) == 3
   })

@@ -1,4 +1,5 @@
-import ../../share/stacking { RowCount, box, euro_tower, rows_of }
+import ../../share/samples { box, euro_tower, rows_of }
+import ../../share/stacking
 
 test "a layer is centered on the pallet" {
   placed = lay_out(rows_of("2L 3C"), box(400, 300, 250, 1), euro_tower().pallet)

@@ -1,4 +1,4 @@
-import ../../share/stacking { box, euro_tower }
+import ../../share/samples { box, euro_tower }
 
 fn suggested(carton: Measurements) -> List<Text> {
   suggest(carton, euro_tower()).map(it => "{rows_in_words(it.rows)}: {it.fit.cartons()}")
