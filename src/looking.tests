@@ -5,6 +5,7 @@ import server/scenarios
 import ../share/samples { box }
 import ./cartons { CartonDetails }
 import ./helpers/accounts { id_of, sign_in_by_form, signed_in }
+import ./helpers/model { Limit, Pack }
 import ./helpers/warehouse {
   correct_kind, described, euro, industrial, open_warehouse, remeasure, retire_kind, set_limits,
   tomatoes,
@@ -12,7 +13,6 @@ import ./helpers/warehouse {
 import ./history
 import ./kinds { KindDetails }
 import ./main { play }
-import ./model { Limit, Pack }
 import ./patterns
 import ./people
 

@@ -3,9 +3,9 @@
 // calls themselves, and the second checks that calls which overlap end as one of those orders does.
 import tasks
 import server/scenarios
-import ./helpers/warehouse { open_warehouse }
+import ./helpers/model { Book, Deed, Person, Screen, facts_of, look, stock }
+import ./helpers/warehouse { Warehouse, open_warehouse }
 import ./main { play }
-import ./model { Deed, Person, facts_of, look, stock }
 
 // The first pattern is waiting, and the second is approved. Both are on Euro.
 const deeds: List<(Person, Deed)> = [
@@ -25,6 +25,26 @@ const deeds: List<(Person, Deed)> = [
   (:packer, :delete_pattern(:first)),
   (:supervisor, :delete_carton),
 ]
+
+// Returns whether each was accepted.
+fn attempt_at_once(house: Warehouse, screen: Screen, pair: [(Person, Deed)]) -> List<Bool> {
+  simulate(only: [], () => tasks.map_index(2, i => screen.attempt(house, pair[i].0, pair[i].1)))
+}
+
+// Whether the model, in one of these orders, accepts the same changes and ends as the server has.
+fn ends_as_one_of(
+  orders: [List<Int>],
+  house: Warehouse,
+  seen: Book,
+  pair: [(Person, Deed)],
+  accepted: [Bool],
+) -> Bool {
+  found = facts_of(house)
+  orders.any(order => {
+    var book = copy seen
+    order.all(i => book.apply(pair[i].0, pair[i].1, seen) == accepted[i]) and book.facts() == found
+  })
+}
 
 test "any two changes from one screen end as the model says, in either order" with scenarios {
   set_time_limit(5m)
@@ -48,16 +68,8 @@ test "any two changes at once end as if one had come first" with scenarios {
   play(() => {
     house = open_warehouse()
     (seen, screen) = (stock(house), look(house))
-    accepted = simulate(only: [], () => {
-      tasks.map_index(2, i => screen.attempt(house, pair[i].0, pair[i].1))
-    })
-
-    found = facts_of(house)
-    expect [[0, 1], [1, 0]].any(order => {
-      var book = copy seen
-      order.all(i => book.apply(pair[i].0, pair[i].1, seen) == accepted[i])
-        and book.facts() == found
-    })
+    accepted = attempt_at_once(house, screen, pair)
+    expect ends_as_one_of([[0, 1], [1, 0]], house, seen, pair, accepted)
   })
 }
 
@@ -88,16 +100,9 @@ test "approving again and any other change end as the model says, in either orde
     if orders is [order] {
       for i in order { accepted[i] = screen.attempt(house, pair[i].0, pair[i].1) }
     } else {
-      accepted = simulate(only: [], () => {
-        tasks.map_index(2, i => screen.attempt(house, pair[i].0, pair[i].1))
-      })
+      accepted = attempt_at_once(house, screen, pair)
     }
 
-    found = facts_of(house)
-    expect orders.any(order => {
-      var book = copy seen
-      order.all(i => book.apply(pair[i].0, pair[i].1, seen) == accepted[i])
-        and book.facts() == found
-    })
+    expect ends_as_one_of(orders, house, seen, pair, accepted)
   })
 }
