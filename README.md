@@ -94,7 +94,7 @@ The server refuses a change that would give two cartons the same code, two kinds
 ## What's only tested
 
 Besides what's named above, that's the wording of refusals, signing in, keeping strangers out, who may invite, disable or give a role to whom, and that invitations end when their sender is disabled or demoted.
-- src/invitations.tests tries every link that was mailed against a plain model, while people are invited, disabled, enabled and given roles. test/older_invitation.sh opens a book whose invitations have no sender.
+- src/invitations.tests tries every link that was mailed against a plain model, while people are invited, disabled, enabled and given roles. test/book_before_senders.sh opens a book whose invitations have no sender.
 - src/model.tests compares the server with a plain model of two kinds, while a packer and a supervisor act from screens that may be out of date.
 - src/races.tests takes each pair of 15 changes, sends them in both orders, and also sends them at once. It does the same for approving again, against 20 changes. Calls that overlap are only tried in a sample of the orders that the server's tasks could take. src/together.tests has more races, crashes and a restart.
 - src/looking.tests presses the queue's buttons after mixes of corrections, new limits and time away. It also tries Delete, Retire and Bring back on screens that have been left open.
@@ -103,7 +103,7 @@ Besides what's named above, that's the wording of refusals, signing in, keeping 
 - src/access.tests checks that no reply to a packer or a stranger depends on someone's email address, including a refusal. It doesn't compare how long a reply takes.
 - test/directions.sh types Hebrew into every name, code, note and reason, and checks where Chromium draws each character on the screens, the printout and the messages. It tries other scripts and hidden characters on a pattern's screen and in the history.
 - src/state.tests breaks each rule on purpose, and test/large_book.sh runs the built server with 1,000 cartons on two kinds against a plain model, and then corrects a kind and approves its patterns again.
-- test/older_book.sh opens a book that an earlier release saved, which has two codes that look the same. test/one_pallet.sh opens two from just before there were kinds, and corrects Standard across a restart.
+- test/book_before_code_checks.sh opens a book that an earlier release saved, which has two codes that look the same. test/book_before_kinds.sh opens two from just before there were kinds, and corrects Standard across a restart.
 
 ## Limits
 

@@ -5,7 +5,7 @@ import json
 import re
 
 from browser import open_tab
-from large_book import ADMIN, PALLETS, TOWER, serve
+from built_server import ADMIN, LIMITS, PALLETS, serve
 
 TEA = {"length": 400, "width": 300, "height": 250, "weight": 10}
 BLOCK = [{"id": i, "lay": "crosswise", "count": 4} for i in range(2)]
@@ -32,7 +32,7 @@ def expect_drawn(tab, expected):
 
 def check_arabic_and_hebrew(client):
     client.call("account/sign_in", **ADMIN)
-    client.call("limits/set", change={"was": None, "now": TOWER})
+    client.call("limits/set", change={"was": None, "now": LIMITS})
     client.call("kinds/add", details={"name": "Euro", "measurements": PALLETS["Euro"]})
     tea, euro, first, second = "شاي", "אירו", "תה", "קפה"
     details = {"code": f"{tea}-12", "name": tea, "measurements": TEA}
@@ -130,7 +130,7 @@ def check_every_screen(admin):
     admin.call("account/sign_in", **ADMIN)
     sue = admin.add_member(text(), "sue@example.com", "supervisor")
     sue.invite(text(), "dee@example.com", "packer")
-    sue.call("limits/set", change={"was": None, "now": TOWER})
+    sue.call("limits/set", change={"was": None, "now": LIMITS})
     kinds = [{"name": text(), "measurements": PALLETS["Euro"]} for _ in range(3)]
     for kind in kinds:
         sue.call("kinds/add", details=kind)
@@ -213,7 +213,7 @@ def check_every_screen(admin):
             refusal(sue, "cartons/add", details=carton),
             refusal(sue, "kinds/add", details=kinds[0]),
             refusal(sue, "kinds/retire", seen=sue.call("kinds/get", id=0)),
-            refusal(sue, "limits/set", change={"was": TOWER, "now": TOWER | {"max_height": 1}}),
+            refusal(sue, "limits/set", change={"was": LIMITS, "now": LIMITS | {"max_height": 1}}),
             refusal(sue, "patterns/add", carton_id=tea, details=sheet(approved)["details"]),
             refusal(sue, "patterns/add", carton_id=tea, details=sheet(retired)["details"]),
         ])

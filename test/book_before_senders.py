@@ -1,10 +1,10 @@
-"""Opens older_invitation.tar.gz, the data folder of a release whose types are in saved/0003-*.
+"""Opens the data folder of a release that didn't save who sent an invitation (saved/0003-*).
 
-That release didn't save who sent an invitation, so don't make it afresh. Bob is an admin, and has
-invited Dee and Eve.
+Today's server couldn't save this book, so don't make it afresh. Bob is an admin, and has invited
+Dee and Eve.
 """
 
-from large_book import ADMIN, serve
+from built_server import ADMIN, serve
 
 
 def invitations(client):
@@ -24,4 +24,4 @@ def check(client):
     assert invitations(client) == {"Dee": None}
 
 
-serve(check, saved="older_invitation.tar.gz")
+serve(check, saved="book_before_senders.tar.gz")

@@ -1,11 +1,11 @@
-"""Opens older_book.tar.gz, the data folder of a release whose types are in saved/0001-*.
+"""Opens the data folder of a release that let a code have a hidden character (saved/0001-*).
 
 Today's server couldn't save this book, so don't make it afresh. It has two cartons:
 - TEA-12, with Block, which is approved, and Brick, which was sent back with "Leans".
 - TEA-12 followed by a zero-width space, with Pairs, which is approved.
 """
 
-from large_book import ADMIN, serve
+from built_server import ADMIN, serve
 
 TWIN = "TEA-12\u200b"
 
@@ -50,4 +50,4 @@ def check(client):
     check_twin(client, twin["carton"]["id"])
 
 
-serve(check, saved="older_book.tar.gz")
+serve(check, saved="book_before_code_checks.tar.gz")

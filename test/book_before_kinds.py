@@ -1,10 +1,10 @@
 """Opens two data folders of the last release that knew only one pallet (saved/0002-*).
 
 Today's server couldn't save these books, so don't make them afresh. HISTORY is what that release
-showed for one_pallet.tar.gz. no_limits.tar.gz has one carton, and nothing else.
+showed for the first. The second has one carton, and nothing else.
 """
 
-from large_book import ADMIN, serve
+from built_server import ADMIN, serve
 
 STANDARD = {
     "name": "Standard",
@@ -83,6 +83,6 @@ serve(
     opens_as_it_was,
     lapses_on_a_wider_pallet,
     comes_back_after_a_restart,
-    saved="one_pallet.tar.gz",
+    saved="book_before_kinds.tar.gz",
 )
-serve(opens_with_no_limits, saved="no_limits.tar.gz")
+serve(opens_with_no_limits, saved="book_before_kinds_no_limits.tar.gz")
