@@ -1,7 +1,7 @@
 # Notes
 
 ## Open questions
-There are none.
+- The tidying ticket's case 5 ends with Tea showing Brick on Industrial, though Sue has retired Industrial earlier in that case. A retired kind is never recommended, so Tea shows Block on Euro, as it did before that ticket. It shows Brick if Industrial has been brought back first. Was that step left out of the case? src/retiring.tests has both endings.
 
 ## Rules that must always hold
 Who may do what:

@@ -1,4 +1,4 @@
-import test_tabs { open_tab }
+import test_tabs { css, open_tab }
 import server/scenarios { Reply, anonymous, checkpoint, consistently }
 import ./helpers/accounts { invited, sign_in_by_form }
 import ./main { play }
@@ -18,6 +18,15 @@ test "signing in takes the right password, which its owner can change" with scen
     tab.type("New password", "another-password")
     tab.click("Change password")
     expect tab.is_visible("Your password has been changed.")
+  })
+}
+
+test "a visitor is told to ask for an invitation, and is offered no account"
+    with scenarios, test_tabs {
+  play(() => {
+    tab = open_tab("/")
+    expect tab.is_visible("New here? Ask a supervisor to invite you.")
+    expect tab.texts(css("button, a")) == ["Sign in", "Forgot your password?"]
   })
 }
 

@@ -2,11 +2,12 @@ import calls { Edit }
 import test_tabs { css, wait }
 import server/scenarios
 import ../share/samples { box, euro_tower }
-import ../share/stacking { Tower }
+import ../share/stacking { Tower, TowerLimits }
 import ./cartons
 import ./helpers/accounts { invited }
 import ./helpers/warehouse {
-  correct_kind, described, euro, industrial, open_warehouse, remeasure, set_tower, tea, tomatoes,
+  correct_kind, described, euro, euro_id, industrial, open_warehouse, open_with_two_kinds,
+  remeasure, set_limits, set_tower, tea, tomatoes,
 }
 import ./kinds
 import ./main { play }
@@ -279,6 +280,39 @@ test "Approve is refused once after any change to the pattern's own kind, and no
   })
 }
 
+test "of several changes, a refusal names the carton's, then the limits', and then the pattern's"
+    with scenarios, test_tabs {
+  play(() => {
+    house = open_warehouse(tea())
+    id = house.add("Block", "4C 4C")
+    tab = house.sue.open_tab("/approvals")
+    correct_kind(house.sue, euro_id, box(1_200, 800, 144, 26))
+    house.lay_out(house.ann, id, "3L 3L")
+    more_changes = each(0..=2)
+    if more_changes >= 1 {
+      set_limits(house.sue, TowerLimits { max_height: 1_900, max_weight: 1_000 })
+    }
+
+    if more_changes == 2 {
+      remeasure(house.ann, house.carton_id, box(400, 300, 250, 11))
+    }
+
+    wait(5s)
+
+    refusals = [
+      "Someone has edited this pattern or decided on it since you looked. Check it again.",
+      "The tower's limits have changed since you looked. Check the pattern again.",
+      "Someone has changed the carton since you looked. Check the pattern again.",
+    ]
+
+    tab.click("Approve Block for TEA-12 on Euro")
+    expect tab.is_visible(refusals[more_changes]) and house.sheet(id).status is :waiting
+    wait(1s)
+    tab.click("Approve Block for TEA-12 on Euro")
+    expect tab.is_visible("Block for TEA-12 on Euro is approved.")
+  })
+}
+
 test "a supervisor's own decision doesn't stop their next one" with scenarios, test_tabs {
   play(() => {
     house = open_warehouse()
@@ -294,6 +328,28 @@ test "a supervisor's own decision doesn't stop their next one" with scenarios, t
     tab.click("Delete pattern")
     tab.click("Delete")
     expect tab.is_visible("Nobody has described a pattern for this carton yet.")
+  })
+}
+
+test "Send back and both Deletes say what they'd do, and Cancel does nothing"
+    with scenarios, test_tabs {
+  play(() => {
+    (house, block, _) = open_with_two_kinds()
+    tab = house.sue.open_tab("/patterns/{block}")
+    question = css("dialog[open] h2, dialog[open] p")
+    tab.click("Send back Block for TEA-12 on Euro")
+    expect tab.texts(question) == ["Send back Block on Euro", "This takes back its approval."]
+    tab.click("Cancel")
+    expect house.sheet(block).status is :approved(_, _)
+
+    tab.click("Delete pattern")
+    expect tab.texts(question) == ["Delete Block on Euro?", "This can't be undone."]
+    tab.click("Cancel")
+    tab.click("Tea")
+    tab.click("Delete carton")
+    expect tab.texts(question) == ["Delete Tea?", "Its 2 patterns will go too, for good."]
+    tab.click("Cancel")
+    expect house.recommendations() == ["Brick 60", "Block 48", "Brick 60"]
   })
 }
 

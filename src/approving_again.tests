@@ -421,6 +421,24 @@ test "a pattern that lapses or comes to fit during the question isn't approved w
   })
 }
 
+test "a pattern that comes to overhang and is retired during the question is named as retired"
+    with scenarios, test_tabs {
+  play(() => {
+    ((house, _, _), admin) = (open_with_two_kinds(), signed_in("admin"))
+    remeasure(house.ann, house.carton_id, box(400, 300, 250, 11))
+    tab = house.sue.open_tab("/approvals")
+    tab.click("Approve 2 again")
+    correct_kind(admin, industrial_id, box(1_200, 990, 162, 35))
+    retire_kind(admin, industrial_id)
+    wait(5s)
+    tab.click("Approve again")
+    expect message(tab) == [
+      "1 pattern was approved. 1 wasn't:",
+      "Brick, for TEA-12 on Industrial: Industrial has been retired.",
+    ]
+  })
+}
+
 test "patterns that leave the queue as the call is on its way are named, though the button has gone"
     with scenarios, test_tabs {
   play(() => {

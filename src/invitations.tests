@@ -78,6 +78,16 @@ test "People says who sent each invitation last, on a phone too" with scenarios,
   })
 }
 
+test "a supervisor deletes an invitation on People, which ends its link" with scenarios, test_tabs {
+  play(() => {
+    sue = invited("sue", :supervisor)
+    dees = send_invitation(sue, "dee")
+    tab = sue.open_tab("/people")
+    tab.click("Delete dee@example.com")
+    expect accounts(tab) == ["admin@example.com", "sue@example.com"] and not follow_link(dees)
+  })
+}
+
 // ## Any order of events
 
 // Bob starts as an admin and Sue as a supervisor. The other two have to be invited.

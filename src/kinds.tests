@@ -4,7 +4,7 @@ import ../share/samples { box }
 import ../share/stacking { TowerLimits }
 import ./helpers/accounts { invited, signed_in }
 import ./helpers/warehouse {
-  bring_kind_back, correct_kind, euro, industrial, retire_kind, set_limits,
+  bring_kind_back, correct_kind, euro, industrial, open_warehouse, retire_kind, set_limits,
 }
 import ./main { play }
 
@@ -38,6 +38,17 @@ test "a supervisor adds and corrects kinds, and a packer reads them" with scenar
       "Admin added the pallet Big: 1,200 × 1,000 × 162 mm, 35 kg",
       "Admin added the pallet Euro: 1,200 × 800 × 144 mm, 25 kg",
     ]
+  })
+}
+
+test "a typical kind is added with nothing typed" with scenarios, test_tabs {
+  play(() => {
+    tab = open_warehouse().sue.open_tab("/tower")
+    tab.click("Add a kind")
+    tab.click("48 × 40 inch")
+    tab.click("Save kind")
+    expect tab.texts(css("tbody tr"))[1]
+      == "48 × 40 inch 1,219 × 1,016 × 141 mm 22 kg 1,659 mm and 978 kg In use Correct Retire"
   })
 }
 

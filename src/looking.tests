@@ -216,3 +216,29 @@ test "a correction that overtakes Bring back refuses just that press" with scena
     expect not admin.send(Server.kinds.get(id)).is_retired
   })
 }
+
+test "Bring back is refused once if the kind was retired while Tower was open"
+    with scenarios, test_tabs {
+  play(() => {
+    (house, admin) = (open_warehouse(), signed_in("admin"))
+    id = admin.send(Server.kinds.add(industrial()))
+    was_brought_back_here = each(false, true)
+    if was_brought_back_here { retire_kind(admin, id) }
+    tab = house.sue.open_tab("/tower")
+
+    // The reply is lost, so the kind is retired again by the time that her press is answered.
+    if was_brought_back_here {
+      tab.set_network(:lost_reply(1))
+      tab.click("Bring back Industrial")
+      expect not admin.send(Server.kinds.get(id)).is_retired
+    }
+
+    retire_kind(admin, id)
+    wait(1m)
+    for is_refused in [true, false] {
+      tab.click("Bring back Industrial")
+      expect admin.send(Server.kinds.get(id)).is_retired == is_refused
+      wait(1s)
+    }
+  })
+}

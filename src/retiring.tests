@@ -83,6 +83,37 @@ test "a retired kind's patterns are marked, and keep their approvals and reasons
   })
 }
 
+test "the list stays on a kind that's retired, and offers it only until it's switched away"
+    with scenarios, test_tabs {
+  play(() => {
+    (house, _, _) = open_with_two_kinds()
+    tab = house.ann.open_tab("/")
+    tab.type("Kind of pallet", "Industrial")
+    retire_kind(house.sue, industrial_id)
+    wait(5s)
+    choices = css("[aria-label='Kind of pallet'] option")
+    expect tab.texts(choices) == ["Best on any pallet", "Euro", "Industrial (retired)"]
+    expect tab.value("Kind of pallet") == "{industrial_id}"
+    expect tab.texts(css("tbody tr")) == ["Tea TEA-12 400 × 300 × 250 mm 10 kg None recommended"]
+
+    tab.type("Kind of pallet", "Euro")
+    wait(1s)
+    expect tab.texts(choices) == ["Best on any pallet", "Euro"]
+
+    // With Industrial in use, the overall recommendation is Brick.
+    is_brought_back = each(false, true)
+    if is_brought_back { bring_kind_back(house.sue, industrial_id) }
+    wait(5s)
+    plan = css(".recommendation h2, .kind strong")
+    tab.click("Tea")
+    expect tab.texts(plan) == ["Block", "Euro"]
+    tab.click("Correct carton")
+    tab.click("Cancel")
+    expect tab.texts(plan)
+      == if is_brought_back { ["Brick", "Industrial"] } else { ["Block", "Euro"] }
+  })
+}
+
 test "a half-typed pattern can't be saved on a kind that has been retired, and stays as typed"
     with scenarios, test_tabs {
   play(() => {

@@ -2,9 +2,12 @@
 import test_tabs { BrowserTab, css, wait }
 import server/scenarios
 import ../share/samples { box, rows_of }
+import ../share/stacking { TowerLimits }
 import ./cartons
 import ./helpers/accounts { signed_in }
-import ./helpers/warehouse { correct_kind, euro, open_warehouse, remeasure, tomatoes }
+import ./helpers/warehouse {
+  correct_kind, euro, open_warehouse, remeasure, set_limits, tea, tomatoes,
+}
 import ./kinds { KindDetails }
 import ./main { play }
 import ./patterns
@@ -70,6 +73,22 @@ test "an interlocked pattern's even layers are drawn turned round" with scenario
 
     tab.click("Copy")
     expect tab.is_checked("Turn every second layer half way round")
+  })
+}
+
+test "the whole load is drawn if it has 600 rows, and not if it has more"
+    with scenarios, test_tabs {
+  set_time_limit(2m)
+  play(() => {
+    house = open_warehouse(CartonDetails { ..tea(), measurements: box(400, 80, 27, 0.1) })
+    tab = house.ann.open_tab("/patterns/{house.add("Flat", "3L ".repeat(10))}")
+    expect tab.texts(css(".total")) == ["1,830 cartons 61 layers of 30"]
+    expect tab.count(css(".layer .carton")) == 30 and tab.count(css(".load")) == 0
+
+    set_limits(house.sue, TowerLimits { max_height: 1_790, max_weight: 1_000 })
+    wait(5s)
+    expect tab.texts(css(".total")) == ["1,800 cartons 60 layers of 30"]
+    expect tab.count(css(".layer .carton")) == 30 and tab.count(css(".load .tier")) == 60
   })
 }
 
