@@ -7,8 +7,9 @@ import ./access
 import ./history
 import ./recommendation
 import ./records { Approval, Pattern, Review, SendingBack }
-import ./sheets { Versions, is_up_to_date }
+import ./sheets
 import ./state { State }
+import ./versions { Look, Versions, is_up_to_date, pattern_as_seen }
 
 pub type Reason = records.Reason
 
@@ -21,7 +22,7 @@ export mutation approve(_: Staff, edit db: State, edit tx: Tx, seen: Seen<Versio
     is_decided(seen.value.pattern_id, old db, db, review => review is :approved(_))
   }
 
-  pattern = pattern_as_seen(db, seen)
+  pattern = pattern_as_seen(db, Look.of(seen))
   give_approval(edit db, edit tx, seen.value.pattern_id, pattern)
 }
 
@@ -66,7 +67,8 @@ export mutation approve_again(
       and db.history.has_same_origin((old db).history)
     invariant has_entry_for_each(old db, db) and has_no_other_entry(old db, db, tx.now)
 
-    outcome = approve_if_lapsed(edit db, edit tx, seen, at) catch error { :changed(error.message) }
+    look = Look.in_list(seen, at)
+    outcome = approve_if_lapsed(edit db, edit tx, look) catch error { :changed(error.message) }
     outcomes.push(outcome)
   }
 
@@ -74,8 +76,8 @@ export mutation approve_again(
 }
 
 // Out-of-date revisions are tested last, since each of the other refusals says more.
-fn approve_if_lapsed(edit db: State, edit tx: Tx, seen: Seen<List<Versions>>, at: Int) -> Outcome {
-  id = seen.value[at].pattern_id
+fn approve_if_lapsed(edit db: State, edit tx: Tx, look: Look) -> Outcome {
+  id = look.versions.pattern_id
   pattern = access.pattern(db, id)
   carton = access.carton(db, pattern.carton_id).details.measurements
   kind = access.kind(db, pattern.details.kind_id)
@@ -92,7 +94,7 @@ fn approve_if_lapsed(edit db: State, edit tx: Tx, seen: Seen<List<Versions>>, at
     return :does_not_fit
   }
 
-  give_approval(edit db, edit tx, id, listed_pattern_as_seen(db, seen, at))
+  give_approval(edit db, edit tx, id, pattern_as_seen(db, look))
   :approved
 }
 
@@ -145,7 +147,7 @@ export mutation send_back(
     )
   }
 
-  pattern = pattern_as_seen(db, seen)
+  pattern = pattern_as_seen(db, Look.of(seen))
   review: Review = :sent_back(SendingBack { by: tx.user_id, at: tx.now, reason })
   decide(edit db, seen.value.pattern_id, pattern, review)
   (name, kind_id) = (pattern.details.name, pattern.details.kind_id)
@@ -160,44 +162,6 @@ export mutation send_back(
 
 fn decide(edit db: State, id: Str, pattern: Pattern, review: Review) {
   db.patterns.put(id, Pattern { ..pattern, review, revision: pattern.revision + 1 })
-}
-
-// Returns the pattern, unless the supervisor's screen was out of date.
-fn pattern_as_seen(db: State, seen: Seen<Versions>) -> Pattern {
-  claim succeeds == is_up_to_date(seen.value, db)
-  claim if succeeds { db.patterns.row(seen.value.pattern_id) == result }
-
-  id = seen.value.pattern_id
-  pattern = access.pattern(db, id)
-  current = sheets.versions(db, id, pattern)
-  seen.check_unchanged(current, message: what_changed(seen.value, current))
-  pattern
-}
-
-// The same for one pattern of a list. `check_unchanged` would refuse the whole list for any one.
-fn listed_pattern_as_seen(db: State, seen: Seen<List<Versions>>, at: Int) -> Pattern {
-  require 0 <= at < seen.value.size
-  claim succeeds == is_up_to_date(seen.value[at], db)
-  claim if succeeds { db.patterns.row(seen.value[at].pattern_id) == result }
-
-  versions = seen.value[at]
-  pattern = access.pattern(db, versions.pattern_id)
-  current = sheets.versions(db, versions.pattern_id, pattern)
-  if versions != current { fail calls.invalid(what_changed(versions, current)) }
-
-  pattern
-}
-
-fn what_changed(seen: Versions, current: Versions) -> Str {
-  if seen.carton != current.carton {
-    "Someone has changed the carton since you looked. Check the pattern again."
-  } else if seen.limits != current.limits {
-    "The tower's limits have changed since you looked. Check the pattern again."
-  } else if seen.pattern != current.pattern {
-    "Someone has edited this pattern or decided on it since you looked. Check it again."
-  } else {
-    "The pallet has changed since you looked. Check the pattern again."
-  }
 }
 
 spec fn would_pass(id: Str, db: State) -> Bool {

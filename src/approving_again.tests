@@ -15,6 +15,7 @@ import ./history
 import ./main { play }
 import ./patterns
 import ./sheets
+import ./versions { Versions }
 
 // The admin has approved three patterns for tea. Block holds 48 on Euro, and on Industrial, Brick
 // holds 60 and Spare holds 54.
@@ -32,7 +33,7 @@ fn Scene.set_industrial_width(self, width: Int) {
   correct_kind(@admin, industrial_id, box(1_200, width, 162, 35))
 }
 
-fn Scene.look_at(self, ids: [Text]) -> Seen<List<sheets.Versions>> {
+fn Scene.look_at(self, ids: [Text]) -> Seen<List<Versions>> {
   Seen.of(ids.map(id => @house.sheet(id).versions))
 }
 

@@ -13,15 +13,14 @@ import server/earlier_pages
 import server/http
 import server/saved_state
 import ../share/stacking { TowerLimits }
-import ./approvals
 import ./cartons
 import ./history
 import ./kinds
 import ./people
 import ./records
 import ./routes
-import ./sheets
 import ./state { database }
+import ./versions
 
 // Whichever mutation records a change to something that was saved, it has first checked what its
 // caller was looking at. The match has no `else`, so a new kind of event needs its own answer.
@@ -49,14 +48,11 @@ claim before history.record(_, _, carton_id, event, _) {
       typed.name == name
     }
     :pattern_approved(name) | :pattern_sent_back(name, _) => {
-      (any approvals.pattern_as_seen(_, _) returned pattern {
+      any versions.pattern_as_seen(_, _) returned pattern {
         pattern.carton_id == carton_id and pattern.details.name == name
-      })
-        or (any approvals.listed_pattern_as_seen(_, _, _) returned pattern {
-          pattern.carton_id == carton_id and pattern.details.name == name
-        })
+      }
     }
-    :pattern_deleted(_) => calls.Seen<sheets.Versions>.check_unchanged returned _
+    :pattern_deleted(_) => calls.Seen<versions.Versions>.check_unchanged returned _
     :carton_deleted => any calls.Seen<cartons.ShownCarton>.check_unchanged(_, saved, _) returned _ {
       saved.id == carton_id
     }

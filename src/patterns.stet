@@ -7,8 +7,8 @@ import ./access
 import ./edits
 import ./history
 import ./records { Pattern, Review }
-import ./sheets { Versions }
 import ./state { State }
+import ./versions { Versions }
 
 pub type PatternDetails = records.PatternDetails
 
@@ -69,7 +69,7 @@ export mutation update(
 
 export mutation delete(edit db: State, edit tx: Tx, seen: Seen<Versions>) {
   spec is_allowed = access.may(:delete, old db, old tx.user_id, old tx.role, seen.value.pattern_id)
-  claim succeeds == (is_allowed and sheets.is_up_to_date(seen.value, old db))
+  claim succeeds == (is_allowed and versions.is_up_to_date(seen.value, old db))
   claim if succeeds {
     db.patterns.row(seen.value.pattern_id) is none
       and db.patterns.differs_only_at(old db.patterns, seen.value.pattern_id)
@@ -77,7 +77,7 @@ export mutation delete(edit db: State, edit tx: Tx, seen: Seen<Versions>) {
 
   id = seen.value.pattern_id
   saved = access.pattern_to(:delete, db, tx, id)
-  seen.check_unchanged(sheets.versions(db, id, saved))
+  seen.check_unchanged(versions.current(db, id, saved))
   db.patterns.remove(id)
   (name, kind_id) = (saved.details.name, saved.details.kind_id)
   history.record(edit db, edit tx, saved.carton_id, :pattern_deleted(name), kind_id: kind_id)

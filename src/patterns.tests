@@ -9,6 +9,7 @@ import ./helpers/warehouse {
 }
 import ./kinds
 import ./main { play }
+import ./sheets
 
 // Each pattern's name, count and check, in the order that they're listed.
 fn summary(house: Warehouse) -> List<Text> {

@@ -9,10 +9,7 @@ import ./kinds { ShownKind }
 import ./recommendation
 import ./records { CartonDetails, Kind, Pattern, PatternDetails, Review }
 import ./state { State }
-
-// Which versions of a pattern, its carton, its kind and the limits a sheet shows. Someone who
-// decides about the pattern sends this back, and is refused if any of them has changed.
-pub data Versions { pattern_id: Text, pattern: Int, carton: Int, kind: Int, limits: Int }
+import ./versions { Versions }
 
 // Where a pattern stands with the supervisors. An approval has lapsed if the carton, or the
 // pallet's deck, has been remeasured since, and `was` and `deck` are what they measured then. A
@@ -253,16 +250,6 @@ fn queue_part(db: State, pattern: Pattern) -> QueuePart? {
   if passes { :fitting } else { :failing }
 }
 
-pub fn versions(db: State, id: Str, pattern: Pattern) -> Versions {
-  Versions {
-    pattern_id: id,
-    pattern: pattern.revision,
-    carton: access.carton(db, pattern.carton_id).revision,
-    kind: access.kind(db, pattern.details.kind_id).revision,
-    limits: access.limits(db).revision,
-  }
-}
-
 data Marks { is_recommended: Bool, is_best_overall: Bool }
 
 fn marked_sheet(db: State, user: User, id: Str, pattern: Pattern, marks: Marks) -> Sheet {
@@ -323,7 +310,7 @@ fn sheet(db: State, user_id: Str, rank: Int, id: Str, pattern: Pattern) -> Sheet
     tower,
     fit: stacking.fit(pattern.details.rows, carton.measurements, tower),
     status: status(db, pattern, carton.measurements, kind),
-    versions: versions(db, id, pattern),
+    versions: versions.current(db, id, pattern),
     may_edit: access.refusal(user_id, rank, :update, pattern) is none,
     may_delete: access.refusal(user_id, rank, :delete, pattern) is none,
   }
@@ -407,15 +394,6 @@ spec fn are_oldest(found: [Sheet], rows: [(Text, Pattern)], db: State, fit: Bool
     }
 }
 
-// Whether these are still the revisions that are saved.
-pub spec fn is_up_to_date(seen: Versions, db: State) -> Bool {
-  db.patterns.row(seen.pattern_id) is some(pattern)
-    and pattern.revision == seen.pattern
-    and db.cartons.row(pattern.carton_id)?.revision == seen.carton
-    and db.kinds.row(pattern.details.kind_id)?.revision == seen.kind
-    and db.limits?.revision == seen.limits
-}
-
 // The sheet has the pattern, its carton, its kind and the limits as they're saved now, with the
 // figures for those, the revisions of those, and any reason that the pattern has.
 spec fn is_current(it: Sheet, db: State) -> Bool {
@@ -432,7 +410,7 @@ spec fn is_current(it: Sheet, db: State) -> Bool {
     and db.limits?.tower == it.tower.limits()
     and it.fit == stacking.fit(it.details.rows, it.carton.measurements, it.tower)
     and it.versions.pattern_id == it.id
-    and is_up_to_date(it.versions, db)
+    and versions.is_up_to_date(it.versions, db)
     and (it.status is :approved(_, _))
       == recommendation.has_approval(pattern, it.carton.measurements, kind)
     and tells_lapse(it.status, pattern.review, kind)

@@ -1,5 +1,6 @@
 // The patterns that a supervisor should look at.
-import ../../src/sheets { Sheet, Versions }
+import ../../src/sheets { Sheet }
+import ../../src/versions { Versions }
 import ./approving_again { ApproveAgainButton, Report, ReportMessage }
 import ./carton_screen { CartonFacts }
 import ./figures { Figures, KindFacts }

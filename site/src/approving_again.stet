@@ -3,7 +3,8 @@ import icons { Icon }
 import widgets/dialog
 import ../../share/direction { isolated }
 import ../../src/approvals
-import ../../src/sheets { Sheet, Versions }
+import ../../src/sheets { Sheet }
+import ../../src/versions { Versions }
 import ./looks { looks_at }
 
 // `refusals` has a line for each lapsed pattern that was shown and wasn't approved.

@@ -5,7 +5,8 @@ import widgets/dialog
 import ../../share/direction { isolated }
 import ../../src/account
 import ../../src/patterns
-import ../../src/sheets { Sheet, Versions }
+import ../../src/sheets { Sheet }
+import ../../src/versions { Versions }
 import ./carton_screen { CartonFacts }
 import ./layout { Shell }
 import ./looks { looks_at }

@@ -6,7 +6,8 @@ import widgets/toasts
 import ../../share/direction { isolated }
 import ../../share/measures { Deck, Measurements }
 import ../../src/approvals
-import ../../src/sheets { Sheet, Status, Versions }
+import ../../src/sheets { Sheet, Status }
+import ../../src/versions { Versions }
 import ./looks { looks_at }
 import ./typed { Typed }
 

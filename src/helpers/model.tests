@@ -11,6 +11,7 @@ import ../kinds { KindDetails, ShownKind }
 import ../limits
 import ../patterns { PatternDetails }
 import ../sheets { Sheet }
+import ../versions { Versions }
 import ./warehouse { Warehouse, described, euro, industrial, tomatoes }
 
 // There are few of each thing, so that steps often meet. Between them they make overhangs and ties.
@@ -392,7 +393,7 @@ pub fn Screen.attempt(self, house: Warehouse, who: Person, deed: Deed) -> Bool {
 
 fn Screen.sheet(self, name: Name) -> Sheet? { @sheets.first_where(it => name_of(it) == name) }
 
-fn Screen.seen(self, name: Name) -> Seen<sheets.Versions>? { Seen.of(try @sheet(name)?.versions) }
+fn Screen.seen(self, name: Name) -> Seen<Versions>? { Seen.of(try @sheet(name)?.versions) }
 
 // Starts both from two kinds and three patterns, of which the second and the fourth are approved.
 pub fn stock(house: Warehouse) -> Book {

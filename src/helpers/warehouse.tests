@@ -9,7 +9,8 @@ import ../cartons { CartonDetails }
 import ../kinds { KindDetails }
 import ../limits
 import ../patterns { PatternDetails }
-import ../sheets { Sheet, Versions }
+import ../sheets { Sheet }
+import ../versions { Versions }
 import ./accounts { invited }
 
 // ## Cartons
