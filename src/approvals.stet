@@ -5,9 +5,9 @@ import ../share/direction { isolated }
 import ../share/stacking
 import ./access
 import ./history
+import ./queue
 import ./recommendation
 import ./records { Approval, Pattern, Review, SendingBack }
-import ./sheets
 import ./state { State }
 import ./versions { Look, Versions, is_up_to_date, pattern_as_seen }
 
@@ -52,7 +52,7 @@ export mutation approve_again(
     db.history.size() == (old db).history.size() + result.count(it => it is :approved)
   }
 
-  if seen.value.size > sheets.most_in_queue {
+  if seen.value.size > queue.most_shown {
     fail calls.invalid("That's more patterns than the queue shows at once.")
   }
 

@@ -12,6 +12,7 @@ import ./helpers/warehouse {
 import ./kinds
 import ./main { play }
 import ./patterns
+import ./sheets
 
 test "an approval is refused if the carton has changed in any way since the supervisor looked"
     with scenarios {

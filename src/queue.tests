@@ -1,4 +1,3 @@
-// Which patterns the supervisors' queue shows, and in what order.
 import test_tabs { css, wait }
 import server/scenarios
 import ../share/samples { box }

@@ -6,6 +6,7 @@ import ../share/stacking { Fit, Tower }
 import ./access
 import ./account
 import ./kinds { ShownKind }
+import ./queue as supervisors_queue
 import ./recommendation
 import ./records { CartonDetails, Kind, Pattern, PatternDetails, Review }
 import ./state { State }
@@ -151,104 +152,17 @@ export query for_carton(user: User, db: State, carton_id: Text) -> List<Sheet> {
   })
 }
 
-// A correction of a pallet can put the whole book in the queue, which would be too much to draw.
-pub const most_in_queue = 30
-
-// What the supervisors should look at next: those that fit and then the rest, each oldest first.
+// queue.stet does the work of these two. They're exported from here because a call's address has
+// its file's name in it.
 export query queue(staff: Staff, db: State) -> List<Sheet> {
   claim if succeeds {
-    every it in result {
-      is_current(it, db) and db.patterns.row(it.id) is some(pattern) and is_due(pattern, db)
-    }
+    supervisors_queue.screenful(staff, db) returns shown and shown == result
   }
 
-  // A pattern is only left out if 30 others are shown.
-  claim if succeeds and result.size < 30 {
-    every id: Text {
-      if db.patterns.row(id) is some(pattern) and is_due(pattern, db) {
-        any it in result { it.id == id }
-      }
-    }
-  }
-
-  // No pattern that fits is left off the screen while one that doesn't is on it.
-  claim if succeeds and any it in result { not it.fit.passes() } {
-    every id: Text {
-      if db.patterns.row(id) is some(pattern) and is_due(pattern, db) and would_fit(pattern, db) {
-        any it in result { it.id == id }
-      }
-    }
-  }
-
-  // Those that are shown are in order, and come before all that are left out.
-  claim if succeeds {
-    result.size <= 30
-      and every i in 1..result.size { comes_first(result[i - 1].id, result[i].id, db) }
-  }
-
-  claim if succeeds {
-    every id: Text {
-      if db.patterns.row(id) is some(pattern) and is_due(pattern, db) {
-        (any it in result { it.id == id }) or every it in result { comes_first(it.id, id, db) }
-      }
-    }
-  }
-
-  var fitting = List<Sheet>(), failing = List<Sheet>()
-  saved = db.patterns.all().to_list()
-  for done, (id, pattern) in saved {
-    invariant are_oldest(fitting, saved[..done], db, fit: true)
-    invariant are_oldest(failing, saved[..done], db, fit: false)
-
-    if fitting.size == most_in_queue {
-      // Every row that's left is newer than those that are shown.
-      prove every later in saved[done..] { id <= later.0 }
-      prove every it in fitting { it.id < id }
-      break
-    }
-
-    match queue_part(db, pattern) {
-      some(:fitting) => fitting.push(sheet(db, staff.id, staff.role, id, pattern))
-      some(:failing) if failing.size < most_in_queue =>
-        failing.push(sheet(db, staff.id, staff.role, id, pattern))
-      else => {}
-    }
-  }
-
-  prove every j in 0..failing.size {
-    every i in 0..j { failing[i].id < failing[j].id }
-  }
-
-  failing.truncate(most_in_queue - fitting.size)
-  fitting + failing
+  supervisors_queue.screenful(staff, db)
 }
 
-export query queue_size(_user: User, db: State) -> Int {
-  db.patterns.all().values().count(pattern => queue_part(db, pattern) is not none)
-}
-
-type QueuePart = fitting | failing
-
-// Returns none if the pattern doesn't need a look. A new one that fails is left to its author, who
-// can see why.
-fn queue_part(db: State, pattern: Pattern) -> QueuePart? {
-  claim if succeeds { (result is not none) == is_due(pattern, db) }
-  claim if succeeds and result is some(part) { (part is :fitting) == would_fit(pattern, db) }
-
-  carton = access.carton(db, pattern.carton_id).details.measurements
-  kind = access.kind(db, pattern.details.kind_id)
-  if kind.is_retired { return none }
-
-  passes = stacking.fit(pattern.details.rows, carton, access.tower(db, kind)).passes()
-  needs_a_look = match pattern.review {
-    :waiting | :reworked(_) => passes
-    :approved(_) => not (passes and pattern.is_approved_for(carton, kind))
-    :sent_back(_) => false
-  }
-
-  if not needs_a_look { return none }
-  if passes { :fitting } else { :failing }
-}
+export query queue_size(_user: User, db: State) -> Int { supervisors_queue.size(db) }
 
 data Marks { is_recommended: Bool, is_best_overall: Bool }
 
@@ -287,7 +201,8 @@ fn marked_sheet(db: State, user: User, id: Str, pattern: Pattern, marks: Marks) 
   marked
 }
 
-fn sheet(db: State, user_id: Str, rank: Int, id: Str, pattern: Pattern) -> Sheet {
+// Its marks for being recommended are left off.
+pub fn sheet(db: State, user_id: Str, rank: Int, id: Str, pattern: Pattern) -> Sheet {
   proved require db.patterns.row(id) == pattern
   claim succeeds == can_be_shown(id, db)
   claim if succeeds {
@@ -345,58 +260,9 @@ spec fn can_be_shown(id: Str, db: State) -> Bool {
     and db.limits is not none
 }
 
-// A supervisor is due to look at a new or edited pattern that fits, and at an approved one that can
-// no longer be recommended, unless its kind is retired.
-spec fn is_due(pattern: Pattern, db: State) -> Bool {
-  opaque
-  carton = db.cartons.row(pattern.carton_id)?.details.measurements else return false
-  kind = db.kinds.row(pattern.details.kind_id) else return false
-  tower = db.limits?.tower.around(kind.details.measurements) else return false
-  if kind.is_retired { return false }
-
-  fits = stacking.is_accepted(1, pattern.details.rows, carton, tower)
-  (pattern.review is :waiting | :reworked(_) and fits)
-    or (pattern.review is :approved(_)
-      and not (recommendation.has_approval(pattern, carton, kind) and fits))
-}
-
-spec fn would_fit(pattern: Pattern, db: State) -> Bool {
-  opaque
-  carton = db.cartons.row(pattern.carton_id)?.details.measurements else return false
-  kind = db.kinds.row(pattern.details.kind_id) else return false
-  tower = db.limits?.tower.around(kind.details.measurements) else return false
-  stacking.is_accepted(1, pattern.details.rows, carton, tower)
-}
-
-// The queue's order for two patterns' ids. An older pattern has a lower one.
-spec fn comes_first(id: Str, other: Str, db: State) -> Bool {
-  (some(first), some(second)) = (db.patterns.row(id), db.patterns.row(other)) else return false
-  if would_fit(first, db) == would_fit(second, db) { id < other } else { would_fit(first, db) }
-}
-
-// Of the rows that are due and that fit, or else that don't, these are the first 30 in order.
-spec fn are_oldest(found: [Sheet], rows: [(Text, Pattern)], db: State, fit: Bool) -> Bool {
-  found.size <= 30
-    and (every i in 1..found.size { found[i - 1].id < found[i].id })
-    and (every it in found {
-      is_current(it, db)
-        and it.fit.passes() == fit
-        and db.patterns.row(it.id) is some(pattern)
-        and is_due(pattern, db)
-        and would_fit(pattern, db) == fit
-        and rows.last() is some(last)
-        and it.id <= last.0
-    })
-    and every (id, pattern) in rows {
-      if is_due(pattern, db) and would_fit(pattern, db) == fit {
-        (any it in found { it.id == id }) or (found.size == 30 and every it in found { it.id < id })
-      }
-    }
-}
-
 // The sheet has the pattern, its carton, its kind and the limits as they're saved now, with the
 // figures for those, the revisions of those, and any reason that the pattern has.
-spec fn is_current(it: Sheet, db: State) -> Bool {
+pub spec fn is_current(it: Sheet, db: State) -> Bool {
   opaque
   pattern = db.patterns.row(it.id) else return false
   kind = db.kinds.row(pattern.details.kind_id) else return false
