@@ -2,12 +2,13 @@
 import calls { Seen }
 import server/backend { Staff, Tx }
 import ../share/direction { isolated }
+import ../share/measures { Measurements }
 import ../share/stacking
 import ./access
 import ./history
 import ./queue
 import ./recommendation
-import ./records { Approval, Pattern, Review, SendingBack }
+import ./records { Approval, Kind, Pattern, Review, SendingBack }
 import ./state { State }
 import ./versions { Look, Versions, is_up_to_date, pattern_as_seen }
 
@@ -23,7 +24,34 @@ export mutation approve(_: Staff, edit db: State, edit tx: Tx, seen: Seen<Versio
   }
 
   pattern = pattern_as_seen(db, Look.of(seen))
-  give_approval(edit db, edit tx, seen.value.pattern_id, pattern)
+  found = assess(db, pattern)
+  if found.obstacle is some(obstacle) { fail calls.invalid(obstacle.refusal(found.kind)) }
+
+  give_approval(edit db, edit tx, seen.value.pattern_id, pattern, found)
+}
+
+// What an approval would be given for, and what stands in its way, if anything.
+data Assessment { carton: Measurements, kind: Kind, obstacle: Obstacle? }
+
+type Obstacle = retired | overhang | no_room
+
+fn assess(db: State, pattern: Pattern) -> Assessment {
+  carton = access.carton(db, pattern.carton_id).details.measurements
+  kind = access.kind(db, pattern.details.kind_id)
+  if kind.is_retired { return Assessment { carton, kind, obstacle: :retired } }
+
+  fit = stacking.fit(pattern.details.rows, carton, access.tower(db, kind))
+  if fit.overhangs() { return Assessment { carton, kind, obstacle: :overhang } }
+  if fit.layers == 0 { return Assessment { carton, kind, obstacle: :no_room } }
+  Assessment { carton, kind, obstacle: none }
+}
+
+fn Obstacle.refusal(self, kind: Kind) -> Text {
+  match self {
+    :retired => "{isolated(kind.details.name)} is retired, so this pattern can't be approved."
+    :overhang => "This pattern overhangs, so it can't be approved."
+    :no_room => "Even one layer is over the limits, so this pattern can't be approved."
+  }
 }
 
 // What became of a pattern that a screen showed as lapsed. If it's `changed`, the screen was out of
@@ -75,56 +103,33 @@ export mutation approve_again(
   outcomes
 }
 
-// Out-of-date revisions are tested last, since each of the other refusals says more.
+// Out-of-date revisions are tested last, since each of the other refusals says more. A refusal
+// comes before any edit, so the caller can go on to another pattern.
 fn approve_if_lapsed(edit db: State, edit tx: Tx, look: Look) -> Outcome {
   id = look.versions.pattern_id
   pattern = access.pattern(db, id)
-  carton = access.carton(db, pattern.carton_id).details.measurements
-  kind = access.kind(db, pattern.details.kind_id)
-  if kind.is_retired {
-    return :changed("{isolated(kind.details.name)} has been retired.")
+  found = assess(db, pattern)
+  if found.obstacle is some(:retired) {
+    return :changed("{isolated(found.kind.details.name)} has been retired.")
   }
 
   if pattern.review is not :approved(_) {
     return :changed("Someone has edited it or sent it back since you looked.")
   }
 
-  if pattern.is_approved_for(carton, kind) { return :changed("It's already approved.") }
-  if not stacking.fit(pattern.details.rows, carton, access.tower(db, kind)).passes() {
-    return :does_not_fit
-  }
+  if pattern.is_approved_for(found.carton, found.kind) { return :changed("It's already approved.") }
+  if found.obstacle is not none { return :does_not_fit }
 
-  give_approval(edit db, edit tx, id, pattern_as_seen(db, look))
+  give_approval(edit db, edit tx, id, pattern_as_seen(db, look), found)
   :approved
 }
 
-// A refusal comes before any edit, so a caller can go on to another pattern.
-fn give_approval(edit db: State, edit tx: Tx, id: Str, pattern: Pattern) {
-  measurements = access.carton(db, pattern.carton_id).details.measurements
-  kind = access.kind(db, pattern.details.kind_id)
-  if kind.is_retired {
-    fail calls.invalid(
-      "{isolated(kind.details.name)} is retired, so this pattern can't be approved."
-    )
-  }
+fn give_approval(edit db: State, edit tx: Tx, id: Str, pattern: Pattern, found: Assessment) {
+  proved require found.obstacle is none
 
-  fit = stacking.fit(pattern.details.rows, measurements, access.tower(db, kind))
-  if fit.overhangs() {
-    fail calls.invalid("This pattern overhangs, so it can't be approved.")
-  }
-
-  if fit.layers == 0 {
-    fail calls.invalid("Even one layer is over the limits, so this pattern can't be approved.")
-  }
-
-  deck = kind.details.measurements.deck()
-  decide(edit db, id, pattern, :approved(Approval {
-    by: tx.user_id,
-    at: tx.now,
-    measurements,
-    deck,
-  }))
-
+  deck = found.kind.details.measurements.deck()
+  approval = Approval { by: tx.user_id, at: tx.now, measurements: found.carton, deck }
+  decide(edit db, id, pattern, :approved(approval))
   (name, kind_id) = (pattern.details.name, pattern.details.kind_id)
   history.record(edit db, edit tx, pattern.carton_id, :pattern_approved(name), kind_id: kind_id)
 }
@@ -163,6 +168,8 @@ export mutation send_back(
 fn decide(edit db: State, id: Str, pattern: Pattern, review: Review) {
   db.patterns.put(id, Pattern { ..pattern, review, revision: pattern.revision + 1 })
 }
+
+// ## For claims
 
 spec fn would_pass(id: Str, db: State) -> Bool {
   db.patterns.row(id) is some(pattern)
