@@ -130,8 +130,7 @@ fn give_approval(edit db: State, edit tx: Tx, id: Str, pattern: Pattern, found: 
   deck = found.kind.details.measurements.deck()
   approval = Approval { by: tx.user_id, at: tx.now, measurements: found.carton, deck }
   decide(edit db, id, pattern, :approved(approval))
-  (name, kind_id) = (pattern.details.name, pattern.details.kind_id)
-  history.record(edit db, edit tx, pattern.carton_id, :pattern_approved(name), kind_id: kind_id)
+  history.record_pattern(edit db, edit tx, pattern, :approved)
 }
 
 // This also takes back an approval. The pattern waits for a supervisor again once it's edited.
@@ -155,14 +154,7 @@ export mutation send_back(
   pattern = pattern_as_seen(db, Look.of(seen))
   review: Review = :sent_back(SendingBack { by: tx.user_id, at: tx.now, reason })
   decide(edit db, seen.value.pattern_id, pattern, review)
-  (name, kind_id) = (pattern.details.name, pattern.details.kind_id)
-  history.record(
-    edit db,
-    edit tx,
-    pattern.carton_id,
-    :pattern_sent_back(name, reason),
-    kind_id: kind_id,
-  )
+  history.record_pattern(edit db, edit tx, pattern, :sent_back(reason))
 }
 
 fn decide(edit db: State, id: Str, pattern: Pattern, review: Review) {

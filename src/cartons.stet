@@ -75,7 +75,7 @@ export mutation add(edit db: State, edit tx: Tx, details: CartonDetails) -> Text
   codes.check(details.code, was: none)
   check_code_is_free(db, details.code, id)
   db.cartons.insert(id, Carton { details })
-  history.record(edit db, edit tx, id, :carton_recorded(details.measurements))
+  history.record_carton(edit db, edit tx, id, :carton_recorded(details.measurements))
   id
 }
 
@@ -109,7 +109,7 @@ export mutation correct(
   codes.check(details.code, was: saved.details.code)
   check_code_is_free(db, details.code, id)
   db.cartons.put(id, Carton { details, revision: saved.revision + 1 })
-  history.record(edit db, edit tx, id, :carton_corrected(saved.details, details))
+  history.record_carton(edit db, edit tx, id, :carton_corrected(saved.details, details))
   details
 }
 
@@ -146,7 +146,7 @@ export mutation delete(_: Staff, edit db: State, edit tx: Tx, seen: Seen<ShownCa
 
   prove every other: Text { db.patterns.row(other)?.carton_id != id }
   prove db.patterns.rows_with(it => it.carton, id).size() == 0
-  history.record(edit db, edit tx, id, :carton_deleted)
+  history.record_carton(edit db, edit tx, id, :carton_deleted)
   db.cartons.remove(id)
 }
 

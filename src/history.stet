@@ -4,12 +4,38 @@ import ../share/direction { isolated }
 import ../share/measures { Measurements, kg, mm }
 import ../share/stacking { Tower, TowerLimits }
 import ./account
-import ./records { CartonDetails, Entry, Event, KindDetails }
+import ./records { Entry, Event, Pattern }
 import ./state { State }
 
-// An entry about the limits or a kind of pallet has "" for its carton's id. One about a pattern
-// needs the id of the pattern's kind.
-pub fn record(edit db: State, edit tx: Tx, carton_id: Str, event: Event, kind_id: Int? = none) {
+// What can happen to a pattern.
+pub type PatternChange = added | edited | deleted | approved | sent_back(reason: Text)
+
+// `pattern` has the details that it's left with, or those that it had if it's deleted.
+pub fn record_pattern(edit db: State, edit tx: Tx, pattern: Pattern, change: PatternChange) {
+  name = pattern.details.name
+  event: Event = match change {
+    :added => :pattern_added(name)
+    :edited => :pattern_edited(name)
+    :deleted => :pattern_deleted(name)
+    :approved => :pattern_approved(name)
+    :sent_back(reason) => :pattern_sent_back(name, reason)
+  }
+
+  record(edit db, edit tx, pattern.carton_id, event, pattern.details.kind_id)
+}
+
+// The carton has to be in the book, since its name is recorded.
+pub fn record_carton(edit db: State, edit tx: Tx, id: Str, event: Event) {
+  record(edit db, edit tx, id, event, none)
+}
+
+// These entries are about no carton, and are saved with "" in place of one's id.
+pub fn record_kind_or_limits(edit db: State, edit tx: Tx, event: Event) {
+  record(edit db, edit tx, "", event, none)
+}
+
+// Every entry is written here, so this is what the claim in main.stet watches.
+fn record(edit db: State, edit tx: Tx, carton_id: Str, event: Event, kind_id: Int?) {
   carton_name = db.cartons.get(carton_id)?.details.name else ""
   kind_name: Text? = if kind_id is some(id) { db.kinds.get(id)?.details.name } else { none }
   entry = Entry { by: tx.user_id, at: tx.now, carton_name, kind_name, event }
@@ -56,7 +82,10 @@ fn deed(entry: Entry) -> Text {
     :limits_set(was, now) => older_limits_deed(was, now)
     :limits_changed(_, now) => limits_deed(now)
     :carton_recorded(it) => "recorded {carton}: {size_and_weight(it)}"
-    :carton_corrected(was, now) => "corrected {carton}: {corrections(was, now)}"
+    :carton_corrected(was, now) => {
+      renamings = [renaming("code", was.code, now.code), renaming("name", was.name, now.name)]
+      "corrected {carton}: {corrections(renamings, was.measurements, now.measurements)}"
+    }
     :carton_deleted => "deleted {carton}, with its patterns"
     :pattern_added(name) => "added {isolated(name)}, for {load}"
     :pattern_edited(name) => "edited {isolated(name)}, for {load}"
@@ -65,8 +94,11 @@ fn deed(entry: Entry) -> Text {
     :pattern_sent_back(name, reason) =>
       "sent back {isolated(name)}, for {load}: “{isolated(reason)}”"
     :kind_added(it) => "added the pallet {isolated(it.name)}: {size_and_weight(it.measurements)}"
-    :kind_corrected(was, now) =>
-      "corrected the pallet {isolated(now.name)}: {kind_corrections(was, now)}"
+    :kind_corrected(was, now) => {
+      renamings = [renaming("name", was.name, now.name)]
+      changes = corrections(renamings, was.measurements, now.measurements)
+      "corrected the pallet {isolated(now.name)}: {changes}"
+    }
     :kind_retired(name) => "retired the pallet {isolated(name)}"
     :kind_brought_back(name) => "brought back the pallet {isolated(name)}"
   }
@@ -74,28 +106,18 @@ fn deed(entry: Entry) -> Text {
 
 fn size_and_weight(it: Measurements) -> Text { "{it.size_text()}, {kg(it.grams())}" }
 
-fn corrections(was: CartonDetails, now: CartonDetails) -> Text {
-  var parts = List<Text>()
-  if was.code != now.code { parts.push(renaming("code", was.code, now.code)) }
-  if was.name != now.name { parts.push(renaming("name", was.name, now.name)) }
-  if was.measurements != now.measurements {
-    parts.push(measures.differences(was.measurements, now.measurements))
-  }
+fn corrections(renamings: [Text?], was: Measurements, now: Measurements) -> Text {
+  var parts = renamings.filter_map(it => copy it)
+  if was != now { parts.push(measures.differences(was, now)) }
 
   parts.join(", ")
 }
 
-fn kind_corrections(was: KindDetails, now: KindDetails) -> Text {
-  var parts = List<Text>()
-  if was.name != now.name { parts.push(renaming("name", was.name, now.name)) }
-  if was.measurements != now.measurements {
-    parts.push(measures.differences(was.measurements, now.measurements))
-  }
-
-  parts.join(", ")
+// Returns none if the field is as it was.
+fn renaming(field: Str, was: Str, now: Str) -> Text? {
+  if was == now { return none }
+  "{field} {isolated(was)} → {isolated(now)}"
 }
-
-fn renaming(field: Str, was: Str, now: Str) -> Text { "{field} {isolated(was)} → {isolated(now)}" }
 
 fn limits_deed(now: TowerLimits) -> Text {
   "set the tower's limits to {mm(now.max_height)} and {kg(now.max_weight.units)}"

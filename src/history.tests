@@ -2,7 +2,7 @@ import calls { Edit, Seen }
 import test_tabs { css }
 import server/scenarios
 import ../share/samples { box, euro_tower }
-import ./cartons
+import ./cartons { CartonDetails }
 import ./helpers/warehouse { described, open_warehouse, remeasure, set_tower, tomatoes }
 import ./main { play }
 import ./patterns

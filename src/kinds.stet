@@ -39,7 +39,7 @@ export mutation add(_: Staff, edit db: State, edit tx: Tx, details: KindDetails)
   id: Int = db.kinds.size()
   check(db, id, details)
   db.kinds.insert(id, Kind(details))
-  history.record(edit db, edit tx, "", :kind_added(details))
+  history.record_kind_or_limits(edit db, edit tx, :kind_added(details))
   id
 }
 
@@ -65,7 +65,7 @@ export mutation correct(
 
   check(db, id, details)
   db.kinds.put(id, Kind { ..saved, details, revision: saved.revision + 1 })
-  history.record(edit db, edit tx, "", :kind_corrected(saved.details, details))
+  history.record_kind_or_limits(edit db, edit tx, :kind_corrected(saved.details, details))
   details
 }
 
@@ -86,7 +86,7 @@ export mutation retire(_: Staff, edit db: State, edit tx: Tx, seen: Seen<ShownKi
   if kind.is_retired { return }
 
   db.kinds.put(id, Kind { ..kind, is_retired: true, revision: kind.revision + 1 })
-  history.record(edit db, edit tx, "", :kind_retired(kind.details.name))
+  history.record_kind_or_limits(edit db, edit tx, :kind_retired(kind.details.name))
 }
 
 export mutation bring_back(_: Staff, edit db: State, edit tx: Tx, seen: Seen<ShownKind>) {
@@ -97,7 +97,7 @@ export mutation bring_back(_: Staff, edit db: State, edit tx: Tx, seen: Seen<Sho
   if not kind.is_retired { return }
 
   db.kinds.put(seen.value.id, Kind { ..kind, is_retired: false, revision: kind.revision + 1 })
-  history.record(edit db, edit tx, "", :kind_brought_back(kind.details.name))
+  history.record_kind_or_limits(edit db, edit tx, :kind_brought_back(kind.details.name))
 }
 
 // Returns the kind, unless the supervisor's screen was out of date.

@@ -32,6 +32,6 @@ export mutation set(
 
   // An older book's pallet was made a kind as the server started, so it can go.
   db.limits = Limits { tower, revision: (db.limits?.revision else 0) + 1, old_pallet: none }
-  history.record(edit db, edit tx, "", :limits_changed(was, tower))
+  history.record_kind_or_limits(edit db, edit tx, :limits_changed(was, tower))
   tower
 }

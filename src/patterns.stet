@@ -21,14 +21,9 @@ export mutation add(edit db: State, edit tx: Tx, carton_id: Text, details: Patte
 
   id = tx.new_id()
   check_name_is_free(db, carton_id, details, id)
-  db.patterns.insert(id, Pattern { carton_id, author_id: tx.user_id, details })
-  history.record(
-    edit db,
-    edit tx,
-    carton_id,
-    :pattern_added(details.name),
-    kind_id: details.kind_id,
-  )
+  pattern = Pattern { carton_id, author_id: tx.user_id, details }
+  db.patterns.insert(id, pattern)
+  history.record_pattern(edit db, edit tx, pattern, :added)
   id
 }
 
@@ -56,14 +51,9 @@ export mutation update(
   if details.kind_id != saved.details.kind_id { check_kind_is_in_use(db, details.kind_id) }
   check_name_is_free(db, saved.carton_id, details, id)
   review: Review = if saved.review.sending_back() is some(it) { :reworked(it) } else { :waiting }
-  db.patterns.put(id, Pattern { ..saved, details, review, revision: saved.revision + 1 })
-  history.record(
-    edit db,
-    edit tx,
-    saved.carton_id,
-    :pattern_edited(details.name),
-    kind_id: details.kind_id,
-  )
+  edited = Pattern { ..saved, details, review, revision: saved.revision + 1 }
+  db.patterns.put(id, edited)
+  history.record_pattern(edit db, edit tx, edited, :edited)
   details
 }
 
@@ -79,8 +69,7 @@ export mutation delete(edit db: State, edit tx: Tx, seen: Seen<Versions>) {
   saved = access.pattern_to(:delete, db, tx, id)
   seen.check_unchanged(versions.current(db, id, saved))
   db.patterns.remove(id)
-  (name, kind_id) = (saved.details.name, saved.details.kind_id)
-  history.record(edit db, edit tx, saved.carton_id, :pattern_deleted(name), kind_id: kind_id)
+  history.record_pattern(edit db, edit tx, saved, :deleted)
 }
 
 fn check_kind_is_in_use(db: State, kind_id: Int) {
