@@ -76,7 +76,7 @@ The rules above are proved for today's features, and a new feature needs claims 
 - No change leaves a limit at or below a kind's own height or weight, even a retired kind's.
 - No packer changes or removes a pattern that was approved, even one that has lapsed or no longer fits, until a supervisor sends it back or edits it. A packer can still correct its carton, which can make the approval lapse or come back.
 - A pattern that's sent back keeps that reason through any edits, until a supervisor approves it or gives another. A new pattern has none.
-- A new or changed code, or name of a kind, is only saved if it passes the check for hidden characters in src/codes.stet. Which characters that refuses is only tested, on every one in Unicode.
+- A new or changed code, or name of a kind, is only saved if it passes the check for hidden characters in src/identifiers.stet. Which characters that refuses is only tested, on every one in Unicode.
 - A pattern is only approved if it fits and its kind is in use, and for the carton's measurements and the pallet's length and width at that moment. Editing it, or moving it to another kind, ends the approval.
 - Each change to a carton, a pattern, a kind or the limits makes a new version of it, so even a change that's undone counts as one.
 - Every pattern belongs to a carton, and a deleted carton leaves none behind.

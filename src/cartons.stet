@@ -5,9 +5,9 @@ import server/backend { Staff, Tx, User }
 import ../share/direction { isolated }
 import ../share/stacking { Fit, Rows }
 import ./access
-import ./codes
 import ./edits
 import ./history
+import ./identifiers
 import ./recommendation { Scope }
 import ./records { Carton, KindDetails }
 import ./state { State }
@@ -72,7 +72,7 @@ export query get(_user: User, db: State, id: Text) -> ShownCarton {
 // Returns the new carton's id.
 export mutation add(edit db: State, edit tx: Tx, details: CartonDetails) -> Text {
   id = tx.new_id()
-  codes.check(details.code, was: none)
+  identifiers.check(details.code, was: none, field: "code")
   check_code_is_free(db, details.code, id)
   db.cartons.insert(id, Carton { details })
   history.record_carton(edit db, edit tx, id, :carton_recorded(details.measurements))
@@ -97,7 +97,8 @@ export mutation correct(
 
   // It's accepted if they began from what's saved, unless the code is taken or isn't allowed.
   claim if (old db).cartons.row(id) is some(was) and change.over(was.details) returns typed {
-    if is_code_free(old db, typed.code, id) and codes.is_allowed(typed.code, was.details.code) {
+    if is_code_free(old db, typed.code, id)
+        and identifiers.is_allowed(typed.code, was.details.code) {
       succeeds
     }
   }
@@ -106,7 +107,7 @@ export mutation correct(
   details = change.over(saved.details)
   if details == saved.details { return details }
 
-  codes.check(details.code, was: saved.details.code)
+  identifiers.check(details.code, was: saved.details.code, field: "code")
   check_code_is_free(db, details.code, id)
   db.cartons.put(id, Carton { details, revision: saved.revision + 1 })
   history.record_carton(edit db, edit tx, id, :carton_corrected(saved.details, details))

@@ -6,9 +6,9 @@ import server/backend { Staff, Tx, User }
 import server/rules
 import ../share/direction { isolated }
 import ./access
-import ./codes
 import ./edits
 import ./history
+import ./identifiers
 import ./recommendation
 import ./records { Kind }
 import ./state { State, database }
@@ -109,7 +109,7 @@ fn kind_as_seen(db: State, seen: Seen<ShownKind>) -> Kind {
 
 // Refuses details that the kind with this id can't have.
 fn check(db: State, id: Int, details: KindDetails) {
-  codes.check(details.name, was: db.kinds.get(id)?.details.name, field: "name")
+  identifiers.check(details.name, was: db.kinds.get(id)?.details.name, field: "name")
   holder = db.kinds.find(it => it.name, unicode.name_key(details.name))
   if holder is some((holder_id, kind)) and holder_id != id {
     fail calls.invalid(

@@ -21,17 +21,17 @@ export mutation set(
   }
 
   was = copy db.limits?.tower
-  tower = change.over(was) else fail calls.invalid("Enter the tower's limits.")
-  if was == tower { return tower }
+  typed = change.over(was) else fail calls.invalid("Enter the tower's limits.")
+  if was == typed { return typed }
 
   for kind in db.kinds.all().values() {
-    if tower.clash(kind.details.name, kind.details.measurements) is some(problem) {
+    if typed.clash(kind.details.name, kind.details.measurements) is some(problem) {
       fail calls.invalid(problem)
     }
   }
 
   // An older book's pallet was made a kind as the server started, so it can go.
-  db.limits = Limits { tower, revision: (db.limits?.revision else 0) + 1, old_pallet: none }
-  history.record_kind_or_limits(edit db, edit tx, :limits_changed(was, tower))
-  tower
+  db.limits = Limits { tower: typed, revision: (db.limits?.revision else 0) + 1, old_pallet: none }
+  history.record_kind_or_limits(edit db, edit tx, :limits_changed(was, typed))
+  typed
 }

@@ -66,7 +66,7 @@ test "a press in the queue is refused exactly when there's a change that hasn't 
       before = ids.map(id => house.sheet(id))
       match step {
         :correct(pack) => remeasure(house.ann, before[0].carton_id, pack.measurements)
-        :set_limits(limit) => set_limits(house.sue, limit.tower)
+        :set_limits(limit) => set_limits(house.sue, limit.limits)
         :walk_away => scenarios.wait(11m, jumps: 1)
         :press(carton, button) => if tab.is_visible(button.label(carton)) {
           at = Int(carton)

@@ -120,8 +120,9 @@ pub PatternIndexes is store.Indexes<Text, Pattern> {
   }
 }
 
-// As with a carton, `revision` goes up with every change. `old_pallet` is the one that an older
-// book saved with its limits. It's only read to make a kind of it.
+// `tower` is the limits alone, and no `Tower`. It's saved under that name, from when it had the one
+// pallet too. `old_pallet` is that pallet, in an older book, and is only read to make a kind of it.
+// As with a carton, `revision` goes up with every change.
 pub data Limits { tower: TowerLimits, revision: Int = 1, old_pallet: Measurements? = none }
 
 pub Limits is store.Row {

@@ -3,8 +3,8 @@
 import server/members
 import server/saved_state
 import server/store
-import ./codes
 import ./history_rules
+import ./identifiers
 import ./records {
   Carton, CartonIndexes, Entry, EntryIndexes, Kind, KindIndexes, Limits, Pattern, PatternIndexes,
   UserName,
@@ -122,7 +122,7 @@ pub State is saved_state.Stored {
       "a kind's new or changed name has no hidden character",
       kinds.all_changes(before.kinds, (_, was, now) => {
         kind = now else return true
-        codes.is_allowed(kind.details.name, was?.details.name)
+        identifiers.is_allowed(kind.details.name, was?.details.name)
       }),
     )
     proved require kind_names_can_be_seen
@@ -149,7 +149,7 @@ pub State is saved_state.Stored {
       "a new or changed code has no hidden character",
       cartons.all_changes(before.cartons, (_, was, now) => {
         carton = now else return true
-        codes.is_allowed(carton.details.code, was?.details.code)
+        identifiers.is_allowed(carton.details.code, was?.details.code)
       }),
     )
     proved require codes_can_be_seen

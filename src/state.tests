@@ -129,10 +129,10 @@ test "the limits are more than every kind's own height and weight" {
   measurements = each(box(1_200, 800, 1_800, 25), box(1_200, 800, 144, 1_000))
   expect sue.corrects_euro(KindDetails { ..euro(), measurements }) == rule
 
-  tower =
+  lower =
     each(TowerLimits { ..usual(), max_height: 144 }, TowerLimits { ..usual(), max_weight: 25 })
-  expect sue.breaks(:limits_changed(usual(), tower), under: "", book => {
-    book.limits = Limits { tower, revision: 2 }
+  expect sue.breaks(:limits_changed(usual(), lower), under: "", book => {
+    book.limits = Limits { tower: lower, revision: 2 }
   }) == rule
 }
 

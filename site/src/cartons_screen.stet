@@ -45,7 +45,7 @@ fn line_for(index: Int, listed: ListedCarton) -> Line {
 // `kind` is the id of the one kind of pallet to recommend on.
 view CartonsScreen(edit kind: Int? = none) at "/" in Shell {
   live listed = await Server.cartons.list(@kind)
-  live tower = await Server.limits.current()
+  live tower_limits = await Server.limits.current()
   live all_kinds = await Server.kinds.list()
   live kind_in_use = @all_kinds.first_where(it => it.id == @kind and not it.is_retired)?.id
   live lines = List.filled_by(@listed.size, index => line_for(index, @listed[index]))
@@ -65,7 +65,7 @@ view CartonsScreen(edit kind: Int? = none) at "/" in Shell {
     <hgroup><h1>"Cartons"</h1><p>"Choose a carton to see how to stack it."</p></hgroup>
     <a class="button primary" href="/cartons/new"><Icon name={icons.plus}/>"Record a carton"</a>
   </header>
-  if @tower is none or @all_kinds.is_empty() {
+  if @tower_limits is none or @all_kinds.is_empty() {
     <p class="alert warning">
       <span>
         "A supervisor has to enter "

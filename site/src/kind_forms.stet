@@ -40,7 +40,7 @@ view NewKind() at "/tower/kinds/new" in Shell {
 
 view CorrectKind(id: Int) at "/tower/kinds/{id}/correct" in Shell {
   live kind = await Server.kinds.get(id)
-  live tower = await Server.limits.current()
+  live tower_limits = await Server.limits.current()
   var draft = Draft.of(@kind.details)
 
   <title>"Correct {isolated(@kind.details.name)}"</title>
@@ -70,7 +70,7 @@ view CorrectKind(id: Int) at "/tower/kinds/{id}/correct" in Shell {
     <aside class="card stack">
       <h2>"What would change"</h2>
       if @draft.measurements.value() is some(typed) {
-        if @tower?.clash(@kind.details.name, typed) is some(problem) {
+        if @tower_limits?.clash(@kind.details.name, typed) is some(problem) {
           <p class="danger">{problem}</p>
         } else {
           <KindPreview id={id} typed={typed}/>

@@ -13,9 +13,9 @@ data Line { id: Int, name: Text, size: Text, grams: Int, room: Text, status: Tex
 
 Line is fields.Fields
 
-fn line_for(kind: ShownKind, tower: TowerLimits?) -> Line {
+fn line_for(kind: ShownKind, tower_limits: TowerLimits?) -> Line {
   pallet = kind.details.measurements
-  room = tower.map(it => {
+  room = tower_limits.map(it => {
     "{mm(it.max_height - pallet.height)} and {kg(it.max_weight.units - pallet.grams())}"
   })
 
@@ -29,9 +29,9 @@ fn line_for(kind: ShownKind, tower: TowerLimits?) -> Line {
   }
 }
 
-pub view KindsTable(all: List<ShownKind>, tower: TowerLimits?, is_supervisor: Bool) {
+pub view KindsTable(all: List<ShownKind>, tower_limits: TowerLimits?, is_supervisor: Bool) {
   live looks = looks_at(all, kind => "{kind.id}")
-  live lines = all.map(kind => line_for(kind, tower))
+  live lines = all.map(kind => line_for(kind, tower_limits))
   live columns = [
     data_table.column("name", "Kind"),
     data_table.column("size", "Size", sortable: false),

@@ -21,17 +21,19 @@ import ./stack_drawing { StackDrawing }
 import ./suggestions { Suggestions }
 import ./typed { Typed }
 
-// A kind of pallet, with what a pattern on it is checked against.
-data Pallet { kind: ShownKind, tower: Tower }
+// A kind that the form can offer, with what a pattern on it is checked against.
+data KindChoice { kind: ShownKind, tower: Tower }
 
-fn pallets_of(all: [ShownKind], tower_limits: TowerLimits?) -> List<Pallet> {
-  all.filter_map(kind => Pallet {
+fn kind_choices(all: [ShownKind], tower_limits: TowerLimits?) -> List<KindChoice> {
+  all.filter_map(kind => KindChoice {
     kind,
     tower: try tower_limits?.around(kind.details.measurements),
   })
 }
 
-fn with_id(pallets: [Pallet], id: Int?) -> Pallet? { pallets.first_where(it => it.kind.id == id) }
+fn with_id(choices: [KindChoice], id: Int?) -> KindChoice? {
+  choices.first_where(it => it.kind.id == id)
+}
 
 // `like` is the id of a pattern to start from, and `kind` that of a kind to start on.
 view NewPattern(
@@ -43,13 +45,13 @@ view NewPattern(
   live others = await Server.sheets.for_carton(id)
   live tower_limits = await Server.limits.current()
   live all_kinds = await Server.kinds.list()
-  live pallets = pallets_of(@all_kinds, @tower_limits)
-  live in_use = @pallets.filter(it => not it.kind.is_retired)
+  live choices = kind_choices(@all_kinds, @tower_limits)
+  live in_use = @choices.filter(it => not it.kind.is_retired)
   live original = @others.first_where(sheet => sheet.id == like)?.details
 
   <Heading title="New pattern" carton={@carton.details}/>
   if (with_id(@in_use, @original?.kind_id else kind) else @in_use.first()) is some(start) {
-    <NewPatternForm carton={@carton} pallets={@pallets} start={start} original={@original}/>
+    <NewPatternForm carton={@carton} choices={@choices} start={start} original={@original}/>
   } else {
     <p class="alert warning">
       "A supervisor has to set the tower's limits and add a kind of pallet first."
@@ -59,8 +61,8 @@ view NewPattern(
 
 view NewPatternForm(
   carton: cartons.ShownCarton,
-  pallets: [Pallet],
-  start: Pallet,
+  choices: [KindChoice],
+  start: KindChoice,
   original: PatternDetails?,
 ) {
   var draft = Draft<PatternDetails>.blank().preset((edit new) => {
@@ -87,18 +89,18 @@ view NewPatternForm(
       <PatternFields
         draft={edit @draft}
         carton={carton.details.measurements}
-        pallets={pallets}
+        choices={choices}
         on.cancel={router.push("/cartons/{carton.id}")}
       />
     </div>
-    <Preview draft={edit @draft} carton={carton.details.measurements} pallets={pallets}/>
+    <Preview draft={edit @draft} carton={carton.details.measurements} choices={choices}/>
   </form>
 }
 
 view EditPattern(id: Text) at "/patterns/{id}/edit" in Shell {
   live sheet = await Server.sheets.get(id)
   live all_kinds = await Server.kinds.list()
-  live pallets = pallets_of(@all_kinds, @sheet.tower.limits())
+  live choices = kind_choices(@all_kinds, @sheet.tower.limits())
   var draft = Draft.of(@sheet.details)
 
   <Heading title="Edit {isolated(@sheet.details.name)}" carton={@sheet.carton}/>
@@ -131,12 +133,12 @@ view EditPattern(id: Text) at "/patterns/{id}/edit" in Shell {
       <PatternFields
         draft={edit @draft}
         carton={@sheet.carton.measurements}
-        pallets={@pallets}
+        choices={@choices}
         saved_kind_id={@sheet.kind.id}
         on.cancel={router.push("/patterns/{id}")}
       />
     </div>
-    <Preview draft={edit @draft} carton={@sheet.carton.measurements} pallets={@pallets}/>
+    <Preview draft={edit @draft} carton={@sheet.carton.measurements} choices={@choices}/>
   </form>
 }
 
@@ -152,7 +154,7 @@ view Heading(title: Str, carton: CartonDetails) {
 view PatternFields(
   edit draft: Draft<PatternDetails>,
   carton: Measurements,
-  pallets: [Pallet],
+  choices: [KindChoice],
   saved_kind_id: Int? = none,
   on.cancel,
 ) {
@@ -164,7 +166,7 @@ view PatternFields(
   }
 
   // A kind that's retired while it's chosen stays chosen, so that nothing is moved unnoticed.
-  offered = pallets.filter(it => {
+  offered = choices.filter(it => {
     not it.kind.is_retired or it.kind.id == @draft.kind_id.value() or it.kind.id == saved_kind_id
   })
 
@@ -179,7 +181,7 @@ view PatternFields(
       </select>
     </label>
   </div>
-  if with_id(pallets, @draft.kind_id.value())?.tower is some(tower) {
+  if with_id(choices, @draft.kind_id.value())?.tower is some(tower) {
     <Suggestions carton={carton} tower={tower} on.choose={use_rows(value)}/>
     <RowEditor draft={edit @draft} carton={carton} pallet={tower.pallet}/>
     if @draft.rows.value() is some(rows) {
@@ -210,8 +212,8 @@ view PatternFields(
   </div>
 }
 
-view Preview(edit draft: Draft<PatternDetails>, carton: Measurements, pallets: [Pallet]) {
-  chosen = with_id(pallets, @draft.kind_id.value()) else return
+view Preview(edit draft: Draft<PatternDetails>, carton: Measurements, choices: [KindChoice]) {
+  chosen = with_id(choices, @draft.kind_id.value()) else return
   tower = chosen.tower
 
   <aside class="card stack" aria-label="Preview">

@@ -12,7 +12,7 @@ import ./layout { Shell }
 import ./previews { LimitsPreview }
 
 view TowerScreen() at "/tower" in Shell {
-  live tower = await Server.limits.current()
+  live tower_limits = await Server.limits.current()
   live all_kinds = await Server.kinds.list()
   live is_supervisor = await Server.account.is_supervisor()
 
@@ -23,28 +23,32 @@ view TowerScreen() at "/tower" in Shell {
       <p>"The tower rejects a pallet that's too tall, too heavy or loaded over the edge."</p>
     </hgroup>
   </header>
-  if @tower is some(tower) {
-    <LimitFigures tower={tower}/>
+  if @tower_limits is some(tower_limits) {
+    <LimitFigures tower_limits={tower_limits}/>
   } else {
     <p class="alert warning">
       "A supervisor has to set the limits before any pattern can be added."
     </p>
   }
-  if @is_supervisor { <TowerForm tower={@tower} all_kinds={@all_kinds}/> }
-  <KindsTable all={@all_kinds} tower={@tower} is_supervisor={@is_supervisor}/>
+  if @is_supervisor {
+    <LimitsForm tower_limits={@tower_limits} all_kinds={@all_kinds}/>
+  }
+  <KindsTable all={@all_kinds} tower_limits={@tower_limits} is_supervisor={@is_supervisor}/>
 }
 
-view LimitFigures(tower: TowerLimits) {
+view LimitFigures(tower_limits: TowerLimits) {
   <dl class="stats">
-    <div><dt>"Height limit"</dt><dd>{mm(tower.max_height)}</dd><dd>"With the pallet"</dd></div>
     <div>
-      <dt>"Weight limit"</dt><dd>{kg(tower.max_weight.units)}</dd><dd>"With the pallet"</dd>
+      <dt>"Height limit"</dt><dd>{mm(tower_limits.max_height)}</dd><dd>"With the pallet"</dd>
+    </div>
+    <div>
+      <dt>"Weight limit"</dt><dd>{kg(tower_limits.max_weight.units)}</dd><dd>"With the pallet"</dd>
     </div>
   </dl>
 }
 
-view TowerForm(tower: TowerLimits?, all_kinds: [ShownKind]) {
-  var draft = Draft.of(tower)
+view LimitsForm(tower_limits: TowerLimits?, all_kinds: [ShownKind]) {
+  var draft = Draft.of(tower_limits)
 
   <div class="workbench">
     <form
@@ -73,10 +77,10 @@ view TowerForm(tower: TowerLimits?, all_kinds: [ShownKind]) {
       </div>
       <footer><button class="primary">"Save limits"</button></footer>
     </form>
-    if tower is not none {
+    if tower_limits is not none {
       <aside class="card stack">
         <h2>"What would change"</h2>
-        if @draft.value() is some(typed) and tower != typed {
+        if @draft.value() is some(typed) and tower_limits != typed {
           clashes =
             all_kinds.filter_map(it => typed.clash(it.details.name, it.details.measurements))
           if clashes.first() is some(problem) {

@@ -21,18 +21,18 @@ pub table Pack | measurements: Measurements {
   long         | box(401, 300, 250, 12.5)
 }
 
-pub table Limit | tower: TowerLimits {
+pub table Limit | limits: TowerLimits {
   usual         | euro_tower().limits()
   low           | TowerLimits { max_height: 380, max_weight: 1_000 }
 }
 
 // The two kinds of pallet, in the order of their ids.
-pub type Sort = euro | industrial
+pub type Kind = euro | industrial
 
 // What a kind can be corrected to. A tall one clashes with the low limit.
 pub type Build = usual | narrow | tall
 
-fn Sort.details(self, build: Build) -> KindDetails {
+fn Kind.details(self, build: Build) -> KindDetails {
   var details = if self is :euro { euro() } else { industrial() }
   if build is :narrow { details.measurements.width -= 1 }
   if build is :tall { details.measurements.height = 380 }
@@ -46,7 +46,7 @@ pub table Shape | rows: Str {
 }
 
 // A pattern goes by its name and its kind. Moving one makes it its twin.
-pub table Name | text: Str | sort: Sort {
+pub table Name | text: Str | kind: Kind {
   first        | "A"       | :euro
   second       | "B"       | :euro
   third        | "A"       | :industrial
@@ -60,9 +60,9 @@ pub type Person = packer | supervisor
 pub type Deed =
   | correct(Pack)
   | set_limits(Limit)
-  | correct_kind(Sort, Build)
-  | retire(Sort)
-  | bring_back(Sort)
+  | correct_kind(Kind, Build)
+  | retire(Kind)
+  | bring_back(Kind)
   | add(Name, Shape)
   | edit_pattern(Name, Shape)
   | move_pattern(Name)
@@ -76,7 +76,7 @@ pub type Deed =
 
 // Each `…_at` is the number of the change that last touched that thing. An approval is for a carton
 // and a pallet's width, since no Build changes the length.
-data Entry {
+data Pattern {
   name: Name,
   shape: Shape,
   approved_for: (Pack, Int)? = none,
@@ -85,13 +85,13 @@ data Entry {
   changed_at: Int,
 }
 
-data Stock { build: Build = :usual, is_retired: Bool = false, changed_at: Int = 0 }
+data KindState { build: Build = :usual, is_retired: Bool = false, changed_at: Int = 0 }
 
 pub data Book {
   pack: Pack? = :usual,  // none once the carton is deleted
   limit: Limit = :usual,
-  stocks: List<Stock> = [Stock {}, Stock {}],  // by Sort
-  entries: List<Entry> = [],                   // oldest first
+  kinds: List<KindState> = [KindState {}, KindState {}],  // by Kind
+  patterns: List<Pattern> = [],                           // oldest first
   changes: Int = 0,
   carton_at: Int = 0,
   limits_at: Int = 0,
@@ -112,28 +112,28 @@ pub fn Book.apply(edit self, who: Person, deed: Deed, seen: Book) -> Bool {
     }
     :correct(pack) if @pack == pack => return true
     :set_limits(limit) if @limit == limit => return true
-    :correct_kind(sort, build) if @stock(sort).build == build => return true
-    :retire(sort) if @stock(sort).is_retired => return true
-    :bring_back(sort) if not @stock(sort).is_retired => return true
-    :edit_pattern(name, shape) if @entry(name)?.shape == shape => return true
+    :correct_kind(kind, build) if @state_of(kind).build == build => return true
+    :retire(kind) if @state_of(kind).is_retired => return true
+    :bring_back(kind) if not @state_of(kind).is_retired => return true
+    :edit_pattern(name, shape) if @pattern(name)?.shape == shape => return true
     :correct(pack) => (@pack, @carton_at) = (pack, now)
     :set_limits(limit) => (@limit, @limits_at) = (limit, now)
-    :correct_kind(sort, build) => @stocks[Int(sort)] = Stock {
-      ..@stock(sort),
+    :correct_kind(kind, build) => @kinds[Int(kind)] = KindState {
+      ..@state_of(kind),
       build,
       changed_at: now,
     }
-    :retire(sort) | :bring_back(sort) => @stocks[Int(sort)] = Stock {
-      ..@stock(sort),
+    :retire(kind) | :bring_back(kind) => @kinds[Int(kind)] = KindState {
+      ..@state_of(kind),
       is_retired: deed is :retire(_),
       changed_at: now,
     }
-    :delete_carton => (@pack, @entries) = (none, [])
-    :add(name, shape) => @entries.push(Entry { name, shape, added_at: now, changed_at: now })
-    :delete_pattern(name) => @entries.retain(it => it.name != name)
+    :delete_carton => (@pack, @patterns) = (none, [])
+    :add(name, shape) => @patterns.push(Pattern { name, shape, added_at: now, changed_at: now })
+    :delete_pattern(name) => @patterns.retain(it => it.name != name)
     :edit_pattern(name, _) | :move_pattern(name) | :approve(name) | :send_back(name) => {
-      measured = @measured(name.sort)
-      for edit it in @entries {
+      measured = @measured(name.kind)
+      for edit it in @patterns {
         if it.name != name { continue }
         if deed is :edit_pattern(_, shape) { it.shape = shape }
         if deed is :move_pattern(_) { it.name = name.twin() }
@@ -156,10 +156,14 @@ pub fn Book.apply(edit self, who: Person, deed: Deed, seen: Book) -> Bool {
   true
 }
 
-fn Book.stock(self, sort: Sort) -> Stock { @stocks[Int(sort)] }
-fn Book.pallet(self, sort: Sort) -> Measurements { sort.details(@stock(sort).build).measurements }
-fn Book.measured(self, sort: Sort) -> (Pack, Int)? { (try @pack, @pallet(sort).width) }
-fn Book.entry(self, name: Name) -> Entry? { @entries.first_where(it => it.name == name) }
+fn Book.state_of(self, kind: Kind) -> KindState { @kinds[Int(kind)] }
+
+fn Book.pallet(self, kind: Kind) -> Measurements {
+  kind.details(@state_of(kind).build).measurements
+}
+
+fn Book.measured(self, kind: Kind) -> (Pack, Int)? { (try @pack, @pallet(kind).width) }
+fn Book.pattern(self, name: Name) -> Pattern? { @patterns.first_where(it => it.name == name) }
 
 fn Book.allows(self, who: Person, deed: Deed, seen: Book) -> Bool {
   is_supervisor = who is :supervisor
@@ -167,20 +171,21 @@ fn Book.allows(self, who: Person, deed: Deed, seen: Book) -> Bool {
     :correct(_) => @pack is not none and @pack == seen.pack
     :set_limits(limit) => is_supervisor
       and @limit == seen.limit
-      and (limit is not :low or @stocks.all(it => it.build is not :tall))
-    :correct_kind(sort, build) => is_supervisor
-      and @stock(sort).build == seen.stock(sort).build
+      and (limit is not :low or @kinds.all(it => it.build is not :tall))
+    :correct_kind(kind, build) => is_supervisor
+      and @state_of(kind).build == seen.state_of(kind).build
       and (@limit is not :low or build is not :tall)
-    :retire(sort) =>
-      is_supervisor and @stock(sort) == seen.stock(sort) and not @stocks[1 - Int(sort)].is_retired
-    :bring_back(sort) => is_supervisor and @stock(sort) == seen.stock(sort)
+    :retire(kind) => is_supervisor
+      and @state_of(kind) == seen.state_of(kind)
+      and not @kinds[1 - Int(kind)].is_retired
+    :bring_back(kind) => is_supervisor and @state_of(kind) == seen.state_of(kind)
     :add(name, _) => @pack is not none and @has_room_for(name)
     :edit_pattern(name, _) => @may_edit(who, name, seen)
     :move_pattern(name) => @may_edit(who, name, seen) and @has_room_for(name.twin())
     :approve(name) => is_supervisor
       and @as_seen(name, seen) is some(it)
       and @load(it).0 > 0
-      and not @stock(name.sort).is_retired
+      and not @state_of(name.kind).is_retired
     :approve_again => is_supervisor
     :send_back(name) => is_supervisor and @as_seen(name, seen) is not none
     :delete_pattern(name) =>
@@ -192,29 +197,29 @@ fn Book.allows(self, who: Person, deed: Deed, seen: Book) -> Bool {
 }
 
 fn Book.has_room_for(self, name: Name) -> Bool {
-  @entry(name) is none and not @stock(name.sort).is_retired
+  @pattern(name) is none and not @state_of(name.kind).is_retired
 }
 
 fn Book.may_edit(self, who: Person, name: Name, seen: Book) -> Bool {
-  @entry(name) is some(it)
-    and seen.entry(name) is some(was)
+  @pattern(name) is some(it)
+    and seen.pattern(name) is some(was)
     and (it.added_at, it.shape) == (was.added_at, was.shape)
     and (who is :supervisor or it.approved_for is none)
 }
 
 // Returns the pattern, unless it, its carton, its kind or the limits have changed since `seen`.
-fn Book.as_seen(self, name: Name, seen: Book) -> Entry? {
+fn Book.as_seen(self, name: Name, seen: Book) -> Pattern? {
   if (@carton_at, @limits_at) != (seen.carton_at, seen.limits_at) { return none }
-  if @stock(name.sort) != seen.stock(name.sort) { return none }
-  if @entry(name) == seen.entry(name) { @entry(name) } else { none }
+  if @state_of(name.kind) != seen.state_of(name.kind) { return none }
+  if @pattern(name) == seen.pattern(name) { @pattern(name) } else { none }
 }
 
 // Stacks a layer at a time, and returns the cartons and the layers. An overhang holds nothing.
-fn Book.load(self, entry: Entry) -> (Int, Int) {
-  (carton, pallet, tower) =
-    ((@pack else :usual).measurements, @pallet(entry.name.sort), @limit.tower)
+fn Book.load(self, pattern: Pattern) -> (Int, Int) {
+  (carton, pallet, most) =
+    ((@pack else :usual).measurements, @pallet(pattern.name.kind), @limit.limits)
   var per_layer = 0, width = 0
-  for row in rows_of(entry.shape.rows) {
+  for row in rows_of(pattern.shape.rows) {
     sides = [carton.length, carton.width]
     if row.count * sides[Int(row.lay)] > pallet.length { return (0, 0) }
     width += sides[1 - Int(row.lay)]
@@ -223,54 +228,56 @@ fn Book.load(self, entry: Entry) -> (Int, Int) {
 
   var layers = 0
   while width <= pallet.width
-      and pallet.height + (layers + 1) * carton.height <= tower.max_height
-      and pallet.weight + carton.weight * ((layers + 1) * per_layer) <= tower.max_weight {
+      and pallet.height + (layers + 1) * carton.height <= most.max_height
+      and pallet.weight + carton.weight * ((layers + 1) * per_layer) <= most.max_weight {
     layers += 1
   }
 
   (layers * per_layer, layers)
 }
 
-fn Book.is_approved(self, entry: Entry) -> Bool { entry.approved_for == @measured(entry.name.sort) }
+fn Book.is_approved(self, pattern: Pattern) -> Bool {
+  pattern.approved_for == @measured(pattern.name.kind)
+}
 
 fn Book.shows_as_lapsed(self, name: Name) -> Bool {
-  @entry(name) is some(it) and it.approved_for is not none and not @is_approved(it)
+  @pattern(name) is some(it) and it.approved_for is not none and not @is_approved(it)
 }
 
 // The best pattern on this kind, or else the best of those on each kind.
-fn Book.best(self, sort: Sort?) -> Entry? {
-  entrants = match sort {
-    some(it) if @stock(it).is_retired => []
-    some(it) => @entries.filter(entry => {
-      entry.name.sort == it and @is_approved(entry) and @load(entry).0 > 0
+fn Book.best(self, kind: Kind?) -> Pattern? {
+  entrants = match kind {
+    some(it) if @state_of(it).is_retired => []
+    some(it) => @patterns.filter(pattern => {
+      pattern.name.kind == it and @is_approved(pattern) and @load(pattern).0 > 0
     })
-    none => Sort.all.filter_map(it => @best(it))
+    none => Kind.all.filter_map(it => @best(it))
   }
 
   entrants.min_by(it => (-@load(it).0, @load(it).1, it.added_at))
 }
 
-fn Book.is_queued(self, entry: Entry) -> Bool {
-  if @stock(entry.name.sort).is_retired or entry.is_sent_back { return false }
-  fits = @load(entry).0 > 0
-  if entry.approved_for is none { fits } else { not (fits and @is_approved(entry)) }
+fn Book.is_queued(self, pattern: Pattern) -> Bool {
+  if @state_of(pattern.name.kind).is_retired or pattern.is_sent_back { return false }
+  fits = @load(pattern).0 > 0
+  if pattern.approved_for is none { fits } else { not (fits and @is_approved(pattern)) }
 }
 
 pub fn Book.facts(self) -> Facts {
-  scopes: List<Sort?> = [none, :euro, :industrial]
+  scopes: List<Kind?> = [none, :euro, :industrial]
   Facts {
     carton: @pack?.measurements,
-    tower: @limit.tower,
-    kinds: Sort.all.map(it => (@pallet(it), @stock(it).is_retired)),
-    patterns: @entries.map(it => PatternFacts {
+    limits: @limit.limits,
+    kinds: Kind.all.map(it => (@pallet(it), @state_of(it).is_retired)),
+    patterns: @patterns.map(it => PatternFacts {
       name: it.name,
       held: @load(it).0,
       is_approved: @is_approved(it),
-      is_recommended: @best(it.name.sort) == it,
+      is_recommended: @best(it.name.kind) == it,
       is_best_overall: @best(none) == it,
     }),
     listed: scopes.map(scope => @best(scope).map(it => (Text(it.name.text), @load(it).0))),
-    queue: @entries
+    queue: @patterns
       .filter(it => @is_queued(it))
       .sorted_by(it => (@load(it).0 == 0, it.added_at))
       .map(it => it.name),
@@ -281,7 +288,7 @@ pub fn Book.facts(self) -> Facts {
 // overall and then on each kind.
 pub data Facts {
   carton: Measurements?,
-  tower: TowerLimits?,
+  limits: TowerLimits?,
   kinds: List<(Measurements, Bool)>,
   patterns: List<PatternFacts>,  // oldest first
   listed: List<(Text, Int)?>,
@@ -300,7 +307,7 @@ pub data PatternFacts {
 
 pub type Screen {
   carton: ShownCarton,
-  tower: TowerLimits?,
+  limits: TowerLimits?,
   kinds: List<ShownKind>,
   sheets: List<Sheet>,
 }
@@ -308,7 +315,7 @@ pub type Screen {
 pub fn look(house: Warehouse) -> Screen {
   Screen {
     carton: house.sue.send(Server.cartons.get(house.carton_id)),
-    tower: house.sue.send(Server.limits.current()),
+    limits: house.sue.send(Server.limits.current()),
     kinds: house.sue.send(Server.kinds.list()),
     sheets: house.sue.send(Server.sheets.for_carton(house.carton_id)),
   }
@@ -325,7 +332,7 @@ pub fn facts_of(house: Warehouse) -> Facts {
 
   Facts {
     carton: lists[0].first()?.carton.details.measurements,
-    tower: house.sue.send(Server.limits.current()),
+    limits: house.sue.send(Server.limits.current()),
     kinds: house.sue.send(Server.kinds.list()).map(it => (it.details.measurements, it.is_retired)),
     patterns: all.sorted_by(it => copy it.id).map(it => PatternFacts {
       name: name_of(it),
@@ -342,12 +349,12 @@ pub fn facts_of(house: Warehouse) -> Facts {
 }
 
 fn name_of(sheet: Sheet) -> Name {
-  Name.all.first_where(it => it.text == sheet.details.name and Int(it.sort) == sheet.kind.id)
+  Name.all.first_where(it => it.text == sheet.details.name and Int(it.kind) == sheet.kind.id)
     else panic("the model has no such pattern")
 }
 
 fn Name.described(self, shape: Shape) -> PatternDetails {
-  described(@text, shape.rows, kind_id: Int(@sort))
+  described(@text, shape.rows, kind_id: Int(@kind))
 }
 
 // Makes the call that the page would make from this screen, and returns whether it's accepted.
@@ -359,13 +366,13 @@ pub fn Screen.attempt(self, house: Warehouse, who: Person, deed: Deed) -> Bool {
       typed = CartonDetails { ..tomatoes(), measurements: pack.measurements }
       client.post_call(Server.cartons.correct(@carton.id, Edit.of(@carton.details, typed)))
     }
-    :set_limits(limit) => client.post_call(Server.limits.set(Edit.of(@tower, some(limit.tower))))
-    :correct_kind(sort, build) => {
-      change = Edit.of(@kinds[Int(sort)].details, sort.details(build))
-      client.post_call(Server.kinds.correct(Int(sort), change))
+    :set_limits(limit) => client.post_call(Server.limits.set(Edit.of(@limits, some(limit.limits))))
+    :correct_kind(kind, build) => {
+      change = Edit.of(@kinds[Int(kind)].details, kind.details(build))
+      client.post_call(Server.kinds.correct(Int(kind), change))
     }
-    :retire(sort) => client.post_call(Server.kinds.retire(Seen.of(@kinds[Int(sort)])))
-    :bring_back(sort) => client.post_call(Server.kinds.bring_back(Seen.of(@kinds[Int(sort)])))
+    :retire(kind) => client.post_call(Server.kinds.retire(Seen.of(@kinds[Int(kind)])))
+    :bring_back(kind) => client.post_call(Server.kinds.bring_back(Seen.of(@kinds[Int(kind)])))
     :add(name, shape) => client.post_call(Server.patterns.add(@carton.id, name.described(shape)))
     :edit_pattern(name, shape) => {
       sheet = @sheet(name) else return false
@@ -374,7 +381,7 @@ pub fn Screen.attempt(self, house: Warehouse, who: Person, deed: Deed) -> Bool {
     }
     :move_pattern(name) => {
       sheet = @sheet(name) else return false
-      moved = PatternDetails { ..sheet.details, kind_id: Int(name.twin().sort) }
+      moved = PatternDetails { ..sheet.details, kind_id: Int(name.twin().kind) }
       client.post_call(Server.patterns.update(sheet.id, Edit.of(sheet.details, moved)))
     }
     :approve(name) => client.post_call(Server.approvals.approve(@seen(name) else return false))
