@@ -242,3 +242,18 @@ test "Bring back is refused once if the kind was retired while Tower was open"
     }
   })
 }
+
+test "a page that's reloaded before a decision is answered doesn't go on doubting that it was saved"
+    with scenarios, test_tabs {
+  play(() => {
+    house = open_warehouse()
+    id = house.add("Block", "4C 4C")
+    tab = house.sue.open_tab("/patterns/{id}")
+    tab.set_network(:lost_reply(1))
+    tab.click("Approve Block for TOM-12 on Euro")
+    tab.reload()
+    wait(1m)
+    expect house.sheet(id).status is :approved(_, _)
+    expect not tab.has_text(css("body"), "may not have been saved")
+  })
+}

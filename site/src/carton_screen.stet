@@ -9,11 +9,12 @@ import ../../src/account
 import ../../src/cartons { ShownCarton }
 import ../../src/kinds { ShownKind }
 import ../../src/sheets { Sheet }
+import ./decisions
 import ./delivery { DeliveryPlanner }
 import ./figures { carton_count }
 import ./history_screen { RecentChanges }
 import ./layout { Shell }
-import ./looks { looks_at }
+import ./looks
 import ./pattern_views { PatternCard, Plan, PrintButton }
 import ./review_views { StatusBadge, StatusStory }
 import ./typed { Typed }
@@ -127,7 +128,7 @@ pub view CartonFacts(details: cartons.CartonDetails) {
 }
 
 view DeleteCarton(carton: ShownCarton) {
-  live looks = looks_at([carton], it => it.id)
+  live look = looks.looks_at([carton], it => it.id)
 
   <button
     class="ghost icon"
@@ -139,10 +140,7 @@ view DeleteCarton(carton: ShownCarton) {
         accept: "Delete",
         is_destructive: true,
       ) {
-        await Server.cartons.delete(@looks.seen(carton)) catch error {
-          @looks.report(carton, error)
-        }
-
+        await decisions.delete_carton(@look, carton)
         router.push("/")
       }
     }

@@ -7,9 +7,10 @@ import ../../share/measures { Measurements }
 import ../../src/effects
 import ../../src/kinds { KindDetails }
 import ../../src/limits
+import ./decisions
 import ./form_parts { Field, MeasurementFields }
 import ./layout { Shell }
-import ./looks { looks_at }
+import ./looks
 import ./previews { Effects, KindPreview }
 import ./typed { Typed }
 
@@ -85,7 +86,7 @@ view CorrectKind(id: Int) at "/tower/kinds/{id}/correct" in Shell {
 view RetireKind(id: Int) at "/tower/kinds/{id}/retire" in Shell {
   live kind = await Server.kinds.get(id)
   live preview = await Server.effects.of_retiring(id)
-  live looks = looks_at([@kind], it => "{it.id}")
+  live look = looks.looks_at([@kind], it => "{it.id}")
 
   <title>"Retire {isolated(@kind.details.name)}"</title>
   <header>
@@ -97,7 +98,7 @@ view RetireKind(id: Int) at "/tower/kinds/{id}/retire" in Shell {
   <form
     class="card short-form"
     on.submit={
-      await Server.kinds.retire(@looks.seen(@kind)) catch error { @looks.report(@kind, error) }
+      await decisions.about_kind(@look, @kind, :retire)
       router.push("/tower")
     }
   >

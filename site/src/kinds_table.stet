@@ -5,6 +5,7 @@ import extra/data_table
 import ../../share/measures { kg, mm }
 import ../../share/stacking { TowerLimits }
 import ../../src/kinds { ShownKind }
+import ./decisions
 import ./looks { looks_at }
 import ./typed { Typed }
 
@@ -80,9 +81,7 @@ view Actions(kind: ShownKind, looks: looks_at<ShownKind>) {
       <button
         class="small"
         aria-label="Bring back {@name}"
-        on.click={await Server.kinds.bring_back(looks.seen(kind)) catch error {
-          looks.report(kind, error)
-        }}
+        on.click={await decisions.about_kind(looks, kind, :bring_back)}
       >
         "Bring back"
       </button>

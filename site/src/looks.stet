@@ -22,11 +22,12 @@ pub helper looks_at<T: Owned + Copy + Equal>(shown: List<T>, id_of: fn(T) -> Tex
   // allow(unchecked-edit): as above.
   pub fn all_seen(records: [T]) -> Seen<List<T>> { Seen.of(records.map(it => as_first_shown(it))) }
 
-  // Once the supervisor has decided, or has been told of a change, they look afresh.
+  // The record's next decision goes by what the screen shows now.
   pub fn start_over(record: T) { _ = @first_shown.swap_remove(id_of(record)) }
 
-  // Passes on the failure of a decision about this record.
-  pub fn report(record: T, error: CallError) {
+  // Fails as the decision did. If that was for being out of date, the supervisor is told of the
+  // change by this failure, so they start over.
+  pub fn pass_on_failure(record: T, error: CallError) {
     if error.code == "changed_elsewhere" { start_over(record) }
     fail error
   }

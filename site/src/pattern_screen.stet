@@ -4,10 +4,10 @@ import router
 import widgets/dialog
 import ../../share/direction { isolated }
 import ../../src/account
-import ../../src/patterns
 import ../../src/sheets { Sheet }
 import ../../src/versions { Versions }
 import ./carton_screen { CartonFacts }
+import ./decisions
 import ./layout { Shell }
 import ./looks { looks_at }
 import ./pattern_views { Plan, PrintButton }
@@ -66,10 +66,7 @@ view DeletePattern(sheet: Sheet, looks: looks_at<Versions>) {
         accept: "Delete",
         is_destructive: true,
       ) {
-        await Server.patterns.delete(looks.seen(sheet.versions)) catch error {
-          looks.report(sheet.versions, error)
-        }
-
+        await decisions.about_pattern(looks, sheet.versions, :delete)
         router.push("/cartons/{sheet.carton_id}")
       }
     }

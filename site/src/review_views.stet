@@ -8,6 +8,7 @@ import ../../share/measures { Deck, Measurements }
 import ../../src/approvals
 import ../../src/sheets { Sheet, Status }
 import ../../src/versions { Versions }
+import ./decisions
 import ./looks { looks_at }
 import ./typed { Typed }
 
@@ -80,6 +81,11 @@ pub view Decision(sheet: Sheet, looks: looks_at<Versions>) {
   live title = "{sheet.details.name} for {sheet.carton.code} on {sheet.kind.details.name}"
   var is_sending_back = false
 
+  fn send_back(reason: approvals.Reason) {
+    await decisions.about_pattern(looks, sheet.versions, :send_back(reason))
+    @is_sending_back = false
+  }
+
   if sheet.status is not :sent_back(_, _, _) {
     <button aria-label="Send back {@title}" on.click={@is_sending_back = true}>"Send back"</button>
   }
@@ -90,10 +96,7 @@ pub view Decision(sheet: Sheet, looks: looks_at<Versions>) {
       on.click={
         load = "{isolated(sheet.carton.code)} on {isolated(sheet.kind.details.name)}"
         message = "{isolated(sheet.details.name)} for {load} is approved."
-        await Server.approvals.approve(looks.seen(sheet.versions)) catch error {
-          looks.report(sheet.versions, error)
-        }
-        looks.start_over(sheet.versions)
+        await decisions.about_pattern(looks, sheet.versions, :approve)
         toasts.show(message, kind: :success)
       }
     >
@@ -103,15 +106,7 @@ pub view Decision(sheet: Sheet, looks: looks_at<Versions>) {
   }
   if @is_sending_back {
     <dialog.Dialog aria-label="Send back" on.close={@is_sending_back = false}>
-      <form
-        on.submit={
-          await Server.approvals.send_back(looks.seen(sheet.versions), form) catch error {
-            looks.report(sheet.versions, error)
-          }
-          looks.start_over(sheet.versions)
-          @is_sending_back = false
-        }
-      >
+      <form on.submit={await send_back(form)}>
         <h2>
           "Send back "
           <Typed text={sheet.details.name}/>
