@@ -250,10 +250,17 @@ test "a page that's reloaded before a decision is answered doesn't go on doubtin
     id = house.add("Block", "4C 4C")
     tab = house.sue.open_tab("/patterns/{id}")
     tab.set_network(:lost_reply(1))
-    tab.click("Approve Block for TOM-12 on Euro")
+    if each(Button.approve, Button.send_back) is :approve {
+      tab.click("Approve Block for TOM-12 on Euro")
+    } else {
+      tab.click("Send back Block for TOM-12 on Euro")
+      tab.type("What's wrong with it?", "It leans.")
+      tab.click("Send it back")
+    }
+
     tab.reload()
     wait(1m)
-    expect house.sheet(id).status is :approved(_, _)
-    expect not tab.has_text(css("body"), "may not have been saved")
+    expect house.sheet(id).status is not :waiting
+    expect not tab.has_text(css("body"), "Your last change may not have been saved")
   })
 }

@@ -2,12 +2,12 @@
 import ../../src/sheets { Sheet }
 import ../../src/versions { Versions }
 import ./approving_again { ApproveAgainButton, Report, ReportMessage }
-import ./carton_screen { CartonFacts }
-import ./figures { Figures, KindFacts }
+import ./figures { CartonFacts, Figures, KindFacts }
 import ./layer_drawing { LayerDrawing }
 import ./layout { Shell }
 import ./looks { looks_at }
-import ./review_views { Decision, StatusBadge, StatusStory }
+import ./review_buttons { ReviewButtons }
+import ./review_views { StatusBadge, StatusStory }
 import ./typed { Typed }
 
 view ApprovalsScreen() at "/approvals" in Shell {
@@ -63,7 +63,7 @@ view QueueItem(sheet: Sheet, looks: looks_at<Versions>) {
       if not sheet.details.note.is_blank() {
         <p>"Note for packers: " <Typed text={sheet.details.note}/></p>
       }
-      <div class="row"><Decision sheet={sheet} looks={looks}/></div>
+      <div class="row"><ReviewButtons sheet={sheet} looks={looks}/></div>
     </div>
     <Figures fit={sheet.fit} tower={sheet.tower}/>
   </li>

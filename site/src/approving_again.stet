@@ -1,10 +1,10 @@
 // The button that approves a screenful of lapsed patterns again, and the message that it leaves.
 import icons { Icon }
 import widgets/dialog
-import ../../share/direction { isolated }
 import ../../src/approvals
 import ../../src/sheets { Sheet }
 import ../../src/versions { Versions }
+import ./figures { full_title }
 import ./looks { looks_at }
 
 // `refusals` has a line for each lapsed pattern that was shown and wasn't approved.
@@ -42,8 +42,7 @@ pub view ApproveAgainButton(queue: List<Sheet>, looks: looks_at<Versions>, edit 
 fn report_on(shown: [Sheet], outcomes: [approvals.Outcome]) -> Report {
   var report = Report {}
   for at, sheet in shown {
-    load = "{isolated(sheet.carton.code)} on {isolated(sheet.kind.details.name)}"
-    title = "{isolated(sheet.details.name)}, for {load}"
+    title = full_title(sheet, after_name: ",")
     match outcomes[at] {
       :approved => report.approved += 1
       :does_not_fit => report.refusals.push("{title}: It doesn't fit.")

@@ -4,14 +4,13 @@ import router
 import widgets/dialog
 import widgets/tabs
 import ../../share/direction { isolated }
-import ../../share/measures { kg }
 import ../../src/account
 import ../../src/cartons { ShownCarton }
 import ../../src/kinds { ShownKind }
 import ../../src/sheets { Sheet }
 import ./decisions
 import ./delivery { DeliveryPlanner }
-import ./figures { carton_count }
+import ./figures { CartonFacts, carton_count }
 import ./history_screen { RecentChanges }
 import ./layout { Shell }
 import ./looks
@@ -120,11 +119,6 @@ fn why_none(all: [Sheet], kind: Str) -> Text {
   }
 
   "No pattern is recommended on {isolated(kind)}{why}"
-}
-
-pub view CartonFacts(details: cartons.CartonDetails) {
-  <Typed text={details.code}/>
-  " · {details.measurements.size_text()} · {kg(details.measurements.grams())}"
 }
 
 view DeleteCarton(carton: ShownCarton) {

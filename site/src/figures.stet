@@ -1,9 +1,12 @@
-// A pattern's figures and problems, in the words that every screen uses for them.
+// A pattern's figures, problems, carton and kind, in the words that every screen uses for them.
 import icons { Icon }
 import ../../share/direction { isolated }
 import ../../share/measures { kg, mm }
 import ../../share/stacking { Fit, Tower }
+import ../../src/cartons { CartonDetails }
 import ../../src/kinds { ShownKind }
+import ../../src/sheets { Sheet }
+import ./typed { Typed }
 
 // Says why the tower would reject the pattern, or none if it passes.
 pub fn problem(fit: Fit) -> Text? {
@@ -30,6 +33,18 @@ fn why_no_more(fit: Fit) -> Str {
 
 pub fn kind_name(kind: ShownKind) -> Text {
   "{isolated(kind.details.name)}{if kind.is_retired { " (retired)" } else { "" }}"
+}
+
+// As in "Block for TEA-12 on Euro". A label that's only read aloud needs no direction marks.
+pub fn full_title(sheet: Sheet, after_name: Str = "", is_drawn: Bool = true) -> Text {
+  typed: [Str] = [sheet.details.name, sheet.carton.code, sheet.kind.details.name]
+  parts = typed.map(it => if is_drawn { isolated(it) } else { Text(it) })
+  "{parts[0]}{after_name} for {parts[1]} on {parts[2]}"
+}
+
+pub view CartonFacts(details: CartonDetails) {
+  <Typed text={details.code}/>
+  " · {details.measurements.size_text()} · {kg(details.measurements.grams())}"
 }
 
 pub view KindFacts(kind: ShownKind) {

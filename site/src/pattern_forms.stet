@@ -10,8 +10,7 @@ import ../../src/kinds { ShownKind }
 import ../../src/limits
 import ../../src/patterns { PatternDetails }
 import ../../src/sheets
-import ./carton_screen { CartonFacts }
-import ./figures { Figures, KindFacts }
+import ./figures { CartonFacts, Figures, KindFacts }
 import ./form_parts { Field }
 import ./layer_drawing { LayerDrawing }
 import ./layout { Shell }

@@ -6,12 +6,13 @@ import ../../share/direction { isolated }
 import ../../src/account
 import ../../src/sheets { Sheet }
 import ../../src/versions { Versions }
-import ./carton_screen { CartonFacts }
 import ./decisions
+import ./figures { CartonFacts }
 import ./layout { Shell }
 import ./looks { looks_at }
 import ./pattern_views { Plan, PrintButton }
-import ./review_views { Decision, StatusBadge, StatusStory }
+import ./review_buttons { ReviewButtons }
+import ./review_views { StatusBadge, StatusStory }
 import ./typed { Typed }
 
 view PatternScreen(id: Text) at "/patterns/{id}" in Shell {
@@ -47,7 +48,7 @@ view PatternScreen(id: Text) at "/patterns/{id}" in Shell {
       <StatusStory sheet={@sheet}/>
       if @is_supervisor {
         <div class="row end screen-only">
-          <Decision sheet={@sheet} looks={@looks}/>
+          <ReviewButtons sheet={@sheet} looks={@looks}/>
         </div>
       }
     </div>

@@ -1,15 +1,9 @@
-// Where a pattern stands with the supervisors, and their buttons for deciding on it.
+// Where a pattern stands with the supervisors.
 import icons { Icon }
 import locale
-import widgets/dialog
-import widgets/toasts
 import ../../share/direction { isolated }
 import ../../share/measures { Deck, Measurements }
-import ../../src/approvals
 import ../../src/sheets { Sheet, Status }
-import ../../src/versions { Versions }
-import ./decisions
-import ./looks { looks_at }
 import ./typed { Typed }
 
 // A pattern that fails or is retired isn't called approved, whatever was decided before.
@@ -74,56 +68,5 @@ pub view WhySentBack(status: Status) {
     "Sent back by " <Typed text={by}/> " on {locale.moment_date(at)}"
     if status is :reworked(_, _, _) { ", and edited since" }
     ": “" <Typed text={reason}/> "”"
-  }
-}
-
-pub view Decision(sheet: Sheet, looks: looks_at<Versions>) {
-  live title = "{sheet.details.name} for {sheet.carton.code} on {sheet.kind.details.name}"
-  var is_sending_back = false
-
-  fn send_back(reason: approvals.Reason) {
-    await decisions.about_pattern(looks, sheet.versions, :send_back(reason))
-    @is_sending_back = false
-  }
-
-  if sheet.status is not :sent_back(_, _, _) {
-    <button aria-label="Send back {@title}" on.click={@is_sending_back = true}>"Send back"</button>
-  }
-  if sheet.fit.passes() and not sheet.kind.is_retired and sheet.status is not :approved(_, _) {
-    <button
-      class="primary"
-      aria-label="Approve {@title}"
-      on.click={
-        load = "{isolated(sheet.carton.code)} on {isolated(sheet.kind.details.name)}"
-        message = "{isolated(sheet.details.name)} for {load} is approved."
-        await decisions.about_pattern(looks, sheet.versions, :approve)
-        toasts.show(message, kind: :success)
-      }
-    >
-      <Icon name={icons.check}/>
-      "Approve"
-    </button>
-  }
-  if @is_sending_back {
-    <dialog.Dialog aria-label="Send back" on.close={@is_sending_back = false}>
-      <form on.submit={await send_back(form)}>
-        <h2>
-          "Send back "
-          <Typed text={sheet.details.name}/>
-          " on "
-          <Typed text={sheet.kind.details.name}/>
-        </h2>
-        if sheet.status is :approved(_, _) { <p>"This takes back its approval."</p> }
-        <div>
-          <label>
-            "What's wrong with it?" <textarea dir="auto" name="reason" autofocus></textarea>
-          </label>
-        </div>
-        <footer>
-          <button type="button" on.click={@is_sending_back = false}>"Cancel"</button>
-          <button class="primary">"Send it back"</button>
-        </footer>
-      </form>
-    </dialog.Dialog>
   }
 }
