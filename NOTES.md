@@ -40,7 +40,7 @@ What's saved:
 ## Other rules that a user would notice
 Cartons, kinds and limits:
 - Sizes are whole millimeters, up to 10,000, and weights are kilograms to the gram, up to 10,000. A load may exactly meet a limit, and a layer may be flush with the pallet's edge.
-- Cartons and kinds can be added before the limits are set. There's no limit on how many cartons, patterns or kinds there are.
+- Cartons and kinds can be added before the limits are set, but a pattern needs both the limits and a kind. There's no limit on how many cartons, patterns or kinds there are.
 - Cartons' codes, kinds' names, and the names of one carton's patterns on one kind have to differ by more than case or the spaces around them. A code or a kind's name has up to 30 characters.
 - A hidden character is a control character, one that Unicode calls default ignorable, or any space but the ordinary one. The field says to type it by hand, unless it's already refused as blank or too long. White space and byte order marks around a code or a kind's name are ignored, so adding or removing them doesn't count as changing it.
 - New limits, or a kind's new height or weight, can add or take away layers with no new approval. An approved pattern that no longer fits goes to the queue.

@@ -43,7 +43,7 @@ The proofs take Stet's store and its sign-in at their word, including on who is 
 
 ## What's only tested
 
-`stet test --scripts` runs the tests, which need Node 22.15 or later, Chromium and Python 3. They follow the example above, compare the server with a plain model, race calls against each other, crash it, and run it with 1,000 cartons. Take whatever isn't listed above as only tested, and above all these things:
+`stet test --scripts` runs the tests, which need Node 22.15 or later, Chromium and Python 3. They follow the example above, compare the server with a plain model, race calls against each other, crash it, and run it with 1,000 cartons. Take whatever isn't listed as proved to be only tested. These are the main things:
 
 - What the screens and the printout show and say is only tested, along with the pictures, right-to-left text and the wording of refusals and of the history.
 - So is what the page sends, such as the version that a supervisor first saw.
